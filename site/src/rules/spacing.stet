@@ -1,0 +1,95 @@
+// The instructor's spacing rules, and the check of a layout against them.
+//
+// Lengths are whole inches. An outlet is a place on the room's edge: the mark at which the inch of
+// that number begins.
+import json { Json }
+import ./stretch { Stretch, Surface, unroll }
+
+pub type Reach = Int where 6 <= it <= 600, "Enter whole inches, from 6 to 600."
+pub type Minimum = Int where 0 <= it <= 600, "Enter whole inches, from 0 to 600."
+
+// No point may be farther than `reach` from an outlet, on a stretch of `minimum` or longer.
+pub data Rule { reach: Reach, minimum: Minimum }
+pub Rule is Json
+
+pub data Rules {
+  wall: Rule = Rule { reach: 72, minimum: 24 },
+  counter: Rule = Rule { reach: 24, minimum: 12 },
+}
+
+pub Rules is Json
+
+pub fn Rules.on(self, surface: Surface) -> Rule {
+  match surface {
+    :wall => @wall
+    :counter => @counter
+  }
+}
+
+pub fn Rules.exempts(self, stretch: Stretch) -> Bool {
+  stretch.length < @on(stretch.surface).minimum
+}
+
+// Measures along the stretch from an outlet to the far side of an inch, so an inch is in reach only
+// if all of it is. Both are given as offsets. On a loop, it takes the shorter way around.
+pub fn distance(stretch: Stretch, outlet: Int, inch: Int) -> Int {
+  direct = if inch >= outlet { inch + 1 - outlet } else { outlet - inch }
+  if stretch.is_loop() { min(direct, stretch.length + 1 - direct) } else { direct }
+}
+
+pub fn reaches(stretch: Stretch, reach: Reach, outlet: Int, inch: Int) -> Bool {
+  stretch.has(outlet) and distance(stretch, stretch.offset_of(outlet), inch) <= reach
+}
+
+pub fn is_reached(stretch: Stretch, reach: Reach, outlets: [Int], inch: Int) -> Bool {
+  outlets.any(outlet => reaches(stretch, reach, outlet, inch))
+}
+
+pub spec fn is_served(stretch: Stretch, rules: Rules, outlets: [Int]) -> Bool {
+  rule = if stretch.surface == :wall { rules.wall } else { rules.counter }
+  stretch.length < rule.minimum
+    or every inch in 0..stretch.length { is_reached(stretch, rule.reach, outlets, inch) }
+}
+
+// Returns the parts of a stretch that are too far from an outlet, which the page colors.
+pub fn gaps(stretch: Stretch, rules: Rules, outlets: [Int]) -> List<Stretch> {
+  claim every place in 0..stretch.perimeter {
+    (any gap in result { gap.has(place) }) == is_too_far(stretch, rules, outlets, place)
+  }
+
+  claim every gap in result { gap.perimeter == stretch.perimeter }
+
+  unroll(List.filled_by(stretch.perimeter, place => {
+    if is_too_far(stretch, rules, outlets, place) { some(stretch.surface) } else { none }
+  }))
+}
+
+pub fn is_too_far(stretch: Stretch, rules: Rules, outlets: [Int], place: Int) -> Bool {
+  stretch.has(place)
+    and not rules.exempts(stretch)
+    and not is_reached(stretch, rules.on(stretch.surface).reach, outlets, stretch.offset_of(place))
+}
+
+pub fn stretch_passes(stretch: Stretch, rules: Rules, outlets: [Int]) -> Bool {
+  claim result == is_served(stretch, rules, outlets)
+
+  found = gaps(stretch, rules, outlets)
+  if found.first() is some(gap) {
+    prove gap.has(gap.start) and is_too_far(stretch, rules, outlets, gap.start)
+    return false
+  }
+
+  prove every inch in 0..stretch.length {
+    rules.exempts(stretch) or is_reached(stretch, rules.on(stretch.surface).reach, outlets, inch)
+  } by {
+    prove not is_too_far(stretch, rules, outlets, stretch.place_at(inch))
+  }
+
+  true
+}
+
+pub fn passes(stretches: [Stretch], rules: Rules, outlets: [Int]) -> Bool {
+  claim result == every stretch in stretches { is_served(stretch, rules, outlets) }
+
+  stretches.all(stretch => stretch_passes(stretch, rules, outlets))
+}
