@@ -32,16 +32,16 @@ pub fn Rules.exempts(self, stretch: Stretch) -> Bool {
 
 // Measures along the stretch from an outlet to the far side of an inch, so an inch is in reach only
 // if all of it is. Both are given as offsets. On a loop, it takes the shorter way around.
-pub fn distance(stretch: Stretch, outlet: Int, inch: Int) -> Int {
+pub fn distance(stretch: Stretch, outlet: Size, inch: Size) -> Int {
   direct = if inch >= outlet { inch + 1 - outlet } else { outlet - inch }
   if stretch.is_loop() { min(direct, stretch.length + 1 - direct) } else { direct }
 }
 
-pub fn reaches(stretch: Stretch, reach: Reach, outlet: Int, inch: Int) -> Bool {
+pub fn reaches(stretch: Stretch, reach: Reach, outlet: Int, inch: Size) -> Bool {
   stretch.has(outlet) and distance(stretch, stretch.offset_of(outlet), inch) <= reach
 }
 
-pub fn is_reached(stretch: Stretch, reach: Reach, outlets: [Int], inch: Int) -> Bool {
+pub fn is_reached(stretch: Stretch, reach: Reach, outlets: [Int], inch: Size) -> Bool {
   outlets.any(outlet => reaches(stretch, reach, outlet, inch))
 }
 

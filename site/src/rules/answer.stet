@@ -1,0 +1,149 @@
+// The model answer, and the proof that no passing layout has fewer outlets.
+import ./spacing { Reach, Rules, is_reached, is_served, passes, reaches }
+import ./stretch { Stretch, are_apart, are_separate }
+
+// One outlet serves at most its reach on each side.
+pub fn fewest(stretch: Stretch, rules: Rules) -> Int {
+  if rules.exempts(stretch) { return 0 }
+  stretch.length.ceil_div(2 * rules.on(stretch.surface).reach)
+}
+
+// Cuts a stretch into the fewest even shares, and puts an outlet in the middle of each.
+pub fn spread(stretch: Stretch, rules: Rules) -> List<Int> {
+  claim result.size == fewest(stretch, rules)
+  claim every outlet in result { stretch.has(outlet) }
+  claim is_served(stretch, rules, result)
+
+  if rules.exempts(stretch) { return [] }
+  spec reach = rules.on(stretch.surface).reach
+  count = fewest(stretch, rules)
+  var outlets = List<Int>(), served = 0
+  for placed in 0..count {
+    invariant outlets.size == placed and served >= 0
+    invariant count - placed <= stretch.length - served <= (count - placed) * 2 * reach
+    invariant every outlet in outlets { stretch.has(outlet) }
+    invariant every inch in 0..served { is_reached(stretch, reach, outlets, inch) }
+
+    share = (stretch.length - served).ceil_div(count - placed)
+    prove 1 <= share <= 2 * reach and share <= stretch.length - served
+    outlet = stretch.place_at(served + share / 2)
+    prove every inch in served..served + share { reaches(stretch, reach, outlet, inch) }
+    outlets.push(outlet)
+    served += share
+  }
+
+  outlets
+}
+
+pub fn model_answer(stretches: [Stretch], rules: Rules) -> List<Int> {
+  claim every stretch in stretches { is_served(stretch, rules, result) }
+  claim every outlet in result {
+    any stretch in stretches { stretch.has(outlet) }
+  }
+
+  claim result.size == stretches.sum(stretch => fewest(stretch, rules))
+
+  var outlets = List<Int>()
+  for done, stretch in stretches {
+    invariant every earlier in stretches[..done] { is_served(earlier, rules, outlets) }
+    invariant every outlet in outlets {
+      any other in stretches { other.has(outlet) }
+    }
+
+    invariant outlets.size == stretches[..done].sum(earlier => fewest(earlier, rules))
+
+    outlets.extend(spread(stretch, rules))
+  }
+
+  outlets
+}
+
+// `passes` claims to be true just when every stretch is served, as the model answer's are.
+pub proof fn no_passing_layout_has_fewer(stretches: [Stretch], rules: Rules, outlets: [Int]) {
+  require are_separate(stretches)
+  claim if passes(stretches, rules, outlets) returns true
+      and model_answer(stretches, rules) returns model {
+    outlets.size >= model.size
+  }
+
+  if every stretch in stretches { is_served(stretch, rules, outlets) } {
+    needs_add_up(stretches, rules, outlets, stretches.size)
+  }
+}
+
+// No outlet is on two stretches, so what they each need adds up.
+proof fn needs_add_up(stretches: [Stretch], rules: Rules, outlets: [Int], count: Size) {
+  require are_separate(stretches) and count <= stretches.size
+  require every stretch in stretches { is_served(stretch, rules, outlets) }
+  claim stretches[..count].sum(stretch => fewest(stretch, rules))
+    <= outlets.count(outlet => is_on_first(stretches, count, outlet))
+
+  if count > 0 {
+    needs_add_up(stretches, rules, outlets, count - 1)
+    stretch_needs_its_fewest(stretches[count - 1], rules, outlets)
+    counts_add_up(stretches, outlets, count - 1)
+  }
+}
+
+spec fn is_on_first(stretches: [Stretch], count: Int, outlet: Int) -> Bool {
+  any index in 0..stretches.size { index < count and stretches[index].has(outlet) }
+}
+
+proof fn counts_add_up(stretches: [Stretch], outlets: [Int], last: Size) {
+  require are_separate(stretches) and last < stretches.size
+  claim outlets.count(outlet => is_on_first(stretches, last + 1, outlet))
+    == outlets.count(outlet => is_on_first(stretches, last, outlet))
+      + outlets.count(outlet => stretches[last].has(outlet))
+
+  if outlets.size > 0 {
+    counts_add_up(stretches, outlets[1..], last)
+    prove not (is_on_first(stretches, last, outlets[0]) and stretches[last].has(outlets[0]))
+  }
+}
+
+proof fn stretch_needs_its_fewest(stretch: Stretch, rules: Rules, outlets: [Int]) {
+  require is_served(stretch, rules, outlets)
+  claim fewest(stretch, rules) <= outlets.count(outlet => stretch.has(outlet))
+
+  outlets_reach_at_most(stretch, rules.on(stretch.surface).reach, outlets)
+}
+
+proof fn outlets_reach_at_most(stretch: Stretch, reach: Reach, outlets: [Int]) {
+  claim inches_reached(stretch, reach, outlets, stretch.length)
+    <= 2 * reach * outlets.count(outlet => stretch.has(outlet))
+
+  if outlets.size > 0 {
+    outlets_reach_at_most(stretch, reach, outlets[1..])
+    first_outlet_adds_at_most(stretch, reach, outlets, stretch.length)
+  }
+}
+
+// Counts the inches before `end` that some outlet reaches.
+spec fn inches_reached(stretch: Stretch, reach: Reach, outlets: [Int], end: Size) -> Int {
+  claim if outlets.is_empty() { result == 0 }
+  claim if (every inch in 0..end { is_reached(stretch, reach, outlets, inch) }) { result == end }
+
+  if end == 0 { return 0 }
+  inches_reached(stretch, reach, outlets, end - 1)
+    + if is_reached(stretch, reach, outlets, end - 1) { 1 } else { 0 }
+}
+
+// Counts the inches before `end` that are within reach of `center` on a straight line.
+spec fn inches_near(center: Int, reach: Int, end: Int) -> Int {
+  max(0, min(end, center + reach) - max(0, center - reach))
+}
+
+// On a loop, an outlet also acts as if it were a whole lap behind and a whole lap ahead.
+proof fn first_outlet_adds_at_most(stretch: Stretch, reach: Reach, outlets: [Int], end: Size) {
+  require outlets.size > 0 and end <= stretch.length
+
+  spec center = stretch.offset_of(outlets[0])
+  spec most = inches_near(center - stretch.length, reach, end)
+    + inches_near(center, reach, end)
+    + inches_near(center + stretch.length, reach, end)
+  claim inches_reached(stretch, reach, outlets, end)
+    <= inches_reached(stretch, reach, outlets[1..], end)
+      + if stretch.has(outlets[0]) { most } else { 0 }
+
+  if end > 0 { first_outlet_adds_at_most(stretch, reach, outlets, end - 1) }
+}
