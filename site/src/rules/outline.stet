@@ -1,0 +1,133 @@
+// The shape of a room. Its corners go clockwise, in inches from the top left of the drawing sheet.
+import json { Json }
+
+pub const sheet_width = 40 * 12
+pub const sheet_height = 30 * 12
+pub const max_corners = 32
+const shortest_wall = 6
+
+type Across = Int where 0 <= it <= sheet_width
+type Down = Int where 0 <= it <= sheet_height
+
+pub data Corner { x: Across, y: Down }
+pub Corner is Json
+
+pub table Flaw | message: Str {
+  too_few      | "A room needs at least three corners."
+  too_many     | "A room can have 32 corners at most."
+  off_sheet    | "The room has to stay on the sheet."
+  short_wall   | "A wall has to be at least 6\u{2033} long."
+  crossing     | "Walls can't cross or touch each other."
+  sharp_corner | "A corner can't be sharper than 45°."
+  inside_out   | "That would turn the room inside out."
+}
+
+pub fn corner_at(x: Int, y: Int) -> Corner {
+  Corner { x: Across.of(x) else fail Flaw.off_sheet, y: Down.of(y) else fail Flaw.off_sheet }
+}
+
+// `start` is the place on the room's edge where the wall begins.
+pub data Wall { from: Corner, to: Corner, start: Size, length: Size }
+
+pub type Outline { pub readonly corners: List<Corner> } where flaw_in(corners) is none
+pub Outline is Json
+
+pub fn Outline.new(corners: [Corner]) -> Outline {
+  if flaw_in(corners) is some(flaw) { fail flaw }
+  Outline { corners }
+}
+
+// Accepts corners that were drawn in either direction.
+pub fn Outline.drawn(corners: [Corner]) -> Outline {
+  if twice_area(corners) < 0 { Outline(corners.reversed()) } else { Outline(corners) }
+}
+
+pub fn Outline.walls(self) -> List<Wall> {
+  var walls = List<Wall>(), start = 0
+  for index, from in @corners {
+    to = @corners[(index + 1) % @corners.size]
+    length = length_between(from, to)
+    walls.push(Wall { from, to, start, length })
+    start += length
+  }
+
+  walls
+}
+
+pub fn Outline.perimeter(self) -> Size { @walls().sum(wall => Int(wall.length)) }
+
+// A slanted wall is measured to the nearest inch.
+pub fn length_between(a: Corner, b: Corner) -> Size {
+  F64(dot(a, b, b)).sqrt().round().to_int() else panic("a wall's length is finite")
+}
+
+fn flaw_in(corners: [Corner]) -> Flaw? {
+  if corners.size < 3 { return :too_few }
+  if corners.size > max_corners { return :too_many }
+  if flaw_in_walls(corners, corners.size) is some(flaw) { return flaw }
+  if twice_area(corners) <= 0 { :inside_out } else { none }
+}
+
+// Checks the walls of a room that's still being drawn.
+pub fn flaw_in_path(corners: [Corner]) -> Flaw? {
+  if corners.size > max_corners { :too_many } else { flaw_in_walls(corners, corners.size - 1) }
+}
+
+fn flaw_in_walls(corners: [Corner], wall_count: Int) -> Flaw? {
+  count = corners.size
+  for index in 0..wall_count {
+    if length_between(corners[index], corners[(index + 1) % count]) < shortest_wall {
+      return :short_wall
+    }
+  }
+
+  for later in 1..wall_count {
+    (c, d) = (corners[later], corners[(later + 1) % count])
+    for earlier in 0..later {
+      (a, b) = (corners[earlier], corners[earlier + 1])
+      if earlier + 1 == later {
+        if is_sharp(b, a, d) { return :sharp_corner }
+      } else if (later + 1) % count == earlier {
+        if is_sharp(a, b, c) { return :sharp_corner }
+      } else if walls_meet(a, b, c, d) {
+        return :crossing
+      }
+    }
+  }
+
+  none
+}
+
+fn is_sharp(corner: Corner, a: Corner, b: Corner) -> Bool {
+  dot(corner, a, b) > cross(corner, a, b).abs()
+}
+
+// Each wall has to straddle or touch the other's line. Their boxes settle it if they're in line.
+fn walls_meet(a: Corner, b: Corner, c: Corner, d: Corner) -> Bool {
+  cross(a, b, c) * cross(a, b, d) <= 0
+    and cross(c, d, a) * cross(c, d, b) <= 0
+    and ranges_meet(a.x, b.x, c.x, d.x)
+    and ranges_meet(a.y, b.y, c.y, d.y)
+}
+
+fn ranges_meet(a: Int, b: Int, c: Int, d: Int) -> Bool {
+  min(a, b) <= max(c, d) and min(c, d) <= max(a, b)
+}
+
+// The area is positive if the corners go clockwise.
+fn twice_area(corners: [Corner]) -> Int {
+  var area = 0
+  for index in 2..corners.size {
+    area += cross(corners[0], corners[index - 1], corners[index])
+  }
+
+  area
+}
+
+fn cross(origin: Corner, a: Corner, b: Corner) -> Int {
+  (a.x - origin.x) * (b.y - origin.y) - (a.y - origin.y) * (b.x - origin.x)
+}
+
+fn dot(origin: Corner, a: Corner, b: Corner) -> Int {
+  (a.x - origin.x) * (b.x - origin.x) + (a.y - origin.y) * (b.y - origin.y)
+}
