@@ -16,7 +16,7 @@ pub table Flaw | message: Str {
   too_few      | "A room needs at least three corners."
   too_many     | "A room can have 32 corners at most."
   off_sheet    | "The room has to stay on the sheet."
-  short_wall   | "A wall has to be at least 6\u{2033} long."
+  short_wall   | "A wall has to be at least 6 inches long."
   crossing     | "Walls can't cross or touch each other."
   sharp_corner | "A corner can't be sharper than 45°."
   inside_out   | "That would turn the room inside out."
