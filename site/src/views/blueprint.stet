@@ -1,0 +1,78 @@
+// Draws the room itself: the sheet, the walls and the fixtures.
+import ../drawing/frame { Frame }
+import ../drawing/trace { Spot, degrees, text_degrees }
+import ../drawing/vector { Vector, svg_points }
+import ../rules/fixture { Fixture, Kind, stretches_between }
+import ../rules/outline { Wall }
+import ../rules/room { Room }
+import ./symbols { Symbol, wall_thickness }
+
+// Labels and dimensions run in a lane just outside the walls.
+pub fn label_inset(unit: F64) -> F64 { -wall_thickness - 16.0 * unit }
+
+pub view Blueprint(frame: Frame, children: view(), ...svg) {
+  <svg
+    class="blueprint"
+    viewBox="{frame.left} {frame.top} {frame.width} {frame.height()}"
+    role="group"
+    ...
+  >
+    <pattern id="square-feet" width="12" height="12" patternUnits="userSpaceOnUse">
+      <rect class="grid-line" width="12" height="12" stroke-width={frame.unit()}/>
+    </pattern>
+    <rect
+      x={frame.left}
+      y={frame.top}
+      width={frame.width}
+      height={frame.height()}
+      fill="url(#square-feet)"
+    />
+    children()
+  </svg>
+}
+
+pub view RoomDrawing(room: Room, unit: F64) {
+  live walls = room.outline.walls()
+  live corners = svg_points(room.outline.corners.map(corner => Vector.to(corner)))
+
+  <clipPath id="indoors"><polygon points={@corners}/></clipPath>
+  <polygon class="walls" points={@corners} stroke-width={2.0 * wall_thickness}/>
+  <polygon class="floor" points={@corners}/>
+  <polygon points={@corners} fill="url(#square-feet)"/>
+
+  // Countertops go first, since sinks and ranges are set in them.
+  for index, fixture in room.fixtures.sorted_by(it => it.kind != :counter) key index {
+    <OnWall spot={Spot { wall: @walls[fixture.wall], offset: F64(fixture.offset) }}>
+      <Symbol kind={fixture.kind} width={F64(fixture.width)}/>
+    </OnWall>
+    if fixture.kind.is_break {
+      <WallLabel class="fixture-name" spot={middle_of(fixture, @walls)} unit={unit}>
+        {fixture.kind.label}
+      </WallLabel>
+    }
+  }
+}
+
+pub fn middle_of(fixture: Fixture, walls: [Wall]) -> Spot {
+  Spot { wall: walls[fixture.wall], offset: F64(fixture.offset) + F64(fixture.width) / 2.0 }
+}
+
+// Inside this, x runs along the wall from the spot, and y runs into the room.
+pub view OnWall(spot: Spot, children: view()) {
+  <g transform="translate({spot.point().x} {spot.point().y}) rotate({degrees(spot.wall)})">
+    children()
+  </g>
+}
+
+// Inside this, sizes are in pixels from the point. The style sheet enlarges it on a small screen.
+pub view Marker(point: Vector, unit: F64, turn: F64 = 0.0, children: view()) {
+  <g transform="translate({point.x.to_fixed(1)} {point.y.to_fixed(1)}) rotate({turn}) scale({unit})">
+    <g class="marker">children()</g>
+  </g>
+}
+
+pub view WallLabel(spot: Spot, unit: F64, children: view(), ...text) {
+  <Marker point={spot.point(inset: label_inset(unit))} unit={unit} turn={text_degrees(spot.wall)}>
+    <text ...>children()</text>
+  </Marker>
+}

@@ -1,0 +1,37 @@
+/* The drawing of the room. */
+.blueprint {
+  display: block;
+  width: 100%;
+  aspect-ratio: 4 / 3;
+  touch-action: none;
+  user-select: none;
+}
+
+.blueprint text {
+  fill: var(--ink);
+  font-size: 13px;
+  font-variant-numeric: tabular-nums;
+  text-anchor: middle;
+  dominant-baseline: central;
+}
+
+.blueprint polyline { fill: none; }
+.blueprint .fixture-name { fill: var(--faint-ink); font-size: 12px; font-style: italic; }
+
+.grid-line { fill: none; stroke: var(--ink); opacity: 0.07; }
+.walls { fill: none; stroke: var(--ink); }
+.floor { fill: var(--floor); }
+
+.symbol { fill: none; stroke: var(--faint-ink); stroke-width: 1.2; }
+.symbol * { vector-effect: non-scaling-stroke; }
+.symbol .opening { fill: var(--floor); stroke: none; }
+.symbol .body { fill: var(--sheet); }
+.symbol .glass { fill: color-mix(in srgb, #6fc3ff 45%, var(--sheet)); stroke: var(--ink); }
+.symbol .worktop { fill: color-mix(in srgb, var(--ink) 22%, var(--floor)); stroke: none; }
+.symbol .leaf { stroke: var(--ink); stroke-width: 2.5; }
+.symbol .dashed { stroke-dasharray: 4 4; }
+.symbol .flame { fill: #f5a05a; stroke: none; }
+
+@media (max-width: 600px) {
+  .marker { scale: 1.6; }
+}

@@ -1,0 +1,63 @@
+/* The page's frame: the top bar, the drawing board and the column beside it. */
+:root {
+  --sheet: #0f2c4f;
+  --floor: #17406f;
+  --ink: #e4efff;
+  --faint-ink: #a3c0e6;
+  --good: #3ddc97;
+  --bad: #ff5d5d;
+  --gold: #ffc94a;
+}
+
+.app {
+  max-width: 1680px;
+  margin: 0 auto;
+  padding: 0 1.25rem 1.25rem;
+}
+
+.top-bar {
+  display: flex;
+  flex-wrap: wrap;
+  align-items: center;
+  gap: 0.5rem 1.75rem;
+  padding: 0.75rem 0;
+}
+
+.top-bar h1 {
+  display: flex;
+  align-items: center;
+  gap: 0.6rem;
+  margin: 0;
+  font-size: 1.2rem;
+}
+
+.top-bar h1 svg {
+  box-sizing: content-box;
+  padding: 0.4rem;
+  border-radius: 0.5rem;
+  background: var(--sheet);
+  color: var(--gold);
+}
+
+/* The board is as wide as it can be while all of it fits in the window. */
+.workspace {
+  display: grid;
+  grid-template-columns: minmax(0, max(32rem, (100dvh - 12.5rem) * 4 / 3)) minmax(26rem, 1fr);
+  align-items: start;
+  gap: 1.5rem;
+}
+
+.board {
+  position: sticky;
+  top: 0.75rem;
+  overflow: hidden;
+  border-radius: 0.9rem;
+  background: var(--sheet);
+  color: var(--ink);
+}
+
+@media (max-width: 960px) {
+  .app { padding: 0 0.75rem 1rem; }
+  .workspace { grid-template-columns: minmax(0, 1fr); gap: 1rem; }
+  .board { position: static; }
+}
