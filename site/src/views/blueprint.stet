@@ -2,7 +2,7 @@
 import ../drawing/frame { Frame }
 import ../drawing/trace { Spot, degrees, text_degrees }
 import ../drawing/vector { Vector, svg_points }
-import ../rules/fixture { Fixture, Kind, stretches_between }
+import ../rules/fixture { Fixture }
 import ../rules/outline { Wall }
 import ../rules/room { Room }
 import ./symbols { Symbol, wall_thickness }

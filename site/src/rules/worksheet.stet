@@ -1,0 +1,37 @@
+// All that the page saves: the instructor's exercise, and the apprentice's outlets.
+import json { Json }
+import ./room { Room }
+import ./spacing { Rules }
+
+pub data Exercise { room: Room, rules: Rules }
+pub Exercise is Json
+
+pub data Outlet { key number: Int, place: Int }
+pub Outlet is Json
+
+pub data Worksheet { exercise: Exercise, outlets: List<Outlet> = [] }
+pub Worksheet is Json
+
+pub fn Worksheet.places(self) -> List<Int> { @outlets.map(outlet => outlet.place) }
+
+pub fn Worksheet.outlet(self, number: Int) -> Outlet? {
+  @outlets.first_where(outlet => outlet.number == number)
+}
+
+// Returns the new outlet's number, which is the lowest that's free.
+pub fn Worksheet.add_outlet(edit self, place: Int) -> Int {
+  var number = 1
+  while @outlet(number) is not none { number += 1 }
+  @outlets.push(Outlet { number, place })
+  number
+}
+
+pub fn Worksheet.move_outlet(edit self, number: Int, place: Int) {
+  for edit outlet in @outlets {
+    if outlet.number == number { outlet.place = place }
+  }
+}
+
+pub fn Worksheet.remove_outlet(edit self, number: Int) {
+  @outlets.retain(outlet => outlet.number != number)
+}
