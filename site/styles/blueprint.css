@@ -32,6 +32,20 @@
 .symbol .dashed { stroke-dasharray: 4 4; }
 .symbol .flame { fill: #f5a05a; stroke: none; }
 
+.band.served { stroke: var(--good); }
+.band.too-far { stroke: var(--bad); }
+.band.exempt { stroke: #8496ad; }
+
+.grip { fill: transparent; stroke: transparent; }
+
+.outlet { cursor: grab; outline: none; }
+.outlet .stem { stroke: white; stroke-width: 3; vector-effect: non-scaling-stroke; }
+.outlet .face { fill: white; stroke: var(--sheet); stroke-width: 1.5; }
+.outlet .halo { fill: white; opacity: 0; transition: opacity 0.12s; }
+.outlet:hover .halo { opacity: 0.2; }
+.outlet.chosen .halo { opacity: 0.4; }
+.outlet text { fill: var(--sheet); font-weight: 700; }
+
 @media (max-width: 600px) {
   .marker { scale: 1.6; }
 }

@@ -39,6 +39,8 @@
   color: var(--gold);
 }
 
+.tools { --gap: 0.35rem; margin-inline-start: auto; }
+
 /* The board is as wide as it can be while all of it fits in the window. */
 .workspace {
   display: grid;
@@ -55,6 +57,19 @@
   background: var(--sheet);
   color: var(--ink);
 }
+
+.board-bar {
+  display: flex;
+  flex-wrap: wrap;
+  align-items: center;
+  gap: 0.5rem;
+  min-height: 3.5rem;
+  padding: 0.5rem 1rem;
+  background: rgb(0 0 0 / 0.25);
+}
+
+.board-bar p { flex: 1 1 12rem; margin: 0; color: var(--faint-ink); }
+.board-bar strong { color: var(--ink); }
 
 @media (max-width: 960px) {
   .app { padding: 0 0.75rem 1rem; }

@@ -33,7 +33,8 @@ pub fn Frame.height(self) -> F64 { @width * shape }
 // The inches in one pixel of a symbol, which keeps its size on screen however large the room is.
 pub fn Frame.unit(self) -> F64 { @width / design_width }
 
-// Takes fractions of the plan's width and height.
-pub fn Frame.point_at(self, across: F64, down: F64) -> Vector {
-  Vector { x: @left + across * @width, y: @top + down * @height() }
+// The event has to come from a handler on the plan itself.
+pub fn Frame.point_under(self, event: PointerEvent) -> Vector {
+  inches_a_pixel = @width / event.width
+  Vector { x: @left + event.x * inches_a_pixel, y: @top + event.y * inches_a_pixel }
 }

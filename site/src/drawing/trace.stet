@@ -2,7 +2,7 @@
 //
 // An inset is a distance from the wall into the room, so a negative one is outside.
 import ../rules/outline { Wall }
-import ./vector { Vector }
+import ./vector { Vector, whole }
 
 pub fn heading(wall: Wall) -> Vector {
   run = Vector.to(wall.to).minus(Vector.to(wall.from))
@@ -28,4 +28,62 @@ pub fn Spot.point(self, inset: F64 = 0.0) -> Vector {
   from.plus(along).plus(inward(@wall).times(inset))
 }
 
-pub fn Spot.place(self) -> F64 { F64(@wall.start) + @offset }
+pub fn Spot.place(self) -> Int { @wall.start + whole(@offset) }
+
+pub fn spot_at(walls: [Wall], place: Int) -> Spot {
+  wall = walls.last_where(it => it.start <= place) else panic("the first wall starts at 0")
+  Spot { wall, offset: F64(place - wall.start) }
+}
+
+pub fn nearest_on(wall: Wall, point: Vector) -> Spot {
+  along = point.minus(Vector.to(wall.from)).dot(heading(wall))
+  Spot { wall, offset: along.clamp(0.0, F64(wall.length)) }
+}
+
+pub fn nearest_spot(walls: [Wall], point: Vector) -> Spot {
+  spots = walls.map(wall => nearest_on(wall, point))
+  spots.min_by(spot => spot.point().distance_to(point)) else panic("a room has walls")
+}
+
+// The straight part of a run that lies along one wall.
+data Leg { wall: Wall, from: F64, to: F64 }
+
+fn legs(walls: [Wall], start: Int, length: Int) -> List<Leg> {
+  perimeter = walls.sum(wall => Int(wall.length))
+  var found = List<Leg>()
+  for lap in [0, perimeter] {
+    for wall in walls {
+      from = max(start - lap - wall.start, 0)
+      to = min(start + length - lap - wall.start, wall.length)
+      if from < to { found.push(Leg { wall, from: F64(from), to: F64(to) }) }
+    }
+  }
+
+  found
+}
+
+// Follows the walls clockwise from a place, and is mitered at each corner.
+pub fn path_along(walls: [Wall], start: Int, length: Int, inset: F64 = 0.0) -> List<Vector> {
+  parts = legs(walls, start, length)
+  first = parts.first() else return []
+  var points: List<Vector> = [Spot { wall: first.wall, offset: first.from }.point(inset: inset)]
+  for index, leg in parts {
+    points.push(match parts.get(index + 1) {
+      some(next) => miter(leg.wall, next.wall, inset)
+      none => Spot { wall: leg.wall, offset: leg.to }.point(inset: inset)
+    })
+  }
+
+  points
+}
+
+fn miter(before: Wall, after: Wall, inset: F64) -> Vector {
+  (a, b) = (inward(before), inward(after))
+  Vector.to(before.to).plus(a.plus(b).times(inset / (1.0 + a.dot(b))))
+}
+
+// A run's label goes halfway along its longest leg, where it's clear of the corners.
+pub fn label_spot(walls: [Wall], start: Int, length: Int) -> Spot {
+  leg = legs(walls, start, length).max_by(it => it.to - it.from) else return spot_at(walls, start)
+  Spot { wall: leg.wall, offset: (leg.from + leg.to) / 2.0 }
+}

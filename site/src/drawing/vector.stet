@@ -21,3 +21,9 @@ pub fn Vector.distance_to(self, other: Vector) -> F64 { @minus(other).length() }
 pub fn svg_points(points: [Vector]) -> Text {
   points.map(point => "{point.x.to_fixed(1)},{point.y.to_fixed(1)}").join(" ")
 }
+
+// Rounds to the nearest multiple of `step` inches.
+pub fn whole(inches: F64, step: Int = 1) -> Int {
+  steps = (inches / F64(step)).round().to_int() else panic("a position is finite")
+  steps * step
+}

@@ -1,5 +1,6 @@
 // Marks a worksheet. Every color and figure that the page shows comes from here.
 import ./answer { model_answer, no_passing_layout_has_fewer }
+import ./length { in_words }
 import ./room { Room }
 import ./spacing { Rule, gaps, is_served, passes }
 import ./stretch { Stretch, inch_before }
@@ -79,12 +80,10 @@ fn offsets_on(stretch: Stretch, places: [Int]) -> List<Int> {
   places.filter(place => stretch.has(place)).map(place => stretch.offset_of(place)).sorted()
 }
 
-// Names what lies just beyond one end of a stretch.
+// Names what lies just beyond one end of a stretch. A loop is cut open at a corner to be shown.
 fn landmark(room: Room, stretch: Stretch, beyond: Int) -> Text {
-  if room.footprints().first_where(it => it.kind.is_break and it.has(beyond)) is some(footprint) {
-    return "the {footprint.kind.noun()}"
-  }
-
+  if stretch.is_loop() { return "the first corner" }
+  if room.break_at(beyond) is some(kind) { return "the {kind.noun()}" }
   if stretch.surface == :wall { return "the countertop" }
   if beyond == stretch.place_at(stretch.length) { "its right end" } else { "its left end" }
 }
@@ -95,6 +94,15 @@ fn letter_for(index: Size) -> Text {
 }
 
 pub fn Review.inches_too_far(self) -> Int { @findings.sum(finding => finding.inches_too_far()) }
+
+pub fn Review.finding_at(self, place: Int) -> Finding? {
+  @findings.first_where(finding => finding.stretch.has(place))
+}
+
+pub fn Review.whereabouts(self, place: Int) -> Text {
+  finding = @finding_at(place) else return "on no stretch"
+  "on {finding.name()}, {in_words(finding.stretch.offset_of(place))} from {finding.starts_at}"
+}
 
 pub fn Finding.inches_too_far(self) -> Int { @gaps.sum(gap => Int(gap.length)) }
 

@@ -45,6 +45,10 @@ pub fn Room.footprints(self) -> List<Footprint> {
   })
 }
 
+pub fn Room.break_at(self, place: Int) -> Kind? {
+  @footprints().first_where(it => it.kind.is_break and it.has(place))?.kind
+}
+
 pub fn Room.stretches(self) -> List<Stretch> {
   claim are_separate(result)
 

@@ -1,0 +1,88 @@
+// Holds the worksheet, with its history and any drag that's under way.
+//
+// A drag changes only a draft. That's saved as one step when the drag ends, and is thrown away if
+// anything interrupts it.
+import storage
+import extra/undo
+import ../rules/review { Review }
+import ../rules/sample { sample_room }
+import ../rules/spacing { Rules }
+import ../rules/worksheet { Exercise, Worksheet }
+
+pub type Grip = outlet(number: Int)
+
+data Drag { grip: Grip, draft: Worksheet, pointer: Int, x: F64, y: F64, has_moved: Bool = false }
+
+// A pointer may wobble by this many pixels during a click without moving anything.
+const wobble = 3.0
+
+live saved = storage.slot(
+  "worksheet",
+  Worksheet { exercise: Exercise { room: sample_room(), rules: Rules {} } },
+  on.outside_change: forget_history(),
+)
+
+var history = undo.History<Worksheet>.new()
+var drag: Drag? = none
+
+pub live sheet: Worksheet = @drag?.draft else @saved.value
+pub live room = @sheet.exercise.room
+pub live walls = @room.outline.walls()
+pub live review = Review(@sheet)
+pub live is_dragging = @drag is not none
+pub live can_undo = @history.can_undo()
+pub live can_redo = @history.can_redo()
+
+// With `joins_last_step`, one Undo takes back this change and the one before, as for a held key.
+pub fn commit(next: Worksheet, joins_last_step: Bool = false) {
+  @drag = none
+  if next == @saved.value { return }
+  if not joins_last_step { @history.record(@saved.value) }
+  @saved.set(next)
+}
+
+pub fn step_back() {
+  if @is_dragging { return cancel_drag() }
+  var restored = copy @saved.value
+  if @history.undo(edit restored) { @saved.set(restored) }
+}
+
+pub fn step_forward() {
+  cancel_drag()
+  var restored = copy @saved.value
+  if @history.redo(edit restored) { @saved.set(restored) }
+}
+
+// Undo would otherwise erase what another tab has done.
+fn forget_history() {
+  cancel_drag()
+  @history.clear()
+}
+
+// Only the main button starts a drag, and a second finger doesn't take over from the first.
+pub fn can_begin_drag(event: PointerEvent) -> Bool { event.button == 0 and not @is_dragging }
+
+pub fn begin_drag(event: PointerEvent, grip: Grip, draft: Worksheet) {
+  @drag = Drag { grip, draft, pointer: event.id, x: event.client_x, y: event.client_y }
+}
+
+// Returns what this pointer is dragging, once it has really moved.
+pub fn follow(event: PointerEvent) -> Grip? {
+  if edit @drag is some(drag) and drag.pointer == event.id {
+    distance = (event.client_x - drag.x).hypot(event.client_y - drag.y)
+    if distance > wobble { drag.has_moved = true }
+    if drag.has_moved { return drag.grip }
+  }
+
+  none
+}
+
+pub fn preview(draft: Worksheet) {
+  if edit @drag is some(drag) { drag.draft = draft }
+}
+
+pub fn end_drag(event: PointerEvent) {
+  if @drag?.pointer == event.id { commit(@sheet) }
+}
+
+pub fn cancel_drag() { @drag = none }

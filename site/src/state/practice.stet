@@ -1,0 +1,61 @@
+// What an apprentice does: placing, sliding and removing outlets.
+import widgets/toasts
+import ../rules/mounting { nearest_mount, slide }
+import ../rules/stretch { Stretch }
+import ../rules/worksheet { Outlet, Worksheet }
+import ./desk
+
+var chosen_number: Int? = none
+
+pub live chosen: Outlet? = if @chosen_number is some(number) {
+  desk.sheet.outlet(number)
+} else {
+  none
+}
+
+pub fn choose(number: Int?) { @chosen_number = number }
+
+// Adds an outlet on one of the stretches, and keeps hold of it until the pointer is let go.
+pub fn place_and_grab(event: PointerEvent, stretches: [Stretch], place: Int) {
+  var next = copy desk.sheet
+  number = next.add_outlet(nearest_mount(stretches, place) else return)
+  choose(number)
+  desk.begin_drag(event, :outlet(number), next)
+}
+
+pub fn press_wall(event: PointerEvent, place: Int) {
+  if desk.room.break_at(place) is some(kind) {
+    toasts.show("An outlet can't go where the {kind.noun()} is.")
+  } else {
+    place_and_grab(event, desk.review.stretches, place)
+  }
+}
+
+pub fn grab(event: PointerEvent, number: Int) {
+  if not desk.can_begin_drag(event) { return }
+  choose(number)
+  desk.begin_drag(event, :outlet(number), desk.sheet)
+}
+
+pub fn drag_to(event: PointerEvent, stretches: [Stretch], place: Int) {
+  some(:outlet(number)) = desk.follow(event) else return
+  var next = copy desk.sheet
+  next.move_outlet(number, nearest_mount(stretches, place) else return)
+  desk.preview(next)
+}
+
+pub fn slide_chosen(inches: Int, is_repeat: Bool = false) {
+  outlet = @chosen else return
+  var next = copy desk.sheet
+  next.move_outlet(outlet.number, slide(desk.review.stretches, outlet.place, inches) else return)
+  desk.commit(next, joins_last_step: is_repeat)
+}
+
+pub fn remove_chosen() {
+  outlet = @chosen else return
+  var next = copy desk.sheet
+  next.remove_outlet(outlet.number)
+  desk.commit(next)
+}
+
+pub fn clear_outlets() { desk.commit(Worksheet { exercise: desk.sheet.exercise }) }

@@ -1,0 +1,29 @@
+// Steps that the page tests share. Points are in inches on the drawing sheet.
+import test_tabs { BrowserTab, css, open_tab }
+
+pub fn open_page() -> BrowserTab {
+  tab = open_tab("/")
+  tab.resize(1440, 1000)
+  tab
+}
+
+pub fn point(tab: BrowserTab, x: Int, y: Int) { tab.point_at(css(".blueprint"), F64(x), F64(y)) }
+
+pub fn hold(tab: BrowserTab, x: Int, y: Int) {
+  point(tab, x, y)
+  tab.pointer_down()
+}
+
+pub fn release(tab: BrowserTab, x: Int, y: Int) {
+  point(tab, x, y)
+  tab.pointer_up()
+}
+
+pub fn click_plan(tab: BrowserTab, x: Int, y: Int) {
+  hold(tab, x, y)
+  tab.pointer_up()
+}
+
+pub fn whereabouts(tab: BrowserTab, number: Int) -> Text? {
+  tab.attribute(css(".outlet[aria-label='Outlet {number}']"), "aria-valuetext")
+}

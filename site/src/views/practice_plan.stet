@@ -1,0 +1,98 @@
+// The plan on which an apprentice places outlets.
+import ../drawing/frame { Frame }
+import ../drawing/trace { Spot, nearest_spot, path_along, spot_at }
+import ../drawing/vector { svg_points }
+import ../rules/review { Finding }
+import ../rules/stretch { Stretch }
+import ../rules/worksheet { Outlet }
+import ../state/desk
+import ../state/practice
+import ./blueprint { Blueprint, Marker, RoomDrawing }
+import ./symbols { wall_thickness }
+
+live frame = Frame.around(desk.room.outline)
+live unit = @frame.unit()
+
+pub view PracticePlan() {
+  <Blueprint
+    frame={@frame}
+    aria-label="Floor plan"
+    on.pointerdown={press(event)}
+    on.pointermove={move(event)}
+    on.pointerup={desk.end_drag(event)}
+    on.pointercancel={desk.cancel_drag()}
+  >
+    <RoomDrawing room={desk.room} unit={@unit}/>
+    <g clip-path="url(#indoors)">
+      for finding in desk.review.findings { <Coverage finding={finding}/> }
+    </g>
+    for outlet in desk.sheet.outlets { <OutletOnPlan outlet={outlet}/> }
+  </Blueprint>
+}
+
+// Anywhere on a countertop is close enough to mean the wall behind it.
+fn wall_under(event: PointerEvent) -> Spot? {
+  point = @frame.point_under(event)
+  spot = nearest_spot(desk.walls, point)
+  if spot.point().distance_to(point) <= 26.0 { spot } else { none }
+}
+
+fn press(event: PointerEvent) {
+  if not desk.can_begin_drag(event) { return }
+  match wall_under(event) {
+    some(spot) => practice.press_wall(event, spot.place())
+    none => practice.choose(none)
+  }
+}
+
+fn move(event: PointerEvent) {
+  spot = nearest_spot(desk.walls, @frame.point_under(event))
+  practice.drag_to(event, desk.review.stretches, spot.place())
+}
+
+view Coverage(finding: Finding) {
+  <Band
+    run={finding.stretch}
+    class={if finding.is_exempt { "band exempt" } else { "band served" }}
+  />
+  for gap in finding.gaps key gap.start { <Band run={gap} class="band too-far"/> }
+}
+
+view Band(run: Stretch, ...polyline) {
+  <polyline
+    points={svg_points(path_along(desk.walls, run.start, run.length))}
+    stroke-width={18.0 * @unit}
+    ...
+  />
+}
+
+view OutletOnPlan(outlet: Outlet) {
+  live spot = spot_at(desk.walls, outlet.place)
+  live center = @spot.point(inset: 26.0 * @unit)
+
+  <g
+    class="outlet"
+    class.chosen={practice.chosen == outlet}
+    role="slider"
+    tabindex="0"
+    aria-label="Outlet {outlet.number}"
+    aria-valuemax={desk.room.outline.perimeter()}
+    aria-valuenow={outlet.place}
+    aria-valuetext={desk.review.whereabouts(outlet.place)}
+    on.focus={practice.choose(outlet.number)}
+    on.pointerdown={practice.grab(event, outlet.number)}
+  >
+    // A press on the wall right behind an outlet takes hold of it, and doesn't add another.
+    <polyline
+      class="grip"
+      points={svg_points([@spot.point(inset: -wall_thickness), @center])}
+      stroke-width={14.0 * @unit}
+    />
+    <polyline class="stem" points={svg_points([@spot.point(), @center])}/>
+    <Marker point={@center} unit={@unit}>
+      <circle class="halo" r="18"/>
+      <circle class="face" r="12"/>
+      <text>"{outlet.number}"</text>
+    </Marker>
+  </g>
+}

@@ -1,0 +1,49 @@
+import test_tabs { css }
+import ../steps { click_plan, hold, open_page, point, release, whereabouts }
+
+with test_tabs
+
+test "a click adds an outlet, whose reach follows the wall around the corner" {
+  tab = open_page()
+  click_plan(tab, 360, 72)
+  expect tab.texts(css(".whereabouts")) == ["Outlet 1 on Wall B, 11 ft from the countertop"]
+  expect tab.count(css(".band.too-far[points='228.0,72.0 288.0,72.0']")) == 1
+  expect tab.count(css(".band.too-far[points='384.0,120.0 384.0,138.0']")) == 1
+  expect tab.attribute(css(".band.exempt"), "points") == "96.0,168.0 96.0,159.0"
+}
+
+test "an outlet can't be put in a doorway or in the middle of the floor" {
+  tab = open_page()
+  click_plan(tab, 250, 276)
+  expect tab.is_visible("An outlet can't go where the door is.")
+  click_plan(tab, 280, 170)
+  expect tab.count(css(".outlet")) == 0 and tab.is_disabled("Undo")
+}
+
+test "a drag goes around a corner, stops short of the fireplace, and is one step to undo" {
+  tab = open_page()
+  click_plan(tab, 360, 72)
+  hold(tab, 360, 84)
+  point(tab, 380, 100)
+  expect whereabouts(tab, 1) == "on Wall B, 15 ft 4 in from the countertop"
+  release(tab, 380, 150)
+  expect whereabouts(tab, 1) == "on Wall B, 18 ft 5 in from the countertop"
+  tab.click("Undo")
+  expect whereabouts(tab, 1) == "on Wall B, 11 ft from the countertop"
+  tab.click("Redo")
+  tab.reload()
+  expect whereabouts(tab, 1) == "on Wall B, 18 ft 5 in from the countertop"
+}
+
+test "a second click on an outlet doesn't add another, and its buttons slide and remove it" {
+  tab = open_page()
+  click_plan(tab, 300, 72)
+  click_plan(tab, 300, 72)
+  expect tab.count(css(".outlet")) == 1
+  tab.click("An inch clockwise")
+  expect whereabouts(tab, 1) == "on Wall B, 6 ft 1 in from the countertop"
+  tab.click("An inch counterclockwise")
+  expect whereabouts(tab, 1) == "on Wall B, 6 ft from the countertop"
+  tab.click("Remove")
+  expect tab.count(css(".outlet")) == 0
+}
