@@ -36,6 +36,29 @@
 .band.too-far { stroke: var(--bad); }
 .band.exempt { stroke: #8496ad; }
 
+.dimension { color: var(--faint-ink); }
+.dimension.too-long { color: #ffa3a3; }
+.dimension polyline { stroke: currentColor; vector-effect: non-scaling-stroke; }
+.dimension circle { fill: currentColor; }
+
+/* A wide outline in the sheet's color clears the line from behind the figure. */
+.dimension text {
+  fill: currentColor;
+  font-weight: 600;
+  stroke: var(--sheet);
+  stroke-width: 9;
+  stroke-linejoin: round;
+  paint-order: stroke;
+}
+
+.stretch-letter rect { fill: var(--faint-ink); }
+.stretch-letter text { fill: var(--sheet); font-size: 12px; font-weight: 700; }
+
+.tape { fill: var(--gold); pointer-events: none; }
+.tape .blade { stroke: var(--gold); }
+.tape .graduations { stroke: #5b4300; stroke-width: 2; stroke-dasharray: 0.4 2.6; }
+.tape text { fill: #2b2000; font-weight: 600; }
+
 .grip { fill: transparent; stroke: transparent; }
 
 .outlet { cursor: grab; outline: none; }

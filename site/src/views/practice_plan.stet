@@ -8,7 +8,10 @@ import ../rules/worksheet { Outlet }
 import ../state/desk
 import ../state/practice
 import ./blueprint { Blueprint, Marker, RoomDrawing }
+import ./dimensions { Dimensions, Tape }
 import ./symbols { wall_thickness }
+
+var hovered: Int? = none
 
 live frame = Frame.around(desk.room.outline)
 live unit = @frame.unit()
@@ -20,13 +23,20 @@ pub view PracticePlan() {
     on.pointerdown={press(event)}
     on.pointermove={move(event)}
     on.pointerup={desk.end_drag(event)}
+    on.pointerleave={@hovered = none}
     on.pointercancel={desk.cancel_drag()}
   >
     <RoomDrawing room={desk.room} unit={@unit}/>
     <g clip-path="url(#indoors)">
       for finding in desk.review.findings { <Coverage finding={finding}/> }
     </g>
+    for finding in desk.review.findings {
+      <Dimensions finding={finding} walls={desk.walls} unit={@unit}/>
+    }
     for outlet in desk.sheet.outlets { <OutletOnPlan outlet={outlet}/> }
+    if @hovered is some(place) and desk.review.finding_at(place) is some(finding) {
+      <Tape finding={finding} place={place} walls={desk.walls} unit={@unit}/>
+    }
   </Blueprint>
 }
 
@@ -38,6 +48,7 @@ fn wall_under(event: PointerEvent) -> Spot? {
 }
 
 fn press(event: PointerEvent) {
+  @hovered = none
   if not desk.can_begin_drag(event) { return }
   match wall_under(event) {
     some(spot) => practice.press_wall(event, spot.place())
@@ -46,6 +57,7 @@ fn press(event: PointerEvent) {
 }
 
 fn move(event: PointerEvent) {
+  @hovered = if desk.is_dragging { none } else { wall_under(event)?.place() }
   spot = nearest_spot(desk.walls, @frame.point_under(event))
   practice.drag_to(event, desk.review.stretches, spot.place())
 }

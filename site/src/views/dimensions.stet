@@ -1,0 +1,73 @@
+// The measurements that are drawn on the plan.
+import ../drawing/trace { label_spot, path_along, spot_at }
+import ../drawing/vector { svg_points }
+import ../rules/length { in_marks }
+import ../rules/measure { Measure, measures, way_to_outlet }
+import ../rules/outline { Wall }
+import ../rules/review { Finding }
+import ./blueprint { Marker, WallLabel, label_inset }
+import ./symbols { wall_thickness }
+
+// A stretch's letter, and the dimension lines that run around the outside of its corners.
+pub view Dimensions(finding: Finding, walls: [Wall], unit: F64) {
+  live middle = label_spot(walls, finding.stretch.start, finding.stretch.length)
+
+  for index, measure in measures(finding) key index {
+    <Dimension finding={finding} measure={measure} walls={walls} unit={unit}/>
+  }
+  <Marker point={@middle.point(inset: label_inset(unit) - 26.0 * unit)} unit={unit}>
+    <g class="stretch-letter">
+      <rect x="-9" y="-9" width="18" height="18" rx="4"/>
+      <text>{finding.letter}</text>
+    </g>
+  </Marker>
+}
+
+view Dimension(finding: Finding, measure: Measure, walls: [Wall], unit: F64) {
+  live start = finding.stretch.place_at(measure.offset)
+  live points = path_along(walls, @start, measure.length, inset: label_inset(unit))
+  live label = in_marks(measure.length)
+
+  <g class="dimension" class.too-long={measure.is_too_long(finding)}>
+    <polyline points={svg_points(@points)}/>
+    for index in [0, @points.size - 1] {
+      <circle cx={@points[index].x} cy={@points[index].y} r={2.5 * unit}/>
+    }
+    if F64(measure.length) / unit > 7.0 * F64(@label.size) {
+      <WallLabel spot={label_spot(walls, @start, measure.length)} unit={unit}>{@label}</WallLabel>
+    }
+  </g>
+}
+
+// A tape measure from a place on the wall to its nearest outlet.
+pub view Tape(finding: Finding, place: Int, walls: [Wall], unit: F64) {
+  live way = way_to_outlet(finding, finding.stretch.offset_of(place))
+  live reading = tape_reading(finding, @way)
+  live width = 7.0 * F64(@reading.size) + 12.0
+
+  <g class="tape">
+    if @way is some(way) {
+      points = path_along(
+        walls,
+        finding.stretch.place_at(way.offset),
+        way.length,
+        inset: -wall_thickness / 2.0,
+      )
+      <polyline class="blade" points={svg_points(points)} stroke-width={wall_thickness}/>
+      <polyline class="graduations" points={svg_points(points)}/>
+    }
+    <Marker point={spot_at(walls, place).point()} unit={unit}><circle r="5"/></Marker>
+    <Marker point={spot_at(walls, place).point(inset: 84.0 * unit)} unit={unit}>
+      <rect x={-@width / 2.0} y="-12" width={@width} height="24" rx="12"/>
+      <text>{@reading}</text>
+    </Marker>
+  </g>
+}
+
+fn tape_reading(finding: Finding, way: Measure?) -> Text {
+  if way is some(found) and (found.from else found.to) is some(number) {
+    return "{in_marks(found.length)} to outlet {number}"
+  }
+
+  if finding.is_exempt { "No outlet needed" } else { "No outlet on {finding.letter} yet" }
+}

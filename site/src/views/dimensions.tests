@@ -1,0 +1,24 @@
+import test_tabs { css }
+import ../steps { click_plan, open_page, point }
+
+with test_tabs
+
+test "each stretch's dimension is split at its outlets" {
+  tab = open_page()
+  expect tab.texts(css(".dimension text")) == [`4'6"`, `18'6"`, `16'`, `8'6"`, `5'6"`, `9"`, `8'9"`]
+  click_plan(tab, 300, 72)
+  expect tab.texts(css(".dimension:not(.too-long) text")) == [`6'`, `9"`]
+  expect tab.texts(css(".dimension.too-long text"))[1] == `12'6"`
+}
+
+test "the tape goes around a corner, but never across the doorway" {
+  tab = open_page()
+  click_plan(tab, 276, 276)
+  point(tab, 384, 252)
+  expect tab.texts(css(".tape text")) == ["11' to outlet 1"]
+  expect tab.attribute(css(".tape .blade"), "points") == "386.5,252.0 386.5,278.5 276.0,278.5"
+  point(tab, 228, 276)
+  expect tab.texts(css(".tape text")) == ["No outlet on D yet"]
+  tab.hover("Undo")
+  expect tab.count(css(".tape")) == 0
+}
