@@ -1,5 +1,6 @@
 @import "stet/look";
 @import "./styles/frame.css";
 @import "./styles/blueprint.css";
+@import "./styles/practice.css";
 
 @palette { color: #1d5aa8; gray: cool }

@@ -5,6 +5,8 @@ import ./state/desk
 import ./state/practice
 import ./views/outlet_bar { OutletBar }
 import ./views/practice_plan { PracticePlan }
+import ./views/score { Score }
+import ./views/unrolled { Unrolled }
 
 view Page() {
   <div class="app">
@@ -14,6 +16,7 @@ view Page() {
         <PracticePlan/>
         <OutletBar/>
       </section>
+      <div class="side"><Score/><Unrolled/></div>
     </main>
     <toasts.ToastList/>
     <tooltips.Tooltips/>

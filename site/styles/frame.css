@@ -58,6 +58,8 @@
   color: var(--ink);
 }
 
+.side { display: grid; gap: 1rem; }
+
 .board-bar {
   display: flex;
   flex-wrap: wrap;

@@ -1,6 +1,8 @@
 // What an apprentice does: placing, sliding and removing outlets.
 import widgets/toasts
+import ../rules/measure { measures }
 import ../rules/mounting { nearest_mount, slide }
+import ../rules/review { Finding }
 import ../rules/stretch { Stretch }
 import ../rules/worksheet { Outlet, Worksheet }
 import ./desk
@@ -21,6 +23,15 @@ pub fn place_and_grab(event: PointerEvent, stretches: [Stretch], place: Int) {
   number = next.add_outlet(nearest_mount(stretches, place) else return)
   choose(number)
   desk.begin_drag(event, :outlet(number), next)
+}
+
+// Adds an outlet halfway along the longest part of a stretch that has none.
+pub fn add_to(finding: Finding) {
+  stretch = finding.stretch
+  longest = measures(finding).max_by(measure => measure.length) else return
+  var next = copy desk.sheet
+  choose(next.add_outlet(stretch.place_at((longest.offset + longest.length / 2) % stretch.length)))
+  desk.commit(next)
 }
 
 pub fn press_wall(event: PointerEvent, place: Int) {

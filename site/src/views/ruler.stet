@@ -1,0 +1,95 @@
+// One stretch, unrolled into a straight line along which outlets can be slid.
+import ../drawing/vector { whole }
+import ../rules/length { in_marks }
+import ../rules/measure { measures }
+import ../rules/review { Finding }
+import ../rules/stretch { Stretch }
+import ../state/desk
+import ../state/practice
+
+// `share` is how much of the available width the ruler takes, from 0 to 1.
+pub view Ruler(finding: Finding, share: F64) {
+  live stretch = finding.stretch
+
+  <div
+    class="ruler"
+    aria-hidden="true"
+    style.width="{100.0 * share}%"
+    on.pointerdown={press(event, @stretch)}
+    on.pointermove={practice.drag_to(event, [@stretch], place_under(event, @stretch))}
+    on.pointerup={desk.end_drag(event)}
+    on.pointercancel={desk.cancel_drag()}
+  >
+    <Bar finding={finding}/>
+    <Figures finding={finding}/>
+    for offset in finding.corners {
+      <div class="fold" style.left="{percent(offset, @stretch)}%"></div>
+    }
+    for outlet in finding.outlets {
+      <div
+        class="peg"
+        class.chosen={practice.chosen?.number == outlet.number}
+        style.left="{percent(outlet.offset, @stretch)}%"
+        on.pointerdown={practice.grab(event, outlet.number)}
+      >
+        "{outlet.number}"
+      </div>
+    }
+  </div>
+}
+
+view Bar(finding: Finding) {
+  live stretch = finding.stretch
+
+  <div class="bar" class.exempt={finding.is_exempt}>
+    for gap in finding.gaps key gap.start {
+      for piece in pieces(@stretch, @stretch.offset_of(gap.start), gap.length) {
+        <div
+          class="too-far"
+          style.left="{percent(piece.offset, @stretch)}%"
+          style.width="{percent(piece.length, @stretch)}%"
+        ></div>
+      }
+    }
+    <div class="foot-marks" style.background-size="{percent(12, @stretch)}% 35%"></div>
+  </div>
+}
+
+view Figures(finding: Finding) {
+  live stretch = finding.stretch
+
+  for index, measure in measures(finding) key index {
+    for piece in pieces(@stretch, measure.offset, measure.length) {
+      <div
+        class="figure"
+        class.too-long={measure.is_too_long(finding)}
+        style.left="{percent(piece.offset, @stretch)}%"
+        style.width="{percent(piece.length, @stretch)}%"
+      >
+        <span>{in_marks(piece.length)}</span>
+      </div>
+    }
+  }
+}
+
+data Piece { key offset: Int, length: Int }
+
+// A run that passes the place where a loop was cut open shows at both ends of its ruler.
+fn pieces(stretch: Stretch, offset: Int, length: Int) -> List<Piece> {
+  overrun = offset + length - stretch.length
+  if overrun <= 0 { return [Piece { offset, length }] }
+  [Piece { offset, length: length - overrun }, Piece { offset: 0, length: overrun }]
+}
+
+fn percent(inches: Int, stretch: Stretch) -> F64 { F64(100 * inches) / F64(stretch.length) }
+
+fn place_under(event: PointerEvent, stretch: Stretch) -> Int {
+  offset = whole(event.x / event.width * F64(stretch.length))
+  stretch.place_at(offset.clamp(0, stretch.length - 1))
+}
+
+fn press(event: PointerEvent, stretch: Stretch) {
+  if desk.can_begin_drag(event) {
+    practice.place_and_grab(event, [stretch], place_under(event, stretch))
+  }
+}

@@ -1,0 +1,68 @@
+// The list of the room's stretches.
+import icons { Icon }
+import ../rules/length { in_words }
+import ../rules/review { Finding }
+import ../state/desk
+import ../state/practice
+import ./ruler { Ruler }
+
+pub view Unrolled() {
+  <section class="unrolled">
+    <header>
+      <h2>"The walls, unrolled"</h2>
+      <ul class="legend">
+        <li><i class="swatch"></i>"In reach"</li>
+        <li><i class="swatch too-far"></i>"Too far"</li>
+        <li><i class="fold"></i>"Corner"</li>
+      </ul>
+    </header>
+    if desk.review.findings.is_empty() {
+      <p class="empty">"Openings and appliances fill every wall, so there's nothing to measure."</p>
+    }
+    <ol>
+      for finding in desk.review.findings { <StretchRow finding={finding}/> }
+    </ol>
+  </section>
+}
+
+view StretchRow(finding: Finding) {
+  <li class="stretch" data-letter={finding.letter}>
+    <header>
+      <h3>{finding.name()}</h3>
+      <p class="extent">{extent(finding)}</p>
+      <Verdict finding={finding}/>
+      <button
+        class="ghost icon small"
+        aria-label="Add an outlet to {finding.name()}"
+        data-tip="Add an outlet"
+        on.click={practice.add_to(finding)}
+      >
+        <Icon name={icons.plus}/>
+      </button>
+    </header>
+    <Ruler finding={finding} share={share_of_width(finding)}/>
+  </li>
+}
+
+view Verdict(finding: Finding) {
+  if finding.grade() == :failing {
+    <span class="badge danger">"{in_words(finding.inches_too_far())} too far"</span>
+  } else if finding.is_exempt {
+    <span class="badge">"Needs none"</span>
+  } else {
+    <span class="badge success">"Passes"</span>
+  }
+}
+
+fn extent(finding: Finding) -> Text {
+  length = in_words(finding.stretch.length)
+  if finding.stretch.is_loop() { return "{length} around the whole room, so its ends join" }
+  "{length} from {finding.starts_at} to {finding.ends_at}"
+}
+
+// Rulers of one surface share a scale, except that a very short one is enlarged to be usable.
+fn share_of_width(finding: Finding) -> F64 {
+  alike = desk.review.stretches.filter(stretch => stretch.surface == finding.stretch.surface)
+  longest = alike.map(stretch => stretch.length).max() else finding.stretch.length
+  max(F64(finding.stretch.length) / F64(longest), 0.16)
+}

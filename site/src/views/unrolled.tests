@@ -1,0 +1,58 @@
+import test_tabs { BrowserTab, css, open_tab }
+import ../steps { open_page, whereabouts }
+
+with test_tabs
+
+// Wall C is 192 inches long.
+fn point_along_wall_c(tab: BrowserTab, inches: F64) {
+  ruler = css("[data-letter=C] .ruler")
+  tab.point_at(ruler, tab.bounding_box(ruler).width * inches / 192.0, 14.0)
+}
+
+test "every stretch is listed with its length, its ends and how much is too far" {
+  tab = open_tab("/")
+  expect tab.texts(css(".extent")) == [
+    "4 ft 6 in from the sink to its right end",
+    "18 ft 6 in from the countertop to the fireplace",
+    "16 ft from the fireplace to the door",
+    "8 ft 6 in from the door to the archway",
+    "5 ft 6 in from the archway to the fridge",
+    "9 in from the fridge to the range",
+    "8 ft 9 in from the range to the sink",
+  ]
+
+  tab.click("Add an outlet to Wall C")
+  tab.click("Add an outlet to Wall D")
+  expect tab.texts(css(".stretch .badge")) == [
+    "4 ft 6 in too far", "18 ft 6 in too far", "4 ft too far", "Passes", "5 ft 6 in too far",
+    "Needs none", "8 ft 9 in too far",
+  ]
+  expect tab.texts(css(".score h2")) == ["With 2 outlets, 41 ft 3 in is still too far."]
+  tab.click("Clear outlets")
+  expect tab.count(css(".peg")) == 0
+}
+
+test "a ruler shows its corner, its outlet and its gaps to scale" {
+  tab = open_tab("/")
+  tab.click("Add an outlet to Wall C")
+  expect tab.attribute(css("[data-letter=C] .fold"), "style") == "left: 40.625%;"
+  expect tab.attribute(css("[data-letter=C] .peg"), "style") == "left: 50%;"
+  expect tab.attribute(css("[data-letter=C] .too-far:nth-child(2)"), "style")
+    == "left: 87.5%; width: 12.5%;"
+  expect tab.texts(css("[data-letter=C] .figure.too-long")) == ["8'", "8'"]
+}
+
+test "an outlet that's dragged along a ruler can pass another, and stays on its stretch" {
+  tab = open_page()
+  tab.click("Add an outlet to Wall C")
+  point_along_wall_c(tab, 24.0)
+  tab.pointer_down()
+  tab.pointer_up()
+  expect whereabouts(tab, 2) == "on Wall C, 2 ft from the fireplace"
+  tab.pointer_down()
+  point_along_wall_c(tab, 120.0)
+  point_along_wall_c(tab, 215.0)
+  tab.pointer_up()
+  expect whereabouts(tab, 2) == "on Wall C, 15 ft 11 in from the fireplace"
+  expect tab.texts(css(".peg")) == ["1", "2"]
+}
