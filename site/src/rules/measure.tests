@@ -1,5 +1,5 @@
 import ./review { Review }
-import ./rooms { box_with, sheet_with }
+import ./rooms { Scatter, box_with, sheet_with }
 import ./sample { sample_room }
 
 test "a stretch is measured from its ends and between its outlets" {
@@ -18,7 +18,7 @@ test "on a loop, the tape takes the shorter way around" {
   expect way_to_outlet(wall, 40) == Measure { offset: 10, length: 30, from: 1, to: none }
 }
 
-test "the tape agrees with the proved check, inch for inch" (places: List<u16>, is_bare: Bool) {
+test "the tape agrees with the proved check, inch for inch" (places: Scatter, is_bare: Bool) {
   room = if is_bare { box_with([]) } else { sample_room() }
   perimeter = room.outline.perimeter()
   for finding in Review(sheet_with(room, places.map(place => Int(place) % perimeter))).findings {

@@ -5,6 +5,9 @@ import ./room { Room }
 import ./spacing { Rules }
 import ./worksheet { Exercise, Worksheet }
 
+// A generated layout is kept to a size that's quick to review.
+pub type Scatter = List<u16> where it.size <= 40
+
 // The walls are 16 ft by 12 ft, so the corners are at 0, 192, 336 and 528 of 672 inches.
 pub fn box_with(fixtures: [Fixture]) -> Room {
   Room(

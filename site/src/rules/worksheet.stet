@@ -20,8 +20,9 @@ pub fn Worksheet.outlet(self, number: Int) -> Outlet? {
 
 // Returns the new outlet's number, which is the lowest that's free.
 pub fn Worksheet.add_outlet(edit self, place: Int) -> Int {
+  taken = Set.of(@outlets.map(outlet => outlet.number))
   var number = 1
-  while @outlet(number) is not none { number += 1 }
+  while taken.has(number) { number += 1 }
   @outlets.push(Outlet { number, place })
   number
 }

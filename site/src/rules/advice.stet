@@ -1,0 +1,132 @@
+// Explains how the apprentice's outlets on a stretch differ from the model answer's.
+import ./length { in_words }
+import ./measure { Measure, measures }
+import ./review { Finding, Mounted }
+import ./spacing { Rules, stretch_passes }
+
+pub fn explain(finding: Finding, rules: Rules) -> List<Text> {
+  reason = why_fewest(finding)
+  match finding.grade() {
+    :exempt => [reason]
+    :best if changes(finding).is_empty() => [reason, "Yours is the same as the model's."]
+    :best => [reason, "Yours is placed differently, but passes with as few, so it's just as right."]
+    :wasteful => [reason, surplus(finding, rules), directions(finding)]
+    :failing => [reason, faults(finding), directions(finding)]
+  }
+}
+
+fn why_fewest(finding: Finding) -> Text {
+  length = in_words(finding.stretch.length)
+  if finding.is_exempt {
+    return "At {length}, it's under the {in_words(finding.rule.minimum)} minimum and needs no outlet."
+  }
+
+  "One outlet serves at most {in_words(2 * finding.rule.reach)}, so {length} takes {finding.model.size}."
+}
+
+fn faults(finding: Finding) -> Text {
+  too_long = measures(finding).filter(measure => measure.is_too_long(finding))
+  too_long.map(measure => fault(finding, measure)).join(" ")
+}
+
+fn fault(finding: Finding, measure: Measure) -> Text {
+  length = in_words(measure.length)
+  ending =
+    "{around_corners(finding, measure)}, and the limit is {in_words(measure.allowed(finding))}."
+  match (measure.from, measure.to) {
+    (some(from), some(to)) if from == to =>
+      "It's {length} from outlet {from} back to itself{ending}"
+    (some(from), some(to)) => "Outlets {from} and {to} are {length} apart{ending}"
+    (none, some(to)) => "Outlet {to} is {length} from {finding.starts_at}{ending}"
+    (some(from), none) => "Outlet {from} is {length} from {finding.ends_at}{ending}"
+    (none, none) if finding.stretch.is_loop() => "You have none on it."
+    (none, none) => "You have none on it, and outlets on other stretches don't count here."
+  }
+}
+
+fn around_corners(finding: Finding, measure: Measure) -> Text {
+  lap = finding.stretch.length
+  match finding.corners.count(
+    corner => 0 < (corner - measure.offset).floor_mod(lap) < measure.length
+  ) {
+    0 => ""
+    1 => " around the corner"
+    count => " around {count} corners"
+  }
+}
+
+fn surplus(finding: Finding, rules: Rules) -> Text {
+  match finding.outlets.last_where(outlet => is_spare(finding, rules, outlet)) {
+    some(outlet) => "It would still pass without outlet {outlet.number}."
+    none => "None of yours can simply come out, but fewer will do if they're spaced better."
+  }
+}
+
+fn is_spare(finding: Finding, rules: Rules, outlet: Mounted) -> Bool {
+  others = finding.outlets.filter(other => other != outlet)
+  stretch_passes(
+    finding.stretch,
+    rules,
+    others.map(other => finding.stretch.place_at(other.offset)),
+  )
+}
+
+type Change = slide(number: Int, inches: Int) | remove(number: Int) | add(offset: Int)
+
+// Lists the changes that turn the apprentice's outlets into the model's.
+fn changes(finding: Finding) -> List<Change> {
+  offsets = finding.outlets.map(outlet => outlet.offset)
+  kept = nearest_to_each(offsets, finding.model)
+  filled = nearest_to_each(finding.model, offsets)
+  var found = List<Change>()
+  for index, outlet in finding.outlets {
+    if kept.find(index) is some(rank) {
+      inches = finding.model[filled[rank]] - outlet.offset
+      if inches != 0 { found.push(:slide(outlet.number, inches)) }
+    } else {
+      found.push(:remove(outlet.number))
+    }
+  }
+
+  for index, offset in finding.model {
+    if not filled.has(index) { found.push(:add(offset)) }
+  }
+
+  found
+}
+
+// Picks a different candidate for each target, until they run out. The indexes are returned in
+// order, so that no outlet is told to slide past another.
+fn nearest_to_each(candidates: [Int], targets: [Int]) -> List<Int> {
+  var free = List.filled_by(candidates.size, index => Int(index)), picked = List<Int>()
+  for target in targets {
+    nearest = free.min_by(index => (candidates[index] - target).abs()) else break
+    free.retain(index => index != nearest)
+    picked.push(nearest)
+  }
+
+  picked.sorted()
+}
+
+fn directions(finding: Finding) -> Text {
+  var steps = changes(finding).map(change => direction(finding, change))
+  if steps.size > 1 { steps[steps.size - 1] = "and {steps[steps.size - 1]}" }
+  "To match the model, {steps.join(", ")}."
+}
+
+fn direction(finding: Finding, change: Change) -> Text {
+  match change {
+    :slide(number, inches) =>
+      "slide outlet {number} {bearing(finding, inches)} by {in_words(inches.abs())}"
+    :remove(number) => "remove outlet {number}"
+    :add(offset) => "add one {in_words(offset)} from {finding.starts_at}"
+  }
+}
+
+fn bearing(finding: Finding, inches: Int) -> Text {
+  if finding.stretch.is_loop() {
+    return if inches > 0 { "clockwise" } else { "counterclockwise" }
+  }
+
+  "toward {if inches > 0 { finding.ends_at } else { finding.starts_at }}"
+}

@@ -1,0 +1,60 @@
+import ./review { Review }
+import ./rooms { Scatter, box_with, sheet_with }
+import ./sample { sample_room }
+
+// Wall C starts at 414, turns its corner after 78 inches and is 192 long. The model has 48 and 144.
+fn wall_c(offsets: [Int]) -> Finding {
+  Review(sheet_with(sample_room(), offsets.map(offset => 414 + offset))).findings[2]
+}
+
+fn advice(offsets: [Int]) -> List<Text> { explain(wall_c(offsets), Rules {}) }
+
+test "too few outlets" {
+  expect advice([130]) == [
+    "One outlet serves at most 12 ft, so 16 ft takes 2.",
+    "Outlet 1 is 10 ft 10 in from the fireplace around the corner, and the limit is 6 ft.",
+    "To match the model, slide outlet 1 toward the door by 1 ft 2 in, and add one 4 ft from the fireplace.",
+  ]
+}
+
+test "enough outlets in the wrong places" {
+  expect advice([180, 12])[1]
+    == "Outlets 2 and 1 are 14 ft apart around the corner, and the limit is 12 ft."
+  expect advice([48, 100])[1] == "Outlet 2 is 7 ft 8 in from the door, and the limit is 6 ft."
+}
+
+test "too many outlets, with and without one to spare" {
+  expect advice([48, 100, 150])[1..] == [
+    "It would still pass without outlet 2.",
+    "To match the model, remove outlet 2, and slide outlet 3 toward the fireplace by 6 in.",
+  ]
+  expect advice([5, 96, 187])[1].starts_with("None of yours can simply come out")
+}
+
+test "a different layout with as few outlets isn't corrected" {
+  expect advice([144, 48])[1..] == ["Yours is the same as the model's."]
+  expect advice([72, 120])[1..]
+    == ["Yours is placed differently, but passes with as few, so it's just as right."]
+}
+
+test "a short stretch and a loop have reasons of their own" {
+  short = Review(sheet_with(sample_room(), [890])).findings[5]
+  expect explain(short, Rules {})[0] == "At 9 in, it's under the 1 ft minimum and needs no outlet."
+  ring = Review(sheet_with(box_with([]), [10])).findings[0]
+  expect explain(ring, Rules {})[1]
+    == "It's 56 ft from outlet 1 back to itself around 4 corners, and the limit is 12 ft."
+}
+
+test "following the directions gives the model answer" (offsets: Scatter) {
+  start = offsets.map(offset => Int(offset) % 192)
+  var sheet = sheet_with(sample_room(), start)
+  for change in changes(wall_c(start)) {
+    match change {
+      :slide(number, inches) => sheet.move_outlet(number, start[number - 1] + inches)
+      :remove(number) => sheet.remove_outlet(number)
+      :add(offset) => _ = sheet.add_outlet(offset)
+    }
+  }
+
+  expect sheet.places().sorted() == [48, 144]
+}
