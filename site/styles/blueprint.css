@@ -61,6 +61,9 @@
 
 .grip { fill: transparent; stroke: transparent; }
 
+.model-outlet { fill: var(--gold); stroke: var(--sheet); pointer-events: none; }
+.model-outlet .stem { stroke: var(--gold); stroke-width: 2; vector-effect: non-scaling-stroke; }
+
 .outlet { cursor: grab; outline: none; }
 .outlet .stem { stroke: white; stroke-width: 3; vector-effect: non-scaling-stroke; }
 .outlet .face { fill: white; stroke: var(--sheet); stroke-width: 1.5; }

@@ -44,7 +44,7 @@
 /* The board is as wide as it can be while all of it fits in the window. */
 .workspace {
   display: grid;
-  grid-template-columns: minmax(0, max(32rem, (100dvh - 12.5rem) * 4 / 3)) minmax(26rem, 1fr);
+  grid-template-columns: minmax(0, max(32rem, (100dvh - 9.5rem) * 4 / 3)) minmax(40%, 1fr);
   align-items: start;
   gap: 1.5rem;
 }
@@ -71,6 +71,8 @@
 }
 
 .board-bar p { flex: 1 1 12rem; margin: 0; color: var(--faint-ink); }
+.board-bar button { border-color: #3a6397; background: var(--floor); color: var(--ink); }
+.board-bar button:hover { border-color: var(--faint-ink); }
 .board-bar strong { color: var(--ink); }
 
 @media (max-width: 960px) {

@@ -13,6 +13,10 @@
 .rules dt { color: var(--foreground); font-weight: 600; }
 .rules dd { color: var(--muted-foreground); }
 
+.tally { display: flex; justify-content: space-between; gap: 0.5rem; max-width: 28rem; margin: 0; }
+.tally dt { display: flex; align-items: center; gap: 0.4rem; font-size: 0.8rem; }
+.tally dd { margin: 0; font-size: 1.6rem; font-weight: 700; line-height: 1.2; }
+
 .unrolled header { display: flex; align-items: center; gap: 0 0.6rem; }
 .unrolled > header { flex-wrap: wrap; justify-content: space-between; margin-bottom: 0.5rem; }
 .unrolled h2 { margin: 0; font-size: 1rem; }
@@ -84,6 +88,30 @@
 }
 
 .peg.chosen { box-shadow: 0 0 0 2px var(--background), 0 0 0 5px var(--primary); }
+
+.ruler:has(.model-lane) { height: 64px; }
+.model-lane { inset: 51px 0 auto; height: 4px; border-radius: 2px; background: var(--gold); }
+.model-lane .model-peg { margin: -4px 0 0 -6px; }
+
+.model-peg {
+  width: 12px;
+  height: 12px;
+  border: 1px solid #7a5800;
+  background: var(--gold);
+  rotate: 45deg;
+}
+
+.advice {
+  margin: 0.3rem 0 0.5rem;
+  padding: 0.45rem 0.7rem;
+  border-radius: 0.4rem;
+  background: color-mix(in srgb, var(--tint, #8496ad) 12%, transparent);
+  font-size: 0.82rem;
+}
+
+.advice-best { --tint: var(--good); }
+.advice-wasteful { --tint: #f0a800; }
+.advice-failing { --tint: var(--bad); }
 
 /* A finger needs a larger target. */
 @media (pointer: coarse) {

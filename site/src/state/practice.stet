@@ -4,10 +4,15 @@ import ../rules/measure { measures }
 import ../rules/mounting { nearest_mount, slide }
 import ../rules/review { Finding }
 import ../rules/stretch { Stretch }
-import ../rules/worksheet { Outlet, Worksheet }
+import ../rules/worksheet { Exercise, Outlet, Worksheet }
 import ./desk
 
 var chosen_number: Int? = none
+
+// Keeping the exercise here means that a new room or new rules hide the answer again.
+var revealed: Exercise? = none
+
+pub live is_comparing = @revealed == desk.sheet.exercise
 
 pub live chosen: Outlet? = if @chosen_number is some(number) {
   desk.sheet.outlet(number)
@@ -16,6 +21,10 @@ pub live chosen: Outlet? = if @chosen_number is some(number) {
 }
 
 pub fn choose(number: Int?) { @chosen_number = number }
+
+pub fn toggle_comparing() {
+  @revealed = if @is_comparing { none } else { desk.sheet.exercise }
+}
 
 // Adds an outlet on one of the stretches, and keeps hold of it until the pointer is let go.
 pub fn place_and_grab(event: PointerEvent, stretches: [Stretch], place: Int) {

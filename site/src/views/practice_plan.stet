@@ -33,6 +33,9 @@ pub view PracticePlan() {
     for finding in desk.review.findings {
       <Dimensions finding={finding} walls={desk.walls} unit={@unit}/>
     }
+    if practice.is_comparing {
+      for place in desk.review.model { <ModelOutlet place={place}/> }
+    }
     for outlet in desk.sheet.outlets { <OutletOnPlan outlet={outlet}/> }
     if @hovered is some(place) and desk.review.finding_at(place) is some(finding) {
       <Tape finding={finding} place={place} walls={desk.walls} unit={@unit}/>
@@ -62,20 +65,34 @@ fn move(event: PointerEvent) {
   practice.drag_to(event, desk.review.stretches, spot.place())
 }
 
+// Gaps are wider as well as red, for someone who can't tell red from green.
 view Coverage(finding: Finding) {
   <Band
     run={finding.stretch}
+    depth={6.0}
     class={if finding.is_exempt { "band exempt" } else { "band served" }}
   />
-  for gap in finding.gaps key gap.start { <Band run={gap} class="band too-far"/> }
+  for gap in finding.gaps key gap.start { <Band run={gap} depth={11.0} class="band too-far"/> }
 }
 
-view Band(run: Stretch, ...polyline) {
+// The half of the line that's outside the room is clipped off.
+view Band(run: Stretch, depth: F64, ...polyline) {
   <polyline
     points={svg_points(path_along(desk.walls, run.start, run.length))}
-    stroke-width={18.0 * @unit}
+    stroke-width={2.0 * depth * @unit}
     ...
   />
+}
+
+// The model's outlets stand farther out, so that the apprentice's can't hide them.
+view ModelOutlet(place: Int) {
+  live spot = spot_at(desk.walls, place)
+  live center = @spot.point(inset: 52.0 * @unit)
+
+  <g class="model-outlet">
+    <polyline class="stem" points={svg_points([@spot.point(), @center])}/>
+    <Marker point={@center} unit={@unit}><path d="M0 -10L10 0L0 10L-10 0z"/></Marker>
+  </g>
 }
 
 view OutletOnPlan(outlet: Outlet) {

@@ -22,6 +22,7 @@ pub view Ruler(finding: Finding, share: F64) {
   >
     <Bar finding={finding}/>
     <Figures finding={finding}/>
+    if practice.is_comparing and not finding.is_exempt { <ModelLane finding={finding}/> }
     for offset in finding.corners {
       <div class="fold" style.left="{percent(offset, @stretch)}%"></div>
     }
@@ -70,6 +71,14 @@ view Figures(finding: Finding) {
       </div>
     }
   }
+}
+
+view ModelLane(finding: Finding) {
+  <div class="model-lane">
+    for offset in finding.model {
+      <div class="model-peg" style.left="{percent(offset, finding.stretch)}%"></div>
+    }
+  </div>
 }
 
 data Piece { key offset: Int, length: Int }

@@ -17,7 +17,11 @@ pub view Score() {
         <dd>{summary(@rules.counter)}</dd>
       }
     </dl>
+    if practice.is_comparing { <Tally/> }
     <div class="row">
+      <button class.primary={not practice.is_comparing} on.click={practice.toggle_comparing()}>
+        if practice.is_comparing { "Hide the model answer" } else { "Compare with the fewest" }
+      </button>
       <button class="ghost" disabled={desk.review.placed == 0} on.click={practice.clear_outlets()}>
         "Clear outlets"
       </button>
@@ -25,11 +29,29 @@ pub view Score() {
   </section>
 }
 
+view Tally() {
+  live required = desk.review.findings.filter(finding => not finding.is_exempt)
+  live passing = @required.count(finding => finding.grade() != :failing)
+
+  <dl class="tally">
+    <div><dt>"Your outlets"</dt><dd>"{desk.review.placed}"</dd></div>
+    <div><dt><i class="model-peg"></i>"Fewest needed"</dt><dd>"{desk.review.model.size}"</dd></div>
+    <div><dt>"Stretches served"</dt><dd>"{@passing} of {@required.size}"</dd></div>
+  </dl>
+}
+
 fn headline() -> Text {
   outlets = desk.review.placed.with_noun("outlet", "outlets")
-  if desk.review.is_passing { return "Your layout passes with {outlets}." }
-  if desk.review.placed == 0 { return "Clear all the red with as few outlets as you can." }
-  "With {outlets}, {in_words(desk.review.inches_too_far())} is still too far."
+  if not desk.review.is_passing {
+    if desk.review.placed == 0 { return "Clear all the red with as few outlets as you can." }
+    return "With {outlets}, {in_words(desk.review.inches_too_far())} is still out of reach."
+  }
+
+  if desk.review.placed == 0 { return "Under these rules, this room needs no outlets." }
+  if not practice.is_comparing { return "Your layout passes with {outlets}. Could fewer do?" }
+  extra = desk.review.placed - desk.review.model.size
+  if extra == 0 { return "Perfect. No passing layout has fewer outlets." }
+  "Your layout passes, with {extra.with_noun("more outlet", "more outlets")} than it needs."
 }
 
 fn summary(rule: Rule) -> Text {

@@ -1,5 +1,6 @@
 // The list of the room's stretches.
 import icons { Icon }
+import ../rules/advice { explain }
 import ../rules/length { in_words }
 import ../rules/review { Finding }
 import ../state/desk
@@ -12,8 +13,9 @@ pub view Unrolled() {
       <h2>"The walls, unrolled"</h2>
       <ul class="legend">
         <li><i class="swatch"></i>"In reach"</li>
-        <li><i class="swatch too-far"></i>"Too far"</li>
+        <li><i class="swatch too-far"></i>"Out of reach"</li>
         <li><i class="fold"></i>"Corner"</li>
+        if practice.is_comparing { <li><i class="model-peg"></i>"Model"</li> }
       </ul>
     </header>
     if desk.review.findings.is_empty() {
@@ -41,12 +43,24 @@ view StretchRow(finding: Finding) {
       </button>
     </header>
     <Ruler finding={finding} share={share_of_width(finding)}/>
+    if practice.is_comparing { <Advice finding={finding}/> }
   </li>
+}
+
+view Advice(finding: Finding) {
+  <p class="advice advice-{finding.grade().name}">
+    <strong class="counts">
+      "You have {finding.outlets.size}, and the model has {finding.model.size}."
+    </strong>
+    " {explain(finding, desk.sheet.exercise.rules).join(" ")}"
+  </p>
 }
 
 view Verdict(finding: Finding) {
   if finding.grade() == :failing {
-    <span class="badge danger">"{in_words(finding.inches_too_far())} too far"</span>
+    <span class="badge danger">"{in_words(finding.inches_too_far())} out of reach"</span>
+  } else if finding.grade() == :wasteful and practice.is_comparing {
+    <span class="badge warning">"{finding.outlets.size - finding.model.size} extra"</span>
   } else if finding.is_exempt {
     <span class="badge">"Needs none"</span>
   } else {

@@ -9,7 +9,7 @@ fn point_along_wall_c(tab: BrowserTab, inches: F64) {
   tab.point_at(ruler, tab.bounding_box(ruler).width * inches / 192.0, 14.0)
 }
 
-test "every stretch is listed with its length, its ends and how much is too far" {
+test "every stretch is listed with its length, its ends and how much is out of reach" {
   tab = open_tab("/")
   expect tab.texts(css(".extent")) == [
     "4 ft 6 in from the sink to its right end",
@@ -24,10 +24,15 @@ test "every stretch is listed with its length, its ends and how much is too far"
   tab.click("Add an outlet to Wall C")
   tab.click("Add an outlet to Wall D")
   expect tab.texts(css(".stretch .badge")) == [
-    "4 ft 6 in too far", "18 ft 6 in too far", "4 ft too far", "Passes", "5 ft 6 in too far",
-    "Needs none", "8 ft 9 in too far",
+    "4 ft 6 in out of reach",
+    "18 ft 6 in out of reach",
+    "4 ft out of reach",
+    "Passes",
+    "5 ft 6 in out of reach",
+    "Needs none",
+    "8 ft 9 in out of reach",
   ]
-  expect tab.texts(css(".score h2")) == ["With 2 outlets, 41 ft 3 in is still too far."]
+  expect tab.texts(css(".score h2")) == ["With 2 outlets, 41 ft 3 in is still out of reach."]
   tab.click("Clear outlets")
   expect tab.count(css(".peg")) == 0
 }
