@@ -9,3 +9,16 @@ test "the page opens with the sample room" {
   expect tab.texts(css(".fixture-name"))
     == ["Sink", "Fireplace", "Door", "Archway", "Fridge", "Range"]
 }
+
+test "an invented room starts empty with its answer hidden, and Undo brings the old work back" {
+  tab = open_tab("/")
+  sample = tab.attribute(css(".floor"), "points")
+  tab.click("Add an outlet to Wall C")
+  tab.click("Compare with the fewest")
+  tab.click("Invent a room")
+  tab.click("Bedroom")
+  expect tab.attribute(css(".floor"), "points") != sample
+  expect tab.count(css(".outlet, .model-outlet, .symbol-sink")) == 0
+  tab.click("Undo")
+  expect tab.attribute(css(".floor"), "points") == sample and tab.count(css(".outlet")) == 1
+}

@@ -36,3 +36,8 @@ pub fn Worksheet.move_outlet(edit self, number: Int, place: Int) {
 pub fn Worksheet.remove_outlet(edit self, number: Int) {
   @outlets.retain(outlet => outlet.number != number)
 }
+
+// Keeps the rules, and starts again with no outlets.
+pub fn Worksheet.with_new_room(self, room: Room) -> Worksheet {
+  Worksheet { exercise: Exercise { room, rules: @exercise.rules } }
+}

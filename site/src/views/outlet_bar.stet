@@ -2,6 +2,7 @@
 import icons { Icon }
 import ../state/desk
 import ../state/practice
+import ./icon_button { IconButton }
 
 pub view OutletBar() {
   <div class="board-bar">
@@ -9,24 +10,12 @@ pub view OutletBar() {
       <p class="whereabouts">
         <strong>"Outlet {outlet.number}"</strong>" {desk.review.whereabouts(outlet.place)}"
       </p>
-      <button
-        class="icon"
-        aria-label="An inch counterclockwise"
-        data-tip="An inch counterclockwise"
-        data-tip-keys="←"
-        on.click={practice.slide_chosen(-1)}
-      >
+      <IconButton label="An inch counterclockwise" on.click={practice.slide_chosen(-1)}>
         <Icon name={icons.rotate_ccw}/>
-      </button>
-      <button
-        class="icon"
-        aria-label="An inch clockwise"
-        data-tip="An inch clockwise"
-        data-tip-keys="→"
-        on.click={practice.slide_chosen(1)}
-      >
+      </IconButton>
+      <IconButton label="An inch clockwise" on.click={practice.slide_chosen(1)}>
         <Icon name={icons.rotate_cw}/>
-      </button>
+      </IconButton>
       <button on.click={practice.remove_chosen()}><Icon name={icons.trash_2}/>"Remove"</button>
     } else {
       <p><strong>"Click a wall or a countertop"</strong>" to add an outlet, then drag it along."</p>

@@ -1,0 +1,36 @@
+import icons { Icon }
+import widgets/menus
+import ../rules/invent { Style }
+import ../state/desk
+import ../state/practice
+import ./icon_button { IconButton }
+
+pub view TopBar() {
+  <header class="top-bar">
+    <h1><Icon name={icons.plug_zap}/>"Outlet Spacing Practice"</h1>
+    <div class="row tools">
+      <IconButton
+        label="Undo"
+        class="ghost"
+        disabled={not desk.can_undo}
+        on.click={desk.step_back()}
+      >
+        <Icon name={icons.undo_2}/>
+      </IconButton>
+      <IconButton
+        label="Redo"
+        class="ghost"
+        disabled={not desk.can_redo}
+        on.click={desk.step_forward()}
+      >
+        <Icon name={icons.redo_2}/>
+      </IconButton>
+      <menus.Menu>
+        view label() { <Icon name={icons.dices}/>"Invent a room" }
+        for style in Style.all {
+          <menus.MenuItem on.click={practice.invent_room(style)}>{style.label}</menus.MenuItem>
+        }
+      </menus.Menu>
+    </div>
+  </header>
+}
