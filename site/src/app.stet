@@ -1,5 +1,6 @@
 import widgets/toasts
 import widgets/tooltips
+import ./state/keys
 import ./views/outlet_bar { OutletBar }
 import ./views/practice_plan { PracticePlan }
 import ./views/score { Score }
@@ -7,7 +8,7 @@ import ./views/top_bar { TopBar }
 import ./views/unrolled { Unrolled }
 
 view Page() {
-  <div class="app">
+  <div class="app" on.keydown={keys.press(event)}>
     <TopBar/>
     <main class="workspace">
       <section class="board dark" aria-label="Drawing board">

@@ -68,7 +68,7 @@
 .outlet .stem { stroke: white; stroke-width: 3; vector-effect: non-scaling-stroke; }
 .outlet .face { fill: white; stroke: var(--sheet); stroke-width: 1.5; }
 .outlet .halo { fill: white; opacity: 0; transition: opacity 0.12s; }
-.outlet:hover .halo { opacity: 0.2; }
+.outlet:is(:hover, :focus-visible) .halo { opacity: 0.2; }
 .outlet.chosen .halo { opacity: 0.4; }
 .outlet text { fill: var(--sheet); font-weight: 700; }
 

@@ -75,6 +75,9 @@
 .board-bar button:hover { border-color: var(--faint-ink); }
 .board-bar strong { color: var(--ink); }
 
+.help { width: 36rem; }
+.help ul { display: grid; gap: 0.3rem; padding-inline-start: 1.2rem; }
+
 @media (max-width: 960px) {
   .app { padding: 0 0.75rem 1rem; }
   .workspace { grid-template-columns: minmax(0, 1fr); gap: 1rem; }

@@ -12,6 +12,16 @@ pub Outlet is Json
 pub data Worksheet { exercise: Exercise, outlets: List<Outlet> = [] }
 pub Worksheet is Json
 
+// Saved text may have been changed by hand. The room and the rules check themselves as they're
+// read.
+pub fn read_worksheet(text: Str) -> Worksheet? {
+  sheet = try json.try_decode<Worksheet>(text)
+  stretches = sheet.exercise.room.stretches()
+  numbers = Set.of(sheet.outlets.map(outlet => outlet.number))
+  are_mounted = sheet.places().all(place => stretches.any(stretch => stretch.has(place)))
+  if are_mounted and numbers.size == sheet.outlets.size { sheet } else { none }
+}
+
 pub fn Worksheet.places(self) -> List<Int> { @outlets.map(outlet => outlet.place) }
 
 pub fn Worksheet.outlet(self, number: Int) -> Outlet? {

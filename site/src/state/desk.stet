@@ -7,7 +7,7 @@ import extra/undo
 import ../rules/review { Review }
 import ../rules/sample { sample_room }
 import ../rules/spacing { Rules }
-import ../rules/worksheet { Exercise, Worksheet }
+import ../rules/worksheet { Exercise, Worksheet, read_worksheet }
 
 pub type Grip = outlet(number: Int)
 
@@ -19,6 +19,7 @@ const wobble = 3.0
 live saved = storage.slot(
   "worksheet",
   Worksheet { exercise: Exercise { room: sample_room(), rules: Rules {} } },
+  from_text: read_worksheet,
   on.outside_change: forget_history(),
 )
 

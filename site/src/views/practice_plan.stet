@@ -108,6 +108,7 @@ view OutletOnPlan(outlet: Outlet) {
     aria-valuemax={desk.room.outline.perimeter()}
     aria-valuenow={outlet.place}
     aria-valuetext={desk.review.whereabouts(outlet.place)}
+    on.keydown={practice.choose(outlet.number)}
     on.focus={practice.choose(outlet.number)}
     on.pointerdown={practice.grab(event, outlet.number)}
   >

@@ -3,6 +3,7 @@ import widgets/menus
 import ../rules/invent { Style }
 import ../state/desk
 import ../state/practice
+import ./help { Help }
 import ./icon_button { IconButton }
 
 pub view TopBar() {
@@ -25,6 +26,7 @@ pub view TopBar() {
       >
         <Icon name={icons.redo_2}/>
       </IconButton>
+      <Help/>
       <menus.Menu>
         view label() { <Icon name={icons.dices}/>"Invent a room" }
         for style in Style.all {

@@ -1,0 +1,65 @@
+import test_tabs { css, open_blank_tab, open_tab }
+import ../steps { click_plan, hold, open_page, point, release, whereabouts }
+
+with test_tabs
+
+test "Escape or Undo in the middle of a drag puts the outlet back" {
+  tab = open_page()
+  click_plan(tab, 300, 72)
+  for key in ["escape", "ctrl+z"] {
+    hold(tab, 300, 84)
+    point(tab, 340, 84)
+    tab.press(key)
+    release(tab, 350, 84)
+    expect whereabouts(tab, 1) == "on Wall B, 6 ft from the countertop"
+  }
+}
+
+test "an outlet that's deleted in the middle of a drag doesn't come back" {
+  tab = open_page()
+  hold(tab, 300, 72)
+  point(tab, 340, 84)
+  tab.press("delete")
+  release(tab, 350, 84)
+  expect tab.count(css(".outlet")) == 0
+}
+
+test "a second finger adds nothing, and a touch that's canceled leaves nothing" {
+  tab = open_blank_tab()
+  tab.add_touch_screen()
+  tab.visit("/")
+  tab.finger_down(css(".blueprint"), 300.0, 72.0)
+  tab.finger_down(css(".blueprint"), 384.0, 240.0, finger: 2)
+  tab.finger_move(css(".blueprint"), 384.0, 220.0, finger: 2)
+  expect tab.count(css(".outlet")) == 1
+  expect whereabouts(tab, 1) == "on Wall B, 6 ft from the countertop"
+  tab.cancel_touch()
+  expect tab.count(css(".outlet")) == 0
+}
+
+test "two tabs share the work, and neither can undo the other's" {
+  (first, second) = (open_tab("/"), open_tab("/"))
+  first.click("Add an outlet to Wall C")
+  second.click("Add an outlet to Wall D")
+  expect first.texts(css(".peg")) == ["1", "2"] and first.is_disabled("Undo")
+}
+
+test "saved work that's been damaged is set aside" {
+  tab = open_tab("/")
+  tab.click("Add an outlet to Wall C")
+  tab.click("Add an outlet to Wall D")
+  text = tab.stored(:local, "worksheet") else panic("nothing was saved")
+  (good, bad) =
+    each((`"number":2`, `"number":1`), (`"place":510`, `"place":-5`), (`"reach":72`, `"reach":0`))
+  tab.store(:local, "worksheet", text.replace(good, bad))
+  tab.reload()
+  expect tab.count(css(".outlet")) == 0 and tab.count(css(".stretch")) == 7
+}
+
+test "practice goes on when the browser's storage is full" {
+  tab = open_tab("/")
+  tab.set_storage_full(true)
+  tab.click("Add an outlet to Wall C")
+  tab.click("Add an outlet to Wall D")
+  expect tab.texts(css(".peg")) == ["1", "2"]
+}

@@ -1,0 +1,40 @@
+// The keyboard's shortcuts.
+import widgets/shortcuts { Command }
+import ./desk
+import ./practice
+
+pub type Action = slide(inches: Int) | remove | cancel | undo | redo
+
+const for_chosen: List<Command<Action>> = [
+  Command { id: :slide(1), label: "Slide an inch clockwise", keys: "right" },
+  Command { id: :slide(-1), label: "Slide an inch counterclockwise", keys: "left" },
+  Command { id: :slide(12), label: "Slide a foot clockwise", keys: "shift+right" },
+  Command { id: :slide(-12), label: "Slide a foot counterclockwise", keys: "shift+left" },
+  Command { id: :remove, label: "Remove", keys: "delete" },
+]
+
+// A Mac's Delete key is Backspace. The help doesn't need to list it twice.
+const backspace = Command { id: Action.remove, label: "Remove", keys: "backspace" }
+
+const for_any_time: List<Command<Action>> = [
+  Command { id: :cancel, label: "Cancel a drag", keys: "escape" },
+  Command { id: :undo, label: "Undo", keys: "mod+z" },
+  Command { id: :redo, label: "Redo", keys: "mod+shift+z" },
+]
+
+pub const listed: List<Command<Action>> = for_chosen + for_any_time
+
+var listener = shortcuts.Listener()
+
+live commands = if practice.chosen is none { for_any_time } else { listed + [backspace] }
+
+pub fn press(event: KeyEvent) {
+  asked = @listener.press(event, @commands) else return
+  match asked {
+    :slide(inches) => practice.slide_chosen(inches, is_repeat: event.repeat)
+    :remove => practice.remove_chosen()
+    :cancel => if desk.is_dragging { desk.cancel_drag() } else { practice.choose(none) }
+    :undo => desk.step_back()
+    :redo => desk.step_forward()
+  }
+}

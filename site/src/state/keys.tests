@@ -1,0 +1,37 @@
+import test_tabs { css, open_tab }
+import ../steps { whereabouts }
+
+with test_tabs
+
+test "the arrows slide an outlet, and hop over the archway" {
+  tab = open_tab("/")
+  tab.click("Add an outlet to Wall E")
+  tab.press("right")
+  expect whereabouts(tab, 1) == "on Wall E, 2 ft 10 in from the archway"
+  for _ in 0..3 { tab.press("shift+left") }
+  expect whereabouts(tab, 1) == "on Wall D, 8 ft 5 in from the door"
+}
+
+test "a held key is one step to undo" {
+  tab = open_tab("/")
+  tab.click("Add an outlet to Wall C")
+  tab.key_down("left")
+  for _ in 0..3 { tab.key_repeat("left") }
+  tab.key_up("left")
+  expect whereabouts(tab, 1) == "on Wall C, 7 ft 8 in from the fireplace"
+  tab.press("ctrl+z")
+  expect whereabouts(tab, 1) == "on Wall C, 8 ft from the fireplace"
+}
+
+test "Delete removes only the outlet that has the focus, and nothing while the help is open" {
+  tab = open_tab("/")
+  tab.click("Add an outlet to Wall C")
+  tab.click("Add an outlet to Wall D")
+  tab.click("Help")
+  tab.press("delete")
+  tab.click("Close")
+  tab.focus(css(".outlet[aria-label='Outlet 1']"))
+  tab.press("delete")
+  tab.press("delete")
+  expect tab.texts(css(".peg")) == ["2"]
+}

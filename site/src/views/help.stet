@@ -1,0 +1,36 @@
+import icons { Icon }
+import widgets/dialog
+import widgets/shortcuts
+import ../state/keys
+import ./icon_button { IconButton }
+
+pub view Help() {
+  var is_open = false
+
+  <IconButton label="Help" class="ghost" on.click={@is_open = true}>
+    <Icon name={icons.circle_question_mark}/>
+  </IconButton>
+  if @is_open {
+    <dialog.Dialog class="help" aria-label="How a room is measured" on.close={@is_open = false}>
+      <h2>"How a room is measured"</h2>
+      <ul>
+        <li>
+          "Distance follows the wall, around corners and under windows. Point at a wall to see the tape."
+        </li>
+        <li>
+          "A door, an archway, a fireplace, a sink, a range or a fridge ends a stretch. No outlet reaches across one."
+        </li>
+        <li>
+          "A countertop is a stretch of its own, with its own rule. Its outlets don't serve the wall beside it."
+        </li>
+        <li>"A stretch that's shorter than the minimum needs no outlet."</li>
+      </ul>
+      <p class="muted">
+        "This checks spacing alone, by the rules that were entered. It isn't a code inspection."
+      </p>
+      <h3>"Keys"</h3>
+      <shortcuts.Sheet commands={keys.listed}/>
+      <footer><button class="primary" on.click={@is_open = false}>"Close"</button></footer>
+    </dialog.Dialog>
+  }
+}
