@@ -2,5 +2,6 @@
 @import "./styles/frame.css";
 @import "./styles/blueprint.css";
 @import "./styles/practice.css";
+@import "./styles/setup.css";
 
 @palette { color: #1d5aa8; gray: cool }

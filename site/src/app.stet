@@ -1,8 +1,11 @@
+import widgets/tabs
 import widgets/toasts
 import widgets/tooltips
 import ./state/keys
+import ./state/mode
 import ./views/outlet_bar { OutletBar }
 import ./views/practice_plan { PracticePlan }
+import ./views/rules_form { RulesForm }
 import ./views/score { Score }
 import ./views/top_bar { TopBar }
 import ./views/unrolled { Unrolled }
@@ -10,14 +13,24 @@ import ./views/unrolled { Unrolled }
 view Page() {
   <div class="app" on.keydown={keys.press(event)}>
     <TopBar/>
-    <main class="workspace">
-      <section class="board dark" aria-label="Drawing board">
-        <PracticePlan/>
-        <OutletBar/>
-      </section>
-      <div class="side"><Score/><Unrolled/></div>
+    <main>
+      <tabs.Panel id="modes" class="workspace">
+        match mode.current {
+          :practice => <Practice/>
+          :setup => <Setup/>
+        }
+      </tabs.Panel>
     </main>
     <toasts.ToastList/>
     <tooltips.Tooltips/>
   </div>
+}
+
+view Practice() {
+  <div class="board dark"><PracticePlan/><OutletBar/></div>
+  <div class="side"><Score/><Unrolled/></div>
+}
+
+view Setup() {
+  <div class="side"><RulesForm/></div>
 }

@@ -27,3 +27,8 @@ pub fn click_plan(tab: BrowserTab, x: Int, y: Int) {
 pub fn whereabouts(tab: BrowserTab, number: Int) -> Text? {
   tab.attribute(css(".outlet[aria-label='Outlet {number}']"), "aria-valuetext")
 }
+
+pub fn enter(tab: BrowserTab, field: Str, text: Str) {
+  tab.type(field, text)
+  tab.press("enter")
+}

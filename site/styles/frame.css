@@ -44,9 +44,10 @@
 /* The board is as wide as it can be while all of it fits in the window. */
 .workspace {
   display: grid;
-  grid-template-columns: minmax(0, max(32rem, (100dvh - 9.5rem) * 4 / 3)) minmax(40%, 1fr);
+  grid-template-columns: minmax(0, max(32rem, (100dvh - 9.5rem) * 4 / 3)) minmax(37%, 1fr);
   align-items: start;
   gap: 1.5rem;
+  padding: 0;
 }
 
 .board {

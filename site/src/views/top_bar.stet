@@ -1,7 +1,9 @@
 import icons { Icon }
 import widgets/menus
+import widgets/tabs
 import ../rules/invent { Style }
 import ../state/desk
+import ../state/mode { Mode }
 import ../state/practice
 import ./help { Help }
 import ./icon_button { IconButton }
@@ -9,6 +11,9 @@ import ./icon_button { IconButton }
 pub view TopBar() {
   <header class="top-bar">
     <h1><Icon name={icons.plug_zap}/>"Outlet Spacing Practice"</h1>
+    <tabs.Tabs id="modes" aria-label="Mode" items={Mode.all} selected={mode.current} on.select={mode.switch_to(value)}>
+      view label(choice) { {choice.label} }
+    </tabs.Tabs>
     <div class="row tools">
       <IconButton
         label="Undo"

@@ -1,0 +1,54 @@
+import ../rules/spacing { Rule, Rules }
+import ../state/desk
+import ../state/setup
+import ./inches_field { InchesField }
+
+pub view RulesForm() {
+  live rules = desk.sheet.exercise.rules
+
+  <section class="card step">
+    <header>
+      <h2>"Enter the rules you teach"</h2>
+      <button
+        class="ghost small"
+        disabled={@rules == Rules {}}
+        on.click={setup.set_rules(Rules {})}
+      >
+        "Reset rules"
+      </button>
+    </header>
+    <div class="fields">
+      <RuleFields
+        surface="Wall"
+        rule={@rules.wall}
+        on.change={setup.set_rules(Rules { ..@rules, wall: value })}
+      />
+      <RuleFields
+        surface="Countertop"
+        rule={@rules.counter}
+        on.change={setup.set_rules(Rules { ..@rules, counter: value })}
+      />
+    </div>
+    <p class="muted">
+      "No point may be farther from an outlet than the reach. "
+      "A stretch that's shorter than the minimum needs no outlet."
+    </p>
+  </section>
+}
+
+view RuleFields(surface: Str, rule: Rule, on.change: Rule) {
+  <InchesField label="{surface} reach" inches={rule.reach}>
+    <input
+      inputmode="numeric"
+      value={rule.reach}
+      on.change={on.change(Rule { ..rule, reach: value })}
+    />
+  </InchesField>
+  <InchesField label="{surface} minimum" inches={rule.minimum}>
+    <input
+      inputmode="numeric"
+      value={rule.minimum}
+      on.change={on.change(Rule { ..rule, minimum: value })}
+    />
+  </InchesField>
+}
