@@ -19,7 +19,7 @@ pub fn Kind.noun(self) -> Text { @label.lower_ascii() }
 
 // Whether the first kind may share a piece of wall with the second, as a sink is set in a
 // countertop.
-pub table goes_with(kind: Kind, base: Kind) -> Bool {
+table goes_with(kind: Kind, base: Kind) -> Bool {
   :sink or :range or :fridge or :window | :counter => true
   :window                               | :sink    => true
   _                                     | _        => false

@@ -1,0 +1,93 @@
+// Changes to a room. Each returns a new one, or fails with the Flaw or Misfit that it would have.
+import ./fixture { Fixture, Kind, Offset, Width }
+import ./outline { Corner, Outline, Wall }
+import ./room { Misfit, Room }
+import ./worksheet { Outlet, Worksheet }
+
+pub fn add_fixture(room: Room, kind: Kind) -> Room {
+  // A countertop can be cut down to fit a small room.
+  spot = best_spot(room, kind, kind.usual_width)
+    else (if kind == :counter { best_spot(room, kind, 24) } else { none })
+    else fail Misfit.no_space(kind)
+  Room(room.outline, room.fixtures + [spot])
+}
+
+// Prefers a countertop for whatever is set in one, and then the middle of a long wall.
+fn best_spot(room: Room, kind: Kind, width: Width) -> Fixture? {
+  walls = room.outline.walls()
+  var spots = List<Fixture>()
+  for index, wall in walls {
+    for offset in 0..=wall.length - width {
+      spots.push(Fixture { kind, wall: index, offset, width })
+    }
+  }
+
+  spots.retain(spot => not room.fixtures.any(other => other.clashes_with(spot)))
+  spots.max_by(spot => (suits(room, spot), min(spot.offset, walls[spot.wall].length - spot.end())))
+}
+
+fn suits(room: Room, spot: Fixture) -> Bool {
+  shared = room.fixtures.filter(other => other.overlaps(spot))
+  if spot.kind is not :sink | :range { return shared.is_empty() }
+  shared.any(it => it.kind == :counter and it.offset <= spot.offset and spot.end() <= it.end())
+}
+
+pub fn remove_fixture(room: Room, index: Int) -> Room {
+  var fixtures = copy room.fixtures
+  _ = fixtures.remove(index)
+  Room(room.outline, fixtures)
+}
+
+// Makes a fixture run between two offsets on a wall.
+pub fn place_fixture(room: Room, index: Int, wall: Size, from: Int, to: Int) -> Room {
+  kind = room.fixtures[index].kind
+  offset = Offset.of(from) else fail Misfit.overhang(kind)
+  width = Width.of(to - from) else fail Misfit.overhang(kind)
+  var fixtures = copy room.fixtures
+  fixtures[index] = Fixture { kind, wall, offset, width }
+  Room(room.outline, fixtures)
+}
+
+// Moves some corners. Fixtures stay where they stand, unless a corner runs into them.
+pub fn move_corners(room: Room, moves: [(Int, Corner)]) -> Room {
+  var corners = copy room.outline.corners
+  for (index, corner) in moves { corners[index % corners.size] = corner }
+  outline = Outline(corners)
+  (before, after) = (room.outline.walls(), outline.walls())
+  Room(outline, room.fixtures.map(it => refit(it, before[it.wall], after[it.wall])))
+}
+
+fn refit(fixture: Fixture, before: Wall, after: Wall) -> Fixture {
+  var from = carry(fixture.offset, before, after), to = from + fixture.width
+
+  // A countertop that runs into a corner grows or shrinks to stay in it.
+  if fixture.kind == :counter {
+    if fixture.offset == 0 { from = 0 }
+    if fixture.end() == before.length { to = after.length }
+  }
+
+  width = Width.of(to - from) else fail Misfit.overhang(fixture.kind)
+  Fixture { ..fixture, offset: max(0, min(from, after.length - width)), width }
+}
+
+// Keeps a point's distance from the end of its wall that didn't move.
+fn carry(offset: Int, before: Wall, after: Wall) -> Int {
+  if before.to == after.to { offset + after.length - before.length } else { offset }
+}
+
+// Swaps in a changed room that has the same walls, and keeps each outlet that still has a place.
+pub fn remodeled(sheet: Worksheet, room: Room) -> Worksheet {
+  var next = sheet.with_new_room(room)
+  (stretches, before, after) =
+    (room.stretches(), sheet.exercise.room.outline.walls(), room.outline.walls())
+  for outlet in sheet.outlets {
+    wall = before.find_last_where(it => it.start <= outlet.place) else continue
+    offset = carry(outlet.place - before[wall].start, before[wall], after[wall])
+    place = after[wall].start + offset
+    if 0 <= offset < after[wall].length and stretches.any(stretch => stretch.has(place)) {
+      next.outlets.push(Outlet { ..outlet, place })
+    }
+  }
+
+  next
+}
