@@ -3,10 +3,12 @@ import widgets/toasts
 import widgets/tooltips
 import ./state/keys
 import ./state/mode
+import ./views/fixtures_form { FixturesForm }
 import ./views/outlet_bar { OutletBar }
 import ./views/practice_plan { PracticePlan }
 import ./views/rules_form { RulesForm }
 import ./views/score { Score }
+import ./views/setup_plan { SetupPlan }
 import ./views/top_bar { TopBar }
 import ./views/unrolled { Unrolled }
 
@@ -32,5 +34,6 @@ view Practice() {
 }
 
 view Setup() {
-  <div class="side"><RulesForm/></div>
+  <div class="board dark"><SetupPlan/></div>
+  <div class="side"><RulesForm/><FixturesForm/></div>
 }

@@ -72,6 +72,11 @@
 .outlet.chosen .halo { opacity: 0.4; }
 .outlet text { fill: var(--sheet); font-weight: 700; }
 
+.handle { fill: transparent; outline: none; cursor: move; vector-effect: non-scaling-stroke; }
+.handle:hover { fill: color-mix(in srgb, var(--gold) 30%, transparent); }
+.handle:is(.chosen, :focus-visible) { stroke: var(--gold); stroke-width: 2; }
+.end-handle { fill: var(--gold); stroke: transparent; stroke-width: 8; cursor: grab; }
+
 @media (max-width: 600px) {
   .marker { scale: 1.6; }
 }

@@ -9,6 +9,8 @@
 .fields input { width: 100%; min-width: 2.2rem; }
 .unit { overflow: hidden; font-size: 0.8rem; font-weight: 400; white-space: nowrap; flex: none; }
 
+.inspector { display: grid; gap: 0.5rem; padding-top: 0.75rem; border-top: 1px solid var(--border); }
+
 @media (max-width: 440px) {
   .fields { grid-template-columns: minmax(0, 1fr); }
 }

@@ -22,6 +22,10 @@ pub table Flaw | message: Str {
   inside_out   | "That would turn the room inside out."
 }
 
+pub Flaw is Shown {
+  fn text(self) -> LogLine { "{@message}" }
+}
+
 pub fn corner_at(x: Int, y: Int) -> Corner {
   Corner { x: Across.of(x) else fail Flaw.off_sheet, y: Down.of(y) else fail Flaw.off_sheet }
 }

@@ -6,11 +6,13 @@ import ./stretch { Stretch, are_separate }
 
 pub type Misfit = overhang(Kind) | clash(Kind, Kind) | no_space(Kind)
 
-pub fn Misfit.message(self) -> Text {
-  match self {
-    :overhang(kind) => "The {kind.noun()} wouldn't fit on its wall."
-    :clash(kind, other) => "The {kind.noun()} and the {other.noun()} would overlap."
-    :no_space(kind) => "No wall has enough free space for the {kind.noun()}."
+pub Misfit is Shown {
+  fn text(self) -> LogLine {
+    match self {
+      :overhang(kind) => "The {kind.noun()} wouldn't fit on its wall."
+      :clash(kind, other) => "The {kind.noun()} and the {other.noun()} would overlap."
+      :no_space(kind) => "No wall has enough free space for the {kind.noun()}."
+    }
   }
 }
 

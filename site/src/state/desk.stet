@@ -4,12 +4,14 @@
 // anything interrupts it.
 import storage
 import extra/undo
+import ../drawing/dragging { Handle }
+import ../drawing/vector { Vector }
 import ../rules/review { Review }
 import ../rules/sample { sample_room }
 import ../rules/spacing { Rules }
 import ../rules/worksheet { Exercise, Worksheet, read_worksheet }
 
-pub type Grip = outlet(number: Int)
+pub type Grip = outlet(number: Int) | room(handle: Handle, from: Vector)
 
 data Drag { grip: Grip, draft: Worksheet, pointer: Int, x: F64, y: F64, has_moved: Bool = false }
 
@@ -27,6 +29,7 @@ var history = undo.History<Worksheet>.new()
 var drag: Drag? = none
 
 pub live sheet: Worksheet = @drag?.draft else @saved.value
+pub live before_drag = @saved.value
 pub live room = @sheet.exercise.room
 pub live walls = @room.outline.walls()
 pub live review = Review(@sheet)

@@ -2,6 +2,7 @@
 import widgets/shortcuts { Command }
 import ./desk
 import ./practice
+import ./setup
 
 pub type Action = slide(inches: Int) | remove | cancel | undo | redo
 
@@ -26,15 +27,27 @@ pub const listed: List<Command<Action>> = for_chosen + for_any_time
 
 var listener = shortcuts.Listener()
 
-live commands = if practice.chosen is none { for_any_time } else { listed + [backspace] }
+live commands = if practice.chosen is none and setup.chosen is none {
+  for_any_time
+} else {
+  listed + [backspace]
+}
 
 pub fn press(event: KeyEvent) {
   asked = @listener.press(event, @commands) else return
   match asked {
+    :slide(inches) if setup.chosen is not none => setup.slide_chosen(inches, event.repeat)
     :slide(inches) => practice.slide_chosen(inches, is_repeat: event.repeat)
+    :remove if setup.chosen is not none => setup.remove_chosen()
     :remove => practice.remove_chosen()
-    :cancel => if desk.is_dragging { desk.cancel_drag() } else { practice.choose(none) }
+    :cancel => cancel()
     :undo => desk.step_back()
     :redo => desk.step_forward()
   }
+}
+
+fn cancel() {
+  if desk.is_dragging { return desk.cancel_drag() }
+  practice.choose(none)
+  setup.choose(none)
 }

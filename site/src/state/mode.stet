@@ -1,6 +1,7 @@
 // Whether the page is being used by an apprentice or by the instructor.
 import ./desk
 import ./practice
+import ./setup
 
 pub table Mode | label: Str {
   practice | "Practice"
@@ -12,5 +13,6 @@ pub var current = Mode.practice
 pub fn switch_to(mode: Mode) {
   desk.cancel_drag()
   practice.choose(none)
+  setup.choose(none)
   @current = mode
 }

@@ -1,9 +1,74 @@
 // What an instructor does: entering the rules, and changing the room.
+import widgets/toasts
+import ../drawing/dragging { Handle, dragged }
+import ../drawing/vector { Vector }
+import ../rules/fixture { Fixture, Kind }
+import ../rules/outline { Flaw }
+import ../rules/remodel { add_fixture, place_fixture, remodeled, remove_fixture }
+import ../rules/room { Misfit, Room }
 import ../rules/spacing { Rules }
 import ./desk
+
+pub var chosen_index: Int? = none
+
+// Why the room isn't following the pointer, during a drag that's gone too far.
+pub var obstacle: Text? = none
+
+pub live chosen: Fixture? = if @chosen_index is some(index) { desk.room.fixtures.get(index) } else { none }
 
 pub fn set_rules(rules: Rules) {
   var next = copy desk.sheet
   next.exercise.rules = rules
   desk.commit(next)
+}
+
+pub fn choose(index: Int?) { @chosen_index = index }
+
+pub fn add(kind: Kind) {
+  if change(room => add_fixture(room, kind)) { choose(desk.room.fixtures.size - 1) }
+}
+
+pub fn remove_chosen() {
+  index = @chosen_index else return
+  if change(room => remove_fixture(room, index)) { choose(none) }
+}
+
+pub fn place_chosen(wall: Size, offset: Int, width: Int, is_repeat: Bool = false) {
+  index = @chosen_index else return
+  _ = change(room => place_fixture(room, index, wall, offset, offset + width), is_repeat: is_repeat)
+}
+
+pub fn slide_chosen(inches: Int, is_repeat: Bool) {
+  fixture = @chosen else return
+  offset = (fixture.offset + inches).clamp(0, desk.walls[fixture.wall].length - fixture.width)
+  place_chosen(fixture.wall, offset, fixture.width, is_repeat: is_repeat)
+}
+
+// Returns false, and says why, if the room can't take the change. A held key says so only once.
+fn change(remodel: fn(Room) -> Room fails Flaw | Misfit, is_repeat: Bool = false) -> Bool {
+  room = remodel(desk.room) catch refusal {
+    if not is_repeat { toasts.show("{refusal}", kind: :warning) }
+    return false
+  }
+
+  desk.commit(remodeled(desk.sheet, room), joins_last_step: is_repeat)
+  true
+}
+
+pub fn grab(event: PointerEvent, handle: Handle, from: Vector) {
+  @obstacle = none
+  choose(handle.fixture_index())
+  desk.begin_drag(event, :room(handle, from), desk.sheet)
+}
+
+// Each move starts over from the saved room, so a door that passes over an outlet doesn't remove it.
+pub fn drag_to(event: PointerEvent, to: Vector) {
+  some(:room(handle, from)) = desk.follow(event) else return
+  room = dragged(desk.before_drag.exercise.room, handle, from, to) catch refusal {
+    @obstacle = "{refusal}"
+    return
+  }
+
+  @obstacle = none
+  desk.preview(remodeled(desk.before_drag, room))
 }

@@ -1,0 +1,51 @@
+// What dragging each part of a room does to it.
+import ../rules/fixture { narrowest }
+import ../rules/remodel { place_fixture }
+import ../rules/room { Room }
+import ./trace { heading, nearest_on, nearest_spot }
+import ./vector { Vector, whole }
+
+// Each case holds the index of what it belongs to.
+pub type Handle = fixture(Int) | left_end(Int) | right_end(Int)
+
+pub fn Handle.fixture_index(self) -> Int? {
+  match self {
+    :fixture(index) | :left_end(index) | :right_end(index) => index
+  }
+}
+
+pub fn dragged(room: Room, handle: Handle, from: Vector, to: Vector) -> Room {
+  match handle {
+    :fixture(index) => slide_fixture(room, index, from, to)
+    :left_end(index) => resize_fixture(room, index, left: travel(room, index, from, to))
+    :right_end(index) => resize_fixture(room, index, right: travel(room, index, from, to))
+  }
+}
+
+// The fixture goes to the nearest wall that's long enough, and is held where it was picked up.
+fn slide_fixture(room: Room, index: Int, from: Vector, to: Vector) -> Room {
+  (walls, fixture) = (room.outline.walls(), room.fixtures[index])
+  held = nearest_on(walls[fixture.wall], from)
+  own = nearest_on(walls[fixture.wall], to)
+  nearest = nearest_spot(walls.filter(wall => wall.length >= fixture.width), to)
+
+  // Near a corner, another wall may be closer from the start. So it has to be pulled off its own.
+  is_pulled_off = own.point().distance_to(to) > held.point().distance_to(from) + 12.0
+  spot = if is_pulled_off { nearest } else { own }
+  offset = (fixture.offset + whole(spot.offset - held.offset)).clamp(0, spot.wall.length - fixture.width)
+  wall = walls.find(spot.wall) else panic("the spot is on one of the walls")
+  place_fixture(room, index, wall, offset, offset + fixture.width)
+}
+
+// Returns how far the pointer has gone along a fixture's wall.
+fn travel(room: Room, index: Int, from: Vector, to: Vector) -> Int {
+  whole(to.minus(from).dot(heading(room.outline.walls()[room.fixtures[index].wall])))
+}
+
+fn resize_fixture(room: Room, index: Int, left: Int = 0, right: Int = 0) -> Room {
+  fixture = room.fixtures[index]
+  length = room.outline.walls()[fixture.wall].length
+  from = (fixture.offset + left).clamp(0, fixture.end() - narrowest)
+  to = (fixture.end() + right).clamp(from + narrowest, length)
+  place_fixture(room, index, fixture.wall, from, to)
+}

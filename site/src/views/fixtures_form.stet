@@ -1,0 +1,45 @@
+import icons { Icon }
+import ../rules/fixture { Fixture, Kind }
+import ../state/setup
+import ./inches_field { InchesField }
+
+pub view FixturesForm() {
+  <section class="card step">
+    <h2>"Add what's in the way"</h2>
+    <div class="row">
+      for kind in Kind.all {
+        <button class="small" aria-label="Add {kind.noun()}" on.click={setup.add(kind)}>
+          <Icon name={icons.plus}/>{kind.label}
+        </button>
+      }
+    </div>
+    if setup.chosen is some(fixture) and setup.chosen_index is some(index) {
+      <FixtureFields key={index} fixture={fixture}/>
+    } else {
+      <p class="muted">"Choose one on the plan to size it or take it out."</p>
+    }
+  </section>
+}
+
+view FixtureFields(fixture: Fixture) {
+  <div class="inspector">
+    <header>
+      <p><strong>"{fixture.kind.label}."</strong>" {effect_of(fixture.kind)}"</p>
+      <button class="small" on.click={setup.remove_chosen()}><Icon name={icons.trash_2}/>"Remove"</button>
+    </header>
+    <div class="fields">
+      <InchesField label="Width" inches={fixture.width}>
+        <input inputmode="numeric" value={fixture.width} on.change={setup.place_chosen(fixture.wall, fixture.offset, value)}/>
+      </InchesField>
+      <InchesField label="From the corner" inches={fixture.offset}>
+        <input inputmode="numeric" value={fixture.offset} on.change={setup.place_chosen(fixture.wall, value, fixture.width)}/>
+      </InchesField>
+    </div>
+  </div>
+}
+
+table effect_of(kind: Kind) -> Str {
+  :window => "It doesn't break a stretch."
+  :counter => "It counts along its own wall. Add another to turn a corner."
+  else => "It ends the stretch on each side."
+}

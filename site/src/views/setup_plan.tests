@@ -1,0 +1,55 @@
+import test_tabs { css, open_tab }
+import ../steps { click_plan, enter, hold, open_page, point, release, whereabouts }
+
+with test_tabs
+
+test "a door that's dragged to another wall breaks it, and spares an outlet that it only passes" {
+  tab = open_page()
+  click_plan(tab, 384, 240)
+  tab.click("Set up")
+  hold(tab, 252, 276)
+  point(tab, 384, 240)
+  point(tab, 384, 170)
+  expect tab.is_visible("The door and the fireplace would overlap.")
+  release(tab, 384, 102)
+  tab.click("Practice")
+  expect tab.texts(css(".extent"))[1..4] == [
+    "14 ft from the countertop to the door",
+    "1 ft 6 in from the door to the fireplace",
+    "27 ft 6 in from the fireplace to the archway",
+  ]
+  expect whereabouts(tab, 1) == "on Wall D, 3 ft 6 in from the fireplace"
+}
+
+test "a fixture is sized by its ends or by its fields, as far as its wall allows" {
+  tab = open_page()
+  tab.click("Set up")
+  click_plan(tab, 375, 170)
+  hold(tab, 375, 138)
+  release(tab, 375, 120)
+  expect (tab.value("From the corner"), tab.value("Width")) == ("48", "78")
+  enter(tab, "Width", "157")
+  expect tab.is_visible("The fireplace wouldn't fit on its wall.") and tab.value("Width") == "78"
+
+  // An entry belongs to the fixture that it was typed for, though another is clicked next.
+  tab.type("Width", "84")
+  click_plan(tab, 252, 276)
+  expect tab.value("Width") == "36"
+  tab.click("Practice")
+  expect tab.is_visible("15 ft 6 in from the fireplace to the door")
+}
+
+test "fixtures are added, slid and removed without a pointer" {
+  tab = open_tab("/")
+  tab.click("Set up")
+  tab.click("Add door")
+  expect tab.count(css(".symbol-door")) == 2 and tab.value("Width") == "32"
+  tab.click("Remove")
+  tab.focus(css("[aria-label='Fireplace on wall 2']"))
+  tab.press("shift+right")
+  expect tab.value("From the corner") == "78"
+  tab.press("delete")
+  tab.press("delete")
+  tab.click("Practice")
+  expect tab.is_visible("39 ft 6 in from the countertop to the door")
+}
