@@ -77,6 +77,10 @@
 .handle:is(.chosen, :focus-visible) { stroke: var(--gold); stroke-width: 2; }
 .end-handle { fill: var(--gold); stroke: transparent; stroke-width: 8; cursor: grab; }
 
+.outline-handle { outline: none; cursor: move; }
+.outline-handle :is(rect, circle) { fill: var(--floor); stroke: var(--faint-ink); stroke-width: 1.5; }
+.outline-handle:is(:hover, :focus) :is(rect, circle) { stroke: var(--gold); stroke-width: 2.5; }
+
 @media (max-width: 600px) {
   .marker { scale: 1.6; }
 }

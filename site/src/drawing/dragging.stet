@@ -1,16 +1,21 @@
 // What dragging each part of a room does to it.
 import ../rules/fixture { narrowest }
-import ../rules/remodel { place_fixture }
+import ../rules/outline { Corner, Wall, corner_at }
+import ../rules/remodel { move_corners, place_fixture }
 import ../rules/room { Room }
-import ./trace { heading, nearest_on, nearest_spot }
+import ./trace { heading, inward, nearest_on, nearest_spot }
 import ./vector { Vector, whole }
 
 // Each case holds the index of what it belongs to.
-pub type Handle = fixture(Int) | left_end(Int) | right_end(Int)
+pub type Handle = fixture(Int) | left_end(Int) | right_end(Int) | wall(Int) | corner(Int)
+
+// Walls and corners move in steps of this many inches, which makes it easy to keep them square.
+pub const grid = 6
 
 pub fn Handle.fixture_index(self) -> Int? {
   match self {
     :fixture(index) | :left_end(index) | :right_end(index) => index
+    :wall(_) | :corner(_) => none
   }
 }
 
@@ -19,6 +24,8 @@ pub fn dragged(room: Room, handle: Handle, from: Vector, to: Vector) -> Room {
     :fixture(index) => slide_fixture(room, index, from, to)
     :left_end(index) => resize_fixture(room, index, left: travel(room, index, from, to))
     :right_end(index) => resize_fixture(room, index, right: travel(room, index, from, to))
+    :wall(index) => push_wall(room, index, to.minus(from))
+    :corner(index) => pull_corner(room, index, to.minus(from))
   }
 }
 
@@ -32,7 +39,8 @@ fn slide_fixture(room: Room, index: Int, from: Vector, to: Vector) -> Room {
   // Near a corner, another wall may be closer from the start. So it has to be pulled off its own.
   is_pulled_off = own.point().distance_to(to) > held.point().distance_to(from) + 12.0
   spot = if is_pulled_off { nearest } else { own }
-  offset = (fixture.offset + whole(spot.offset - held.offset)).clamp(0, spot.wall.length - fixture.width)
+  offset =
+    (fixture.offset + whole(spot.offset - held.offset)).clamp(0, spot.wall.length - fixture.width)
   wall = walls.find(spot.wall) else panic("the spot is on one of the walls")
   place_fixture(room, index, wall, offset, offset + fixture.width)
 }
@@ -48,4 +56,25 @@ fn resize_fixture(room: Room, index: Int, left: Int = 0, right: Int = 0) -> Room
   from = (fixture.offset + left).clamp(0, fixture.end() - narrowest)
   to = (fixture.end() + right).clamp(from + narrowest, length)
   place_fixture(room, index, fixture.wall, from, to)
+}
+
+fn pull_corner(room: Room, index: Int, pull: Vector) -> Room {
+  point = Vector.to(room.outline.corners[index]).plus(pull)
+  move_corners(room, [(index, corner_at(whole(point.x, step: grid), whole(point.y, step: grid)))])
+}
+
+fn push_wall(room: Room, index: Int, push: Vector) -> Room {
+  walls = room.outline.walls()
+  wall = walls[index]
+  from = pushed(wall.from, inward(wall), walls[(index - 1).floor_mod(walls.size)], push)
+  to = pushed(wall.to, inward(wall), walls[(index + 1) % walls.size], push)
+  move_corners(room, [(index, from), (index + 1, to)])
+}
+
+// The end of a pushed wall rides along its neighbor, unless the two are nearly in line.
+fn pushed(corner: Corner, normal: Vector, neighbor: Wall, push: Vector) -> Corner {
+  rail = if heading(neighbor).dot(normal).abs() > 0.3 { heading(neighbor) } else { normal }
+  distance = whole(push.dot(normal) / rail.dot(normal), step: grid)
+  point = Vector.to(corner).plus(rail.times(F64(distance)))
+  corner_at(whole(point.x), whole(point.y))
 }

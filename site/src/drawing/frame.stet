@@ -12,7 +12,7 @@ const design_width = 800.0
 // This much of the plan is kept clear on each side of the room, for its dimensions.
 const margin = 72.0
 
-pub const whole_sheet = Frame { left: -40.0, top: -30.0, width: F64(sheet_width) + 80.0 }
+pub const whole_sheet = Frame { left: -52.0, top: -39.0, width: F64(sheet_width) + 104.0 }
 
 pub fn Frame.around(outline: Outline) -> Frame {
   (left, right) = extent(outline.corners.map(corner => Int(corner.x)))

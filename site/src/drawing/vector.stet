@@ -17,6 +17,16 @@ pub fn Vector.length(self) -> F64 { @dot(self).sqrt() }
 
 pub fn Vector.distance_to(self, other: Vector) -> F64 { @minus(other).length() }
 
+pub fn arrow_direction(key: Str) -> Vector? {
+  match key {
+    "ArrowLeft" => Vector { x: -1.0, y: 0.0 }
+    "ArrowRight" => Vector { x: 1.0, y: 0.0 }
+    "ArrowUp" => Vector { x: 0.0, y: -1.0 }
+    "ArrowDown" => Vector { x: 0.0, y: 1.0 }
+    else => none
+  }
+}
+
 // Writes the `points` of an SVG polyline or polygon.
 pub fn svg_points(points: [Vector]) -> Text {
   points.map(point => "{point.x.to_fixed(1)},{point.y.to_fixed(1)}").join(" ")

@@ -12,7 +12,7 @@ type Down = Int where 0 <= it <= sheet_height
 pub data Corner { x: Across, y: Down }
 pub Corner is Json
 
-pub table Flaw | message: Str {
+pub table Flaw | message: Literal {
   too_few      | "A room needs at least three corners."
   too_many     | "A room can have 32 corners at most."
   off_sheet    | "The room has to stay on the sheet."

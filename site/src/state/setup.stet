@@ -44,6 +44,10 @@ pub fn slide_chosen(inches: Int, is_repeat: Bool) {
   place_chosen(fixture.wall, offset, fixture.width, is_repeat: is_repeat)
 }
 
+pub fn nudge(handle: Handle, step: Vector, is_repeat: Bool) {
+  _ = change(room => dragged(room, handle, Vector { x: 0.0, y: 0.0 }, step), is_repeat: is_repeat)
+}
+
 // Returns false, and says why, if the room can't take the change. A held key says so only once.
 fn change(remodel: fn(Room) -> Room fails Flaw | Misfit, is_repeat: Bool = false) -> Bool {
   room = remodel(desk.room) catch refusal {

@@ -1,11 +1,14 @@
 // The plan on which an instructor changes the room.
-import ../drawing/dragging { Handle }
+import ../drawing/dragging { Handle, grid }
 import ../drawing/frame { whole_sheet }
-import ../drawing/trace { Spot }
+import ../drawing/trace { Spot, text_degrees }
+import ../drawing/vector { Vector, arrow_direction, svg_points }
 import ../rules/fixture { Fixture }
+import ../rules/length { in_marks }
+import ../rules/outline { Wall }
 import ../state/desk
 import ../state/setup
-import ./blueprint { Blueprint, Marker, OnWall, RoomDrawing }
+import ./blueprint { Blueprint, Marker, OnWall, RoomDrawing, label_inset }
 import ./symbols { depth_of, wall_thickness }
 
 const unit = whole_sheet.unit()
@@ -23,6 +26,7 @@ pub view SetupPlan() {
     on.pointercancel={desk.cancel_drag()}
   >
     <RoomDrawing room={desk.room} unit={unit}/>
+    for index, wall in desk.walls key index { <WallHandle index={index} wall={wall}/> }
     // Countertops go first, so that what's set in them can be picked up.
     for is_counter in [true, false] {
       for index, fixture in desk.room.fixtures key index {
@@ -31,6 +35,7 @@ pub view SetupPlan() {
         }
       }
     }
+    for index, wall in desk.walls key index { <CornerHandle index={index} wall={wall}/> }
     if setup.chosen is some(fixture) and setup.chosen_index is some(index) {
       <EndHandle fixture={fixture} offset={fixture.offset} handle={:left_end(index)}/>
       <EndHandle fixture={fixture} offset={fixture.end()} handle={:right_end(index)}/>
@@ -40,7 +45,7 @@ pub view SetupPlan() {
     if desk.is_dragging and setup.obstacle is some(message) {
       <p class="obstacle" role="alert">{message}</p>
     } else {
-      <p><strong>"Drag a fixture"</strong>" along the walls."</p>
+      <p><strong>"Drag a wall, a corner or a fixture"</strong>" to change the room."</p>
     }
   </div>
 }
@@ -52,6 +57,52 @@ fn press(event: PointerEvent) {
     some(held) => setup.grab(event, held, whole_sheet.point_under(event))
     none => setup.choose(none)
   }
+}
+
+fn nudge(event: KeyEvent, handle: Handle) {
+  direction = arrow_direction(event.key) else return
+  event.prevent_default()
+  setup.nudge(handle, direction.times(F64(grid)), event.repeat)
+}
+
+view OutlineHandle(handle: Handle, label: Str, children: view()) {
+  <g
+    class="outline-handle"
+    role="button"
+    tabindex="0"
+    aria-label={label}
+    on.focus={setup.choose(none)}
+    on.pointerdown={@pressed = handle}
+    on.keydown={nudge(event, handle)}
+  >
+    children()
+  </g>
+}
+
+view WallHandle(index: Int, wall: Wall) {
+  live middle = Spot { wall, offset: F64(wall.length) / 2.0 }
+
+  <OutlineHandle handle={:wall(index)} label="Wall {index + 1}">
+    <polyline
+      class="grip"
+      points={svg_points([Vector.to(wall.from), Vector.to(wall.to)])}
+      stroke-width={2.0 * wall_thickness + 2.0}
+    />
+    <Marker
+      point={@middle.point(inset: label_inset(unit) - 20.0 * unit)}
+      unit={unit}
+      turn={text_degrees(wall)}
+    >
+      <rect x="-26" y="-10" width="52" height="20" rx="10"/>
+      <text class="wall-length">{in_marks(wall.length)}</text>
+    </Marker>
+  </OutlineHandle>
+}
+
+view CornerHandle(index: Int, wall: Wall) {
+  <OutlineHandle handle={:corner(index)} label="Corner {index + 1}">
+    <Marker point={Vector.to(wall.from)} unit={unit}><circle r="7"/></Marker>
+  </OutlineHandle>
 }
 
 view FixtureHandle(index: Int, fixture: Fixture) {

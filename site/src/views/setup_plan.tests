@@ -53,3 +53,19 @@ test "fixtures are added, slid and removed without a pointer" {
   tab.click("Practice")
   expect tab.is_visible("39 ft 6 in from the countertop to the door")
 }
+
+test "walls and corners are dragged, and stop before the room would break" {
+  tab = open_page()
+  tab.click("Set up")
+  hold(tab, 384, 240)
+  release(tab, 409, 230)
+  expect tab.texts(css(".wall-length")) == ["26'", "17'", "16'", "4'", "10'", "13'"]
+  hold(tab, 216, 228)
+  point(tab, 180, 228)
+  point(tab, 180, 30)
+  expect tab.is_visible("Walls can't cross or touch each other.")
+  release(tab, 180, 228)
+  expect tab.texts(css(".wall-length")) == ["26'", "17'", "16'", "5'", "7'", "13'"]
+  tab.press("right")
+  expect tab.texts(css(".wall-length"))[4] == `7'6"`
+}
