@@ -6,6 +6,7 @@ import ./state/mode
 import ./views/fixtures_form { FixturesForm }
 import ./views/outlet_bar { OutletBar }
 import ./views/practice_plan { PracticePlan }
+import ./views/room_form { RoomForm }
 import ./views/rules_form { RulesForm }
 import ./views/score { Score }
 import ./views/setup_plan { SetupPlan }
@@ -35,5 +36,5 @@ view Practice() {
 
 view Setup() {
   <div class="board dark"><SetupPlan/></div>
-  <div class="side"><RulesForm/><FixturesForm/></div>
+  <div class="side"><RulesForm/><RoomForm/><FixturesForm/></div>
 }

@@ -11,6 +11,23 @@
 
 .inspector { display: grid; gap: 0.5rem; padding-top: 0.75rem; border-top: 1px solid var(--border); }
 
+.sketch {
+  width: min(96vw, (94dvh - 4.5rem) * 4 / 3);
+  max-width: none;
+  max-height: 98dvh;
+  gap: 0;
+  padding: 0;
+  background: var(--sheet);
+}
+
+.sketch > * { margin: 0; }
+.sketch .blueprint { outline: none; cursor: crosshair; }
+.sheet-edge { fill: rgb(255 255 255 / 0.05); stroke: var(--faint-ink); stroke-width: 0.4; }
+.drawn-walls { stroke: var(--ink); stroke-width: 4; }
+.next-wall { stroke: var(--gold); stroke-width: 1.5; stroke-dasharray: 4 3; }
+.first-corner { fill: var(--sheet); stroke: var(--gold); stroke-width: 1.5; }
+.pen { fill: var(--gold); }
+
 @media (max-width: 440px) {
   .fields { grid-template-columns: minmax(0, 1fr); }
 }

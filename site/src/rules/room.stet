@@ -26,6 +26,8 @@ pub fn Room.new(outline: Outline, fixtures: [Fixture]) -> Room {
   Room { outline, fixtures }
 }
 
+pub fn Room.bare(outline: Outline) -> Room { Room { outline, fixtures: [] } }
+
 fn misfit_in(outline: Outline, fixtures: [Fixture]) -> Misfit? {
   walls = outline.walls()
   for index, fixture in fixtures {

@@ -1,6 +1,5 @@
 // What an apprentice does: placing, sliding and removing outlets.
 import widgets/toasts
-import ../rules/invent { Style, invent }
 import ../rules/measure { measures }
 import ../rules/mounting { nearest_mount, slide }
 import ../rules/review { Finding }
@@ -80,7 +79,3 @@ pub fn remove_chosen() {
 }
 
 pub fn clear_outlets() { desk.commit(Worksheet { exercise: desk.sheet.exercise }) }
-
-pub fn invent_room(style: Style) {
-  desk.commit(desk.sheet.with_new_room(invent(style, Random.below(1 << 48))))
-}

@@ -3,7 +3,8 @@ import widgets/toasts
 import ../drawing/dragging { Handle, dragged }
 import ../drawing/vector { Vector }
 import ../rules/fixture { Fixture, Kind }
-import ../rules/outline { Flaw }
+import ../rules/invent { Style, invent }
+import ../rules/outline { Flaw, Outline }
 import ../rules/remodel { add_fixture, place_fixture, remodeled, remove_fixture }
 import ../rules/room { Misfit, Room }
 import ../rules/spacing { Rules }
@@ -20,6 +21,15 @@ pub fn set_rules(rules: Rules) {
   var next = copy desk.sheet
   next.exercise.rules = rules
   desk.commit(next)
+}
+
+pub fn invent_room(style: Style) { replace_room(invent(style, Random.below(1 << 48))) }
+
+pub fn start_from(outline: Outline) { replace_room(Room.bare(outline)) }
+
+fn replace_room(room: Room) {
+  choose(none)
+  desk.commit(desk.sheet.with_new_room(room))
 }
 
 pub fn choose(index: Int?) { @chosen_index = index }

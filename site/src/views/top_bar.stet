@@ -4,7 +4,7 @@ import widgets/tabs
 import ../rules/invent { Style }
 import ../state/desk
 import ../state/mode { Mode }
-import ../state/practice
+import ../state/setup
 import ./help { Help }
 import ./icon_button { IconButton }
 
@@ -35,7 +35,7 @@ pub view TopBar() {
       <menus.Menu>
         view label() { <Icon name={icons.dices}/>"Invent a room" }
         for style in Style.all {
-          <menus.MenuItem on.click={practice.invent_room(style)}>{style.label}</menus.MenuItem>
+          <menus.MenuItem on.click={setup.invent_room(style)}>{style.label}</menus.MenuItem>
         }
       </menus.Menu>
     </div>

@@ -1,0 +1,55 @@
+import test_tabs { BrowserTab, css, open_tab }
+import ../steps { click_plan, open_page }
+
+with test_tabs
+
+fn draw(tab: BrowserTab, corners: [(Int, Int)]) {
+  for (x, y) in corners {
+    tab.point_at(css(".sketch .blueprint"), F64(x), F64(y))
+    tab.pointer_down()
+    tab.pointer_up()
+  }
+}
+
+test "a room that's drawn with no door is one loop, whose ruler joins up at its ends" {
+  set_time_limit(120s)
+  tab = open_page()
+  tab.click("Set up")
+  tab.click("Draw a room")
+  draw(tab, [(98, 95), (288, 96), (288, 96), (286, 243), (96, 240), (96, 96)])
+  expect tab.texts(css(".wall-length")) == ["16'", "12'", "16'", "12'"]
+  tab.click("Practice")
+  expect tab.texts(css(".extent")) == ["56 ft around the whole room, so its ends join"]
+  click_plan(tab, 240, 96)
+  expect tab.texts(css(".stretch .badge")) == ["44 ft out of reach"]
+  expect tab.count(css(".band.too-far")) == 1 and tab.count(css(".ruler .too-far")) == 2
+  tab.click("Compare with the fewest")
+  expect tab.texts(css(".tally dd")) == ["1", "5", "0 of 1"]
+}
+
+test "a wall that crosses another is refused, and giving up keeps the old room" {
+  tab = open_page()
+  tab.click("Set up")
+  tab.click("Draw a room")
+  draw(tab, [(96, 96), (288, 96), (288, 240), (144, 240), (144, 48)])
+  expect tab.is_visible("Walls can't cross or touch each other.")
+  tab.click("Take back")
+  expect tab.attribute(css(".drawn-walls"), "points") == "96.0,96.0 288.0,96.0 288.0,240.0"
+  tab.press("escape")
+  expect tab.count(css(".wall-length")) == 6 and tab.is_disabled("Undo")
+}
+
+test "a room can be drawn with the keys, and counterclockwise" {
+  tab = open_tab("/")
+  tab.click("Set up")
+  tab.click("Draw a room")
+  expect tab.is_focused(css(".sketch .blueprint"))
+  for key in "enter down down enter right right right enter up up enter".split(' ') {
+    tab.press(key)
+  }
+
+  tab.click("Close the room")
+  expect tab.texts(css(".wall-length")) == ["2'", "3'", "2'", "3'"]
+  tab.click("Add fireplace")
+  expect tab.is_visible("No wall has enough free space for the fireplace.")
+}
