@@ -1,9 +1,11 @@
+import site
 import widgets/tabs
 import widgets/toasts
 import widgets/tooltips
 import ./state/keys
 import ./state/mode
 import ./views/fixtures_form { FixturesForm }
+import ./views/handout { Handout }
 import ./views/outlet_bar { OutletBar }
 import ./views/practice_plan { PracticePlan }
 import ./views/room_form { RoomForm }
@@ -12,6 +14,9 @@ import ./views/score { Score }
 import ./views/setup_plan { SetupPlan }
 import ./views/top_bar { TopBar }
 import ./views/unrolled { Unrolled }
+
+// A school can put the built page in any folder of its site.
+const config = site.Config { base: "./" }
 
 view Page() {
   <div class="app" on.keydown={keys.press(event)}>
@@ -36,5 +41,5 @@ view Practice() {
 
 view Setup() {
   <div class="board dark"><SetupPlan/></div>
-  <div class="side"><RulesForm/><RoomForm/><FixturesForm/></div>
+  <div class="side"><RulesForm/><RoomForm/><FixturesForm/><Handout/></div>
 }

@@ -11,6 +11,8 @@
 
 .inspector { display: grid; gap: 0.5rem; padding-top: 0.75rem; border-top: 1px solid var(--border); }
 
+.handout input { flex: 1 1 8rem; width: 0; color: var(--muted-foreground); }
+
 .sketch {
   width: min(96vw, (94dvh - 4.5rem) * 4 / 3);
   max-width: none;

@@ -1,0 +1,45 @@
+import test_tabs { css, open_tab }
+import ../steps { enter }
+
+with test_tabs
+
+// Returns a link to the sample room with no fireplace, and a reach of four feet.
+fn handed_out() -> Text {
+  tab = open_tab("/", browser: "instructor")
+  tab.click("Add an outlet to Wall C")
+  tab.click("Set up")
+  expect tab.has_text(css(".summary"), "has 7 stretches and needs 11 outlets.")
+  enter(tab, "Wall reach", "48")
+  tab.press_in(css("[aria-label='Fireplace on wall 2']"), "delete")
+  expect tab.has_text(css(".summary"), "has 6 stretches and needs 13 outlets.")
+  tab.click("Copy link")
+  address = tab.copied() else panic("nothing was copied")
+  expect address.starts_with("http") and address == tab.value("Link to this exercise")
+  "/#{address.cut('#').1 else ""}"
+}
+
+test "a link carries the room and the rules, and opening it again keeps the apprentice's work" {
+  address = handed_out()
+  tab = open_tab(address)
+  tab.click("Compare with the fewest")
+  expect tab.texts(css(".tally dd")) == ["0", "13", "0 of 5"]
+  tab.click("Add an outlet to Wall B")
+  tab.visit(address)
+  expect tab.count(css(".outlet")) == 1
+}
+
+test "a reload doesn't bring the link's room back over a later one" {
+  tab = open_tab(handed_out())
+  expect tab.count(css(".symbol-sink")) == 1
+  tab.click("Invent a room")
+  tab.click("Bedroom")
+  tab.reload()
+  expect tab.count(css(".symbol-sink")) == 0 and tab.has_text(css(".rules"), "within 4 ft")
+}
+
+test "a link that's been cut short changes nothing" {
+  address = handed_out()
+  tab = open_tab(address[..address.size - 40])
+  expect tab.is_visible("That link is damaged or incomplete. Ask for it again.")
+  expect tab.count(css(".stretch")) == 7
+}
