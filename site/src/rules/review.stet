@@ -60,13 +60,14 @@ fn inspect(sheet: Worksheet, stretch: Stretch, letter: Str, model: [Int]) -> Fin
   (room, rules) = (sheet.exercise.room, sheet.exercise.rules)
   corners = room.outline.walls().map(wall => Int(wall.start))
   outlets = sheet.outlets.filter(outlet => stretch.has(outlet.place))
+  (starts_at, ends_at) = name_ends(room, stretch)
   Finding {
     letter,
     stretch,
     rule: rules.on(stretch.surface),
     is_exempt: rules.exempts(stretch),
-    starts_at: landmark(room, stretch, inch_before(stretch.start, stretch.perimeter)),
-    ends_at: landmark(room, stretch, stretch.place_at(stretch.length)),
+    starts_at,
+    ends_at,
     corners: offsets_on(stretch, corners).filter(offset => offset > 0 or stretch.is_loop()),
     outlets: outlets
       .map(outlet => Mounted { number: outlet.number, offset: stretch.offset_of(outlet.place) })
@@ -80,12 +81,18 @@ fn offsets_on(stretch: Stretch, places: [Int]) -> List<Int> {
   places.filter(place => stretch.has(place)).map(place => stretch.offset_of(place)).sorted()
 }
 
-// Names what lies just beyond one end of a stretch. A loop is cut open at a corner to be shown.
+// Names what lies just beyond each end of a stretch, so that advice can tell the two apart.
+// A loop has no ends, so it's cut open at a corner to be shown.
+fn name_ends(room: Room, stretch: Stretch) -> (Text, Text) {
+  if stretch.is_loop() { return ("the ruler's start", "the ruler's end") }
+  left = landmark(room, stretch, inch_before(stretch.start, stretch.perimeter))
+  right = landmark(room, stretch, stretch.place_at(stretch.length))
+  if left == right { ("{left} on the left", "{right} on the right") } else { (left, right) }
+}
+
 fn landmark(room: Room, stretch: Stretch, beyond: Int) -> Text {
-  if stretch.is_loop() { return "the first corner" }
   if room.break_at(beyond) is some(kind) { return "the {kind.noun()}" }
-  if stretch.surface == :wall { return "the countertop" }
-  if beyond == stretch.place_at(stretch.length) { "its right end" } else { "its left end" }
+  if stretch.surface == :wall { "the countertop" } else { "the open end" }
 }
 
 fn letter_for(index: Size) -> Text {

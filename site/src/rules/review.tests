@@ -5,7 +5,7 @@ import ./sample { sample_room }
 test "each stretch is named for what it lies between" {
   findings = Review(sheet_with(sample_room(), [])).findings
   expect findings.map(it => "{it.name()}: {it.starts_at} to {it.ends_at}") == [
-    "Countertop A: the sink to its right end",
+    "Countertop A: the sink to the open end",
     "Wall B: the countertop to the fireplace",
     "Wall C: the fireplace to the door",
     "Wall D: the door to the archway",
@@ -29,6 +29,12 @@ test "stretches are graded one by one" {
 test "a stretch that only starts at a corner doesn't go around it" {
   room = box_with([Fixture { kind: :door, wall: 0, offset: 156, width: 36 }])
   expect Review(sheet_with(room, [])).findings[0].corners == [144, 336, 480]
+}
+
+test "two ends that are alike are told apart" {
+  room = box_with([Fixture { kind: :door, wall: 0, offset: 60, width: 36 }])
+  finding = Review(sheet_with(room, [])).findings[0]
+  expect (finding.starts_at, finding.ends_at) == ("the door on the left", "the door on the right")
 }
 
 expect letter_for(25) == "Z" and letter_for(26) == "AA"

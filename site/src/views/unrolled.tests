@@ -12,7 +12,7 @@ fn point_along_wall_c(tab: BrowserTab, inches: F64) {
 test "every stretch is listed with its length, its ends and how much is out of reach" {
   tab = open_tab("/")
   expect tab.texts(css(".extent")) == [
-    "4 ft 6 in from the sink to its right end",
+    "4 ft 6 in from the sink to the open end",
     "18 ft 6 in from the countertop to the fireplace",
     "16 ft from the fireplace to the door",
     "8 ft 6 in from the door to the archway",
