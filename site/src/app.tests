@@ -22,3 +22,21 @@ test "an invented room starts empty with its answer hidden, and Undo brings the 
   tab.click("Undo")
   expect tab.attribute(css(".floor"), "points") == sample and tab.count(css(".outlet")) == 1
 }
+
+test "both tabs fit a phone" {
+  tab = open_tab("/")
+  tab.resize(360, 740)
+  tab.click("Add an outlet to Wall B")
+  tab.click("Compare with the fewest")
+  expect not tab.overflows_horizontally(css("html"))
+  tab.click("Set up")
+  tab.click("Add window")
+  expect not tab.overflows_horizontally(css("html"))
+}
+
+test "nothing that's clicked or typed at random breaks the page" {
+  set_time_limit(120s)
+  tab = open_tab("/")
+  tab.click(each("Practice", "Set up"))
+  tab.run_random_steps(120)
+}

@@ -71,7 +71,7 @@
   background: rgb(0 0 0 / 0.25);
 }
 
-.board-bar p { flex: 1 1 12rem; margin: 0; color: var(--faint-ink); }
+.board-bar p { flex: 1 1 10rem; margin: 0; color: var(--faint-ink); }
 .board-bar button { border-color: #3a6397; background: var(--floor); color: var(--ink); }
 .board-bar button:hover { border-color: var(--faint-ink); }
 .board-bar .obstacle { color: var(--gold); font-weight: 600; }
@@ -84,4 +84,11 @@
   .app { padding: 0 0.75rem 1rem; }
   .workspace { grid-template-columns: minmax(0, 1fr); gap: 1rem; }
   .board { position: static; }
+}
+
+@media (max-width: 600px) {
+  .top-bar { column-gap: 0.25rem; }
+  .top-bar h1 { flex-basis: 100%; }
+  .tools { --gap: 0rem; }
+  .board-bar { padding-inline: 0.75rem; font-size: 0.8rem; }
 }

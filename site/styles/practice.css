@@ -109,6 +109,7 @@
   font-size: 0.82rem;
 }
 
+.advice p { margin: 0.15rem 0; }
 .advice-best { --tint: var(--good); }
 .advice-wasteful { --tint: #f0a800; }
 .advice-failing { --tint: var(--bad); }

@@ -9,12 +9,10 @@ const shape = 0.75
 // Symbols are designed for a plan of this many pixels across.
 const design_width = 800.0
 
-// This much of the plan is kept clear on each side of the room, for its dimensions.
-const margin = 72.0
+pub const whole_sheet = Frame { left: -16.0, top: -12.0, width: F64(sheet_width) + 32.0 }
 
-pub const whole_sheet = Frame { left: -52.0, top: -39.0, width: F64(sheet_width) + 104.0 }
-
-pub fn Frame.around(outline: Outline) -> Frame {
+// Keeps `margin` of those pixels clear on each side of the room.
+pub fn Frame.around(outline: Outline, margin: F64) -> Frame {
   (left, right) = extent(outline.corners.map(corner => Int(corner.x)))
   (top, bottom) = extent(outline.corners.map(corner => Int(corner.y)))
   across = (right - left) / (design_width - 2.0 * margin)

@@ -11,8 +11,7 @@ pub table Style | label: Str    | width: Int | height: Int {
   kitchen       | "Kitchen"     | 18         | 16
 }
 
-// Each has a different kind of trap: a scrap of wall by a closet, a fireplace, or a broken
-// countertop.
+// The earlier ones get the first choice of wall, and one that has no space is left out.
 fn furnishings(style: Style) -> List<Kind> {
   match style {
     :bedroom => [:door, :door, :window, :window]

@@ -25,7 +25,11 @@ task follow_link {
   encoded = fragment.strip_prefix(prefix) else return
   match read_exercise(encoded) {
     some(exercise) => start(exercise)
-    none => toasts.show("That link is damaged or incomplete. Ask for it again.", kind: :error, duration: 0s)
+    none => toasts.show(
+      "That link is damaged or incomplete. Ask for it again.",
+      kind: :error,
+      duration: 0s,
+    )
   }
 
   // Otherwise a reload would bring this exercise back over whatever came after it.

@@ -4,8 +4,8 @@ import ./practice
 import ./setup
 
 pub table Mode | label: Str {
-  practice | "Practice"
-  setup | "Set up"
+  practice     | "Practice"
+  setup        | "Set up"
 }
 
 pub var current = Mode.practice

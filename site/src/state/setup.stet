@@ -15,7 +15,11 @@ pub var chosen_index: Int? = none
 // Why the room isn't following the pointer, during a drag that's gone too far.
 pub var obstacle: Text? = none
 
-pub live chosen: Fixture? = if @chosen_index is some(index) { desk.room.fixtures.get(index) } else { none }
+pub live chosen: Fixture? = if @chosen_index is some(index) {
+  desk.room.fixtures.get(index)
+} else {
+  none
+}
 
 pub fn set_rules(rules: Rules) {
   var next = copy desk.sheet
@@ -75,7 +79,8 @@ pub fn grab(event: PointerEvent, handle: Handle, from: Vector) {
   desk.begin_drag(event, :room(handle, from), desk.sheet)
 }
 
-// Each move starts over from the saved room, so a door that passes over an outlet doesn't remove it.
+// Each move starts over from the saved room, so a door that passes over an outlet doesn't remove
+// it.
 pub fn drag_to(event: PointerEvent, to: Vector) {
   some(:room(handle, from)) = desk.follow(event) else return
   room = dragged(desk.before_drag.exercise.room, handle, from, to) catch refusal {

@@ -25,21 +25,31 @@ view FixtureFields(fixture: Fixture) {
   <div class="inspector">
     <header>
       <p><strong>"{fixture.kind.label}."</strong>" {effect_of(fixture.kind)}"</p>
-      <button class="small" on.click={setup.remove_chosen()}><Icon name={icons.trash_2}/>"Remove"</button>
+      <button class="small" on.click={setup.remove_chosen()}>
+        <Icon name={icons.trash_2}/>"Remove"
+      </button>
     </header>
     <div class="fields">
       <InchesField label="Width" inches={fixture.width}>
-        <input inputmode="numeric" value={fixture.width} on.change={setup.place_chosen(fixture.wall, fixture.offset, value)}/>
+        <input
+          inputmode="numeric"
+          value={fixture.width}
+          on.change={setup.place_chosen(fixture.wall, fixture.offset, value)}
+        />
       </InchesField>
       <InchesField label="From the corner" inches={fixture.offset}>
-        <input inputmode="numeric" value={fixture.offset} on.change={setup.place_chosen(fixture.wall, value, fixture.width)}/>
+        <input
+          inputmode="numeric"
+          value={fixture.offset}
+          on.change={setup.place_chosen(fixture.wall, value, fixture.width)}
+        />
       </InchesField>
     </div>
   </div>
 }
 
 table effect_of(kind: Kind) -> Str {
-  :window => "It doesn't break a stretch."
+  :window  => "It doesn't break a stretch."
   :counter => "It counts along its own wall. Add another to turn a corner."
-  else => "It ends the stretch on each side."
+  else     => "It ends the stretch on each side."
 }

@@ -6,7 +6,9 @@ pub view InchesField(label: Str, inches: Int, children: view()) {
     {label}
     <span class="input">
       children()
-      <span class="unit" aria-hidden="true">if inches < 12 { "inches" } else { "inches ({in_words(inches)})" }</span>
+      <span class="unit" aria-hidden="true">
+        if inches < 12 { "inches" } else { "inches ({in_words(inches)})" }
+      </span>
     </span>
   </label>
 }

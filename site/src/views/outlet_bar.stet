@@ -16,7 +16,9 @@ pub view OutletBar() {
       <IconButton label="An inch clockwise" on.click={practice.slide_chosen(1)}>
         <Icon name={icons.rotate_cw}/>
       </IconButton>
-      <button on.click={practice.remove_chosen()}><Icon name={icons.trash_2}/>"Remove"</button>
+      <IconButton label="Remove" on.click={practice.remove_chosen()}>
+        <Icon name={icons.trash_2}/>
+      </IconButton>
     } else {
       <p><strong>"Click a wall or a countertop"</strong>" to add an outlet, then drag it along."</p>
     }

@@ -11,7 +11,10 @@ pub view RoomForm() {
     <div class="row">
       <button on.click={@is_drawing = true}><Icon name={icons.pencil_ruler}/>"Draw a room"</button>
       for style in Style.all {
-        <button aria-label="Invent a {style.label.lower_ascii()}" on.click={setup.invent_room(style)}>
+        <button
+          aria-label="Invent a {style.label.lower_ascii()}"
+          on.click={setup.invent_room(style)}
+        >
           <Icon name={icons.dices}/>{style.label}
         </button>
       }

@@ -1,6 +1,6 @@
 // The plan on which an instructor changes the room.
 import ../drawing/dragging { Handle, grid }
-import ../drawing/frame { whole_sheet }
+import ../drawing/frame { Frame }
 import ../drawing/trace { Spot, text_degrees }
 import ../drawing/vector { Vector, arrow_direction, svg_points }
 import ../rules/fixture { Fixture }
@@ -11,21 +11,23 @@ import ../state/setup
 import ./blueprint { Blueprint, Marker, OnWall, RoomDrawing, label_inset }
 import ./symbols { depth_of, wall_thickness }
 
-const unit = whole_sheet.unit()
+// The view is fitted again after a drag and not during it, or the wall would run from the pointer.
+live frame = Frame.around(desk.before_drag.exercise.room.outline, margin: 112.0)
+live unit = @frame.unit()
 
 // A handle hears a press first, but only the plan can tell where on the sheet it was.
 var pressed: Handle? = none
 
 pub view SetupPlan() {
   <Blueprint
-    frame={whole_sheet}
+    frame={@frame}
     aria-label="Room editor"
     on.pointerdown={press(event)}
-    on.pointermove={setup.drag_to(event, whole_sheet.point_under(event))}
+    on.pointermove={setup.drag_to(event, @frame.point_under(event))}
     on.pointerup={desk.end_drag(event)}
     on.pointercancel={desk.cancel_drag()}
   >
-    <RoomDrawing room={desk.room} unit={unit}/>
+    <RoomDrawing room={desk.room} unit={@unit}/>
     for index, wall in desk.walls key index { <WallHandle index={index} wall={wall}/> }
     // Countertops go first, so that what's set in them can be picked up.
     for is_counter in [true, false] {
@@ -54,7 +56,7 @@ fn press(event: PointerEvent) {
   handle = @pressed.take()
   if not desk.can_begin_drag(event) { return }
   match handle {
-    some(held) => setup.grab(event, held, whole_sheet.point_under(event))
+    some(held) => setup.grab(event, held, @frame.point_under(event))
     none => setup.choose(none)
   }
 }
@@ -89,8 +91,8 @@ view WallHandle(index: Int, wall: Wall) {
       stroke-width={2.0 * wall_thickness + 2.0}
     />
     <Marker
-      point={@middle.point(inset: label_inset(unit) - 20.0 * unit)}
-      unit={unit}
+      point={@middle.point(inset: label_inset(@unit) - 24.0 * @unit)}
+      unit={@unit}
       turn={text_degrees(wall)}
     >
       <rect x="-26" y="-10" width="52" height="20" rx="10"/>
@@ -101,7 +103,7 @@ view WallHandle(index: Int, wall: Wall) {
 
 view CornerHandle(index: Int, wall: Wall) {
   <OutlineHandle handle={:corner(index)} label="Corner {index + 1}">
-    <Marker point={Vector.to(wall.from)} unit={unit}><circle r="7"/></Marker>
+    <Marker point={Vector.to(wall.from)} unit={@unit}><circle r="7"/></Marker>
   </OutlineHandle>
 }
 
@@ -130,7 +132,7 @@ view FixtureHandle(index: Int, fixture: Fixture) {
 view EndHandle(fixture: Fixture, offset: Int, handle: Handle) {
   live spot = Spot { wall: desk.walls[fixture.wall], offset: F64(offset) }
 
-  <Marker point={@spot.point(inset: depth_of(fixture.kind) / 2.0)} unit={unit}>
+  <Marker point={@spot.point(inset: depth_of(fixture.kind) / 2.0)} unit={@unit}>
     <circle class="end-handle" r="6" on.pointerdown={@pressed = handle}/>
   </Marker>
 }

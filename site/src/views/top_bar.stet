@@ -11,7 +11,13 @@ import ./icon_button { IconButton }
 pub view TopBar() {
   <header class="top-bar">
     <h1><Icon name={icons.plug_zap}/>"Outlet Spacing Practice"</h1>
-    <tabs.Tabs id="modes" aria-label="Mode" items={Mode.all} selected={mode.current} on.select={mode.switch_to(value)}>
+    <tabs.Tabs
+      id="modes"
+      aria-label="Mode"
+      items={Mode.all}
+      selected={mode.current}
+      on.select={mode.switch_to(value)}
+    >
       view label(choice) { {choice.label} }
     </tabs.Tabs>
     <div class="row tools">
@@ -32,8 +38,10 @@ pub view TopBar() {
         <Icon name={icons.redo_2}/>
       </IconButton>
       <Help/>
-      <menus.Menu>
-        view label() { <Icon name={icons.dices}/>"Invent a room" }
+      <menus.Menu aria-label="Invent a room">
+        view label() {
+          <Icon name={icons.dices}/><span>"Invent"<span class="wide-only">" a room"</span></span>
+        }
         for style in Style.all {
           <menus.MenuItem on.click={setup.invent_room(style)}>{style.label}</menus.MenuItem>
         }

@@ -48,12 +48,17 @@ view StretchRow(finding: Finding) {
 }
 
 view Advice(finding: Finding) {
-  <p class="advice advice-{finding.grade().name}">
-    <strong class="counts">
-      "You have {finding.outlets.size}, and the model has {finding.model.size}."
-    </strong>
-    " {explain(finding, desk.sheet.exercise.rules).join(" ")}"
-  </p>
+  live sentences = explain(finding, desk.sheet.exercise.rules)
+
+  <div class="advice advice-{finding.grade().name}">
+    <p>
+      <strong class="counts">
+        "You have {finding.outlets.size}, and the model has {finding.model.size}."
+      </strong>
+      " {@sentences[0]}"
+    </p>
+    for index, sentence in @sentences[1..] key index { <p>{sentence}</p> }
+  </div>
 }
 
 view Verdict(finding: Finding) {
