@@ -6,8 +6,7 @@ import ./state/keys
 import ./state/mode
 import ./views/fixtures_form { FixturesForm }
 import ./views/handout { Handout }
-import ./views/outlet_bar { OutletBar }
-import ./views/practice_plan { PracticePlan }
+import ./views/practice_board { PracticeBoard }
 import ./views/room_form { RoomForm }
 import ./views/rules_form { RulesForm }
 import ./views/score { Score }
@@ -35,7 +34,7 @@ view Page() {
 }
 
 view Practice() {
-  <div class="board dark"><PracticePlan/><OutletBar/></div>
+  <div class="board dark"><PracticeBoard/></div>
   <div class="side"><Score/><Unrolled/></div>
 }
 

@@ -72,6 +72,10 @@
 .outlet.chosen .halo { opacity: 0.4; }
 .outlet text { fill: var(--sheet); font-weight: 700; }
 
+.ribbon { pointer-events: none; }
+.ribbon .joint { fill: var(--sheet); stroke: var(--ink); stroke-width: 1.5; }
+.ribbon .caption { text-anchor: start; }
+
 .handle { fill: transparent; outline: none; cursor: move; vector-effect: non-scaling-stroke; }
 .handle:hover { fill: color-mix(in srgb, var(--gold) 30%, transparent); }
 .handle:is(.chosen, :focus-visible) { stroke: var(--gold); stroke-width: 2; }

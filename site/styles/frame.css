@@ -90,5 +90,6 @@
   .top-bar { column-gap: 0.25rem; }
   .top-bar h1 { flex-basis: 100%; }
   .tools { --gap: 0rem; }
-  .board-bar { padding-inline: 0.75rem; font-size: 0.8rem; }
+  .board-bar { justify-content: end; row-gap: 0; padding-inline: 0.75rem; font-size: 0.8rem; }
+  .board-bar p { flex-basis: 100%; min-height: 2lh; }
 }

@@ -46,9 +46,9 @@ pub fn nearest_spot(walls: [Wall], point: Vector) -> Spot {
 }
 
 // The straight part of a run that lies along one wall.
-data Leg { wall: Wall, from: F64, to: F64 }
+pub data Leg { wall: Wall, from: F64, to: F64 }
 
-fn legs(walls: [Wall], start: Int, length: Int) -> List<Leg> {
+pub fn legs(walls: [Wall], start: Int, length: Int) -> List<Leg> {
   perimeter = walls.sum(wall => Int(wall.length))
   var found = List<Leg>()
   for lap in [0, perimeter] {

@@ -1,5 +1,6 @@
 // The distances that an inspector would take with a tape.
 import ./review { Finding, Mounted }
+import ./stretch { Stretch }
 
 // A clockwise run along a stretch. Each end has an outlet's number, or none if no outlet is there.
 pub data Measure { key offset: Int, length: Int, from: Int?, to: Int? }
@@ -59,4 +60,13 @@ fn ways(finding: Finding, offset: Int, outlet: Mounted) -> List<Measure> {
 
   if finding.stretch.is_loop() { return [ahead, behind] }
   if outlet.offset >= offset { [ahead] } else { [behind] }
+}
+
+pub data Piece { key offset: Int, length: Int }
+
+// A run that passes the place where a loop was cut open shows at both ends of its ruler.
+pub fn pieces(stretch: Stretch, offset: Int, length: Int) -> List<Piece> {
+  overrun = offset + length - stretch.length
+  if overrun <= 0 { return [Piece { offset, length }] }
+  [Piece { offset, length: length - overrun }, Piece { offset: 0, length: overrun }]
 }

@@ -13,7 +13,7 @@ import ./symbols { wall_thickness }
 
 var hovered: Int? = none
 
-live frame = Frame.around(desk.room.outline, margin: 74.0)
+pub live frame = Frame.around(desk.room.outline, margin: 74.0)
 live unit = @frame.unit()
 
 pub view PracticePlan() {

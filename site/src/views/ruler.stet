@@ -1,7 +1,7 @@
 // One stretch, unrolled into a straight line along which outlets can be slid.
 import ../drawing/vector { whole }
 import ../rules/length { in_marks }
-import ../rules/measure { measures }
+import ../rules/measure { measures, pieces }
 import ../rules/review { Finding }
 import ../rules/stretch { Stretch }
 import ../state/desk
@@ -79,15 +79,6 @@ view ModelLane(finding: Finding) {
       <div class="model-peg" style.left="{percent(offset, finding.stretch)}%"></div>
     }
   </div>
-}
-
-data Piece { key offset: Int, length: Int }
-
-// A run that passes the place where a loop was cut open shows at both ends of its ruler.
-fn pieces(stretch: Stretch, offset: Int, length: Int) -> List<Piece> {
-  overrun = offset + length - stretch.length
-  if overrun <= 0 { return [Piece { offset, length }] }
-  [Piece { offset, length: length - overrun }, Piece { offset: 0, length: overrun }]
 }
 
 fn percent(inches: Int, stretch: Stretch) -> F64 { F64(100 * inches) / F64(stretch.length) }

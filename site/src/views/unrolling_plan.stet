@@ -1,0 +1,57 @@
+// Shows the stretches coming off the walls and straightening into rows, all at one scale.
+import ../drawing/frame { Frame }
+import ../drawing/ribbon { Ribbon }
+import ../drawing/vector { Vector, svg_points }
+import ../rules/length { in_words }
+import ../rules/measure { pieces }
+import ../rules/review { Finding }
+import ../state/desk
+import ./blueprint { Blueprint, Marker, RoomDrawing }
+
+pub view UnrollingPlan(frame: Frame, progress: F64) {
+  live eased = progress * progress * (3.0 - 2.0 * progress)
+  live longest = desk.review.stretches.map(stretch => stretch.length).max() else 1
+  live scale = 0.86 * frame.width / F64(@longest)
+
+  <Blueprint frame={frame} aria-label="The stretches, laid out in rows">
+    <g opacity={1.0 - @eased}><RoomDrawing room={desk.room} unit={frame.unit()}/></g>
+    for index, finding in desk.review.findings {
+      row = row_start(frame, index, desk.review.findings.size)
+      ribbon = Ribbon(desk.walls, finding.stretch, row, @scale, @eased)
+      <PeeledStretch finding={finding} ribbon={ribbon} unit={frame.unit()} progress={@eased}/>
+    }
+  </Blueprint>
+}
+
+fn row_start(frame: Frame, index: Int, count: Int) -> Vector {
+  down = F64(index + 1) / (F64(count) + 0.7)
+  Vector { x: frame.left + 0.07 * frame.width, y: frame.top + down * frame.height() }
+}
+
+view PeeledStretch(finding: Finding, ribbon: Ribbon, unit: F64, progress: F64) {
+  live stretch = finding.stretch
+
+  <g class="ribbon">
+    <polyline
+      class={if finding.is_exempt { "band exempt" } else { "band served" }}
+      points={svg_points(ribbon.path(0, @stretch.length))}
+      stroke-width={7.0 * unit}
+    />
+    for gap in finding.gaps key gap.start {
+      for piece in pieces(@stretch, @stretch.offset_of(gap.start), gap.length) {
+        <polyline class="band too-far" points={svg_points(ribbon.path(piece.offset, piece.length))} stroke-width={11.0 * unit}/>
+      }
+    }
+    for offset in finding.corners {
+      <Marker point={ribbon.point_at(F64(offset))} unit={unit}><circle class="joint" r="3.5"/></Marker>
+    }
+    for outlet in finding.outlets {
+      <Marker point={ribbon.point_at(F64(outlet.offset))} unit={unit}>
+        <g class="outlet"><circle class="face" r="10"/><text>"{outlet.number}"</text></g>
+      </Marker>
+    }
+    <Marker point={ribbon.point_at(0.0)} unit={unit}>
+      <text class="caption" y="-20" opacity={progress * progress}>"{finding.name()}, {in_words(@stretch.length)}"</text>
+    </Marker>
+  </g>
+}
