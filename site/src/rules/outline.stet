@@ -60,6 +60,17 @@ pub fn Outline.walls(self) -> List<Wall> {
 
 pub fn Outline.perimeter(self) -> Size { @walls().sum(wall => Int(wall.length)) }
 
+// The places on the edge where it turns. Two walls that are in line have no turn between them.
+pub fn Outline.turns(self) -> List<Int> {
+  var places = List<Int>(), previous = @corners[@corners.size - 1]
+  for wall in @walls() {
+    if cross(wall.from, previous, wall.to) != 0 { places.push(wall.start) }
+    previous = wall.from
+  }
+
+  places
+}
+
 // A slanted wall is measured to the nearest inch.
 pub fn length_between(a: Corner, b: Corner) -> Size {
   F64(dot(a, b, b)).sqrt().round().to_int() else panic("a wall's length is finite")

@@ -27,3 +27,8 @@ test "a wall may be in line with another, but may not end on it" {
   expect flaw_in_path(corners([(0, 0), (24, 0), (24, 24), (48, 24), (48, 0), (72, 0)])) is none
   expect flaw_in_path(corners([(0, 0), (60, 0), (60, 60), (30, 60), (30, 0)])) == :crossing
 }
+
+test "a point partway along a straight wall isn't a turn" {
+  expect Outline(corners([(0, 0), (50, 0), (120, 0), (120, 60), (0, 60)])).turns()
+    == [0, 120, 180, 300]
+}

@@ -58,7 +58,7 @@ pub fn Review.new(sheet: Worksheet) -> Review {
 
 fn inspect(sheet: Worksheet, stretch: Stretch, letter: Str, model: [Int]) -> Finding {
   (room, rules) = (sheet.exercise.room, sheet.exercise.rules)
-  corners = room.outline.walls().map(wall => Int(wall.start))
+  corners = room.outline.turns()
   outlets = sheet.outlets.filter(outlet => stretch.has(outlet.place))
   (starts_at, ends_at) = name_ends(room, stretch)
   Finding {
