@@ -32,13 +32,50 @@ pub fn Rules.exempts(self, stretch: Stretch) -> Bool {
 
 // Measures along the stretch from an outlet to the far side of an inch, so an inch is in reach only
 // if all of it is. Both are given as offsets. On a loop, it takes the shorter way around.
-pub fn distance(stretch: Stretch, outlet: Size, inch: Size) -> Int {
+fn distance(stretch: Stretch, outlet: Size, inch: Size) -> Int {
   direct = if inch >= outlet { inch + 1 - outlet } else { outlet - inch }
   if stretch.is_loop() { min(direct, stretch.length + 1 - direct) } else { direct }
 }
 
 pub fn reaches(stretch: Stretch, reach: Reach, outlet: Int, inch: Size) -> Bool {
   stretch.has(outlet) and distance(stretch, stretch.offset_of(outlet), inch) <= reach
+}
+
+// A tape that's run clockwise from a place for this many inches never leaves the stretch.
+spec fn is_unbroken(stretch: Stretch, from: Int, inches: Int) -> Bool {
+  every place in 0..stretch.perimeter {
+    if clockwise(from, place, stretch.perimeter) < inches { stretch.has(place) }
+  }
+}
+
+spec fn clockwise(from: Int, to: Int, perimeter: Int) -> Int {
+  if to >= from { to - from } else { to + perimeter - from }
+}
+
+// This says what reach means without using `distance`. An outlet reaches an inch just when a tape
+// of that length gets from one to the other, in either direction, without crossing any break.
+pub proof fn reach_follows_the_wall(stretch: Stretch, reach: Reach, outlet: Int, place: Int) {
+  require stretch.has(place)
+
+  spec ahead = clockwise(outlet, place, stretch.perimeter) + 1
+  spec behind = clockwise(place, outlet, stretch.perimeter)
+  spec tape_reaches = (ahead <= reach and is_unbroken(stretch, outlet, ahead))
+    or (behind <= reach and is_unbroken(stretch, place, behind))
+  claim reaches(stretch, reach, outlet, stretch.offset_of(place))
+    == (stretch.has(outlet) and tape_reaches)
+
+  // A tape that went the other way around the room would cross the inch beyond the stretch's end.
+  if stretch.has(outlet) and not stretch.is_loop() {
+    beyond = stretch.place_at(stretch.length)
+    prove 0 <= beyond < stretch.perimeter and not stretch.has(beyond)
+    prove if is_unbroken(stretch, outlet, ahead) {
+      clockwise(outlet, beyond, stretch.perimeter) >= ahead
+    }
+
+    prove if is_unbroken(stretch, place, behind) {
+      clockwise(place, beyond, stretch.perimeter) >= behind
+    }
+  }
 }
 
 pub fn is_reached(stretch: Stretch, reach: Reach, outlets: [Int], inch: Size) -> Bool {

@@ -39,11 +39,17 @@ view PeeledStretch(finding: Finding, ribbon: Ribbon, unit: F64, progress: F64) {
     />
     for gap in finding.gaps key gap.start {
       for piece in pieces(@stretch, @stretch.offset_of(gap.start), gap.length) {
-        <polyline class="band too-far" points={svg_points(ribbon.path(piece.offset, piece.length))} stroke-width={11.0 * unit}/>
+        <polyline
+          class="band too-far"
+          points={svg_points(ribbon.path(piece.offset, piece.length))}
+          stroke-width={11.0 * unit}
+        />
       }
     }
     for offset in finding.corners {
-      <Marker point={ribbon.point_at(F64(offset))} unit={unit}><circle class="joint" r="3.5"/></Marker>
+      <Marker point={ribbon.point_at(F64(offset))} unit={unit}>
+        <circle class="joint" r="3.5"/>
+      </Marker>
     }
     for outlet in finding.outlets {
       <Marker point={ribbon.point_at(F64(outlet.offset))} unit={unit}>
@@ -51,7 +57,9 @@ view PeeledStretch(finding: Finding, ribbon: Ribbon, unit: F64, progress: F64) {
       </Marker>
     }
     <Marker point={ribbon.point_at(0.0)} unit={unit}>
-      <text class="caption" y="-20" opacity={progress * progress}>"{finding.name()}, {in_words(@stretch.length)}"</text>
+      <text class="caption" y="-20" opacity={progress * progress}>
+        "{finding.name()}, {in_words(@stretch.length)}"
+      </text>
     </Marker>
   </g>
 }
