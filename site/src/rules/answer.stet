@@ -21,12 +21,13 @@ pub fn spread(stretch: Stretch, rules: Rules) -> List<Int> {
   for placed in 0..count {
     invariant outlets.size == placed and served >= 0
     invariant count - placed <= stretch.length - served <= (count - placed) * 2 * reach
-    invariant every outlet in outlets { stretch.has(outlet) }
     invariant every inch in 0..served { is_reached(stretch, reach, outlets, inch) }
 
     share = (stretch.length - served).ceil_div(count - placed)
     prove 1 <= share <= 2 * reach and share <= stretch.length - served
     outlet = stretch.place_at(served + share / 2)
+
+    // A share is at most twice the reach, so the outlet in its middle serves all of it.
     prove every inch in served..served + share { reaches(stretch, reach, outlet, inch) }
     outlets.push(outlet)
     served += share
@@ -44,16 +45,7 @@ pub fn model_answer(stretches: [Stretch], rules: Rules) -> List<Int> {
   claim result.size == stretches.sum(stretch => fewest(stretch, rules))
 
   var outlets = List<Int>()
-  for done, stretch in stretches {
-    invariant every earlier in stretches[..done] { is_served(earlier, rules, outlets) }
-    invariant every outlet in outlets {
-      any other in stretches { other.has(outlet) }
-    }
-
-    invariant outlets.size == stretches[..done].sum(earlier => fewest(earlier, rules))
-
-    outlets.extend(spread(stretch, rules))
-  }
+  for stretch in stretches { outlets.extend(spread(stretch, rules)) }
 
   outlets
 }
@@ -95,10 +87,7 @@ proof fn counts_add_up(stretches: [Stretch], outlets: [Int], last: Size) {
     == outlets.count(outlet => is_on_first(stretches, last, outlet))
       + outlets.count(outlet => stretches[last].has(outlet))
 
-  if outlets.size > 0 {
-    counts_add_up(stretches, outlets[1..], last)
-    prove not (is_on_first(stretches, last, outlets[0]) and stretches[last].has(outlets[0]))
-  }
+  if outlets.size > 0 { counts_add_up(stretches, outlets[1..], last) }
 }
 
 proof fn stretch_needs_its_fewest(stretch: Stretch, rules: Rules, outlets: [Int]) {

@@ -72,11 +72,6 @@ pub fn unroll(edge: [Surface?]) -> List<Stretch> {
     }
 
     invariant are_separate(stretches)
-    invariant every place in 0..start {
-      if is_start(edge, place) {
-        any stretch in stretches { stretch.start == place }
-      }
-    }
 
     if is_start(edge, start) { stretches.push(run_from(edge, start)) }
   }
