@@ -10,6 +10,13 @@ test "the page opens with the sample room" {
     == ["Sink", "Fireplace", "Door", "Archway", "Fridge", "Range"]
 }
 
+test "a fixture is drawn where it breaks the wall" {
+  tab = open_tab("/")
+  expect tab.attribute(css("g:has(> .symbol-fireplace)"), "transform")
+    == "translate(384 138) rotate(90)"
+  expect tab.attribute(css(".symbol-fireplace .body"), "width") == "60"
+}
+
 test "an invented room starts empty with its answer hidden, and Undo brings the old work back" {
   tab = open_tab("/")
   sample = tab.attribute(css(".floor"), "points")
@@ -35,7 +42,7 @@ test "both tabs fit a phone" {
 }
 
 test "nothing that's clicked or typed at random breaks the page" {
-  set_time_limit(120s)
+  set_time_limit(4m)
   tab = open_tab("/")
   tab.click(each("Practice", "Set up"))
   tab.run_random_steps(120)

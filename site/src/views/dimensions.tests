@@ -9,6 +9,7 @@ test "each stretch's dimension is split at its outlets" {
   click_plan(tab, 300, 72)
   expect tab.texts(css(".dimension:not(.too-long) text")) == [`6'`, `9"`]
   expect tab.texts(css(".dimension.too-long text"))[1] == `12'6"`
+  expect tab.count(css(".too-long polyline[points='300.0,59.8 396.2,59.8 396.2,138.0']")) == 1
 }
 
 test "the tape goes around a corner, but never across the doorway" {

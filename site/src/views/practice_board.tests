@@ -22,6 +22,9 @@ test "the plan unrolls into rows at one scale, and can be rolled up at any momen
   short = tab.attribute(css(".ribbon .exempt"), "points") else panic("there's no Countertop F")
   expect (width_of(short) - 12.6).abs() < 0.15
 
+  // The outlet is 96 inches along the third row.
+  expect tab.count(css(".ribbon g[transform^='translate(219.0 '] .outlet")) == 1
+
   for label in ["Roll up", "Unroll", "Roll up"] {
     tab.click(label)
     wait(600ms)

@@ -9,6 +9,7 @@ test "each of the instructor's four numbers changes the exercise" {
   enter(tab, "Wall reach", "48")
   enter(tab, "Wall minimum", "67")
   enter(tab, "Countertop reach", "27")
+  expect tab.texts(css(".unit"))[..2] == ["inches (4 ft)", "inches (5 ft 7 in)"]
 
   // This one is still being typed when the instructor leaves.
   tab.type("Countertop minimum", "9")

@@ -38,4 +38,6 @@ test "an apprentice finds a layout with the fewest, and then adds one too many" 
   tab.click("Add an outlet to Countertop F")
   expect tab.texts(css(".score h2")) == ["Your layout passes, with 1 more outlet than it needs."]
   expect tab.texts(css("[data-letter=F] .badge")) == ["1 extra"]
+  tab.click("Add an outlet to Wall C")
+  expect tab.texts(css(".tally dd")) == ["13", "11", "6 of 6"]
 }

@@ -23,6 +23,7 @@ test "a room that's drawn with no door is one loop, whose ruler joins up at its 
   click_plan(tab, 240, 96)
   expect tab.texts(css(".stretch .badge")) == ["44 ft out of reach"]
   expect tab.count(css(".band.too-far")) == 1 and tab.count(css(".ruler .too-far")) == 2
+  expect tab.texts(css(".figure")) == ["44'", "12'"]
   tab.click("Compare with the fewest")
   expect tab.texts(css(".tally dd")) == ["1", "5", "0 of 1"]
 }
@@ -35,6 +36,7 @@ test "a wall that crosses another is refused, and giving up keeps the old room" 
   expect tab.is_visible("Walls can't cross or touch each other.")
   tab.click("Take back")
   expect tab.attribute(css(".drawn-walls"), "points") == "96.0,96.0 288.0,96.0 288.0,240.0"
+  expect tab.texts(css(".sketch .dimension"))[..2] == ["16'", "12'"]
   tab.press("escape")
   expect tab.count(css(".wall-length")) == 6 and tab.is_disabled("Undo")
 }

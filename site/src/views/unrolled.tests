@@ -42,6 +42,7 @@ test "a ruler shows its corner, its outlet and its gaps to scale" {
   tab.click("Add an outlet to Wall C")
   expect tab.attribute(css("[data-letter=C] .fold"), "style") == "left: 40.625%;"
   expect tab.attribute(css("[data-letter=C] .peg"), "style") == "left: 50%;"
+  expect tab.count(css("[data-letter=C] .ruler[style^='width: 86.4']")) == 1
   expect tab.attribute(css("[data-letter=C] .too-far:nth-child(2)"), "style")
     == "left: 87.5%; width: 12.5%;"
   expect tab.texts(css("[data-letter=C] .figure.too-long")) == ["8'", "8'"]
