@@ -1,5 +1,6 @@
 /* On paper the plan is a line drawing, and the rulers make a worksheet or an answer key. */
 @media print {
+  :root { color-scheme: light; }
   .app { print-color-adjust: exact; }
   .workspace { grid-template-columns: minmax(0, 1fr); }
   .app :is(.tools, [role="tablist"], .board-bar, .tape, button) { display: none; }

@@ -30,11 +30,11 @@ view Dimension(finding: Finding, measure: Measure, walls: [Wall], unit: F64) {
 
   <g class="dimension" class.too-long={measure.is_too_long(finding)}>
     <polyline points={svg_points(@points)}/>
-    for index in [0, @points.size - 1] {
-      <circle cx={@points[index].x} cy={@points[index].y} r={2.5 * unit}/>
-    }
     if F64(measure.length) / unit > 7.0 * F64(@label.size) {
       <WallLabel spot={label_spot(walls, @start, measure.length)} unit={unit}>{@label}</WallLabel>
+    }
+    for index in [0, @points.size - 1] {
+      <circle cx={@points[index].x} cy={@points[index].y} r={2.5 * unit}/>
     }
   </g>
 }
