@@ -82,8 +82,13 @@ pub fn is_reached(stretch: Stretch, reach: Reach, outlets: [Int], inch: Size) ->
   outlets.any(outlet => reaches(stretch, reach, outlet, inch))
 }
 
+// The claims pick the rule for themselves, so that they don't share a slip in `Rules.on`.
+spec fn rule_for(stretch: Stretch, rules: Rules) -> Rule {
+  if stretch.surface == :wall { rules.wall } else { rules.counter }
+}
+
 pub spec fn is_served(stretch: Stretch, rules: Rules, outlets: [Int]) -> Bool {
-  rule = if stretch.surface == :wall { rules.wall } else { rules.counter }
+  rule = rule_for(stretch, rules)
   stretch.length < rule.minimum
     or every inch in 0..stretch.length { is_reached(stretch, rule.reach, outlets, inch) }
 }
@@ -101,7 +106,13 @@ pub fn gaps(stretch: Stretch, rules: Rules, outlets: [Int]) -> List<Stretch> {
   }))
 }
 
-pub fn is_too_far(stretch: Stretch, rules: Rules, outlets: [Int], place: Int) -> Bool {
+fn is_too_far(stretch: Stretch, rules: Rules, outlets: [Int], place: Int) -> Bool {
+  spec rule = rule_for(stretch, rules)
+  claim result
+    == (stretch.has(place)
+      and stretch.length >= rule.minimum
+      and not is_reached(stretch, rule.reach, outlets, stretch.offset_of(place)))
+
   stretch.has(place)
     and not rules.exempts(stretch)
     and not is_reached(stretch, rules.on(stretch.surface).reach, outlets, stretch.offset_of(place))
