@@ -1,5 +1,6 @@
 // The things that stand along a wall, and what each does to the measuring.
 import json { Json }
+import ./length { longest_entry }
 import ./stretch { Stretch, Surface, are_separate, inch_before, unroll }
 
 pub table Kind | label: Str   | usual_width: Int | is_break: Bool {
@@ -27,8 +28,8 @@ table goes_with(kind: Kind, base: Kind) -> Bool {
 
 pub const narrowest = 6
 
-pub type Offset = Int where 0 <= it <= 600, "Enter whole inches, from 0 to 600."
-pub type Width = Int where narrowest <= it <= 600, "Enter whole inches, from 6 to 600."
+pub type Offset = Int where 0 <= it <= longest_entry
+pub type Width = Int where narrowest <= it <= longest_entry
 
 // `offset` is measured from the left end of the wall, as seen from inside the room.
 pub data Fixture { kind: Kind, wall: Size, offset: Offset, width: Width }

@@ -1,3 +1,21 @@
+import unicode
+
+// No field takes more than 50 feet, which is the sheet's diagonal.
+pub const longest_entry = 600
+
+// Reads a whole number of inches, in the digits of any keyboard.
+pub fn read_inches(text: Str) -> Int? {
+  var plain = ""
+  for letter in unicode.trim(text).chars {
+    match unicode.digit_value(letter) {
+      some(digit) => plain.add("{digit}")
+      none => plain.push_char(letter)
+    }
+  }
+
+  plain.to_int()
+}
+
 // Writes a length for a sentence, as in "6 ft 2 in".
 pub fn in_words(inches: Int) -> Text { written(inches, " ft", " ", " in") }
 
@@ -12,3 +30,5 @@ fn written(length: Int, foot: Str, separator: Str, inch: Str) -> Text {
 
 expect [0, 11, 12, 74].map(in_words) == ["0 in", "11 in", "1 ft", "6 ft 2 in"]
 expect [9, 72, 74].map(in_marks) == [`9"`, `6'`, `6'2"`]
+expect ["72", " 72 ", "+72", "７２", "٧٢"].all(text => read_inches(text) == 72)
+expect ["", "6 ft", "7.5", "7 2", "99999999999999999999"].all(text => read_inches(text) is none)

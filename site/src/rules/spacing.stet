@@ -3,10 +3,13 @@
 // Lengths are whole inches. An outlet is a place on the room's edge: the mark at which the inch of
 // that number begins.
 import json { Json }
+import ./length { longest_entry }
 import ./stretch { Stretch, Surface, unroll }
 
-pub type Reach = Int where 6 <= it <= 600, "Enter whole inches, from 6 to 600."
-pub type Minimum = Int where 0 <= it <= 600, "Enter whole inches, from 0 to 600."
+pub const shortest_reach = 6
+
+pub type Reach = Int where shortest_reach <= it <= longest_entry
+pub type Minimum = Int where 0 <= it <= longest_entry
 
 // No point may be farther than `reach` from an outlet, on a stretch of `minimum` or longer.
 pub data Rule { reach: Reach, minimum: Minimum }

@@ -1,5 +1,5 @@
 import icons { Icon }
-import ../rules/fixture { Fixture, Kind }
+import ../rules/fixture { Fixture, Kind, narrowest }
 import ../state/setup
 import ./inches_field { InchesField }
 
@@ -30,20 +30,18 @@ view FixtureFields(fixture: Fixture) {
       </button>
     </header>
     <div class="fields">
-      <InchesField label="Width" inches={fixture.width}>
-        <input
-          inputmode="numeric"
-          value={fixture.width}
-          on.change={setup.place_chosen(fixture.wall, fixture.offset, value)}
-        />
-      </InchesField>
-      <InchesField label="From the corner" inches={fixture.offset}>
-        <input
-          inputmode="numeric"
-          value={fixture.offset}
-          on.change={setup.place_chosen(fixture.wall, value, fixture.width)}
-        />
-      </InchesField>
+      <InchesField
+        label="Width"
+        inches={fixture.width}
+        least={narrowest}
+        on.change={setup.place_chosen(fixture.wall, fixture.offset, value)}
+      />
+      <InchesField
+        label="From the corner"
+        inches={fixture.offset}
+        least={0}
+        on.change={setup.place_chosen(fixture.wall, value, fixture.width)}
+      />
     </div>
   </div>
 }

@@ -1,11 +1,22 @@
-import ../rules/length { in_words }
+import widgets/toasts
+import ../rules/length { in_words, longest_entry, read_inches }
 
-// Wraps an input that takes inches, and repeats its value in feet.
-pub view InchesField(label: Str, inches: Int, children: view()) {
+// A field that takes inches, and repeats its value in feet.
+//
+// It reads its own text, since a field that's tied to a number only says "This isn't valid."
+pub view InchesField(label: Str, inches: Int, least: Int, on.change: Int) {
+  fn enter(text: Str) {
+    if read_inches(text) is some(entered) and least <= entered <= longest_entry {
+      on.change(entered)
+    } else {
+      toasts.show("{label}: Enter whole inches, from {least} to {longest_entry}.", kind: :warning)
+    }
+  }
+
   <label>
     {label}
     <span class="input">
-      children()
+      <input inputmode="numeric" value="{inches}" on.change={enter(value)}/>
       <span class="unit" aria-hidden="true">
         if inches < 12 { "inches" } else { "inches ({in_words(inches)})" }
       </span>

@@ -1,4 +1,4 @@
-import ../rules/spacing { Rule, Rules }
+import ../rules/spacing { Rule, Rules, shortest_reach }
 import ../state/desk
 import ../state/setup
 import ./inches_field { InchesField }
@@ -37,18 +37,16 @@ pub view RulesForm() {
 }
 
 view RuleFields(surface: Str, rule: Rule, on.change: Rule) {
-  <InchesField label="{surface} reach" inches={rule.reach}>
-    <input
-      inputmode="numeric"
-      value={rule.reach}
-      on.change={on.change(Rule { ..rule, reach: value })}
-    />
-  </InchesField>
-  <InchesField label="{surface} minimum" inches={rule.minimum}>
-    <input
-      inputmode="numeric"
-      value={rule.minimum}
-      on.change={on.change(Rule { ..rule, minimum: value })}
-    />
-  </InchesField>
+  <InchesField
+    label="{surface} reach"
+    inches={rule.reach}
+    least={shortest_reach}
+    on.change={on.change(Rule { ..rule, reach: value })}
+  />
+  <InchesField
+    label="{surface} minimum"
+    inches={rule.minimum}
+    least={0}
+    on.change={on.change(Rule { ..rule, minimum: value })}
+  />
 }
