@@ -56,13 +56,13 @@ fn surface_at(footprints: [Footprint], place: Int) -> Surface? {
 }
 
 // This lists the kinds again, so that a slip in the table above can't go unnoticed.
-spec fn is_interrupted(footprints: [Footprint], place: Int) -> Bool {
+pub spec fn is_interrupted(footprints: [Footprint], place: Int) -> Bool {
   any it in footprints {
     it.has(place) and it.kind is :door | :archway | :fireplace | :sink | :range | :fridge
   }
 }
 
-spec fn has_counter(footprints: [Footprint], place: Int) -> Bool {
+pub spec fn has_counter(footprints: [Footprint], place: Int) -> Bool {
   any it in footprints { it.has(place) and it.kind == :counter }
 }
 

@@ -46,7 +46,27 @@ pub fn Outline.drawn(corners: [Corner]) -> Outline {
   if twice_area(corners) < 0 { Outline(corners.reversed()) } else { Outline(corners) }
 }
 
+// How far it is along the walls from the first corner to another.
+pub spec fn Outline.distance_to(self, corner: Int) -> Int {
+  claim result >= 0
+
+  if corner <= 0 or corner > @corners.size { return 0 }
+  @distance_to(corner - 1) + length_between(@corners[corner - 1], @corners[corner % @corners.size])
+}
+
+// How far it is all the way around.
+pub spec fn Outline.lap(self) -> Int { @distance_to(@corners.size) }
+
 pub fn Outline.walls(self) -> List<Wall> {
+  // A wall runs from each corner to the next, and they lie end to end on the room's edge.
+  claim result.size == @corners.size
+  claim every index, wall in result {
+    wall.from == @corners[index]
+      and wall.to == @corners[if index + 1 == @corners.size { 0 } else { index + 1 }]
+      and wall.start == @distance_to(index)
+      and wall.start + wall.length == @distance_to(index + 1)
+  }
+
   var walls = List<Wall>(), start = 0
   for index, from in @corners {
     to = @corners[(index + 1) % @corners.size]
@@ -58,7 +78,11 @@ pub fn Outline.walls(self) -> List<Wall> {
   walls
 }
 
-pub fn Outline.perimeter(self) -> Size { @walls().sum(wall => Int(wall.length)) }
+pub fn Outline.perimeter(self) -> Size {
+  claim result == @lap()
+
+  @walls().sum(wall => Int(wall.length))
+}
 
 // The places on the edge where it turns. Two walls that are in line have no turn between them.
 pub fn Outline.turns(self) -> List<Int> {
@@ -73,6 +97,10 @@ pub fn Outline.turns(self) -> List<Int> {
 
 // A slanted wall is measured to the nearest inch.
 pub fn length_between(a: Corner, b: Corner) -> Size {
+  spec squared = (a.x - b.x) * (a.x - b.x) + (a.y - b.y) * (a.y - b.y)
+  claim 4 * squared < (2 * result + 1) * (2 * result + 1)
+  claim result == 0 or (2 * result - 1) * (2 * result - 1) <= 4 * squared
+
   F64(dot(a, b, b)).sqrt().round().to_int() else panic("a wall's length is finite")
 }
 

@@ -33,6 +33,7 @@ pub data Mounted { key number: Int, offset: Int }
 pub type Grade = exempt | failing | wasteful | best
 
 pub fn Review.new(sheet: Worksheet) -> Review {
+  claim sheet.exercise.room.unrolls_to(result.stretches)
   claim result.is_passing == every stretch in result.stretches {
     is_served(stretch, sheet.exercise.rules, sheet.places())
   }

@@ -1,8 +1,8 @@
 // A room is an outline with fixtures that fit along its walls.
 import json { Json }
-import ./fixture { Fixture, Footprint, Kind, stretches_between }
+import ./fixture { Fixture, Footprint, Kind, has_counter, is_interrupted, stretches_between }
 import ./outline { Outline }
-import ./stretch { Stretch, are_separate }
+import ./stretch { Stretch, are_separate, inch_before }
 
 pub type Misfit = overhang(Kind) | clash(Kind, Kind) | no_space(Kind)
 
@@ -42,6 +42,13 @@ fn misfit_in(outline: Outline, fixtures: [Fixture]) -> Misfit? {
 }
 
 pub fn Room.footprints(self) -> List<Footprint> {
+  // No fixture spills around a corner.
+  claim result.size == @fixtures.size
+  claim every index, fixture in @fixtures {
+    @outline.distance_to(fixture.wall) <= result[index].start
+      and result[index].end <= @outline.distance_to(fixture.wall + 1)
+  }
+
   walls = @outline.walls()
   @fixtures.map(fixture => {
     start = walls[fixture.wall].start + fixture.offset
@@ -49,12 +56,61 @@ pub fn Room.footprints(self) -> List<Footprint> {
   })
 }
 
+// The claims start from the corners and fixtures, so that they don't share a slip in `footprints`.
+spec fn Room.is_behind(self, fixture: Fixture, place: Int) -> Bool {
+  fixture.offset <= place - @outline.distance_to(fixture.wall) < fixture.offset + fixture.width
+}
+
+spec fn Room.has_break(self, place: Int) -> Bool {
+  any it in @fixtures {
+    @is_behind(it, place) and it.kind is :door | :archway | :fireplace | :sink | :range | :fridge
+  }
+}
+
+spec fn Room.has_counter(self, place: Int) -> Bool {
+  any it in @fixtures { @is_behind(it, place) and it.kind == :counter }
+}
+
+// There's wall or countertop here, and no doorway or other break.
+pub spec fn Room.has_surface(self, place: Int) -> Bool {
+  0 <= place < @outline.lap() and not @has_break(place)
+}
+
 pub fn Room.break_at(self, place: Int) -> Kind? {
+  claim (result is not none) == @has_break(place)
+
   @footprints().first_where(it => it.kind.is_break and it.has(place))?.kind
 }
 
-pub fn Room.stretches(self) -> List<Stretch> {
-  claim are_separate(result)
+// No stretch takes in any of a doorway or another break, and every other inch is in just one.
+pub spec fn Room.unrolls_to(self, stretches: [Stretch]) -> Bool {
+  are_separate(stretches)
+    and (every stretch in stretches { @has_whole(stretch) })
+    and every place in 0..@outline.lap() {
+      (any stretch in stretches { stretch.has(place) }) == @has_surface(place)
+    }
+}
 
-  stretches_between(@footprints(), @outline.perimeter())
+// A stretch is all wall or all countertop. Only a fixture can end it, so a corner never does.
+spec fn Room.has_whole(self, stretch: Stretch) -> Bool {
+  stretch.perimeter == @outline.lap()
+    and (every place in 0..stretch.perimeter {
+      if stretch.has(place) { @could_join(stretch, place) }
+    })
+    and (stretch.is_loop()
+      or (not @could_join(stretch, inch_before(stretch.start, stretch.perimeter))
+        and not @could_join(stretch, stretch.place_at(stretch.length))))
+}
+
+spec fn Room.could_join(self, stretch: Stretch, place: Int) -> Bool {
+  not @has_break(place) and @has_counter(place) == (stretch.surface == :counter)
+}
+
+pub fn Room.stretches(self) -> List<Stretch> {
+  claim @unrolls_to(result)
+
+  footprints = @footprints()
+  prove every place in 0..@outline.lap() { is_interrupted(footprints, place) == @has_break(place) }
+  prove every place in 0..@outline.lap() { has_counter(footprints, place) == @has_counter(place) }
+  stretches_between(footprints, @outline.perimeter())
 }
