@@ -1,4 +1,5 @@
-import ./rooms { box_with }
+import ./outline { Corner }
+import ./rooms { box_with, odd_room }
 import ./sample { sample_room }
 import ./stretch { Surface }
 
@@ -43,4 +44,85 @@ test "a room that's read from text is checked too" {
   expect json.try_decode<Room>(text) == sample_room()
   expect json.try_decode<Room>(text.replace(`"wall":4`, `"wall":9`)) is none
   expect json.try_decode<Room>(text.replace(`"y":228`, `"y":10`)) is none
+}
+
+// Counts the half-inch marks that fit on a wall, which rounds its length without a square root.
+fn inches_between(from: Corner, to: Corner) -> Int {
+  var inches = 0
+  while (2 * inches + 1).pow(2) <= 4 * ((to.x - from.x).pow(2) + (to.y - from.y).pow(2)) {
+    inches += 1
+  }
+
+  inches
+}
+
+// A plain model, which walks each wall an inch at a time and notes what's there.
+fn walk(room: Room) -> List<Surface?> {
+  corners = room.outline.corners
+  var seen = List<Surface?>()
+  for wall, corner in corners {
+    for inch in 0..inches_between(corner, corners.get(wall + 1) else corners[0]) {
+      here = room.fixtures.filter(it => it.wall == wall and 0 <= inch - it.offset < it.width)
+      if here.any(it => it.kind is not :window | :counter) {
+        seen.push(none)
+      } else {
+        seen.push(if here.any(it => it.kind == :counter) { :counter } else { :wall })
+      }
+    }
+  }
+
+  seen
+}
+
+fn runs_in(seen: [Surface?]) -> List<(Surface, Int, Int)> {
+  var runs = List<(Surface, Int, Int)>()
+  for place, inch in seen {
+    surface = inch else continue
+    if place > 0 and seen[place - 1] == inch {
+      runs[runs.size - 1].2 += 1
+    } else {
+      runs.push((surface, place, 1))
+    }
+  }
+
+  // The walk may have begun partway along a run.
+  if runs.size > 1 and seen[0] is not none and seen[0] == seen[seen.size - 1] {
+    (_, _, length) = runs.remove(0)
+    runs[runs.size - 1].2 += length
+  }
+
+  runs
+}
+
+test "any room unrolls as a walk around its walls does" (seed: Int) {
+  room = odd_room(seed)
+  seen = walk(room)
+  expect room.outline.perimeter() == seen.size
+  expect spans(room) == runs_in(seen)
+}
+
+test "the odd rooms include the cases that they're for" {
+  rooms = List.filled_by(100, seed => odd_room(seed))
+  stretches = rooms.flat_map(room => room.stretches())
+  expect [3, 32].all(count => rooms.any(room => room.outline.corners.size == count))
+  expect [1, 2].all(length => stretches.any(it => it.length == length))
+  expect stretches.any(it => it.is_loop())
+  expect stretches.any(it => it.surface == :counter and it.start + it.length > it.perimeter)
+}
+
+test "only a countertop's appliances, and a window behind it or its sink, can share a wall" {
+  var sharing = List<Text>()
+  for first in Kind.all {
+    for second in Kind.all {
+      fixture = Fixture { kind: first, wall: 0, offset: 60, width: 30 }
+      expect box_with([fixture, Fixture { ..fixture, kind: second, offset: 90 }]) succeeds
+      expect box_with([fixture, Fixture { ..fixture, kind: second, wall: 2 }]) succeeds
+      _ = box_with([fixture, Fixture { ..fixture, kind: second, offset: 89 }]) catch _ { continue }
+      sharing.push("{first.name} {second.name}")
+    }
+  }
+
+  expect sharing.join(", ")
+    == "window counter, window sink, counter window, counter sink, counter range, counter fridge, "
+      + "sink window, sink counter, range counter, fridge counter"
 }

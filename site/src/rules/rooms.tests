@@ -1,6 +1,7 @@
 // Rooms that several files' tests share.
-import ./fixture { Fixture }
-import ./outline { Outline, corner_at }
+import random { Rng }
+import ./fixture { Fixture, Kind }
+import ./outline { Corner, Outline, corner_at }
 import ./room { Room }
 import ./spacing { Rules }
 import ./worksheet { Exercise, Worksheet }
@@ -20,4 +21,52 @@ pub fn sheet_with(room: Room, places: [Int]) -> Worksheet {
   var sheet = Worksheet { exercise: Exercise { room, rules: Rules {} } }
   for place in places { _ = sheet.add_outlet(place) }
   sheet
+}
+
+// Makes a room that's odder than an invented one. It may be tiny or fill the sheet, have 3 to 32
+// corners, and have fixtures that fill a wall, meet in a corner or leave a sliver.
+pub fn odd_room(seed: Int) -> Room {
+  var rng = random.new(seed)
+  var room = Room.bare(odd_outline(edit rng))
+  for _ in 0..[0, 1, 4, 12, 40][rng.below(5)] {
+    fixture = odd_fixture(edit rng, room)
+    room = Room(room.outline, room.fixtures + [fixture]) catch _ { continue }
+  }
+
+  room
+}
+
+// Starts from a triangle or a rectangle, and adds or drops corners wherever that leaves a room.
+fn odd_outline(edit rng: Rng) -> Outline {
+  (width, height) = [(6, 7), (40, 30), (200, 150), (480, 360)][rng.below(4)]
+  bottom: List<Int> = if rng.chance(0.25) { [width / 2] } else { [width, 0] }
+  var outline =
+    Outline(bottom.map(x => corner_at(x, height)) + [corner_at(0, 0), corner_at(width, 0)])
+  for _ in 0..[0, 6, 40, 300][rng.below(4)] {
+    var corners = copy outline.corners
+    index = rng.below(corners.size)
+    if rng.chance(0.05) {
+      _ = corners.remove(index)
+    } else {
+      (from, to) = (corners[index], corners[(index + 1) % corners.size])
+      x = ((from.x + to.x) / 2 + rng.below(61) - 30).clamp(0, width)
+      y = ((from.y + to.y) / 2 + rng.below(61) - 30).clamp(0, height)
+      corners.insert(index + 1, Corner { x, y })
+    }
+
+    outline = Outline(corners) catch _ { continue }
+  }
+
+  outline
+}
+
+fn odd_fixture(edit rng: Rng, room: Room) -> Fixture {
+  wall = rng.below(room.outline.corners.size)
+  length = room.outline.walls()[wall].length
+  width = if rng.chance(0.15) { length } else { 6 + rng.below(min(length - 5, 90)) }
+  slack = length - width
+  sliver = min(rng.below(3), slack)
+  offset = [sliver, slack - sliver, rng.below(slack + 1)][rng.below(3)]
+  kind = if rng.chance(0.3) { Kind.counter } else { Kind.all[rng.below(Kind.all.size)] }
+  Fixture { kind, wall, offset, width }
 }
