@@ -43,6 +43,11 @@ pub fn model_answer(stretches: [Stretch], rules: Rules) -> List<Int> {
   }
 
   claim result.size == stretches.sum(stretch => fewest(stretch, rules))
+  claim if are_separate(stretches) {
+    every stretch in stretches {
+      result.count(outlet => stretch.has(outlet)) == fewest(stretch, rules)
+    }
+  }
 
   var outlets = List<Int>()
   for stretch in stretches { outlets.extend(spread(stretch, rules)) }
@@ -90,7 +95,7 @@ proof fn counts_add_up(stretches: [Stretch], outlets: [Int], last: Size) {
   if outlets.size > 0 { counts_add_up(stretches, outlets[1..], last) }
 }
 
-proof fn stretch_needs_its_fewest(stretch: Stretch, rules: Rules, outlets: [Int]) {
+pub proof fn stretch_needs_its_fewest(stretch: Stretch, rules: Rules, outlets: [Int]) {
   require is_served(stretch, rules, outlets)
   claim fewest(stretch, rules) <= outlets.count(outlet => stretch.has(outlet))
 

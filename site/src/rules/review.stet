@@ -1,10 +1,10 @@
 // Marks a worksheet. Every color and figure that the page shows comes from here.
-import ./answer { model_answer, no_passing_layout_has_fewer }
+import ./answer { fewest, model_answer, no_passing_layout_has_fewer, stretch_needs_its_fewest }
 import ./length { in_words }
 import ./room { Room }
-import ./spacing { Rule, gaps, is_served, passes }
+import ./spacing { Rule, Rules, are_the_gaps, gaps, is_served, passes, rule_for }
 import ./stretch { Stretch, inch_before }
-import ./worksheet { Worksheet }
+import ./worksheet { Outlet, Worksheet }
 
 pub data Review {
   stretches: List<Stretch>,
@@ -32,6 +32,43 @@ pub data Mounted { key number: Int, offset: Int }
 
 pub type Grade = exempt | failing | wasteful | best
 
+// The red is just what's out of reach, by the rule for this surface.
+spec fn Finding.judges(self, rules: Rules, places: [Int]) -> Bool {
+  @rule == rule_for(@stretch, rules)
+    and @is_exempt == (@stretch.length < @rule.minimum)
+    and are_the_gaps(@gaps, @stretch, rules, places)
+    and @gaps.is_empty() == is_served(@stretch, rules, places)
+}
+
+// The ruler has each outlet that's on the stretch, where it is, and no others.
+spec fn are_on_ruler(mounted: [Mounted], stretch: Stretch, outlets: [Outlet]) -> Bool {
+  mounted.size == outlets.count(outlet => stretch.has(outlet.place))
+    and (every it in mounted {
+      any outlet in outlets { is_shown_by(outlet, it, stretch) }
+    })
+    and every outlet in outlets {
+      if stretch.has(outlet.place) {
+        any it in mounted { is_shown_by(outlet, it, stretch) }
+      }
+    }
+}
+
+spec fn is_shown_by(outlet: Outlet, mounted: Mounted, stretch: Stretch) -> Bool {
+  mounted.number == outlet.number
+    and 0 <= mounted.offset < stretch.length
+    and stretch.place_at(mounted.offset) == outlet.place
+}
+
+spec fn are_offsets_of(offsets: [Int], stretch: Stretch, places: [Int]) -> Bool {
+  offsets.size == places.count(place => stretch.has(place))
+    and (every offset in offsets {
+      0 <= offset < stretch.length and places.has(stretch.place_at(offset))
+    })
+    and every place in places {
+      if stretch.has(place) { offsets.has(stretch.offset_of(place)) }
+    }
+}
+
 pub fn Review.new(sheet: Worksheet) -> Review {
   claim sheet.exercise.room.unrolls_to(result.stretches)
   claim result.is_passing == every stretch in result.stretches {
@@ -43,6 +80,23 @@ pub fn Review.new(sheet: Worksheet) -> Review {
   // An apprentice is never told that they've passed with fewer outlets than the model answer has.
   claim result.placed == sheet.outlets.size
   claim if result.is_passing { result.placed >= result.model.size }
+
+  // Each stretch has a finding, which shows the apprentice's outlets and the proved model's.
+  claim result.findings.size == result.stretches.size
+  claim every index, finding in result.findings {
+    finding.stretch == result.stretches[index]
+      and finding.judges(sheet.exercise.rules, sheet.places())
+      and are_on_ruler(finding.outlets, finding.stretch, sheet.outlets)
+      and are_offsets_of(finding.model, finding.stretch, result.model)
+  }
+
+  // The page never contradicts itself. There's red just when the layout fails, the stretches' model
+  // outlets add up to the whole answer's, and no stretch passes with fewer than its share.
+  claim result.is_passing == every finding in result.findings { finding.gaps.is_empty() }
+  claim result.findings.sum(finding => finding.model.size) == result.model.size
+  claim every finding in result.findings {
+    if finding.gaps.is_empty() { finding.outlets.size >= finding.model.size }
+  }
 
   (stretches, rules, places) =
     (sheet.exercise.room.stretches(), sheet.exercise.rules, sheet.places())
@@ -58,9 +112,20 @@ pub fn Review.new(sheet: Worksheet) -> Review {
 }
 
 fn inspect(sheet: Worksheet, stretch: Stretch, letter: Str, model: [Int]) -> Finding {
-  (room, rules) = (sheet.exercise.room, sheet.exercise.rules)
+  claim result.stretch == stretch
+  claim result.judges(sheet.exercise.rules, sheet.places())
+  claim are_on_ruler(result.outlets, stretch, sheet.outlets)
+  claim are_offsets_of(result.model, stretch, model)
+  claim if result.gaps.is_empty() { result.outlets.size >= fewest(stretch, sheet.exercise.rules) }
+
+  (room, rules, places) = (sheet.exercise.room, sheet.exercise.rules, sheet.places())
+  prove if is_served(stretch, rules, places) {
+    fewest(stretch, rules) <= places.count(place => stretch.has(place))
+  } by {
+    stretch_needs_its_fewest(stretch, rules, places)
+  }
+
   corners = room.outline.turns()
-  outlets = sheet.outlets.filter(outlet => stretch.has(outlet.place))
   (starts_at, ends_at) = name_ends(room, stretch)
   Finding {
     letter,
@@ -70,15 +135,26 @@ fn inspect(sheet: Worksheet, stretch: Stretch, letter: Str, model: [Int]) -> Fin
     starts_at,
     ends_at,
     corners: offsets_on(stretch, corners).filter(offset => offset > 0 or stretch.is_loop()),
-    outlets: outlets
-      .map(outlet => Mounted { number: outlet.number, offset: stretch.offset_of(outlet.place) })
-      .sorted_by(outlet => outlet.offset),
+    outlets: mounted_on(stretch, sheet.outlets),
     model: offsets_on(stretch, model),
-    gaps: gaps(stretch, rules, sheet.places()).sorted_by(gap => stretch.offset_of(gap.start)),
+    gaps: gaps(stretch, rules, places).sorted_by(gap => stretch.offset_of(gap.start)),
   }
 }
 
+fn mounted_on(stretch: Stretch, outlets: [Outlet]) -> List<Mounted> {
+  claim are_on_ruler(result, stretch, outlets)
+  claim every index in 1..result.size { result[index - 1].offset <= result[index].offset }
+
+  outlets
+    .filter(outlet => stretch.has(outlet.place))
+    .map(outlet => Mounted { number: outlet.number, offset: stretch.offset_of(outlet.place) })
+    .sorted_by(outlet => outlet.offset)
+}
+
 fn offsets_on(stretch: Stretch, places: [Int]) -> List<Int> {
+  claim are_offsets_of(result, stretch, places)
+  claim every index in 1..result.size { result[index - 1] <= result[index] }
+
   places.filter(place => stretch.has(place)).map(place => stretch.offset_of(place)).sorted()
 }
 
@@ -122,6 +198,10 @@ pub fn Finding.name(self) -> Text {
 }
 
 pub fn Finding.grade(self) -> Grade {
+  claim (result == :failing) == (@gaps.size > 0)
+  claim (result == :wasteful) == (@gaps.size == 0 and @outlets.size > @model.size)
+  claim if result is :exempt | :best { (result == :exempt) == @is_exempt }
+
   if not @gaps.is_empty() { return :failing }
   if @outlets.size > @model.size { return :wasteful }
   if @is_exempt { :exempt } else { :best }

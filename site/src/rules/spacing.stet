@@ -4,7 +4,7 @@
 // that number begins.
 import json { Json }
 import ./length { longest_entry }
-import ./stretch { Stretch, Surface, unroll }
+import ./stretch { Stretch, Surface, are_separate, unroll }
 
 pub const shortest_reach = 6
 
@@ -86,7 +86,7 @@ pub fn is_reached(stretch: Stretch, reach: Reach, outlets: [Int], inch: Size) ->
 }
 
 // The claims pick the rule for themselves, so that they don't share a slip in `Rules.on`.
-spec fn rule_for(stretch: Stretch, rules: Rules) -> Rule {
+pub spec fn rule_for(stretch: Stretch, rules: Rules) -> Rule {
   if stretch.surface == :wall { rules.wall } else { rules.counter }
 }
 
@@ -96,25 +96,48 @@ pub spec fn is_served(stretch: Stretch, rules: Rules, outlets: [Int]) -> Bool {
     or every inch in 0..stretch.length { is_reached(stretch, rule.reach, outlets, inch) }
 }
 
+pub spec fn is_out_of_reach(stretch: Stretch, rules: Rules, outlets: [Int], place: Int) -> Bool {
+  rule = rule_for(stretch, rules)
+  stretch.has(place)
+    and stretch.length >= rule.minimum
+    and not is_reached(stretch, rule.reach, outlets, stretch.offset_of(place))
+}
+
+// Each inch that's out of reach is in just one gap, and no other inch is in any.
+pub spec fn are_the_gaps(found: [Stretch], stretch: Stretch, rules: Rules, outlets: [Int]) -> Bool {
+  are_separate(found)
+    and (every gap in found { gap.perimeter == stretch.perimeter })
+    and every place in 0..stretch.perimeter {
+      (any gap in found { gap.has(place) }) == is_out_of_reach(stretch, rules, outlets, place)
+    }
+}
+
 // Returns the parts of a stretch that are too far from an outlet, which the page colors.
 pub fn gaps(stretch: Stretch, rules: Rules, outlets: [Int]) -> List<Stretch> {
-  claim every place in 0..stretch.perimeter {
-    (any gap in result { gap.has(place) }) == is_too_far(stretch, rules, outlets, place)
-  }
+  claim are_the_gaps(result, stretch, rules, outlets)
+  claim result.is_empty() == is_served(stretch, rules, outlets)
 
-  claim every gap in result { gap.perimeter == stretch.perimeter }
-
-  unroll(List.filled_by(stretch.perimeter, place => {
+  found = unroll(List.filled_by(stretch.perimeter, place => {
     if is_too_far(stretch, rules, outlets, place) { some(stretch.surface) } else { none }
   }))
+
+  prove if found.first() is some(gap) {
+    gap.has(gap.start) and is_out_of_reach(stretch, rules, outlets, gap.start)
+  }
+
+  prove every inch in 0..stretch.length {
+    if found.is_empty() and not rules.exempts(stretch) {
+      is_reached(stretch, rules.on(stretch.surface).reach, outlets, inch)
+    }
+  } by {
+    prove not is_too_far(stretch, rules, outlets, stretch.place_at(inch))
+  }
+
+  found
 }
 
 fn is_too_far(stretch: Stretch, rules: Rules, outlets: [Int], place: Int) -> Bool {
-  spec rule = rule_for(stretch, rules)
-  claim result
-    == (stretch.has(place)
-      and stretch.length >= rule.minimum
-      and not is_reached(stretch, rule.reach, outlets, stretch.offset_of(place)))
+  claim result == is_out_of_reach(stretch, rules, outlets, place)
 
   stretch.has(place)
     and not rules.exempts(stretch)
@@ -124,19 +147,7 @@ fn is_too_far(stretch: Stretch, rules: Rules, outlets: [Int], place: Int) -> Boo
 pub fn stretch_passes(stretch: Stretch, rules: Rules, outlets: [Int]) -> Bool {
   claim result == is_served(stretch, rules, outlets)
 
-  found = gaps(stretch, rules, outlets)
-  if found.first() is some(gap) {
-    prove gap.has(gap.start) and is_too_far(stretch, rules, outlets, gap.start)
-    return false
-  }
-
-  prove every inch in 0..stretch.length {
-    rules.exempts(stretch) or is_reached(stretch, rules.on(stretch.surface).reach, outlets, inch)
-  } by {
-    prove not is_too_far(stretch, rules, outlets, stretch.place_at(inch))
-  }
-
-  true
+  gaps(stretch, rules, outlets).is_empty()
 }
 
 pub fn passes(stretches: [Stretch], rules: Rules, outlets: [Int]) -> Bool {
