@@ -1,4 +1,5 @@
 // The model answer, and the proof that no passing layout has fewer outlets.
+import ./mounting { can_mount, is_mount }
 import ./spacing { Reach, Rules, is_reached, is_served, passes, reaches }
 import ./stretch { Stretch, are_apart, are_separate }
 
@@ -11,7 +12,7 @@ pub fn fewest(stretch: Stretch, rules: Rules) -> Int {
 // Cuts a stretch into the fewest even shares, and puts an outlet in the middle of each.
 pub fn spread(stretch: Stretch, rules: Rules) -> List<Int> {
   claim result.size == fewest(stretch, rules)
-  claim every outlet in result { stretch.has(outlet) }
+  claim every outlet in result { stretch.has(outlet) and can_mount(stretch, outlet) }
   claim is_served(stretch, rules, result)
 
   if rules.exempts(stretch) { return [] }
@@ -42,6 +43,7 @@ pub fn model_answer(stretches: [Stretch], rules: Rules) -> List<Int> {
     any stretch in stretches { stretch.has(outlet) }
   }
 
+  claim every outlet in result { is_mount(stretches, outlet) }
   claim result.size == stretches.sum(stretch => fewest(stretch, rules))
   claim if are_separate(stretches) {
     every stretch in stretches {

@@ -1,6 +1,7 @@
 // Marks a worksheet. Every color and figure that the page shows comes from here.
 import ./answer { fewest, model_answer, no_passing_layout_has_fewer, stretch_needs_its_fewest }
 import ./length { in_words }
+import ./mounting { is_mount, nearest_mount }
 import ./room { Room }
 import ./spacing { Rule, Rules, are_the_gaps, gaps, is_served, passes, rule_for }
 import ./stretch { Stretch, inch_before }
@@ -76,6 +77,7 @@ pub fn Review.new(sheet: Worksheet) -> Review {
   }
 
   claim every stretch in result.stretches { is_served(stretch, sheet.exercise.rules, result.model) }
+  claim every place in result.model { is_mount(result.stretches, place) }
 
   // An apprentice is never told that they've passed with fewer outlets than the model answer has.
   claim result.placed == sheet.outlets.size
@@ -109,6 +111,18 @@ pub fn Review.new(sheet: Worksheet) -> Review {
     index => inspect(sheet, stretches[index], letter_for(index), model),
   )
   Review { stretches, findings, model, placed: places.size, is_passing }
+}
+
+// An apprentice who puts an outlet where the model has one isn't refused, and it stays just there,
+// whether it's put on the plan or on a ruler.
+pub proof fn the_model_can_be_copied(sheet: Worksheet, place: Int) {
+  claim if Review(sheet) returns review and review.model.has(place) {
+    sheet.exercise.room.break_at(place) is none
+      and nearest_mount(review.stretches, place) == place
+      and every stretch in review.stretches {
+        if stretch.has(place) { nearest_mount([stretch], place) == place }
+      }
+  }
 }
 
 fn inspect(sheet: Worksheet, stretch: Stretch, letter: Str, model: [Int]) -> Finding {

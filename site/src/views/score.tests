@@ -41,3 +41,20 @@ test "an apprentice finds a layout with the fewest, and then adds one too many" 
   tab.click("Add an outlet to Wall C")
   expect tab.texts(css(".tally dd")) == ["13", "11", "6 of 6"]
 }
+
+test "an apprentice can copy the model answer on the plan, inch for inch" {
+  set_time_limit(120s)
+  tab = open_page()
+  tab.click("Compare with the fewest")
+  for index in 1..=11 {
+    stem = css(":nth-child({index} of .model-outlet) .stem")
+    points = tab.attribute(stem, "points") else panic("a stem has points")
+    foot = points.cut(' ').0.split(',').list().filter_map(part => part.to_float())
+    tab.point_at(css(".blueprint"), foot[0], foot[1])
+    tab.pointer_down()
+    tab.pointer_up()
+  }
+
+  expect tab.count(css(".advice p", text: "Yours is the same as the model's.")) == 6
+  expect tab.texts(css(".score h2")) == ["Perfect. No passing layout has fewer outlets."]
+}

@@ -62,3 +62,15 @@ test "an outlet that's dragged along a ruler can pass another, and stays on its 
   expect whereabouts(tab, 2) == "on Wall C, 15 ft 11 in from the fireplace"
   expect tab.texts(css(".peg")) == ["1", "2"]
 }
+
+test "an apprentice can copy the model answer on a ruler" {
+  tab = open_page()
+  tab.click("Compare with the fewest")
+  for inches in [48.0, 144.0] {
+    point_along_wall_c(tab, inches)
+    tab.pointer_down()
+    tab.pointer_up()
+  }
+
+  expect tab.has_text(css("[data-letter=C] .advice"), "Yours is the same as the model's.")
+}
