@@ -1,7 +1,9 @@
+import random
 import ../rules/invent { Style, invent }
 import ../rules/remodel { remodeled }
 import ../rules/review { Review }
-import ../rules/rooms { sheet_with }
+import ../rules/rooms { odd_room, sheet_with }
+import ./trace { spot_at }
 
 test "any drag is refused, or leaves every outlet on a stretch" (
   style: Style,
@@ -26,5 +28,27 @@ test "any drag is refused, or leaves every outlet on a stretch" (
     changed = dragged(room, handle, from, to) catch _ { continue }
     review = Review(remodeled(sheet, changed))
     expect review.findings.sum(finding => Int(finding.outlets.size)) == review.placed
+  }
+}
+
+test "reshaping a room leaves the outlets on its other walls where they were" (seed: Int) {
+  var rng = random.new(seed)
+  room = odd_room(seed)
+  walls = room.outline.walls()
+  ends = room.stretches().flat_map(it => [it.place_at(0), it.place_at(it.length - 1)])
+  corners = walls.map(wall => Int(wall.start)).filter(place => room.can_hold(place))
+  sheet = sheet_with(room, ends + corners)
+  index = rng.below(walls.size)
+  pull = Vector { x: F64(rng.below(49) - 24), y: F64(rng.below(49) - 24) }
+  for handle in [Handle.wall(index), Handle.corner(index)] {
+    changed = dragged(room, handle, Vector { x: 0.0, y: 0.0 }, pull) catch _ { continue }
+    (next, new_walls) = (remodeled(sheet, changed), changed.outline.walls())
+    for outlet in sheet.outlets {
+      before = spot_at(walls, outlet.place)
+      if new_walls.any(wall => (wall.from, wall.to) == (before.wall.from, before.wall.to)) {
+        expect next.outlet(outlet.number).map(it => spot_at(new_walls, it.place).point())
+          == before.point()
+      }
+    }
   }
 }

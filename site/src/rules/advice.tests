@@ -47,14 +47,14 @@ test "a short stretch and a loop have reasons of their own" {
 
 test "following the directions gives the model answer" (offsets: Scatter) {
   start = offsets.map(offset => Int(offset) % 192)
-  var sheet = sheet_with(sample_room(), start)
+  var sheet = sheet_with(sample_room(), start.map(offset => 414 + offset))
   for change in changes(wall_c(start)) {
     match change {
-      :slide(number, inches) => sheet.move_outlet(number, start[number - 1] + inches)
+      :slide(number, inches) => sheet.move_outlet(number, 414 + start[number - 1] + inches)
       :remove(number) => sheet.remove_outlet(number)
-      :add(offset) => _ = sheet.add_outlet(offset)
+      :add(offset) => _ = sheet.add_outlet(414 + offset)
     }
   }
 
-  expect sheet.places().sorted() == [48, 144]
+  expect sheet.places().sorted() == [414 + 48, 414 + 144]
 }

@@ -21,7 +21,8 @@ test "on a loop, the tape takes the shorter way around" {
 test "the tape agrees with the proved check, inch for inch" (places: Scatter, is_bare: Bool) {
   room = if is_bare { box_with([]) } else { sample_room() }
   perimeter = room.outline.perimeter()
-  for finding in Review(sheet_with(room, places.map(place => Int(place) % perimeter))).findings {
+  mounted = places.map(place => Int(place) % perimeter).filter(place => room.can_hold(place))
+  for finding in Review(sheet_with(room, mounted)).findings {
     too_long = measures(finding).filter(it => it.is_too_long(finding))
     expect measures(finding).sum(it => it.length) == finding.stretch.length
     expect too_long.map(it => it.length - it.allowed(finding)).sorted()

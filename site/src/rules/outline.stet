@@ -3,6 +3,7 @@ import json { Json }
 
 pub const sheet_width = 40 * 12
 pub const sheet_height = 30 * 12
+const sheet_diagonal = 50 * 12
 pub const max_corners = 32
 const shortest_wall = 6
 
@@ -48,7 +49,7 @@ pub fn Outline.drawn(corners: [Corner]) -> Outline {
 
 // How far it is along the walls from the first corner to another.
 pub spec fn Outline.distance_to(self, corner: Int) -> Int {
-  claim result >= 0
+  claim 0 <= result <= sheet_diagonal * max(corner, 0)
 
   if corner <= 0 or corner > @corners.size { return 0 }
   @distance_to(corner - 1) + length_between(@corners[corner - 1], @corners[corner % @corners.size])
@@ -69,6 +70,8 @@ pub fn Outline.walls(self) -> List<Wall> {
 
   var walls = List<Wall>(), start = 0
   for index, from in @corners {
+    invariant walls.size == index <= max_corners
+
     to = @corners[(index + 1) % @corners.size]
     length = length_between(from, to)
     walls.push(Wall { from, to, start, length })
@@ -80,6 +83,7 @@ pub fn Outline.walls(self) -> List<Wall> {
 
 pub fn Outline.perimeter(self) -> Size {
   claim result == @lap()
+  claim never panics
 
   @walls().sum(wall => Int(wall.length))
 }
@@ -100,6 +104,7 @@ pub fn length_between(a: Corner, b: Corner) -> Size {
   spec squared = (a.x - b.x) * (a.x - b.x) + (a.y - b.y) * (a.y - b.y)
   claim 4 * squared < (2 * result + 1) * (2 * result + 1)
   claim result == 0 or (2 * result - 1) * (2 * result - 1) <= 4 * squared
+  claim result <= sheet_diagonal
 
   F64(dot(a, b, b)).sqrt().round().to_int() else panic("a wall's length is finite")
 }

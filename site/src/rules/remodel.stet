@@ -77,17 +77,32 @@ fn carry(offset: Int, before: Wall, after: Wall) -> Int {
 
 // Swaps in a changed room that has the same walls, and keeps each outlet that still has a place.
 pub fn remodeled(sheet: Worksheet, room: Room) -> Worksheet {
-  var next = sheet.with_new_room(room)
-  (stretches, before, after) =
-    (room.stretches(), sheet.exercise.room.outline.walls(), room.outline.walls())
-  for outlet in sheet.outlets {
-    wall = before.find_last_where(it => it.start <= outlet.place) else continue
-    offset = carry(outlet.place - before[wall].start, before[wall], after[wall])
-    place = after[wall].start + offset
-    if 0 <= offset < after[wall].length and stretches.any(stretch => stretch.has(place)) {
-      next.outlets.push(Outlet { ..outlet, place })
-    }
+  claim result.exercise.room == room and result.exercise.rules == sheet.exercise.rules
+
+  // If only fixtures changed, an outlet stays just where it was, unless one of them covers it.
+  claim if room.outline == sheet.exercise.room.outline {
+    result.outlets == sheet.outlets.filter(outlet => room.has_surface(outlet.place))
   }
 
-  next
+  var kept = List<Outlet>()
+  for index, outlet in sheet.outlets {
+    invariant if room.outline == sheet.exercise.room.outline {
+      kept == sheet.outlets[..index].filter(it => room.has_surface(it.place))
+    }
+
+    place = carry_place(outlet.place, sheet.exercise.room.outline, room.outline) else continue
+    if room.can_hold(place) { kept.push(Outlet { ..outlet, place }) }
+  }
+
+  sheet.moved_to(room, kept)
+}
+
+// Returns none if the place's wall has become too short for it.
+fn carry_place(place: Int, from: Outline, to: Outline) -> Int? {
+  claim if from == to and 0 <= place < from.lap() { result == place }
+
+  (before, after) = (from.walls(), to.walls())
+  wall = try before.find_last_where(it => it.start <= place)
+  offset = carry(place - before[wall].start, before[wall], after[wall])
+  if 0 <= offset < after[wall].length { after[wall].start + offset } else { none }
 }

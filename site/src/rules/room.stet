@@ -1,7 +1,7 @@
 // A room is an outline with fixtures that fit along its walls.
 import json { Json }
 import ./fixture { Fixture, Footprint, Kind, has_counter, is_interrupted, stretches_between }
-import ./outline { Outline }
+import ./outline { Outline, Wall }
 import ./stretch { Stretch, are_separate, inch_before }
 
 pub type Misfit = overhang(Kind) | clash(Kind, Kind) | no_space(Kind)
@@ -50,10 +50,12 @@ pub fn Room.footprints(self) -> List<Footprint> {
   }
 
   walls = @outline.walls()
-  @fixtures.map(fixture => {
-    start = walls[fixture.wall].start + fixture.offset
-    Footprint { kind: fixture.kind, start, end: start + fixture.width }
-  })
+  @fixtures.map(fixture => footprint_of(fixture, walls))
+}
+
+fn footprint_of(fixture: Fixture, walls: [Wall]) -> Footprint {
+  start = walls[fixture.wall].start + fixture.offset
+  Footprint { kind: fixture.kind, start, end: start + fixture.width }
 }
 
 // The claims start from the corners and fixtures, so that they don't share a slip in `footprints`.
@@ -79,7 +81,14 @@ pub spec fn Room.has_surface(self, place: Int) -> Bool {
 pub fn Room.break_at(self, place: Int) -> Kind? {
   claim (result is not none) == @has_break(place)
 
-  @footprints().first_where(it => it.kind.is_break and it.has(place))?.kind
+  walls = @outline.walls()
+  @fixtures.first_where(it => it.kind.is_break and footprint_of(it, walls).has(place))?.kind
+}
+
+pub fn Room.can_hold(self, place: Int) -> Bool {
+  claim result == @has_surface(place)
+
+  0 <= place < @outline.perimeter() and @break_at(place) is none
 }
 
 // No stretch takes in any of a doorway or another break, and every other inch is in just one.

@@ -18,7 +18,7 @@ pub fn box_with(fixtures: [Fixture]) -> Room {
 }
 
 pub fn sheet_with(room: Room, places: [Int]) -> Worksheet {
-  var sheet = Worksheet { exercise: Exercise { room, rules: Rules {} } }
+  var sheet = Worksheet(Exercise { room, rules: Rules {} })
   for place in places { _ = sheet.add_outlet(place) }
   sheet
 }

@@ -9,17 +9,29 @@ pub Exercise is Json
 pub data Outlet { key number: Int, place: Int }
 pub Outlet is Json
 
-pub data Worksheet { exercise: Exercise, outlets: List<Outlet> = [] }
+// No outlet is in a doorway or off the room's edge, and no two share a number. Saved text that
+// breaks either claim is refused, so whatever makes or changes a worksheet has to keep both.
+pub type Worksheet { pub readonly exercise: Exercise, pub readonly outlets: List<Outlet> = [] }
+  claim every outlet in @outlets { @exercise.room.can_hold(outlet.place) }
+  // allow(slow-guard): outlets are placed by hand, and a link from someone else holds none.
+  claim have_own_numbers(@outlets)
+
 pub Worksheet is Json
 
-// Saved text may have been changed by hand. The room and the rules check themselves as they're
-// read.
-pub fn read_worksheet(text: Str) -> Worksheet? {
-  sheet = try json.try_decode<Worksheet>(text)
-  stretches = sheet.exercise.room.stretches()
-  numbers = Set.of(sheet.outlets.map(outlet => outlet.number))
-  are_mounted = sheet.places().all(place => stretches.any(stretch => stretch.has(place)))
-  if are_mounted and numbers.size == sheet.outlets.size { sheet } else { none }
+pub spec fn have_own_numbers(outlets: [Outlet]) -> Bool {
+  every later in 0..outlets.size {
+    every earlier in 0..later { outlets[earlier].number != outlets[later].number }
+  }
+}
+
+pub fn Worksheet.new(exercise: Exercise) -> Worksheet { Worksheet { exercise } }
+
+// Saved text may have been changed by hand. The room, the rules and the worksheet check themselves
+// as they're read.
+pub fn read_worksheet(text: Str) -> Worksheet? { json.try_decode<Worksheet>(text) }
+
+pub proof fn saved_work_is_never_refused(sheet: Worksheet) {
+  claim read_worksheet(json.encode(sheet)) == sheet
 }
 
 pub fn Worksheet.places(self) -> List<Int> { @outlets.map(outlet => outlet.place) }
@@ -30,6 +42,9 @@ pub fn Worksheet.outlet(self, number: Int) -> Outlet? {
 
 // Returns the new outlet's number, which is the lowest that's free.
 pub fn Worksheet.add_outlet(edit self, place: Int) -> Int {
+  require @exercise.room.can_hold(place)
+  claim @outlets == old @outlets + [Outlet { number: result, place }]
+
   taken = Set.of(@outlets.map(outlet => outlet.number))
   var number = 1
   while taken.has(number) { number += 1 }
@@ -38,16 +53,29 @@ pub fn Worksheet.add_outlet(edit self, place: Int) -> Int {
 }
 
 pub fn Worksheet.move_outlet(edit self, number: Int, place: Int) {
+  require @exercise.room.can_hold(place)
+  claim @outlets
+    == (old @outlets).map(it => if it.number == number { Outlet { number, place } } else { it })
+
   for edit outlet in @outlets {
     if outlet.number == number { outlet.place = place }
   }
 }
 
 pub fn Worksheet.remove_outlet(edit self, number: Int) {
+  claim @outlets == (old @outlets).filter(it => it.number != number)
+
   @outlets.retain(outlet => outlet.number != number)
 }
 
+pub fn Worksheet.set_rules(edit self, rules: Rules) { @exercise.rules = rules }
+
 // Keeps the rules, and starts again with no outlets.
-pub fn Worksheet.with_new_room(self, room: Room) -> Worksheet {
-  Worksheet { exercise: Exercise { room, rules: @exercise.rules } }
+pub fn Worksheet.with_new_room(self, room: Room) -> Worksheet { @moved_to(room, []) }
+
+pub fn Worksheet.moved_to(self, room: Room, outlets: [Outlet]) -> Worksheet {
+  proved require every outlet in outlets { room.can_hold(outlet.place) }
+  proved require have_own_numbers(outlets)
+
+  Worksheet { exercise: Exercise { room, rules: @exercise.rules }, outlets }
 }

@@ -20,7 +20,7 @@ const wobble = 3.0
 
 live saved = storage.slot(
   "worksheet",
-  Worksheet { exercise: Exercise { room: sample_room(), rules: Rules {} } },
+  Worksheet(Exercise { room: sample_room(), rules: Rules {} }),
   from_text: read_worksheet,
   on.outside_change: forget_history(),
 )

@@ -63,3 +63,18 @@ test "practice goes on when the browser's storage is full" {
   tab.click("Add an outlet to Wall D")
   expect tab.texts(css(".peg")) == ["1", "2"]
 }
+
+test "the work is still there after a reload, when a fixture has taken one outlet's place" {
+  tab = open_tab("/")
+  tab.click("Add an outlet to Wall C")
+  for _ in 0..7 { tab.press("shift+left") }
+  tab.click("Add an outlet to Wall D")
+
+  // Outlet 1 is a foot from the fireplace, which comes right up to it, and then an inch farther.
+  for (key, pegs) in [("shift+right", "1 2"), ("right", "2")] {
+    tab.click("Set up")
+    tab.press_in(css("[aria-label='Fireplace on wall 2']"), key)
+    tab.reload()
+    expect tab.texts(css(".peg")).join(" ") == pegs
+  }
+}

@@ -40,6 +40,6 @@ task follow_link {
 fn start(exercise: Exercise) {
   mode.switch_to(:practice)
   if exercise == desk.sheet.exercise { return }
-  desk.commit(Worksheet { exercise })
+  desk.commit(Worksheet(exercise))
   toasts.show("This is the exercise from your link. Undo brings back the last one.")
 }

@@ -78,4 +78,4 @@ pub fn remove_chosen() {
   desk.commit(next)
 }
 
-pub fn clear_outlets() { desk.commit(Worksheet { exercise: desk.sheet.exercise }) }
+pub fn clear_outlets() { desk.commit(Worksheet(desk.sheet.exercise)) }

@@ -23,7 +23,7 @@ pub live chosen: Fixture? = if @chosen_index is some(index) {
 
 pub fn set_rules(rules: Rules) {
   var next = copy desk.sheet
-  next.exercise.rules = rules
+  next.set_rules(rules)
   desk.commit(next)
 }
 
