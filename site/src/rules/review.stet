@@ -76,6 +76,7 @@ pub fn Review.new(sheet: Worksheet) -> Review {
     is_served(stretch, sheet.exercise.rules, sheet.places())
   }
 
+  claim if model_answer(result.stretches, sheet.exercise.rules) returns it { result.model == it }
   claim every stretch in result.stretches { is_served(stretch, sheet.exercise.rules, result.model) }
   claim every place in result.model { is_mount(result.stretches, place) }
 

@@ -31,6 +31,16 @@ fn around(start: Int, offset: Int, perimeter: Int) -> Int {
   if start + offset < perimeter { start + offset } else { start + offset - perimeter }
 }
 
+// The code and its claims share the functions above, so this says what they mean without them.
+pub proof fn places_go_around_the_ring(stretch: Stretch, inch: Int) {
+  require 0 <= inch < stretch.perimeter
+
+  spec from_start = (inch - stretch.start).floor_mod(stretch.perimeter)
+  claim stretch.offset_of(inch) == from_start and stretch.has(inch) == (from_start < stretch.length)
+  claim stretch.place_at(inch) == (stretch.start + inch) % stretch.perimeter
+  claim inch_before(inch, stretch.perimeter) == (inch - 1).floor_mod(stretch.perimeter)
+}
+
 // The stretch is all of one surface, and stops only where that surface does.
 pub spec fn is_whole_run(stretch: Stretch, edge: [Surface?]) -> Bool {
   stretch.perimeter == edge.size

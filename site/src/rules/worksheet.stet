@@ -34,7 +34,12 @@ pub proof fn saved_work_is_never_refused(sheet: Worksheet) {
   claim read_worksheet(json.encode(sheet)) == sheet
 }
 
-pub fn Worksheet.places(self) -> List<Int> { @outlets.map(outlet => outlet.place) }
+pub fn Worksheet.places(self) -> List<Int> {
+  claim result.size == @outlets.size
+  claim every index, outlet in @outlets { result[index] == outlet.place }
+
+  @outlets.map(outlet => outlet.place)
+}
 
 pub fn Worksheet.outlet(self, number: Int) -> Outlet? {
   @outlets.first_where(outlet => outlet.number == number)
