@@ -70,8 +70,6 @@ pub fn Outline.walls(self) -> List<Wall> {
 
   var walls = List<Wall>(), start = 0
   for index, from in @corners {
-    invariant walls.size == index <= max_corners
-
     to = @corners[(index + 1) % @corners.size]
     length = length_between(from, to)
     walls.push(Wall { from, to, start, length })

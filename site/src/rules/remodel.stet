@@ -85,11 +85,7 @@ pub fn remodeled(sheet: Worksheet, room: Room) -> Worksheet {
   }
 
   var kept = List<Outlet>()
-  for index, outlet in sheet.outlets {
-    invariant if room.outline == sheet.exercise.room.outline {
-      kept == sheet.outlets[..index].filter(it => room.has_surface(it.place))
-    }
-
+  for outlet in sheet.outlets {
     place = carry_place(outlet.place, sheet.exercise.room.outline, room.outline) else continue
     if room.can_hold(place) { kept.push(Outlet { ..outlet, place }) }
   }

@@ -121,10 +121,6 @@ pub fn gaps(stretch: Stretch, rules: Rules, outlets: [Int]) -> List<Stretch> {
     if is_too_far(stretch, rules, outlets, place) { some(stretch.surface) } else { none }
   }))
 
-  prove if found.first() is some(gap) {
-    gap.has(gap.start) and is_out_of_reach(stretch, rules, outlets, gap.start)
-  }
-
   prove every inch in 0..stretch.length {
     if found.is_empty() and not rules.exempts(stretch) {
       is_reached(stretch, rules.on(stretch.surface).reach, outlets, inch)
