@@ -63,14 +63,16 @@ test "an outlet that's dragged along a ruler can pass another, and stays on its 
   expect tab.texts(css(".peg")) == ["1", "2"]
 }
 
+// Wall B is 222 inches long, and its model has one outlet on an odd inch and one on an even.
 test "an apprentice can copy the model answer on a ruler" {
   tab = open_page()
   tab.click("Compare with the fewest")
-  for inches in [48.0, 144.0] {
-    point_along_wall_c(tab, inches)
+  ruler = css("[data-letter=B] .ruler")
+  for inches in [55.0, 166.0] {
+    tab.point_at(ruler, tab.bounding_box(ruler).width * inches / 222.0, 14.0)
     tab.pointer_down()
     tab.pointer_up()
   }
 
-  expect tab.has_text(css("[data-letter=C] .advice"), "Yours is the same as the model's.")
+  expect tab.has_text(css("[data-letter=B] .advice"), "Yours is the same as the model's.")
 }
