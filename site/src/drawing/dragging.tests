@@ -2,7 +2,7 @@ import random
 import ../rules/invent { Style, invent }
 import ../rules/remodel { remodeled }
 import ../rules/review { Review }
-import ../rules/rooms { odd_room, sheet_with }
+import ../rules/rooms { cut_box_with, odd_room, sheet_with }
 import ./trace { spot_at }
 
 test "any drag is refused, or leaves every outlet on a stretch" (
@@ -51,4 +51,13 @@ test "reshaping a room leaves the outlets on its other walls where they were" (s
       }
     }
   }
+}
+
+fn with_wall_pushed(room: Room, index: Int, push: Vector) -> Room {
+  dragged(room, :wall(index), Vector { x: 0.0, y: 0.0 }, push)
+}
+
+test "a wall beside a cut corner stays level when it's pushed out" {
+  pushed_out = with_wall_pushed(cut_box_with([]), 0, Vector { x: 0.0, y: -24.0 })
+  expect pushed_out.outline.corners[..2] == [corner_at(156, 72), corner_at(288, 72)]
 }

@@ -17,6 +17,13 @@ pub fn box_with(fixtures: [Fixture]) -> Room {
   )
 }
 
+// The same box with 3 ft cut off its top left corner, as an invented room may have. Its top wall is
+// the first, and runs from x = 132 to 288.
+pub fn cut_box_with(fixtures: [Fixture]) -> Room {
+  corners = [(132, 96), (288, 96), (288, 240), (96, 240), (96, 132)]
+  Room(Outline(corners.map(((x, y)) => corner_at(x, y))), fixtures)
+}
+
 pub fn sheet_with(room: Room, places: [Int]) -> Worksheet {
   var sheet = Worksheet(Exercise { room, rules: Rules {} })
   for place in places { _ = sheet.add_outlet(place) }
