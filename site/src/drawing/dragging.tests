@@ -61,3 +61,22 @@ test "a wall beside a cut corner stays level when it's pushed out" {
   pushed_out = with_wall_pushed(cut_box_with([]), 0, Vector { x: 0.0, y: -24.0 })
   expect pushed_out.outline.corners[..2] == [corner_at(156, 72), corner_at(288, 72)]
 }
+
+test "a pushed wall keeps its direction, and goes as far as it's pushed" (style: Style, seed: u16) {
+  var rng = random.new(seed)
+  for room in [invent(style, seed), odd_room(seed)] {
+    for index, wall in room.outline.walls() {
+      push = Vector { x: F64(rng.below(61) - 30), y: F64(rng.below(61) - 30) }
+      changed = with_wall_pushed(room, index, push) catch _ { continue }
+      moved = changed.outline.walls()[index]
+      depths = [(wall.from, moved.from), (wall.to, moved.to)].map(
+        ((before, after)) => Vector.to(after).minus(Vector.to(before)).dot(inward(wall))
+      )
+
+      // A slanted wall's corners are each rounded to a whole inch, across and down.
+      rounding = if wall.from.x == wall.to.x or wall.from.y == wall.to.y { 0.001 } else { 0.71 }
+      expect (depths[0] - depths[1]).abs() <= 2.0 * rounding
+      expect (depths[0] - push.dot(inward(wall))).abs() <= 3.0 + rounding
+    }
+  }
+}
