@@ -63,18 +63,22 @@ fn pull_corner(room: Room, index: Int, pull: Vector) -> Room {
   move_corners(room, [(index, corner_at(whole(point.x, step: grid), whole(point.y, step: grid)))])
 }
 
+// Both ends go equally deep, so that the wall keeps its direction.
 fn push_wall(room: Room, index: Int, push: Vector) -> Room {
   walls = room.outline.walls()
-  wall = walls[index]
-  from = pushed(wall.from, inward(wall), walls[(index - 1).floor_mod(walls.size)], push)
-  to = pushed(wall.to, inward(wall), walls[(index + 1) % walls.size], push)
+  (wall, normal) = (walls[index], inward(walls[index]))
+
+  // A step shifts a slanted wall by the grid across or down the sheet, like any other.
+  step = F64(grid) * max(normal.x.abs(), normal.y.abs())
+  depth = step * (push.dot(normal) / step).round()
+  from = pushed(wall.from, normal, walls[(index - 1).floor_mod(walls.size)], depth)
+  to = pushed(wall.to, normal, walls[(index + 1) % walls.size], depth)
   move_corners(room, [(index, from), (index + 1, to)])
 }
 
 // The end of a pushed wall rides along its neighbor, unless the two are nearly in line.
-fn pushed(corner: Corner, normal: Vector, neighbor: Wall, push: Vector) -> Corner {
+fn pushed(corner: Corner, normal: Vector, neighbor: Wall, depth: F64) -> Corner {
   rail = if heading(neighbor).dot(normal).abs() > 0.3 { heading(neighbor) } else { normal }
-  distance = whole(push.dot(normal) / rail.dot(normal), step: grid)
-  point = Vector.to(corner).plus(rail.times(F64(distance)))
+  point = Vector.to(corner).plus(rail.times(depth / rail.dot(normal)))
   corner_at(whole(point.x), whole(point.y))
 }
