@@ -1,4 +1,5 @@
 import random
+import ../rules/fixture { Fixture }
 import ../rules/invent { Style, invent }
 import ../rules/remodel { remodeled }
 import ../rules/review { Review }
@@ -79,4 +80,12 @@ test "a pushed wall keeps its direction, and goes as far as it's pushed" (style:
       expect (depths[0] - push.dot(inward(wall))).abs() <= 3.0 + rounding
     }
   }
+}
+
+// The wall's start moves 2 ft to the right as it's pushed out, so each offset has to drop by 24.
+test "a wall beside a cut corner takes its door and its outlets straight out with it" {
+  room = cut_box_with([Fixture { kind: :door, wall: 0, offset: 48, width: 32 }])
+  pushed_out = with_wall_pushed(room, 0, Vector { x: 0.0, y: -24.0 })
+  expect remodeled(sheet_with(room, [100, 140]), pushed_out).places() == [76, 116]
+  expect pushed_out.fixtures[0].offset == 24
 }
