@@ -4,7 +4,7 @@ import ../rules/invent { Style, invent }
 import ../rules/remodel { remodeled }
 import ../rules/review { Review }
 import ../rules/rooms { cut_box_with, odd_room, sheet_with }
-import ./trace { spot_at }
+import ./trace { Spot, spot_at }
 
 test "any drag is refused, or leaves every outlet on a stretch" (
   style: Style,
@@ -88,4 +88,37 @@ test "a wall beside a cut corner takes its door and its outlets straight out wit
   pushed_out = with_wall_pushed(room, 0, Vector { x: 0.0, y: -24.0 })
   expect remodeled(sheet_with(room, [100, 140]), pushed_out).places() == [76, 116]
   expect pushed_out.fixtures[0].offset == 24
+}
+
+test "whatever is on a pushed wall goes straight across, if the wall is still there" (seed: Int) {
+  var rng = random.new(seed)
+  room = odd_room(seed)
+  index = rng.below(room.outline.corners.size)
+  push = Vector { x: F64(rng.below(61) - 30), y: F64(rng.below(61) - 30) }
+  changed = with_wall_pushed(room, index, push) catch _ { return }
+  (wall, moved) = (room.outline.walls()[index], changed.outline.walls()[index])
+
+  places = List.filled_by(8, _ => wall.start + rng.below(wall.length))
+  sheet = sheet_with(room, places.filter(place => room.can_hold(place)))
+  for outlet in sheet.outlets {
+    offset = straight_across(wall, outlet.place - wall.start, moved)
+    match remodeled(sheet, changed).outlet(outlet.number) {
+      some(kept) => expect (kept.place - moved.start - offset).abs() <= 1
+      none => expect [offset - 1, offset, offset + 1].any(
+        it => not (0 <= it < moved.length and changed.can_hold(moved.start + it))
+      )
+    }
+  }
+
+  // A countertop may stay in its corner instead.
+  for at, fixture in room.fixtures {
+    if fixture.wall != index or fixture.kind == :counter { continue }
+    offset = straight_across(wall, fixture.offset, moved).clamp(0, moved.length - fixture.width)
+    expect (changed.fixtures[at].offset - offset).abs() <= 1
+  }
+}
+
+// Rounding a slanted wall's length can put this an inch out.
+fn straight_across(wall: Wall, offset: Int, moved: Wall) -> Int {
+  whole(Spot { wall, offset: F64(offset) }.point().minus(Vector.to(moved.from)).dot(heading(moved)))
 }
