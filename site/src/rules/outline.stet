@@ -34,6 +34,11 @@ pub fn corner_at(x: Int, y: Int) -> Corner {
 // `start` is the place on the room's edge where the wall begins.
 pub data Wall { from: Corner, to: Corner, start: Size, length: Size }
 
+// How far along the wall's line a corner is, to the nearest inch. It may be beyond either end.
+pub fn Wall.offset_facing(self, corner: Corner) -> Int {
+  (2 * dot(@from, @to, corner) + @length).floor_div(2 * @length)
+}
+
 pub type Outline { pub readonly corners: List<Corner> } where flaw_in(corners) is none
 pub Outline is Json
 

@@ -70,9 +70,11 @@ fn refit(fixture: Fixture, before: Wall, after: Wall) -> Fixture {
   Fixture { ..fixture, offset: max(0, min(from, after.length - width)), width }
 }
 
-// Keeps a point's distance from the end of its wall that didn't move.
+// Keeps a point's distance from the end of its wall that didn't move. If both did, the point goes
+// straight across to the new wall.
 fn carry(offset: Int, before: Wall, after: Wall) -> Int {
-  if before.to == after.to { offset + after.length - before.length } else { offset }
+  if before.to == after.to { return offset + after.length - before.length }
+  offset + after.offset_facing(before.from)
 }
 
 // Swaps in a changed room that has the same walls, and keeps each outlet that still has a place.
