@@ -58,3 +58,11 @@ test "following the directions gives the model answer" (offsets: Scatter) {
 
   expect sheet.places().sorted() == [414 + 48, 414 + 144]
 }
+
+// The bare box's model has 67, 202, 337, 471 and 605, of its 672 inches.
+test "an outlet that's just where the model has one isn't told to move" {
+  ring = Review(sheet_with(box_with([]), [202, 337, 471, 605, 670])).findings[0]
+  expect explain(ring, Rules {})[2] == "To match the model, slide outlet 5 clockwise by 5 ft 9 in."
+  expect advice([144, 160])[2]
+    == "To match the model, slide outlet 2 toward the fireplace by 9 ft 4 in."
+}
