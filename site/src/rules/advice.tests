@@ -1,5 +1,7 @@
+import random
+import ./answer { model_answer }
 import ./review { Review }
-import ./rooms { Scatter, box_with, sheet_with }
+import ./rooms { Scatter, box_with, odd_room, sheet_with }
 import ./sample { sample_room }
 
 // Wall C starts at 414, turns its corner after 78 inches and is 192 long. The model has 48 and 144.
@@ -65,4 +67,42 @@ test "an outlet that's just where the model has one isn't told to move" {
   expect explain(ring, Rules {})[2] == "To match the model, slide outlet 5 clockwise by 5 ft 9 in."
   expect advice([144, 160])[2]
     == "To match the model, slide outlet 2 toward the fireplace by 9 ft 4 in."
+}
+
+fn tape_between(finding: Finding, from: Int, to: Int) -> Int {
+  direct = (to - from).abs()
+  if finding.stretch.is_loop() { min(direct, finding.stretch.length - direct) } else { direct }
+}
+
+test "in any room, the directions change only what differs from the model" (seed: Int) {
+  var rng = random.new(seed)
+  room = odd_room(seed)
+  copied = model_answer(room.stretches(), Rules {}).filter(_ => rng.chance(0.7))
+  strays = List.filled_by(rng.below(6), _ => Int(rng.below(room.outline.perimeter())))
+  sheet = sheet_with(room, copied + strays.filter(place => room.can_hold(place)))
+  for finding in Review(sheet).findings {
+    var offsets = Map.of(finding.outlets, it => (it.number, it.offset)), added = List<Int>()
+    right = finding.model.count(offset => offsets.values().has(offset))
+    expect changes(finding).size == max(offsets.size, finding.model.size) - right
+
+    for change in changes(finding) {
+      match change {
+        :slide(number, inches) => {
+          from = offsets.get(number) else panic("outlet {number} isn't on this stretch")
+          to = if finding.stretch.is_loop() {
+            (from + inches).floor_mod(finding.stretch.length)
+          } else {
+            from + inches
+          }
+
+          expect inches.abs() == tape_between(finding, from, to)
+          offsets[number] = to
+        }
+        :remove(number) => _ = offsets.swap_remove(number)
+        :add(offset) => added.push(offset)
+      }
+    }
+
+    expect (offsets.values() + added).sorted() == finding.model
+  }
 }
