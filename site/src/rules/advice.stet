@@ -75,37 +75,46 @@ type Change = slide(number: Int, inches: Int) | remove(number: Int) | add(offset
 
 // Lists the changes that turn the apprentice's outlets into the model's.
 fn changes(finding: Finding) -> List<Change> {
-  offsets = finding.outlets.map(outlet => outlet.offset)
-  kept = nearest_to_each(offsets, finding.model)
-  filled = nearest_to_each(finding.model, offsets)
+  goals = pair_with_model(finding)
   var found = List<Change>()
-  for index, outlet in finding.outlets {
-    if kept.find(index) is some(rank) {
-      inches = finding.model[filled[rank]] - outlet.offset
+  for outlet in finding.outlets {
+    if goals.get(outlet.number) is some(goal) {
+      inches = shortest_slide(finding, outlet.offset, goal)
       if inches != 0 { found.push(:slide(outlet.number, inches)) }
     } else {
       found.push(:remove(outlet.number))
     }
   }
 
-  for index, offset in finding.model {
-    if not filled.has(index) { found.push(:add(offset)) }
+  filled = Set.of(goals.values())
+  for offset in finding.model {
+    if not filled.has(offset) { found.push(:add(offset)) }
   }
 
   found
 }
 
-// Picks a different candidate for each target, until they run out. The indexes are returned in
-// order, so that no outlet is told to slide past another.
-fn nearest_to_each(candidates: [Int], targets: [Int]) -> List<Int> {
-  var free = List.filled_by(candidates.size, index => Int(index)), picked = List<Int>()
-  for target in targets {
-    nearest = free.min_by(index => (candidates[index] - target).abs()) else break
-    free.retain(index => index != nearest)
-    picked.push(nearest)
+// Maps an outlet's number to one of the model's offsets, until either runs out. The closest pairs
+// are made first, so an outlet that's right, or nearly so, keeps its place.
+fn pair_with_model(finding: Finding) -> Map<Int, Int> {
+  var pairs = finding.outlets.flat_map(outlet => finding.model.map(goal => (outlet, goal)))
+  pairs.sort_by(((outlet, goal)) => shortest_slide(finding, outlet.offset, goal).abs())
+  var goals = Map<Int, Int>(), filled = Set<Int>()
+  for (outlet, goal) in pairs {
+    if goals.has(outlet.number) or filled.has(goal) { continue }
+    goals[outlet.number] = goal
+    filled.add(goal)
   }
 
-  picked.sorted()
+  goals
+}
+
+// The result is negative if the way is counterclockwise.
+fn shortest_slide(finding: Finding, from: Int, to: Int) -> Int {
+  if not finding.stretch.is_loop() { return to - from }
+  lap = finding.stretch.length
+  ahead = (to - from).floor_mod(lap)
+  if 2 * ahead <= lap { ahead } else { ahead - lap }
 }
 
 fn directions(finding: Finding) -> Text {
