@@ -32,3 +32,13 @@ pub fn enter(tab: BrowserTab, field: Str, text: Str) {
   tab.type(field, text)
   tab.press("enter")
 }
+
+// Unlike `focus`, this passes through every control on the way, as someone with no mouse has to.
+pub fn tab_to(tab: BrowserTab, target: Str) {
+  for _ in 0..60 {
+    if tab.count(target) == 1 and tab.is_focused(target) { return }
+    tab.press("tab")
+  }
+
+  panic("the Tab key never gets to {target}")
+}

@@ -1,5 +1,5 @@
 import test_tabs { css, open_tab }
-import ../steps { click_plan, enter, hold, open_page, point, release, whereabouts }
+import ../steps { click_plan, enter, hold, open_page, point, release, tab_to, whereabouts }
 
 with test_tabs
 
@@ -68,4 +68,14 @@ test "walls and corners are dragged, and stop before the room would break" {
   expect tab.texts(css(".wall-length")) == ["26'", "17'", "16'", "5'", "7'", "13'"]
   tab.press("right")
   expect tab.texts(css(".wall-length"))[4] == `7'6"`
+}
+
+test "the fireplace can be sized with only the keys" {
+  tab = open_tab("/")
+  tab.click("Set up")
+  tab_to(tab, css("[aria-label='Fireplace on wall 2']"))
+  tab.press("enter")
+  tab_to(tab, "Width")
+  enter(tab, "Width", "50")
+  expect tab.attribute(css(".symbol-fireplace .body"), "width") == "50"
 }
