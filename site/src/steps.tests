@@ -1,5 +1,6 @@
 // Steps that the page tests share. Points are in inches on the drawing sheet.
 import test_tabs { BrowserTab, css, open_tab }
+import ./rules/worksheet { Worksheet, read_worksheet }
 
 pub fn open_page() -> BrowserTab {
   tab = open_tab("/")
@@ -41,4 +42,9 @@ pub fn tab_to(tab: BrowserTab, target: Str) {
   }
 
   panic("the Tab key never gets to {target}")
+}
+
+pub fn saved_sheet(tab: BrowserTab) -> Worksheet {
+  text = tab.stored(:local, "worksheet") else panic("nothing was saved")
+  read_worksheet(text) else panic("what was saved can't be read")
 }

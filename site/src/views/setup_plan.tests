@@ -1,5 +1,8 @@
 import test_tabs { css, open_tab }
-import ../steps { click_plan, enter, hold, open_page, point, release, tab_to, whereabouts }
+import ../rules/sample { sample_room }
+import ../steps {
+  click_plan, enter, hold, open_page, point, release, saved_sheet, tab_to, whereabouts,
+}
 
 with test_tabs
 
@@ -78,4 +81,19 @@ test "the fireplace can be sized with only the keys" {
   tab_to(tab, "Width")
   enter(tab, "Width", "50")
   expect tab.attribute(css(".symbol-fireplace .body"), "width") == "50"
+}
+
+test "every fixture's fields can be got to with the keys, and size that fixture alone" {
+  tab = open_tab("/")
+  tab.click("Set up")
+  var fixtures = copy sample_room().fixtures
+  index = each(0..10)
+  (label, wall, width) = (fixtures[index].kind.label, fixtures[index].wall, fixtures[index].width)
+  tab_to(tab, css("[aria-label='{label} on wall {wall + 1}'][width='{width}']"))
+  for key in each("enter", "escape space").split(' ') { tab.press(key) }
+  tab_to(tab, "Width")
+  enter(tab, "Width", "20")
+  tab_to(tab, "From the corner")
+  fixtures[index].width = 20
+  expect saved_sheet(tab).exercise.room.fixtures == fixtures
 }
