@@ -3,6 +3,8 @@ import ../rules/fixture { Fixture, Kind, narrowest }
 import ../state/setup
 import ./inches_field { InchesField }
 
+pub const width_field: HtmlName = "fixture-width"
+
 pub view FixturesForm() {
   <section class="card step">
     <h2>"Add what's in the way"</h2>
@@ -16,7 +18,7 @@ pub view FixturesForm() {
     if setup.chosen is some(fixture) and setup.chosen_index is some(index) {
       <FixtureFields key={index} fixture={fixture}/>
     } else {
-      <p class="muted">"Choose one on the plan to size it or take it out."</p>
+      <p class="muted">"Click one on the plan, or press Enter on it, to size it or take it out."</p>
     }
   </section>
 }
@@ -31,6 +33,7 @@ view FixtureFields(fixture: Fixture) {
     </header>
     <div class="fields">
       <InchesField
+        id={width_field}
         label="Width"
         inches={fixture.width}
         least={narrowest}

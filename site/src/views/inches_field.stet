@@ -4,7 +4,7 @@ import ../rules/length { in_words, longest_entry, read_inches }
 // A field that takes inches, and repeats its value in feet.
 //
 // It reads its own text, since a field that's tied to a number only says "This isn't valid."
-pub view InchesField(label: Str, inches: Int, least: Int, on.change: Int) {
+pub view InchesField(label: Str, inches: Int, least: Int, id: HtmlName? = none, on.change: Int) {
   fn enter(text: Str) {
     if read_inches(text) is some(entered) and least <= entered <= longest_entry {
       on.change(entered)
@@ -16,7 +16,7 @@ pub view InchesField(label: Str, inches: Int, least: Int, on.change: Int) {
   <label>
     {label}
     <span class="input">
-      <input inputmode="numeric" value="{inches}" on.change={enter(value)}/>
+      <input id={id} inputmode="numeric" value="{inches}" on.change={enter(value)}/>
       <span class="unit" aria-hidden="true">
         if inches < 12 { "inches" } else { "inches ({in_words(inches)})" }
       </span>

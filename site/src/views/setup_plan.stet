@@ -9,6 +9,7 @@ import ../rules/outline { Wall }
 import ../state/desk
 import ../state/setup
 import ./blueprint { Blueprint, Marker, OnWall, RoomDrawing, label_inset }
+import ./fixtures_form { width_field }
 import ./symbols { depth_of, wall_thickness }
 
 // The view is fitted again after a drag and not during it, or the wall would run from the pointer.
@@ -65,6 +66,12 @@ fn nudge(event: KeyEvent, handle: Handle) {
   direction = arrow_direction(event.key) else return
   event.prevent_default()
   setup.nudge(handle, direction.times(F64(grid)), event.repeat)
+}
+
+// Tab can't get there, since it chooses each handle that it passes.
+fn go_to_fields(index: Int) {
+  setup.choose(index)
+  Window.focus(width_field)
 }
 
 view OutlineHandle(handle: Handle, label: Str, children: view()) {
@@ -124,6 +131,8 @@ view FixtureHandle(index: Int, fixture: Fixture) {
       tabindex="0"
       aria-label="{fixture.kind.label} on wall {fixture.wall + 1}"
       on.focus={setup.choose(index)}
+      on.keydown.enter.prevent={go_to_fields(index)}
+      on.keydown.space.prevent={go_to_fields(index)}
       on.pointerdown={@pressed = :fixture(index)}
     />
   </OnWall>
