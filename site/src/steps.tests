@@ -1,4 +1,5 @@
 // Steps that the page tests share. Points are in inches on the drawing sheet.
+import json
 import test_tabs { BrowserTab, css, open_tab }
 import ./rules/worksheet { Worksheet, read_worksheet }
 
@@ -48,3 +49,5 @@ pub fn saved_sheet(tab: BrowserTab) -> Worksheet {
   text = tab.stored(:local, "worksheet") else panic("nothing was saved")
   read_worksheet(text) else panic("what was saved can't be read")
 }
+
+pub fn load(tab: BrowserTab, sheet: Worksheet) { tab.store(:local, "worksheet", json.encode(sheet)) }

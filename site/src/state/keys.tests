@@ -1,5 +1,7 @@
 import test_tabs { css, open_tab }
-import ../steps { whereabouts }
+import ../rules/rooms { sheet_with }
+import ../rules/sample { sample_room }
+import ../steps { load, saved_sheet, whereabouts }
 
 with test_tabs
 
@@ -34,4 +36,16 @@ test "Delete removes only the outlet that has the focus, and nothing while the h
   tab.press("delete")
   tab.press("delete")
   expect tab.texts(css(".peg")) == ["2"]
+}
+
+test "a fireplace that the arrows slide past an outlet spares it, as a dragged one does" {
+  tab = open_tab("/")
+  load(tab, sheet_with(sample_room(), [420]))
+  tab.click("Set up")
+  for _ in 0..6 {
+    tab.press_in(css("[aria-label='Fireplace on wall 2']"), "shift+right")
+  }
+
+  expect tab.value("From the corner") == "138"
+  expect saved_sheet(tab).places() == [420]
 }
