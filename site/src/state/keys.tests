@@ -49,3 +49,20 @@ test "a fireplace that the arrows slide past an outlet spares it, as a dragged o
   expect tab.value("From the corner") == "138"
   expect saved_sheet(tab).places() == [420]
 }
+
+test "whatever the arrows move away and back, no outlet is lost or moved" {
+  set_time_limit(120s)
+  tab = open_tab("/")
+  sheet = sheet_with(
+    sample_room(),
+    sample_room().stretches().flat_map(it => [it.place_at(0), it.place_at(it.length - 1)])
+      + sample_room().outline.turns(),
+  )
+  load(tab, sheet)
+  tab.click("Set up")
+  part =
+    each("Door on wall 3", "Sink on wall 1", "Wall 1", "Wall 2", "Wall 3", "Corner 3", "Corner 5")
+  (away, back) = each(("left", "right"), ("up", "down"))
+  for key in [away, away, back, back] { tab.press_in(css("[aria-label='{part}']"), key) }
+  expect saved_sheet(tab) == sheet
+}
