@@ -15,6 +15,9 @@ pub type Grip = outlet(number: Int) | room(handle: Handle, from: Vector)
 
 data Drag { grip: Grip, draft: Worksheet, pointer: Int, x: F64, y: F64, has_moved: Bool = false }
 
+// Presses of the arrow keys that have moved one thing, with no other change between them.
+data Run { handle: Handle, start: Worksheet }
+
 // A pointer may wobble by this many pixels during a click without moving anything.
 const wobble = 3.0
 
@@ -27,6 +30,7 @@ live saved = storage.slot(
 
 var history = undo.History<Worksheet>.new()
 var drag: Drag? = none
+var run: Run? = none
 
 pub live sheet: Worksheet = @drag?.draft else @saved.value
 pub live before_drag = @saved.value
@@ -42,24 +46,41 @@ pub fn commit(next: Worksheet, joins_last_step: Bool = false) {
   @drag = none
   if next == @saved.value { return }
   if not joins_last_step { @history.record(@saved.value) }
-  @saved.set(next)
+  save(next)
+}
+
+// Commits one press of an arrow key.
+pub fn nudge(handle: Handle, next: Worksheet, is_repeat: Bool) {
+  start = before_nudges(handle)
+  commit(next, joins_last_step: is_repeat)
+  @run = Run { handle, start }
+}
+
+pub fn before_nudges(handle: Handle) -> Worksheet {
+  if @run is some(run) and run.handle == handle { run.start } else { @saved.value }
 }
 
 pub fn step_back() {
   if @is_dragging { return cancel_drag() }
   var restored = copy @saved.value
-  if @history.undo(edit restored) { @saved.set(restored) }
+  if @history.undo(edit restored) { save(restored) }
 }
 
 pub fn step_forward() {
   cancel_drag()
   var restored = copy @saved.value
-  if @history.redo(edit restored) { @saved.set(restored) }
+  if @history.redo(edit restored) { save(restored) }
+}
+
+fn save(next: Worksheet) {
+  @run = none
+  @saved.set(next)
 }
 
 // Undo would otherwise erase what another tab has done.
 fn forget_history() {
   cancel_drag()
+  @run = none
   @history.clear()
 }
 

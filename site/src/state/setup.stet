@@ -47,30 +47,40 @@ pub fn remove_chosen() {
   if change(room => remove_fixture(room, index)) { choose(none) }
 }
 
-pub fn place_chosen(wall: Size, offset: Int, width: Int, is_repeat: Bool = false) {
+pub fn place_chosen(wall: Size, offset: Int, width: Int) {
   index = @chosen_index else return
-  _ = change(room => place_fixture(room, index, wall, offset, offset + width), is_repeat: is_repeat)
+  _ = change(room => place_fixture(room, index, wall, offset, offset + width))
 }
 
-pub fn slide_chosen(inches: Int, is_repeat: Bool) {
-  fixture = @chosen else return
-  offset = (fixture.offset + inches).clamp(0, desk.walls[fixture.wall].length - fixture.width)
-  place_chosen(fixture.wall, offset, fixture.width, is_repeat: is_repeat)
-}
-
-pub fn nudge(handle: Handle, step: Vector, is_repeat: Bool) {
-  _ = change(room => dragged(room, handle, Vector { x: 0.0, y: 0.0 }, step), is_repeat: is_repeat)
-}
-
-// Returns false, and says why, if the room can't take the change. A held key says so only once.
-fn change(remodel: fn(Room) -> Room fails Flaw | Misfit, is_repeat: Bool = false) -> Bool {
+// Returns false, and says why, if the room can't take the change.
+fn change(remodel: fn(Room) -> Room fails Flaw | Misfit) -> Bool {
   room = remodel(desk.room) catch refusal {
-    if not is_repeat { toasts.show("{refusal}", kind: :warning) }
+    toasts.show("{refusal}", kind: :warning)
     return false
   }
 
-  desk.commit(remodeled(desk.sheet, room), joins_last_step: is_repeat)
+  desk.commit(remodeled(desk.sheet, room))
   true
+}
+
+pub fn slide_chosen(inches: Int, is_repeat: Bool) {
+  (some(index), some(fixture)) = (@chosen_index, @chosen) else return
+  offset = (fixture.offset + inches).clamp(0, desk.walls[fixture.wall].length - fixture.width)
+  move_by_key(:fixture(index), is_repeat, room => place_fixture(room, index, fixture.wall, offset, offset + fixture.width))
+}
+
+pub fn nudge(handle: Handle, step: Vector, is_repeat: Bool) {
+  move_by_key(handle, is_repeat, room => dragged(room, handle, Vector { x: 0.0, y: 0.0 }, step))
+}
+
+// As in a drag, the outlets start over at each move, so one that's only passed isn't removed.
+fn move_by_key(handle: Handle, is_repeat: Bool, remodel: fn(Room) -> Room fails Flaw | Misfit) {
+  room = remodel(desk.room) catch refusal {
+    if not is_repeat { toasts.show("{refusal}", kind: :warning) }
+    return
+  }
+
+  desk.nudge(handle, remodeled(desk.before_nudges(handle), room), is_repeat)
 }
 
 pub fn grab(event: PointerEvent, handle: Handle, from: Vector) {
