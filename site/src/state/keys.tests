@@ -66,3 +66,14 @@ test "whatever the arrows move away and back, no outlet is lost or moved" {
   for key in [away, away, back, back] { tab.press_in(css("[aria-label='{part}']"), key) }
   expect saved_sheet(tab) == sheet
 }
+
+test "a key that's still held after Undo makes a step of its own" {
+  tab = open_tab("/")
+  tab.click("Add an outlet to Wall C")
+  tab.key_down("left")
+  tab.click("Undo")
+  tab.key_repeat("left")
+  tab.key_up("left")
+  tab.press("ctrl+z")
+  expect saved_sheet(tab).places() == [510]
+}
