@@ -77,3 +77,29 @@ test "a key that's still held after Undo makes a step of its own" {
   tab.press("ctrl+z")
   expect saved_sheet(tab).places() == [510]
 }
+
+test "whatever interrupts a held key, one Undo takes back just the sliding that follows" {
+  tab = open_tab("/")
+  tab.click("Add an outlet to Wall B")
+  tab.click("Add an outlet to Wall C")
+  (mode, held, other, add) = each(
+    ("Practice", "Outlet 2", "Outlet 1", "Add an outlet to Wall D"),
+    ("Set up", "Door on wall 3", "Sink on wall 1", "Add window"),
+  )
+  tab.click(mode)
+  tab.focus(css("[aria-label='{held}']"))
+  tab.key_down("left")
+  match each(0..4) {
+    0 => tab.click("Undo")
+    1 => tab.click(add)
+    2 => tab.focus(css("[aria-label='{other}']"))
+    else => load(tab, sheet_with(sample_room(), [200, 500]))
+  }
+
+  interrupted = saved_sheet(tab)
+  for _ in 0..3 { tab.key_repeat("left") }
+  tab.key_up("left")
+  expect saved_sheet(tab) != interrupted and tab.is_disabled("Redo")
+  tab.press("ctrl+z")
+  expect saved_sheet(tab) == interrupted
+}
