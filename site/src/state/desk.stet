@@ -15,8 +15,10 @@ pub type Grip = outlet(number: Int) | room(handle: Handle, from: Vector)
 
 data Drag { grip: Grip, draft: Worksheet, pointer: Int, x: F64, y: F64, has_moved: Bool = false }
 
+pub type Part = outlet(number: Int) | room(Handle)
+
 // Presses of the arrow keys that have moved one thing, with no other change between them.
-data Run { handle: Handle, start: Worksheet }
+data Run { part: Part, start: Worksheet }
 
 // A pointer may wobble by this many pixels during a click without moving anything.
 const wobble = 3.0
@@ -41,23 +43,25 @@ pub live is_dragging = @drag is not none
 pub live can_undo = @history.can_undo()
 pub live can_redo = @history.can_redo()
 
-// With `joins_last_step`, one Undo takes back this change and the one before, as for a held key.
-pub fn commit(next: Worksheet, joins_last_step: Bool = false) {
+pub fn commit(next: Worksheet) { apply(next, joins_last_step: false) }
+
+// Commits one press of an arrow key. One Undo takes back all that a held key has done in a run.
+pub fn nudge(part: Part, next: Worksheet, is_repeat: Bool) {
+  if next == @saved.value { return cancel_drag() }
+  start = before_nudges(part)
+  apply(next, joins_last_step: is_repeat and @run?.part == part)
+  @run = Run { part, start }
+}
+
+pub fn before_nudges(part: Part) -> Worksheet {
+  if @run is some(run) and run.part == part { run.start } else { @saved.value }
+}
+
+fn apply(next: Worksheet, joins_last_step: Bool) {
   @drag = none
   if next == @saved.value { return }
   if not joins_last_step { @history.record(@saved.value) }
   save(next)
-}
-
-// Commits one press of an arrow key.
-pub fn nudge(handle: Handle, next: Worksheet, is_repeat: Bool) {
-  start = before_nudges(handle)
-  commit(next, joins_last_step: is_repeat)
-  @run = Run { handle, start }
-}
-
-pub fn before_nudges(handle: Handle) -> Worksheet {
-  if @run is some(run) and run.handle == handle { run.start } else { @saved.value }
 }
 
 pub fn step_back() {

@@ -68,7 +68,7 @@ pub fn slide_chosen(inches: Int, is_repeat: Bool = false) {
   outlet = @chosen else return
   var next = copy desk.sheet
   next.move_outlet(outlet.number, slide(desk.review.stretches, outlet.place, inches) else return)
-  desk.commit(next, joins_last_step: is_repeat)
+  desk.nudge(:outlet(outlet.number), next, is_repeat)
 }
 
 pub fn remove_chosen() {

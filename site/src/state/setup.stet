@@ -80,7 +80,7 @@ fn move_by_key(handle: Handle, is_repeat: Bool, remodel: fn(Room) -> Room fails 
     return
   }
 
-  desk.nudge(handle, remodeled(desk.before_nudges(handle), room), is_repeat)
+  desk.nudge(:room(handle), remodeled(desk.before_nudges(:room(handle)), room), is_repeat)
 }
 
 pub fn grab(event: PointerEvent, handle: Handle, from: Vector) {
