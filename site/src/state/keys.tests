@@ -103,3 +103,14 @@ test "whatever interrupts a held key, one Undo takes back just the sliding that 
   tab.press("ctrl+z")
   expect saved_sheet(tab) == interrupted
 }
+
+test "the arrows take a door around a corner" {
+  tab = open_tab("/")
+  tab.click("Set up")
+  tab.focus(css("[aria-label='Door on wall 3']"))
+  for _ in 0..2 { tab.press("shift+right") }
+  expect tab.value("From the corner") == "132"
+  tab.press("right")
+  expect tab.attribute(css(".handle.chosen"), "aria-label") == "Door on wall 4"
+  expect tab.value("From the corner") == "0"
+}
