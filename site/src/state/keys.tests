@@ -1,5 +1,6 @@
 import test_tabs { css, open_tab }
-import ../rules/rooms { sheet_with }
+import ../rules/remodel { place_fixture }
+import ../rules/rooms { odd_room, sheet_with }
 import ../rules/sample { sample_room }
 import ../steps { load, saved_sheet, whereabouts }
 
@@ -113,4 +114,36 @@ test "the arrows take a door around a corner" {
   tab.press("right")
   expect tab.attribute(css(".handle.chosen"), "aria-label") == "Door on wall 4"
   expect tab.value("From the corner") == "0"
+}
+
+test "either arrow takes a fixture to every spot where it fits, and then back to its own" {
+  set_time_limit(120s)
+  rooms = List
+    .filled_by(40, seed => odd_room(seed))
+    .filter(it => it.fixtures.size > 1 and 50 < it.outline.perimeter() < 200)
+  room = rooms[each(0..4)]
+  (fixture, key) = (room.fixtures[0], each("left", "right"))
+  var fits = List<(Int, Int)>()
+  for wall in 0..room.outline.corners.size {
+    for offset in 0..60 {
+      _ = place_fixture(room, 0, wall, offset, offset + fixture.width) catch _ { continue }
+      fits.push((wall, offset))
+    }
+  }
+
+  tab = open_tab("/")
+  load(tab, sheet_with(room, []))
+  tab.click("Set up")
+
+  // The countertops' handles are drawn first.
+  before = if fixture.kind == :counter { 0 } else { room.fixtures.count(it => it.kind == :counter) }
+  tab.focus(css(":nth-child({before + 1} of g:has(> .handle)) > .handle"))
+  var visited = List<(Int, Int)>()
+  for _ in fits {
+    tab.press(key)
+    moved = saved_sheet(tab).exercise.room.fixtures[0]
+    visited.push((moved.wall, moved.offset))
+  }
+
+  expect visited.sorted() == fits and saved_sheet(tab).exercise.room == room
 }
