@@ -15,15 +15,20 @@ pub fn add_fixture(room: Room, kind: Kind) -> Room {
 // Prefers a countertop for whatever is set in one, and then the middle of a long wall.
 fn best_spot(room: Room, kind: Kind, width: Width) -> Fixture? {
   walls = room.outline.walls()
+  spots = free_spots(room, kind, width)
+  spots.max_by(spot => (suits(room, spot), min(spot.offset, walls[spot.wall].length - spot.end())))
+}
+
+// Lists everywhere that one more fixture would fit, going clockwise.
+fn free_spots(room: Room, kind: Kind, width: Width) -> List<Fixture> {
   var spots = List<Fixture>()
-  for index, wall in walls {
+  for index, wall in room.outline.walls() {
     for offset in 0..=wall.length - width {
       spots.push(Fixture { kind, wall: index, offset, width })
     }
   }
 
-  spots.retain(spot => not room.fixtures.any(other => other.clashes_with(spot)))
-  spots.max_by(spot => (suits(room, spot), min(spot.offset, walls[spot.wall].length - spot.end())))
+  spots.filter(spot => not room.fixtures.any(other => other.clashes_with(spot)))
 }
 
 fn suits(room: Room, spot: Fixture) -> Bool {
@@ -46,6 +51,25 @@ pub fn place_fixture(room: Room, index: Int, wall: Size, from: Int, to: Int) -> 
   var fixtures = copy room.fixtures
   fixtures[index] = Fixture { kind, wall, offset, width }
   Room(room.outline, fixtures)
+}
+
+// Slides a fixture clockwise, or the other way if `inches` is negative, and stops it at a corner or
+// another fixture. If it's already there, it hops to the next spot where it fits.
+pub fn step_fixture(room: Room, index: Int, inches: Int) -> Room {
+  require inches != 0
+
+  fixture = room.fixtures[index]
+  spots = free_spots(remove_fixture(room, index), fixture.kind, fixture.width)
+  own = spots.find(fixture) else panic("a fixture fits where it stands")
+  way = if inches < 0 { -1 } else { 1 }
+  var goal = spots[(own + way).floor_mod(spots.size)]
+  for gone in 1..=inches.abs() {
+    spot = spots[(own + way * gone).floor_mod(spots.size)]
+    if spot.wall != fixture.wall or spot.offset != fixture.offset + way * gone { break }
+    goal = spot
+  }
+
+  place_fixture(room, index, goal.wall, goal.offset, goal.end())
 }
 
 // Moves some corners. Fixtures stay where they stand, unless a corner runs into them.

@@ -44,3 +44,11 @@ test "outlets stay put too, unless a door or a moved wall takes their place" {
   expect remodeled(sheet, box_with([door])).places() == [10, 200]
   expect remodeled(sheet, with_left_wall_at(box_with([]), 120)).places() == [46, 176]
 }
+
+test "a fixture that's slid a foot at a time stops at another, and then hops over it" {
+  var room = box_with([door, Fixture { kind: :fireplace, wall: 0, offset: 113, width: 30 }])
+  for (inches, offset) in [(12, 72), (12, 77), (12, 143), (-12, 77), (-12, 65)] {
+    room = step_fixture(room, 0, inches)
+    expect room.fixtures[0] == Fixture { ..door, offset }
+  }
+}

@@ -5,7 +5,7 @@ import ../drawing/vector { Vector }
 import ../rules/fixture { Fixture, Kind }
 import ../rules/invent { Style, invent }
 import ../rules/outline { Flaw, Outline }
-import ../rules/remodel { add_fixture, place_fixture, remodeled, remove_fixture }
+import ../rules/remodel { add_fixture, place_fixture, remodeled, remove_fixture, step_fixture }
 import ../rules/room { Misfit, Room }
 import ../rules/spacing { Rules }
 import ./desk
@@ -64,9 +64,8 @@ fn change(remodel: fn(Room) -> Room fails Flaw | Misfit) -> Bool {
 }
 
 pub fn slide_chosen(inches: Int, is_repeat: Bool) {
-  (some(index), some(fixture)) = (@chosen_index, @chosen) else return
-  offset = (fixture.offset + inches).clamp(0, desk.walls[fixture.wall].length - fixture.width)
-  move_by_key(:fixture(index), is_repeat, room => place_fixture(room, index, fixture.wall, offset, offset + fixture.width))
+  index = @chosen_index else return
+  move_by_key(:fixture(index), is_repeat, room => step_fixture(room, index, inches))
 }
 
 pub fn nudge(handle: Handle, step: Vector, is_repeat: Bool) {
