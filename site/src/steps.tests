@@ -1,6 +1,6 @@
 // Steps that the page tests share. Points are in inches on the drawing sheet.
 import json
-import test_tabs { BrowserTab, css, open_tab }
+import test_tabs { BrowserTab, css, open_blank_tab, open_tab }
 import ./rules/worksheet { Worksheet, read_worksheet }
 
 pub fn open_page() -> BrowserTab {
@@ -51,3 +51,17 @@ pub fn saved_sheet(tab: BrowserTab) -> Worksheet {
 }
 
 pub fn load(tab: BrowserTab, sheet: Worksheet) { tab.store(:local, "worksheet", json.encode(sheet)) }
+
+pub fn open_touch_page() -> BrowserTab {
+  tab = open_blank_tab()
+  tab.add_touch_screen()
+  tab.visit("/")
+  tab.resize(1440, 1000)
+  tab
+}
+
+pub fn swipe(tab: BrowserTab, from: (Int, Int), to: (Int, Int)) {
+  tab.finger_down(css(".blueprint"), F64(from.0), F64(from.1))
+  if to != from { tab.finger_move(css(".blueprint"), F64(to.0), F64(to.1)) }
+  tab.finger_up()
+}
