@@ -1,3 +1,4 @@
+import browser
 import site
 import widgets/tabs
 import widgets/toasts
@@ -12,6 +13,7 @@ import ./views/rules_form { RulesForm }
 import ./views/score { Score }
 import ./views/setup_plan { SetupPlan }
 import ./views/top_bar { TopBar }
+import ./views/touch { release_focus_on_touch }
 import ./views/unrolled { Unrolled }
 
 // A school can put the built page in any folder of its site.
@@ -20,7 +22,7 @@ const config = site.Config { base: "./" }
 view Page() {
   <div class="app" on.keydown={keys.press(event)}>
     <TopBar/>
-    <main>
+    <main on.mount={release_focus_on_touch(element)}>
       <tabs.Panel id="modes" class="workspace">
         match mode.current {
           :practice => <Practice/>

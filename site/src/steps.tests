@@ -50,7 +50,9 @@ pub fn saved_sheet(tab: BrowserTab) -> Worksheet {
   read_worksheet(text) else panic("what was saved can't be read")
 }
 
-pub fn load(tab: BrowserTab, sheet: Worksheet) { tab.store(:local, "worksheet", json.encode(sheet)) }
+pub fn load(tab: BrowserTab, sheet: Worksheet) {
+  tab.store(:local, "worksheet", json.encode(sheet))
+}
 
 pub fn open_touch_page() -> BrowserTab {
   tab = open_blank_tab()

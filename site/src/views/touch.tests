@@ -1,4 +1,3 @@
-// A finger doesn't move the focus when it comes down, as a mouse does.
 import test_tabs { css }
 import ../rules/rooms { sheet_with }
 import ../rules/sample { sample_room }
