@@ -1,5 +1,8 @@
+import json
 import test_tabs { css, open_blank_tab, open_tab }
-import ../steps { click_plan, hold, open_page, point, release, whereabouts }
+import ../rules/rooms { sheet_with }
+import ../rules/sample { sample_room }
+import ../steps { click_plan, hold, open_page, point, release, saved_sheet, whereabouts }
 
 with test_tabs
 
@@ -77,4 +80,14 @@ test "the work is still there after a reload, when a fixture has taken one outle
     tab.reload()
     expect tab.texts(css(".peg")).join(" ") == pegs
   }
+}
+
+// A tab that's frozen, or in the back/forward cache, doesn't hear what another tab saves.
+test "a tab that has missed another's outlets doesn't save over them" {
+  tab = open_tab("/")
+  tab.click("Add an outlet to Wall C")
+  newer = sheet_with(sample_room(), [510, 200, 300])
+  tab.store(:local, "worksheet", json.encode(newer), is_heard: false)
+  tab.click("Add an outlet to Wall D")
+  expect saved_sheet(tab).places() == [510, 200, 300]
 }
