@@ -91,3 +91,24 @@ test "a tab that has missed another's outlets doesn't save over them" {
   tab.click("Add an outlet to Wall D")
   expect saved_sheet(tab).places() == [510, 200, 300]
 }
+
+test "whatever is done in a tab that's behind, it catches up, says so, and then works again" {
+  tab = open_tab("/")
+  for step in ["Add an outlet to Wall C", "Add an outlet to Wall D", "Undo"] { tab.click(step) }
+  newer = sheet_with(sample_room(), [510, 200, 300])
+  tab.store(:local, "worksheet", json.encode(newer), is_heard: false)
+  steps = each(
+    "Practice, Undo",
+    "Redo",
+    "Clear outlets",
+    "Outlet 1, An inch clockwise",
+    "Invent a room, Bedroom",
+    "Set up, Add door",
+  )
+  for step in steps.split_text(", ") { tab.click(step) }
+  expect saved_sheet(tab) == newer and tab.is_disabled(css("[aria-label=Undo]"))
+  expect tab.has_text(css(".toast"), "Another tab had changed this worksheet")
+  tab.click("Practice")
+  tab.click("Add an outlet to Wall D")
+  expect saved_sheet(tab).places() == [510, 200, 300, 693]
+}
