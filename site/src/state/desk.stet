@@ -4,6 +4,7 @@
 // anything interrupts it.
 import storage
 import extra/undo
+import widgets/toasts
 import ../drawing/dragging { Handle }
 import ../drawing/vector { Vector }
 import ../rules/review { Review }
@@ -43,23 +44,24 @@ pub live is_dragging = @drag is not none
 pub live can_undo = @history.can_undo()
 pub live can_redo = @history.can_redo()
 
-pub fn commit(next: Worksheet) { apply(next, joins_last_step: false) }
+// Returns false, and says why, if another tab has changed the worksheet first.
+pub fn commit(next: Worksheet) -> ignorable Bool { apply(next, joins_last_step: false) }
 
 // Commits one press of an arrow key. One Undo takes back all that a held key has done in a run.
 pub fn nudge(part: Part, next: Worksheet, is_repeat: Bool) {
   if next == @saved.value { return cancel_drag() }
   start = before_nudges(part)
-  apply(next, joins_last_step: is_repeat and @run?.part == part)
-  @run = Run { part, start }
+  joins_last_step = is_repeat and @run?.part == part
+  if apply(next, joins_last_step) { @run = Run { part, start } }
 }
 
 pub fn before_nudges(part: Part) -> Worksheet {
   if @run is some(run) and run.part == part { run.start } else { @saved.value }
 }
 
-fn apply(next: Worksheet, joins_last_step: Bool) {
+fn apply(next: Worksheet, joins_last_step: Bool) -> Bool {
   @drag = none
-  if next == @saved.value { return }
+  if next == @saved.value { return true }
   if not joins_last_step { @history.record(@saved.value) }
   save(next)
 }
@@ -76,9 +78,25 @@ pub fn step_forward() {
   if @history.redo(edit restored) { save(restored) }
 }
 
-fn save(next: Worksheet) {
+// A tab that was frozen may have missed another's save, and mustn't put older work in its place.
+fn save(next: Worksheet) -> ignorable Bool {
   @run = none
-  @saved.set(next)
+  shown = copy @saved.value
+  was_current = @saved.change(newest => {
+    if newest != shown { return false }
+    newest = copy next
+    true
+  })
+
+  if not was_current {
+    forget_history()
+    toasts.show(
+      "Another tab had changed this worksheet. This is the latest, so try that again.",
+      kind: :warning,
+    )
+  }
+
+  was_current
 }
 
 // Undo would otherwise erase what another tab has done.

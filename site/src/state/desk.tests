@@ -57,6 +57,9 @@ test "saved work that's been damaged is set aside" {
   tab.store(:local, "worksheet", text.replace(good, bad))
   tab.reload()
   expect tab.count(css(".outlet")) == 0 and tab.count(css(".stretch")) == 7
+  tab.click("Add an outlet to Wall C")
+  expect saved_sheet(tab).places() == [510]
+  expect tab.stored(:local, "worksheet.unread") == text.replace(good, bad)
 }
 
 test "practice goes on when the browser's storage is full" {
@@ -65,6 +68,9 @@ test "practice goes on when the browser's storage is full" {
   tab.click("Add an outlet to Wall C")
   tab.click("Add an outlet to Wall D")
   expect tab.texts(css(".peg")) == ["1", "2"]
+  tab.set_storage_full(false)
+  tab.click("Add an outlet to Wall B")
+  expect saved_sheet(tab).places() == [510, 693, 243]
 }
 
 test "the work is still there after a reload, when a fixture has taken one outlet's place" {

@@ -60,7 +60,6 @@ fn change(remodel: fn(Room) -> Room fails Flaw | Misfit) -> Bool {
   }
 
   desk.commit(remodeled(desk.sheet, room))
-  true
 }
 
 pub fn slide_chosen(inches: Int, is_repeat: Bool) {
