@@ -43,3 +43,10 @@ test "a link that's been cut short changes nothing" {
   expect tab.is_visible("That link is damaged or incomplete. Ask for it again.")
   expect tab.count(css(".stretch")) == 7
 }
+
+test "a link that's opened in another tab and closed again leaves the apprentice's work alone" {
+  tab = open_tab("/")
+  tab.click("Add an outlet to Wall C")
+  open_tab(handed_out()).close()
+  expect tab.count(css(".outlet")) == 1 and tab.count(css(".symbol-fireplace")) == 1
+}
