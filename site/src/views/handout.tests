@@ -1,5 +1,5 @@
 import test_tabs { css, open_tab }
-import ../steps { enter }
+import ../steps { enter, saved_sheet }
 
 with test_tabs
 
@@ -49,4 +49,28 @@ test "a link that's opened in another tab and closed again leaves the apprentice
   tab.click("Add an outlet to Wall C")
   open_tab(handed_out()).close()
   expect tab.count(css(".outlet")) == 1 and tab.count(css(".symbol-fireplace")) == 1
+}
+
+test "a link replaces no kind of work until someone says that it may" {
+  address = handed_out()
+  tab = open_tab("/")
+  work = each("Add an outlet to Wall C", "Add door", "Invent a bedroom", "Wall reach")
+  if not tab.is_visible(work) { tab.click("Set up") }
+  if work == "Wall reach" { enter(tab, work, "50") } else { tab.click(work) }
+  saved = saved_sheet(tab)
+
+  tab.visit(address)
+  expect saved_sheet(tab) == saved
+  match each(0..3) {
+    0 => tab.press("escape")
+    1 => tab.click("Keep mine")
+    else => {
+      tab.click("Open the link")
+      expect saved_sheet(tab).exercise.rules.wall.reach == 48
+      tab.click("Undo")
+    }
+  }
+
+  tab.reload()
+  expect saved_sheet(tab) == saved and not tab.is_visible("Keep mine")
 }
