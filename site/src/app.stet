@@ -7,6 +7,7 @@ import ./state/keys
 import ./state/mode
 import ./views/fixtures_form { FixturesForm }
 import ./views/handout { Handout }
+import ./views/link_offer { LinkOffer }
 import ./views/practice_board { PracticeBoard }
 import ./views/room_form { RoomForm }
 import ./views/rules_form { RulesForm }
@@ -30,6 +31,7 @@ view Page() {
         }
       </tabs.Panel>
     </main>
+    <LinkOffer/>
     <toasts.ToastList/>
     <tooltips.Tooltips/>
   </div>

@@ -24,9 +24,11 @@ data Run { part: Part, start: Worksheet }
 // A pointer may wobble by this many pixels during a click without moving anything.
 const wobble = 3.0
 
+const untouched = Worksheet(Exercise { room: sample_room(), rules: Rules {} })
+
 live saved = storage.slot(
   "worksheet",
-  Worksheet(Exercise { room: sample_room(), rules: Rules {} }),
+  untouched,
   from_text: read_worksheet,
   on.outside_change: forget_history(),
 )
@@ -40,6 +42,7 @@ pub live before_drag = @saved.value
 pub live room = @sheet.exercise.room
 pub live walls = @room.outline.walls()
 pub live review = Review(@sheet)
+pub live has_work = @saved.value != untouched
 pub live is_dragging = @drag is not none
 pub live can_undo = @history.can_undo()
 pub live can_redo = @history.can_redo()

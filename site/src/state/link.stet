@@ -9,6 +9,9 @@ import ./mode
 
 const prefix = "exercise="
 
+// A link's exercise waits here while the page asks whether it may replace the saved work.
+pub var offered: Exercise? = none
+
 pub fn address_of(page: Str, exercise: Exercise) -> Text {
   "{page.cut('#').0}#{prefix}{codec.base64_url(json.encode(exercise))}"
 }
@@ -24,6 +27,7 @@ task follow_link {
   fragment = router.fragment()
   encoded = fragment.strip_prefix(prefix) else return
   match read_exercise(encoded) {
+    some(exercise) if desk.has_work and exercise != desk.sheet.exercise => @offered = exercise
     some(exercise) => start(exercise)
     none => toasts.show(
       "That link is damaged or incomplete. Ask for it again.",
@@ -37,9 +41,13 @@ task follow_link {
 }
 
 // An apprentice who opens the same link again keeps their outlets.
-fn start(exercise: Exercise) {
+pub fn start(exercise: Exercise) {
+  @offered = none
   mode.switch_to(:practice)
   if exercise == desk.sheet.exercise { return }
-  desk.commit(Worksheet(exercise))
-  toasts.show("This is the exercise from your link. Undo brings back the last one.")
+  if desk.commit(Worksheet(exercise)) {
+    toasts.show("This is the exercise from your link. Undo brings back the last one.")
+  }
 }
+
+pub fn decline() { @offered = none }

@@ -47,7 +47,9 @@ test "a link that's been cut short changes nothing" {
 test "a link that's opened in another tab and closed again leaves the apprentice's work alone" {
   tab = open_tab("/")
   tab.click("Add an outlet to Wall C")
-  open_tab(handed_out()).close()
+  other = open_tab(handed_out())
+  expect other.is_visible("Replace your worksheet?")
+  other.close()
   expect tab.count(css(".outlet")) == 1 and tab.count(css(".symbol-fireplace")) == 1
 }
 
