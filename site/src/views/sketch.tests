@@ -55,3 +55,12 @@ test "a room can be drawn with the keys, and counterclockwise" {
   tab.click("Add fireplace")
   expect tab.is_visible("No wall has enough free space for the fireplace.")
 }
+
+test "Escape doesn't throw away a room that's half drawn" {
+  tab = open_tab("/")
+  tab.click("Set up")
+  tab.click("Draw a room")
+  for key in "enter down enter right enter escape".split(' ') { tab.press(key) }
+  tab.click("Draw a room")
+  expect tab.attribute(css(".drawn-walls"), "points") == "120.0,96.0 120.0,108.0 132.0,108.0"
+}
