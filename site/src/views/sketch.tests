@@ -1,4 +1,6 @@
 import test_tabs { BrowserTab, css, open_tab }
+import ../rules/rooms { box_with, sheet_with }
+import ../state/link
 import ../steps { click_plan, open_page }
 
 with test_tabs
@@ -63,4 +65,23 @@ test "Escape doesn't throw away a room that's half drawn" {
   for key in "enter down enter right enter escape".split(' ') { tab.press(key) }
   tab.click("Draw a room")
   expect tab.attribute(css(".drawn-walls"), "points") == "120.0,96.0 120.0,108.0 132.0,108.0"
+}
+
+test "a drawing lasts until it's finished or canceled, however else it's left" {
+  tab = open_tab("/")
+  tab.click("Set up")
+  tab.click("Draw a room")
+  for key in "enter down enter right enter".split(' ') { tab.press(key) }
+  drawn = tab.attribute(css(".drawn-walls"), "points")
+  way_out = each("escape", "reload", "link", "Cancel", "Close the room")
+  match way_out {
+    "escape" => tab.press("escape")
+    "reload" => tab.reload()
+    "link" => tab.visit(link.address_of("/", sheet_with(box_with([]), []).exercise))
+    else => tab.click(way_out)
+  }
+
+  for step in ["Practice", "Set up", "Draw a room"] { tab.click(step) }
+  expect tab.attribute(css(".drawn-walls"), "points")
+    == if way_out is "Cancel" | "Close the room" { some("") } else { drawn }
 }
