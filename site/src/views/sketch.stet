@@ -1,4 +1,5 @@
 // The dialog in which an instructor draws a new room, a corner at a time.
+import storage
 import widgets/dialog
 import ../drawing/frame { whole_sheet }
 import ../drawing/vector { Vector, arrow_direction, svg_points, whole }
@@ -9,8 +10,11 @@ import ./blueprint { Blueprint, Marker }
 const unit = whole_sheet.unit()
 const foot = 12
 
+// This outlasts Escape and a reload, since Undo can't bring back a room that's only half drawn.
+live drawing = storage.slot("drawing", List<Corner>(), area: :tab)
+
 pub view Sketch(on.finish: Outline, on.close) {
-  var corners = List<Corner>()
+  live corners = @drawing.value
   var pen = Corner { x: 10 * foot, y: 8 * foot }
   var refusal: Text? = none
 
@@ -19,12 +23,12 @@ pub view Sketch(on.finish: Outline, on.close) {
     if @corners.last() == @pen { return }
     if @corners.first() == @pen { return finish() }
     @refusal = flaw_in_path(@corners + [@pen]).map(flaw => "{flaw}")
-    if @refusal is none { @corners.push(@pen) }
+    if @refusal is none { @drawing.set(@corners + [@pen]) }
   }
 
   fn take_back() {
     @refusal = none
-    _ = @corners.pop()
+    _ = @drawing.change(it => it.pop())
   }
 
   fn finish() {
@@ -33,7 +37,13 @@ pub view Sketch(on.finish: Outline, on.close) {
       return
     }
 
+    @drawing.set([])
     on.finish(outline)
+  }
+
+  fn give_up() {
+    @drawing.set([])
+    on.close()
   }
 
   fn press(event: KeyEvent) {
@@ -66,7 +76,7 @@ pub view Sketch(on.finish: Outline, on.close) {
         {@refusal else prompt(@corners.size)}
       </p>
       <button disabled={@corners.is_empty()} on.click={take_back()}>"Take back"</button>
-      <button on.click={on.close()}>"Cancel"</button>
+      <button on.click={give_up()}>"Cancel"</button>
       <button disabled={@corners.size < 3} on.click={finish()}>"Close the room"</button>
     </div>
   </dialog.AlertDialog>
