@@ -97,3 +97,13 @@ test "every fixture's fields can be got to with the keys, and size that fixture 
   fixtures[index].width = 20
   expect saved_sheet(tab).exercise.room.fixtures == fixtures
 }
+
+test "after an Undo, Delete doesn't remove a fixture that was never chosen" {
+  tab = open_tab("/")
+  tab.click("Set up")
+  tab.press_in(css("[aria-label='Sink on wall 1']"), "delete")
+  tab.focus(css("[aria-label='Door on wall 3']"))
+  tab.click("Undo")
+  tab.press("delete")
+  expect tab.count(css(".symbol-fireplace")) == 1
+}
