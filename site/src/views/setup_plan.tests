@@ -1,7 +1,8 @@
 import test_tabs { css, open_tab }
+import ../rules/rooms { sheet_with }
 import ../rules/sample { sample_room }
 import ../steps {
-  click_plan, enter, hold, open_page, point, release, saved_sheet, tab_to, whereabouts,
+  click_plan, enter, hold, load, open_page, point, release, saved_sheet, tab_to, whereabouts,
 }
 
 with test_tabs
@@ -106,4 +107,23 @@ test "after an Undo, Delete doesn't remove a fixture that was never chosen" {
   tab.click("Undo")
   tab.press("delete")
   expect tab.count(css(".symbol-fireplace")) == 1
+}
+
+test "however the fixtures change, the chosen one stays chosen or else none is" {
+  tab = open_tab("/")
+  tab.click("Set up")
+  tab.press_in(css("[aria-label='Sink on wall 1']"), "delete")
+  cause = each("Undo", "Redo", "another tab", "undoing a slide")
+  if cause == "Redo" { tab.press("ctrl+z") }
+  tab.focus(css("[aria-label='Door on wall 3']"))
+  expect tab.texts(css(".inspector strong")) == ["Door."]
+  match cause {
+    "Undo" => tab.press("ctrl+z")
+    "Redo" => tab.press("ctrl+shift+z")
+    "another tab" => load(tab, sheet_with(sample_room(), []))
+    else => for key in ["left", "ctrl+z"] { tab.press(key) }
+  }
+
+  expect tab.texts(css(".inspector strong")).join("")
+    == if cause == "undoing a slide" { "Door." } else { "" }
 }
