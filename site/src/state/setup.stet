@@ -10,10 +10,16 @@ import ../rules/room { Misfit, Room }
 import ../rules/spacing { Rules }
 import ./desk
 
-pub var chosen_index: Int? = none
+// Undo or another tab can shift the fixtures, so an index counts only while their kinds line up.
+data Choice { index: Int, kinds: List<Kind> }
+
+var choice: Choice? = none
 
 // Why the room isn't following the pointer, during a drag that's gone too far.
 pub var obstacle: Text? = none
+
+live kinds = desk.room.fixtures.map(fixture => fixture.kind)
+pub live chosen_index: Int? = if @choice?.kinds == @kinds { @choice?.index } else { none }
 
 pub live chosen: Fixture? = if @chosen_index is some(index) {
   desk.room.fixtures.get(index)
@@ -36,7 +42,7 @@ fn replace_room(room: Room) {
   desk.commit(desk.sheet.with_new_room(room))
 }
 
-pub fn choose(index: Int?) { @chosen_index = index }
+pub fn choose(index: Int?) { @choice = index.map(it => Choice { index: it, kinds: @kinds }) }
 
 pub fn add(kind: Kind) {
   if change(room => add_fixture(room, kind)) { choose(desk.room.fixtures.size - 1) }
