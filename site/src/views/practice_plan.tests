@@ -47,3 +47,12 @@ test "a second click on an outlet doesn't add another, and its buttons slide and
   tab.click("Remove")
   expect tab.count(css(".outlet")) == 0
 }
+
+test "an outlet that's dragged away from a corner doesn't jump around it" {
+  tab = open_page()
+  click_plan(tab, 380, 72)
+  expect whereabouts(tab, 1) == "on Wall B, 12 ft 8 in from the countertop"
+  hold(tab, 380, 84)
+  release(tab, 377, 84)
+  expect whereabouts(tab, 1) == "on Wall B, 12 ft 5 in from the countertop"
+}
