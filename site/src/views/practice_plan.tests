@@ -1,5 +1,10 @@
 import test_tabs { css }
-import ../steps { click_plan, hold, open_page, point, release, whereabouts }
+import ../drawing/trace { Spot }
+import ../drawing/vector { whole }
+import ../rules/room { Room }
+import ../rules/rooms { sheet_with }
+import ../rules/sample { sample_room }
+import ../steps { click_plan, hold, load, open_page, point, release, saved_sheet, whereabouts }
 
 with test_tabs
 
@@ -55,4 +60,20 @@ test "an outlet that's dragged away from a corner doesn't jump around it" {
   hold(tab, 380, 84)
   release(tab, 377, 84)
   expect whereabouts(tab, 1) == "on Wall B, 12 ft 5 in from the countertop"
+}
+
+test "beside any corner, an outlet that's held by its face slides as far as the pointer does" {
+  set_time_limit(120s)
+  tab = open_page()
+  room = Room.bare(sample_room().outline)
+  for wall in room.outline.walls() {
+    for (from, to) in [(2, 6), (8, 3), (wall.length - 2, wall.length - 6)] {
+      load(tab, sheet_with(room, [wall.start + from]))
+      held = Spot { wall, offset: F64(from) }.point(inset: 14.0)
+      dropped = Spot { wall, offset: F64(to) }.point(inset: 14.0)
+      hold(tab, whole(held.x), whole(held.y))
+      release(tab, whole(dropped.x), whole(dropped.y))
+      expect saved_sheet(tab).places() == [wall.start + to]
+    }
+  }
 }
