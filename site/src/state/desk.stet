@@ -131,8 +131,10 @@ pub fn preview(draft: Worksheet) {
   if edit @drag is some(drag) { drag.draft = draft }
 }
 
+pub fn is_dragged_by(event: PointerEvent) -> Bool { @drag?.pointer == event.id }
+
 pub fn end_drag(event: PointerEvent) {
-  if @drag?.pointer == event.id { commit(@sheet) }
+  if is_dragged_by(event) { commit(@sheet) }
 }
 
 pub fn cancel_drag() { @drag = none }

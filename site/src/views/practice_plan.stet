@@ -1,5 +1,6 @@
 // The plan on which an apprentice places outlets.
 import ../drawing/frame { Frame }
+import ../drawing/hold { Hold }
 import ../drawing/trace { Spot, nearest_spot, path_along, spot_at }
 import ../drawing/vector { svg_points }
 import ../rules/review { Finding }
@@ -12,6 +13,7 @@ import ./dimensions { Dimensions, Tape }
 import ./symbols { wall_thickness }
 
 var hovered: Int? = none
+var last_hold: Hold? = none
 
 pub live frame = Frame.around(desk.room.outline, margin: 74.0)
 live unit = @frame.unit()
@@ -52,16 +54,24 @@ fn wall_under(event: PointerEvent) -> Spot? {
 
 fn press(event: PointerEvent) {
   @hovered = none
-  if not desk.can_begin_drag(event) { return }
-  match wall_under(event) {
-    some(spot) => practice.press_wall(event, spot.place())
-    none => practice.choose(none)
+  if desk.can_begin_drag(event) {
+    match wall_under(event) {
+      some(spot) => practice.press_wall(event, spot.place())
+      none => practice.choose(none)
+    }
+  }
+
+  // An outlet hears a press first, but only the plan can tell where on the sheet it was.
+  if desk.is_dragged_by(event) and practice.chosen is some(outlet) {
+    wall = spot_at(desk.walls, outlet.place).wall
+    @last_hold = Hold { wall, from: @frame.point_under(event) }
   }
 }
 
 fn move(event: PointerEvent) {
   @hovered = if desk.is_dragging { none } else { wall_under(event)?.place() }
-  spot = nearest_spot(desk.walls, @frame.point_under(event))
+  aim = @last_hold?.aim(@frame.point_under(event)) else return
+  spot = nearest_spot(desk.walls, aim)
   practice.drag_to(event, desk.review.stretches, spot.place())
 }
 
