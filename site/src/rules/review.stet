@@ -1,4 +1,4 @@
-// Marks a worksheet. Every color and figure that the page shows comes from here.
+// Marks a worksheet. The page draws its colors from this, and works out its figures from it.
 import ./answer { fewest, model_answer, no_passing_layout_has_fewer, stretch_needs_its_fewest }
 import ./length { in_words }
 import ./mounting { is_mount, nearest_mount }
@@ -41,9 +41,11 @@ spec fn Finding.judges(self, rules: Rules, places: [Int]) -> Bool {
     and @gaps.is_empty() == is_served(@stretch, rules, places)
 }
 
-// The ruler has each outlet that's on the stretch, where it is, and no others.
+// The ruler has each outlet that's on the stretch, where it is, and no others. They're in order,
+// since the dimensions are measured from one to the next.
 spec fn are_on_ruler(mounted: [Mounted], stretch: Stretch, outlets: [Outlet]) -> Bool {
   mounted.size == outlets.count(outlet => stretch.has(outlet.place))
+    and (every index in 1..mounted.size { mounted[index - 1].offset <= mounted[index].offset })
     and (every it in mounted {
       any outlet in outlets { is_shown_by(outlet, it, stretch) }
     })
@@ -158,7 +160,6 @@ fn inspect(sheet: Worksheet, stretch: Stretch, letter: Str, model: [Int]) -> Fin
 
 fn mounted_on(stretch: Stretch, outlets: [Outlet]) -> List<Mounted> {
   claim are_on_ruler(result, stretch, outlets)
-  claim every index in 1..result.size { result[index - 1].offset <= result[index].offset }
 
   outlets
     .filter(outlet => stretch.has(outlet.place))

@@ -49,6 +49,7 @@ pub fn Worksheet.outlet(self, number: Int) -> Outlet? {
 pub fn Worksheet.add_outlet(edit self, place: Int) -> Int {
   require @exercise.room.can_hold(place)
   claim @outlets == old @outlets + [Outlet { number: result, place }]
+  claim @exercise == old @exercise
 
   taken = Set.of(@outlets.map(outlet => outlet.number))
   var number = 1
@@ -61,6 +62,7 @@ pub fn Worksheet.move_outlet(edit self, number: Int, place: Int) {
   require @exercise.room.can_hold(place)
   claim @outlets
     == (old @outlets).map(it => if it.number == number { Outlet { number, place } } else { it })
+  claim @exercise == old @exercise
 
   for edit outlet in @outlets {
     if outlet.number == number { outlet.place = place }
@@ -69,11 +71,17 @@ pub fn Worksheet.move_outlet(edit self, number: Int, place: Int) {
 
 pub fn Worksheet.remove_outlet(edit self, number: Int) {
   claim @outlets == (old @outlets).filter(it => it.number != number)
+  claim @exercise == old @exercise
 
   @outlets.retain(outlet => outlet.number != number)
 }
 
-pub fn Worksheet.set_rules(edit self, rules: Rules) { @exercise.rules = rules }
+pub fn Worksheet.set_rules(edit self, rules: Rules) {
+  claim @exercise.rules == rules and @exercise.room == old @exercise.room
+  claim @outlets == old @outlets
+
+  @exercise.rules = rules
+}
 
 // Keeps the rules, and starts again with no outlets.
 pub fn Worksheet.with_new_room(self, room: Room) -> Worksheet { @moved_to(room, []) }

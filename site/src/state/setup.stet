@@ -42,7 +42,9 @@ fn replace_room(room: Room) {
   desk.commit(desk.sheet.with_new_room(room))
 }
 
-pub fn choose(index: Int?) { @choice = index.map(it => Choice { index: it, kinds: @kinds }) }
+pub fn choose(index: Int?) {
+  @choice = index.map(it => Choice { index: it, kinds: @kinds })
+}
 
 pub fn add(kind: Kind) {
   if change(room => add_fixture(room, kind)) { choose(desk.room.fixtures.size - 1) }
