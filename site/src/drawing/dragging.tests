@@ -1,6 +1,7 @@
 import random
 import ../rules/fixture { Fixture }
 import ../rules/invent { Style, invent }
+import ../rules/outline { Flaw, Outline }
 import ../rules/remodel { remodeled }
 import ../rules/review { Review }
 import ../rules/rooms { cut_box_with, odd_room, sheet_with }
@@ -121,4 +122,10 @@ test "whatever is on a pushed wall goes straight across, if the wall is still th
 // Rounding a slanted wall's length can put this an inch out.
 fn straight_across(wall: Wall, offset: Int, moved: Wall) -> Int {
   whole(Spot { wall, offset: F64(offset) }.point().minus(Vector.to(moved.from)).dot(heading(moved)))
+}
+
+test "a wall can't be pushed past where its neighbors' lines meet" {
+  corners = [(77, 10), (119, 36), (118, 21), (134, 0), (200, 0), (200, 100), (77, 100)]
+  room = Room.bare(Outline(corners.map(((x, y)) => corner_at(x, y))))
+  expect with_wall_pushed(room, 1, Vector { x: -9.0, y: 24.0 }) fails Flaw.short_wall
 }
