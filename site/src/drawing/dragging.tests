@@ -71,6 +71,7 @@ test "a pushed wall keeps its direction, and goes as far as it's pushed" (style:
       push = Vector { x: F64(rng.below(61) - 30), y: F64(rng.below(61) - 30) }
       changed = with_wall_pushed(room, index, push) catch _ { continue }
       moved = changed.outline.walls()[index]
+      expect heading(moved).dot(heading(wall)) > 0.0
       depths = [(wall.from, moved.from), (wall.to, moved.to)].map(
         ((before, after)) => Vector.to(after).minus(Vector.to(before)).dot(inward(wall))
       )
