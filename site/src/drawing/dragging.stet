@@ -1,6 +1,6 @@
 // What dragging each part of a room does to it.
 import ../rules/fixture { narrowest }
-import ../rules/outline { Corner, Wall, corner_at }
+import ../rules/outline { Corner, Flaw, Wall, corner_at }
 import ../rules/remodel { move_corners, place_fixture }
 import ../rules/room { Room }
 import ./trace { heading, inward, nearest_on, nearest_spot }
@@ -73,6 +73,9 @@ fn push_wall(room: Room, index: Int, push: Vector) -> Room {
   depth = step * (push.dot(normal) / step).round()
   from = pushed(wall.from, normal, walls[(index - 1).floor_mod(walls.size)], depth)
   to = pushed(wall.to, normal, walls[(index + 1) % walls.size], depth)
+
+  // Past the point where its neighbors' lines meet, the wall would come out backward.
+  if Vector.to(to).minus(Vector.to(from)).dot(heading(wall)) <= 0.0 { fail Flaw.short_wall }
   move_corners(room, [(index, from), (index + 1, to)])
 }
 

@@ -1,7 +1,7 @@
 import random
 import ../rules/fixture { Fixture }
 import ../rules/invent { Style, invent }
-import ../rules/outline { Flaw, Outline }
+import ../rules/outline { Outline }
 import ../rules/remodel { remodeled }
 import ../rules/review { Review }
 import ../rules/rooms { cut_box_with, odd_room, sheet_with }
