@@ -34,9 +34,12 @@ pub fn corner_at(x: Int, y: Int) -> Corner {
 // `start` is the place on the room's edge where the wall begins.
 pub data Wall { from: Corner, to: Corner, start: Size, length: Size }
 
-// How far along the wall's line a corner is, to the nearest inch. It may be beyond either end.
-pub fn Wall.offset_facing(self, corner: Corner) -> Int {
-  (2 * dot(@from, @to, corner) + @length).floor_div(2 * @length)
+// Returns the offset that's straight across from one on another wall. It may be beyond either end.
+pub fn Wall.offset_facing(self, other: Wall, offset: Int) -> Int {
+  (first, last) = (F64(dot(@from, @to, other.from)), F64(dot(@from, @to, other.to)))
+  share = F64(offset) / F64(other.length)
+  inches = (first + (last - first) * share) / F64(dot(@from, @to, @to)).sqrt()
+  inches.round().to_int() else panic("a wall has some length")
 }
 
 pub type Outline { pub readonly corners: List<Corner> } where flaw_in(corners) is none

@@ -98,7 +98,7 @@ fn refit(fixture: Fixture, before: Wall, after: Wall) -> Fixture {
 // straight across to the new wall.
 fn carry(offset: Int, before: Wall, after: Wall) -> Int {
   if before.to == after.to { return offset + after.length - before.length }
-  offset + after.offset_facing(before.from)
+  if before.from == after.from { offset } else { after.offset_facing(before, offset) }
 }
 
 // Swaps in a changed room that has the same walls, and keeps each outlet that still has a place.

@@ -1,4 +1,4 @@
-import ./outline { Flaw }
+import ./outline { Flaw, corner_at }
 import ./rooms { box_with, sheet_with }
 
 const door = Fixture { kind: :door, wall: 0, offset: 60, width: 36 }
@@ -51,4 +51,10 @@ test "a fixture that's slid a foot at a time stops at another, and then hops ove
     room = step_fixture(room, 0, inches)
     expect room.fixtures[0] == Fixture { ..door, offset }
   }
+}
+
+test "a point goes straight across to a slanted wall, even one that has become very short" {
+  before = Wall { from: corner_at(476, 200), to: corner_at(447, 249), start: 0, length: 57 }
+  after = Wall { from: corner_at(478, 257), to: corner_at(475, 262), start: 0, length: 6 }
+  expect carry(51, before, after) == 3
 }
