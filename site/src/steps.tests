@@ -1,7 +1,8 @@
 // Steps that the page tests share. Points are in inches on the drawing sheet.
 import json
 import test_tabs { BrowserTab, css, open_blank_tab, open_tab }
-import ./rules/worksheet { Worksheet, read_worksheet }
+import ./rules/saved_work { SavedWork, read_saved_work }
+import ./rules/worksheet { Worksheet }
 
 pub fn open_page() -> BrowserTab {
   tab = open_tab("/")
@@ -47,11 +48,11 @@ pub fn tab_to(tab: BrowserTab, target: Str) {
 
 pub fn saved_sheet(tab: BrowserTab) -> Worksheet {
   text = tab.stored(:local, "worksheet") else panic("nothing was saved")
-  read_worksheet(text) else panic("what was saved can't be read")
+  read_saved_work(text)?.opened() else panic("what was saved can't be read")
 }
 
-pub fn load(tab: BrowserTab, sheet: Worksheet) {
-  tab.store(:local, "worksheet", json.encode(sheet))
+pub fn load(tab: BrowserTab, sheet: Worksheet, is_heard: Bool = true) {
+  tab.store(:local, "worksheet", json.encode(SavedWork(sheet)), is_heard)
 }
 
 pub fn open_touch_page() -> BrowserTab {

@@ -9,14 +9,10 @@ pub Exercise is Json
 pub data Outlet { key number: Int, place: Int }
 pub Outlet is Json
 
-// No outlet is in a doorway or off the room's edge, and no two share a number. Saved text that
-// breaks either claim is refused, so whatever makes or changes a worksheet has to keep both.
+// No outlet is in a doorway or off the room's edge, and no two share a number.
 pub type Worksheet { pub readonly exercise: Exercise, pub readonly outlets: List<Outlet> = [] }
   claim every outlet in @outlets { @exercise.room.can_hold(outlet.place) }
-  // allow(slow-guard): outlets are placed by hand, and a link from someone else holds none.
   claim have_own_numbers(@outlets)
-
-pub Worksheet is Json
 
 pub spec fn have_own_numbers(outlets: [Outlet]) -> Bool {
   every later in 0..outlets.size {
@@ -25,14 +21,6 @@ pub spec fn have_own_numbers(outlets: [Outlet]) -> Bool {
 }
 
 pub fn Worksheet.new(exercise: Exercise) -> Worksheet { Worksheet { exercise } }
-
-// Saved text may have been changed by hand. The room, the rules and the worksheet check themselves
-// as they're read.
-pub fn read_worksheet(text: Str) -> Worksheet? { json.try_decode<Worksheet>(text) }
-
-pub proof fn saved_work_is_never_refused(sheet: Worksheet) {
-  claim read_worksheet(json.encode(sheet)) == sheet
-}
 
 pub fn Worksheet.places(self) -> List<Int> {
   claim result.size == @outlets.size

@@ -9,8 +9,9 @@ import ../drawing/dragging { Handle }
 import ../drawing/vector { Vector }
 import ../rules/review { Review }
 import ../rules/sample { sample_room }
+import ../rules/saved_work { SavedWork, read_saved_work }
 import ../rules/spacing { Rules }
-import ../rules/worksheet { Exercise, Worksheet, read_worksheet }
+import ../rules/worksheet { Exercise, Worksheet }
 
 pub type Grip = outlet(number: Int) | room(handle: Handle, from: Vector)
 
@@ -28,21 +29,24 @@ const untouched = Worksheet(Exercise { room: sample_room(), rules: Rules {} })
 
 live saved = storage.slot(
   "worksheet",
-  untouched,
-  from_text: read_worksheet,
+  SavedWork(untouched),
+  from_text: read_saved_work,
   on.outside_change: forget_history(),
 )
+
+// The worksheet apart from any drag.
+live settled = @saved.value.opened()
 
 var history = undo.History<Worksheet>.new()
 var drag: Drag? = none
 var run: Run? = none
 
-pub live sheet: Worksheet = @drag?.draft else @saved.value
-pub live before_drag = @saved.value
+pub live sheet: Worksheet = @drag?.draft else @settled
+pub live before_drag = @settled
 pub live room = @sheet.exercise.room
 pub live walls = @room.outline.walls()
 pub live review = Review(@sheet)
-pub live has_work = @saved.value != untouched
+pub live has_work = @settled != untouched
 pub live is_dragging = @drag is not none
 pub live can_undo = @history.can_undo()
 pub live can_redo = @history.can_redo()
@@ -52,32 +56,32 @@ pub fn commit(next: Worksheet) -> ignorable Bool { apply(next, joins_last_step: 
 
 // Commits one press of an arrow key. One Undo takes back all that a held key has done in a run.
 pub fn nudge(part: Part, next: Worksheet, is_repeat: Bool) {
-  if next == @saved.value { return cancel_drag() }
+  if next == @settled { return cancel_drag() }
   start = before_nudges(part)
   joins_last_step = is_repeat and @run?.part == part
   if apply(next, joins_last_step) { @run = Run { part, start } }
 }
 
 pub fn before_nudges(part: Part) -> Worksheet {
-  if @run is some(run) and run.part == part { run.start } else { @saved.value }
+  if @run is some(run) and run.part == part { run.start } else { @settled }
 }
 
 fn apply(next: Worksheet, joins_last_step: Bool) -> Bool {
   @drag = none
-  if next == @saved.value { return true }
-  if not joins_last_step { @history.record(@saved.value) }
+  if next == @settled { return true }
+  if not joins_last_step { @history.record(@settled) }
   save(next)
 }
 
 pub fn step_back() {
   if @is_dragging { return cancel_drag() }
-  var restored = copy @saved.value
+  var restored = copy @settled
   if @history.undo(edit restored) { save(restored) }
 }
 
 pub fn step_forward() {
   cancel_drag()
-  var restored = copy @saved.value
+  var restored = copy @settled
   if @history.redo(edit restored) { save(restored) }
 }
 
@@ -87,7 +91,7 @@ fn save(next: Worksheet) -> ignorable Bool {
   shown = copy @saved.value
   was_current = @saved.change(newest => {
     if newest != shown { return false }
-    newest = copy next
+    newest = SavedWork(next)
     true
   })
 

@@ -1,8 +1,7 @@
-import json
 import test_tabs { css, open_blank_tab, open_tab }
 import ../rules/rooms { sheet_with }
 import ../rules/sample { sample_room }
-import ../steps { click_plan, hold, open_page, point, release, saved_sheet, whereabouts }
+import ../steps { click_plan, hold, load, open_page, point, release, saved_sheet, whereabouts }
 
 with test_tabs
 
@@ -93,7 +92,7 @@ test "a tab that has missed another's outlets doesn't save over them" {
   tab = open_tab("/")
   tab.click("Add an outlet to Wall C")
   newer = sheet_with(sample_room(), [510, 200, 300])
-  tab.store(:local, "worksheet", json.encode(newer), is_heard: false)
+  load(tab, newer, is_heard: false)
   tab.click("Add an outlet to Wall D")
   expect saved_sheet(tab).places() == [510, 200, 300]
 }
@@ -102,7 +101,7 @@ test "whatever is done in a tab that's behind, it catches up, says so, and then 
   tab = open_tab("/")
   for step in ["Add an outlet to Wall C", "Add an outlet to Wall D", "Undo"] { tab.click(step) }
   newer = sheet_with(sample_room(), [510, 200, 300])
-  tab.store(:local, "worksheet", json.encode(newer), is_heard: false)
+  load(tab, newer, is_heard: false)
   steps = each(
     "Practice, Undo",
     "Redo",

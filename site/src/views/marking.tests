@@ -1,5 +1,4 @@
 // Reads back how the whole page marks generated rooms, rules and layouts.
-import json
 import random
 import test_tabs { css, open_tab }
 import ../rules/answer { model_answer }
@@ -8,6 +7,7 @@ import ../rules/rooms { odd_room, sheet_with }
 import ../rules/spacing { Rule, Rules }
 import ../rules/stretch { Stretch }
 import ../rules/worksheet { Worksheet }
+import ../steps { load }
 
 with test_tabs
 
@@ -52,7 +52,7 @@ test "the colors, badges, model outlets and score agree with a plain model" {
   set_time_limit(120s)
   sheet = attempt(each(0..40))
   tab = open_tab("/")
-  tab.store(:local, "worksheet", json.encode(sheet))
+  load(tab, sheet)
   tab.click("Compare with the fewest")
 
   (stretches, rules) = (sheet.exercise.room.stretches(), sheet.exercise.rules)
