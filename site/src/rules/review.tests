@@ -1,5 +1,5 @@
 import ./fixture { Fixture }
-import ./rooms { box_with, sheet_with }
+import ./rooms { box_with, corner_fridge_room, sheet_with }
 import ./sample { sample_room }
 
 test "each stretch is named for what it lies between" {
@@ -35,6 +35,44 @@ test "two ends that are alike are told apart" {
   room = box_with([Fixture { kind: :door, wall: 0, offset: 60, width: 36 }])
   finding = Review(sheet_with(room, [])).findings[0]
   expect (finding.starts_at, finding.ends_at) == ("the door on the left", "the door on the right")
+}
+
+fn marking(room: Room) -> List<Text> {
+  Review(sheet_with(room, [])).findings.map(
+    it => "{it.name()}, {in_words(it.stretch.length)} from {it.starts_at}, takes {it.model.size}"
+  )
+}
+
+test "the model answer puts no outlet behind a corner fridge" {
+  expect Review(sheet_with(corner_fridge_room(), [])).model[0] == 192 + 30 + 13
+  expect marking(corner_fridge_room())
+    == ["Wall A, 2 ft 2 in from the fridge, takes 1", "Wall B, 45 ft 8 in from the door, takes 4"]
+  expect marking(corner_fridge_room(gap: 5))[0] == "Wall A, 2 ft 2 in from the fridge, takes 1"
+  expect marking(corner_fridge_room(gap: 6))[0] == "Wall A, 5 ft 2 in from the fridge, takes 1"
+}
+
+test "no wall outlet is needed behind the cabinets" {
+  room = box_with([
+    Fixture { kind: :counter, wall: 0, offset: 0, width: 192 },
+    Fixture { kind: :door, wall: 1, offset: 30, width: 32 },
+  ])
+  expect marking(room) == [
+    "Wall A, 6 in from the countertop, takes 0",
+    "Wall B, 32 ft 10 in from the door, takes 3",
+    "Countertop C, 20 ft from the open end on the left, takes 5",
+  ]
+}
+
+test "a corner countertop joins one that starts at its front, and stops at a door" {
+  top = Fixture { kind: :counter, wall: 0, offset: 96, width: 96 }
+  expect marking(box_with([top, Fixture { kind: :counter, wall: 1, offset: 24, width: 60 }])) == [
+    "Countertop A, 15 ft from the open end on the left, takes 4",
+    "Wall B, 41 ft from the countertop on the left, takes 4",
+  ]
+  expect marking(box_with([top, Fixture { kind: :door, wall: 1, offset: 10, width: 32 }])) == [
+    "Countertop A, 8 ft 10 in from the open end, takes 3",
+    "Wall B, 44 ft 6 in from the door, takes 4",
+  ]
 }
 
 expect letter_for(25) == "Z" and letter_for(26) == "AA"

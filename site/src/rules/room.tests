@@ -1,5 +1,5 @@
 import ./outline { Corner }
-import ./rooms { box_with, odd_room }
+import ./rooms { box_with, odd_room, room_with }
 import ./sample { sample_room }
 import ./stretch { Surface }
 
@@ -27,6 +27,17 @@ test "the sample unrolls as it does by hand" {
     (:counter, 888, 9),
     (:counter, 927, 57 + 48),
   ]
+}
+
+test "a fridge takes nothing past a blunt corner, an outside one, or the next wall's far end" {
+  fridge = Fixture { kind: :fridge, wall: 0, offset: 156, width: 36 }
+  blunt = [(0, 0), (156, 0), (192, 36), (192, 144), (0, 144)]
+  outside = [(0, 0), (192, 0), (192, 72), (120, 72), (120, 144), (0, 144)]
+  alcove = [(0, 0), (192, 0), (192, 20), (156, 20), (156, 144), (0, 144)]
+  expect spans(room_with(blunt, [Fixture { ..fridge, offset: 120 }])) == [(:wall, 156, 51 * 12 + 3)]
+  expect spans(room_with(outside, [Fixture { ..fridge, wall: 2, offset: 36 }]))
+    == [(:wall, 336, 53 * 12)]
+  expect spans(room_with(alcove, [fridge])) == [(:wall, 212, 51 * 12 + 4)]
 }
 
 test "fixtures have to fit their walls, and may touch but not clash" {

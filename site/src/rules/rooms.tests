@@ -20,8 +20,19 @@ pub fn box_with(fixtures: [Fixture]) -> Room {
 // The same box with 3 ft cut off its top left corner, as an invented room may have. Its top wall is
 // the first, and runs from x = 132 to 288.
 pub fn cut_box_with(fixtures: [Fixture]) -> Room {
-  corners = [(132, 96), (288, 96), (288, 240), (96, 240), (96, 132)]
+  room_with([(132, 96), (288, 96), (288, 240), (96, 240), (96, 132)], fixtures)
+}
+
+pub fn room_with(corners: [(Int, Int)], fixtures: [Fixture]) -> Room {
   Room(Outline(corners.map(((x, y)) => corner_at(x, y))), fixtures)
+}
+
+// The box with a fridge near its top right corner, and a door 56 inches down its right wall.
+pub fn corner_fridge_room(gap: Size = 0) -> Room {
+  box_with([
+    Fixture { kind: :fridge, wall: 0, offset: 156 - gap, width: 36 },
+    Fixture { kind: :door, wall: 1, offset: 56, width: 32 },
+  ])
 }
 
 pub fn sheet_with(room: Room, places: [Int]) -> Worksheet {

@@ -1,8 +1,9 @@
 import test_tabs { css }
 import ../drawing/trace { Spot }
 import ../drawing/vector { whole }
+import ../rules/fixture { Fixture }
 import ../rules/room { Room }
-import ../rules/rooms { sheet_with }
+import ../rules/rooms { box_with, corner_fridge_room, sheet_with }
 import ../rules/sample { sample_room }
 import ../steps { click_plan, hold, load, open_page, point, release, saved_sheet, whereabouts }
 
@@ -23,6 +24,17 @@ test "an outlet can't be put in a doorway or in the middle of the floor" {
   expect tab.is_visible("An outlet can't go where the door is.")
   click_plan(tab, 280, 170)
   expect tab.count(css(".outlet")) == 0 and tab.is_disabled("Undo")
+}
+
+test "a click on a corner fixture's end goes to that fixture, and not to the wall beside it" {
+  tab = open_page()
+  load(tab, sheet_with(corner_fridge_room(), []))
+  click_plan(tab, 286, 120)
+  expect tab.is_visible("An outlet can't go where the fridge is.")
+  load(tab, sheet_with(box_with([Fixture { kind: :counter, wall: 0, offset: 0, width: 192 }]), []))
+  click_plan(tab, 286, 110)
+  expect tab.texts(css(".whereabouts"))
+    == ["Outlet 1 on Countertop B, 19 ft 2 in from the open end on the left"]
 }
 
 test "a drag goes around a corner, stops short of the fireplace, and is one step to undo" {
