@@ -66,6 +66,23 @@ pub spec fn Outline.distance_to(self, corner: Int) -> Int {
 // How far it is all the way around.
 pub spec fn Outline.lap(self) -> Int { @distance_to(@corners.size) }
 
+// A wall has the index of the corner that it starts at, so these serve for both.
+pub spec fn Outline.index_before(self, index: Int) -> Int {
+  if index == 0 { @corners.size - 1 } else { index - 1 }
+}
+
+pub spec fn Outline.index_after(self, index: Int) -> Int {
+  if index + 1 == @corners.size { 0 } else { index + 1 }
+}
+
+// Whether a corner is an inside one that's square or sharper. There the way around the room turns
+// right, by a quarter turn or more.
+pub spec fn Outline.has_nook(self, corner: Int) -> Bool {
+  (from, at, to) = (@corners[@index_before(corner)], @corners[corner], @corners[@index_after(corner)])
+  (at.x - from.x) * (to.y - at.y) > (at.y - from.y) * (to.x - at.x)
+    and (at.x - from.x) * (to.x - at.x) + (at.y - from.y) * (to.y - at.y) <= 0
+}
+
 pub fn Outline.walls(self) -> List<Wall> {
   // A wall runs from each corner to the next, and they lie end to end on the room's edge.
   claim result.size == @corners.size

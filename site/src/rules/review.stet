@@ -128,6 +128,18 @@ pub proof fn the_model_can_be_copied(sheet: Worksheet, place: Int) {
   }
 }
 
+// No outlet, the apprentice's or the model's, is behind a fridge, range, sink or fireplace, on its
+// own wall or the one beside it.
+pub proof fn no_outlet_is_hidden(sheet: Worksheet, place: Int) {
+  claim if Review(sheet) returns review and (review.model.has(place) or sheet.places().has(place)) {
+    every it in sheet.exercise.room.fixtures {
+      if it.kind is :fridge | :range | :sink | :fireplace {
+        not sheet.exercise.room.is_behind(it, place)
+      }
+    }
+  }
+}
+
 fn inspect(sheet: Worksheet, stretch: Stretch, letter: Str, model: [Int]) -> Finding {
   claim result.stretch == stretch
   claim result.judges(sheet.exercise.rules, sheet.places())

@@ -59,8 +59,45 @@ fn footprint_of(fixture: Fixture, walls: [Wall]) -> Footprint {
 }
 
 // The claims start from the corners and fixtures, so that they don't share a slip in `footprints`.
-spec fn Room.is_behind(self, fixture: Fixture, place: Int) -> Bool {
+pub spec fn Room.is_behind(self, fixture: Fixture, place: Int) -> Bool {
+  @is_at_back(fixture, place) or @is_at_left(fixture, place) or @is_at_right(fixture, place)
+}
+
+spec fn Room.is_at_back(self, fixture: Fixture, place: Int) -> Bool {
   fixture.offset <= place - @outline.distance_to(fixture.wall) < fixture.offset + fixture.width
+}
+
+// A fixture in a corner takes the gap to it, and the next wall for its depth or to the far end.
+spec fn Room.is_at_left(self, fixture: Fixture, place: Int) -> Bool {
+  beside = @outline.index_before(fixture.wall)
+  (far_end, corner) = (@outline.distance_to(beside), @outline.distance_to(beside + 1))
+  @is_in_corner(fixture.kind, fixture.wall, fixture.offset)
+    and (0 <= place - @outline.distance_to(fixture.wall) < fixture.offset
+      or (0 < corner - place <= depth_of(fixture.kind) and far_end <= place))
+}
+
+spec fn Room.is_at_right(self, fixture: Fixture, place: Int) -> Bool {
+  beside = @outline.index_after(fixture.wall)
+  (corner, far_end) = (@outline.distance_to(beside), @outline.distance_to(beside + 1))
+  wall_end = @outline.distance_to(fixture.wall + 1)
+  gap = wall_end - @outline.distance_to(fixture.wall) - fixture.offset - fixture.width
+  @is_in_corner(fixture.kind, beside, gap)
+    and (0 < wall_end - place <= gap
+      or (0 <= place - corner < depth_of(fixture.kind) and place < far_end))
+}
+
+spec fn Room.is_in_corner(self, kind: Kind, corner: Int, gap: Int) -> Bool {
+  depth_of(kind) > 0 and gap < 6 and @outline.has_nook(corner)
+}
+
+spec fn depth_of(kind: Kind) -> Int {
+  match kind {
+    :fridge => 30
+    :range => 26
+    :counter | :sink => 24
+    :fireplace => 18
+    :door | :archway | :window => 0
+  }
 }
 
 spec fn Room.has_break(self, place: Int) -> Bool {

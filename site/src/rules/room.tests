@@ -1,3 +1,5 @@
+import ../drawing/trace { Spot, heading, inward, spot_at }
+import ../drawing/vector { Vector }
 import ./outline { Corner }
 import ./rooms { box_with, odd_room, room_with }
 import ./sample { sample_room }
@@ -67,17 +69,67 @@ fn inches_between(from: Corner, to: Corner) -> Int {
   inches
 }
 
+// How far each kind stands out into the room.
+table stands_out(kind: Kind) -> Int {
+  :fridge           => 30
+  :range            => 26
+  :counter or :sink => 24
+  :fireplace        => 18
+  else              => 0
+}
+
+// Goes by compass bearings, where the code multiplies.
+fn turns_square_or_sharper(corners: [Corner], index: Int) -> Bool {
+  bearings = [index - 1, index].map(wall => {
+    (from, to) = (corners[wall.floor_mod(corners.size)], corners[(wall + 1) % corners.size])
+    F64(to.y - from.y).atan2(F64(to.x - from.x)).to_degrees()
+  })
+
+  turn = bearings[1] - bearings[0]
+  [turn, turn + 360.0].any(degrees => 89.99999 < degrees < 180.0)
+}
+
+fn wall_lengths(corners: [Corner]) -> List<Int> {
+  List.filled_by(corners.size, at => inches_between(corners[at], corners[(at + 1) % corners.size]))
+}
+
+// Lists the inches that a fixture takes, each as a wall and an offset on it.
+fn taken_by(fixture: Fixture, corners: [Corner], lengths: [Int]) -> List<(Int, Int)> {
+  (wall, depth): (Int, Int) = (fixture.wall, stands_out(fixture.kind))
+  (before, after) = ((wall - 1).floor_mod(corners.size), (wall + 1) % corners.size)
+  var taken = List<(Int, Int)>(), from: Int = fixture.offset, to = fixture.end()
+  if depth > 0 and from < 6 and turns_square_or_sharper(corners, wall) {
+    from = 0
+    for inch in 1..=depth { taken.push((before, lengths[before] - inch)) }
+  }
+
+  if depth > 0 and lengths[wall] - to < 6 and turns_square_or_sharper(corners, after) {
+    to = lengths[wall]
+    for inch in 0..depth { taken.push((after, inch)) }
+  }
+
+  for inch in from..to { taken.push((wall, inch)) }
+  taken
+}
+
 // A plain model, which walks each wall an inch at a time and notes what's there.
 fn walk(room: Room) -> List<Surface?> {
-  corners = room.outline.corners
+  lengths = wall_lengths(room.outline.corners)
+  var kinds = Map<(Int, Int), List<Kind>>()
+  for fixture in room.fixtures {
+    for inch in taken_by(fixture, room.outline.corners, lengths) {
+      kinds.get_or_insert(inch, []).push(fixture.kind)
+    }
+  }
+
   var seen = List<Surface?>()
-  for wall, corner in corners {
-    for inch in 0..inches_between(corner, corners.get(wall + 1) else corners[0]) {
-      here = room.fixtures.filter(it => it.wall == wall and 0 <= inch - it.offset < it.width)
-      if here.any(it => it.kind is not :window | :counter) {
+  for wall, length in lengths {
+    for inch in 0..length {
+      here = kinds.get((wall, inch)) else []
+      if here.any(kind => kind is not :window | :counter) {
         seen.push(none)
       } else {
-        seen.push(if here.any(it => it.kind == :counter) { :counter } else { :wall })
+        seen.push(if here.has(:counter) { :counter } else { :wall })
       }
     }
   }
@@ -110,6 +162,26 @@ test "any room unrolls as a walk around its walls does" (seed: Int) {
   seen = walk(room)
   expect room.outline.perimeter() == seen.size
   expect spans(room) == runs_in(seen)
+}
+
+// This asks where the appliance stands on the floor, and knows nothing of corners.
+test "in a square room, no outlet can go within six inches of an appliance's side" (
+  kind: Kind,
+  wall: u8,
+  gap: u8,
+  is_at_end: Bool,
+) {
+  if kind is not :fridge | :range | :sink | :fireplace { return }
+  walls = box_with([]).outline.walls()
+  own = walls[wall % 4]
+  offset = if is_at_end { own.length - 30 - gap % 9 } else { Int(gap % 9) }
+  room = box_with([Fixture { kind, wall: wall % 4, offset, width: 30 }])
+  for place in 0..672 {
+    spot = spot_at(walls, place)
+    middle = Spot { ..spot, offset: spot.offset + 0.5 }.point().minus(Vector.to(own.from))
+    (along, out) = (middle.dot(heading(own)) - F64(offset), middle.dot(inward(own)))
+    if -5.9 < along < 35.9 and 0.1 < out < F64(stands_out(kind)) { expect not room.can_hold(place) }
+  }
 }
 
 test "the odd rooms include the cases that they're for" {
