@@ -4,7 +4,7 @@ import ../rules/invent { Style, invent }
 import ../rules/outline { Outline }
 import ../rules/remodel { remodeled }
 import ../rules/review { Review }
-import ../rules/rooms { cut_box_with, odd_room, sheet_with }
+import ../rules/rooms { corner_fridge_room, cut_box_with, odd_room, sheet_with }
 import ./trace { Spot, spot_at }
 
 test "any drag is refused, or leaves every outlet on a stretch" (
@@ -47,12 +47,22 @@ test "reshaping a room leaves the outlets on its other walls where they were" (s
     (next, new_walls) = (remodeled(sheet, changed), changed.outline.walls())
     for outlet in sheet.outlets {
       before = spot_at(walls, outlet.place)
-      if new_walls.any(wall => (wall.from, wall.to) == (before.wall.from, before.wall.to)) {
-        expect next.outlet(outlet.number).map(it => spot_at(new_walls, it.place).point())
-          == before.point()
-      }
+      same = new_walls.first_where(it => (it.from, it.to) == (before.wall.from, before.wall.to))
+        else continue
+
+      // The change may have put a fixture of the next wall into the corner.
+      place = Spot { ..before, wall: same }.place()
+      is_hidden = changed.is_unoccupied(place) and changed.break_at(place) is not none
+      expect next.outlet(outlet.number).map(it => spot_at(new_walls, it.place).point())
+        == if is_hidden { none } else { some(before.point()) }
     }
   }
+}
+
+test "a wall that's pushed up to a fridge loses the outlet that's then behind it" {
+  room = corner_fridge_room(gap: 6)
+  pushed_in = with_wall_pushed(room, 1, Vector { x: -6.0, y: 0.0 })
+  expect remodeled(sheet_with(room, [192 + 29, 192 + 30]), pushed_in).places() == [186 + 30]
 }
 
 fn with_wall_pushed(room: Room, index: Int, push: Vector) -> Room {

@@ -3,15 +3,16 @@ import json { Json }
 import ./length { longest_entry }
 import ./stretch { Stretch, Surface, are_separate, inch_before, unroll }
 
-pub table Kind | label: Str   | usual_width: Int | is_break: Bool {
-  door         | "Door"       | 32               | true
-  archway      | "Archway"    | 48               | true
-  fireplace    | "Fireplace"  | 60               | true
-  window       | "Window"     | 36               | false
-  counter      | "Countertop" | 96               | false
-  sink         | "Sink"       | 30               | true
-  range        | "Range"      | 30               | true
-  fridge       | "Fridge"     | 36               | true
+// `depth` is how far a fixture stands out from its wall.
+pub table Kind | label: Str   | usual_width: Int | depth: Int | is_break: Bool {
+  door         | "Door"       | 32               | 0          | true
+  archway      | "Archway"    | 48               | 0          | true
+  fireplace    | "Fireplace"  | 60               | 18         | true
+  window       | "Window"     | 36               | 0          | false
+  counter      | "Countertop" | 96               | 24         | false
+  sink         | "Sink"       | 30               | 24         | true
+  range        | "Range"      | 30               | 26         | true
+  fridge       | "Fridge"     | 36               | 30         | true
 }
 
 pub Kind is Json
@@ -45,7 +46,7 @@ pub fn Fixture.clashes_with(self, other: Fixture) -> Bool {
   @overlaps(other) and not goes_with(@kind, other.kind) and not goes_with(other.kind, @kind)
 }
 
-// The inches of the room's edge that a fixture takes up.
+// A run of the room's edge that a fixture takes up.
 pub data Footprint { kind: Kind, start: Int, end: Int }
 
 pub fn Footprint.has(self, place: Int) -> Bool { @start <= place < @end }

@@ -34,12 +34,19 @@ pub fn corner_at(x: Int, y: Int) -> Corner {
 // `start` is the place on the room's edge where the wall begins.
 pub data Wall { from: Corner, to: Corner, start: Size, length: Size }
 
+pub fn Wall.end(self) -> Int { @start + @length }
+
 // Returns the offset that's straight across from one on another wall. It may be beyond either end.
 pub fn Wall.offset_facing(self, other: Wall, offset: Int) -> Int {
   (first, last) = (F64(dot(@from, @to, other.from)), F64(dot(@from, @to, other.to)))
   share = F64(offset) / F64(other.length)
   inches = (first + (last - first) * share) / F64(dot(@from, @to, @to)).sqrt()
   inches.round().to_int() else panic("a wall has some length")
+}
+
+// Whether this wall ends at an inside corner that's square or sharper.
+pub fn Wall.makes_nook_with(self, next: Wall) -> Bool {
+  cross(@from, @to, next.to) > 0 and dot(@to, @from, next.to) >= 0
 }
 
 pub type Outline { pub readonly corners: List<Corner> } where flaw_in(corners) is none
@@ -78,20 +85,24 @@ pub spec fn Outline.index_after(self, index: Int) -> Int {
 // Whether a corner is an inside one that's square or sharper. There the way around the room turns
 // right, by a quarter turn or more.
 pub spec fn Outline.has_nook(self, corner: Int) -> Bool {
-  (from, at, to) = (@corners[@index_before(corner)], @corners[corner], @corners[@index_after(corner)])
+  (from, at, to) =
+    (@corners[@index_before(corner)], @corners[corner], @corners[@index_after(corner)])
   (at.x - from.x) * (to.y - at.y) > (at.y - from.y) * (to.x - at.x)
     and (at.x - from.x) * (to.x - at.x) + (at.y - from.y) * (to.y - at.y) <= 0
 }
 
-pub fn Outline.walls(self) -> List<Wall> {
-  // A wall runs from each corner to the next, and they lie end to end on the room's edge.
-  claim result.size == @corners.size
-  claim every index, wall in result {
+// A wall runs from each corner to the next, and they lie end to end on the room's edge.
+pub spec fn Outline.has_walls(self, walls: [Wall]) -> Bool {
+  walls.size == @corners.size and every index, wall in walls {
     wall.from == @corners[index]
-      and wall.to == @corners[if index + 1 == @corners.size { 0 } else { index + 1 }]
+      and wall.to == @corners[@index_after(index)]
       and wall.start == @distance_to(index)
       and wall.start + wall.length == @distance_to(index + 1)
   }
+}
+
+pub fn Outline.walls(self) -> List<Wall> {
+  claim @has_walls(result)
 
   var walls = List<Wall>(), start = 0
   for index, from in @corners {

@@ -4,6 +4,9 @@ import ./fixture { Fixture, Footprint, Kind, has_counter, is_interrupted, stretc
 import ./outline { Outline, Wall }
 import ./stretch { Stretch, are_separate, inch_before }
 
+// A fixture's end that's this many inches from a corner, or more, isn't in it.
+const clear_of_corner = 6
+
 pub type Misfit = overhang(Kind) | clash(Kind, Kind) | no_space(Kind)
 
 pub Misfit is Shown {
@@ -41,21 +44,74 @@ fn misfit_in(outline: Outline, fixtures: [Fixture]) -> Misfit? {
   none
 }
 
+// Where the fixtures stand comes first, so a door that's beside a fridge is still called a door.
 pub fn Room.footprints(self) -> List<Footprint> {
-  // No fixture spills around a corner.
-  claim result.size == @fixtures.size
-  claim every index, fixture in @fixtures {
-    @outline.distance_to(fixture.wall) <= result[index].start
-      and result[index].end <= @outline.distance_to(fixture.wall + 1)
-  }
+  claim every place: Int { is_interrupted(result, place) == @has_break(place) }
+  claim every place: Int { has_counter(result, place) == @has_counter(place) }
 
   walls = @outline.walls()
-  @fixtures.map(fixture => footprint_of(fixture, walls))
+  var found = @fixtures.map(fixture => footprint_of(fixture, walls))
+  for index, fixture in @fixtures {
+    invariant every it in found {
+      any owner in @fixtures { it.kind == owner.kind and @is_all_behind(owner, it) }
+    }
+
+    invariant every at, owner in @fixtures {
+      every place: Int {
+        if @is_at_back(owner, place) or (at < index and @is_behind(owner, place)) {
+          any it in found { it.kind == owner.kind and it.has(place) }
+        }
+      }
+    }
+
+    found.extend(@corner_footprints(fixture, walls))
+  }
+
+  found
+}
+
+spec fn Room.is_all_behind(self, fixture: Fixture, footprint: Footprint) -> Bool {
+  every place in footprint.start..footprint.end { @is_behind(fixture, place) }
 }
 
 fn footprint_of(fixture: Fixture, walls: [Wall]) -> Footprint {
   start = walls[fixture.wall].start + fixture.offset
   Footprint { kind: fixture.kind, start, end: start + fixture.width }
+}
+
+// What a fixture in a corner takes besides: the gap to that corner, and some of the next wall.
+fn Room.corner_footprints(self, fixture: Fixture, walls: [Wall]) -> List<Footprint> {
+  proved require @outline.has_walls(walls)
+  claim every it in result { it.kind == fixture.kind }
+  claim every place: Int {
+    (any it in result { it.has(place) })
+      == (@is_at_left(fixture, place) or @is_at_right(fixture, place))
+  }
+
+  (kind, wall) = (fixture.kind, walls[fixture.wall])
+  if kind.depth == 0 { return [] }
+  before = walls[if fixture.wall == 0 { walls.size - 1 } else { fixture.wall - 1 }]
+  after = walls[if fixture.wall + 1 == walls.size { 0 } else { fixture.wall + 1 }]
+  var found = List<Footprint>()
+  if fixture.offset < clear_of_corner and before.makes_nook_with(wall) {
+    found.push(Footprint { kind, start: wall.start, end: wall.start + fixture.offset })
+    found.push(Footprint {
+      kind,
+      start: before.end() - min(kind.depth, before.length),
+      end: before.end(),
+    })
+  }
+
+  if wall.length - fixture.end() < clear_of_corner and wall.makes_nook_with(after) {
+    found.push(Footprint { kind, start: wall.start + fixture.end(), end: wall.end() })
+    found.push(Footprint {
+      kind,
+      start: after.start,
+      end: after.start + min(kind.depth, after.length),
+    })
+  }
+
+  found
 }
 
 // The claims start from the corners and fixtures, so that they don't share a slip in `footprints`.
@@ -118,14 +174,24 @@ pub spec fn Room.has_surface(self, place: Int) -> Bool {
 pub fn Room.break_at(self, place: Int) -> Kind? {
   claim (result is not none) == @has_break(place)
 
-  walls = @outline.walls()
-  @fixtures.first_where(it => it.kind.is_break and footprint_of(it, walls).has(place))?.kind
+  @footprints().first_where(it => it.kind.is_break and it.has(place))?.kind
 }
 
 pub fn Room.can_hold(self, place: Int) -> Bool {
   claim result == @has_surface(place)
 
-  0 <= place < @outline.perimeter() and @break_at(place) is none
+  @is_unoccupied(place) and @break_at(place) is none
+}
+
+// No break stands here, though one in a corner may still take this place from the side.
+pub fn Room.is_unoccupied(self, place: Int) -> Bool {
+  claim result
+    == (0 <= place < @outline.lap()
+      and every it in @fixtures { it.kind is :window | :counter or not @is_at_back(it, place) })
+
+  walls = @outline.walls()
+  0 <= place < @outline.perimeter()
+    and not @fixtures.any(it => it.kind.is_break and footprint_of(it, walls).has(place))
 }
 
 // No stretch takes in any of a doorway or another break, and every other inch is in just one.
@@ -155,8 +221,5 @@ spec fn Room.could_join(self, stretch: Stretch, place: Int) -> Bool {
 pub fn Room.stretches(self) -> List<Stretch> {
   claim @unrolls_to(result)
 
-  footprints = @footprints()
-  prove every place in 0..@outline.lap() { is_interrupted(footprints, place) == @has_break(place) }
-  prove every place in 0..@outline.lap() { has_counter(footprints, place) == @has_counter(place) }
-  stretches_between(footprints, @outline.perimeter())
+  stretches_between(@footprints(), @outline.perimeter())
 }

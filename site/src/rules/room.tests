@@ -42,6 +42,20 @@ test "a fridge takes nothing past a blunt corner, an outside one, or the next wa
   expect spans(room_with(alcove, [fridge])) == [(:wall, 212, 51 * 12 + 4)]
 }
 
+test "beside a corner, a break wins over countertop, and a door keeps its own name" {
+  room = box_with([
+    Fixture { kind: :counter, wall: 0, offset: 0, width: 192 },
+    Fixture { kind: :range, wall: 0, offset: 160, width: 30 },
+    Fixture { kind: :counter, wall: 1, offset: 0, width: 60 },
+    Fixture { kind: :fireplace, wall: 2, offset: 132, width: 60 },
+    Fixture { kind: :door, wall: 3, offset: 10, width: 32 },
+  ])
+  expect spans(room)
+    == [(:counter, 192 + 26, 34), (:wall, 252, 216), (:wall, 570, 78), (:counter, 648, 24 + 160)]
+  expect [191, 217, 528 + 9, 528 + 10].filter_map(place => room.break_at(place))
+    == [:range, :range, :fireplace, :door]
+}
+
 test "fixtures have to fit their walls, and may touch but not clash" {
   door = Fixture { kind: :door, wall: 1, offset: 108, width: 36 }
   expect box_with([door, Fixture { ..door, offset: 72 }]).fixtures.size == 2

@@ -50,7 +50,8 @@ view FixtureFields(fixture: Fixture) {
 }
 
 table effect_of(kind: Kind) -> Str {
-  :window  => "It doesn't break a stretch."
-  :counter => "It counts along its own wall. Add another to turn a corner."
-  else     => "It ends the stretch on each side."
+  :window           => "It doesn't break a stretch."
+  :door or :archway => "It ends the stretch on each side."
+  :counter          => "In a corner, the wall beside its end is countertop too."
+  else              => "It ends the stretch on each side. In a corner, it takes the wall beside it too."
 }

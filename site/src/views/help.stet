@@ -23,6 +23,9 @@ pub view Help() {
         <li>
           "A countertop is a stretch of its own, with its own rule. Its outlets don't serve the wall beside it."
         </li>
+        <li>
+          "A fixture that's less than 6 in from a square or sharper inside corner also takes the wall beside it, as far as it stands out."
+        </li>
         <li>"A stretch that's shorter than the minimum needs no outlet."</li>
       </ul>
       <p class="muted">

@@ -10,7 +10,7 @@ import ../state/desk
 import ../state/setup
 import ./blueprint { Blueprint, Marker, OnWall, RoomDrawing, label_inset }
 import ./fixtures_form { width_field }
-import ./symbols { depth_of, wall_thickness }
+import ./symbols { wall_thickness }
 
 // The view is fitted again after a drag and not during it, or the wall would run from the pointer.
 live frame = Frame.around(desk.before_drag.exercise.room.outline, margin: 112.0)
@@ -116,7 +116,7 @@ view CornerHandle(index: Int, wall: Wall) {
 
 view FixtureHandle(index: Int, fixture: Fixture) {
   // What's cut into the wall is held by the wall, which leaves a sink under a window free.
-  live depth = depth_of(fixture.kind)
+  live depth = F64(fixture.kind.depth)
   live back = if @depth == 0.0 { -wall_thickness - 5.0 } else { 0.0 }
   live front = if fixture.kind == :door { 24.0 } else { max(@depth, 4.0) }
 
@@ -141,7 +141,7 @@ view FixtureHandle(index: Int, fixture: Fixture) {
 view EndHandle(fixture: Fixture, offset: Int, handle: Handle) {
   live spot = Spot { wall: desk.walls[fixture.wall], offset: F64(offset) }
 
-  <Marker point={@spot.point(inset: depth_of(fixture.kind) / 2.0)} unit={@unit}>
+  <Marker point={@spot.point(inset: F64(fixture.kind.depth) / 2.0)} unit={@unit}>
     <circle class="end-handle" r="6" on.pointerdown={@pressed = handle}/>
   </Marker>
 }

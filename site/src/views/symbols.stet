@@ -4,17 +4,8 @@ import ../rules/fixture { Kind }
 
 pub const wall_thickness = 5.0
 
-// How far a fixture stands out from its wall.
-pub table depth_of(kind: Kind) -> F64 {
-  :door or :archway or :window => 0.0
-  :fireplace                   => 18.0
-  :counter or :sink            => 24.0
-  :range                       => 26.0
-  :fridge                      => 30.0
-}
-
 pub view Symbol(kind: Kind, width: F64) {
-  live depth = depth_of(kind)
+  live depth = F64(kind.depth)
 
   <g class="symbol symbol-{kind.name}">
     match kind {
