@@ -68,3 +68,8 @@ pub fn swipe(tab: BrowserTab, from: (Int, Int), to: (Int, Int)) {
   if to != from { tab.finger_move(css(".blueprint"), F64(to.0), F64(to.1)) }
   tab.finger_up()
 }
+
+// What each toast says, without its buttons.
+pub fn notices(tab: BrowserTab) -> List<Text> {
+  tab.texts(css(".toast")).map(text => Text(text.cut_last('.').0) + ".")
+}

@@ -1,0 +1,117 @@
+import test_tabs { BrowserTab, css, open_blank_tab, open_tab, wait }
+import ../rules/rooms { box_with, corner_fridge_room, sheet_with }
+import ../rules/sample { sample_room }
+import ../rules/worksheet { Outlet }
+import ../steps { enter, hold, load, notices, open_page, point, release, saved_sheet }
+import ./link
+
+with test_tabs
+
+const behind_fridge: [u8] = embed "../rules/behind_fridge.json"
+const lost_one = "Outlet 1 was removed. Undo brings it back."
+
+// The sample's right wall starts at 288, and its fireplace takes inches 66 to 125 of that.
+fn choose_fireplace(tab: BrowserTab, outlets: [Int]) {
+  load(tab, sheet_with(sample_room(), outlets.map(offset => 288 + offset)))
+  tab.click("Set up")
+  tab.focus(css("[aria-label='Fireplace on wall 2']"))
+}
+
+fn open_saved(text: Str, address: Str = "/") -> BrowserTab {
+  tab = open_blank_tab()
+  tab.store(:local, "worksheet", text)
+  tab.visit(address)
+  tab
+}
+
+test "a change that removes an outlet says so, and Undo brings it back" {
+  tab = open_tab("/")
+  choose_fireplace(tab, [58])
+  enter(tab, "From the corner", "40")
+  expect notices(tab) == [lost_one] and saved_sheet(tab).places() == []
+  tab.click("Undo")
+  expect notices(tab) == [] and saved_sheet(tab).places() == [288 + 58]
+}
+
+test "the message outlasts a click that ends the typing, and then goes by itself" {
+  tab = open_tab("/")
+  choose_fireplace(tab, [58, 10, 45, 50])
+  tab.type("From the corner", "40")
+  tab.click("Add window")
+  expect notices(tab)
+    == ["Outlets 1, 3 and 4 were removed. Undo brings them back, in more than one step."]
+  wait(11s)
+  tab.click("Add window")
+  expect notices(tab) == []
+}
+
+test "a drag says nothing until it ends, and then only of an outlet that's gone" {
+  tab = open_page()
+  choose_fireplace(tab, [58])
+  hold(tab, 375, 170)
+  point(tab, 375, 144)
+  expect tab.value("From the corner") == "40" and notices(tab) == []
+  release(tab, 375, 170)
+  expect notices(tab) == []
+  hold(tab, 375, 170)
+  release(tab, 375, 144)
+  expect notices(tab) == [lost_one]
+}
+
+test "the arrows leave no message for an outlet that they pass, and one Undo is enough if they stop" {
+  tab = open_tab("/")
+  choose_fireplace(tab, [132])
+  for _ in 0..5 {
+    tab.press("shift+right")
+    expect notices(tab) == [lost_one]
+  }
+
+  tab.press(each("shift+right", "ctrl+z"))
+  expect notices(tab) == [] and saved_sheet(tab).places() == [288 + 132]
+}
+
+test "a new room needs no message, and nor does another tab's change" {
+  tab = open_tab("/")
+  choose_fireplace(tab, [58, 10])
+  enter(tab, "From the corner", "40")
+  match each(0..3) {
+    0 => tab.click("Invent a bedroom")
+    1 => load(tab, sheet_with(box_with([]), []))
+    else => {
+      tab.visit(link.address_of("/", sheet_with(box_with([]), []).exercise))
+      tab.click("Open the link")
+    }
+  }
+
+  expect saved_sheet(tab).places() == [] and not notices(tab).any(it => it.contains("removed"))
+}
+
+test "saved work with an outlet behind a corner fridge opens without it, and says so once" {
+  tab = open_saved(behind_fridge.utf8_lossy())
+  wait(10m)
+  expect notices(tab) == [
+    "Outlet 1 was removed from your saved work. A fixture in a corner now takes up the wall beside it.",
+  ]
+  expect saved_sheet(tab).exercise == sheet_with(corner_fridge_room(), []).exercise
+  expect saved_sheet(tab).outlets == [Outlet { number: 2, place: 60 }]
+  expect tab.texts(css(".peg")) == ["2"] and tab.is_disabled("Undo")
+  tab.reload()
+  expect notices(tab) == [] and tab.texts(css(".peg")) == ["2"]
+}
+
+test "a save that can't be read says so, until that's dismissed" {
+  tab = open_saved("broken")
+  expect tab.count(css(".stretch")) == 7
+  tab.click("Add an outlet to Wall C")
+  wait(10m)
+  expect notices(tab) == ["Your saved work couldn't be read, so this is the sample room."]
+  tab.click("Dismiss")
+  tab.click("Add an outlet to Wall D")
+  expect notices(tab) == []
+}
+
+test "a link's room isn't called the sample, when the save can't be read" {
+  tab = open_saved("broken", link.address_of("/", sheet_with(box_with([]), []).exercise))
+  wait(10m)
+  expect notices(tab) == ["Your saved work couldn't be read."]
+}
