@@ -1,3 +1,4 @@
+import random
 import test_tabs { BrowserTab, css, open_blank_tab, open_tab, wait }
 import ../rules/rooms { box_with, corner_fridge_room, sheet_with }
 import ../rules/sample { sample_room }
@@ -68,6 +69,35 @@ test "the arrows leave no message for an outlet that they pass, and one Undo is 
 
   tab.press(each("shift+right", "ctrl+z"))
   expect notices(tab) == [] and saved_sheet(tab).places() == [288 + 132]
+}
+
+fn numbers_in(messages: [Text]) -> List<Int> {
+  messages.join(" ").replace(",", "").split(' ').list().filter_map(word => word.to_int())
+}
+
+test "whatever is done in Set up, the page names just the outlets that are gone, and Undo does as it says" {
+  set_time_limit(120s)
+  var rng = random.new(each(0..30))
+  room = sample_room()
+  sheet = sheet_with(room, List.filled_by(41, at => 24 * at).filter(place => room.can_hold(place)))
+  tab = open_tab("/")
+  load(tab, sheet)
+  tab.click("Set up")
+  parts = ["Fireplace on wall 2", "Door on wall 3", "Fridge on wall 6", "Wall 2", "Corner 3"]
+  keys = ["shift+left", "shift+right", "left", "up", "ctrl+z", "ctrl+shift+z"]
+  for _ in 0..1 + rng.below(4) {
+    (part, key) = (css("[aria-label='{parts[rng.below(5)]}']"), keys[rng.below(6)])
+    if rng.chance(0.2) { tab.click("Add archway") }
+    for _ in 0..1 + rng.below(6) {
+      if tab.count(part) == 1 { tab.press_in(part, key) }
+      gone = sheet.outlets.filter(it => saved_sheet(tab).outlet(it.number) is none)
+      expect numbers_in(notices(tab)) == gone.map(outlet => outlet.number)
+    }
+  }
+
+  message = notices(tab).first_where(it => it.contains("removed")) else return
+  tab.click("Undo")
+  expect (saved_sheet(tab).outlets.size == sheet.outlets.size) == not message.contains("more than")
 }
 
 test "a new room needs no message, and nor does another tab's change" {
