@@ -33,6 +33,11 @@ pub fn Worksheet.outlet(self, number: Int) -> Outlet? {
   @outlets.first_where(outlet => outlet.number == number)
 }
 
+// Returns the numbers, in order, of whichever of some outlets aren't on this worksheet.
+pub fn Worksheet.lacks(self, outlets: [Outlet]) -> List<Int> {
+  outlets.map(outlet => outlet.number).filter(number => @outlet(number) is none).sorted()
+}
+
 // Returns the new outlet's number, which is the lowest that's free.
 pub fn Worksheet.add_outlet(edit self, place: Int) -> Int {
   require @exercise.room.can_hold(place)

@@ -12,6 +12,7 @@ import ../rules/sample { sample_room }
 import ../rules/saved_work { SavedWork, read_saved_work }
 import ../rules/spacing { Rules }
 import ../rules/worksheet { Exercise, Worksheet }
+import ./notices
 
 pub type Grip = outlet(number: Int) | room(handle: Handle, from: Vector)
 
@@ -51,14 +52,37 @@ pub live is_dragging = @drag is not none
 pub live can_undo = @history.can_undo()
 pub live can_redo = @history.can_redo()
 
+task notice_lost_save {
+  run while @saved.is_unreadable
+
+  notices.note_lost_save()
+}
+
+// Saving the worksheet as it was opened means that this is said just once.
+task notice_left_out {
+  restart on @saved.value
+
+  left_out = @settled.lacks(@saved.value.outlets)
+  if not left_out.is_empty() and save(@settled, steps: 0) { notices.note_left_out(left_out) }
+}
+
 // Returns false, and says why, if another tab has changed the worksheet first.
 pub fn commit(next: Worksheet) -> ignorable Bool { apply(next, joins_last_step: false) }
 
-// Commits one press of an arrow key. One Undo takes back all that a held key has done in a run.
+// Commits a new room. It's plain that the old one's outlets go with it.
+pub fn start_over(next: Worksheet) -> ignorable Bool {
+  was_current = commit(next)
+  notices.forget_removals()
+  was_current
+}
+
+// Commits one press of an arrow key. One Undo takes back all that a held key has done in a run, or
+// all the presses for which an outlet has been gone.
 pub fn nudge(part: Part, next: Worksheet, is_repeat: Bool) {
   if next == @settled { return cancel_drag() }
   start = before_nudges(part)
-  joins_last_step = is_repeat and @run?.part == part
+  is_still_short = start.outlets.size > max(@settled.outlets.size, next.outlets.size)
+  joins_last_step = (is_repeat or is_still_short) and @run?.part == part
   if apply(next, joins_last_step) { @run = Run { part, start } }
 }
 
@@ -70,24 +94,25 @@ fn apply(next: Worksheet, joins_last_step: Bool) -> Bool {
   @drag = none
   if next == @settled { return true }
   if not joins_last_step { @history.record(@settled) }
-  save(next)
+  save(next, steps: if joins_last_step { 0 } else { 1 })
 }
 
 pub fn step_back() {
   if @is_dragging { return cancel_drag() }
   var restored = copy @settled
-  if @history.undo(edit restored) { save(restored) }
+  if @history.undo(edit restored) { save(restored, steps: -1) }
 }
 
 pub fn step_forward() {
   cancel_drag()
   var restored = copy @settled
-  if @history.redo(edit restored) { save(restored) }
+  if @history.redo(edit restored) { save(restored, steps: 1) }
 }
 
 // A tab that was frozen may have missed another's save, and mustn't put older work in its place.
-fn save(next: Worksheet) -> ignorable Bool {
+fn save(next: Worksheet, steps: Int) -> ignorable Bool {
   @run = none
+  notices.note_change(@settled, next, steps)
   shown = copy @saved.value
   was_current = @saved.change(newest => {
     if newest != shown { return false }
@@ -111,6 +136,7 @@ fn forget_history() {
   cancel_drag()
   @run = none
   @history.clear()
+  notices.forget_removals()
 }
 
 // Only the main button starts a drag, and a second finger doesn't take over from the first.

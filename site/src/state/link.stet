@@ -45,7 +45,7 @@ pub fn start(exercise: Exercise) {
   @offered = none
   mode.switch_to(:practice)
   if exercise == desk.sheet.exercise { return }
-  if desk.commit(Worksheet(exercise)) {
+  if desk.start_over(Worksheet(exercise)) {
     toasts.show("This is the exercise from your link. Undo brings back the last one.")
   }
 }

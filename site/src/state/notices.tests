@@ -90,7 +90,8 @@ test "whatever is done in Set up, the page names just the outlets that are gone,
     if rng.chance(0.2) { tab.click("Add archway") }
     for _ in 0..1 + rng.below(6) {
       if tab.count(part) == 1 { tab.press_in(part, key) }
-      gone = sheet.outlets.filter(it => saved_sheet(tab).outlet(it.number) is none)
+      kept = saved_sheet(tab).outlets.map(outlet => outlet.number)
+      gone = sheet.outlets.filter(outlet => not kept.has(outlet.number))
       expect numbers_in(notices(tab)) == gone.map(outlet => outlet.number)
     }
   }

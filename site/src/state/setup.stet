@@ -39,7 +39,7 @@ pub fn start_from(outline: Outline) { replace_room(Room.bare(outline)) }
 
 fn replace_room(room: Room) {
   choose(none)
-  desk.commit(desk.sheet.with_new_room(room))
+  desk.start_over(desk.sheet.with_new_room(room))
 }
 
 pub fn choose(index: Int?) {
