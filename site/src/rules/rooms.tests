@@ -35,6 +35,13 @@ pub fn corner_fridge_room(gap: Size = 0) -> Room {
   ])
 }
 
+// The box with a door 10 inches from each end of its bottom wall. Between them are inches 378 to
+// 485, which run from the plan's right to its left.
+pub fn two_door_room() -> Room {
+  door = Fixture { kind: :door, wall: 2, offset: 10, width: 32 }
+  box_with([door, Fixture { ..door, offset: 150 }])
+}
+
 pub fn sheet_with(room: Room, places: [Int]) -> Worksheet {
   var sheet = Worksheet(Exercise { room, rules: Rules {} })
   for place in places { _ = sheet.add_outlet(place) }
