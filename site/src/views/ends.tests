@@ -1,7 +1,10 @@
 // A stretch's two ends may have the same name, and a reader still has to find the one that's meant.
-import test_tabs { css, open_tab }
-import ../rules/rooms { sheet_with, two_door_room }
-import ../steps { load, whereabouts }
+import test_tabs { BrowserTab, css, open_tab }
+import ../drawing/trace { heading, legs }
+import ../drawing/vector { Vector }
+import ../rules/review { Review }
+import ../rules/rooms { odd_room, sheet_with, two_door_room }
+import ../steps { load, open_page, whereabouts }
 
 with test_tabs
 
@@ -15,4 +18,47 @@ test "the plan's right-hand door isn't called the one on the left" {
     "Outlet 1 is 8 ft 8 in from the door at A2, and the limit is 6 ft.",
     "To match the model, slide outlet 1 toward the door at A2 by 4 ft 2 in.",
   ]
+}
+
+fn mark_on_plan(tab: BrowserTab, mark: Str) -> Vector {
+  transform = tab.attribute(css(".blueprint [data-mark='{mark}'] > g"), "transform") else ""
+  numbers =
+    transform.cut(')').0.replace("translate(", "").split(' ').list().filter_map(it => it.to_float())
+  Vector { x: numbers[0], y: numbers[1] }
+}
+
+test "in any room, what tells two ends apart is drawn by that end, on the plan and on the ruler" {
+  set_time_limit(120s)
+  sheet = sheet_with(odd_room(each(0..40)), [])
+  tab = open_tab("/")
+  load(tab, sheet)
+  var all_marks = List<Text>()
+  for finding in Review(sheet).findings {
+    expect finding.starts_at != finding.ends_at
+    names = [finding.starts_at, finding.ends_at].map(name => name.split(' ').list())
+    if finding.stretch.is_loop() or names[0][1] != names[1][1] { continue }
+    marks = names.map(words => Text(words[words.size - 1]))
+    expect tab.texts(css("[data-letter={finding.letter}] .ruler .end-mark")) == marks
+    all_marks.extend(marks)
+
+    // Going along its wall, each mark is within 15 inches of its end, and the two aren't swapped.
+    parts = legs(sheet.exercise.room.outline.walls(), finding.stretch.start, finding.stretch.length)
+    (first, last) = (parts[0], parts[parts.size - 1])
+    along = [(marks[0], first.wall), (marks[1], last.wall)].map(
+      ((mark, wall)) => mark_on_plan(tab, mark).minus(Vector.to(wall.from)).dot(heading(wall))
+    )
+    expect (along[0] - first.from).abs() < 15.0 and (along[1] - last.to).abs() < 15.0
+    if parts.size == 1 { expect along[0] < along[1] }
+  }
+
+  expect tab.texts(css(".blueprint .end-mark")) == all_marks
+}
+
+test "a ruler's marks are at its two ends" {
+  tab = open_page()
+  load(tab, sheet_with(two_door_room(), []))
+  ruler = tab.bounding_box(css("[data-letter=A] .ruler"))
+  [first, second] = tab.bounding_boxes(css("[data-letter=A] .end-mark")) else panic("there are two")
+  expect (first.x - ruler.x).abs() < 1.0
+  expect (second.x + second.width - ruler.x - ruler.width).abs() < 1.0
 }
