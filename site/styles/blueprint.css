@@ -54,6 +54,9 @@
 .stretch-letter rect { fill: var(--faint-ink); }
 .stretch-letter text { fill: var(--sheet); font-size: 12px; font-weight: 700; }
 
+.end-mark rect { fill: var(--sheet); stroke: var(--faint-ink); }
+.end-mark text { font-size: 11px; font-weight: 700; }
+
 .tape { fill: var(--gold); pointer-events: none; }
 .tape .blade { stroke: var(--gold); }
 .tape .graduations { stroke: #5b4300; stroke-width: 2; stroke-dasharray: 0.4 2.6; }

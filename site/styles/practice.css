@@ -34,6 +34,18 @@
 .ruler { position: relative; height: 44px; cursor: copy; touch-action: pan-y; user-select: none; }
 .ruler div { position: absolute; }
 
+.ruler:has(.end-marks) { margin-top: 15px; }
+.end-marks { inset: -15px 0 auto; display: flex; justify-content: space-between; pointer-events: none; }
+
+.end-marks .end-mark {
+  padding: 0 0.2rem;
+  border: 1px solid var(--muted-foreground);
+  border-radius: 4px;
+  font-size: 0.68rem;
+  font-weight: 700;
+  line-height: 13px;
+}
+
 .bar, .swatch { background: var(--good); }
 .bar { inset: 6px 0 auto; height: 16px; overflow: hidden; border-radius: 3px; }
 .bar.exempt { background: #a9b6c7; }

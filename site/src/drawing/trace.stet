@@ -82,6 +82,14 @@ fn miter(before: Wall, after: Wall, inset: F64) -> Vector {
   Vector.to(before.to).plus(a.plus(b).times(inset / (1.0 + a.dot(b))))
 }
 
+// The labels for a run's two ends go `margin` in from them, but are kept `apart` on a short one.
+pub fn end_spots(walls: [Wall], start: Int, length: Int, margin: F64, apart: F64) -> (Spot, Spot) {
+  parts = legs(walls, start, length)
+  (first, last) = (parts[0], parts[parts.size - 1])
+  shift = min(margin, (F64(length) - apart) / 2.0)
+  (Spot { wall: first.wall, offset: first.from + shift }, Spot { wall: last.wall, offset: last.to - shift })
+}
+
 // A run's label goes halfway along its longest leg, where it's clear of the corners.
 pub fn label_spot(walls: [Wall], start: Int, length: Int) -> Spot {
   leg = legs(walls, start, length).max_by(it => it.to - it.from) else return spot_at(walls, start)

@@ -23,6 +23,8 @@ pub data Finding {
   is_exempt: Bool,
   starts_at: Text,
   ends_at: Text,
+  // If the two ends are alike, these are drawn at the start and the end, and are in their names.
+  marks: (Text, Text)?,
   corners: List<Int>,
   outlets: List<Mounted>,
   model: List<Int>,
@@ -155,14 +157,16 @@ fn inspect(sheet: Worksheet, stretch: Stretch, letter: Str, model: [Int]) -> Fin
   }
 
   corners = room.outline.turns()
-  (starts_at, ends_at) = name_ends(room, stretch)
+  (first, last) = landmarks(room, stretch)
+  marks = if first == last { some(("{letter}1", "{letter}2")) } else { none }
   Finding {
     letter,
     stretch,
     rule: rules.on(stretch.surface),
     is_exempt: rules.exempts(stretch),
-    starts_at,
-    ends_at,
+    starts_at: marks.map(it => "{first} at {it.0}") else first,
+    ends_at: marks.map(it => "{last} at {it.1}") else last,
+    marks,
     corners: offsets_on(stretch, corners).filter(offset => offset > 0 or stretch.is_loop()),
     outlets: mounted_on(stretch, sheet.outlets),
     model: offsets_on(stretch, model),
@@ -186,13 +190,12 @@ fn offsets_on(stretch: Stretch, places: [Int]) -> List<Int> {
   places.filter(place => stretch.has(place)).map(place => stretch.offset_of(place)).sorted()
 }
 
-// Names what lies just beyond each end of a stretch, so that advice can tell the two apart.
-// A loop has no ends, so it's cut open at a corner to be shown.
-fn name_ends(room: Room, stretch: Stretch) -> (Text, Text) {
+// Names what lies just beyond each end of a stretch. A loop has no ends, so it's cut open at a
+// corner to be shown.
+fn landmarks(room: Room, stretch: Stretch) -> (Text, Text) {
   if stretch.is_loop() { return ("the ruler's start", "the ruler's end") }
-  left = landmark(room, stretch, inch_before(stretch.start, stretch.perimeter))
-  right = landmark(room, stretch, stretch.place_at(stretch.length))
-  if left == right { ("{left} on the left", "{right} on the right") } else { (left, right) }
+  first = landmark(room, stretch, inch_before(stretch.start, stretch.perimeter))
+  (first, landmark(room, stretch, stretch.place_at(stretch.length)))
 }
 
 fn landmark(room: Room, stretch: Stretch, beyond: Int) -> Text {

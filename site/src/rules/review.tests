@@ -34,7 +34,7 @@ test "a stretch that only starts at a corner doesn't go around it" {
 test "two ends that are alike are told apart" {
   room = box_with([Fixture { kind: :door, wall: 0, offset: 60, width: 36 }])
   finding = Review(sheet_with(room, [])).findings[0]
-  expect (finding.starts_at, finding.ends_at) == ("the door on the left", "the door on the right")
+  expect (finding.starts_at, finding.ends_at) == ("the door at A1", "the door at A2")
 }
 
 fn marking(room: Room) -> List<Text> {
@@ -59,15 +59,15 @@ test "no wall outlet is needed behind the cabinets" {
   expect marking(room) == [
     "Wall A, 6 in from the countertop, takes 0",
     "Wall B, 32 ft 10 in from the door, takes 3",
-    "Countertop C, 20 ft from the open end on the left, takes 5",
+    "Countertop C, 20 ft from the open end at C1, takes 5",
   ]
 }
 
 test "a corner countertop joins one that starts at its front, and stops at a door" {
   top = Fixture { kind: :counter, wall: 0, offset: 96, width: 96 }
   expect marking(box_with([top, Fixture { kind: :counter, wall: 1, offset: 24, width: 60 }])) == [
-    "Countertop A, 15 ft from the open end on the left, takes 4",
-    "Wall B, 41 ft from the countertop on the left, takes 4",
+    "Countertop A, 15 ft from the open end at A1, takes 4",
+    "Wall B, 41 ft from the countertop at B1, takes 4",
   ]
   expect marking(box_with([top, Fixture { kind: :door, wall: 1, offset: 10, width: 32 }])) == [
     "Countertop A, 8 ft 10 in from the open end, takes 3",

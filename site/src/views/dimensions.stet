@@ -1,6 +1,6 @@
 // The measurements that are drawn on the plan.
-import ../drawing/trace { label_spot, path_along, spot_at }
-import ../drawing/vector { svg_points }
+import ../drawing/trace { end_spots, label_spot, path_along, spot_at }
+import ../drawing/vector { Vector, svg_points }
 import ../rules/length { in_marks }
 import ../rules/measure { Measure, measures, way_to_outlet }
 import ../rules/outline { Wall }
@@ -10,17 +10,44 @@ import ./symbols { wall_thickness }
 
 // A stretch's letter, and the dimension lines that run around the outside of its corners.
 pub view Dimensions(finding: Finding, walls: [Wall], unit: F64) {
-  live middle = label_spot(walls, finding.stretch.start, finding.stretch.length)
-
   for index, measure in measures(finding) key index {
     <Dimension finding={finding} measure={measure} walls={walls} unit={unit}/>
   }
-  <Marker point={@middle.point(inset: label_inset(unit) - 26.0 * unit)} unit={unit}>
-    <g class="stretch-letter">
-      <rect x="-9" y="-9" width="18" height="18" rx="4"/>
-      <text>{finding.letter}</text>
-    </g>
-  </Marker>
+  <Letters finding={finding} walls={walls} unit={unit}/>
+}
+
+view Letters(finding: Finding, walls: [Wall], unit: F64) {
+  live stretch = finding.stretch
+  live inset = label_inset(unit) - 26.0 * unit
+  live middle = label_spot(walls, @stretch.start, @stretch.length).point(inset: @inset)
+  live spots = end_spots(walls, @stretch.start, @stretch.length, 12.0 * unit, 38.0 * unit)
+  live ends = [@spots.0, @spots.1].map(spot => spot.point(inset: @inset))
+
+  if finding.marks is some((first, last)) {
+    <EndMark mark={first} point={@ends[0]} unit={unit}/>
+    <EndMark mark={last} point={@ends[1]} unit={unit}/>
+  }
+
+  // The marks have the letter in them, so it gives way where they'd touch.
+  if finding.marks is none or @ends.all(end => end.distance_to(@middle) > 34.0 * unit) {
+    <Marker point={@middle} unit={unit}>
+      <g class="stretch-letter">
+        <rect x="-9" y="-9" width="18" height="18" rx="4"/>
+        <text>{finding.letter}</text>
+      </g>
+    </Marker>
+  }
+}
+
+view EndMark(mark: Str, point: Vector, unit: F64) {
+  live width = 8.0 * F64(mark.size) + 6.0
+
+  <g class="end-mark" data-mark={mark}>
+    <Marker point={point} unit={unit}>
+      <rect x={-@width / 2.0} y="-8" width={@width} height="16" rx="4"/>
+      <text>{mark}</text>
+    </Marker>
+  </g>
 }
 
 view Dimension(finding: Finding, measure: Measure, walls: [Wall], unit: F64) {

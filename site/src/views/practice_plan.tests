@@ -34,7 +34,7 @@ test "a click on a corner fixture's end goes to that fixture, and not to the wal
   load(tab, sheet_with(box_with([Fixture { kind: :counter, wall: 0, offset: 0, width: 192 }]), []))
   click_plan(tab, 286, 110)
   expect tab.texts(css(".whereabouts"))
-    == ["Outlet 1 on Countertop B, 19 ft 2 in from the open end on the left"]
+    == ["Outlet 1 on Countertop B, 19 ft 2 in from the open end at B1"]
 }
 
 test "a drag goes around a corner, stops short of the fireplace, and is one step to undo" {

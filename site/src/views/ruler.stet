@@ -20,6 +20,9 @@ pub view Ruler(finding: Finding, share: F64) {
     on.pointerup={desk.end_drag(event)}
     on.pointercancel={desk.cancel_drag()}
   >
+    if finding.marks is some((first, last)) {
+      <div class="end-marks"><span class="end-mark">{first}</span><span class="end-mark">{last}</span></div>
+    }
     <Bar finding={finding}/>
     <Figures finding={finding}/>
     if practice.is_comparing and not finding.is_exempt { <ModelLane finding={finding}/> }
