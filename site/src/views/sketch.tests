@@ -85,3 +85,11 @@ test "a drawing lasts until it's finished or canceled, however else it's left" {
   expect tab.attribute(css(".drawn-walls"), "points")
     == if way_out is "Cancel" | "Close the room" { some("") } else { drawn }
 }
+
+test "a double click on Draw a room only opens the sheet" {
+  tab = open_page()
+  tab.click("Set up")
+  tab.double_click("Draw a room")
+  expect tab.is_visible("Click where the first corner goes. Each square is a foot.")
+  expect tab.count(css(".first-corner")) == 0
+}
