@@ -1,7 +1,7 @@
-import test_tabs { BrowserTab, css, open_tab }
+import test_tabs { BrowserTab, css, open_tab, wait }
 import ../rules/rooms { box_with, sheet_with }
 import ../state/link
-import ../steps { click_plan, open_page }
+import ../steps { click_plan, open_page, open_touch_page }
 
 with test_tabs
 
@@ -92,4 +92,38 @@ test "a double click on Draw a room only opens the sheet" {
   tab.double_click("Draw a room")
   expect tab.is_visible("Click where the first corner goes. Each square is a foot.")
   expect tab.count(css(".first-corner")) == 0
+}
+
+test "whatever opens the sheet draws nothing on it, and the next press does" {
+  set_time_limit(120s)
+  tab = open_touch_page()
+  (width, height) = each((1440, 1000), (1024, 540), (390, 800))
+  tab.resize(width, height)
+  tab.click("Set up")
+  match each("double click", "double tap", "held Enter") {
+    "double click" => tab.double_click("Draw a room")
+    "double tap" => {
+      tab.hover("Draw a room")
+      button = tab.bounding_box("Draw a room")
+      (x, y) = (button.x + button.width / 2.0, button.y + button.height / 2.0)
+      tab.tap("Draw a room")
+      sheet = tab.bounding_box(css(".sketch"))
+      tab.finger_down(css(".sketch"), x - sheet.x + 4.0, y - sheet.y - 4.0)
+      tab.finger_up()
+    }
+    else => {
+      tab.focus("Draw a room")
+      tab.key_down("enter")
+      tab.key_repeat("enter")
+      tab.key_up("enter")
+    }
+  }
+
+  expect tab.attribute(css(".drawn-walls"), "points") == ""
+  wait(1s)
+  tab.finger_down(css(".sketch .blueprint"), 60.0, 60.0)
+  tab.finger_move(css(".sketch .blueprint"), 120.0, 96.0)
+  tab.finger_up()
+  draw(tab, [(240, 96)])
+  expect tab.attribute(css(".drawn-walls"), "points") == "120.0,96.0 240.0,96.0"
 }
