@@ -3,6 +3,7 @@ import site
 import widgets/tabs
 import widgets/toasts
 import widgets/tooltips
+import ./state/double_click
 import ./state/keys
 import ./state/mode
 import ./views/fixtures_form { FixturesForm }
@@ -21,7 +22,7 @@ import ./views/unrolled { Unrolled }
 const config = site.Config { base: "./" }
 
 view Page() {
-  <div class="app" on.keydown={keys.press(event)}>
+  <div class="app" on.keydown={keys.press(event)} on.mount={double_click.watch_buttons(element)}>
     <TopBar/>
     <main on.mount={release_focus_on_touch(element)}>
       <tabs.Panel id="modes" class="workspace">

@@ -87,7 +87,10 @@ pub fn end_spots(walls: [Wall], start: Int, length: Int, margin: F64, apart: F64
   parts = legs(walls, start, length)
   (first, last) = (parts[0], parts[parts.size - 1])
   shift = min(margin, (F64(length) - apart) / 2.0)
-  (Spot { wall: first.wall, offset: first.from + shift }, Spot { wall: last.wall, offset: last.to - shift })
+  (
+    Spot { wall: first.wall, offset: first.from + shift },
+    Spot { wall: last.wall, offset: last.to - shift },
+  )
 }
 
 // A run's label goes halfway along its longest leg, where it's clear of the corners.

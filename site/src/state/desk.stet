@@ -12,6 +12,7 @@ import ../rules/sample { sample_room }
 import ../rules/saved_work { SavedWork, read_saved_work }
 import ../rules/spacing { Rules }
 import ../rules/worksheet { Exercise, Worksheet }
+import ./double_click { is_second_half }
 import ./notices
 
 pub type Grip = outlet(number: Int) | room(handle: Handle, from: Vector)
@@ -140,7 +141,9 @@ fn forget_history() {
 }
 
 // Only the main button starts a drag, and a second finger doesn't take over from the first.
-pub fn can_begin_drag(event: PointerEvent) -> Bool { event.button == 0 and not @is_dragging }
+pub fn can_begin_drag(event: PointerEvent) -> Bool {
+  event.button == 0 and not @is_dragging and not is_second_half(event)
+}
 
 pub fn begin_drag(event: PointerEvent, grip: Grip, draft: Worksheet) {
   @drag = Drag { grip, draft, pointer: event.id, x: event.client_x, y: event.client_y }

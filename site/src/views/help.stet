@@ -27,7 +27,9 @@ pub view Help() {
           "A fixture that's less than 6 in from a square or sharper inside corner also takes the wall beside it, as far as it stands out."
         </li>
         <li>"A stretch that's shorter than the minimum needs no outlet."</li>
-        <li>"Where a stretch's two ends are alike, the plan and its ruler mark them, as A1 and A2."</li>
+        <li>
+          "Where a stretch's two ends are alike, the plan and its ruler mark them, as A1 and A2."
+        </li>
       </ul>
       <p class="muted">
         "This checks spacing alone, by the rules that were entered. It isn't a code inspection."

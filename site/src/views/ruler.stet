@@ -21,7 +21,9 @@ pub view Ruler(finding: Finding, share: F64) {
     on.pointercancel={desk.cancel_drag()}
   >
     if finding.marks is some((first, last)) {
-      <div class="end-marks"><span class="end-mark">{first}</span><span class="end-mark">{last}</span></div>
+      <div class="end-marks">
+        <span class="end-mark">{first}</span><span class="end-mark">{last}</span>
+      </div>
     }
     <Bar finding={finding}/>
     <Figures finding={finding}/>

@@ -5,6 +5,7 @@ import ../drawing/frame { whole_sheet }
 import ../drawing/vector { Vector, arrow_direction, svg_points, whole }
 import ../rules/length { in_marks }
 import ../rules/outline { Corner, Outline, flaw_in_path, length_between, sheet_height, sheet_width }
+import ../state/double_click { is_second_half }
 import ./blueprint { Blueprint, Marker }
 
 const unit = whole_sheet.unit()
@@ -48,7 +49,7 @@ pub view Sketch(on.finish: Outline, on.close) {
 
   fn press(event: KeyEvent) {
     match event.key {
-      "Enter" | " " => place_corner()
+      "Enter" | " " => if not event.repeat { place_corner() }
       "Backspace" => take_back()
       else => @pen =
         snapped(Vector.to(@pen).plus((arrow_direction(event.key) else return).times(F64(foot))))
@@ -65,7 +66,7 @@ pub view Sketch(on.finish: Outline, on.close) {
       on.pointermove={@pen = snapped(whole_sheet.point_under(event))}
       on.pointerup={
         @pen = snapped(whole_sheet.point_under(event))
-        if event.button == 0 { place_corner() }
+        if event.button == 0 and not is_second_half(event) { place_corner() }
       }
       on.keydown={press(event)}
     >
