@@ -3,6 +3,7 @@ import ./length { in_words }
 import ./measure { Measure, measures }
 import ./review { Finding, Mounted }
 import ./spacing { Rules, stretch_passes }
+import ./wording { listed }
 
 pub fn explain(finding: Finding, rules: Rules) -> List<Text> {
   reason = why_fewest(finding)
@@ -118,18 +119,23 @@ fn shortest_slide(finding: Finding, from: Int, to: Int) -> Int {
 }
 
 fn directions(finding: Finding) -> Text {
-  var steps = changes(finding).map(change => direction(finding, change))
+  var steps = List<Text>(), additions = List<Text>()
+  for change in changes(finding) {
+    match change {
+      :slide(number, inches) =>
+        steps.push("slide outlet {number} {bearing(finding, inches)} by {in_words(inches.abs())}")
+      :remove(number) => steps.push("remove outlet {number}")
+      :add(offset) => additions.push(in_words(offset))
+    }
+  }
+
+  if not additions.is_empty() {
+    outlets = if additions.size == 1 { "an outlet" } else { "outlets" }
+    steps.push("add {outlets} at {listed(additions)} from {finding.starts_at}")
+  }
+
   if steps.size > 1 { steps[steps.size - 1] = "and {steps[steps.size - 1]}" }
   "To match the model, {steps.join(", ")}."
-}
-
-fn direction(finding: Finding, change: Change) -> Text {
-  match change {
-    :slide(number, inches) =>
-      "slide outlet {number} {bearing(finding, inches)} by {in_words(inches.abs())}"
-    :remove(number) => "remove outlet {number}"
-    :add(offset) => "add one {in_words(offset)} from {finding.starts_at}"
-  }
 }
 
 fn bearing(finding: Finding, inches: Int) -> Text {

@@ -1,7 +1,7 @@
 import random
 import ./answer { model_answer }
 import ./review { Review }
-import ./rooms { Scatter, box_with, odd_room, sheet_with }
+import ./rooms { Scatter, box_with, corner_fridge_room, odd_room, sheet_with }
 import ./sample { sample_room }
 
 // Wall C starts at 414, turns its corner after 78 inches and is 192 long. The model has 48 and 144.
@@ -15,8 +15,17 @@ test "too few outlets" {
   expect advice([130]) == [
     "One outlet serves at most 12 ft, so 16 ft takes 2.",
     "Outlet 1 is 10 ft 10 in from the fireplace around the corner, and the limit is 6 ft.",
-    "To match the model, slide outlet 1 toward the door by 1 ft 2 in, and add one 4 ft from the fireplace.",
+    "To match the model, slide outlet 1 toward the door by 1 ft 2 in, and add an outlet at 4 ft from the fireplace.",
   ]
+}
+
+test "a stretch's additions are given in one phrase" {
+  findings = Review(sheet_with(corner_fridge_room(), [])).findings
+  expect findings.map(finding => explain(finding, Rules {})[2]) == [
+    "To match the model, add an outlet at 1 ft 1 in from the fridge.",
+    "To match the model, add outlets at 5 ft 8 in, 17 ft 1 in, 28 ft 6 in and 39 ft 11 in from the door.",
+  ]
+  expect advice([])[2] == "To match the model, add outlets at 4 ft and 12 ft from the fireplace."
 }
 
 test "enough outlets in the wrong places" {
