@@ -71,6 +71,7 @@ pub view Tape(finding: Finding, place: Int, walls: [Wall], unit: F64) {
   live way = way_to_outlet(finding, finding.stretch.offset_of(place))
   live reading = tape_reading(finding, @way)
   live width = 7.0 * F64(@reading.size) + 12.0
+  live inset = max(84.0, @width / 2.0 + 15.0) * unit
 
   <g class="tape">
     if @way is some(way) {
@@ -84,7 +85,7 @@ pub view Tape(finding: Finding, place: Int, walls: [Wall], unit: F64) {
       <polyline class="graduations" points={svg_points(points)}/>
     }
     <Marker point={spot_at(walls, place).point()} unit={unit}><circle r="5"/></Marker>
-    <Marker point={spot_at(walls, place).point(inset: 84.0 * unit)} unit={unit}>
+    <Marker point={spot_at(walls, place).point(inset: @inset)} unit={unit}>
       <rect x={-@width / 2.0} y="-12" width={@width} height="24" rx="12"/>
       <text>{@reading}</text>
     </Marker>
@@ -93,7 +94,8 @@ pub view Tape(finding: Finding, place: Int, walls: [Wall], unit: F64) {
 
 fn tape_reading(finding: Finding, way: Measure?) -> Text {
   if way is some(found) and (found.from else found.to) is some(number) {
-    return "{in_marks(found.length)} to outlet {number}"
+    verdict = if found.is_too_long(finding) { ", too far" } else { "" }
+    return "{in_marks(found.length)} to outlet {number}{verdict}"
   }
 
   if finding.is_exempt { "No outlet needed" } else { "No outlet on {finding.letter} yet" }

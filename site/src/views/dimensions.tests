@@ -1,5 +1,7 @@
 import test_tabs { css }
-import ../steps { click_plan, open_page, point }
+import ../rules/rooms { sheet_with, two_door_room }
+import ../rules/spacing { Rule, Rules }
+import ../steps { click_plan, load, open_page, point }
 
 with test_tabs
 
@@ -16,10 +18,30 @@ test "the tape goes around a corner, but never across the doorway" {
   tab = open_page()
   click_plan(tab, 276, 276)
   point(tab, 384, 252)
-  expect tab.texts(css(".tape text")) == ["11' to outlet 1"]
+  expect tab.texts(css(".tape text")) == ["11' to outlet 1, too far"]
   expect tab.attribute(css(".tape .blade"), "points") == "386.5,252.0 386.5,278.5 276.0,278.5"
   point(tab, 228, 276)
   expect tab.texts(css(".tape text")) == ["No outlet on D yet"]
   tab.hover("Undo")
   expect tab.count(css(".tape")) == 0
+}
+
+// Each outlet is 4 inches from one of the doors, whose edges are at x = 246 and 138.
+test "the tape says when a point is too far, in either direction, unless its stretch needs none" {
+  tab = open_page()
+  (place, x, way) = each((378 + 4, 242, -1), (486 - 4, 142, 1))
+  var sheet = sheet_with(two_door_room(), [place])
+  load(tab, sheet)
+  for (inches, reading) in [
+    (72, "6' to outlet 1"),
+    (73, `6'1" to outlet 1, too far`),
+    (90, `7'6" to outlet 1, too far`),
+  ] {
+    point(tab, x + way * inches, 240)
+    expect tab.texts(css(".tape text")) == [reading]
+  }
+
+  sheet.set_rules(Rules { wall: Rule { reach: 72, minimum: 120 } })
+  load(tab, sheet)
+  expect tab.texts(css(".tape text")) == [`7'6" to outlet 1`]
 }
