@@ -22,6 +22,8 @@
 .unrolled h2 { margin: 0; font-size: 1rem; }
 .unrolled > ol, .legend { margin: 0; padding: 0; list-style: none; }
 
+.scales { margin: 0 0 0.4rem; color: var(--muted-foreground); font-size: 0.78rem; }
+
 .legend { display: flex; gap: 0.8rem; color: var(--muted-foreground); font-size: 0.78rem; }
 .legend li { display: flex; align-items: center; gap: 0.35rem; margin: 0; }
 .legend .fold { height: 0.9rem; }

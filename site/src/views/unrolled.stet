@@ -3,11 +3,16 @@ import icons { Icon }
 import ../rules/advice { explain }
 import ../rules/length { in_words }
 import ../rules/review { Finding }
+import ../rules/stretch { Stretch, Surface }
 import ../state/desk
 import ../state/practice
 import ./ruler { Ruler }
 
+const least_share = 0.16
+
 pub view Unrolled() {
+  live notes = scale_notes()
+
   <section class="unrolled">
     <header>
       <h2>"The walls, unrolled"</h2>
@@ -18,6 +23,7 @@ pub view Unrolled() {
         if practice.is_comparing { <li><i class="model-peg"></i>"Model"</li> }
       </ul>
     </header>
+    if not @notes.is_empty() { <p class="scales">{@notes.join(" ")}</p> }
     if desk.review.findings.is_empty() {
       <p class="empty">"Openings and appliances fill every wall, so there's nothing to measure."</p>
     }
@@ -80,8 +86,25 @@ fn extent(finding: Finding) -> Text {
 }
 
 // Rulers of one surface share a scale, except that a very short one is enlarged to be usable.
-fn share_of_width(finding: Finding) -> F64 {
-  alike = desk.review.stretches.filter(stretch => stretch.surface == finding.stretch.surface)
-  longest = alike.map(stretch => stretch.length).max() else finding.stretch.length
-  max(F64(finding.stretch.length) / F64(longest), 0.16)
+fn share_of_width(finding: Finding) -> F64 { max(true_share(finding.stretch), least_share) }
+
+fn true_share(stretch: Stretch) -> F64 {
+  F64(stretch.length) / F64(longest_of(stretch.surface) else stretch.length)
+}
+
+fn longest_of(surface: Surface) -> Size? {
+  desk.review.stretches.filter(it => it.surface == surface).map(it => it.length).max()
+}
+
+fn scale_notes() -> List<Text> {
+  var notes = List<Text>()
+  if longest_of(:wall) is some(wall) and longest_of(:counter) is some(counter) and wall != counter {
+    notes.push("Walls and countertops are drawn to different scales.")
+  }
+
+  if desk.review.stretches.any(stretch => true_share(stretch) < least_share) {
+    notes.push("Very short stretches are drawn larger than scale.")
+  }
+
+  notes
 }

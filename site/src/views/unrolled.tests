@@ -1,5 +1,7 @@
 import test_tabs { BrowserTab, css, open_tab }
-import ../steps { open_page, whereabouts }
+import ../rules/fixture { Fixture }
+import ../rules/rooms { box_with, corner_fridge_room, sheet_with, two_door_room }
+import ../steps { load, open_page, whereabouts }
 
 with test_tabs
 
@@ -46,6 +48,25 @@ test "a ruler shows its corner, its outlet and its gaps to scale" {
   expect tab.attribute(css("[data-letter=C] .too-far:nth-child(2)"), "style")
     == "left: 87.5%; width: 12.5%;"
   expect tab.texts(css("[data-letter=C] .figure.too-long")) == ["8'", "8'"]
+}
+
+test "the page says that the rulers' scales differ, just where they do" {
+  tab = open_tab("/")
+  surfaces = "Walls and countertops are drawn to different scales."
+  short = "Very short stretches are drawn larger than scale."
+  expect tab.texts(css(".scales")) == ["{surfaces} {short}"]
+
+  // These two take just half of the room's edge, if the second is 120 inches wide.
+  top = Fixture { kind: :counter, wall: 0, offset: 0, width: 192 }
+  for (room, notes) in [
+    (box_with([top]), surfaces),
+    (box_with([top, Fixture { ..top, wall: 1, width: 120 }]), ""),
+    (corner_fridge_room(), short),
+    (two_door_room(), ""),
+  ] {
+    load(tab, sheet_with(room, []))
+    expect tab.texts(css(".scales")).join("") == notes
+  }
 }
 
 test "an outlet that's dragged along a ruler can pass another, and stays on its stretch" {
