@@ -22,7 +22,12 @@ import ./views/unrolled { Unrolled }
 const config = site.Config { base: "./" }
 
 view Page() {
-  <div class="app" on.keydown={keys.press(event)} on.mount={double_click.watch_buttons(element)}>
+  <div
+    class="app"
+    on.keydown={keys.press(event)}
+    on.pointerup={double_click.note_release(event)}
+    on.mount={double_click.watch_buttons(element)}
+  >
     <TopBar/>
     <main on.mount={release_focus_on_touch(element)}>
       <tabs.Panel id="modes" class="workspace">

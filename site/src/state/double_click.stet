@@ -6,20 +6,24 @@ import browser
 const longest_wait = 700ms
 const farthest_pixels = 30.0
 
-data Click { x: F64, y: F64, time: MonotonicTime }
+data Release { x: F64, y: F64, time: MonotonicTime, is_on_button: Bool = false }
 
-var last_on_button: Click? = none
+var last: Release? = none
+
+pub fn note_release(event: PointerEvent) {
+  @last = Release { x: event.client_x, y: event.client_y, time: Clock.monotonic() }
+}
 
 pub fn watch_buttons(page: Element) {
   page.on_click(event => {
-    if event.target?.as<Element>()?.closest("button, [role=menuitem]") is not none {
-      @last_on_button = Click { x: event.client_x, y: event.client_y, time: Clock.monotonic() }
-    }
+    button = event.target?.as<Element>()?.closest("button, [role=menuitem]")
+    if edit @last is some(release) { release.is_on_button = button is not none }
   }, capture: true)
 }
 
 pub fn is_second_half(event: PointerEvent) -> Bool {
-  first = @last_on_button else return false
-  Clock.monotonic() - first.time < longest_wait
+  first = @last else return false
+  first.is_on_button
+    and Clock.monotonic() - first.time < longest_wait
     and (event.client_x - first.x).hypot(event.client_y - first.y) < farthest_pixels
 }

@@ -10,7 +10,7 @@ test "a double click on a button adds no outlet to the ruler that takes its plac
   tab.click("Add window")
   button = tab.bounding_box("Try it")
   expect button.overlaps(ruler)
-  tab.point_at("Try it", button.width / 2.0, 3.0)
+  tab.point_at("Try it", button.width / 2.0, max(ruler.y - button.y, 0.0) + 1.0)
   tab.double_click("Try it")
   expect tab.count(css(".ruler")) == 7 and tab.count(css(".outlet")) == 0
 }
