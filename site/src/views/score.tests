@@ -16,7 +16,7 @@ test "the model answer is hidden until it's asked for, and is drawn in both plac
   expect tab.count(css(".model-outlet .stem[points^='318.0,276.0 ']")) == 1
   expect tab.attribute(css("[data-letter=C] .model-peg:last-child"), "style") == "left: 75%;"
   expect tab.texts(css("[data-letter=C] .counts")) == ["You have 1, and the model has 2."]
-  expect tab.has_text(css("[data-letter=C] .advice"), "Outlet 1 is 8 ft from the door")
+  expect tab.has_text(css("[data-letter=C] .advice"), "Outlet 1 is 8\u{a0}ft from the door")
   tab.click("Hide the model answer")
   expect tab.count(css(".model-outlet")) == 0
 }

@@ -1,7 +1,7 @@
 // The list of the room's stretches.
 import icons { Icon }
 import ../rules/advice { explain }
-import ../rules/length { in_words }
+import ../rules/length { in_words, with_lengths_unbroken }
 import ../rules/review { Finding }
 import ../rules/stretch { Stretch, Surface }
 import ../state/desk
@@ -54,7 +54,7 @@ view StretchRow(finding: Finding) {
 }
 
 view Advice(finding: Finding) {
-  live sentences = explain(finding, desk.sheet.exercise.rules)
+  live sentences = explain(finding, desk.sheet.exercise.rules).map(it => with_lengths_unbroken(it))
 
   <div class="advice advice-{finding.grade().name}">
     <p>
