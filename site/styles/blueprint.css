@@ -51,6 +51,8 @@
   paint-order: stroke;
 }
 
+.dimension .raised { font-size: 11px; stroke: none; }
+
 .stretch-letter rect { fill: var(--faint-ink); }
 .stretch-letter text { fill: var(--sheet); font-size: 12px; font-weight: 700; }
 
@@ -90,4 +92,5 @@
 
 @media (max-width: 600px) {
   .marker { scale: 1.6; }
+  .dimension .raised { scale: 0.85; }
 }

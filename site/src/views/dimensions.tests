@@ -1,5 +1,6 @@
-import test_tabs { css }
+import test_tabs { BoundingBox, css }
 import ../rules/rooms { sheet_with, two_door_room }
+import ../rules/sample { sample_room }
 import ../rules/spacing { Rule, Rules }
 import ../steps { click_plan, load, open_page, point }
 
@@ -44,4 +45,21 @@ test "the tape says when a point is too far, in either direction, unless its str
   sheet.set_rules(Rules { wall: Rule { reach: 72, minimum: 120 } })
   load(tab, sheet)
   expect tab.texts(css(".tape text")) == [`7'6" to outlet 1`]
+}
+
+// A text's box has blank space above and below its digits.
+fn inked(box: BoundingBox) -> BoundingBox {
+  BoundingBox { x: box.x + 2.0, y: box.y + 2.0, width: box.width - 4.0, height: box.height - 4.0 }
+}
+
+// The sample has a 9-inch countertop, and these outlets leave short measures on its other sides.
+test "a short dimension's figure is clear of the dots and the letters, on a phone too" {
+  tab = open_page()
+  tab.resize(each(1440, 600), 1000)
+  load(tab, sheet_with(sample_room(), [141, 155, 425, 445, 595]))
+  expect tab.texts(css(".dimension .raised")) == [`9"`, `1'2"`, `11"`, `1'8"`, `11"`, `9"`]
+  others = tab.bounding_boxes(css(".dimension circle, .stretch-letter rect"))
+  for figure in tab.bounding_boxes(css(".dimension text")) {
+    expect others.filter(other => other.overlaps(inked(figure))) == []
+  }
 }
