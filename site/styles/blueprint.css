@@ -27,6 +27,9 @@
 .symbol .opening { fill: var(--floor); stroke: none; }
 .symbol .body { fill: var(--sheet); }
 .symbol .glass { fill: color-mix(in srgb, #6fc3ff 45%, var(--sheet)); stroke: var(--ink); }
+.symbol .pane { fill: var(--pane); stroke: var(--ink); }
+.symbol-heater { stroke: var(--heat); }
+.symbol .fins { stroke-dasharray: 1 1.5; vector-effect: none; }
 .symbol .worktop { fill: color-mix(in srgb, var(--ink) 22%, var(--floor)); stroke: none; }
 .symbol .leaf { stroke: var(--ink); stroke-width: 2.5; }
 .symbol .dashed { stroke-dasharray: 4 4; }

@@ -7,6 +7,8 @@
   --good: #3ddc97;
   --bad: #ff5d5d;
   --gold: #ffc94a;
+  --pane: #19b9e6;
+  --heat: #e8923f;
 }
 
 .app {

@@ -4,15 +4,17 @@ import ./length { longest_entry }
 import ./stretch { Stretch, Surface, are_separate, inch_before, unroll }
 
 // `depth` is how far a fixture stands out from its wall.
-pub table Kind | label: Str   | usual_width: Int | depth: Int | is_break: Bool {
-  door         | "Door"       | 32               | 0          | true
-  archway      | "Archway"    | 48               | 0          | true
-  fireplace    | "Fireplace"  | 60               | 18         | true
-  window       | "Window"     | 36               | 0          | false
-  counter      | "Countertop" | 96               | 24         | false
-  sink         | "Sink"       | 30               | 24         | true
-  range        | "Range"      | 30               | 26         | true
-  fridge       | "Fridge"     | 36               | 30         | true
+pub table Kind | label: Str         | usual_width: Int | depth: Int | is_break: Bool {
+  door         | "Door"             | 32               | 0          | true
+  archway      | "Archway"          | 48               | 0          | true
+  fireplace    | "Fireplace"        | 60               | 18         | true
+  window       | "Window"           | 36               | 0          | false
+  counter      | "Countertop"       | 96               | 24         | false
+  sink         | "Sink"             | 30               | 24         | true
+  range        | "Range"            | 30               | 26         | true
+  fridge       | "Fridge"           | 36               | 30         | true
+  glass        | "Fixed glass"      | 36               | 0          | false
+  heater       | "Baseboard heater" | 72               | 0          | false
 }
 
 pub Kind is Json
@@ -22,9 +24,9 @@ pub fn Kind.noun(self) -> Text { @label.lower_ascii() }
 // Whether the first kind may share a piece of wall with the second, as a sink is set in a
 // countertop.
 table goes_with(kind: Kind, base: Kind) -> Bool {
-  :sink or :range or :fridge or :window | :counter => true
-  :window                               | :sink    => true
-  _                                     | _        => false
+  :sink or :range or :fridge or :window | :counter         => true
+  :window                               | :sink or :heater => true
+  _                                     | _                => false
 }
 
 pub const narrowest = 6

@@ -152,7 +152,7 @@ spec fn depth_of(kind: Kind) -> Int {
     :range => 26
     :counter | :sink => 24
     :fireplace => 18
-    :door | :archway | :window => 0
+    :door | :archway | :window | :glass | :heater => 0
   }
 }
 
@@ -186,8 +186,9 @@ pub fn Room.can_hold(self, place: Int) -> Bool {
 // No break stands here, though one in a corner may still take this place from the side.
 pub fn Room.is_unoccupied(self, place: Int) -> Bool {
   claim result
-    == (0 <= place < @outline.lap()
-      and every it in @fixtures { it.kind is :window | :counter or not @is_at_back(it, place) })
+    == (0 <= place < @outline.lap() and every it in @fixtures {
+      it.kind is :window | :counter | :glass | :heater or not @is_at_back(it, place)
+    })
 
   walls = @outline.walls()
   0 <= place < @outline.perimeter()

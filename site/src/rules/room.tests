@@ -14,9 +14,18 @@ test "with one door, a single stretch goes around all four corners" {
   expect spans(room) == [(:wall, 236, 636)]
 }
 
-test "a window breaks nothing" {
-  room = box_with([Fixture { kind: :window, wall: 1, offset: 8, width: 36 }])
+test "a window, fixed glass or a heater breaks nothing, even in a corner" {
+  kind = each(Kind.window, Kind.glass, Kind.heater)
+  room = box_with([Fixture { kind, wall: 1, offset: each(8, 0), width: 36 }])
   expect spans(room) == [(:wall, 0, 672)]
+}
+
+test "where a corner fixture takes a heater's wall, it's still a break or countertop" {
+  beside = Fixture { kind: each(Kind.glass, Kind.heater), wall: 1, offset: 0, width: 72 }
+  fridge = Fixture { kind: :fridge, wall: 0, offset: 156, width: 36 }
+  expect spans(box_with([beside, fridge])) == [(:wall, 222, 606)]
+  expect spans(box_with([beside, Fixture { ..fridge, kind: :counter }]))
+    == [(:counter, 156, 60), (:wall, 216, 612)]
 }
 
 test "the sample unrolls as it does by hand" {
@@ -140,7 +149,7 @@ fn walk(room: Room) -> List<Surface?> {
   for wall, length in lengths {
     for inch in 0..length {
       here = kinds.get((wall, inch)) else []
-      if here.any(kind => kind is not :window | :counter) {
+      if here.any(kind => kind is not :window | :counter | :glass | :heater) {
         seen.push(none)
       } else {
         seen.push(if here.has(:counter) { :counter } else { :wall })
@@ -207,7 +216,7 @@ test "the odd rooms include the cases that they're for" {
   expect stretches.any(it => it.surface == :counter and it.start + it.length > it.perimeter)
 }
 
-test "only a countertop's appliances, and a window behind it or its sink, can share a wall" {
+test "only a countertop's appliances, and a window behind it, its sink or a heater, can share a wall" {
   var sharing = List<Text>()
   for first in Kind.all {
     for second in Kind.all {
@@ -220,6 +229,6 @@ test "only a countertop's appliances, and a window behind it or its sink, can sh
   }
 
   expect sharing.join(", ")
-    == "window counter, window sink, counter window, counter sink, counter range, counter fridge, "
-      + "sink window, sink counter, range counter, fridge counter"
+    == "window counter, window sink, window heater, counter window, counter sink, counter range, "
+      + "counter fridge, sink window, sink counter, range counter, fridge counter, heater window"
 }

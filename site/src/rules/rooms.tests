@@ -95,3 +95,9 @@ fn odd_fixture(edit rng: Rng, room: Room) -> Fixture {
   kind = if rng.chance(0.3) { Kind.counter } else { Kind.all[rng.below(Kind.all.size)] }
   Fixture { kind, wall, offset, width }
 }
+
+// An odd room that an earlier release could have made.
+pub fn earlier_room(seed: Int) -> Room {
+  room = odd_room(seed)
+  Room(room.outline, room.fixtures.filter(it => it.kind is not :glass | :heater))
+}

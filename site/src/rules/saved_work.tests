@@ -1,4 +1,4 @@
-import ./rooms { corner_fridge_room, odd_room, sheet_with }
+import ./rooms { corner_fridge_room, earlier_room, sheet_with }
 import ./sample { sample_room }
 
 const first_release: [u8] = embed "first_release.json"
@@ -19,7 +19,7 @@ test "a worksheet with an outlet behind a corner fridge opens without that one" 
 test "whatever an earlier release could save opens, with each outlet that's on a stretch" (
   seed: Int,
 ) {
-  room = odd_room(seed)
+  room = earlier_room(seed)
   var outlets = List<Outlet>()
   for index, wall in room.outline.walls() {
     breaks = room.fixtures.filter(it => it.wall == index and it.kind is not :window | :counter)

@@ -43,7 +43,7 @@ pub view RoomDrawing(room: Room, unit: F64) {
   // Countertops go first, since sinks and ranges are set in them.
   for index, fixture in room.fixtures.sorted_by(it => it.kind != :counter) key index {
     <OnWall spot={Spot { wall: @walls[fixture.wall], offset: F64(fixture.offset) }}>
-      <Symbol kind={fixture.kind} width={F64(fixture.width)}/>
+      <Symbol kind={fixture.kind} width={F64(fixture.width)} unit={unit}/>
     </OnWall>
     if fixture.kind.is_break {
       <WallLabel class="fixture-name" spot={middle_of(fixture, @walls)} unit={unit}>

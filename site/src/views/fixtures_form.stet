@@ -51,6 +51,7 @@ view FixtureFields(fixture: Fixture) {
 
 table effect_of(kind: Kind) -> Str {
   :window           => "It doesn't break a stretch."
+  :glass or :heater => "It doesn't break a stretch, but no outlet goes on it."
   :door or :archway => "It ends the stretch on each side."
   :counter          => "In a corner, the wall beside its end is countertop too."
   else              => "It ends the stretch on each side. In a corner, it takes the wall beside it too."

@@ -10,7 +10,7 @@ import ../state/desk
 import ../state/setup
 import ./blueprint { Blueprint, Marker, OnWall, RoomDrawing, label_inset }
 import ./fixtures_form { width_field }
-import ./symbols { wall_thickness }
+import ./symbols { heater_pixels, wall_thickness }
 
 // The view is fitted again after a drag and not during it, or the wall would run from the pointer.
 live frame = Frame.around(desk.before_drag.exercise.room.outline, margin: 112.0)
@@ -115,10 +115,15 @@ view CornerHandle(index: Int, wall: Wall) {
 }
 
 view FixtureHandle(index: Int, fixture: Fixture) {
-  // What's cut into the wall is held by the wall, which leaves a sink under a window free.
+  // What's cut into the wall is held by the wall, which leaves a sink or a heater under a window
+  // free.
   live depth = F64(fixture.kind.depth)
-  live back = if @depth == 0.0 { -wall_thickness - 5.0 } else { 0.0 }
-  live front = if fixture.kind == :door { 24.0 } else { max(@depth, 4.0) }
+  live back = if @depth == 0.0 and fixture.kind != :heater { -wall_thickness - 5.0 } else { 0.0 }
+  live front = match fixture.kind {
+    :door => 24.0
+    :heater => 4.0 + heater_pixels * @unit
+    else => max(@depth, 4.0)
+  }
 
   <OnWall spot={Spot { wall: desk.walls[fixture.wall], offset: F64(fixture.offset) }}>
     <rect

@@ -1,5 +1,6 @@
 import test_tabs { css, open_tab }
-import ../rules/rooms { sheet_with }
+import ../rules/fixture { Fixture }
+import ../rules/rooms { box_with, sheet_with }
 import ../rules/sample { sample_room }
 import ../steps {
   click_plan, enter, hold, load, open_page, point, release, saved_sheet, tab_to, whereabouts,
@@ -126,4 +127,25 @@ test "however the fixtures change, the chosen one stays chosen or else none is" 
 
   expect tab.texts(css(".inspector strong")).join("")
     == if cause == "undoing a slide" { "Door." } else { "" }
+}
+
+test "fixed glass and a baseboard heater are offered, at their usual widths" {
+  tab = open_tab("/")
+  tab.click("Set up")
+  (noun, name, width) = each(("fixed glass", "glass", "36"), ("baseboard heater", "heater", "72"))
+  tab.click("Add {noun}")
+  expect tab.count(css(".symbol-{name}")) == 1 and tab.value("Width") == width
+  expect tab.has_text(css(".summary"), "has 7 stretches")
+}
+
+test "a window and the heater under it can each be picked up" {
+  tab = open_page()
+  window = Fixture { kind: :window, wall: 0, offset: 72, width: 48 }
+  both: List<Fixture> = [window, Fixture { ..window, kind: :heater }]
+  load(tab, sheet_with(box_with(if each(true, false) { both } else { both.reversed() }), []))
+  tab.click("Set up")
+  for (y, label) in [(93, "Window."), (102, "Baseboard heater.")] {
+    click_plan(tab, 180, y)
+    expect tab.texts(css(".inspector strong")) == [label]
+  }
 }

@@ -4,7 +4,10 @@ import ../rules/fixture { Kind }
 
 pub const wall_thickness = 5.0
 
-pub view Symbol(kind: Kind, width: F64) {
+// A heater has no depth, but is drawn this many pixels deep so that it shows beyond the red.
+pub const heater_pixels = 19.0
+
+pub view Symbol(kind: Kind, width: F64, unit: F64) {
   live depth = F64(kind.depth)
 
   <g class="symbol symbol-{kind.name}">
@@ -17,6 +20,15 @@ pub view Symbol(kind: Kind, width: F64) {
       :window => {
         <rect class="glass" y={-wall_thickness} width={width} height={wall_thickness}/>
         <path d="M0 {-wall_thickness / 2.0}H{width}"/>
+      }
+      :glass => <rect class="pane" y={-wall_thickness} width={width} height={wall_thickness}/>
+      :heater => {
+        <rect class="body" width={width} height={heater_pixels * unit}/>
+        <path
+          class="fins"
+          d="M0 {heater_pixels * unit / 2.0}H{width}"
+          stroke-width={heater_pixels * unit}
+        />
       }
       :fireplace => <Fireplace width={width} depth={@depth}/>
       :counter => <rect class="worktop" width={width} height={@depth}/>
