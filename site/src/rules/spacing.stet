@@ -7,20 +7,27 @@ import ./length { longest_entry }
 import ./stretch { Stretch, Surface, are_separate, unroll }
 
 pub const shortest_reach = 6
+pub const widest_clearance = 12
 
 pub type Reach = Int where shortest_reach <= it <= longest_entry
 pub type Minimum = Int where 0 <= it <= longest_entry
+pub type Clearance = Int where 0 <= it <= widest_clearance
 
 // No point may be farther than `reach` from an outlet, on a stretch of `minimum` or longer.
 pub data Rule { reach: Reach, minimum: Minimum }
 pub Rule is Json
 
+// The defaults are what's read for a number that's missing. Earlier saves and links have no
+// clearance, so a new worksheet takes `starting_rules` instead.
 pub data Rules {
   wall: Rule = Rule { reach: 72, minimum: 24 },
   counter: Rule = Rule { reach: 24, minimum: 12 },
+  clearance: Clearance = 0,
 }
 
 pub Rules is Json
+
+pub const starting_rules = Rules { clearance: 3 }
 
 pub fn Rules.on(self, surface: Surface) -> Rule {
   match surface {

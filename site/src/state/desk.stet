@@ -10,7 +10,7 @@ import ../drawing/vector { Vector }
 import ../rules/review { Review }
 import ../rules/sample { sample_room }
 import ../rules/saved_work { SavedWork, read_saved_work }
-import ../rules/spacing { Rules }
+import ../rules/spacing { starting_rules }
 import ../rules/worksheet { Exercise, Worksheet }
 import ./double_click { is_second_half }
 import ./notices
@@ -27,7 +27,7 @@ data Run { part: Part, start: Worksheet }
 // A pointer may wobble by this many pixels during a click without moving anything.
 const wobble = 3.0
 
-const untouched = Worksheet(Exercise { room: sample_room(), rules: Rules {} })
+const untouched = Worksheet(Exercise { room: sample_room(), rules: starting_rules })
 
 live saved = storage.slot(
   "worksheet",

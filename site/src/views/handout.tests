@@ -23,6 +23,7 @@ test "a link carries the room and the rules, and opening it again keeps the appr
   tab = open_tab(address)
   tab.click("Compare with the fewest")
   expect tab.texts(css(".tally dd")) == ["0", "13", "0 of 5"]
+  expect saved_sheet(tab).exercise.rules.clearance == 3
   tab.click("Add an outlet to Wall B")
   tab.visit(address)
   expect tab.count(css(".outlet")) == 1

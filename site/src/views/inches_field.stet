@@ -4,12 +4,19 @@ import ../rules/length { in_words, longest_entry, read_inches }
 // A field that takes inches, and repeats its value in feet.
 //
 // It reads its own text, since a field that's tied to a number only says "This isn't valid."
-pub view InchesField(label: Str, inches: Int, least: Int, id: HtmlName? = none, on.change: Int) {
+pub view InchesField(
+  label: Str,
+  inches: Int,
+  least: Int,
+  most: Int = longest_entry,
+  id: HtmlName? = none,
+  on.change: Int,
+) {
   fn enter(text: Str) {
-    if read_inches(text) is some(entered) and least <= entered <= longest_entry {
+    if read_inches(text) is some(entered) and least <= entered <= most {
       on.change(entered)
     } else {
-      toasts.show("{label}: Enter whole inches, from {least} to {longest_entry}.", kind: :warning)
+      toasts.show("{label}: Enter whole inches, from {least} to {most}.", kind: :warning)
     }
   }
 

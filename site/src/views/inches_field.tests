@@ -3,8 +3,9 @@ import ../steps { enter }
 
 with test_tabs
 
-const rule_fields: List<(Text, Int)> = [
-  ("Wall reach", 6), ("Wall minimum", 0), ("Countertop reach", 6), ("Countertop minimum", 0),
+const rule_fields: List<(Text, Int, Int)> = [
+  ("Wall reach", 6, 600), ("Wall minimum", 0, 600), ("Countertop reach", 6, 600),
+  ("Countertop minimum", 0, 600), ("Clearance", 0, 12),
 ]
 
 // A toast ends with the button that closes it.
@@ -15,17 +16,17 @@ fn warnings(tab: BrowserTab) -> List<Text> {
 test "an instructor whose rule is refused is told what to enter, and keeps the old rule" {
   tab = open_tab("/")
   tab.click("Set up")
-  (field, least) = rule_fields[each(0..4)]
+  (field, least, most) = rule_fields[each(0..5)]
   before = tab.value(field)
-  enter(tab, field, each("{least - 1}", "601", "6 ft", "7.5", "", "9223372036854775807"))
-  expect warnings(tab) == ["{field}: Enter whole inches, from {least} to 600."]
+  enter(tab, field, each("{least - 1}", "{most + 1}", "6 ft", "7.5", "", "9223372036854775807"))
+  expect warnings(tab) == ["{field}: Enter whole inches, from {least} to {most}."]
   expect tab.value(field) == before and tab.is_disabled("Undo")
 }
 
 test "a rule can be either of the numbers that the refusal names" {
   tab = open_tab("/")
-  for (field, least) in rule_fields {
-    for inches in [least, 600] {
+  for (field, least, most) in rule_fields {
+    for inches in [least, most] {
       tab.click("Set up")
       enter(tab, field, "{inches}")
       expect tab.count(css(".toast")) == 0

@@ -1,4 +1,4 @@
-import ../rules/spacing { Rule, Rules, shortest_reach }
+import ../rules/spacing { Rule, Rules, shortest_reach, starting_rules, widest_clearance }
 import ../state/desk
 import ../state/setup
 import ./inches_field { InchesField }
@@ -11,8 +11,8 @@ pub view RulesForm() {
       <h2>"Enter the rules you teach"</h2>
       <button
         class="ghost small"
-        disabled={@rules == Rules {}}
-        on.click={setup.set_rules(Rules {})}
+        disabled={@rules == starting_rules}
+        on.click={setup.set_rules(starting_rules)}
       >
         "Reset rules"
       </button>
@@ -28,10 +28,18 @@ pub view RulesForm() {
         rule={@rules.counter}
         on.change={setup.set_rules(Rules { ..@rules, counter: value })}
       />
+      <InchesField
+        label="Clearance"
+        inches={@rules.clearance}
+        least={0}
+        most={widest_clearance}
+        on.change={setup.set_rules(Rules { ..@rules, clearance: value })}
+      />
     </div>
     <p class="muted">
       "No point may be farther from an outlet than the reach. "
-      "A stretch that's shorter than the minimum needs no outlet."
+      "A stretch that's shorter than the minimum needs no outlet. "
+      "No outlet may be nearer than the clearance to fixed glass, a heater, a corner or a stretch's end."
     </p>
   </section>
 }

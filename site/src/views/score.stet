@@ -16,6 +16,10 @@ pub view Score() {
         <dt>"Countertops"</dt>
         <dd>{summary(@rules.counter)}</dd>
       }
+      <dt>"Clearance"</dt>
+      <dd>
+        "{in_words(@rules.clearance)} from fixed glass, heaters, corners and each stretch's ends"
+      </dd>
     </dl>
     if practice.is_comparing { <Tally/> }
     <div class="row">
