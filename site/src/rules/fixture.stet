@@ -21,6 +21,9 @@ pub Kind is Json
 
 pub fn Kind.noun(self) -> Text { @label.lower_ascii() }
 
+// Its wall has to be served, but can't take an outlet.
+pub fn Kind.bars_outlets(self) -> Bool { self is :glass | :heater }
+
 // Whether the first kind may share a piece of wall with the second, as a sink is set in a
 // countertop.
 table goes_with(kind: Kind, base: Kind) -> Bool {

@@ -91,6 +91,13 @@ pub spec fn Outline.has_nook(self, corner: Int) -> Bool {
     and (at.x - from.x) * (to.x - at.x) + (at.y - from.y) * (to.y - at.y) <= 0
 }
 
+// Whether the walls on the two sides of a corner are out of line.
+pub spec fn Outline.has_turn(self, corner: Int) -> Bool {
+  (from, at, to) =
+    (@corners[@index_before(corner)], @corners[corner], @corners[@index_after(corner)])
+  (at.x - from.x) * (to.y - at.y) != (at.y - from.y) * (to.x - at.x)
+}
+
 // A wall runs from each corner to the next, and they lie end to end on the room's edge.
 pub spec fn Outline.has_walls(self, walls: [Wall]) -> Bool {
   walls.size == @corners.size and every index, wall in walls {

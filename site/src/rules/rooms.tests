@@ -3,7 +3,7 @@ import random { Rng }
 import ./fixture { Fixture, Kind }
 import ./outline { Corner, Outline, corner_at }
 import ./room { Room }
-import ./spacing { Rules }
+import ./spacing { Rule, Rules }
 import ./worksheet { Exercise, Worksheet }
 
 // A generated layout is kept to a size that's quick to review.
@@ -40,6 +40,45 @@ pub fn corner_fridge_room(gap: Size = 0) -> Room {
 pub fn two_door_room() -> Room {
   door = Fixture { kind: :door, wall: 2, offset: 10, width: 32 }
   box_with([door, Fixture { ..door, offset: 150 }])
+}
+
+// The box with a door in each of its top corners. Between them are inches 32 to 159, with a heater.
+pub fn heater_room(offset: Size = 72) -> Room {
+  door = Fixture { kind: :door, wall: 0, offset: 0, width: 32 }
+  box_with([door, Fixture { ..door, offset: 160 }, Fixture { kind: :heater, wall: 0, offset, width: 48 }])
+}
+
+// The box with a countertop along all of its top wall, and a door just past that on the right.
+pub fn long_counter_room() -> Room {
+  box_with([
+    Fixture { kind: :counter, wall: 0, offset: 0, width: 192 },
+    Fixture { kind: :door, wall: 1, offset: 30, width: 32 },
+  ])
+}
+
+// The box with fixed glass from 27 on its top wall, and a door in its bottom wall.
+pub fn glass_room(width: Size) -> Room {
+  box_with([
+    Fixture { kind: :glass, wall: 0, offset: 27, width },
+    Fixture { kind: :door, wall: 2, offset: 80, width: 32 },
+  ])
+}
+
+// The box with a door on its top wall, and fixed glass from that door's edge at 60.
+pub fn sidelight_room(width: Size) -> Room {
+  box_with([
+    Fixture { kind: :door, wall: 0, offset: 24, width: 36 },
+    Fixture { kind: :glass, wall: 0, offset: 60, width },
+  ])
+}
+
+// The box with a foot of countertop from 70 on its top wall, between a range and a fridge.
+pub fn short_counter_room() -> Room {
+  box_with([
+    Fixture { kind: :range, wall: 0, offset: 40, width: 30 },
+    Fixture { kind: :counter, wall: 0, offset: 70, width: 12 },
+    Fixture { kind: :fridge, wall: 0, offset: 82, width: 36 },
+  ])
 }
 
 pub fn sheet_with(room: Room, places: [Int]) -> Worksheet {
@@ -100,4 +139,27 @@ fn odd_fixture(edit rng: Rng, room: Room) -> Fixture {
 pub fn earlier_room(seed: Int) -> Room {
   room = odd_room(seed)
   Room(room.outline, room.fixtures.filter(it => it.kind is not :glass | :heater))
+}
+
+// An odd room with more glass and heaters. One in three has nothing else, so it's one loop.
+pub fn barred_room(seed: Int) -> Room {
+  var rng = random.new(seed)
+  var room = odd_room(rng.below(1 << 48))
+  if rng.below(3) == 0 { room = Room.bare(room.outline) }
+  for _ in 0..rng.below(12) {
+    fixture = Fixture { ..odd_fixture(edit rng, room), kind: [Kind.glass, Kind.heater][rng.below(2)] }
+    room = Room(room.outline, room.fixtures + [fixture]) catch _ { continue }
+  }
+
+  room
+}
+
+// Rules whose reaches are short enough for the runs to matter.
+pub fn odd_rules(seed: Int) -> Rules {
+  var rng = random.new(seed)
+  Rules {
+    wall: Rule { reach: 6 + rng.below([8, 40, 90][rng.below(3)]), minimum: rng.below(40) },
+    counter: Rule { reach: 6 + rng.below(30), minimum: rng.below(20) },
+    clearance: [0, 1, 3, rng.below(13)][rng.below(4)],
+  }
 }

@@ -1,0 +1,143 @@
+// Where outlets are barred on each stretch, and which of those runs take floor outlets.
+import ./room { Room }
+import ./spacing { Clearance, Rules, is_reached, reaches, rule_for }
+import ./stretch { Stretch, are_separate, inch_before, unroll }
+
+// An unbroken part of a stretch where no outlet may go in the wall.
+pub data Run { extent: Stretch, takes_floor: Bool }
+
+// A stretch with its barred runs.
+pub data Strip { stretch: Stretch, runs: List<Run> }
+
+pub fn Strip.is_in_run(self, place: Int) -> Bool { @runs.any(run => run.extent.has(place)) }
+
+pub fn Strip.takes_floor(self, place: Int) -> Bool {
+  @runs.any(run => run.takes_floor and run.extent.has(place))
+}
+
+// An outlet of one kind or the other may go here.
+pub fn Strip.allows(self, place: Int) -> Bool {
+  @stretch.has(place) and not @runs.any(run => not run.takes_floor and run.extent.has(place))
+}
+
+pub fn is_allowed(strips: [Strip], place: Int) -> Bool { strips.any(strip => strip.allows(place)) }
+
+// The claims start from the corners and fixtures, so that they don't share a slip in
+// `obstacles_in`.
+pub spec fn is_barred(room: Room, clearance: Int, stretch: Stretch, place: Int) -> Bool {
+  offset = stretch.offset_of(place)
+  stretch.has(place)
+    and ((not stretch.is_loop() and (offset < clearance or stretch.length - offset < clearance))
+      or is_obstructed(room, clearance, place - stretch.perimeter)
+      or is_obstructed(room, clearance, place)
+      or is_obstructed(room, clearance, place + stretch.perimeter))
+}
+
+// The mark is measured from the first corner, and may be a lap ahead or behind.
+spec fn is_obstructed(room: Room, clearance: Int, mark: Int) -> Bool {
+  (any corner in 0..room.outline.corners.size {
+    room.outline.has_turn(corner) and (mark - room.outline.distance_to(corner)).abs() < clearance
+  })
+    or any it in room.fixtures {
+      along = mark - room.outline.distance_to(it.wall) - it.offset
+      it.kind is :glass | :heater
+        and (0 <= along <= it.width or -clearance < along < it.width + clearance)
+    }
+}
+
+// No place outside the runs can reach this inch.
+spec fn is_stranded(room: Room, rules: Rules, stretch: Stretch, inch: Int) -> Bool {
+  stretch.has(inch) and every place in 0..stretch.perimeter {
+    is_barred(room, rules.clearance, stretch, place)
+      or not reaches(stretch, rule_for(stretch, rules).reach, place, stretch.offset_of(inch))
+  }
+}
+
+// All of the extent is barred, and it stops only where the barring does.
+spec fn is_whole(extent: Stretch, room: Room, clearance: Int, stretch: Stretch) -> Bool {
+  extent.perimeter == stretch.perimeter
+    and (every place in 0..stretch.perimeter {
+      if extent.has(place) { is_barred(room, clearance, stretch, place) }
+    })
+    and (extent.is_loop()
+      or (not is_barred(room, clearance, stretch, inch_before(extent.start, extent.perimeter))
+        and not is_barred(room, clearance, stretch, extent.place_at(extent.length))))
+}
+
+spec fn needs_floor(extent: Stretch, room: Room, rules: Rules, stretch: Stretch) -> Bool {
+  stretch.length >= rule_for(stretch, rules).minimum and any inch in 0..stretch.perimeter {
+    extent.has(inch) and is_stranded(room, rules, stretch, inch)
+  }
+}
+
+// Each barred place is in just one run, and a run takes floor outlets just when it needs them.
+pub spec fn Strip.follows(self, room: Room, rules: Rules) -> Bool {
+  are_separate(@runs.map(run => run.extent))
+    and (every place in 0..@stretch.perimeter {
+      if is_barred(room, rules.clearance, @stretch, place) { @is_in_run(place) }
+    })
+    and every run in @runs {
+      is_whole(run.extent, room, rules.clearance, @stretch)
+        and run.takes_floor == needs_floor(run.extent, room, rules, @stretch)
+    }
+}
+
+pub spec fn are_strips_of(strips: [Strip], room: Room, rules: Rules) -> Bool {
+  room.unrolls_to(strips.map(strip => strip.stretch))
+    and every strip in strips { strip.follows(room, rules) }
+}
+
+pub fn strips_of(room: Room, rules: Rules) -> List<Strip> {
+  claim are_strips_of(result, room, rules)
+
+  obstacles = obstacles_in(room, rules.clearance)
+  room.stretches().map(stretch => strip_of(stretch, obstacles, rules))
+}
+
+// Outlets are barred at the marks that lie strictly between these two.
+data Obstacle { after: Int, before: Int }
+
+fn obstacles_in(room: Room, clearance: Clearance) -> List<Obstacle> {
+  // Even with no clearance, a fixture's own edges are barred.
+  margin = max(clearance, 1)
+  walls = room.outline.walls()
+  corners =
+    room.outline.turns().map(it => Obstacle { after: it - clearance, before: it + clearance })
+  corners + room.fixtures.filter(it => it.kind.bars_outlets()).map(it => {
+    start = walls[it.wall].start
+    Obstacle { after: start + it.offset - margin, before: start + it.end() + margin }
+  })
+}
+
+fn strip_of(stretch: Stretch, obstacles: [Obstacle], rules: Rules) -> Strip {
+  extents = unroll(List.filled_by(stretch.perimeter, place => {
+    if bars(stretch, obstacles, rules.clearance, place) { some(stretch.surface) } else { none }
+  }))
+
+  Strip {
+    stretch,
+    runs: extents.map(extent => Run { extent, takes_floor: is_too_wide(extent, stretch, rules) }),
+  }
+}
+
+fn bars(stretch: Stretch, obstacles: [Obstacle], clearance: Clearance, place: Int) -> Bool {
+  if not stretch.has(place) { return false }
+  (offset, lap) = (stretch.offset_of(place), stretch.perimeter)
+  if not stretch.is_loop() and min(offset, stretch.length - offset) < clearance { return true }
+  obstacles.any(it => it.bars(place - lap) or it.bars(place) or it.bars(place + lap))
+}
+
+fn Obstacle.bars(self, mark: Int) -> Bool { @after < mark < @before }
+
+// No place outside a run reaches farther into it than the two at its sides do.
+fn is_too_wide(extent: Stretch, stretch: Stretch, rules: Rules) -> Bool {
+  if rules.exempts(stretch) { return false }
+  if extent.is_loop() { return true }
+  sides = [inch_before(extent.start, extent.perimeter), extent.place_at(extent.length)]
+  for offset in 0..extent.length {
+    inch = stretch.offset_of(extent.place_at(offset))
+    if not is_reached(stretch, rules.on(stretch.surface).reach, sides, inch) { return true }
+  }
+
+  false
+}
