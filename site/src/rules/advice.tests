@@ -1,5 +1,4 @@
 import random
-import ./answer { model_answer }
 import ./review { Review }
 import ./rooms { Scatter, box_with, corner_fridge_room, odd_room, sheet_with }
 import ./sample { sample_room }
@@ -86,7 +85,7 @@ fn tape_between(finding: Finding, from: Int, to: Int) -> Int {
 test "in any room, the directions change only what differs from the model" (seed: Int) {
   var rng = random.new(seed)
   room = odd_room(seed)
-  copied = model_answer(room.stretches(), Rules {}).filter(_ => rng.chance(0.7))
+  copied = Review(sheet_with(room, [])).model.filter(_ => rng.chance(0.7))
   strays = List.filled_by(rng.below(6), _ => Int(rng.below(room.outline.perimeter())))
   sheet = sheet_with(room, copied + strays.filter(place => room.can_hold(place)))
   for finding in Review(sheet).findings {

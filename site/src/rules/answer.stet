@@ -1,23 +1,28 @@
 // The model answer, and the proof that no passing layout has fewer outlets.
+import ./barring { Strip, is_allowed }
+import ./cover { cover }
 import ./mounting { can_mount, is_mount }
 import ./spacing { Reach, Rules, is_reached, is_served, passes, reaches }
 import ./stretch { Stretch, are_apart, are_separate }
 
 // One outlet serves at most its reach on each side.
-pub fn fewest(stretch: Stretch, rules: Rules) -> Int {
+pub fn fewest_by_length(stretch: Stretch, rules: Rules) -> Int {
   if rules.exempts(stretch) { return 0 }
   stretch.length.ceil_div(2 * rules.on(stretch.surface).reach)
 }
 
 // Cuts a stretch into the fewest even shares, and puts an outlet in the middle of each.
 pub fn spread(stretch: Stretch, rules: Rules) -> List<Int> {
-  claim result.size == fewest(stretch, rules)
-  claim every outlet in result { stretch.has(outlet) and can_mount(stretch, outlet) }
+  claim result.size == fewest_by_length(stretch, rules)
+  claim every outlet in result {
+    stretch.has(outlet) and (outlet != stretch.start or stretch.length == 1 or stretch.is_loop())
+  }
+
   claim is_served(stretch, rules, result)
 
   if rules.exempts(stretch) { return [] }
   spec reach = rules.on(stretch.surface).reach
-  count = fewest(stretch, rules)
+  count = fewest_by_length(stretch, rules)
   var outlets = List<Int>(), served = 0
   for placed in 0..count {
     invariant outlets.size == placed and served >= 0
@@ -37,50 +42,54 @@ pub fn spread(stretch: Stretch, rules: Rules) -> List<Int> {
   outlets
 }
 
-pub fn model_answer(stretches: [Stretch], rules: Rules) -> List<Int> {
-  claim every stretch in stretches { is_served(stretch, rules, result) }
-  claim every outlet in result {
-    any stretch in stretches { stretch.has(outlet) }
+// Each outlet that's on the strip is in an allowed place.
+pub spec fn keeps_to(strip: Strip, outlets: [Int]) -> Bool {
+  every outlet in outlets {
+    if strip.stretch.has(outlet) { strip.allows(outlet) }
   }
+}
 
-  claim every outlet in result { is_mount(stretches, outlet) }
-  claim result.size == stretches.sum(stretch => fewest(stretch, rules))
-  claim if are_separate(stretches) {
-    every stretch in stretches {
-      result.count(outlet => stretch.has(outlet)) == fewest(stretch, rules)
+// No layout of allowed places serves the strip with fewer outlets than this.
+pub spec fn is_fewest(count: Int, strip: Strip, rules: Rules) -> Bool {
+  every outlets: List<Int> {
+    if is_served(strip.stretch, rules, outlets) and keeps_to(strip, outlets) {
+      count <= outlets.count(outlet => strip.stretch.has(outlet))
+    }
+  }
+}
+
+// Spaces the outlets evenly, if that puts none where it's barred.
+fn answer_on(strip: Strip, rules: Rules) -> List<Int> {
+  even = spread(strip.stretch, rules)
+  if even.all(outlet => strip.allows(outlet)) { return even }
+  cover(strip, rules.on(strip.stretch.surface).reach)
+}
+
+pub fn model_answer(strips: [Strip], rules: Rules) -> List<Int> {
+  claim every strip in strips { is_served(strip.stretch, rules, result) }
+  claim every outlet in result { is_mount(strips, outlet) }
+  claim if are_separate(strips.map(strip => strip.stretch)) {
+    every strip in strips {
+      is_fewest(result.count(outlet => strip.stretch.has(outlet)), strip, rules)
     }
   }
 
   var outlets = List<Int>()
-  for stretch in stretches { outlets.extend(spread(stretch, rules)) }
+  for strip in strips { outlets.extend(answer_on(strip, rules)) }
 
   outlets
 }
 
 // `passes` claims to be true just when every stretch is served, as the model answer's are.
-pub proof fn no_passing_layout_has_fewer(stretches: [Stretch], rules: Rules, outlets: [Int]) {
+pub proof fn no_passing_layout_has_fewer(strips: [Strip], rules: Rules, outlets: [Int]) {
+  spec stretches = strips.map(strip => strip.stretch)
+
   require are_separate(stretches)
-  claim if passes(stretches, rules, outlets) returns true
-      and model_answer(stretches, rules) returns model {
+  require every outlet in outlets { is_allowed(strips, outlet) }
+
+  claim if (every stretch in stretches { is_served(stretch, rules, outlets) })
+      and model_answer(strips, rules) returns model {
     outlets.size >= model.size
-  }
-
-  if every stretch in stretches { is_served(stretch, rules, outlets) } {
-    needs_add_up(stretches, rules, outlets, stretches.size)
-  }
-}
-
-// No outlet is on two stretches, so what they each need adds up.
-proof fn needs_add_up(stretches: [Stretch], rules: Rules, outlets: [Int], count: Size) {
-  require are_separate(stretches) and count <= stretches.size
-  require every stretch in stretches { is_served(stretch, rules, outlets) }
-  claim stretches[..count].sum(stretch => fewest(stretch, rules))
-    <= outlets.count(outlet => is_on_first(stretches, count, outlet))
-
-  if count > 0 {
-    needs_add_up(stretches, rules, outlets, count - 1)
-    stretch_needs_its_fewest(stretches[count - 1], rules, outlets)
-    counts_add_up(stretches, outlets, count - 1)
   }
 }
 
@@ -99,7 +108,7 @@ proof fn counts_add_up(stretches: [Stretch], outlets: [Int], last: Size) {
 
 pub proof fn stretch_needs_its_fewest(stretch: Stretch, rules: Rules, outlets: [Int]) {
   require is_served(stretch, rules, outlets)
-  claim fewest(stretch, rules) <= outlets.count(outlet => stretch.has(outlet))
+  claim fewest_by_length(stretch, rules) <= outlets.count(outlet => stretch.has(outlet))
 
   outlets_reach_at_most(stretch, rules.on(stretch.surface).reach, outlets)
 }

@@ -1,4 +1,5 @@
 import ./answer { model_answer }
+import ./barring { strips_of }
 import ./spacing { Rules, passes }
 
 test "an invented room is valid, and has a way in and what its name promises" (
@@ -16,8 +17,9 @@ test "under any rules, the model answer passes and needs its last outlet" (
   seed: Int,
   rules: Rules,
 ) {
-  stretches = invent(style, seed).stretches()
-  var model = model_answer(stretches, rules)
+  room = invent(style, seed)
+  stretches = room.stretches()
+  var model = model_answer(strips_of(room, rules), rules)
   expect passes(stretches, rules, model)
   if model.pop() is not none { expect not passes(stretches, rules, model) }
 }

@@ -1,53 +1,79 @@
 // Where an outlet comes to rest as it's slid along the room's edge.
-import ./stretch { Stretch, are_separate }
+import ./barring { Strip, is_allowed }
+import ./stretch { are_separate }
 
-// An outlet stays an inch clear of each end of its stretch, if there's space to.
-pub fn can_mount(stretch: Stretch, place: Int) -> Bool {
-  stretch.has(place) and (place != stretch.start or stretch.length == 1 or stretch.is_loop())
+// Even with no clearance, an outlet in the wall stays an inch clear of each end of its stretch, if
+// there's space to.
+pub fn can_mount(strip: Strip, place: Int) -> Bool {
+  if not strip.allows(place) { return false }
+  stretch = strip.stretch
+  place != stretch.start
+    or stretch.length == 1
+    or stretch.is_loop()
+    or strip.is_in_run(place)
+    or strip.is_in_run(stretch.place_at(1))
 }
 
-pub spec fn is_mount(stretches: [Stretch], place: Int) -> Bool {
-  any stretch in stretches { can_mount(stretch, place) }
+pub spec fn is_mount(strips: [Strip], place: Int) -> Bool {
+  any strip in strips { can_mount(strip, place) }
 }
 
-// Returns none only if there are no stretches.
-pub fn nearest_mount(stretches: [Stretch], place: Int) -> Int? {
-  claim if result is some(mount) {
-    any stretch in stretches { stretch.has(mount) }
-  }
+// Returns none only if no place is allowed.
+pub fn nearest_mount(strips: [Strip], place: Int) -> Int? {
+  claim if result is some(mount) { is_allowed(strips, mount) }
 
   // An outlet stays just where it's put, if it may go there.
-  claim if are_separate(stretches) and is_mount(stretches, place) { result == place }
+  claim if are_separate(strips.map(it => it.stretch)) and is_mount(strips, place) {
+    result == place
+  }
 
-  perimeter = try stretches.first()?.perimeter
+  perimeter = try strips.first()?.stretch.perimeter
   for away in 0..perimeter {
     for nearby in [place + away, place - away] {
       mount = nearby.floor_mod(perimeter)
-      if stretches.any(stretch => can_mount(stretch, mount)) { return mount }
+      if strips.any(strip => can_mount(strip, mount)) { return mount }
     }
   }
 
   none
 }
 
-// Moves clockwise, or the other way if `inches` is negative, and carries on past any break.
-pub fn slide(stretches: [Stretch], place: Int, inches: Int) -> Int? {
-  claim if result is some(mount) {
-    any stretch in stretches { stretch.has(mount) }
+// Measures along one stretch, whose other end may be just across a doorway.
+pub fn nearest_mount_along(strip: Strip, offset: Int) -> Int? {
+  claim if result is some(mount) { strip.allows(mount) }
+  claim if 0 <= offset < strip.stretch.length and can_mount(strip, strip.stretch.place_at(offset)) {
+    result == strip.stretch.place_at(offset)
   }
+
+  stretch = strip.stretch
+  for away in 0..stretch.length {
+    for nearby in [offset + away, offset - away] {
+      if not stretch.is_loop() and not (0 <= nearby < stretch.length) { continue }
+      mount = stretch.place_at(nearby.floor_mod(stretch.length))
+      if can_mount(strip, mount) { return mount }
+    }
+  }
+
+  none
+}
+
+// Moves clockwise, or the other way if `inches` is negative, and carries on past any break or
+// barred run.
+pub fn slide(strips: [Strip], place: Int, inches: Int) -> Int? {
+  claim if result is some(mount) { is_allowed(strips, mount) }
 
   // It goes just as far as it's asked to, if it may stop there.
-  claim if stretches.first() is some(first) {
-    goal = (place + inches).floor_mod(first.perimeter)
-    if is_mount(stretches, goal) { result == goal }
+  claim if strips.first() is some(first) {
+    goal = (place + inches).floor_mod(first.stretch.perimeter)
+    if is_mount(strips, goal) { result == goal }
   }
 
-  perimeter = try stretches.first()?.perimeter
+  perimeter = try strips.first()?.stretch.perimeter
   for extra in 0..perimeter {
-    invariant extra == 0 or not is_mount(stretches, (place + inches).floor_mod(perimeter))
+    invariant extra == 0 or not is_mount(strips, (place + inches).floor_mod(perimeter))
 
     mount = (place + inches + if inches < 0 { -extra } else { extra }).floor_mod(perimeter)
-    if stretches.any(stretch => can_mount(stretch, mount)) { return mount }
+    if strips.any(strip => can_mount(strip, mount)) { return mount }
   }
 
   none

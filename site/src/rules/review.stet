@@ -1,13 +1,15 @@
 // Marks a worksheet. The page draws its colors from this, and works out its figures from it.
-import ./answer { fewest, model_answer, no_passing_layout_has_fewer, stretch_needs_its_fewest }
+import ./answer { model_answer, no_passing_layout_has_fewer }
+import ./barring { Run, Strip, are_strips_of, strips_of }
 import ./length { in_words }
-import ./mounting { is_mount, nearest_mount }
+import ./mounting { is_mount, nearest_mount, nearest_mount_along }
 import ./room { Room }
 import ./spacing { Rule, Rules, are_the_gaps, gaps, is_served, passes, rule_for }
 import ./stretch { Stretch, inch_before }
 import ./worksheet { Outlet, Worksheet }
 
 pub data Review {
+  strips: List<Strip>,
   stretches: List<Stretch>,
   findings: List<Finding>,
   model: List<Int>,
@@ -19,6 +21,7 @@ pub data Review {
 pub data Finding {
   key letter: Text,
   stretch: Stretch,
+  runs: List<Run>,
   rule: Rule,
   is_exempt: Bool,
   starts_at: Text,
@@ -80,9 +83,9 @@ pub fn Review.new(sheet: Worksheet) -> Review {
     is_served(stretch, sheet.exercise.rules, sheet.places())
   }
 
-  claim if model_answer(result.stretches, sheet.exercise.rules) returns it { result.model == it }
+  claim if model_answer(result.strips, sheet.exercise.rules) returns it { result.model == it }
   claim every stretch in result.stretches { is_served(stretch, sheet.exercise.rules, result.model) }
-  claim every place in result.model { is_mount(result.stretches, place) }
+  claim every place in result.model { is_mount(result.strips, place) }
 
   // An apprentice is never told that they've passed with fewer outlets than the model answer has.
   claim result.placed == sheet.outlets.size
@@ -92,6 +95,7 @@ pub fn Review.new(sheet: Worksheet) -> Review {
   claim result.findings.size == result.stretches.size
   claim every index, finding in result.findings {
     finding.stretch == result.stretches[index]
+      and finding.strip() == result.strips[index]
       and finding.judges(sheet.exercise.rules, sheet.places())
       and are_on_ruler(finding.outlets, finding.stretch, sheet.outlets)
       and are_offsets_of(finding.model, finding.stretch, result.model)
@@ -105,17 +109,16 @@ pub fn Review.new(sheet: Worksheet) -> Review {
     if finding.gaps.is_empty() { finding.outlets.size >= finding.model.size }
   }
 
-  (stretches, rules, places) =
-    (sheet.exercise.room.stretches(), sheet.exercise.rules, sheet.places())
-  model = model_answer(stretches, rules)
+  (rules, places) = (sheet.exercise.rules, sheet.places())
+  strips = strips_of(sheet.exercise.room, rules)
+  stretches = strips.map(strip => strip.stretch)
+  model = model_answer(strips, rules)
   is_passing = passes(stretches, rules, places)
-  proof no_passing_layout_has_fewer(stretches, rules, places)
+  proof no_passing_layout_has_fewer(strips, rules, places)
 
-  findings = List.filled_by(
-    stretches.size,
-    index => inspect(sheet, stretches[index], letter_for(index), model),
-  )
-  Review { stretches, findings, model, placed: places.size, is_passing }
+  findings =
+    List.filled_by(stretches.size, index => inspect(sheet, strips[index], letter_for(index), model))
+  Review { strips, stretches, findings, model, placed: places.size, is_passing }
 }
 
 // An apprentice who puts an outlet where the model has one isn't refused, and it stays just there,
@@ -123,9 +126,11 @@ pub fn Review.new(sheet: Worksheet) -> Review {
 pub proof fn the_model_can_be_copied(sheet: Worksheet, place: Int) {
   claim if Review(sheet) returns review and review.model.has(place) {
     sheet.exercise.room.break_at(place) is none
-      and nearest_mount(review.stretches, place) == place
-      and every stretch in review.stretches {
-        if stretch.has(place) { nearest_mount([stretch], place) == place }
+      and nearest_mount(review.strips, place) == place
+      and every strip in review.strips {
+        if strip.stretch.has(place) {
+          nearest_mount_along(strip, strip.stretch.offset_of(place)) == place
+        }
       }
   }
 }
@@ -142,26 +147,21 @@ pub proof fn no_outlet_is_hidden(sheet: Worksheet, place: Int) {
   }
 }
 
-fn inspect(sheet: Worksheet, stretch: Stretch, letter: Str, model: [Int]) -> Finding {
-  claim result.stretch == stretch
+fn inspect(sheet: Worksheet, strip: Strip, letter: Str, model: [Int]) -> Finding {
+  claim result.strip() == strip
   claim result.judges(sheet.exercise.rules, sheet.places())
-  claim are_on_ruler(result.outlets, stretch, sheet.outlets)
-  claim are_offsets_of(result.model, stretch, model)
-  claim if result.gaps.is_empty() { result.outlets.size >= fewest(stretch, sheet.exercise.rules) }
+  claim are_on_ruler(result.outlets, strip.stretch, sheet.outlets)
+  claim are_offsets_of(result.model, strip.stretch, model)
 
   (room, rules, places) = (sheet.exercise.room, sheet.exercise.rules, sheet.places())
-  prove if is_served(stretch, rules, places) {
-    fewest(stretch, rules) <= places.count(place => stretch.has(place))
-  } by {
-    stretch_needs_its_fewest(stretch, rules, places)
-  }
-
+  stretch = strip.stretch
   corners = room.outline.turns()
   (first, last) = landmarks(room, stretch)
   marks = if first == last { some(("{letter}1", "{letter}2")) } else { none }
   Finding {
     letter,
     stretch,
+    runs: strip.runs,
     rule: rules.on(stretch.surface),
     is_exempt: rules.exempts(stretch),
     starts_at: marks.map(it => "{first} at {it.0}") else first,
@@ -218,6 +218,8 @@ pub fn Review.whereabouts(self, place: Int) -> Text {
   finding = @finding_at(place) else return "on no stretch"
   "on {finding.name()}, {in_words(finding.stretch.offset_of(place))} from {finding.starts_at}"
 }
+
+pub fn Finding.strip(self) -> Strip { Strip { stretch: @stretch, runs: @runs } }
 
 pub fn Finding.inches_too_far(self) -> Int { @gaps.sum(gap => Int(gap.length)) }
 

@@ -45,7 +45,11 @@ pub fn two_door_room() -> Room {
 // The box with a door in each of its top corners. Between them are inches 32 to 159, with a heater.
 pub fn heater_room(offset: Size = 72) -> Room {
   door = Fixture { kind: :door, wall: 0, offset: 0, width: 32 }
-  box_with([door, Fixture { ..door, offset: 160 }, Fixture { kind: :heater, wall: 0, offset, width: 48 }])
+  box_with([
+    door,
+    Fixture { ..door, offset: 160 },
+    Fixture { kind: :heater, wall: 0, offset, width: 48 },
+  ])
 }
 
 // The box with a countertop along all of its top wall, and a door just past that on the right.
@@ -147,7 +151,11 @@ pub fn barred_room(seed: Int) -> Room {
   var room = odd_room(rng.below(1 << 48))
   if rng.below(3) == 0 { room = Room.bare(room.outline) }
   for _ in 0..rng.below(12) {
-    fixture = Fixture { ..odd_fixture(edit rng, room), kind: [Kind.glass, Kind.heater][rng.below(2)] }
+    fixture = Fixture {
+      ..odd_fixture(edit rng, room),
+      kind: [Kind.glass, Kind.heater][rng.below(2)],
+    }
+
     room = Room(room.outline, room.fixtures + [fixture]) catch _ { continue }
   }
 

@@ -12,7 +12,7 @@ test "the arrows slide an outlet, and hop over the archway" {
   tab.press("right")
   expect whereabouts(tab, 1) == "on Wall E, 2 ft 10 in from the archway"
   for _ in 0..3 { tab.press("shift+left") }
-  expect whereabouts(tab, 1) == "on Wall D, 8 ft 5 in from the door"
+  expect whereabouts(tab, 1) == "on Wall D, 8 ft 3 in from the door"
 }
 
 test "a held key is one step to undo" {

@@ -1,9 +1,8 @@
 // What an apprentice does: placing, sliding and removing outlets.
 import widgets/toasts
 import ../rules/measure { measures }
-import ../rules/mounting { nearest_mount, slide }
+import ../rules/mounting { nearest_mount, nearest_mount_along, slide }
 import ../rules/review { Finding }
-import ../rules/stretch { Stretch }
 import ../rules/worksheet { Exercise, Outlet, Worksheet }
 import ./desk
 
@@ -26,20 +25,20 @@ pub fn toggle_comparing() {
   @revealed = if @is_comparing { none } else { desk.sheet.exercise }
 }
 
-// Adds an outlet on one of the stretches, and keeps hold of it until the pointer is let go.
-pub fn place_and_grab(event: PointerEvent, stretches: [Stretch], place: Int) {
+// Adds an outlet, and keeps hold of it until the pointer is let go.
+pub fn place_and_grab(event: PointerEvent, mount: Int?) {
   var next = copy desk.sheet
-  number = next.add_outlet(nearest_mount(stretches, place) else return)
+  number = next.add_outlet(mount else return)
   choose(number)
   desk.begin_drag(event, :outlet(number), next)
 }
 
-// Adds an outlet halfway along the longest part of a stretch that has none.
+// Adds an outlet halfway along the longest part of a stretch that has none, or as near as is allowed.
 pub fn add_to(finding: Finding) {
-  stretch = finding.stretch
   longest = measures(finding).max_by(measure => measure.length) else return
+  halfway = (longest.offset + longest.length / 2) % finding.stretch.length
   var next = copy desk.sheet
-  choose(next.add_outlet(stretch.place_at((longest.offset + longest.length / 2) % stretch.length)))
+  choose(next.add_outlet(nearest_mount_along(finding.strip(), halfway) else return))
   desk.commit(next)
 }
 
@@ -47,7 +46,7 @@ pub fn press_wall(event: PointerEvent, place: Int) {
   if desk.room.break_at(place) is some(kind) {
     toasts.show("An outlet can't go where the {kind.noun()} is.")
   } else {
-    place_and_grab(event, desk.review.stretches, place)
+    place_and_grab(event, nearest_mount(desk.review.strips, place))
   }
 }
 
@@ -57,17 +56,17 @@ pub fn grab(event: PointerEvent, number: Int) {
   desk.begin_drag(event, :outlet(number), desk.sheet)
 }
 
-pub fn drag_to(event: PointerEvent, stretches: [Stretch], place: Int) {
+pub fn drag_to(event: PointerEvent, mount: Int?) {
   some(:outlet(number)) = desk.follow(event) else return
   var next = copy desk.sheet
-  next.move_outlet(number, nearest_mount(stretches, place) else return)
+  next.move_outlet(number, mount else return)
   desk.preview(next)
 }
 
 pub fn slide_chosen(inches: Int, is_repeat: Bool = false) {
   outlet = @chosen else return
   var next = copy desk.sheet
-  next.move_outlet(outlet.number, slide(desk.review.stretches, outlet.place, inches) else return)
+  next.move_outlet(outlet.number, slide(desk.review.strips, outlet.place, inches) else return)
   desk.nudge(:outlet(outlet.number), next, is_repeat)
 }
 

@@ -2,6 +2,7 @@
 import random
 import test_tabs { css, open_tab }
 import ../rules/answer { model_answer }
+import ../rules/barring { strips_of }
 import ../rules/length { in_words }
 import ../rules/rooms { odd_room, sheet_with }
 import ../rules/spacing { Rule, Rules }
@@ -20,7 +21,7 @@ fn attempt(seed: Int) -> Worksheet {
     counter: Rule { reach: 6 + rng.below(30), minimum: rng.below(20) },
   }
 
-  var places = model_answer(room.stretches(), rules)
+  var places = model_answer(strips_of(room, rules), rules)
   for _ in 0..rng.below(3) { _ = places.pop() }
   for _ in 0..rng.below(3) { places.push(rng.below(room.outline.perimeter())) }
   var sheet = sheet_with(room, places.filter(place => room.can_hold(place)))

@@ -3,6 +3,7 @@ import ../drawing/frame { Frame }
 import ../drawing/hold { Hold }
 import ../drawing/trace { Spot, nearest_spot, path_along, spot_at }
 import ../drawing/vector { svg_points }
+import ../rules/mounting { nearest_mount }
 import ../rules/review { Finding }
 import ../rules/stretch { Stretch }
 import ../rules/worksheet { Outlet }
@@ -72,7 +73,7 @@ fn move(event: PointerEvent) {
   @hovered = if desk.is_dragging { none } else { wall_under(event)?.place() }
   aim = @last_hold?.aim(@frame.point_under(event)) else return
   spot = nearest_spot(desk.walls, aim)
-  practice.drag_to(event, desk.review.stretches, spot.place())
+  practice.drag_to(event, nearest_mount(desk.review.strips, spot.place()))
 }
 
 // Gaps are wider as well as red, for someone who can't tell red from green.

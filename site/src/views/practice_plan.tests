@@ -44,12 +44,12 @@ test "a drag goes around a corner, stops short of the fireplace, and is one step
   point(tab, 380, 100)
   expect whereabouts(tab, 1) == "on Wall B, 15 ft 4 in from the countertop"
   release(tab, 380, 150)
-  expect whereabouts(tab, 1) == "on Wall B, 18 ft 5 in from the countertop"
+  expect whereabouts(tab, 1) == "on Wall B, 18 ft 3 in from the countertop"
   tab.click("Undo")
   expect whereabouts(tab, 1) == "on Wall B, 11 ft from the countertop"
   tab.click("Redo")
   tab.reload()
-  expect whereabouts(tab, 1) == "on Wall B, 18 ft 5 in from the countertop"
+  expect whereabouts(tab, 1) == "on Wall B, 18 ft 3 in from the countertop"
 }
 
 test "a second click on an outlet doesn't add another, and its buttons slide and remove it" {

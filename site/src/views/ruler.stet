@@ -2,6 +2,7 @@
 import ../drawing/vector { whole }
 import ../rules/length { in_marks }
 import ../rules/measure { measures, pieces }
+import ../rules/mounting { nearest_mount_along }
 import ../rules/review { Finding }
 import ../rules/stretch { Stretch }
 import ../state/desk
@@ -15,8 +16,8 @@ pub view Ruler(finding: Finding, share: F64) {
     class="ruler"
     aria-hidden="true"
     style.width="{100.0 * share}%"
-    on.pointerdown={press(event, @stretch)}
-    on.pointermove={practice.drag_to(event, [@stretch], place_under(event, @stretch))}
+    on.pointerdown={press(event, finding)}
+    on.pointermove={practice.drag_to(event, mount_under(event, finding))}
     on.pointerup={desk.end_drag(event)}
     on.pointercancel={desk.cancel_drag()}
   >
@@ -88,13 +89,14 @@ view ModelLane(finding: Finding) {
 
 fn percent(inches: Int, stretch: Stretch) -> F64 { F64(100 * inches) / F64(stretch.length) }
 
-fn place_under(event: PointerEvent, stretch: Stretch) -> Int {
-  offset = whole(event.x / event.width * F64(stretch.length))
-  stretch.place_at(offset.clamp(0, stretch.length - 1))
+fn offset_under(event: PointerEvent, stretch: Stretch) -> Int {
+  whole(event.x / event.width * F64(stretch.length)).clamp(0, stretch.length - 1)
 }
 
-fn press(event: PointerEvent, stretch: Stretch) {
-  if desk.can_begin_drag(event) {
-    practice.place_and_grab(event, [stretch], place_under(event, stretch))
-  }
+fn mount_under(event: PointerEvent, finding: Finding) -> Int? {
+  nearest_mount_along(finding.strip(), offset_under(event, finding.stretch))
+}
+
+fn press(event: PointerEvent, finding: Finding) {
+  if desk.can_begin_drag(event) { practice.place_and_grab(event, mount_under(event, finding)) }
 }

@@ -80,7 +80,7 @@ test "an outlet that's dragged along a ruler can pass another, and stays on its 
   point_along_wall_c(tab, 120.0)
   point_along_wall_c(tab, 215.0)
   tab.pointer_up()
-  expect whereabouts(tab, 2) == "on Wall C, 15 ft 11 in from the fireplace"
+  expect whereabouts(tab, 2) == "on Wall C, 15 ft 9 in from the fireplace"
   expect tab.texts(css(".peg")) == ["1", "2"]
 }
 
