@@ -4,7 +4,7 @@ import ../rules/invent { Style, invent }
 import ../rules/outline { Outline }
 import ../rules/remodel { remodeled }
 import ../rules/review { Review }
-import ../rules/rooms { corner_fridge_room, cut_box_with, odd_room, sheet_with }
+import ../rules/rooms { corner_fridge_room, cut_box_with, odd_room, sheet_trying, sheet_with }
 import ./trace { Spot, spot_at }
 
 test "any drag is refused, or leaves every outlet on a stretch" (
@@ -18,7 +18,7 @@ test "any drag is refused, or leaves every outlet on a stretch" (
   (fixture, wall) = (Int(part) % room.fixtures.size, Int(part) % room.outline.corners.size)
   from = Vector.to(room.outline.corners[wall])
   to = from.plus(Vector { x: F64(x), y: F64(y) }.times(2.5))
-  sheet = sheet_with(room, room.stretches().map(stretch => Int(stretch.start)))
+  sheet = sheet_trying(room, room.stretches().map(stretch => Int(stretch.start)))
   handles: List<Handle> = [
     :fixture(fixture),
     :left_end(fixture),
@@ -38,8 +38,8 @@ test "reshaping a room leaves the outlets on its other walls where they were" (s
   room = odd_room(seed)
   walls = room.outline.walls()
   ends = room.stretches().flat_map(it => [it.place_at(0), it.place_at(it.length - 1)])
-  corners = walls.map(wall => Int(wall.start)).filter(place => room.can_hold(place))
-  sheet = sheet_with(room, ends + corners)
+  corners = walls.map(wall => Int(wall.start))
+  sheet = sheet_trying(room, ends + corners)
   index = rng.below(walls.size)
   pull = Vector { x: F64(rng.below(49) - 24), y: F64(rng.below(49) - 24) }
   for handle in [Handle.wall(index), Handle.corner(index)] {
@@ -50,11 +50,12 @@ test "reshaping a room leaves the outlets on its other walls where they were" (s
       same = new_walls.first_where(it => (it.from, it.to) == (before.wall.from, before.wall.to))
         else continue
 
-      // The change may have put a fixture of the next wall into the corner.
+      // The change may have put a fixture of the next wall into the corner, or barred the place.
       place = Spot { ..before, wall: same }.place()
       is_hidden = changed.is_unoccupied(place) and changed.break_at(place) is not none
+      is_barred = next.strips.any(it => it.is_in_run(place) and not it.takes_floor(place))
       expect next.outlet(outlet.number).map(it => spot_at(new_walls, it.place).point())
-        == if is_hidden { none } else { some(before.point()) }
+        == if is_hidden or is_barred { none } else { some(before.point()) }
     }
   }
 }
@@ -111,13 +112,14 @@ test "whatever is on a pushed wall goes straight across, if the wall is still th
   (wall, moved) = (room.outline.walls()[index], changed.outline.walls()[index])
 
   places = List.filled_by(8, _ => wall.start + rng.below(wall.length))
-  sheet = sheet_with(room, places.filter(place => room.can_hold(place)))
+  sheet = sheet_trying(room, places)
+  next = remodeled(sheet, changed)
   for outlet in sheet.outlets {
     offset = straight_across(wall, outlet.place - wall.start, moved)
-    match remodeled(sheet, changed).outlet(outlet.number) {
+    match next.outlet(outlet.number) {
       some(kept) => expect (kept.place - moved.start - offset).abs() <= 1
       none => expect [offset - 1, offset, offset + 1].any(
-        it => not (0 <= it < moved.length and changed.can_hold(moved.start + it))
+        it => not (0 <= it < moved.length and next.allows(moved.start + it))
       )
     }
   }

@@ -1,6 +1,6 @@
 import random
 import ./review { Review }
-import ./rooms { Scatter, box_with, corner_fridge_room, odd_room, sheet_with }
+import ./rooms { Scatter, box_with, corner_fridge_room, odd_room, sheet_trying, sheet_with }
 import ./sample { sample_room }
 
 // Wall C starts at 414, turns its corner after 78 inches and is 192 long. The model has 48 and 144.
@@ -87,7 +87,7 @@ test "in any room, the directions change only what differs from the model" (seed
   room = odd_room(seed)
   copied = Review(sheet_with(room, [])).model.filter(_ => rng.chance(0.7))
   strays = List.filled_by(rng.below(6), _ => Int(rng.below(room.outline.perimeter())))
-  sheet = sheet_with(room, copied + strays.filter(place => room.can_hold(place)))
+  sheet = sheet_trying(room, copied + strays)
   for finding in Review(sheet).findings {
     var offsets = Map.of(finding.outlets, it => (it.number, it.offset)), added = List<Int>()
     right = finding.model.count(offset => offsets.values().has(offset))

@@ -2,8 +2,8 @@ import ./barring { strips_of }
 import ./fixture { Fixture }
 import ./room { Room }
 import ./rooms {
-  barred_room, glass_room, heater_room, long_counter_room, odd_rules, room_with, short_counter_room,
-  sidelight_room,
+  barred_room, fewest_by_search, glass_room, heater_room, long_counter_room, odd_rules, room_with,
+  short_counter_room, sidelight_room,
 }
 import ./spacing { Rule, passes, starting_rules }
 
@@ -65,30 +65,6 @@ test "the model uses floor outlets just where they're allowed" {
   expect model_of(sidelight_room(69)).has(132)
   expect model_of(sidelight_room(69)).size == 5 and model_of(sidelight_room(70)).size == 5
   expect model_of(short_counter_room(), rules: Rules { clearance: each(6, 7) }).has(76)
-}
-
-// A plain model. For each place of the first outlet, it finds the fewest that get to each later
-// one.
-fn fewest_by_search(strip: Strip, rule: Rule) -> Int? {
-  (length, reach, is_loop) = (Int(strip.stretch.length), Int(rule.reach), strip.stretch.is_loop())
-  if length < rule.minimum { return 0 }
-  offsets =
-    List.filled_by(length, at => Int(at)).filter(at => strip.allows(strip.stretch.place_at(at)))
-  var counts = List<Int>()
-  for first in offsets.filter(at => at <= if is_loop { 2 * reach } else { reach }) {
-    var level: List<Int> = [first], count = 1
-    while level.last() is some(last) {
-      if last + reach >= if is_loop { first + length - reach } else { length } {
-        counts.push(count)
-        break
-      }
-
-      level = offsets.filter(at => last < at <= last + 2 * reach)
-      count += 1
-    }
-  }
-
-  counts.min()
 }
 
 test "in any room the model passes, can be copied, and has as few as a search finds" (seed: Int) {

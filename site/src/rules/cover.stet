@@ -17,8 +17,8 @@ pub fn cover(strip: Strip, reach: Reach) -> List<Int> {
   best else panic("floor outlets put every inch in reach")
 }
 
-// Puts each outlet as far on as it can go and still reach the first inch that isn't served. A loop's
-// first outlet is at its start, and serves its last inches too.
+// Puts each outlet as far on as it can go and still reach the first inch that isn't served. A
+// loop's first outlet is at its start, and serves its last inches too.
 fn sweep(strip: Strip, reach: Reach) -> List<Int> {
   stretch = strip.stretch
   margin = if stretch.is_loop() { Int(reach) } else { 0 }

@@ -2,7 +2,7 @@
 import ./fixture { Fixture, Kind, Offset, Width }
 import ./outline { Corner, Outline, Wall }
 import ./room { Misfit, Room }
-import ./worksheet { Outlet, Worksheet }
+import ./worksheet { Exercise, Outlet, Worksheet }
 
 pub fn add_fixture(room: Room, kind: Kind) -> Room {
   // A countertop can be cut down to fit a small room.
@@ -105,18 +105,18 @@ fn carry(offset: Int, before: Wall, after: Wall) -> Int {
 pub fn remodeled(sheet: Worksheet, room: Room) -> Worksheet {
   claim result.exercise.room == room and result.exercise.rules == sheet.exercise.rules
 
-  // If only fixtures changed, an outlet stays just where it was, unless one of them covers it.
+  // If only fixtures changed, an outlet stays just where it was, unless one of them bars its place.
   claim if room.outline == sheet.exercise.room.outline {
-    result.outlets == sheet.outlets.filter(outlet => room.has_surface(outlet.place))
+    result.outlets == sheet.outlets.filter(outlet => result.allows(outlet.place))
   }
 
-  var kept = List<Outlet>()
+  var carried = List<Outlet>()
   for outlet in sheet.outlets {
     place = carry_place(outlet.place, sheet.exercise.room.outline, room.outline) else continue
-    if room.can_hold(place) { kept.push(Outlet { ..outlet, place }) }
+    carried.push(Outlet { ..outlet, place })
   }
 
-  sheet.moved_to(room, kept)
+  Worksheet.keeping(Exercise { ..sheet.exercise, room }, carried)
 }
 
 // Returns none if the place's wall has become too short for it.

@@ -1,5 +1,6 @@
 import ./outline { Flaw, corner_at }
-import ./rooms { box_with, sheet_with }
+import ./rooms { box_with, glass_room, sheet_with }
+import ./spacing { starting_rules }
 
 const door = Fixture { kind: :door, wall: 0, offset: 60, width: 36 }
 
@@ -57,4 +58,15 @@ test "a point goes straight across to a slanted wall, even one that has become v
   before = Wall { from: corner_at(476, 200), to: corner_at(447, 249), start: 0, length: 57 }
   after = Wall { from: corner_at(478, 257), to: corner_at(475, 262), start: 0, length: 6 }
   expect carry(51, before, after) == 3
+}
+
+test "a change to the room removes just the outlets whose places it bars" {
+  sheet = sheet_with(box_with([]), [57, 58, 98, 99], rules: starting_rules)
+  kind = each(Kind.door, Kind.heater, Kind.glass)
+  expect remodeled(sheet, box_with([Fixture { ..door, kind }])).places() == [57, 99]
+
+  // A floor outlet stays while its run takes them, and becomes an ordinary one if the run goes.
+  floored = sheet_with(glass_room(139), [96], rules: starting_rules)
+  expect [150, 138, 30].map(width => remodeled(floored, glass_room(width)).outlets.size)
+    == [1, 0, 1]
 }

@@ -1,6 +1,6 @@
 // Marks a worksheet. The page draws its colors from this, and works out its figures from it.
 import ./answer { model_answer, no_passing_layout_has_fewer }
-import ./barring { Run, Strip, are_strips_of, strips_of }
+import ./barring { Run, Strip }
 import ./length { in_words }
 import ./mounting { is_mount, nearest_mount, nearest_mount_along }
 import ./room { Room }
@@ -9,7 +9,6 @@ import ./stretch { Stretch, inch_before }
 import ./worksheet { Outlet, Worksheet }
 
 pub data Review {
-  strips: List<Strip>,
   stretches: List<Stretch>,
   findings: List<Finding>,
   model: List<Int>,
@@ -83,9 +82,9 @@ pub fn Review.new(sheet: Worksheet) -> Review {
     is_served(stretch, sheet.exercise.rules, sheet.places())
   }
 
-  claim if model_answer(result.strips, sheet.exercise.rules) returns it { result.model == it }
+  claim if model_answer(sheet.strips, sheet.exercise.rules) returns it { result.model == it }
   claim every stretch in result.stretches { is_served(stretch, sheet.exercise.rules, result.model) }
-  claim every place in result.model { is_mount(result.strips, place) }
+  claim every place in result.model { is_mount(sheet.strips, place) }
 
   // An apprentice is never told that they've passed with fewer outlets than the model answer has.
   claim result.placed == sheet.outlets.size
@@ -95,7 +94,7 @@ pub fn Review.new(sheet: Worksheet) -> Review {
   claim result.findings.size == result.stretches.size
   claim every index, finding in result.findings {
     finding.stretch == result.stretches[index]
-      and finding.strip() == result.strips[index]
+      and finding.strip() == sheet.strips[index]
       and finding.judges(sheet.exercise.rules, sheet.places())
       and are_on_ruler(finding.outlets, finding.stretch, sheet.outlets)
       and are_offsets_of(finding.model, finding.stretch, result.model)
@@ -109,8 +108,7 @@ pub fn Review.new(sheet: Worksheet) -> Review {
     if finding.gaps.is_empty() { finding.outlets.size >= finding.model.size }
   }
 
-  (rules, places) = (sheet.exercise.rules, sheet.places())
-  strips = strips_of(sheet.exercise.room, rules)
+  (strips, rules, places) = (sheet.strips, sheet.exercise.rules, sheet.places())
   stretches = strips.map(strip => strip.stretch)
   model = model_answer(strips, rules)
   is_passing = passes(stretches, rules, places)
@@ -118,7 +116,7 @@ pub fn Review.new(sheet: Worksheet) -> Review {
 
   findings =
     List.filled_by(stretches.size, index => inspect(sheet, strips[index], letter_for(index), model))
-  Review { strips, stretches, findings, model, placed: places.size, is_passing }
+  Review { stretches, findings, model, placed: places.size, is_passing }
 }
 
 // An apprentice who puts an outlet where the model has one isn't refused, and it stays just there,
@@ -126,8 +124,8 @@ pub fn Review.new(sheet: Worksheet) -> Review {
 pub proof fn the_model_can_be_copied(sheet: Worksheet, place: Int) {
   claim if Review(sheet) returns review and review.model.has(place) {
     sheet.exercise.room.break_at(place) is none
-      and nearest_mount(review.strips, place) == place
-      and every strip in review.strips {
+      and nearest_mount(sheet.strips, place) == place
+      and every strip in sheet.strips {
         if strip.stretch.has(place) {
           nearest_mount_along(strip, strip.stretch.offset_of(place)) == place
         }

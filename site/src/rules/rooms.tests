@@ -1,5 +1,6 @@
 // Rooms that several files' tests share.
 import random { Rng }
+import ./barring { Strip }
 import ./fixture { Fixture, Kind }
 import ./outline { Corner, Outline, corner_at }
 import ./room { Room }
@@ -85,9 +86,20 @@ pub fn short_counter_room() -> Room {
   ])
 }
 
-pub fn sheet_with(room: Room, places: [Int]) -> Worksheet {
-  var sheet = Worksheet(Exercise { room, rules: Rules {} })
+// Unless rules are given, there's no clearance.
+pub fn sheet_with(room: Room, places: [Int], rules: Rules = Rules {}) -> Worksheet {
+  var sheet = Worksheet(Exercise { room, rules })
   for place in places { _ = sheet.add_outlet(place) }
+  sheet
+}
+
+// Leaves out the places that aren't allowed.
+pub fn sheet_trying(room: Room, places: [Int], rules: Rules = Rules {}) -> Worksheet {
+  var sheet = sheet_with(room, [], rules: rules)
+  for place in places {
+    if sheet.allows(place) { _ = sheet.add_outlet(place) }
+  }
+
   sheet
 }
 
@@ -170,4 +182,28 @@ pub fn odd_rules(seed: Int) -> Rules {
     counter: Rule { reach: 6 + rng.below(30), minimum: rng.below(20) },
     clearance: [0, 1, 3, rng.below(13)][rng.below(4)],
   }
+}
+
+// A plain model. For each place of the first outlet, it finds the fewest that get to each later
+// one.
+pub fn fewest_by_search(strip: Strip, rule: Rule) -> Int? {
+  (length, reach, is_loop) = (Int(strip.stretch.length), Int(rule.reach), strip.stretch.is_loop())
+  if length < rule.minimum { return 0 }
+  offsets =
+    List.filled_by(length, at => Int(at)).filter(at => strip.allows(strip.stretch.place_at(at)))
+  var counts = List<Int>()
+  for first in offsets.filter(at => at <= if is_loop { 2 * reach } else { reach }) {
+    var level: List<Int> = [first], count = 1
+    while level.last() is some(last) {
+      if last + reach >= if is_loop { first + length - reach } else { length } {
+        counts.push(count)
+        break
+      }
+
+      level = offsets.filter(at => last < at <= last + 2 * reach)
+      count += 1
+    }
+  }
+
+  counts.min()
 }

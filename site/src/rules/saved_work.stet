@@ -17,13 +17,12 @@ pub fn SavedWork.new(sheet: Worksheet) -> SavedWork {
   SavedWork { exercise: sheet.exercise, outlets: sheet.outlets }
 }
 
-// Leaves out any outlet that's behind a corner fixture.
+// Leaves out any outlet that's behind a corner fixture, or that a hand has put in a barred run.
 pub fn SavedWork.opened(self) -> Worksheet {
   claim result.exercise == @exercise
-  claim result.outlets == @outlets.filter(outlet => @exercise.room.has_surface(outlet.place))
+  claim result.outlets == @outlets.filter(outlet => result.allows(outlet.place))
 
-  room = @exercise.room
-  Worksheet(@exercise).moved_to(room, @outlets.filter(outlet => room.can_hold(outlet.place)))
+  Worksheet.keeping(@exercise, @outlets)
 }
 
 pub fn read_saved_work(text: Str) -> SavedWork? { json.try_decode<SavedWork>(text) }

@@ -1,5 +1,6 @@
 // All that the page saves: the instructor's exercise, and the apprentice's outlets.
 import json { Json }
+import ./barring { Strip, are_strips_of, is_allowed, strips_of }
 import ./room { Room }
 import ./spacing { Rules }
 
@@ -9,9 +10,17 @@ pub Exercise is Json
 pub data Outlet { key number: Int, place: Int }
 pub Outlet is Json
 
-// No outlet is in a doorway or off the room's edge, and no two share a number.
-pub type Worksheet { pub readonly exercise: Exercise, pub readonly outlets: List<Outlet> = [] }
-  claim every outlet in @outlets { @exercise.room.can_hold(outlet.place) }
+// No outlet is in a doorway, off the room's edge or in a barred run that takes no floor outlets,
+// and no two share a number. `strips` follows from the exercise, and is kept since each move needs
+// it.
+pub type Worksheet {
+  pub readonly exercise: Exercise,
+  pub readonly strips: List<Strip>,
+  pub readonly outlets: List<Outlet>,
+}
+  claim are_strips_of(@strips, @exercise.room, @exercise.rules)
+  claim if strips_of(@exercise.room, @exercise.rules) returns strips { @strips == strips }
+  claim every outlet in @outlets { is_allowed(@strips, outlet.place) }
   claim have_own_numbers(@outlets)
 
 pub spec fn have_own_numbers(outlets: [Outlet]) -> Bool {
@@ -20,7 +29,23 @@ pub spec fn have_own_numbers(outlets: [Outlet]) -> Bool {
   }
 }
 
-pub fn Worksheet.new(exercise: Exercise) -> Worksheet { Worksheet { exercise } }
+pub fn Worksheet.new(exercise: Exercise) -> Worksheet { Worksheet.keeping(exercise, []) }
+
+// Keeps whichever of the outlets the exercise allows.
+pub fn Worksheet.keeping(exercise: Exercise, outlets: [Outlet]) -> Worksheet {
+  proved require have_own_numbers(outlets)
+  claim result.exercise == exercise
+  claim result.outlets == outlets.filter(outlet => result.allows(outlet.place))
+
+  strips = strips_of(exercise.room, exercise.rules)
+  Worksheet {
+    exercise,
+    strips,
+    outlets: outlets.filter(outlet => is_allowed(strips, outlet.place)),
+  }
+}
+
+pub fn Worksheet.allows(self, place: Int) -> Bool { is_allowed(@strips, place) }
 
 pub fn Worksheet.places(self) -> List<Int> {
   claim result.size == @outlets.size
@@ -40,7 +65,7 @@ pub fn Worksheet.lacks(self, outlets: [Outlet]) -> List<Int> {
 
 // Returns the new outlet's number, which is the lowest that's free.
 pub fn Worksheet.add_outlet(edit self, place: Int) -> Int {
-  require @exercise.room.can_hold(place)
+  require @allows(place)
   claim @outlets == old @outlets + [Outlet { number: result, place }]
   claim @exercise == old @exercise
 
@@ -52,7 +77,7 @@ pub fn Worksheet.add_outlet(edit self, place: Int) -> Int {
 }
 
 pub fn Worksheet.move_outlet(edit self, number: Int, place: Int) {
-  require @exercise.room.can_hold(place)
+  require @allows(place)
   claim @outlets
     == (old @outlets).map(it => if it.number == number { Outlet { number, place } } else { it })
   claim @exercise == old @exercise
@@ -69,19 +94,15 @@ pub fn Worksheet.remove_outlet(edit self, number: Int) {
   @outlets.retain(outlet => outlet.number != number)
 }
 
+// Removes just the outlets whose places the new rules bar.
 pub fn Worksheet.set_rules(edit self, rules: Rules) {
   claim @exercise.rules == rules and @exercise.room == old @exercise.room
-  claim @outlets == old @outlets
+  claim @outlets == (old @outlets).filter(outlet => @allows(outlet.place))
 
-  @exercise.rules = rules
+  self = Worksheet.keeping(Exercise { ..@exercise, rules }, @outlets)
 }
 
 // Keeps the rules, and starts again with no outlets.
-pub fn Worksheet.with_new_room(self, room: Room) -> Worksheet { @moved_to(room, []) }
-
-pub fn Worksheet.moved_to(self, room: Room, outlets: [Outlet]) -> Worksheet {
-  proved require every outlet in outlets { room.can_hold(outlet.place) }
-  proved require have_own_numbers(outlets)
-
-  Worksheet { exercise: Exercise { room, rules: @exercise.rules }, outlets }
+pub fn Worksheet.with_new_room(self, room: Room) -> Worksheet {
+  Worksheet(Exercise { ..@exercise, room })
 }

@@ -64,7 +64,10 @@ task notice_left_out {
   restart on @saved.value
 
   left_out = @settled.lacks(@saved.value.outlets)
-  if not left_out.is_empty() and save(@settled, steps: 0) { notices.note_left_out(left_out) }
+  if left_out.is_empty() { return }
+  is_in_corner =
+    @saved.value.outlets.any(outlet => not @settled.exercise.room.can_hold(outlet.place))
+  if save(@settled, steps: 0) { notices.note_left_out(left_out, is_in_corner) }
 }
 
 // Returns false, and says why, if another tab has changed the worksheet first.

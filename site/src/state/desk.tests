@@ -76,9 +76,11 @@ test "the work is still there after a reload, when a fixture has taken one outle
   tab = open_tab("/")
   tab.click("Add an outlet to Wall C")
   for _ in 0..7 { tab.press("shift+left") }
+  for _ in 0..3 { tab.press("right") }
   tab.click("Add an outlet to Wall D")
 
-  // Outlet 1 is a foot from the fireplace, which comes right up to it, and then an inch farther.
+  // Outlet 1 is 15 inches from the fireplace, which comes to the clearance, and then an inch
+  // nearer.
   for (key, pegs) in [("shift+right", "1 2"), ("right", "2")] {
     tab.click("Set up")
     tab.press_in(css("[aria-label='Fireplace on wall 2']"), key)

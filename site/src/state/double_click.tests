@@ -7,7 +7,6 @@ test "a double click on a button adds no outlet to the ruler that takes its plac
   tab = open_page()
   ruler = tab.bounding_box(css("[data-letter=G] .ruler"))
   tab.click("Set up")
-  tab.click("Add window")
   button = tab.bounding_box("Try it")
   expect button.overlaps(ruler)
   tab.point_at("Try it", button.width / 2.0, max(ruler.y - button.y, 0.0) + 1.0)

@@ -7,7 +7,7 @@ import ../rules/wording { listed }
 import ../rules/worksheet { Worksheet }
 import ./desk
 
-// The outlets that changes to the room have lately removed, and that are still gone.
+// The outlets that changes to the room or the rules have lately removed, and that are still gone.
 var removed: List<Int> = []
 
 // How many steps Undo has to take before the one that removed the first of those.
@@ -19,7 +19,7 @@ var is_save_lost = false
 pub fn note_change(before: Worksheet, after: Worksheet, steps: Int) {
   @removed.retain(number => after.outlet(number) is none)
   @later_steps = if @removed.is_empty() { 0 } else { @later_steps + steps }
-  if before.exercise.room != after.exercise.room {
+  if before.exercise != after.exercise {
     @removed = (@removed + after.lacks(before.outlets)).sorted()
   }
 }
@@ -37,12 +37,10 @@ task tell_of_removals {
   forget_removals()
 }
 
-pub fn note_left_out(numbers: [Int]) {
-  toasts.show(
-    "{were_removed(numbers)} from your saved work. A fixture in a corner now takes up the wall beside it.",
-    kind: :warning,
-    duration: 0s,
-  )
+// Only a save that's been changed by hand can have an outlet in a barred run.
+pub fn note_left_out(numbers: [Int], is_in_corner: Bool) {
+  why = if is_in_corner { " A fixture in a corner now takes up the wall beside it." } else { "" }
+  toasts.show("{were_removed(numbers)} from your saved work.{why}", kind: :warning, duration: 0s)
 }
 
 pub fn note_lost_save() { @is_save_lost = true }

@@ -1,7 +1,10 @@
+import json
 import random
 import test_tabs { BrowserTab, css, open_blank_tab, open_tab, wait }
-import ../rules/rooms { box_with, corner_fridge_room, sheet_with }
+import ../rules/rooms { box_with, corner_fridge_room, glass_room, sheet_with }
 import ../rules/sample { sample_room }
+import ../rules/saved_work { SavedWork }
+import ../rules/spacing { starting_rules }
 import ../rules/worksheet { Outlet }
 import ../steps { enter, hold, load, notices, open_page, point, release, saved_sheet }
 import ./link
@@ -9,6 +12,7 @@ import ./link
 with test_tabs
 
 const behind_fridge: [u8] = embed "../rules/behind_fridge.json"
+const first_release: [u8] = embed "../rules/first_release.json"
 const lost_one = "Outlet 1 was removed. Undo brings it back."
 
 // The sample's right wall starts at 288, and its fireplace takes inches 66 to 125 of that.
@@ -69,6 +73,37 @@ test "the arrows leave no message for an outlet that they pass, and one Undo is 
 
   tab.press(each("shift+right", "ctrl+z"))
   expect notices(tab) == [] and saved_sheet(tab).places() == [288 + 132]
+}
+
+test "a longer reach removes a floor outlet that's no longer needed, and one Undo brings both back" {
+  tab = open_tab("/")
+  sheet = sheet_with(glass_room(139), [96, 300], rules: starting_rules)
+  load(tab, sheet)
+  tab.click("Set up")
+  expect tab.has_text(css(".summary"), "needs 5 outlets")
+  enter(tab, "Wall reach", "73")
+  expect notices(tab) == [lost_one] and saved_sheet(tab).places() == [300]
+  expect tab.has_text(css(".summary"), "needs 6 outlets")
+  tab.click("Undo")
+  expect notices(tab) == [] and saved_sheet(tab) == sheet
+}
+
+test "an earlier save keeps an outlet in a corner, until the rules are reset" {
+  tab = open_saved(first_release.utf8_lossy().replace("510", "288").replace("979", "348"))
+  expect tab.texts(css(".peg")) == ["1", "2"] and notices(tab) == []
+  tab.click("Set up")
+  expect tab.value("Clearance") == "0" and tab.has_text(css(".summary"), "needs 11 outlets")
+  tab.click("Reset rules")
+  expect notices(tab) == [lost_one]
+  expect saved_sheet(tab).outlets == [Outlet { number: 2, place: 348 }]
+  expect tab.value("Clearance") == "3" and tab.has_text(css(".summary"), "needs 11 outlets")
+}
+
+test "a save that's been changed by hand opens without an outlet that's barred" {
+  text = json.encode(SavedWork(sheet_with(glass_room(138), [24, 168], rules: starting_rules)))
+  tab = open_saved(text.replace(`"place":24`, `"place":25`))
+  expect notices(tab) == ["Outlet 1 was removed from your saved work."]
+  expect saved_sheet(tab).places() == [168]
 }
 
 fn numbers_in(messages: [Text]) -> List<Int> {

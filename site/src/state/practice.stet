@@ -33,7 +33,8 @@ pub fn place_and_grab(event: PointerEvent, mount: Int?) {
   desk.begin_drag(event, :outlet(number), next)
 }
 
-// Adds an outlet halfway along the longest part of a stretch that has none, or as near as is allowed.
+// Adds an outlet halfway along the longest part of a stretch that has none, or as near as is
+// allowed.
 pub fn add_to(finding: Finding) {
   longest = measures(finding).max_by(measure => measure.length) else return
   halfway = (longest.offset + longest.length / 2) % finding.stretch.length
@@ -46,7 +47,7 @@ pub fn press_wall(event: PointerEvent, place: Int) {
   if desk.room.break_at(place) is some(kind) {
     toasts.show("An outlet can't go where the {kind.noun()} is.")
   } else {
-    place_and_grab(event, nearest_mount(desk.review.strips, place))
+    place_and_grab(event, nearest_mount(desk.sheet.strips, place))
   }
 }
 
@@ -66,7 +67,7 @@ pub fn drag_to(event: PointerEvent, mount: Int?) {
 pub fn slide_chosen(inches: Int, is_repeat: Bool = false) {
   outlet = @chosen else return
   var next = copy desk.sheet
-  next.move_outlet(outlet.number, slide(desk.review.strips, outlet.place, inches) else return)
+  next.move_outlet(outlet.number, slide(desk.sheet.strips, outlet.place, inches) else return)
   desk.nudge(:outlet(outlet.number), next, is_repeat)
 }
 

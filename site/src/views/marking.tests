@@ -4,7 +4,7 @@ import test_tabs { css, open_tab }
 import ../rules/answer { model_answer }
 import ../rules/barring { strips_of }
 import ../rules/length { in_words }
-import ../rules/rooms { odd_room, sheet_with }
+import ../rules/rooms { barred_room, fewest_by_search, odd_room, sheet_trying }
 import ../rules/spacing { Rule, Rules }
 import ../rules/stretch { Stretch }
 import ../rules/worksheet { Worksheet }
@@ -15,18 +15,17 @@ with test_tabs
 // A layout at random would hardly ever pass, so this is the model answer with a few changes.
 fn attempt(seed: Int) -> Worksheet {
   var rng = random.new(seed)
-  room = odd_room(seed)
+  room = if seed < 40 { odd_room(seed) } else { barred_room(seed) }
   rules = Rules {
     wall: Rule { reach: 20 + rng.below(80), minimum: rng.below(40) },
     counter: Rule { reach: 6 + rng.below(30), minimum: rng.below(20) },
+    clearance: [0, 3, 12][seed % 3],
   }
 
   var places = model_answer(strips_of(room, rules), rules)
   for _ in 0..rng.below(3) { _ = places.pop() }
   for _ in 0..rng.below(3) { places.push(rng.below(room.outline.perimeter())) }
-  var sheet = sheet_with(room, places.filter(place => room.can_hold(place)))
-  sheet.set_rules(rules)
-  sheet
+  sheet_trying(room, places, rules: rules)
 }
 
 // A plain model, which paints outward from each outlet and counts the inches that are left bare.
@@ -51,7 +50,7 @@ fn badge_for(bare: Int, placed: Int, needed: Int) -> Text {
 
 test "the colors, badges, model outlets and score agree with a plain model" {
   set_time_limit(120s)
-  sheet = attempt(each(0..40))
+  sheet = attempt(each(0..50))
   tab = open_tab("/")
   load(tab, sheet)
   tab.click("Compare with the fewest")
@@ -63,7 +62,7 @@ test "the colors, badges, model outlets and score agree with a plain model" {
     offsets = sheet.places().filter(it => stretch.has(it)).map(it => stretch.offset_of(it))
     is_short = stretch.length < rule.minimum
     bare = if is_short { 0 } else { bare_inches(stretch, rule.reach, offsets) }
-    needed = if is_short { 0 } else { stretch.length.ceil_div(2 * rule.reach) }
+    needed = fewest_by_search(sheet.strips[index], rule) else panic("every exercise can be solved")
 
     row = ".stretch:nth-child({index + 1})"
     expect tab.texts(css("{row} .badge")) == [badge_for(bare, offsets.size, needed)]

@@ -73,7 +73,7 @@ fn move(event: PointerEvent) {
   @hovered = if desk.is_dragging { none } else { wall_under(event)?.place() }
   aim = @last_hold?.aim(@frame.point_under(event)) else return
   spot = nearest_spot(desk.walls, aim)
-  practice.drag_to(event, nearest_mount(desk.review.strips, spot.place()))
+  practice.drag_to(event, nearest_mount(desk.sheet.strips, spot.place()))
 }
 
 // Gaps are wider as well as red, for someone who can't tell red from green.
