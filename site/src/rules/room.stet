@@ -224,3 +224,11 @@ pub fn Room.stretches(self) -> List<Stretch> {
 
   stretches_between(@footprints(), @outline.perimeter())
 }
+
+// Returns the fixed glass or the heater that's at a place, if there is one. Its edges count.
+pub fn Room.barrier_at(self, place: Int) -> Kind? {
+  (walls, lap) = (@outline.walls(), @outline.perimeter())
+  @fixtures.first_where(
+    it => it.kind.bars_outlets() and (place - footprint_of(it, walls).start).floor_mod(lap) <= it.width
+  )?.kind
+}

@@ -1,5 +1,6 @@
 // What an apprentice does: placing, sliding and removing outlets.
 import widgets/toasts
+import ../rules/fixture { Kind }
 import ../rules/measure { measures }
 import ../rules/mounting { nearest_mount, nearest_mount_along, slide }
 import ../rules/review { Finding }
@@ -25,30 +26,49 @@ pub fn toggle_comparing() {
   @revealed = if @is_comparing { none } else { desk.sheet.exercise }
 }
 
-// Adds an outlet, and keeps hold of it until the pointer is let go.
-pub fn place_and_grab(event: PointerEvent, mount: Int?) {
-  var next = copy desk.sheet
-  number = next.add_outlet(mount else return)
-  choose(number)
-  desk.begin_drag(event, :outlet(number), next)
-}
-
 // Adds an outlet halfway along the longest part of a stretch that has none, or as near as is
 // allowed.
 pub fn add_to(finding: Finding) {
   longest = measures(finding).max_by(measure => measure.length) else return
   halfway = (longest.offset + longest.length / 2) % finding.stretch.length
+  mount = nearest_mount_along(finding.strip(), halfway) else return say_all_barred(finding.name())
   var next = copy desk.sheet
-  choose(next.add_outlet(nearest_mount_along(finding.strip(), halfway) else return))
+  choose(next.add_outlet(mount))
   desk.commit(next)
 }
 
-pub fn press_wall(event: PointerEvent, place: Int) {
-  if desk.room.break_at(place) is some(kind) {
-    toasts.show("An outlet can't go where the {kind.noun()} is.")
-  } else {
-    place_and_grab(event, nearest_mount(desk.sheet.strips, place))
-  }
+pub fn press_wall(event: PointerEvent, pressed: Int) {
+  // The last wall's far end is the first wall's start.
+  place = pressed % desk.room.outline.perimeter()
+  if in_the_way(place) is some(kind) { return refuse(kind) }
+  mount = nearest_mount(desk.sheet.strips, place) else return say_all_barred("these walls")
+  place_and_grab(event, mount)
+}
+
+pub fn press_ruler(event: PointerEvent, finding: Finding, offset: Int) {
+  if in_the_way(finding.stretch.place_at(offset)) is some(kind) { return refuse(kind) }
+  mount = nearest_mount_along(finding.strip(), offset) else return say_all_barred(finding.name())
+  place_and_grab(event, mount)
+}
+
+// Glass or a heater isn't in the way where a floor outlet can go in front of it.
+fn in_the_way(place: Int) -> Kind? {
+  if desk.sheet.allows(place) { return none }
+  desk.room.break_at(place) else desk.room.barrier_at(place)
+}
+
+fn refuse(kind: Kind) {
+  toasts.show("An outlet can't go where the {kind.noun()} is.")
+}
+
+fn say_all_barred(name: Str) { toasts.show("Outlets are barred all along {name}.") }
+
+// Adds an outlet, and keeps hold of it until the pointer is let go.
+fn place_and_grab(event: PointerEvent, mount: Int) {
+  var next = copy desk.sheet
+  number = next.add_outlet(mount)
+  choose(number)
+  desk.begin_drag(event, :outlet(number), next)
 }
 
 pub fn grab(event: PointerEvent, number: Int) {

@@ -98,5 +98,5 @@ fn mount_under(event: PointerEvent, finding: Finding) -> Int? {
 }
 
 fn press(event: PointerEvent, finding: Finding) {
-  if desk.can_begin_drag(event) { practice.place_and_grab(event, mount_under(event, finding)) }
+  if desk.can_begin_drag(event) { practice.press_ruler(event, finding, offset_under(event, finding.stretch)) }
 }

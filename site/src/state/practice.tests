@@ -1,0 +1,81 @@
+// The box's top wall is at y = 96, and a place on it is 96 less than its x.
+import test_tabs { BrowserTab, css, open_tab }
+import ../rules/room { Room }
+import ../rules/rooms { glass_room, heater_room, sheet_with, short_counter_room, sidelight_room }
+import ../rules/spacing { Rule, Rules, starting_rules }
+import ../steps { click_plan, hold, load, notices, open_page, point, release, saved_sheet }
+
+with test_tabs
+
+fn open_room(room: Room, rules: Rules = starting_rules) -> BrowserTab {
+  tab = open_page()
+  load(tab, sheet_with(room, [], rules: rules))
+  tab
+}
+
+fn click_ruler_a(tab: BrowserTab, inches: Int, length: Int) {
+  ruler = css("[data-letter=A] .ruler")
+  tab.point_at(ruler, tab.bounding_box(ruler).width * F64(inches) / F64(length), 14.0)
+  tab.pointer_down()
+  tab.pointer_up()
+}
+
+// Wall A is 128 inches long and starts at 32. The heater takes 40 to 88 of it.
+test "a click on a heater adds nothing and says why, and one beside it goes to the nearest place" {
+  tab = open_room(heater_room())
+  is_on_plan = each(true, false)
+  for (inches, outlets) in [(each(40, 60, 88), 0), (39, 1)] {
+    if is_on_plan { click_plan(tab, 96 + 32 + inches, 96) } else { click_ruler_a(tab, inches, 128) }
+    expect notices(tab) == ["An outlet can't go where the baseboard heater is."]
+    expect tab.count(css(".outlet")) == outlets
+  }
+
+  expect saved_sheet(tab).places() == [32 + 37]
+}
+
+test "the arrows and a drag hop over a heater" {
+  tab = open_room(heater_room())
+  click_plan(tab, 96 + 32 + 39, 96)
+  for (key, inches) in [("right", 91), ("left", 37), ("shift+right", 91), ("shift+left", 37)] {
+    tab.press(key)
+    expect saved_sheet(tab).places() == [32 + inches]
+  }
+
+  hold(tab, 96 + 32 + 37, 104)
+  point(tab, 96 + 32 + 60, 104)
+  expect tab.attribute(css(".outlet"), "aria-valuenow") == "{32 + 37}"
+  release(tab, 96 + 32 + 70, 104)
+  expect saved_sheet(tab).places() == [32 + 91]
+}
+
+test "a click on glass adds an outlet just if it takes floor outlets" {
+  tab = open_room(glass_room(138))
+  click_plan(tab, 96 + 96, 96)
+  expect notices(tab) == ["An outlet can't go where the fixed glass is."]
+  expect saved_sheet(tab).places() == []
+  load(tab, sheet_with(glass_room(139), [], rules: starting_rules))
+  click_plan(tab, 96 + 96, 96)
+  expect saved_sheet(tab).places() == [96]
+}
+
+test "a drag to a ruler's barred start doesn't come out at its other end" {
+  tab = open_room(sidelight_room(69))
+  click_ruler_a(tab, 200, 636)
+  tab.pointer_down()
+  tab.point_at(css("[data-letter=A] .ruler"), 1.0, 14.0)
+  tab.pointer_up()
+  expect saved_sheet(tab).places() == [132]
+}
+
+test "the + button uses the nearest allowed place, and adds nothing where there's none" {
+  tab = open_tab("/")
+  load(tab, sheet_with(heater_room(offset: 74), [], rules: starting_rules))
+  tab.click("Add an outlet to Wall A")
+  expect saved_sheet(tab).places() == [32 + 39]
+
+  rules = Rules { counter: Rule { reach: 24, minimum: 13 }, clearance: 7 }
+  load(tab, sheet_with(short_counter_room(), [], rules: rules))
+  tab.click("Add an outlet to Countertop A")
+  expect saved_sheet(tab).places() == [] and tab.is_disabled("Undo")
+  expect notices(tab) == ["Outlets are barred all along Countertop A."]
+}
