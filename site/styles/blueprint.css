@@ -39,6 +39,12 @@
 .band.too-far { stroke: var(--bad); }
 .band.exempt { stroke: #8496ad; }
 
+.blueprint .barred-run { stroke: var(--barred); }
+.blueprint .stripes { stroke: white; }
+.blueprint .floor-run { stroke: var(--in-floor); }
+.blueprint .barrier-glass { stroke: var(--pane); }
+.blueprint .barrier-heater { stroke: var(--heat); }
+
 .dimension { color: var(--faint-ink); }
 .dimension.too-long { color: #ffa3a3; }
 .dimension polyline { stroke: currentColor; vector-effect: non-scaling-stroke; }

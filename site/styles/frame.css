@@ -7,8 +7,10 @@
   --good: #3ddc97;
   --bad: #ff5d5d;
   --gold: #ffc94a;
-  --pane: #19b9e6;
+  --pane: #2aa5ff;
   --heat: #e8923f;
+  --barred: #6f7785;
+  --in-floor: #9b5cf0;
 }
 
 .app {

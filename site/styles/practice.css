@@ -24,7 +24,7 @@
 
 .scales { margin: 0 0 0.4rem; color: var(--muted-foreground); font-size: 0.78rem; }
 
-.legend { display: flex; gap: 0.8rem; color: var(--muted-foreground); font-size: 0.78rem; }
+.legend { display: flex; flex-wrap: wrap; gap: 0 0.8rem; color: var(--muted-foreground); font-size: 0.78rem; }
 .legend li { display: flex; align-items: center; gap: 0.35rem; margin: 0; }
 .legend .fold { height: 0.9rem; }
 .swatch { width: 1.1rem; height: 0.65rem; border-radius: 2px; }
@@ -58,6 +58,19 @@
   background: repeating-linear-gradient(135deg, var(--bad) 0 5px, #dc3d43 5px 8px);
 }
 
+.ruler .barrier { top: 0; height: 5px; }
+.ruler .run { top: 23px; height: 5px; }
+.unrolled .barrier-glass { background: var(--pane); }
+.unrolled .barred-run { background: var(--barred); }
+
+.unrolled .barrier-heater {
+  background: repeating-linear-gradient(90deg, var(--heat) 0 3px, #7a4311 3px 4px);
+}
+
+.unrolled .floor-run {
+  background: repeating-linear-gradient(90deg, var(--in-floor) 0 5px, white 5px 6px);
+}
+
 .foot-marks {
   width: 100%;
   background: linear-gradient(to left, rgb(0 0 0 / 0.45) 1px, transparent 1px) left bottom repeat-x;
@@ -67,7 +80,7 @@
 .ruler .fold { top: 1px; height: 26px; margin-left: -1px; }
 
 .figure {
-  top: 28px;
+  top: 30px;
   height: 12px;
   container-type: inline-size;
   border-inline: 1px solid;

@@ -60,7 +60,10 @@ pub fn Ribbon.point_at(self, offset: F64) -> Vector {
 }
 
 pub fn Ribbon.path(self, offset: Int, length: Int) -> List<Vector> {
-  (from, to) = (F64(offset), F64(offset + length))
+  @path_between(F64(offset), F64(offset + length))
+}
+
+pub fn Ribbon.path_between(self, from: F64, to: F64) -> List<Vector> {
   var stops: List<F64> = [from], joint = 0.0
   for link in @links {
     joint += link.length

@@ -49,13 +49,17 @@ pub fn nearest_spot(walls: [Wall], point: Vector) -> Spot {
 pub data Leg { wall: Wall, from: F64, to: F64 }
 
 pub fn legs(walls: [Wall], start: Int, length: Int) -> List<Leg> {
+  legs_between(walls, F64(start), F64(start + length))
+}
+
+fn legs_between(walls: [Wall], start: F64, end: F64) -> List<Leg> {
   perimeter = walls.sum(wall => Int(wall.length))
   var found = List<Leg>()
   for lap in [0, perimeter] {
     for wall in walls {
-      from = max(start - lap - wall.start, 0)
-      to = min(start + length - lap - wall.start, wall.length)
-      if from < to { found.push(Leg { wall, from: F64(from), to: F64(to) }) }
+      from = max(start - F64(lap + wall.start), 0.0)
+      to = min(end - F64(lap + wall.start), F64(wall.length))
+      if from < to { found.push(Leg { wall, from, to }) }
     }
   }
 
@@ -64,7 +68,11 @@ pub fn legs(walls: [Wall], start: Int, length: Int) -> List<Leg> {
 
 // Follows the walls clockwise from a place, and is mitered at each corner.
 pub fn path_along(walls: [Wall], start: Int, length: Int, inset: F64 = 0.0) -> List<Vector> {
-  parts = legs(walls, start, length)
+  path_between(walls, F64(start), F64(start + length), inset)
+}
+
+pub fn path_between(walls: [Wall], start: F64, end: F64, inset: F64) -> List<Vector> {
+  parts = legs_between(walls, start, end)
   first = parts.first() else return []
   var points: List<Vector> = [Spot { wall: first.wall, offset: first.from }.point(inset: inset)]
   for index, leg in parts {

@@ -1,7 +1,7 @@
 // Where outlets are barred on each stretch, and which of those runs take floor outlets.
 import ./room { Room }
 import ./spacing { Clearance, Rules, is_reached, reaches, rule_for }
-import ./stretch { Stretch, are_separate, inch_before, unroll }
+import ./stretch { Stretch, Surface, are_separate, inch_before, unroll }
 
 // An unbroken part of a stretch where no outlet may go in the wall.
 pub data Run { extent: Stretch, takes_floor: Bool }
@@ -21,6 +21,11 @@ pub fn Strip.allows(self, place: Int) -> Bool {
 }
 
 pub fn is_allowed(strips: [Strip], place: Int) -> Bool { strips.any(strip => strip.allows(place)) }
+
+pub table floor_outlet_on(surface: Surface) -> Str {
+  :wall => "floor outlet"
+  :counter => "pop-up outlet"
+}
 
 // The claims start from the corners and fixtures, so that they don't share a slip in
 // `obstacles_in`.

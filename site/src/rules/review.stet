@@ -1,6 +1,7 @@
 // Marks a worksheet. The page draws its colors from this, and works out its figures from it.
 import ./answer { model_answer, no_passing_layout_has_fewer }
 import ./barring { Run, Strip }
+import ./fixture { Kind }
 import ./length { in_words }
 import ./mounting { is_mount, nearest_mount, nearest_mount_along }
 import ./room { Room }
@@ -16,11 +17,12 @@ pub data Review {
   is_passing: Bool,
 }
 
-// What was found on one stretch. Its lists are in order, and their offsets are from its start.
+// What was found on one stretch. Its lists but `runs` are in order, and their offsets are from its start.
 pub data Finding {
   key letter: Text,
   stretch: Stretch,
   runs: List<Run>,
+  barriers: List<Barrier>,
   rule: Rule,
   is_exempt: Bool,
   starts_at: Text,
@@ -34,6 +36,9 @@ pub data Finding {
 }
 
 pub data Mounted { key number: Int, offset: Int }
+
+// As much of some fixed glass or a heater as is on a stretch.
+pub data Barrier { kind: Kind, key offset: Int, length: Int }
 
 pub type Grade = exempt | failing | wasteful | best
 
@@ -160,6 +165,7 @@ fn inspect(sheet: Worksheet, strip: Strip, letter: Str, model: [Int]) -> Finding
     letter,
     stretch,
     runs: strip.runs,
+    barriers: barriers_on(stretch, room),
     rule: rules.on(stretch.surface),
     is_exempt: rules.exempts(stretch),
     starts_at: marks.map(it => "{first} at {it.0}") else first,
@@ -186,6 +192,19 @@ fn offsets_on(stretch: Stretch, places: [Int]) -> List<Int> {
   claim every index in 1..result.size { result[index - 1] <= result[index] }
 
   places.filter(place => stretch.has(place)).map(place => stretch.offset_of(place)).sorted()
+}
+
+fn barriers_on(stretch: Stretch, room: Room) -> List<Barrier> {
+  var found = List<Barrier>()
+  for it in room.footprints().filter(it => it.kind.bars_outlets()) {
+    for lap in [0, stretch.perimeter] {
+      offset = max(it.start + lap - stretch.start, 0)
+      end = min(it.end + lap - stretch.start, stretch.length)
+      if offset < end { found.push(Barrier { kind: it.kind, offset, length: end - offset }) }
+    }
+  }
+
+  found.sorted_by(barrier => barrier.offset)
 }
 
 // Names what lies just beyond each end of a stretch. A loop has no ends, so it's cut open at a

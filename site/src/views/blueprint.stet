@@ -76,3 +76,11 @@ pub view WallLabel(spot: Spot, unit: F64, children: view(), ...text) {
     <text ...>children()</text>
   </Marker>
 }
+
+// A run that takes floor outlets is striped as well as purple, for a printer with no color.
+pub view RunLine(points: Str, takes_floor: Bool, width: F64) {
+  <g class={if takes_floor { "run floor-run" } else { "run barred-run" }} stroke-width={width}>
+    <polyline points={points}/>
+    if takes_floor { <polyline class="stripes" points={points} stroke-dasharray="{width / 4.0} {width}"/> }
+  </g>
+}

@@ -28,6 +28,12 @@ pub view Help() {
         </li>
         <li>"A stretch that's shorter than the minimum needs no outlet."</li>
         <li>
+          "Fixed glass and baseboard heaters count as wall, but no outlet goes on them. Nor may one be nearer than the clearance to them, to a corner or to a stretch's end."
+        </li>
+        <li>
+          "If some of that barred wall can't be reached from outside it, the whole run takes floor outlets, or pop-up outlets on a countertop."
+        </li>
+        <li>
           "Where a stretch's two ends are alike, the plan and its ruler mark them, as A1 and A2."
         </li>
       </ul>

@@ -1,7 +1,8 @@
 // The plan on which an apprentice places outlets.
 import ../drawing/frame { Frame }
 import ../drawing/hold { Hold }
-import ../drawing/trace { Spot, nearest_spot, path_along, spot_at }
+import ../drawing/shading { shades }
+import ../drawing/trace { Spot, nearest_spot, path_along, path_between, spot_at }
 import ../drawing/vector { svg_points }
 import ../rules/mounting { nearest_mount }
 import ../rules/review { Finding }
@@ -9,7 +10,7 @@ import ../rules/stretch { Stretch }
 import ../rules/worksheet { Outlet }
 import ../state/desk
 import ../state/practice
-import ./blueprint { Blueprint, Marker, RoomDrawing }
+import ./blueprint { Blueprint, Marker, RoomDrawing, RunLine }
 import ./dimensions { Dimensions, Tape }
 import ./symbols { wall_thickness }
 
@@ -34,6 +35,7 @@ pub view PracticePlan() {
       for finding in desk.review.findings { <Coverage finding={finding}/> }
     </g>
     for finding in desk.review.findings {
+      <BarredRuns finding={finding}/>
       <Dimensions finding={finding} walls={desk.walls} unit={@unit}/>
     }
     if practice.is_comparing {
@@ -93,6 +95,16 @@ view Band(run: Stretch, depth: F64, ...polyline) {
     stroke-width={2.0 * depth * @unit}
     ...
   />
+}
+
+// These are drawn in the wall, where they hide none of the red, and leave some of any glass showing.
+view BarredRuns(finding: Finding) {
+  live start = F64(finding.stretch.start)
+
+  for index, shade in shades(finding) key index {
+    points = svg_points(path_between(desk.walls, @start + shade.from, @start + shade.to, -1.4))
+    <RunLine points={points} takes_floor={shade.takes_floor} width={2.8}/>
+  }
 }
 
 // The model's outlets stand farther out, so that the apprentice's can't hide them.

@@ -1,4 +1,5 @@
 // One stretch, unrolled into a straight line along which outlets can be slid.
+import ../drawing/shading { shades }
 import ../drawing/vector { whole }
 import ../rules/length { in_marks }
 import ../rules/measure { measures, pieces }
@@ -27,6 +28,7 @@ pub view Ruler(finding: Finding, share: F64) {
       </div>
     }
     <Bar finding={finding}/>
+    <Obstacles finding={finding}/>
     <Figures finding={finding}/>
     if practice.is_comparing and not finding.is_exempt { <ModelLane finding={finding}/> }
     for offset in finding.corners {
@@ -60,6 +62,26 @@ view Bar(finding: Finding) {
     }
     <div class="foot-marks" style.background-size="{percent(12, @stretch)}% 35%"></div>
   </div>
+}
+
+// Glass and heaters go over the bar and the runs go under it, so they hide none of the red.
+view Obstacles(finding: Finding) {
+  live inch = percent(1, finding.stretch)
+
+  for barrier in finding.barriers {
+    <div
+      class="barrier barrier-{barrier.kind.name}"
+      style.left="{percent(barrier.offset, finding.stretch)}%"
+      style.width="{percent(barrier.length, finding.stretch)}%"
+    ></div>
+  }
+  for index, shade in shades(finding) key index {
+    <div
+      class={if shade.takes_floor { "run floor-run" } else { "run barred-run" }}
+      style.left="{shade.from * @inch}%"
+      style.width="{(shade.to - shade.from) * @inch}%"
+    ></div>
+  }
 }
 
 view Figures(finding: Finding) {

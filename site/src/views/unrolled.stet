@@ -1,6 +1,8 @@
 // The list of the room's stretches.
 import icons { Icon }
 import ../rules/advice { explain }
+import ../rules/barring { floor_outlet_on }
+import ../rules/fixture { Kind }
 import ../rules/length { in_words, with_lengths_unbroken }
 import ../rules/review { Finding }
 import ../rules/stretch { Stretch, Surface }
@@ -16,12 +18,7 @@ pub view Unrolled() {
   <section class="unrolled">
     <header>
       <h2>"The walls, unrolled"</h2>
-      <ul class="legend">
-        <li><i class="swatch"></i>"In reach"</li>
-        <li><i class="swatch too-far"></i>"Out of reach"</li>
-        <li><i class="fold"></i>"Corner"</li>
-        if practice.is_comparing { <li><i class="model-peg"></i>"Model"</li> }
-      </ul>
+      <Legend/>
     </header>
     if not @notes.is_empty() { <p class="scales">{@notes.join(" ")}</p> }
     if desk.review.findings.is_empty() {
@@ -31,6 +28,30 @@ pub view Unrolled() {
       for finding in desk.review.findings { <StretchRow finding={finding}/> }
     </ol>
   </section>
+}
+
+// The plan uses the same colors.
+view Legend() {
+  live runs = desk.review.findings.flat_map(finding => finding.runs)
+  live barriers = desk.review.findings.flat_map(finding => finding.barriers)
+
+  <ul class="legend">
+    <li><i class="swatch"></i>"In reach"</li>
+    <li><i class="swatch too-far"></i>"Out of reach"</li>
+    <li><i class="fold"></i>"Corner"</li>
+    for kind in Kind.all.filter(kind => @barriers.any(it => it.kind == kind)) {
+      <li><i class="swatch barrier-{kind.name}"></i>{kind.label}</li>
+    }
+    if @runs.any(run => not run.takes_floor) {
+      <li><i class="swatch barred-run"></i>"Barred: no outlet"</li>
+    }
+    for surface in Surface.all {
+      if @runs.any(run => run.takes_floor and run.extent.surface == surface) {
+        <li><i class="swatch floor-run"></i>"Takes {floor_outlet_on(surface)}s"</li>
+      }
+    }
+    if practice.is_comparing { <li><i class="model-peg"></i>"Model"</li> }
+  </ul>
 }
 
 view StretchRow(finding: Finding) {

@@ -1,12 +1,13 @@
 // Shows the stretches coming off the walls and straightening into rows, all at one scale.
 import ../drawing/frame { Frame }
 import ../drawing/ribbon { Ribbon }
+import ../drawing/shading { shades }
 import ../drawing/vector { Vector, svg_points }
 import ../rules/length { in_words }
 import ../rules/measure { pieces }
 import ../rules/review { Finding }
 import ../state/desk
-import ./blueprint { Blueprint, Marker, RoomDrawing }
+import ./blueprint { Blueprint, Marker, RoomDrawing, RunLine }
 
 pub view UnrollingPlan(frame: Frame, progress: F64) {
   live eased = progress * progress * (3.0 - 2.0 * progress)
@@ -46,6 +47,16 @@ view PeeledStretch(finding: Finding, ribbon: Ribbon, unit: F64, progress: F64) {
         />
       }
     }
+    <g transform="translate(0 {-9.0 * unit})" opacity={progress * progress}>
+      for barrier in finding.barriers {
+        <polyline class="barrier barrier-{barrier.kind.name}" points={svg_points(ribbon.path(barrier.offset, barrier.length))} stroke-width={5.0 * unit} stroke-dasharray={if barrier.kind == :heater { 2.5 * unit } else { 0.0 }}/>
+      }
+    </g>
+    <g transform="translate(0 {9.0 * unit})" opacity={progress * progress}>
+      for index, shade in shades(finding) key index {
+        <RunLine points={svg_points(ribbon.path_between(shade.from, shade.to))} takes_floor={shade.takes_floor} width={5.0 * unit}/>
+      }
+    </g>
     for offset in finding.corners {
       <Marker point={ribbon.point_at(F64(offset))} unit={unit}>
         <circle class="joint" r="3.5"/>
