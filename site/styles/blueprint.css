@@ -86,6 +86,10 @@
 .outlet.chosen .halo { opacity: 0.4; }
 .outlet text { fill: var(--sheet); font-weight: 700; }
 
+.outlet .face.in-floor { fill: var(--in-floor); stroke: white; }
+.outlet .in-floor + text { fill: white; }
+.model-outlet .in-floor { fill: var(--in-floor); }
+
 .ribbon { pointer-events: none; }
 .ribbon .joint { fill: var(--sheet); stroke: var(--ink); stroke-width: 1.5; }
 .ribbon .caption { text-anchor: start; }

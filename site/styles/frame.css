@@ -10,7 +10,7 @@
   --pane: #2aa5ff;
   --heat: #e8923f;
   --barred: #6f7785;
-  --in-floor: #9b5cf0;
+  --in-floor: #8a48e8;
 }
 
 .app {

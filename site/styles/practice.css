@@ -114,6 +114,7 @@
   text-align: center;
 }
 
+.peg.in-floor { border-radius: 4px; background: var(--in-floor); color: white; }
 .peg.chosen { box-shadow: 0 0 0 2px var(--background), 0 0 0 5px var(--primary); }
 
 .ruler:has(.model-lane) { height: 64px; }
@@ -127,6 +128,8 @@
   background: var(--gold);
   rotate: 45deg;
 }
+
+.model-peg.in-floor { background: var(--in-floor); box-shadow: inset 0 0 0 2px var(--gold); }
 
 .advice {
   margin: 0.3rem 0 0.5rem;

@@ -1,12 +1,13 @@
 // Marks a worksheet. The page draws its colors from this, and works out its figures from it.
 import ./answer { model_answer, no_passing_layout_has_fewer }
-import ./barring { Run, Strip }
+import ./barring { Run, Strip, floor_outlet_on }
 import ./fixture { Kind }
 import ./length { in_words }
 import ./mounting { is_mount, nearest_mount, nearest_mount_along }
 import ./room { Room }
 import ./spacing { Rule, Rules, are_the_gaps, gaps, is_served, passes, rule_for }
 import ./stretch { Stretch, inch_before }
+import ./wording { capitalized }
 import ./worksheet { Outlet, Worksheet }
 
 pub data Review {
@@ -231,12 +232,36 @@ pub fn Review.finding_at(self, place: Int) -> Finding? {
   @findings.first_where(finding => finding.stretch.has(place))
 }
 
+pub fn Review.is_in_floor(self, place: Int) -> Bool {
+  @findings.any(it => it.stretch.has(place) and it.is_in_floor(it.stretch.offset_of(place)))
+}
+
+pub fn Review.title_of(self, outlet: Outlet) -> Text {
+  finding = @finding_at(outlet.place) else return "Outlet {outlet.number}"
+  capitalized("{finding.noun_at(finding.stretch.offset_of(outlet.place))} {outlet.number}")
+}
+
 pub fn Review.whereabouts(self, place: Int) -> Text {
   finding = @finding_at(place) else return "on no stretch"
   "on {finding.name()}, {in_words(finding.stretch.offset_of(place))} from {finding.starts_at}"
 }
 
 pub fn Finding.strip(self) -> Strip { Strip { stretch: @stretch, runs: @runs } }
+
+// Whether an outlet at this offset is a floor outlet.
+pub fn Finding.is_in_floor(self, offset: Int) -> Bool {
+  @strip().takes_floor(@stretch.place_at(offset))
+}
+
+pub fn Finding.noun_at(self, offset: Int) -> Text {
+  if @is_in_floor(offset) { floor_outlet_on(@stretch.surface) } else { "outlet" }
+}
+
+// Names one of the stretch's outlets, as in "floor outlet 2".
+pub fn Finding.outlet_name(self, number: Int) -> Text {
+  outlet = @outlets.first_where(it => it.number == number) else panic("the outlet is on this stretch")
+  "{@noun_at(outlet.offset)} {number}"
+}
 
 pub fn Finding.inches_too_far(self) -> Int { @gaps.sum(gap => Int(gap.length)) }
 

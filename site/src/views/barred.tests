@@ -3,7 +3,7 @@ import test_tabs { BrowserTab, css, open_tab, wait }
 import ../rules/fixture { Fixture }
 import ../rules/rooms { box_with, glass_room, heater_room, sheet_with, short_counter_room }
 import ../rules/spacing { Rules, starting_rules }
-import ../steps { load, open_page }
+import ../steps { click_plan, load, open_page, point }
 
 with test_tabs
 
@@ -65,4 +65,27 @@ test "the unrolled plan keeps the glass and the runs" {
   wait(3s)
   expect [".barrier-glass", ".floor-run", ".barred-run"].map(it => tab.count(css(".ribbon {it}")))
     == [1, 1, 6]
+}
+
+test "a floor outlet is drawn and named as one, until it's slid off its run" {
+  tab = open_page()
+  load(tab, sheet_with(glass_room(139), [], rules: starting_rules))
+  click_plan(tab, 96 + 25, 96)
+  point(tab, 96 + 49, 96)
+  expect tab.texts(css(".whereabouts strong")) == ["Floor outlet 1"]
+    and tab.is_visible("Floor outlet 1")
+  expect tab.texts(css(".tape text")) == ["2' to floor outlet 1"]
+  expect tab.count(css(".outlet .in-floor, .peg.in-floor")) == 2
+  tab.press("left")
+  expect tab.texts(css(".whereabouts strong")) == ["Outlet 1"] and tab.count(css(".in-floor")) == 0
+}
+
+test "on a countertop it's a pop-up outlet, and the model's is marked too" {
+  tab = open_tab("/")
+  load(tab, sheet_with(short_counter_room(), [], rules: Rules { clearance: 7 }))
+  tab.click("Add an outlet to Countertop A")
+  expect tab.attribute(css(".outlet"), "aria-label") == "Pop-up outlet 1"
+  tab.click("Compare with the fewest")
+  expect tab.count(css(".model-outlet .in-floor")) == 1
+    and tab.count(css(".model-peg.in-floor")) == 1
 }

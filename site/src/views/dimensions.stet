@@ -129,7 +129,7 @@ pub view Tape(finding: Finding, place: Int, walls: [Wall], unit: F64) {
 fn tape_reading(finding: Finding, way: Measure?) -> Text {
   if way is some(found) and (found.from else found.to) is some(number) {
     verdict = if found.is_too_long(finding) { ", too far" } else { "" }
-    return "{in_marks(found.length)} to outlet {number}{verdict}"
+    return "{in_marks(found.length)} to {finding.outlet_name(number)}{verdict}"
   }
 
   if finding.is_exempt { "No outlet needed" } else { "No outlet on {finding.letter} yet" }

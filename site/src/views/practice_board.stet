@@ -58,7 +58,7 @@ pub view PracticeBoard() {
 
 view OutletControls(outlet: Outlet) {
   <p class="whereabouts">
-    <strong>"Outlet {outlet.number}"</strong>" {desk.review.whereabouts(outlet.place)}"
+    <strong>{desk.review.title_of(outlet)}</strong>" {desk.review.whereabouts(outlet.place)}"
   </p>
   <IconButton label="An inch counterclockwise" on.click={practice.slide_chosen(-1)}>
     <Icon name={icons.rotate_ccw}/>

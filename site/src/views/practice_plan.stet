@@ -10,7 +10,7 @@ import ../rules/stretch { Stretch }
 import ../rules/worksheet { Outlet }
 import ../state/desk
 import ../state/practice
-import ./blueprint { Blueprint, Marker, RoomDrawing, RunLine }
+import ./blueprint { Blueprint, Marker, OutletFace, RoomDrawing, RunLine }
 import ./dimensions { Dimensions, Tape }
 import ./symbols { wall_thickness }
 
@@ -114,7 +114,10 @@ view ModelOutlet(place: Int) {
 
   <g class="model-outlet">
     <polyline class="stem" points={svg_points([@spot.point(), @center])}/>
-    <Marker point={@center} unit={@unit}><path d="M0 -10L10 0L0 10L-10 0z"/></Marker>
+    <Marker point={@center} unit={@unit}>
+      <path d="M0 -10L10 0L0 10L-10 0z"/>
+      if desk.review.is_in_floor(place) { <rect class="in-floor" x="-4" y="-4" width="8" height="8"/> }
+    </Marker>
   </g>
 }
 
@@ -127,7 +130,7 @@ view OutletOnPlan(outlet: Outlet) {
     class.chosen={practice.chosen == outlet}
     role="slider"
     tabindex="0"
-    aria-label="Outlet {outlet.number}"
+    aria-label={desk.review.title_of(outlet)}
     aria-valuemax={desk.room.outline.perimeter()}
     aria-valuenow={outlet.place}
     aria-valuetext={desk.review.whereabouts(outlet.place)}
@@ -144,7 +147,7 @@ view OutletOnPlan(outlet: Outlet) {
     <polyline class="stem" points={svg_points([@spot.point(), @center])}/>
     <Marker point={@center} unit={@unit}>
       <circle class="halo" r="18"/>
-      <circle class="face" r="12"/>
+      <OutletFace radius={12.0} is_in_floor={desk.review.is_in_floor(outlet.place)}/>
       <text>"{outlet.number}"</text>
     </Marker>
   </g>

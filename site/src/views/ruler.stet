@@ -37,6 +37,7 @@ pub view Ruler(finding: Finding, share: F64) {
     for outlet in finding.outlets {
       <div
         class="peg"
+        class.in-floor={finding.is_in_floor(outlet.offset)}
         class.chosen={practice.chosen?.number == outlet.number}
         style.left="{percent(outlet.offset, @stretch)}%"
         on.pointerdown={practice.grab(event, outlet.number)}
@@ -104,7 +105,7 @@ view Figures(finding: Finding) {
 view ModelLane(finding: Finding) {
   <div class="model-lane">
     for offset in finding.model {
-      <div class="model-peg" style.left="{percent(offset, finding.stretch)}%"></div>
+      <div class="model-peg" class.in-floor={finding.is_in_floor(offset)} style.left="{percent(offset, finding.stretch)}%"></div>
     }
   </div>
 }

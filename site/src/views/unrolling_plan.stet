@@ -7,7 +7,7 @@ import ../rules/length { in_words }
 import ../rules/measure { pieces }
 import ../rules/review { Finding }
 import ../state/desk
-import ./blueprint { Blueprint, Marker, RoomDrawing, RunLine }
+import ./blueprint { Blueprint, Marker, OutletFace, RoomDrawing, RunLine }
 
 pub view UnrollingPlan(frame: Frame, progress: F64) {
   live eased = progress * progress * (3.0 - 2.0 * progress)
@@ -64,7 +64,7 @@ view PeeledStretch(finding: Finding, ribbon: Ribbon, unit: F64, progress: F64) {
     }
     for outlet in finding.outlets {
       <Marker point={ribbon.point_at(F64(outlet.offset))} unit={unit}>
-        <g class="outlet"><circle class="face" r="10"/><text>"{outlet.number}"</text></g>
+        <g class="outlet"><OutletFace radius={10.0} is_in_floor={finding.is_in_floor(outlet.offset)}/><text>"{outlet.number}"</text></g>
       </Marker>
     }
     <Marker point={ribbon.point_at(0.0)} unit={unit}>
