@@ -1,12 +1,13 @@
 // Explains how the apprentice's outlets on a stretch differ from the model answer's.
+import ./answer { fewest_by_length }
 import ./length { in_words }
 import ./measure { Measure, measures }
 import ./review { Finding, Mounted }
 import ./spacing { Rules, stretch_passes }
-import ./wording { listed }
+import ./wording { capitalized, listed }
 
 pub fn explain(finding: Finding, rules: Rules) -> List<Text> {
-  reason = why_fewest(finding)
+  reason = why_fewest(finding, rules)
   match finding.grade() {
     :exempt => [reason]
     :best if changes(finding).is_empty() => [reason, "Yours is the same as the model's."]
@@ -16,13 +17,47 @@ pub fn explain(finding: Finding, rules: Rules) -> List<Text> {
   }
 }
 
-fn why_fewest(finding: Finding) -> Text {
+fn why_fewest(finding: Finding, rules: Rules) -> Text {
   length = in_words(finding.stretch.length)
   if finding.is_exempt {
     return "At {length}, it's under the {in_words(finding.rule.minimum)} minimum and needs no outlet."
   }
 
-  "One outlet serves at most {in_words(2 * finding.rule.reach)}, so {length} takes {finding.model.size}."
+  serves = "One outlet serves at most {in_words(2 * finding.rule.reach)}"
+  (least, needed) = (fewest_by_length(finding.stretch, rules), finding.model.size)
+  if needed == least { return "{serves}, so {length} takes {needed}." }
+  "{serves}, so its length alone would take {least}. It takes {needed}, since outlets are barred {listed(where_barred(finding, rules))}."
+}
+
+// Leaves out whatever is in a run that takes floor outlets, since that costs none.
+fn where_barred(finding: Finding, rules: Rules) -> List<Text> {
+  barriers = finding.barriers.filter(it => is_closed(finding, it.offset))
+  corners = finding.corners.filter(offset => rules.clearance > 0 and is_closed(finding, offset))
+
+  // The last offset is an inch from the end, so a clearance of 1 doesn't bar it.
+  ends = [(0, 0), (finding.stretch.length - 1, 1)].count(
+    ((offset, away)) => not finding.stretch.is_loop()
+      and away < rules.clearance
+      and is_closed(finding, offset)
+  )
+
+  causes: List<(Int, Text, Text)> = [
+    (
+      barriers.count(it => it.kind == :heater),
+      "along a baseboard heater",
+      "along baseboard heaters",
+    ),
+    (barriers.count(it => it.kind == :glass), "along fixed glass", "along fixed glass"),
+    (corners.size, "near a corner", "near corners"),
+    (ends, "near one end", "near its ends"),
+  ]
+  causes
+    .filter(it => it.0 > 0)
+    .map(((count, one, several)) => if count == 1 { one } else { several })
+}
+
+fn is_closed(finding: Finding, offset: Int) -> Bool {
+  not finding.strip().allows(finding.stretch.place_at(offset))
 }
 
 fn faults(finding: Finding) -> Text {
@@ -36,12 +71,24 @@ fn fault(finding: Finding, measure: Measure) -> Text {
     "{around_corners(finding, measure)}, and the limit is {in_words(measure.allowed(finding))}."
   match (measure.from, measure.to) {
     (some(from), some(to)) if from == to =>
-      "It's {length} from outlet {from} back to itself{ending}"
-    (some(from), some(to)) => "Outlets {from} and {to} are {length} apart{ending}"
-    (none, some(to)) => "Outlet {to} is {length} from {finding.starts_at}{ending}"
-    (some(from), none) => "Outlet {from} is {length} from {finding.ends_at}{ending}"
+      "It's {length} from {finding.outlet_name(from)} back to itself{ending}"
+    (some(from), some(to)) =>
+      "{capitalized(pair_name(finding, from, to))} are {length} apart{ending}"
+    (none, some(to)) =>
+      "{capitalized(finding.outlet_name(to))} is {length} from {finding.starts_at}{ending}"
+    (some(from), none) =>
+      "{capitalized(finding.outlet_name(from))} is {length} from {finding.ends_at}{ending}"
     (none, none) if finding.stretch.is_loop() => "You have none on it."
     (none, none) => "You have none on it, and outlets on other stretches don't count here."
+  }
+}
+
+fn pair_name(finding: Finding, first: Int, second: Int) -> Text {
+  names = [first, second].map(number => finding.outlet_name(number))
+  if names.all(name => name.starts_with("outlet")) {
+    "outlets {first} and {second}"
+  } else {
+    listed(names)
   }
 }
 
@@ -58,7 +105,7 @@ fn around_corners(finding: Finding, measure: Measure) -> Text {
 
 fn surplus(finding: Finding, rules: Rules) -> Text {
   match finding.outlets.last_where(outlet => is_spare(finding, rules, outlet)) {
-    some(outlet) => "It would still pass without outlet {outlet.number}."
+    some(outlet) => "It would still pass without {finding.outlet_name(outlet.number)}."
     none => "None of yours can simply come out, but fewer will do if they're spaced better."
   }
 }
@@ -119,19 +166,21 @@ fn shortest_slide(finding: Finding, from: Int, to: Int) -> Int {
 }
 
 fn directions(finding: Finding) -> Text {
-  var steps = List<Text>(), additions = List<Text>()
+  var steps = List<Text>(), additions = Map<Text, List<Text>>()
   for change in changes(finding) {
     match change {
-      :slide(number, inches) =>
-        steps.push("slide outlet {number} {bearing(finding, inches)} by {in_words(inches.abs())}")
-      :remove(number) => steps.push("remove outlet {number}")
-      :add(offset) => additions.push(in_words(offset))
+      :slide(number, inches) => steps.push(
+        "slide {finding.outlet_name(number)} {bearing(finding, inches)} by {in_words(inches.abs())}"
+      )
+      :remove(number) => steps.push("remove {finding.outlet_name(number)}")
+      :add(offset) => additions.get_or_insert(finding.noun_at(offset), []).push(in_words(offset))
     }
   }
 
-  if not additions.is_empty() {
-    outlets = if additions.size == 1 { "an outlet" } else { "outlets" }
-    steps.push("add {outlets} at {listed(additions)} from {finding.starts_at}")
+  for noun, lengths in additions {
+    article = if noun == "outlet" { "an" } else { "a" }
+    outlets = if lengths.size == 1 { "{article} {noun}" } else { "{noun}s" }
+    steps.push("add {outlets} at {listed(lengths)} from {finding.starts_at}")
   }
 
   if steps.size > 1 { steps[steps.size - 1] = "and {steps[steps.size - 1]}" }

@@ -1,7 +1,12 @@
 import random
 import ./review { Review }
-import ./rooms { Scatter, box_with, corner_fridge_room, odd_room, sheet_trying, sheet_with }
+import ./rooms {
+  Scatter, box_with, barred_room, corner_fridge_room, glass_room, heater_room, long_counter_room,
+  odd_room, odd_rules, short_counter_room, sheet_trying, sheet_with,
+}
 import ./sample { sample_room }
+import ./spacing { starting_rules }
+import ./room { Room }
 
 // Wall C starts at 414, turns its corner after 78 inches and is 192 long. The model has 48 and 144.
 fn wall_c(offsets: [Int]) -> Finding {
@@ -84,10 +89,15 @@ fn tape_between(finding: Finding, from: Int, to: Int) -> Int {
 
 test "in any room, the directions change only what differs from the model" (seed: Int) {
   var rng = random.new(seed)
-  room = odd_room(seed)
-  copied = Review(sheet_with(room, [])).model.filter(_ => rng.chance(0.7))
+  (room, rules) = if rng.chance(0.5) {
+    (odd_room(seed), Rules {})
+  } else {
+    (barred_room(seed), odd_rules(seed))
+  }
+
+  copied = Review(sheet_with(room, [], rules: rules)).model.filter(_ => rng.chance(0.7))
   strays = List.filled_by(rng.below(6), _ => Int(rng.below(room.outline.perimeter())))
-  sheet = sheet_trying(room, copied + strays)
+  sheet = sheet_trying(room, copied + strays, rules: rules)
   for finding in Review(sheet).findings {
     var offsets = Map.of(finding.outlets, it => (it.number, it.offset)), added = List<Int>()
     right = finding.model.count(offset => offsets.values().has(offset))
@@ -112,5 +122,43 @@ test "in any room, the directions change only what differs from the model" (seed
     }
 
     expect (offsets.values() + added).sorted() == finding.model
+  }
+}
+
+fn advice_in(room: Room, index: Int, places: [Int], rules: Rules = starting_rules) -> List<Text> {
+  explain(Review(sheet_with(room, places, rules: rules)).findings[index], rules)
+}
+
+test "a stretch that takes more than its length would gives both numbers, and what bars outlets" {
+  expect advice_in(heater_room(), 0, [32 + 37])[..2] == [
+    "One outlet serves at most 12 ft, so its length alone would take 1. It takes 2, since outlets are barred along a baseboard heater and near its ends.",
+    "Outlet 1 is 7 ft 7 in from the door at A2, and the limit is 6 ft.",
+  ]
+  expect advice_in(heater_room(), 0, [], rules: Rules {})[0]
+    .ends_with("barred along a baseboard heater.")
+  expect advice_in(heater_room(offset: 91), 0, [])[0]
+    == "One outlet serves at most 12 ft, so 10 ft 8 in takes 1."
+  expect advice_in(long_counter_room(), 2, [])[0]
+    == "One outlet serves at most 4 ft, so its length alone would take 5. It takes 6, since outlets are barred near corners and near its ends."
+  expect advice_in(glass_room(138), 0, [])[0]
+    .ends_with("along fixed glass, near corners and near its ends.")
+}
+
+test "the advice says which outlets are floor outlets" {
+  expect advice_in(glass_room(139), 0, [])[2]
+    == "To match the model, add outlets at 5 ft 4 in, 16 ft, 37 ft 4 in and 48 ft from the door at A1, and add a floor outlet at 26 ft 8 in from the door at A1."
+  expect advice_in(short_counter_room(), 0, [], rules: Rules { clearance: 7 })[2]
+    == "To match the model, add a pop-up outlet at 6 in from the range."
+  expect advice_in(glass_room(139), 0, [90, 300])[1]
+    .contains("Floor outlet 1 and outlet 2 are 17 ft 6 in apart")
+  expect advice_in(glass_room(139), 0, [90])[2].contains("slide floor outlet 1 toward")
+}
+
+test "in any room, a stretch that takes extra outlets is given a reason" (seed: Int) {
+  rules = odd_rules(seed)
+  for finding in Review(sheet_with(barred_room(seed), [], rules: rules)).findings {
+    is_extra = finding.model.size > finding.stretch.length.ceil_div(2 * finding.rule.reach)
+    expect explain(finding, rules)[0].contains("its length alone") == is_extra
+    if is_extra { expect not where_barred(finding, rules).is_empty() }
   }
 }
