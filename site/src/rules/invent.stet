@@ -1,6 +1,6 @@
 // Invents rooms to practice on.
 import random { Rng }
-import ./fixture { Fixture, Kind }
+import ./fixture { Fixture, Kind, Width }
 import ./outline { Outline, Wall, corner_at, sheet_height, sheet_width }
 import ./room { Room }
 
@@ -29,6 +29,10 @@ pub fn invent(style: Style, seed: Int) -> Room {
     spots =
       spots_for(kind, walls).filter(spot => fixtures.all(other => is_clear(spot, other, walls)))
     if rng.choice(spots) is some(fixture) { fixtures.push(fixture) }
+  }
+
+  if rng.chance(0.65) and rng.choice(barriers_for(style, fixtures, walls)) is some(barrier) {
+    fixtures.push(barrier)
   }
 
   Room(outline, fixtures) catch _ { panic("invented fixtures fit") }
@@ -79,6 +83,30 @@ fn fit_kitchen(edit rng: Rng, walls: [Wall]) -> List<Fixture> {
     Fixture { kind: :counter, wall: last, offset: start, width: range_side },
     Fixture { kind: :range, wall: last, offset: range, width: 30 },
   ]
+}
+
+// Lists the heaters that would fit under a bedroom's windows, or the glass beside a living room's
+// doors.
+fn barriers_for(style: Style, fixtures: [Fixture], walls: [Wall]) -> List<Fixture> {
+  var spots = List<Fixture>()
+  for base in fixtures {
+    (kind, spans): (Kind, List<(Int, Width)>) = match (style, base.kind) {
+      (:bedroom, :window) => (:heater, [(base.offset - 6, 48), (base.offset - 18, 72)])
+      (:living_room, :door) => (
+        :glass,
+        [(base.offset - 36, 36), (base.end(), 36), (base.offset - 72, 72), (base.end(), 72)],
+      )
+      else => continue
+    }
+
+    for (offset, width) in spans {
+      if offset < 0 or offset + width > walls[base.wall].length { continue }
+      spot = Fixture { kind, wall: base.wall, offset, width }
+      if fixtures.all(other => other == base or is_clear(spot, other, walls)) { spots.push(spot) }
+    }
+  }
+
+  spots
 }
 
 fn spots_for(kind: Kind, walls: [Wall]) -> List<Fixture> {
