@@ -23,7 +23,7 @@ pub fn Strip.allows(self, place: Int) -> Bool {
 pub fn is_allowed(strips: [Strip], place: Int) -> Bool { strips.any(strip => strip.allows(place)) }
 
 pub table floor_outlet_on(surface: Surface) -> Str {
-  :wall => "floor outlet"
+  :wall    => "floor outlet"
   :counter => "pop-up outlet"
 }
 
@@ -105,13 +105,9 @@ data Obstacle { after: Int, before: Int }
 fn obstacles_in(room: Room, clearance: Clearance) -> List<Obstacle> {
   // Even with no clearance, a fixture's own edges are barred.
   margin = max(clearance, 1)
-  walls = room.outline.walls()
-  corners =
-    room.outline.turns().map(it => Obstacle { after: it - clearance, before: it + clearance })
-  corners + room.fixtures.filter(it => it.kind.bars_outlets()).map(it => {
-    start = walls[it.wall].start
-    Obstacle { after: start + it.offset - margin, before: start + it.end() + margin }
-  })
+  room.outline.turns().map(it => Obstacle { after: it - clearance, before: it + clearance })
+    + room.barrier_footprints()
+      .map(it => Obstacle { after: it.start - margin, before: it.end + margin })
 }
 
 fn strip_of(stretch: Stretch, obstacles: [Obstacle], rules: Rules) -> Strip {

@@ -5,7 +5,7 @@ import ./fixture { Kind }
 import ./length { in_words }
 import ./mounting { is_mount, nearest_mount, nearest_mount_along }
 import ./room { Room }
-import ./spacing { Rule, Rules, are_the_gaps, gaps, is_served, passes, rule_for }
+import ./spacing { Rule, Rules, are_the_gaps, gaps, is_served, rule_for }
 import ./stretch { Stretch, inch_before }
 import ./wording { capitalized }
 import ./worksheet { Outlet, Worksheet }
@@ -18,7 +18,8 @@ pub data Review {
   is_passing: Bool,
 }
 
-// What was found on one stretch. Its lists but `runs` are in order, and their offsets are from its start.
+// What was found on one stretch. Its lists but `runs` are in order, and their offsets are from its
+// start.
 pub data Finding {
   key letter: Text,
   stretch: Stretch,
@@ -117,11 +118,11 @@ pub fn Review.new(sheet: Worksheet) -> Review {
   (strips, rules, places) = (sheet.strips, sheet.exercise.rules, sheet.places())
   stretches = strips.map(strip => strip.stretch)
   model = model_answer(strips, rules)
-  is_passing = passes(stretches, rules, places)
   proof no_passing_layout_has_fewer(strips, rules, places)
 
   findings =
     List.filled_by(stretches.size, index => inspect(sheet, strips[index], letter_for(index), model))
+  is_passing = findings.all(finding => finding.gaps.is_empty())
   Review { stretches, findings, model, placed: places.size, is_passing }
 }
 
@@ -197,11 +198,13 @@ fn offsets_on(stretch: Stretch, places: [Int]) -> List<Int> {
 
 fn barriers_on(stretch: Stretch, room: Room) -> List<Barrier> {
   var found = List<Barrier>()
-  for it in room.footprints().filter(it => it.kind.bars_outlets()) {
+  for it in room.barrier_footprints() {
     for lap in [0, stretch.perimeter] {
       offset = max(it.start + lap - stretch.start, 0)
       end = min(it.end + lap - stretch.start, stretch.length)
-      if offset < end { found.push(Barrier { kind: it.kind, offset, length: end - offset }) }
+      if offset < end {
+        found.push(Barrier { kind: it.kind, offset, length: end - offset })
+      }
     }
   }
 
@@ -259,7 +262,8 @@ pub fn Finding.noun_at(self, offset: Int) -> Text {
 
 // Names one of the stretch's outlets, as in "floor outlet 2".
 pub fn Finding.outlet_name(self, number: Int) -> Text {
-  outlet = @outlets.first_where(it => it.number == number) else panic("the outlet is on this stretch")
+  outlet =
+    @outlets.first_where(it => it.number == number) else panic("the outlet is on this stretch")
   "{@noun_at(outlet.offset)} {number}"
 }
 

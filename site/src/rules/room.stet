@@ -225,10 +225,15 @@ pub fn Room.stretches(self) -> List<Stretch> {
   stretches_between(@footprints(), @outline.perimeter())
 }
 
+// Where the fixed glass and the heaters stand.
+pub fn Room.barrier_footprints(self) -> List<Footprint> {
+  walls = @outline.walls()
+  @fixtures.filter(it => it.kind.bars_outlets()).map(it => footprint_of(it, walls))
+}
+
 // Returns the fixed glass or the heater that's at a place, if there is one. Its edges count.
 pub fn Room.barrier_at(self, place: Int) -> Kind? {
-  (walls, lap) = (@outline.walls(), @outline.perimeter())
-  @fixtures.first_where(
-    it => it.kind.bars_outlets() and (place - footprint_of(it, walls).start).floor_mod(lap) <= it.width
-  )?.kind
+  lap = @outline.perimeter()
+  @barrier_footprints()
+    .first_where(it => (place - it.start).floor_mod(lap) <= it.end - it.start)?.kind
 }

@@ -81,14 +81,23 @@ pub view WallLabel(spot: Spot, unit: F64, children: view(), ...text) {
 pub view RunLine(points: Str, takes_floor: Bool, width: F64) {
   <g class={if takes_floor { "run floor-run" } else { "run barred-run" }} stroke-width={width}>
     <polyline points={points}/>
-    if takes_floor { <polyline class="stripes" points={points} stroke-dasharray="{width / 4.0} {width}"/> }
+    if takes_floor {
+      <polyline class="stripes" points={points} stroke-dasharray="{width / 4.0} {width}"/>
+    }
   </g>
 }
 
 // An outlet in the wall is round, and one in the floor is square.
 pub view OutletFace(radius: F64, is_in_floor: Bool) {
   if is_in_floor {
-    <rect class="face in-floor" x={-radius} y={-radius} width={2.0 * radius} height={2.0 * radius} rx="3"/>
+    <rect
+      class="face in-floor"
+      x={-radius}
+      y={-radius}
+      width={2.0 * radius}
+      height={2.0 * radius}
+      rx="3"
+    />
   } else {
     <circle class="face" r={radius}/>
   }

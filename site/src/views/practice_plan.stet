@@ -97,7 +97,8 @@ view Band(run: Stretch, depth: F64, ...polyline) {
   />
 }
 
-// These are drawn in the wall, where they hide none of the red, and leave some of any glass showing.
+// These are drawn in the wall, where they hide none of the red, and leave some of any glass
+// showing.
 view BarredRuns(finding: Finding) {
   live start = F64(finding.stretch.start)
 
@@ -116,7 +117,9 @@ view ModelOutlet(place: Int) {
     <polyline class="stem" points={svg_points([@spot.point(), @center])}/>
     <Marker point={@center} unit={@unit}>
       <path d="M0 -10L10 0L0 10L-10 0z"/>
-      if desk.review.is_in_floor(place) { <rect class="in-floor" x="-4" y="-4" width="8" height="8"/> }
+      if desk.review.is_in_floor(place) {
+        <rect class="in-floor" x="-4" y="-4" width="8" height="8"/>
+      }
     </Marker>
   </g>
 }

@@ -105,7 +105,11 @@ view Figures(finding: Finding) {
 view ModelLane(finding: Finding) {
   <div class="model-lane">
     for offset in finding.model {
-      <div class="model-peg" class.in-floor={finding.is_in_floor(offset)} style.left="{percent(offset, finding.stretch)}%"></div>
+      <div
+        class="model-peg"
+        class.in-floor={finding.is_in_floor(offset)}
+        style.left="{percent(offset, finding.stretch)}%"
+      ></div>
     }
   </div>
 }
@@ -121,5 +125,7 @@ fn mount_under(event: PointerEvent, finding: Finding) -> Int? {
 }
 
 fn press(event: PointerEvent, finding: Finding) {
-  if desk.can_begin_drag(event) { practice.press_ruler(event, finding, offset_under(event, finding.stretch)) }
+  if desk.can_begin_drag(event) {
+    practice.press_ruler(event, finding, offset_under(event, finding.stretch))
+  }
 }

@@ -49,12 +49,21 @@ view PeeledStretch(finding: Finding, ribbon: Ribbon, unit: F64, progress: F64) {
     }
     <g transform="translate(0 {-9.0 * unit})" opacity={progress * progress}>
       for barrier in finding.barriers {
-        <polyline class="barrier barrier-{barrier.kind.name}" points={svg_points(ribbon.path(barrier.offset, barrier.length))} stroke-width={5.0 * unit} stroke-dasharray={if barrier.kind == :heater { 2.5 * unit } else { 0.0 }}/>
+        <polyline
+          class="barrier barrier-{barrier.kind.name}"
+          points={svg_points(ribbon.path(barrier.offset, barrier.length))}
+          stroke-width={5.0 * unit}
+          stroke-dasharray={if barrier.kind == :heater { 2.5 * unit } else { 0.0 }}
+        />
       }
     </g>
     <g transform="translate(0 {9.0 * unit})" opacity={progress * progress}>
       for index, shade in shades(finding) key index {
-        <RunLine points={svg_points(ribbon.path_between(shade.from, shade.to))} takes_floor={shade.takes_floor} width={5.0 * unit}/>
+        <RunLine
+          points={svg_points(ribbon.path_between(shade.from, shade.to))}
+          takes_floor={shade.takes_floor}
+          width={5.0 * unit}
+        />
       }
     </g>
     for offset in finding.corners {
@@ -64,7 +73,10 @@ view PeeledStretch(finding: Finding, ribbon: Ribbon, unit: F64, progress: F64) {
     }
     for outlet in finding.outlets {
       <Marker point={ribbon.point_at(F64(outlet.offset))} unit={unit}>
-        <g class="outlet"><OutletFace radius={10.0} is_in_floor={finding.is_in_floor(outlet.offset)}/><text>"{outlet.number}"</text></g>
+        <g class="outlet">
+          <OutletFace radius={10.0} is_in_floor={finding.is_in_floor(outlet.offset)}/>
+          <text>"{outlet.number}"</text>
+        </g>
       </Marker>
     }
     <Marker point={ribbon.point_at(0.0)} unit={unit}>
