@@ -1,6 +1,6 @@
 // The model answer, and the proof that no passing layout has fewer outlets.
 import ./barring { Strip, is_allowed }
-import ./cover { cover }
+import ./cover { cover, keeps_to }
 import ./mounting { can_mount, is_mount }
 import ./spacing { Reach, Rules, is_reached, is_served, passes, reaches }
 import ./stretch { Stretch, are_apart, are_separate }
@@ -42,13 +42,6 @@ pub fn spread(stretch: Stretch, rules: Rules) -> List<Int> {
   outlets
 }
 
-// Each outlet that's on the strip is in an allowed place.
-pub spec fn keeps_to(strip: Strip, outlets: [Int]) -> Bool {
-  every outlet in outlets {
-    if strip.stretch.has(outlet) { strip.allows(outlet) }
-  }
-}
-
 // No layout of allowed places serves the strip with fewer outlets than this.
 pub spec fn is_fewest(count: Int, strip: Strip, rules: Rules) -> Bool {
   every outlets: List<Int> {
@@ -58,38 +51,121 @@ pub spec fn is_fewest(count: Int, strip: Strip, rules: Rules) -> Bool {
   }
 }
 
+// With nothing barred, that's what its length alone would take.
+pub spec fn is_right_count(count: Int, strip: Strip, rules: Rules) -> Bool {
+  is_fewest(count, strip, rules)
+    and (if strip.runs.is_empty() { count == fewest_by_length(strip.stretch, rules) })
+}
+
 // Spaces the outlets evenly, if that puts none where it's barred.
 fn answer_on(strip: Strip, rules: Rules) -> List<Int> {
+  proved require strip.is_solvable(rules)
+  claim is_served(strip.stretch, rules, result)
+  claim every outlet in result { can_mount(strip, outlet) }
+  claim is_right_count(result.size, strip, rules)
+
   even = spread(strip.stretch, rules)
+  prove is_fewest(even.size, strip, rules) by { length_sets_a_floor(strip, rules) }
   if even.all(outlet => strip.allows(outlet)) { return even }
   cover(strip, rules.on(strip.stretch.surface).reach)
 }
 
 pub fn model_answer(strips: [Strip], rules: Rules) -> List<Int> {
-  claim every strip in strips { is_served(strip.stretch, rules, result) }
-  claim every outlet in result { is_mount(strips, outlet) }
-  claim if are_separate(strips.map(strip => strip.stretch)) {
-    every strip in strips {
-      is_fewest(result.count(outlet => strip.stretch.has(outlet)), strip, rules)
-    }
-  }
+  proved require are_separate(strips.map(strip => strip.stretch))
+  proved require every strip in strips { strip.is_solvable(rules) }
+  claim is_model(result, strips, rules)
 
   var outlets = List<Int>()
-  for strip in strips { outlets.extend(answer_on(strip, rules)) }
+  for at, strip in strips {
+    invariant every outlet in outlets {
+      any index in 0..at { can_mount(strips[index], outlet) }
+    }
+
+    invariant every index in 0..at { is_served(strips[index].stretch, rules, outlets) }
+    invariant every index in 0..at {
+      is_right_count(count_on(strips[index].stretch, outlets), strips[index], rules)
+    }
+
+    own = answer_on(strip, rules)
+    prove every index in 0..at { are_apart(strips[index].stretch, strip.stretch) }
+    prove every index in 0..at { count_on(strips[index].stretch, own) == 0 }
+    prove count_on(strip.stretch, outlets) == 0 and count_on(strip.stretch, own) == own.size
+    outlets.extend(own)
+  }
 
   outlets
 }
 
+pub spec fn count_on(stretch: Stretch, outlets: [Int]) -> Int {
+  outlets.count(outlet => stretch.has(outlet))
+}
+
+// The layout passes, an outlet can be put at each of its places, and no stretch could do with
+// fewer.
+pub spec fn is_model(model: [Int], strips: [Strip], rules: Rules) -> Bool {
+  (every outlet in model { is_mount(strips, outlet) }) and every strip in strips {
+    is_served(strip.stretch, rules, model)
+      and is_right_count(count_on(strip.stretch, model), strip, rules)
+  }
+}
+
 // `passes` claims to be true just when every stretch is served, as the model answer's are.
-pub proof fn no_passing_layout_has_fewer(strips: [Strip], rules: Rules, outlets: [Int]) {
+pub proof fn no_passing_layout_has_fewer(
+  model: [Int],
+  strips: [Strip],
+  rules: Rules,
+  outlets: List<Int>,
+) {
   spec stretches = strips.map(strip => strip.stretch)
 
-  require are_separate(stretches)
+  require are_separate(stretches) and is_model(model, strips, rules)
   require every outlet in outlets { is_allowed(strips, outlet) }
 
-  claim if (every stretch in stretches { is_served(stretch, rules, outlets) })
-      and model_answer(strips, rules) returns model {
-    outlets.size >= model.size
+  claim every strip in strips {
+    if is_served(strip.stretch, rules, outlets) {
+      count_on(strip.stretch, model) <= count_on(strip.stretch, outlets)
+    }
+  }
+
+  claim if (every strip in strips { is_served(strip.stretch, rules, outlets) }) {
+    model.size <= outlets.size
+  }
+
+  prove every index in 0..strips.size { keeps_to(strips[index], outlets) }
+  prove every index in 0..strips.size {
+    if is_served(stretches[index], rules, outlets) {
+      count_on(stretches[index], model) <= count_on(stretches[index], outlets)
+    }
+  }
+
+  if every strip in strips { is_served(strip.stretch, rules, outlets) } {
+    the_model_is_its_shares(model, strips, rules)
+    shares_add_up(stretches, outlets, stretches.size)
+    prove stretches.sum(stretch => count_on(stretch, model))
+      <= stretches.sum(stretch => count_on(stretch, outlets))
+  }
+}
+
+pub proof fn the_model_is_its_shares(model: [Int], strips: [Strip], rules: Rules) {
+  spec stretches = strips.map(strip => strip.stretch)
+
+  require are_separate(stretches) and is_model(model, strips, rules)
+
+  claim stretches.sum(stretch => count_on(stretch, model)) == model.size
+
+  shares_add_up(stretches, model, stretches.size)
+  prove every outlet in model { is_on_first(stretches, stretches.size, outlet) }
+}
+
+// No outlet is on two stretches, so what they each have adds up.
+proof fn shares_add_up(stretches: [Stretch], outlets: [Int], count: Size) {
+  require are_separate(stretches) and count <= stretches.size
+  claim stretches[..count].sum(stretch => count_on(stretch, outlets))
+    == outlets.count(outlet => is_on_first(stretches, count, outlet))
+
+  if count > 0 {
+    shares_add_up(stretches, outlets, count - 1)
+    counts_add_up(stretches, outlets, count - 1)
   }
 }
 
@@ -104,6 +180,18 @@ proof fn counts_add_up(stretches: [Stretch], outlets: [Int], last: Size) {
       + outlets.count(outlet => stretches[last].has(outlet))
 
   if outlets.size > 0 { counts_add_up(stretches, outlets[1..], last) }
+}
+
+proof fn length_sets_a_floor(strip: Strip, rules: Rules) {
+  claim is_fewest(fewest_by_length(strip.stretch, rules), strip, rules)
+
+  prove every outlets: List<Int> {
+    if is_served(strip.stretch, rules, outlets) {
+      fewest_by_length(strip.stretch, rules) <= count_on(strip.stretch, outlets)
+    }
+  } by {
+    stretch_needs_its_fewest(strip.stretch, rules, outlets)
+  }
 }
 
 pub proof fn stretch_needs_its_fewest(stretch: Stretch, rules: Rules, outlets: [Int]) {

@@ -1,6 +1,6 @@
 // Where outlets are barred on each stretch, and which of those runs take floor outlets.
 import ./room { Room }
-import ./spacing { Clearance, Rules, is_reached, reaches, rule_for }
+import ./spacing { Clearance, Reach, Rules, is_reached, reaches, rule_for }
 import ./stretch { Stretch, Surface, are_separate, inch_before, unroll }
 
 // An unbroken part of a stretch where no outlet may go in the wall.
@@ -92,17 +92,77 @@ pub spec fn are_strips_of(strips: [Strip], room: Room, rules: Rules) -> Bool {
     and every strip in strips { strip.follows(room, rules) }
 }
 
+// Each inch is within this reach of some allowed place.
+pub spec fn Strip.is_within(self, reach: Reach) -> Bool {
+  every inch in 0..@stretch.length {
+    any place in 0..@stretch.perimeter { @allows(place) and reaches(@stretch, reach, place, inch) }
+  }
+}
+
+pub spec fn Strip.is_solvable(self, rules: Rules) -> Bool {
+  rule = rule_for(@stretch, rules)
+  @stretch.length < rule.minimum or @is_within(rule.reach)
+}
+
+// Floor outlets see to it that every exercise can be solved.
+pub proof fn every_strip_is_solvable(strip: Strip, room: Room, rules: Rules) {
+  require strip.follows(room, rules)
+  claim strip.is_solvable(rules)
+
+  spec stretch = strip.stretch
+  spec rule = rule_for(stretch, rules)
+  prove every place in 0..stretch.perimeter {
+    if stretch.has(place) and not is_barred(room, rules.clearance, stretch, place) {
+      strip.allows(place)
+    }
+  }
+
+  if stretch.length >= rule.minimum {
+    prove every inch in 0..stretch.length {
+      any place in 0..stretch.perimeter {
+        strip.allows(place) and reaches(stretch, rule.reach, place, inch)
+      }
+    } by {
+      spec own = stretch.place_at(inch)
+      prove stretch.has(own)
+        and stretch.offset_of(own) == inch
+        and reaches(stretch, rule.reach, own, inch)
+      prove if is_stranded(room, rules, stretch, own) { strip.allows(own) }
+    }
+  }
+}
+
+pub proof fn nothing_to_bar(strip: Strip, room: Room, rules: Rules) {
+  require strip.follows(room, rules) and rules.clearance == 0
+  require every it in room.fixtures { it.kind is not :glass | :heater }
+  claim strip.runs.is_empty()
+
+  if strip.runs.size > 0 {
+    spec extent = strip.runs[0].extent
+    prove is_whole(extent, room, rules.clearance, strip.stretch) and extent.has(extent.start)
+    prove not is_barred(room, rules.clearance, strip.stretch, extent.start)
+  }
+}
+
 pub fn strips_of(room: Room, rules: Rules) -> List<Strip> {
   claim are_strips_of(result, room, rules)
 
   obstacles = obstacles_in(room, rules.clearance)
-  room.stretches().map(stretch => strip_of(stretch, obstacles, rules))
+  room.stretches().map(stretch => strip_of(room, stretch, obstacles, rules))
 }
 
 // Outlets are barred at the marks that lie strictly between these two.
 data Obstacle { after: Int, before: Int }
 
+spec fn are_obstacles_of(obstacles: [Obstacle], room: Room, clearance: Int) -> Bool {
+  every mark: Int {
+    (any it in obstacles { it.after < mark < it.before }) == is_obstructed(room, clearance, mark)
+  }
+}
+
 fn obstacles_in(room: Room, clearance: Clearance) -> List<Obstacle> {
+  claim are_obstacles_of(result, room, clearance)
+
   // Even with no clearance, a fixture's own edges are barred.
   margin = max(clearance, 1)
   room.outline.turns().map(it => Obstacle { after: it - clearance, before: it + clearance })
@@ -110,10 +170,20 @@ fn obstacles_in(room: Room, clearance: Clearance) -> List<Obstacle> {
       .map(it => Obstacle { after: it.start - margin, before: it.end + margin })
 }
 
-fn strip_of(stretch: Stretch, obstacles: [Obstacle], rules: Rules) -> Strip {
+fn strip_of(room: Room, stretch: Stretch, obstacles: [Obstacle], rules: Rules) -> Strip {
+  proved require are_obstacles_of(obstacles, room, rules.clearance)
+  claim result.stretch == stretch and result.follows(room, rules)
+
   extents = unroll(List.filled_by(stretch.perimeter, place => {
     if bars(stretch, obstacles, rules.clearance, place) { some(stretch.surface) } else { none }
   }))
+
+  prove every extent in extents { is_whole(extent, room, rules.clearance, stretch) }
+  prove every extent in extents {
+    needs_floor(extent, room, rules, stretch) == is_beyond_its_sides(extent, stretch, rules)
+  } by {
+    only_the_sides_matter(extent, room, rules, stretch)
+  }
 
   Strip {
     stretch,
@@ -132,13 +202,81 @@ fn Obstacle.bars(self, mark: Int) -> Bool { @after < mark < @before }
 
 // No place outside a run reaches farther into it than the two at its sides do.
 fn is_too_wide(extent: Stretch, stretch: Stretch, rules: Rules) -> Bool {
+  proved require extent.perimeter == stretch.perimeter
+  claim result == is_beyond_its_sides(extent, stretch, rules)
+
   if rules.exempts(stretch) { return false }
   if extent.is_loop() { return true }
   sides = [inch_before(extent.start, extent.perimeter), extent.place_at(extent.length)]
   for offset in 0..extent.length {
+    invariant every inch in 0..stretch.perimeter {
+      if extent.offset_of(inch) < offset {
+        is_reached_from_a_side(extent, stretch, rule_for(stretch, rules).reach, inch)
+      }
+    }
+
     inch = stretch.offset_of(extent.place_at(offset))
-    if not is_reached(stretch, rules.on(stretch.surface).reach, sides, inch) { return true }
+    if not is_reached(stretch, rules.on(stretch.surface).reach, sides, inch) {
+      prove not is_reached_from_a_side(
+        extent,
+        stretch,
+        rule_for(stretch, rules).reach,
+        extent.place_at(offset),
+      )
+      return true
+    }
   }
 
   false
+}
+
+spec fn is_beyond_its_sides(extent: Stretch, stretch: Stretch, rules: Rules) -> Bool {
+  rule = rule_for(stretch, rules)
+  stretch.length >= rule.minimum
+    and (extent.is_loop() or any inch in 0..stretch.perimeter {
+      extent.has(inch) and not is_reached_from_a_side(extent, stretch, rule.reach, inch)
+    })
+}
+
+spec fn is_reached_from_a_side(
+  extent: Stretch,
+  stretch: Stretch,
+  reach: Reach,
+  inch: Size,
+) -> Bool {
+  reaches(stretch, reach, inch_before(extent.start, extent.perimeter), stretch.offset_of(inch))
+    or reaches(stretch, reach, extent.place_at(extent.length), stretch.offset_of(inch))
+}
+
+proof fn only_the_sides_matter(extent: Stretch, room: Room, rules: Rules, stretch: Stretch) {
+  require is_whole(extent, room, rules.clearance, stretch)
+  claim needs_floor(extent, room, rules, stretch) == is_beyond_its_sides(extent, stretch, rules)
+
+  spec reach = rule_for(stretch, rules).reach
+  if extent.is_loop() {
+    prove extent.has(0) and is_stranded(room, rules, stretch, 0)
+  } else {
+    prove every inch in 0..stretch.perimeter {
+      if extent.has(inch) {
+        is_stranded(room, rules, stretch, inch)
+          == not is_reached_from_a_side(extent, stretch, reach, inch)
+      }
+    } by {
+      prove every place in 0..stretch.perimeter {
+        if not extent.has(place) and reaches(stretch, reach, place, stretch.offset_of(inch)) {
+          is_reached_from_a_side(extent, stretch, reach, inch)
+        }
+      } by {
+        a_side_is_nearer(extent, stretch, reach, place, inch)
+      }
+    }
+  }
+}
+
+proof fn a_side_is_nearer(extent: Stretch, stretch: Stretch, reach: Reach, place: Int, inch: Size) {
+  require extent.perimeter == stretch.perimeter
+  require stretch.is_loop() or stretch.offset_of(extent.start) + extent.length <= stretch.length
+  require extent.has(inch) and not extent.has(place)
+  require reaches(stretch, reach, place, stretch.offset_of(inch))
+  claim is_reached_from_a_side(extent, stretch, reach, inch)
 }

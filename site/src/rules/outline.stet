@@ -131,6 +131,14 @@ pub fn Outline.perimeter(self) -> Size {
 
 // The places on the edge where it turns. Two walls that are in line have no turn between them.
 pub fn Outline.turns(self) -> List<Int> {
+  claim every place in result {
+    any corner in 0..@corners.size { @has_turn(corner) and place == @distance_to(corner) }
+  }
+
+  claim every corner in 0..@corners.size {
+    if @has_turn(corner) { result.has(@distance_to(corner)) }
+  }
+
   var places = List<Int>(), previous = @corners[@corners.size - 1]
   for wall in @walls() {
     if cross(wall.from, previous, wall.to) != 0 { places.push(wall.start) }

@@ -111,7 +111,10 @@ pub fn remodeled(sheet: Worksheet, room: Room) -> Worksheet {
   }
 
   var carried = List<Outlet>()
-  for outlet in sheet.outlets {
+  for at, outlet in sheet.outlets {
+    invariant if room.outline == sheet.exercise.room.outline { carried == sheet.outlets[..at] }
+
+    prove 0 <= outlet.place < sheet.exercise.room.outline.lap()
     place = carry_place(outlet.place, sheet.exercise.room.outline, room.outline) else continue
     carried.push(Outlet { ..outlet, place })
   }

@@ -1,6 +1,9 @@
 // Marks a worksheet. The page draws its colors from this, and works out its figures from it.
-import ./answer { model_answer, no_passing_layout_has_fewer }
-import ./barring { Run, Strip, floor_outlet_on }
+import ./answer {
+  count_on, fewest_by_length, is_model, model_answer, no_passing_layout_has_fewer,
+  the_model_is_its_shares,
+}
+import ./barring { Run, Strip, every_strip_is_solvable, floor_outlet_on, is_barred, nothing_to_bar }
 import ./fixture { Kind }
 import ./length { in_words }
 import ./mounting { is_mount, nearest_mount, nearest_mount_along }
@@ -89,7 +92,7 @@ pub fn Review.new(sheet: Worksheet) -> Review {
     is_served(stretch, sheet.exercise.rules, sheet.places())
   }
 
-  claim if model_answer(sheet.strips, sheet.exercise.rules) returns it { result.model == it }
+  claim is_model(result.model, sheet.strips, sheet.exercise.rules)
   claim every stretch in result.stretches { is_served(stretch, sheet.exercise.rules, result.model) }
   claim every place in result.model { is_mount(sheet.strips, place) }
 
@@ -117,8 +120,13 @@ pub fn Review.new(sheet: Worksheet) -> Review {
 
   (strips, rules, places) = (sheet.strips, sheet.exercise.rules, sheet.places())
   stretches = strips.map(strip => strip.stretch)
+  prove every strip in strips { strip.is_solvable(rules) } by {
+    every_strip_is_solvable(strip, sheet.exercise.room, rules)
+  }
+
   model = model_answer(strips, rules)
-  proof no_passing_layout_has_fewer(strips, rules, places)
+  proof no_passing_layout_has_fewer(model, strips, rules, places)
+  proof the_model_is_its_shares(model, strips, rules)
 
   findings =
     List.filled_by(stretches.size, index => inspect(sheet, strips[index], letter_for(index), model))
@@ -149,6 +157,55 @@ pub proof fn no_outlet_is_hidden(sheet: Worksheet, place: Int) {
         not sheet.exercise.room.is_behind(it, place)
       }
     }
+  }
+}
+
+// No outlet, the apprentice's or the model's, is in a barred run, unless that takes floor outlets.
+pub proof fn no_outlet_is_barred(sheet: Worksheet, place: Int) {
+  claim if Review(sheet) returns review and (review.model.has(place) or sheet.places().has(place)) {
+    every strip in sheet.strips {
+      if is_barred(sheet.exercise.room, sheet.exercise.rules.clearance, strip.stretch, place) {
+        strip.takes_floor(place)
+      }
+    }
+  }
+}
+
+// Whatever the clearance, no box has to be cut into glass or a heater.
+pub proof fn only_floor_outlets_are_at_glass_or_a_heater(sheet: Worksheet, place: Int) {
+  spec room = sheet.exercise.room
+  claim if Review(sheet) returns review and (review.model.has(place) or sheet.places().has(place)) {
+    every it in room.fixtures {
+      if it.kind is :glass | :heater
+          and it.offset <= place - room.outline.distance_to(it.wall) <= it.offset + it.width {
+        any strip in sheet.strips { strip.takes_floor(place) }
+      }
+    }
+  }
+
+  no_outlet_is_barred(sheet, place)
+}
+
+// An earlier release had no clearance, glass or heaters. Its exercises allow an outlet on any wall
+// or countertop, and each stretch takes what its length does, as they did then.
+pub proof fn earlier_exercises_are_as_they_were(sheet: Worksheet) {
+  spec rules = sheet.exercise.rules
+
+  require rules.clearance == 0
+  require every it in sheet.exercise.room.fixtures { it.kind is not :glass | :heater }
+
+  claim every place: Int {
+    sheet.allows(place) == sheet.exercise.room.has_surface(place)
+  }
+
+  claim if Review(sheet) returns review {
+    every finding in review.findings {
+      finding.model.size == fewest_by_length(finding.stretch, rules)
+    }
+  }
+
+  prove every strip in sheet.strips { strip.runs.is_empty() } by {
+    nothing_to_bar(strip, sheet.exercise.room, rules)
   }
 }
 

@@ -14,6 +14,12 @@ pub type SavedWork { exercise: Exercise, pub readonly outlets: List<Outlet> = []
 pub SavedWork is Json
 
 pub fn SavedWork.new(sheet: Worksheet) -> SavedWork {
+  // The prover can't tell that this check returns. `saved_work_is_never_refused` says that it
+  // passes.
+  if not sheet.outlets.all(outlet => sheet.exercise.room.is_unoccupied(outlet.place)) {
+    panic("no outlet is where a break stands")
+  }
+
   SavedWork { exercise: sheet.exercise, outlets: sheet.outlets }
 }
 
@@ -28,6 +34,10 @@ pub fn SavedWork.opened(self) -> Worksheet {
 pub fn read_saved_work(text: Str) -> SavedWork? { json.try_decode<SavedWork>(text) }
 
 pub proof fn saved_work_is_never_refused(sheet: Worksheet) {
+  claim every outlet in sheet.outlets {
+    if sheet.exercise.room.is_unoccupied(outlet.place) returns is_free { is_free }
+  }
+
   claim if json.encode(SavedWork(sheet)) returns text and read_saved_work(text) returns found {
     found == SavedWork(sheet)
   }

@@ -1,6 +1,6 @@
 // All that the page saves: the instructor's exercise, and the apprentice's outlets.
 import json { Json }
-import ./barring { Strip, are_strips_of, is_allowed, strips_of }
+import ./barring { Strip, are_strips_of, is_allowed, is_barred, strips_of }
 import ./room { Room }
 import ./spacing { Rules }
 
@@ -21,6 +21,7 @@ pub type Worksheet {
   claim are_strips_of(@strips, @exercise.room, @exercise.rules)
   claim if strips_of(@exercise.room, @exercise.rules) returns strips { @strips == strips }
   claim every outlet in @outlets { is_allowed(@strips, outlet.place) }
+  claim every outlet in @outlets { @exercise.room.has_surface(outlet.place) }
   claim have_own_numbers(@outlets)
 
 pub spec fn have_own_numbers(outlets: [Outlet]) -> Bool {
@@ -45,7 +46,15 @@ pub fn Worksheet.keeping(exercise: Exercise, outlets: [Outlet]) -> Worksheet {
   }
 }
 
-pub fn Worksheet.allows(self, place: Int) -> Bool { is_allowed(@strips, place) }
+pub fn Worksheet.allows(self, place: Int) -> Bool {
+  claim result == any strip in @strips {
+    strip.stretch.has(place)
+      and (strip.takes_floor(place)
+        or not is_barred(@exercise.room, @exercise.rules.clearance, strip.stretch, place))
+  }
+
+  is_allowed(@strips, place)
+}
 
 pub fn Worksheet.places(self) -> List<Int> {
   claim result.size == @outlets.size
