@@ -2,7 +2,7 @@
 import ./barring { Strip, is_allowed }
 import ./cover { cover, keeps_to }
 import ./mounting { can_mount, is_mount }
-import ./spacing { Reach, Rules, is_reached, is_served, passes, reaches }
+import ./spacing { Reach, Rules, is_reached, is_served, reaches }
 import ./stretch { Stretch, are_apart, are_separate }
 
 // One outlet serves at most its reach on each side.
@@ -88,7 +88,6 @@ pub fn model_answer(strips: [Strip], rules: Rules) -> List<Int> {
 
     own = answer_on(strip, rules)
     prove every index in 0..at { are_apart(strips[index].stretch, strip.stretch) }
-    prove every index in 0..at { count_on(strips[index].stretch, own) == 0 }
     prove count_on(strip.stretch, outlets) == 0 and count_on(strip.stretch, own) == own.size
     outlets.extend(own)
   }
@@ -109,7 +108,7 @@ pub spec fn is_model(model: [Int], strips: [Strip], rules: Rules) -> Bool {
   }
 }
 
-// `passes` claims to be true just when every stretch is served, as the model answer's are.
+// That holds on any one stretch, and in all.
 pub proof fn no_passing_layout_has_fewer(
   model: [Int],
   strips: [Strip],
@@ -141,8 +140,6 @@ pub proof fn no_passing_layout_has_fewer(
   if every strip in strips { is_served(strip.stretch, rules, outlets) } {
     the_model_is_its_shares(model, strips, rules)
     shares_add_up(stretches, outlets, stretches.size)
-    prove stretches.sum(stretch => count_on(stretch, model))
-      <= stretches.sum(stretch => count_on(stretch, outlets))
   }
 }
 
@@ -154,7 +151,6 @@ pub proof fn the_model_is_its_shares(model: [Int], strips: [Strip], rules: Rules
   claim stretches.sum(stretch => count_on(stretch, model)) == model.size
 
   shares_add_up(stretches, model, stretches.size)
-  prove every outlet in model { is_on_first(stretches, stretches.size, outlet) }
 }
 
 // No outlet is on two stretches, so what they each have adds up.
@@ -163,23 +159,11 @@ proof fn shares_add_up(stretches: [Stretch], outlets: [Int], count: Size) {
   claim stretches[..count].sum(stretch => count_on(stretch, outlets))
     == outlets.count(outlet => is_on_first(stretches, count, outlet))
 
-  if count > 0 {
-    shares_add_up(stretches, outlets, count - 1)
-    counts_add_up(stretches, outlets, count - 1)
-  }
+  if count > 0 { shares_add_up(stretches, outlets, count - 1) }
 }
 
 spec fn is_on_first(stretches: [Stretch], count: Int, outlet: Int) -> Bool {
   any index in 0..stretches.size { index < count and stretches[index].has(outlet) }
-}
-
-proof fn counts_add_up(stretches: [Stretch], outlets: [Int], last: Size) {
-  require are_separate(stretches) and last < stretches.size
-  claim outlets.count(outlet => is_on_first(stretches, last + 1, outlet))
-    == outlets.count(outlet => is_on_first(stretches, last, outlet))
-      + outlets.count(outlet => stretches[last].has(outlet))
-
-  if outlets.size > 0 { counts_add_up(stretches, outlets[1..], last) }
 }
 
 proof fn length_sets_a_floor(strip: Strip, rules: Rules) {

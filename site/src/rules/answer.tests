@@ -63,6 +63,11 @@ test "the model uses floor outlets just where they're allowed" {
   expect model_of(glass_room(139)).size == 5
     and model_of(glass_room(139)).any(it => 25 <= it <= 168)
   expect model_of(sidelight_room(69)).has(132)
+  beside = strips_of(sidelight_room(69), starting_rules)[0]
+  expect List
+      .filled_by(672, at => Int(at))
+      .filter(it => beside.allows(it) and reaches(beside.stretch, 72, it, 0))
+    == [132]
   expect model_of(sidelight_room(69)).size == 5 and model_of(sidelight_room(70)).size == 5
   expect model_of(short_counter_room(), rules: Rules { clearance: each(6, 7) }).has(76)
 }

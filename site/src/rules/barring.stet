@@ -111,11 +111,6 @@ pub proof fn every_strip_is_solvable(strip: Strip, room: Room, rules: Rules) {
 
   spec stretch = strip.stretch
   spec rule = rule_for(stretch, rules)
-  prove every place in 0..stretch.perimeter {
-    if stretch.has(place) and not is_barred(room, rules.clearance, stretch, place) {
-      strip.allows(place)
-    }
-  }
 
   if stretch.length >= rule.minimum {
     prove every inch in 0..stretch.length {
@@ -124,9 +119,6 @@ pub proof fn every_strip_is_solvable(strip: Strip, room: Room, rules: Rules) {
       }
     } by {
       spec own = stretch.place_at(inch)
-      prove stretch.has(own)
-        and stretch.offset_of(own) == inch
-        and reaches(stretch, rule.reach, own, inch)
       prove if is_stranded(room, rules, stretch, own) { strip.allows(own) }
     }
   }
@@ -139,7 +131,6 @@ pub proof fn nothing_to_bar(strip: Strip, room: Room, rules: Rules) {
 
   if strip.runs.size > 0 {
     spec extent = strip.runs[0].extent
-    prove is_whole(extent, room, rules.clearance, strip.stretch) and extent.has(extent.start)
     prove not is_barred(room, rules.clearance, strip.stretch, extent.start)
   }
 }
@@ -209,12 +200,6 @@ fn is_too_wide(extent: Stretch, stretch: Stretch, rules: Rules) -> Bool {
   if extent.is_loop() { return true }
   sides = [inch_before(extent.start, extent.perimeter), extent.place_at(extent.length)]
   for offset in 0..extent.length {
-    invariant every inch in 0..stretch.perimeter {
-      if extent.offset_of(inch) < offset {
-        is_reached_from_a_side(extent, stretch, rule_for(stretch, rules).reach, inch)
-      }
-    }
-
     inch = stretch.offset_of(extent.place_at(offset))
     if not is_reached(stretch, rules.on(stretch.surface).reach, sides, inch) {
       prove not is_reached_from_a_side(
@@ -252,31 +237,5 @@ proof fn only_the_sides_matter(extent: Stretch, room: Room, rules: Rules, stretc
   require is_whole(extent, room, rules.clearance, stretch)
   claim needs_floor(extent, room, rules, stretch) == is_beyond_its_sides(extent, stretch, rules)
 
-  spec reach = rule_for(stretch, rules).reach
-  if extent.is_loop() {
-    prove extent.has(0) and is_stranded(room, rules, stretch, 0)
-  } else {
-    prove every inch in 0..stretch.perimeter {
-      if extent.has(inch) {
-        is_stranded(room, rules, stretch, inch)
-          == not is_reached_from_a_side(extent, stretch, reach, inch)
-      }
-    } by {
-      prove every place in 0..stretch.perimeter {
-        if not extent.has(place) and reaches(stretch, reach, place, stretch.offset_of(inch)) {
-          is_reached_from_a_side(extent, stretch, reach, inch)
-        }
-      } by {
-        a_side_is_nearer(extent, stretch, reach, place, inch)
-      }
-    }
-  }
-}
-
-proof fn a_side_is_nearer(extent: Stretch, stretch: Stretch, reach: Reach, place: Int, inch: Size) {
-  require extent.perimeter == stretch.perimeter
-  require stretch.is_loop() or stretch.offset_of(extent.start) + extent.length <= stretch.length
-  require extent.has(inch) and not extent.has(place)
-  require reaches(stretch, reach, place, stretch.offset_of(inch))
-  claim is_reached_from_a_side(extent, stretch, reach, inch)
+  if extent.is_loop() { prove extent.has(0) and is_stranded(room, rules, stretch, 0) }
 }

@@ -30,10 +30,6 @@ pub fn cover(strip: Strip, reach: Reach) -> List<Int> {
   // A loop has no end to start from. Some outlet has to reach its first inch, so each is tried.
   var best: List<Int>? = none
   for first in 0..strip.stretch.perimeter {
-    invariant if best is some(found) {
-      reach_all(strip.stretch, reach, found) and every outlet in found { can_mount(strip, outlet) }
-    }
-
     invariant every tried in 0..first {
       if reaches(strip.stretch, reach, tried, 0) and strip.allows(tried) {
         best is some(found) and is_least_with(found.size, strip, reach, tried)
@@ -45,6 +41,7 @@ pub fn cover(strip: Strip, reach: Reach) -> List<Int> {
     if best.map(it => outlets.size < it.size) else true { best = outlets }
   }
 
+  // The strip can be served, so this never gives up.
   prove best is not none
   best else panic("floor outlets put every inch in reach")
 }
@@ -73,13 +70,6 @@ fn sweep_around(strip: Strip, reach: Reach, first: Size) -> List<Int> {
 
   outlets = sweep(strip, cut, reach)
   proof recut_loop_is_served(cut, strip.stretch, reach, outlets)
-  prove every other: List<Int> {
-    if reach_all(strip.stretch, reach, other) and keeps_to(strip, other) and other.has(first) {
-      outlets.size <= other.count(outlet => strip.stretch.has(outlet))
-    }
-  } by {
-    recut_loop_is_served(strip.stretch, cut, reach, other)
-  }
 
   outlets
 }
@@ -108,23 +98,12 @@ fn sweep(strip: Strip, cut: Stretch, reach: Reach) -> List<Int> {
   margin = if cut.is_loop() { Int(reach) } else { 0 }
   var outlets: List<Int> = if cut.is_loop() { [Int(cut.start)] } else { [] }
   var served = margin
-  prove every other: List<Int> {
-    if is_rival(other, strip, cut, reach) {
-      outlets.size + count_after(other, cut, served - reach)
-        <= other.count(outlet => strip.stretch.has(outlet))
-    }
-  } by {
-    all_are_after_the_start(other, strip.stretch, cut, -reach)
-    counts_fall(other, cut, -reach, 0)
-  }
 
   while served < cut.length - margin {
     invariant served >= margin
     invariant every inch in 0..cut.length {
       if inch < served or inch >= cut.length - margin { is_reached(cut, reach, outlets, inch) }
     }
-
-    invariant every outlet in outlets { can_mount(strip, outlet) }
 
     // Any other layout has used as many outlets, by the time that it has served as much.
     invariant every other: List<Int> {
@@ -134,6 +113,7 @@ fn sweep(strip: Strip, cut: Stretch, reach: Reach) -> List<Int> {
       }
     }
 
+    // Whatever reaches this inch does so without going around a loop.
     prove every place in 0..cut.perimeter {
       if reaches(cut, reach, place, served) {
         served - reach < cut.offset_of(place) <= served + reach
@@ -141,6 +121,8 @@ fn sweep(strip: Strip, cut: Stretch, reach: Reach) -> List<Int> {
     }
 
     found = farthest(strip, cut, reach, served)
+
+    // Some allowed place does reach it, so this never gives up.
     prove found is not none
     offset = found else panic("floor outlets put every inch in reach")
     prove every other: List<Int> {
@@ -180,12 +162,6 @@ fn farthest(strip: Strip, cut: Stretch, reach: Reach, inch: Size) -> Int? {
   }
 
   for offset in reverse max(inch + 1 - reach, 0)..min(inch + reach + 1, cut.length) {
-    invariant every place in 0..cut.perimeter {
-      if cut.has(place) and offset <= cut.offset_of(place) <= inch + reach {
-        not strip.allows(place)
-      }
-    }
-
     if strip.allows(cut.place_at(offset)) { return offset }
   }
 
@@ -213,15 +189,6 @@ proof fn counts_fall(outlets: [Int], cut: Stretch, from: Int, to: Int) {
   if outlets.size > 0 { counts_fall(outlets[1..], cut, from, to) }
 }
 
-proof fn all_are_after_the_start(outlets: [Int], stretch: Stretch, cut: Stretch, offset: Int) {
-  require offset < 0
-  require cut == stretch
-    or (cut.is_loop() and stretch.is_loop() and cut.perimeter == stretch.perimeter)
-  claim count_after(outlets, cut, offset) == outlets.count(outlet => stretch.has(outlet))
-
-  if outlets.size > 0 { all_are_after_the_start(outlets[1..], stretch, cut, offset) }
-}
-
 proof fn a_loop_can_be_cut_anywhere(one: Stretch, other: Stretch, reach: Reach, inch: Size) {
   require one.is_loop()
     and other.is_loop()
@@ -241,7 +208,6 @@ proof fn recut_loop_is_served(one: Stretch, other: Stretch, reach: Reach, outlet
   claim reach_all(other, reach, outlets)
 
   prove every inch in 0..other.length { is_reached(other, reach, outlets, inch) } by {
-    a_loop_can_be_cut_anywhere(other, one, reach, inch)
     prove is_reached(one, reach, outlets, one.offset_of(other.place_at(inch)))
   }
 }

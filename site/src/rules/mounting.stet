@@ -29,17 +29,6 @@ pub fn nearest_mount(strips: [Strip], place: Int) -> Int? {
 
   perimeter = try strips.first()?.stretch.perimeter
   spec stretches = strips.map(it => it.stretch)
-  prove every index in 0..strips.size {
-    if are_separate(stretches) {
-      stretches[index].perimeter == stretches[0].perimeter
-        and strips[index].stretch.perimeter == perimeter
-    }
-  }
-
-  prove if are_separate(stretches) and is_mount(strips, place) {
-    0 <= place < perimeter and place.floor_mod(perimeter) == place
-  }
-
   for away in 0..perimeter {
     invariant away == 0 or not (are_separate(stretches) and is_mount(strips, place))
 

@@ -114,7 +114,6 @@ pub fn remodeled(sheet: Worksheet, room: Room) -> Worksheet {
   for at, outlet in sheet.outlets {
     invariant if room.outline == sheet.exercise.room.outline { carried == sheet.outlets[..at] }
 
-    prove 0 <= outlet.place < sheet.exercise.room.outline.lap()
     place = carry_place(outlet.place, sheet.exercise.room.outline, room.outline) else continue
     carried.push(Outlet { ..outlet, place })
   }
