@@ -2,10 +2,10 @@ import ./barring { strips_of }
 import ./fixture { Fixture }
 import ./room { Room }
 import ./rooms {
-  barred_room, fewest_by_search, glass_room, heater_room, long_counter_room, odd_rules, room_with,
-  short_counter_room, sidelight_room,
+  barred_room, fewest_by_search, glass_room, heater_room, long_counter_room, odd_rules, passes,
+  room_with, short_counter_room, sidelight_room,
 }
-import ./spacing { Rule, passes, starting_rules }
+import ./spacing { Rule, starting_rules }
 
 fn wall(start: Size, length: Size) -> Stretch {
   Stretch { surface: :wall, start, length, perimeter: 600 }

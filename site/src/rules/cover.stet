@@ -30,6 +30,11 @@ pub fn cover(strip: Strip, reach: Reach) -> List<Int> {
   // A loop has no end to start from. Some outlet has to reach its first inch, so each is tried.
   var best: List<Int>? = none
   for first in 0..strip.stretch.perimeter {
+    // The best so far serves the loop, and beats any layout that has one of the starts tried.
+    invariant if best is some(found) {
+      reach_all(strip.stretch, reach, found) and every outlet in found { can_mount(strip, outlet) }
+    }
+
     invariant every tried in 0..first {
       if reaches(strip.stretch, reach, tried, 0) and strip.allows(tried) {
         best is some(found) and is_least_with(found.size, strip, reach, tried)

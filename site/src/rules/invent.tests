@@ -1,6 +1,7 @@
 import ./answer { model_answer }
 import ./barring { strips_of }
-import ./spacing { Rules, passes }
+import ./rooms { passes }
+import ./spacing { Rules }
 
 test "an invented room is valid, and has a way in and what its name promises" (
   style: Style,

@@ -139,6 +139,7 @@ pub fn Review.new(sheet: Worksheet) -> Review {
 pub proof fn the_model_can_be_copied(sheet: Worksheet, place: Int) {
   claim if Review(sheet) returns review and review.model.has(place) {
     sheet.exercise.room.break_at(place) is none
+      and sheet.allows(place)
       and nearest_mount(sheet.strips, place) == place
       and every strip in sheet.strips {
         if strip.stretch.has(place) {

@@ -76,3 +76,8 @@ test "a corner countertop joins one that starts at its front, and stops at a doo
 }
 
 expect letter_for(25) == "Z" and letter_for(26) == "AA"
+
+test "a layout passes only if every stretch does" {
+  expect Review(sheet_with(corner_fridge_room(), [235, 348, 485, 622, 87])).is_passing
+  expect not Review(sheet_with(corner_fridge_room(), [348, 485, 622, 87, 100])).is_passing
+}

@@ -4,7 +4,8 @@ import ./barring { Strip }
 import ./fixture { Fixture, Kind }
 import ./outline { Corner, Outline, corner_at }
 import ./room { Room }
-import ./spacing { Rule, Rules }
+import ./spacing { Rule, Rules, stretch_passes }
+import ./stretch { Stretch }
 import ./worksheet { Exercise, Worksheet }
 
 // A generated layout is kept to a size that's quick to review.
@@ -206,4 +207,8 @@ pub fn fewest_by_search(strip: Strip, rule: Rule) -> Int? {
   }
 
   counts.min()
+}
+
+pub fn passes(stretches: [Stretch], rules: Rules, outlets: [Int]) -> Bool {
+  stretches.all(stretch => stretch_passes(stretch, rules, outlets))
 }

@@ -152,9 +152,3 @@ pub fn stretch_passes(stretch: Stretch, rules: Rules, outlets: [Int]) -> Bool {
 
   gaps(stretch, rules, outlets).is_empty()
 }
-
-pub fn passes(stretches: [Stretch], rules: Rules, outlets: [Int]) -> Bool {
-  claim result == every stretch in stretches { is_served(stretch, rules, outlets) }
-
-  stretches.all(stretch => stretch_passes(stretch, rules, outlets))
-}

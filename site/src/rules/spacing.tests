@@ -35,9 +35,3 @@ test "reach and gaps both carry on around a loop" {
   expect spans(wall(0, 600), [10]) == [(82, 456)]
   expect spans(wall(0, 600), [300]) == [(372, 456)]
 }
-
-test "a layout passes only if every stretch does" {
-  stretches = [wall(0, 100), wall(140, 100)]
-  expect passes(stretches, Rules {}, [190, 50])
-  expect not passes(stretches, Rules {}, [50, 99])
-}
