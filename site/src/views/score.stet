@@ -1,5 +1,5 @@
 // The task, and how the apprentice's layout is doing.
-import ../rules/length { in_words }
+import ../rules/length { in_words, with_lengths_unbroken }
 import ../rules/spacing { Rule }
 import ../state/desk
 import ../state/practice
@@ -8,7 +8,7 @@ pub view Score() {
   live rules = desk.sheet.exercise.rules
 
   <section class="card score" class.passing={desk.review.is_passing}>
-    <h2 aria-live="polite">{headline()}</h2>
+    <h2 aria-live="polite">{with_lengths_unbroken(headline())}</h2>
     <dl class="rules">
       <dt>"Walls"</dt>
       <dd>{summary(@rules.wall)}</dd>

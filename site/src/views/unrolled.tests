@@ -98,8 +98,10 @@ test "an apprentice can copy the model answer on a ruler" {
   expect tab.has_text(css("[data-letter=B] .advice"), "Yours is the same as the model's.")
 }
 
-test "no line of the advice breaks inside a length" {
+test "no line of the advice or the score breaks inside a length" {
   tab = open_tab("/")
   tab.click("Compare with the fewest")
   expect tab.has_text(css(".advice"), "at 4_ft_7_in and 13_ft_10_in from".replace("_", "\u{a0}"))
+  tab.click("Add an outlet to Wall C")
+  expect tab.has_text(css(".score h2"), "49_ft_9_in".replace("_", "\u{a0}"))
 }
