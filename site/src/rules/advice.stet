@@ -49,7 +49,7 @@ fn where_barred(finding: Finding, rules: Rules) -> List<Text> {
     ),
     (barriers.count(it => it.kind == :glass), "along fixed glass", "along fixed glass"),
     (corners.size, "near a corner", "near corners"),
-    (ends, "near one end", "near its ends"),
+    (ends, "near one end of the stretch", "near the stretch's ends"),
   ]
   causes
     .filter(it => it.0 > 0)

@@ -1,4 +1,5 @@
 import random
+import ./fixture { Fixture }
 import ./review { Review }
 import ./rooms {
   Scatter, box_with, barred_room, corner_fridge_room, glass_room, heater_room, long_counter_room,
@@ -131,7 +132,7 @@ fn advice_in(room: Room, index: Int, places: [Int], rules: Rules = starting_rule
 
 test "a stretch that takes more than its length would gives both numbers, and what bars outlets" {
   expect advice_in(heater_room(), 0, [32 + 37])[..2] == [
-    "One outlet serves at most 12 ft, so its length alone would take 1. It takes 2, since outlets are barred along a baseboard heater and near its ends.",
+    "One outlet serves at most 12 ft, so its length alone would take 1. It takes 2, since outlets are barred along a baseboard heater and near the stretch's ends.",
     "Outlet 1 is 7 ft 7 in from the door at A2, and the limit is 6 ft.",
   ]
   expect advice_in(heater_room(), 0, [], rules: Rules {})[0]
@@ -139,9 +140,21 @@ test "a stretch that takes more than its length would gives both numbers, and wh
   expect advice_in(heater_room(offset: 91), 0, [])[0]
     == "One outlet serves at most 12 ft, so 10 ft 8 in takes 1."
   expect advice_in(long_counter_room(), 2, [])[0]
-    == "One outlet serves at most 4 ft, so its length alone would take 5. It takes 6, since outlets are barred near corners and near its ends."
+    == "One outlet serves at most 4 ft, so its length alone would take 5. It takes 6, since outlets are barred near corners and near the stretch's ends."
   expect advice_in(glass_room(138), 0, [])[0]
-    .ends_with("along fixed glass, near corners and near its ends.")
+    .ends_with("along fixed glass, near corners and near the stretch's ends.")
+}
+
+test "an end that bars outlets is named as the stretch's" {
+  // The glass takes floor outlets, right up to the door.
+  room = box_with([
+    Fixture { kind: :door, wall: 0, offset: 0, width: 32 },
+    Fixture { kind: :glass, wall: 0, offset: 32, width: 70 },
+    Fixture { kind: :heater, wall: 1, offset: 6, width: 54 },
+    Fixture { kind: :door, wall: 1, offset: 112, width: 32 },
+  ])
+  expect advice_in(room, 0, [])[0]
+    .ends_with("along a baseboard heater, near a corner and near one end of the stretch.")
 }
 
 test "the advice says which outlets are floor outlets" {
