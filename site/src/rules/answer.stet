@@ -1,5 +1,6 @@
 // The model answer, and the proof that no passing layout has fewer outlets.
 import ./barring { Strip, is_allowed }
+import ./cost { floor_outlets_on }
 import ./cover { cover, keeps_to }
 import ./mounting { can_mount, is_mount }
 import ./spacing { Reach, Rules, is_reached, is_served, reaches }
@@ -57,7 +58,7 @@ pub spec fn is_right_count(count: Int, strip: Strip, rules: Rules) -> Bool {
     and (if strip.runs.is_empty() { count == fewest_by_length(strip.stretch, rules) })
 }
 
-// Spaces the outlets evenly, if that puts none where it's barred.
+// Spaces the outlets evenly, if that puts none where it's barred and wastes no floor outlet.
 fn answer_on(strip: Strip, rules: Rules) -> List<Int> {
   proved require strip.is_solvable(rules)
   claim is_served(strip.stretch, rules, result)
@@ -66,8 +67,11 @@ fn answer_on(strip: Strip, rules: Rules) -> List<Int> {
 
   even = spread(strip.stretch, rules)
   prove is_fewest(even.size, strip, rules) by { length_sets_a_floor(strip, rules) }
-  if even.all(outlet => strip.allows(outlet)) { return even }
-  cover(strip, rules.on(strip.stretch.surface).reach)
+  is_allowed_evenly = even.all(outlet => strip.allows(outlet))
+  in_floor = floor_outlets_on(strip, even)
+  if is_allowed_evenly and in_floor == 0 { return even }
+  cheapest = cover(strip, rules.on(strip.stretch.surface).reach)
+  if is_allowed_evenly and in_floor <= floor_outlets_on(strip, cheapest) { even } else { cheapest }
 }
 
 pub fn model_answer(strips: [Strip], rules: Rules) -> List<Int> {

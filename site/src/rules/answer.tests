@@ -2,8 +2,9 @@ import ./barring { strips_of }
 import ./fixture { Fixture }
 import ./room { Room }
 import ./rooms {
-  barred_room, fewest_by_search, glass_room, heater_room, long_counter_room, odd_rules, passes,
-  room_with, short_counter_room, sidelight_room,
+  barred_room, box_with, fewest_by_search, floor_outlets_by_search, glass_and_doors_room,
+  glass_room, heater_room, long_counter_room, odd_rules, passes, room_with, short_counter_room,
+  sidelight_room,
 }
 import ./spacing { Rule, starting_rules }
 
@@ -72,6 +73,59 @@ test "the model uses floor outlets just where they're allowed" {
   expect model_of(short_counter_room(), rules: Rules { clearance: each(6, 7) }).has(76)
 }
 
+// The model's offsets on one stretch, and those of its floor outlets.
+fn model_on(room: Room, index: Int, rules: Rules = starting_rules) -> (List<Int>, List<Int>) {
+  strip = strips_of(room, rules)[index]
+  offsets = model_of(room, rules: rules)
+    .filter(it => strip.stretch.has(it))
+    .map(it => strip.stretch.offset_of(it))
+    .sorted()
+  (offsets, offsets.filter(it => strip.takes_floor(strip.stretch.place_at(it))))
+}
+
+test "even spacing gives way if it would put two floor outlets where one will do" {
+  (offsets, in_floor) = model_on(glass_and_doors_room(), 1)
+  expect (offsets.size, in_floor.size) == (4, 1)
+  expect model_on(glass_and_doors_room(), 0).0 == [64]
+}
+
+test "even spacing stays if it has no more floor outlets than are needed" {
+  expect model_on(glass_room(139), 0) == ([64, 192, 320, 448, 576], [320])
+  expect model_on(short_counter_room(), 0, rules: Rules { clearance: 7 }) == ([6], [6])
+}
+
+test "a room with no door has as few floor outlets as it can" {
+  (offsets, in_floor) =
+    model_on(box_with([Fixture { kind: :glass, wall: 0, offset: 0, width: 150 }]), 0)
+  expect (offsets.size, in_floor.size) == (5, 1)
+}
+
+test "a long pane takes two floor outlets, and not three" {
+  room = room_with(
+    [(0, 0), (360, 0), (360, 144), (0, 144)],
+    [
+      Fixture { kind: :glass, wall: 0, offset: 30, width: 300 },
+      Fixture { kind: :door, wall: 2, offset: 164, width: 32 },
+    ],
+  )
+  (offsets, in_floor) = model_on(room, 0)
+  expect (offsets.size, in_floor.size) == (7, 2)
+}
+
+test "the model doesn't add an outlet to save a floor outlet" {
+  // The stretch is just 24 ft long, so two outlets have no choice of places.
+  room = room_with(
+    [(0, 0), (352, 0), (352, 144), (0, 144)],
+    [
+      Fixture { kind: :door, wall: 0, offset: 0, width: 32 },
+      Fixture { kind: :glass, wall: 0, offset: 96, width: 160 },
+      Fixture { kind: :door, wall: 0, offset: 320, width: 32 },
+    ],
+  )
+  expect model_on(room, 0) == ([72, 216], [72, 216])
+  expect floor_outlets_by_search(strips_of(room, starting_rules)[0], starting_rules.wall, 3) == 1
+}
+
 test "in any room the model passes, can be copied, and has as few as a search finds" (seed: Int) {
   (room, rules) = (barred_room(seed), odd_rules(seed))
   strips = strips_of(room, rules)
@@ -80,7 +134,15 @@ test "in any room the model passes, can be copied, and has as few as a search fi
   for strip in strips {
     (own, even) = (model.filter(it => strip.stretch.has(it)), spread(strip.stretch, rules))
     expect own.all(place => can_mount(strip, place))
-    expect fewest_by_search(strip, rules.on(strip.stretch.surface)) == own.size
-    if even.all(place => strip.allows(place)) { expect own == even }
+    rule = rules.on(strip.stretch.surface)
+    expect fewest_by_search(strip, rule) == own.size
+    in_floor = own.count(place => strip.takes_floor(place))
+    if in_floor > 0 {
+      expect floor_outlets_by_search(strip, rule, own.size) == in_floor
+    }
+
+    if even.all(it => strip.allows(it)) and even.count(it => strip.takes_floor(it)) <= in_floor {
+      expect own == even
+    }
   }
 }

@@ -1,5 +1,6 @@
-// Serves a stretch with the fewest outlets, when they can only go in some places.
+// Serves a stretch at the least cost, when outlets can only go in some places.
 import ./barring { Strip }
+import ./cost { Cost, cost_of, lowest_price, price_at }
 import ./mounting { can_mount }
 import ./spacing { Reach, is_reached, reaches }
 import ./stretch { Stretch }
@@ -15,56 +16,85 @@ pub spec fn reach_all(stretch: Stretch, reach: Reach, outlets: [Int]) -> Bool {
   every inch in 0..stretch.length { is_reached(stretch, reach, outlets, inch) }
 }
 
+// Some outlets, which serve a stretch from its start up to the offset `served`.
+data Draft { served: Int, cost: Cost, outlets: List<Int> }
+
 pub fn cover(strip: Strip, reach: Reach) -> List<Int> {
   proved require strip.is_within(reach)
   claim reach_all(strip.stretch, reach, result)
   claim every outlet in result { can_mount(strip, outlet) }
   claim every other: List<Int> {
     if reach_all(strip.stretch, reach, other) and keeps_to(strip, other) {
-      result.size <= other.count(outlet => strip.stretch.has(outlet))
+      cost_of(strip, result) <= cost_of(strip, other)
     }
   }
 
-  if not strip.stretch.is_loop() { return sweep(strip, strip.stretch, reach) }
+  prices = price_list(strip)
+  if not strip.stretch.is_loop() { return sweep(strip, prices, strip.stretch, reach).outlets }
 
   // A loop has no end to start from. Some outlet has to reach its first inch, so each is tried.
-  var best: List<Int>? = none
+  var best: Draft? = none
   for first in 0..strip.stretch.perimeter {
     // The best so far serves the loop, and beats any layout that has one of the starts tried.
     invariant if best is some(found) {
-      reach_all(strip.stretch, reach, found) and every outlet in found { can_mount(strip, outlet) }
+      reach_all(strip.stretch, reach, found.outlets) and found.is_sound(strip)
     }
 
     invariant every tried in 0..first {
       if reaches(strip.stretch, reach, tried, 0) and strip.allows(tried) {
-        best is some(found) and is_least_with(found.size, strip, reach, tried)
+        best is some(found) and is_least_with(found.cost, strip, reach, tried)
       }
     }
 
     if not (reaches(strip.stretch, reach, first, 0) and strip.allows(first)) { continue }
-    outlets = sweep_around(strip, reach, first)
-    if best.map(it => outlets.size < it.size) else true { best = outlets }
+    draft = sweep_around(strip, prices, reach, first)
+    if best.map(it => draft.cost < it.cost) else true { best = draft }
   }
 
   // The strip can be served, so this never gives up.
   prove best is not none
-  best else panic("floor outlets put every inch in reach")
+  best?.outlets else panic("floor outlets put every inch in reach")
 }
 
-// No layout that has an outlet at `first` does with fewer than this.
-spec fn is_least_with(count: Int, strip: Strip, reach: Reach, first: Int) -> Bool {
-  every other: List<Int> {
-    if reach_all(strip.stretch, reach, other) and keeps_to(strip, other) and other.has(first) {
-      count <= other.count(outlet => strip.stretch.has(outlet))
+// Its outlets can all be put in, and cost what it says.
+spec fn Draft.is_sound(self, strip: Strip) -> Bool {
+  @cost == cost_of(strip, @outlets) and every outlet in @outlets { can_mount(strip, outlet) }
+}
+
+// Gives the price of an outlet at each offset, or none where it's barred. A search asks for each
+// many times.
+fn price_list(strip: Strip) -> List<Cost?> {
+  claim are_prices_on(result, strip)
+
+  List.filled_by(strip.stretch.length, offset => {
+    place = strip.stretch.place_at(offset)
+    if strip.allows(place) { some(price_at(strip, place)) } else { none }
+  })
+}
+
+spec fn are_prices_on(prices: [Cost?], strip: Strip) -> Bool {
+  prices.size == strip.stretch.length and every place in 0..strip.stretch.perimeter {
+    if strip.stretch.has(place) {
+      prices[strip.stretch.offset_of(place)]
+        == if strip.allows(place) { some(price_at(strip, place)) } else { none }
     }
   }
 }
 
-fn sweep_around(strip: Strip, reach: Reach, first: Size) -> List<Int> {
+// No layout that has an outlet at `first` costs less than this.
+spec fn is_least_with(cost: Cost, strip: Strip, reach: Reach, first: Int) -> Bool {
+  every other: List<Int> {
+    if reach_all(strip.stretch, reach, other) and keeps_to(strip, other) and other.has(first) {
+      cost <= cost_of(strip, other)
+    }
+  }
+}
+
+fn sweep_around(strip: Strip, prices: [Cost?], reach: Reach, first: Size) -> Draft {
   proved require strip.stretch.is_loop() and strip.allows(first) and strip.is_within(reach)
-  claim reach_all(strip.stretch, reach, result)
-  claim every outlet in result { can_mount(strip, outlet) }
-  claim is_least_with(result.size, strip, reach, first)
+  proved require are_prices_on(prices, strip)
+  claim reach_all(strip.stretch, reach, result.outlets) and result.is_sound(strip)
+  claim is_least_with(result.cost, strip, reach, first)
 
   cut = Stretch { ..strip.stretch, start: first }
   prove every inch in 0..cut.length {
@@ -73,15 +103,17 @@ fn sweep_around(strip: Strip, reach: Reach, first: Size) -> List<Int> {
     a_loop_can_be_cut_anywhere(cut, strip.stretch, reach, inch)
   }
 
-  outlets = sweep(strip, cut, reach)
-  proof recut_loop_is_served(cut, strip.stretch, reach, outlets)
+  draft = sweep(strip, prices, cut, reach)
+  proof recut_loop_is_served(cut, strip.stretch, reach, draft.outlets)
 
-  outlets
+  draft
 }
 
-// Puts each outlet as far on as it can go and still reach the first inch that isn't served. A loop
-// is cut at its first outlet, which serves its last inches too.
-fn sweep(strip: Strip, cut: Stretch, reach: Reach) -> List<Int> {
+// Works along the stretch, with each draft that no other beats. The one that has served the least
+// gets its next outlet, in each place that's worth trying. A loop is cut at its first outlet, which
+// serves its last inches too.
+fn sweep(strip: Strip, prices: [Cost?], cut: Stretch, reach: Reach) -> Draft {
+  proved require are_prices_on(prices, strip)
   proved require if strip.stretch.is_loop() {
     cut.is_loop() and cut.perimeter == strip.stretch.perimeter and strip.allows(cut.start)
   } else {
@@ -92,85 +124,51 @@ fn sweep(strip: Strip, cut: Stretch, reach: Reach) -> List<Int> {
     any place in 0..cut.perimeter { strip.allows(place) and reaches(cut, reach, place, inch) }
   }
 
-  claim reach_all(cut, reach, result)
-  claim every outlet in result { can_mount(strip, outlet) }
+  claim reach_all(cut, reach, result.outlets) and result.is_sound(strip)
   claim every other: List<Int> {
-    if is_rival(other, strip, cut, reach) {
-      result.size <= other.count(outlet => strip.stretch.has(outlet))
-    }
+    if is_rival(other, strip, cut, reach) { result.cost <= cost_of(strip, other) }
   }
 
   margin = if cut.is_loop() { Int(reach) } else { 0 }
-  var outlets: List<Int> = if cut.is_loop() { [Int(cut.start)] } else { [] }
-  var served = margin
+  outlets: List<Int> = if cut.is_loop() { [Int(cut.start)] } else { [] }
+  var drafts: List<Draft> = [Draft { served: margin, cost: cost_of(strip, outlets), outlets }]
 
-  while served < cut.length - margin {
-    invariant served >= margin
-    invariant every inch in 0..cut.length {
-      if inch < served or inch >= cut.length - margin { is_reached(cut, reach, outlets, inch) }
+  while drafts.find_where(it => it.served < cut.length - margin) is some(index) {
+    draft = drafts.remove(index)
+    for offset in worth_trying(strip, prices, cut, reach, draft.served) {
+      place = cut.place_at(offset)
+      cost = draft.cost.plus(price_at(strip, place))
+      offer(edit drafts, Draft { served: offset + reach, cost, outlets: draft.outlets + [place] })
     }
-
-    // Any other layout has used as many outlets, by the time that it has served as much.
-    invariant every other: List<Int> {
-      if is_rival(other, strip, cut, reach) {
-        outlets.size + count_after(other, cut, served - reach)
-          <= other.count(outlet => strip.stretch.has(outlet))
-      }
-    }
-
-    // Whatever reaches this inch does so without going around a loop.
-    prove every place in 0..cut.perimeter {
-      if reaches(cut, reach, place, served) {
-        served - reach < cut.offset_of(place) <= served + reach
-      }
-    }
-
-    found = farthest(strip, cut, reach, served)
-
-    // Some allowed place does reach it, so this never gives up.
-    prove found is not none
-    offset = found else panic("floor outlets put every inch in reach")
-    prove every other: List<Int> {
-      if is_rival(other, strip, cut, reach) {
-        count_after(other, cut, offset) < count_after(other, cut, served - reach)
-      }
-    } by {
-      prove is_reached(cut, reach, other, served)
-      counts_fall(other, cut, served - reach, offset)
-    }
-
-    prove can_mount(strip, cut.place_at(offset)) by {
-      prove offset > 0 or cut.length == 1 or not strip.allows(cut.place_at(1))
-    }
-
-    outlets.push(cut.place_at(offset))
-    served = offset + reach
   }
 
-  outlets
+  drafts.min_by(it => it.cost) else panic("floor outlets put every inch in reach")
 }
 
-// Returns the last allowed offset from which an inch is in reach, without going around a loop.
-fn farthest(strip: Strip, cut: Stretch, reach: Reach, inch: Size) -> Int? {
-  claim if result is some(offset) {
-    0 <= offset < cut.length
-      and inch - reach < offset <= inch + reach
-      and strip.allows(cut.place_at(offset))
-  }
+// Keeps the drafts that no other beats, in order of how much they serve.
+fn offer(edit drafts: List<Draft>, take draft: Draft) {
+  if drafts.any(it => it.is_as_good_as(draft)) { return }
+  drafts.retain(it => not draft.is_as_good_as(it))
+  drafts.insert(drafts.count(it => it.served < draft.served), draft)
+}
 
-  claim every place in 0..cut.perimeter {
-    if cut.has(place)
-        and strip.allows(place)
-        and inch - reach < cut.offset_of(place) <= inch + reach {
-      result is some(offset) and cut.offset_of(place) <= offset
-    }
-  }
+fn Draft.is_as_good_as(self, other: Draft) -> Bool {
+  @served >= other.served and @cost <= other.cost
+}
 
+// Of the allowed offsets from which an inch is in reach without going around a loop, returns each
+// that's cheaper than all those farther on.
+fn worth_trying(strip: Strip, prices: [Cost?], cut: Stretch, reach: Reach, inch: Size) -> List<Int> {
+  var offsets = List<Int>(), cheapest: Cost? = none
   for offset in reverse max(inch + 1 - reach, 0)..min(inch + reach + 1, cut.length) {
-    if strip.allows(cut.place_at(offset)) { return offset }
+    price = prices[strip.stretch.offset_of(cut.place_at(offset))] else continue
+    if cheapest is some(farther) and farther <= price { continue }
+    offsets.push(offset)
+    cheapest = price
+    if price == lowest_price { break }
   }
 
-  none
+  offsets
 }
 
 // A layout that the sweep has to do as well as.
@@ -178,20 +176,6 @@ spec fn is_rival(other: [Int], strip: Strip, cut: Stretch, reach: Reach) -> Bool
   reach_all(cut, reach, other)
     and keeps_to(strip, other)
     and (other.has(cut.start) or not cut.is_loop())
-}
-
-spec fn count_after(outlets: [Int], cut: Stretch, offset: Int) -> Int {
-  outlets.count(outlet => cut.has(outlet) and cut.offset_of(outlet) > offset)
-}
-
-proof fn counts_fall(outlets: [Int], cut: Stretch, from: Int, to: Int) {
-  require from <= to
-  claim count_after(outlets, cut, to) <= count_after(outlets, cut, from)
-  claim if (any outlet in outlets { cut.has(outlet) and from < cut.offset_of(outlet) <= to }) {
-    count_after(outlets, cut, to) < count_after(outlets, cut, from)
-  }
-
-  if outlets.size > 0 { counts_fall(outlets[1..], cut, from, to) }
 }
 
 proof fn a_loop_can_be_cut_anywhere(one: Stretch, other: Stretch, reach: Reach, inch: Size) {

@@ -70,6 +70,17 @@ pub fn glass_room(width: Size) -> Room {
   ])
 }
 
+// The box with a door in each of its top corners, and fixed glass along most of its bottom wall.
+// The long stretch is the second, and has inches 192 to 671.
+pub fn glass_and_doors_room() -> Room {
+  door = Fixture { kind: :door, wall: 0, offset: 0, width: 32 }
+  box_with([
+    door,
+    Fixture { ..door, offset: 160 },
+    Fixture { kind: :glass, wall: 2, offset: 27, width: 139 },
+  ])
+}
+
 // The box with a door on its top wall, and fixed glass from that door's edge at 60.
 pub fn sidelight_room(width: Size) -> Room {
   box_with([
@@ -207,6 +218,39 @@ pub fn fewest_by_search(strip: Strip, rule: Rule) -> Int? {
   }
 
   counts.min()
+}
+
+// A plain model. For each place of the first outlet, it finds the fewest floor outlets with which
+// each later one can be at each place. The result is the least for a passing layout of this many.
+pub fn floor_outlets_by_search(strip: Strip, rule: Rule, count: Int) -> Int? {
+  (length, reach, is_loop) = (Int(strip.stretch.length), Int(rule.reach), strip.stretch.is_loop())
+  if count == 0 { return 0 }
+  is_open = List.filled_by(length, at => strip.allows(strip.stretch.place_at(at)))
+  in_floor =
+    List.filled_by(length, at => if strip.takes_floor(strip.stretch.place_at(at)) { 1 } else { 0 })
+  var totals = List<Int>()
+  for first in 0..min(length, if is_loop { 2 * reach } else { reach + 1 }) {
+    if not is_open[first] { continue }
+    end = if is_loop { first + length - reach } else { length }
+    var level: List<(Int, Int)> = [(Int(first), in_floor[first])]
+    for placed in 2..=count {
+      var next = List<(Int, Int)>()
+
+      // From any nearer the start, the outlets that are left couldn't get to the end.
+      nearest = max(end - reach - (count - placed) * 2 * reach, 0)
+      for at in nearest..min(first + (placed - 1) * 2 * reach + 1, length) {
+        if not is_open[at] { continue }
+        before = level.filter(it => it.0 < at <= it.0 + 2 * reach).map(it => it.1)
+        next.push((Int(at), (before.min() else continue) + in_floor[at]))
+      }
+
+      level = next
+    }
+
+    totals.extend(level.filter(it => it.0 + reach >= end).map(it => it.1))
+  }
+
+  totals.min()
 }
 
 pub fn passes(stretches: [Stretch], rules: Rules, outlets: [Int]) -> Bool {
