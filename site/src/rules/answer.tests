@@ -6,6 +6,7 @@ import ./rooms {
   glass_room, heater_room, long_counter_room, odd_rules, passes, room_with, short_counter_room,
   sidelight_room,
 }
+import ./sample { sample_room }
 import ./spacing { Rule, starting_rules }
 
 fn wall(start: Size, length: Size) -> Stretch {
@@ -86,6 +87,7 @@ fn model_on(room: Room, index: Int, rules: Rules = starting_rules) -> (List<Int>
 test "even spacing gives way if it would put two floor outlets where one will do" {
   (offsets, in_floor) = model_on(glass_and_doors_room(), 1)
   expect (offsets.size, in_floor.size) == (4, 1)
+  expect offsets.all(offset => 12 <= offset <= 480 - 12)
   expect model_on(glass_and_doors_room(), 0).0 == [64]
 }
 
@@ -126,6 +128,33 @@ test "the model doesn't add an outlet to save a floor outlet" {
   expect floor_outlets_by_search(strips_of(room, starting_rules)[0], starting_rules.wall, 3) == 1
 }
 
+test "uneven outlets keep a foot from the stretch's ends, if they can" {
+  [left, right] = model_on(heater_room(), 0).0 else panic("the heater costs an outlet")
+  expect 12 <= left <= 37 and 91 <= right <= 116
+  [first, last] =
+    model_on(heater_room(offset: 45, width: 102), 0).0 else panic("the heater costs an outlet")
+  expect 3 <= first <= 10 and 118 <= last <= 125
+}
+
+test "a floor outlet isn't used just to keep away from an end" {
+  // The glass needs one floor outlet. The only places in the wall are less than a foot from a door.
+  door = Fixture { kind: :door, wall: 0, offset: 0, width: 32 }
+  room = room_with(
+    [(0, 0), (264, 0), (264, 144), (0, 144)],
+    [
+      door,
+      Fixture { kind: :glass, wall: 0, offset: 32, width: 190 },
+      Fixture { ..door, offset: 232 },
+    ],
+  )
+  (offsets, in_floor) = model_on(room, 0)
+  expect (offsets.size, in_floor.size) == (2, 1) and 193 <= offsets[1] <= 197
+}
+
+test "the sample room's model is evenly spaced" {
+  expect model_of(sample_room()) == [30, 91, 118, 187, 298, 462, 558, 693, 819, 944, 979]
+}
+
 test "in any room the model passes, can be copied, and has as few as a search finds" (seed: Int) {
   (room, rules) = (barred_room(seed), odd_rules(seed))
   strips = strips_of(room, rules)
@@ -143,6 +172,10 @@ test "in any room the model passes, can be copied, and has as few as a search fi
 
     if even.all(it => strip.allows(it)) and even.count(it => strip.takes_floor(it)) <= in_floor {
       expect own == even
+    } else if not strip.stretch.is_loop() {
+      offsets = own.map(place => strip.stretch.offset_of(place))
+      expect offsets.all(offset => 12 <= offset <= strip.stretch.length - 12)
+        == (floor_outlets_by_search(strip, rule, own.size, margin: 12) == in_floor)
     }
   }
 }

@@ -45,12 +45,12 @@ pub fn two_door_room() -> Room {
 }
 
 // The box with a door in each of its top corners. Between them are inches 32 to 159, with a heater.
-pub fn heater_room(offset: Size = 72) -> Room {
+pub fn heater_room(offset: Size = 72, width: Size = 48) -> Room {
   door = Fixture { kind: :door, wall: 0, offset: 0, width: 32 }
   box_with([
     door,
     Fixture { ..door, offset: 160 },
-    Fixture { kind: :heater, wall: 0, offset, width: 48 },
+    Fixture { kind: :heater, wall: 0, offset, width },
   ])
 }
 
@@ -221,11 +221,12 @@ pub fn fewest_by_search(strip: Strip, rule: Rule) -> Int? {
 }
 
 // A plain model. For each place of the first outlet, it finds the fewest floor outlets with which
-// each later one can be at each place. The result is the least for a passing layout of this many.
-pub fn floor_outlets_by_search(strip: Strip, rule: Rule, count: Int) -> Int? {
+// each later one can be at each place. The result is the least for a passing layout of this many,
+// with none less than `margin` from an end.
+pub fn floor_outlets_by_search(strip: Strip, rule: Rule, count: Int, margin: Int = 0) -> Int? {
   (length, reach, is_loop) = (Int(strip.stretch.length), Int(rule.reach), strip.stretch.is_loop())
   if count == 0 { return 0 }
-  is_open = List.filled_by(length, at => strip.allows(strip.stretch.place_at(at)))
+  is_open = List.filled_by(length, at => margin <= at <= length - margin and strip.allows(strip.stretch.place_at(at)))
   in_floor =
     List.filled_by(length, at => if strip.takes_floor(strip.stretch.place_at(at)) { 1 } else { 0 })
   var totals = List<Int>()
