@@ -141,7 +141,7 @@
 
 .advice p { margin: 0.15rem 0; }
 .advice-best { --tint: var(--good); }
-.advice-wasteful { --tint: #f0a800; }
+.advice-wasteful, .advice-costly { --tint: #f0a800; }
 .advice-failing { --tint: var(--bad); }
 
 /* A finger needs a larger target. */

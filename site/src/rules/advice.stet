@@ -1,5 +1,6 @@
 // Explains how the apprentice's outlets on a stretch differ from the model answer's.
 import ./answer { fewest_by_length }
+import ./barring { floor_outlet_on }
 import ./length { in_words }
 import ./measure { Measure, measures }
 import ./review { Finding, Mounted }
@@ -12,6 +13,7 @@ pub fn explain(finding: Finding, rules: Rules) -> List<Text> {
     :exempt => [reason]
     :best if changes(finding).is_empty() => [reason, "Yours is the same as the model's."]
     :best => [reason, "Yours is placed differently, but passes with as few, so it's just as right."]
+    :costly => [reason, floor_surplus(finding), directions(finding)]
     :wasteful => [reason, surplus(finding, rules), directions(finding)]
     :failing => [reason, faults(finding), directions(finding)]
   }
@@ -108,6 +110,12 @@ fn surplus(finding: Finding, rules: Rules) -> Text {
     some(outlet) => "It would still pass without {finding.outlet_name(outlet.number)}."
     none => "None of yours can simply come out, but fewer will do if they're spaced better."
   }
+}
+
+fn floor_surplus(finding: Finding) -> Text {
+  noun = floor_outlet_on(finding.stretch.surface)
+  yours = finding.floor_outlets.with_noun(noun, "{noun}s")
+  "Yours passes with as few, but has {yours} where the model has {finding.model_floor_outlets}."
 }
 
 fn is_spare(finding: Finding, rules: Rules, outlet: Mounted) -> Bool {

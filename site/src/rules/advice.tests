@@ -2,11 +2,11 @@ import random
 import ./fixture { Fixture }
 import ./review { Review }
 import ./rooms {
-  Scatter, box_with, barred_room, corner_fridge_room, glass_room, heater_room, long_counter_room,
-  odd_room, odd_rules, short_counter_room, sheet_trying, sheet_with,
+  Scatter, box_with, barred_room, corner_fridge_room, glass_and_doors_room, glass_room, heater_room,
+  long_counter_room, odd_room, odd_rules, short_counter_room, sheet_trying, sheet_with,
 }
 import ./sample { sample_room }
-import ./spacing { starting_rules }
+import ./spacing { Rule, starting_rules }
 import ./room { Room }
 
 // Wall C starts at 414, turns its corner after 78 inches and is 192 long. The model has 48 and 144.
@@ -165,6 +165,28 @@ test "the advice says which outlets are floor outlets" {
   expect advice_in(glass_room(139), 0, [90, 300])[1]
     .contains("Floor outlet 1 and outlet 2 are 17 ft 6 in apart")
   expect advice_in(glass_room(139), 0, [90])[2].contains("slide floor outlet 1 toward")
+}
+
+// The model has 6, 18, 30 and 39 ft, and the run along the glass is from 14 ft 1 in to 26 ft.
+test "a stretch with as few outlets is corrected only if more of them are floor outlets" {
+  expect advice_in(glass_and_doors_room(), 1, [5, 15, 25, 35].map(feet => 192 + 12 * feet))[1..]
+    == [
+      "Yours passes with as few, but has 2 floor outlets where the model has 1.",
+      "To match the model, slide outlet 1 toward the door at B2 by 1 ft, slide floor outlet 2 toward the door at B2 by 3 ft, slide floor outlet 3 toward the door at B2 by 5 ft, and slide outlet 4 toward the door at B2 by 4 ft.",
+    ]
+  expect advice_in(glass_and_doors_room(), 1, [4, 13, 23, 35].map(feet => 192 + 12 * feet))[1..]
+    == ["Yours is placed differently, but passes with as few, so it's just as right."]
+}
+
+test "an extra pop-up outlet is corrected too" {
+  // The countertop turns the corner at 192, and its last 24 inches are along the glass.
+  room = box_with([
+    Fixture { kind: :counter, wall: 0, offset: 132, width: 60 },
+    Fixture { kind: :glass, wall: 1, offset: 0, width: 60 },
+  ])
+  rules = Rules { ..starting_rules, counter: Rule { reach: 12, minimum: 12 } }
+  expect advice_in(room, 0, [144, 168, 191, 210], rules: rules)[1]
+    == "Yours passes with as few, but has 2 pop-up outlets where the model has 1."
 }
 
 test "in any room, a stretch that takes extra outlets is given a reason" (seed: Int) {

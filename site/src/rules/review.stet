@@ -4,6 +4,7 @@ import ./answer {
   the_model_is_its_shares,
 }
 import ./barring { Run, Strip, every_strip_is_solvable, floor_outlet_on, is_barred, nothing_to_bar }
+import ./cost { floor_outlets_on }
 import ./fixture { Kind }
 import ./length { in_words }
 import ./mounting { is_mount, nearest_mount, nearest_mount_along }
@@ -37,6 +38,8 @@ pub data Finding {
   corners: List<Int>,
   outlets: List<Mounted>,
   model: List<Int>,
+  floor_outlets: Int,
+  model_floor_outlets: Int,
   gaps: List<Stretch>,
 }
 
@@ -45,7 +48,8 @@ pub data Mounted { key number: Int, offset: Int }
 // As much of some fixed glass or a heater as is on a stretch.
 pub data Barrier { kind: Kind, key offset: Int, length: Int }
 
-pub type Grade = exempt | failing | wasteful | best
+// A stretch is wasteful with more outlets than the model, and costly with just more floor outlets.
+pub type Grade = exempt | failing | wasteful | costly | best
 
 // The red is just what's out of reach, by the rule for this surface.
 spec fn Finding.judges(self, rules: Rules, places: [Int]) -> Bool {
@@ -234,6 +238,8 @@ fn inspect(sheet: Worksheet, strip: Strip, letter: Str, model: [Int]) -> Finding
     corners: offsets_on(stretch, corners).filter(offset => offset > 0 or stretch.is_loop()),
     outlets: mounted_on(stretch, sheet.outlets),
     model: offsets_on(stretch, model),
+    floor_outlets: floor_outlets_on(strip, places),
+    model_floor_outlets: floor_outlets_on(strip, model),
     gaps: gaps(stretch, rules, places).sorted_by(gap => stretch.offset_of(gap.start)),
   }
 }
@@ -337,9 +343,12 @@ pub fn Finding.name(self) -> Text {
 pub fn Finding.grade(self) -> Grade {
   claim (result == :failing) == (@gaps.size > 0)
   claim (result == :wasteful) == (@gaps.size == 0 and @outlets.size > @model.size)
+  claim (result == :costly)
+    == (@gaps.size == 0 and @outlets.size <= @model.size and @floor_outlets > @model_floor_outlets)
   claim if result is :exempt | :best { (result == :exempt) == @is_exempt }
 
   if not @gaps.is_empty() { return :failing }
   if @outlets.size > @model.size { return :wasteful }
+  if @floor_outlets > @model_floor_outlets { return :costly }
   if @is_exempt { :exempt } else { :best }
 }
