@@ -13,7 +13,17 @@
 .rules dt { color: var(--foreground); font-weight: 600; }
 .rules dd { color: var(--muted-foreground); }
 
-.tally { display: flex; justify-content: space-between; gap: 0.5rem; max-width: 28rem; margin: 0; }
+.tally {
+  display: grid;
+  grid-template-columns: repeat(3, auto);
+  align-items: end;
+  justify-content: space-between;
+  gap: 0.5rem;
+  max-width: 28rem;
+  margin: 0;
+}
+
+.tally .wide { grid-column: span 2; }
 .tally dt { display: flex; align-items: center; gap: 0.4rem; font-size: 0.8rem; }
 .tally dd { margin: 0; font-size: 1.6rem; font-weight: 700; line-height: 1.2; }
 

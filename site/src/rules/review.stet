@@ -295,6 +295,20 @@ fn letter_for(index: Size) -> Text {
 
 pub fn Review.inches_too_far(self) -> Int { @findings.sum(finding => finding.inches_too_far()) }
 
+pub fn Review.takes_floor_outlets(self) -> Bool {
+  @findings.any(finding => finding.runs.any(run => run.takes_floor))
+}
+
+pub fn Review.floor_outlets(self) -> Int { @findings.sum(finding => finding.floor_outlets) }
+
+pub fn Review.model_floor_outlets(self) -> Int {
+  @findings.sum(finding => finding.model_floor_outlets)
+}
+
+pub fn Review.is_perfect(self) -> Bool {
+  @is_passing and @placed == @model.size and @floor_outlets() <= @model_floor_outlets()
+}
+
 pub fn Review.finding_at(self, place: Int) -> Finding? {
   @findings.first_where(finding => finding.stretch.has(place))
 }

@@ -34,6 +34,9 @@ pub view Help() {
           "If some of that barred wall can't be reached from outside it, the whole run takes floor outlets, or pop-up outlets on a countertop."
         </li>
         <li>
+          "A floor outlet costs several times as much as one in the wall, and a pop-up outlet counts as one. A perfect layout has the fewest outlets, and as few of those as can be are floor outlets."
+        </li>
+        <li>
           "Where a stretch's two ends are alike, the plan and its ruler mark them, as A1 and A2."
         </li>
       </ul>

@@ -4,7 +4,9 @@ import test_tabs { css, open_tab }
 import ../rules/answer { model_answer }
 import ../rules/barring { strips_of }
 import ../rules/length { in_words }
-import ../rules/rooms { barred_room, fewest_by_search, odd_room, sheet_trying }
+import ../rules/rooms {
+  barred_room, fewest_by_search, floor_outlets_by_search, odd_room, sheet_trying,
+}
 import ../rules/spacing { Rule, Rules }
 import ../rules/stretch { Stretch }
 import ../rules/worksheet { Worksheet }
@@ -57,6 +59,7 @@ test "the colors, badges, model outlets and score agree with a plain model" {
 
   (stretches, rules) = (sheet.exercise.room.stretches(), sheet.exercise.rules)
   var all_bare = 0, all_needed = 0, required = 0, served = 0
+  var in_floor = 0, floor_needed = 0
   for index, stretch in stretches {
     rule = if stretch.surface == :wall { rules.wall } else { rules.counter }
     offsets = sheet.places().filter(it => stretch.has(it)).map(it => stretch.offset_of(it))
@@ -71,6 +74,12 @@ test "the colors, badges, model outlets and score agree with a plain model" {
     expect tab.count(css("{row} .peg")) == offsets.size
     expect tab.count(css("{row} .model-peg")) == needed
 
+    strip = sheet.strips[index]
+    if strip.runs.any(run => run.takes_floor) {
+      in_floor += sheet.places().count(it => strip.takes_floor(it))
+      floor_needed += floor_outlets_by_search(strip, rule, needed) else panic("that many can pass")
+    }
+
     all_bare += bare
     all_needed += needed
     if not is_short { required += 1 }
@@ -79,12 +88,15 @@ test "the colors, badges, model outlets and score agree with a plain model" {
 
   placed = sheet.outlets.size
   headline = tab.texts(css(".score h2"))[0]
-  expect tab.texts(css(".tally dd")) == ["{placed}", "{all_needed}", "{served} of {required}"]
+  var tally: List<Text> = ["{placed}", "{all_needed}", "{served} of {required}"]
+  if floor_needed > 0 { tally += ["{in_floor}", "{floor_needed}"] }
+  expect tab.texts(css(".tally dd")) == tally
   expect tab.count(css(".model-outlet")) == all_needed
   expect tab.count(css(".band.served")) == required
   expect (tab.count(css(".band.too-far")) == 0) == (all_bare == 0)
   expect (tab.count(css(".score.passing")) == 1) == (all_bare == 0)
-  expect headline.starts_with("Perfect") == (all_bare == 0 and 0 < placed == all_needed)
+  expect headline.starts_with("Perfect")
+    == (all_bare == 0 and 0 < placed == all_needed and in_floor == floor_needed)
   if all_bare > 0 and placed > 0 {
     expect headline.ends_with(", {in_words(all_bare)} is still out of reach.")
   }

@@ -41,6 +41,13 @@ view Tally() {
     <div><dt>"Your outlets"</dt><dd>"{desk.review.placed}"</dd></div>
     <div><dt><i class="model-peg"></i>"Fewest needed"</dt><dd>"{desk.review.model.size}"</dd></div>
     <div><dt>"Stretches served"</dt><dd>"{@passing} of {@required.size}"</dd></div>
+    if desk.review.takes_floor_outlets() {
+      <div><dt>"Your floor outlets"</dt><dd>"{desk.review.floor_outlets()}"</dd></div>
+      <div class="wide">
+        <dt><i class="model-peg in-floor"></i>"Model's floor outlets"</dt>
+        <dd>"{desk.review.model_floor_outlets()}"</dd>
+      </div>
+    }
   </dl>
 }
 
@@ -53,9 +60,15 @@ fn headline() -> Text {
 
   if desk.review.placed == 0 { return "Under these rules, this room needs no outlets." }
   if not practice.is_comparing { return "Your layout passes with {outlets}. Could fewer do?" }
+  if desk.review.is_perfect() { return "Perfect. No passing layout has fewer outlets." }
+  "Your layout passes, with {surplus()} than it needs."
+}
+
+fn surplus() -> Text {
   extra = desk.review.placed - desk.review.model.size
-  if extra == 0 { return "Perfect. No passing layout has fewer outlets." }
-  "Your layout passes, with {extra.with_noun("more outlet", "more outlets")} than it needs."
+  if extra > 0 { return extra.with_noun("more outlet", "more outlets") }
+  in_floor = desk.review.floor_outlets() - desk.review.model_floor_outlets()
+  in_floor.with_noun("more floor outlet", "more floor outlets")
 }
 
 fn summary(rule: Rule) -> Text {

@@ -1,5 +1,10 @@
-import test_tabs { css, open_tab }
-import ../steps { click_plan, open_page }
+import test_tabs { BrowserTab, css, open_tab }
+import ../rules/room { Room }
+import ../rules/rooms {
+  glass_and_doors_room, glass_room, heater_room, sheet_with, short_counter_room,
+}
+import ../rules/spacing { Rules, starting_rules }
+import ../steps { click_plan, load, open_page }
 
 with test_tabs
 
@@ -57,4 +62,71 @@ test "an apprentice can copy the model answer on the plan, inch for inch" {
 
   expect tab.count(css(".advice p", text: "Yours is the same as the model's.")) == 6
   expect tab.texts(css(".score h2")) == ["Perfect. No passing layout has fewer outlets."]
+}
+
+fn compare(room: Room, places: [Int], rules: Rules = starting_rules) -> BrowserTab {
+  tab = open_tab("/")
+  load(tab, sheet_with(room, places, rules: rules))
+  tab.click("Compare with the fewest")
+  tab
+}
+
+// The long stretch has outlets at these feet, and the short one has the last outlet in its middle.
+fn compare_by_glass(feet: [Int]) -> BrowserTab {
+  compare(glass_and_doors_room(), feet.map(it => 192 + 12 * it) + [96])
+}
+
+test "a layout with a floor outlet too many passes, and its directions lead to a perfect one" {
+  tab = compare_by_glass([5, 15, 25, 35])
+  expect tab.count(css(".band.too-far, .ruler .too-far")) == 0
+  expect tab.texts(css(".stretch .badge")) == ["Passes", "Passes"]
+  expect tab.texts(css(".tally dt"))[3..] == ["Your floor outlets", "Model's floor outlets"]
+  expect tab.texts(css(".tally dd")) == ["5", "5", "2 of 2", "2", "1"]
+  expect tab.texts(css(".score h2"))
+    == ["Your layout passes, with 1 more floor outlet than it needs."]
+  expect tab.has_text(css("[data-letter=B] .advice"), "2 floor outlets where the model has 1.")
+
+  for (name, feet) in [
+    ("Outlet 1", 1), ("Outlet 4", 4), ("Floor outlet 2", 3), ("Floor outlet 3", 5),
+  ] {
+    expect tab.has_text(
+      css("[data-letter=B] .advice"),
+      "slide {name.lower_ascii()} toward the door at B2 by {feet}\u{a0}ft",
+    )
+    tab.focus(css(".outlet[aria-label='{name}']"))
+    for _ in 0..feet { tab.press("shift+right") }
+  }
+
+  // Its third foot ended in a corner, so the last outlet hopped 3 inches farther.
+  for _ in 0..3 { tab.press("left") }
+  expect tab.count(css(".advice p", text: "Yours is the same as the model's.")) == 2
+  expect tab.texts(css(".tally dd")) == ["5", "5", "2 of 2", "1", "1"]
+  expect tab.texts(css(".score h2")) == ["Perfect. No passing layout has fewer outlets."]
+}
+
+test "another layout with as few floor outlets is perfect too" {
+  tab = compare_by_glass([4, 13, 23, 35])
+  expect tab.texts(css(".tally dd")) == ["5", "5", "2 of 2", "1", "1"]
+  expect tab.texts(css(".score h2")) == ["Perfect. No passing layout has fewer outlets."]
+}
+
+test "the headline speaks of extra outlets before floor outlets, and of neither until comparing" {
+  tab = compare_by_glass([5, 15, 20, 25, 35])
+  expect tab.texts(css(".tally dd")) == ["6", "5", "2 of 2", "3", "1"]
+  expect tab.texts(css(".score h2")) == ["Your layout passes, with 1 more outlet than it needs."]
+  tab.click("Hide the model answer")
+  expect tab.texts(css(".score h2")) == ["Your layout passes with 6 outlets. Could fewer do?"]
+  expect tab.count(css(".tally")) == 0
+}
+
+test "a pop-up outlet counts as a floor outlet" {
+  tab = compare(short_counter_room(), [], rules: Rules { clearance: 7 })
+  expect tab.texts(css(".tally dd"))[3..] == ["0", "1"]
+  tab.click("Add an outlet to Countertop A")
+  expect tab.texts(css(".tally dd"))[3..] == ["1", "1"]
+}
+
+test "floor outlets aren't counted in a room where no run takes them" {
+  tab = compare(each(heater_room(), heater_room(offset: 45, width: 102), glass_room(138)), [])
+  expect tab.texts(css(".tally dt")) == ["Your outlets", "Fewest needed", "Stretches served"]
 }
