@@ -19,6 +19,9 @@ pub spec fn reach_all(stretch: Stretch, reach: Reach, outlets: [Int]) -> Bool {
 // Some outlets, which serve a stretch from its start up to the offset `served`.
 data Draft { served: Int, cost: Cost, outlets: List<Int> }
 
+// A place for a draft's next outlet.
+data Choice { offset: Int, price: Cost }
+
 pub fn cover(strip: Strip, reach: Reach) -> List<Int> {
   proved require strip.is_within(reach)
   claim reach_all(strip.stretch, reach, result)
@@ -135,14 +138,18 @@ fn sweep(strip: Strip, prices: [Cost?], cut: Stretch, reach: Reach) -> Draft {
 
   while drafts.find_where(it => it.served < cut.length - margin) is some(index) {
     draft = drafts.remove(index)
-    for offset in worth_trying(strip, prices, cut, reach, draft.served) {
-      place = cut.place_at(offset)
-      cost = draft.cost.plus(price_at(strip, place))
-      offer(edit drafts, Draft { served: offset + reach, cost, outlets: draft.outlets + [place] })
+    for choice in worth_trying(strip, prices, cut, reach, draft.served) {
+      offer(edit drafts, draft.adding(choice, cut, reach))
     }
   }
 
   drafts.min_by(it => it.cost) else panic("floor outlets put every inch in reach")
+}
+
+fn Draft.adding(self, choice: Choice, cut: Stretch, reach: Reach) -> Draft {
+  var outlets = copy @outlets
+  outlets.push(cut.place_at(choice.offset))
+  Draft { served: choice.offset + reach, cost: @cost.plus(choice.price), outlets }
 }
 
 // Keeps the drafts that no other beats, in order of how much they serve.
@@ -158,17 +165,16 @@ fn Draft.is_as_good_as(self, other: Draft) -> Bool {
 
 // Of the allowed offsets from which an inch is in reach without going around a loop, returns each
 // that's cheaper than all those farther on.
-fn worth_trying(strip: Strip, prices: [Cost?], cut: Stretch, reach: Reach, inch: Size) -> List<Int> {
-  var offsets = List<Int>(), cheapest: Cost? = none
+fn worth_trying(strip: Strip, prices: [Cost?], cut: Stretch, reach: Reach, inch: Size) -> List<Choice> {
+  var choices = List<Choice>()
   for offset in reverse max(inch + 1 - reach, 0)..min(inch + reach + 1, cut.length) {
     price = prices[strip.stretch.offset_of(cut.place_at(offset))] else continue
-    if cheapest is some(farther) and farther <= price { continue }
-    offsets.push(offset)
-    cheapest = price
+    if choices.last() is some(farther) and farther.price <= price { continue }
+    choices.push(Choice { offset, price })
     if price == lowest_price { break }
   }
 
-  offsets
+  choices
 }
 
 // A layout that the sweep has to do as well as.
