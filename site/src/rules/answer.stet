@@ -58,12 +58,47 @@ pub spec fn is_right_count(count: Int, strip: Strip, rules: Rules) -> Bool {
     and (if strip.runs.is_empty() { count == fewest_by_length(strip.stretch, rules) })
 }
 
+// No layout of allowed places that serves the strip with as few outlets has fewer floor outlets.
+spec fn has_fewest_in_floor(count: Int, in_floor: Int, strip: Strip, rules: Rules) -> Bool {
+  every outlets: List<Int> {
+    if is_served(strip.stretch, rules, outlets)
+        and keeps_to(strip, outlets)
+        and count_on(strip.stretch, outlets) <= count {
+      in_floor <= floor_outlets_on(strip, outlets)
+    }
+  }
+}
+
+// No outlet is less than a foot from either end. This doesn't share a slip in `cost_of`.
+spec fn clears_the_ends(stretch: Stretch, outlets: [Int]) -> Bool {
+  stretch.is_loop() or every outlet in outlets {
+    if stretch.has(outlet) { 12 <= stretch.offset_of(outlet) <= stretch.length - 12 }
+  }
+}
+
+// The strip's own outlets are evenly spaced if that's allowed and as good. Otherwise they clear the
+// ends, if any layout that's as good does.
+spec fn is_well_placed(own: [Int], even: [Int], strip: Strip, rules: Rules) -> Bool {
+  in_floor = floor_outlets_on(strip, own)
+  if keeps_to(strip, even) and floor_outlets_on(strip, even) <= in_floor { return own == even }
+  clears_the_ends(strip.stretch, own) or every outlets: List<Int> {
+    if is_served(strip.stretch, rules, outlets)
+        and keeps_to(strip, outlets)
+        and count_on(strip.stretch, outlets) <= own.size
+        and floor_outlets_on(strip, outlets) <= in_floor {
+      not clears_the_ends(strip.stretch, outlets)
+    }
+  }
+}
+
 // Spaces the outlets evenly, if that puts none where it's barred and wastes no floor outlet.
 fn answer_on(strip: Strip, rules: Rules) -> List<Int> {
   proved require strip.is_solvable(rules)
   claim is_served(strip.stretch, rules, result)
   claim every outlet in result { can_mount(strip, outlet) }
   claim is_right_count(result.size, strip, rules)
+  claim has_fewest_in_floor(result.size, floor_outlets_on(strip, result), strip, rules)
+  claim is_well_placed(result, spread(strip.stretch, rules), strip, rules)
 
   even = spread(strip.stretch, rules)
   prove is_fewest(even.size, strip, rules) by { length_sets_a_floor(strip, rules) }
@@ -78,6 +113,7 @@ pub fn model_answer(strips: [Strip], rules: Rules) -> List<Int> {
   proved require are_separate(strips.map(strip => strip.stretch))
   proved require every strip in strips { strip.is_solvable(rules) }
   claim is_model(result, strips, rules)
+  claim every strip in strips { is_well_placed_on(strip, rules, result) }
 
   var outlets = List<Int>()
   for at, strip in strips {
@@ -90,9 +126,21 @@ pub fn model_answer(strips: [Strip], rules: Rules) -> List<Int> {
       is_right_count(count_on(strips[index].stretch, outlets), strips[index], rules)
     }
 
+    invariant every index in 0..at { spares_the_floor(outlets, strips[index], rules) }
+    invariant every index in 0..at { is_well_placed_on(strips[index], rules, outlets) }
+
     own = answer_on(strip, rules)
     prove every index in 0..at { are_apart(strips[index].stretch, strip.stretch) }
     prove count_on(strip.stretch, outlets) == 0 and count_on(strip.stretch, own) == own.size
+    prove floor_outlets_on(strip, outlets) == 0
+    prove outlets.filter(it => strip.stretch.has(it)).is_empty()
+    prove own.filter(it => strip.stretch.has(it)) == own
+    prove every index in 0..at {
+      count_on(strips[index].stretch, own) == 0
+        and floor_outlets_on(strips[index], own) == 0
+        and own.filter(it => strips[index].stretch.has(it)).is_empty()
+    }
+
     outlets.extend(own)
   }
 
@@ -103,12 +151,23 @@ pub spec fn count_on(stretch: Stretch, outlets: [Int]) -> Int {
   outlets.count(outlet => stretch.has(outlet))
 }
 
+pub spec fn is_well_placed_on(strip: Strip, rules: Rules, model: [Int]) -> Bool {
+  if spread(strip.stretch, rules) returns even {
+    is_well_placed(model.filter(it => strip.stretch.has(it)), even, strip, rules)
+  }
+}
+
+pub spec fn spares_the_floor(model: [Int], strip: Strip, rules: Rules) -> Bool {
+  has_fewest_in_floor(count_on(strip.stretch, model), floor_outlets_on(strip, model), strip, rules)
+}
+
 // The layout passes, an outlet can be put at each of its places, and no stretch could do with
-// fewer.
+// fewer, or with as many but fewer floor outlets.
 pub spec fn is_model(model: [Int], strips: [Strip], rules: Rules) -> Bool {
   (every outlet in model { is_mount(strips, outlet) }) and every strip in strips {
     is_served(strip.stretch, rules, model)
       and is_right_count(count_on(strip.stretch, model), strip, rules)
+      and spares_the_floor(model, strip, rules)
   }
 }
 
@@ -142,19 +201,19 @@ pub proof fn no_passing_layout_has_fewer(
   }
 
   if every strip in strips { is_served(strip.stretch, rules, outlets) } {
-    the_model_is_its_shares(model, strips, rules)
+    a_layout_is_its_shares(model, strips)
     shares_add_up(stretches, outlets, stretches.size)
   }
 }
 
-pub proof fn the_model_is_its_shares(model: [Int], strips: [Strip], rules: Rules) {
+pub proof fn a_layout_is_its_shares(outlets: [Int], strips: [Strip]) {
   spec stretches = strips.map(strip => strip.stretch)
 
-  require are_separate(stretches) and is_model(model, strips, rules)
+  require are_separate(stretches) and every outlet in outlets { is_allowed(strips, outlet) }
 
-  claim stretches.sum(stretch => count_on(stretch, model)) == model.size
+  claim stretches.sum(stretch => count_on(stretch, outlets)) == outlets.size
 
-  shares_add_up(stretches, model, stretches.size)
+  shares_add_up(stretches, outlets, stretches.size)
 }
 
 // No outlet is on two stretches, so what they each have adds up.

@@ -1,10 +1,11 @@
 // Marks a worksheet. The page draws its colors from this, and works out its figures from it.
 import ./answer {
-  count_on, fewest_by_length, is_model, model_answer, no_passing_layout_has_fewer,
-  the_model_is_its_shares,
+  a_layout_is_its_shares, count_on, fewest_by_length, is_model, is_well_placed_on, model_answer,
+  no_passing_layout_has_fewer, spares_the_floor,
 }
 import ./barring { Run, Strip, every_strip_is_solvable, floor_outlet_on, is_barred, nothing_to_bar }
 import ./cost { floor_outlets_on }
+import ./cover { keeps_to }
 import ./fixture { Kind }
 import ./length { in_words }
 import ./mounting { is_mount, nearest_mount, nearest_mount_along }
@@ -59,6 +60,12 @@ spec fn Finding.judges(self, rules: Rules, places: [Int]) -> Bool {
     and @gaps.is_empty() == is_served(@stretch, rules, places)
 }
 
+// This counts for itself, so that it doesn't share a slip in `floor_outlets_on`.
+spec fn Finding.counts_floor_outlets(self, places: [Int], model: [Int]) -> Bool {
+  @floor_outlets == places.count(it => @stretch.has(it) and @strip().takes_floor(it))
+    and @model_floor_outlets == model.count(it => @stretch.has(it) and @strip().takes_floor(it))
+}
+
 // The ruler has each outlet that's on the stretch, where it is, and no others. They're in order,
 // since the dimensions are measured from one to the next.
 spec fn are_on_ruler(mounted: [Mounted], stretch: Stretch, outlets: [Outlet]) -> Bool {
@@ -99,6 +106,7 @@ pub fn Review.new(sheet: Worksheet) -> Review {
   claim is_model(result.model, sheet.strips, sheet.exercise.rules)
   claim every stretch in result.stretches { is_served(stretch, sheet.exercise.rules, result.model) }
   claim every place in result.model { is_mount(sheet.strips, place) }
+  claim every strip in sheet.strips { is_well_placed_on(strip, sheet.exercise.rules, result.model) }
 
   // An apprentice is never told that they've passed with fewer outlets than the model answer has.
   claim result.placed == sheet.outlets.size
@@ -112,6 +120,7 @@ pub fn Review.new(sheet: Worksheet) -> Review {
       and finding.judges(sheet.exercise.rules, sheet.places())
       and are_on_ruler(finding.outlets, finding.stretch, sheet.outlets)
       and are_offsets_of(finding.model, finding.stretch, result.model)
+      and finding.counts_floor_outlets(sheet.places(), result.model)
   }
 
   // The page never contradicts itself. There's red just when the layout fails, the stretches' model
@@ -122,6 +131,14 @@ pub fn Review.new(sheet: Worksheet) -> Review {
     if finding.gaps.is_empty() { finding.outlets.size >= finding.model.size }
   }
 
+  // The stretches' outlets add up too. None passes with its share but fewer floor outlets.
+  claim result.findings.sum(finding => finding.outlets.size) == result.placed
+  claim every finding in result.findings {
+    if finding.gaps.is_empty() and finding.outlets.size == finding.model.size {
+      finding.floor_outlets >= finding.model_floor_outlets
+    }
+  }
+
   (strips, rules, places) = (sheet.strips, sheet.exercise.rules, sheet.places())
   stretches = strips.map(strip => strip.stretch)
   prove every strip in strips { strip.is_solvable(rules) } by {
@@ -130,10 +147,32 @@ pub fn Review.new(sheet: Worksheet) -> Review {
 
   model = model_answer(strips, rules)
   proof no_passing_layout_has_fewer(model, strips, rules, places)
-  proof the_model_is_its_shares(model, strips, rules)
+  proof a_layout_is_its_shares(model, strips)
+  proof a_layout_is_its_shares(places, strips)
+  prove every strip in strips { keeps_to(strip, places) }
 
   findings =
     List.filled_by(stretches.size, index => inspect(sheet, strips[index], letter_for(index), model))
+  prove every index in 0..findings.size {
+    findings[index].outlets.size == count_on(stretches[index], places)
+      and findings[index].model.size == count_on(stretches[index], model)
+  }
+
+  prove findings.sum(finding => finding.outlets.size) == stretches.sum(it => count_on(it, places))
+  prove every index in 0..findings.size {
+    findings[index].floor_outlets == floor_outlets_on(strips[index], places)
+      and findings[index].model_floor_outlets == floor_outlets_on(strips[index], model)
+  }
+
+  prove every index in 0..findings.size {
+    if findings[index].gaps.is_empty()
+        and findings[index].outlets.size == findings[index].model.size {
+      findings[index].floor_outlets >= findings[index].model_floor_outlets
+    }
+  } by {
+    prove spares_the_floor(model, strips[index], rules)
+  }
+
   is_passing = findings.all(finding => finding.gaps.is_empty())
   Review { stretches, findings, model, placed: places.size, is_passing }
 }
@@ -151,6 +190,40 @@ pub proof fn the_model_can_be_copied(sheet: Worksheet, place: Int) {
         }
       }
   }
+}
+
+// A layout is perfect just when no stretch is found wanting, so the headline and the advice agree.
+// It then has no more floor outlets than the model, in all or on any stretch.
+pub proof fn a_perfect_layout_wastes_no_floor_outlet(sheet: Worksheet) {
+  claim if Review(sheet) returns review and review.is_perfect() returns is_perfect {
+    is_perfect == (every finding in review.findings { finding.grade() is :exempt | :best })
+      and if is_perfect {
+        review.floor_outlets() == review.model_floor_outlets()
+          and every finding in review.findings {
+            finding.floor_outlets == finding.model_floor_outlets
+          }
+      }
+  }
+
+  if Review(sheet) returns review and review.is_passing { no_surplus_is_offset(review.findings) }
+}
+
+// No stretch does better than the model, so none can make up for another that does worse.
+proof fn no_surplus_is_offset(findings: [Finding]) {
+  require every it in findings {
+    it.outlets.size >= it.model.size
+      and if it.outlets.size == it.model.size { it.floor_outlets >= it.model_floor_outlets }
+  }
+
+  spec extra = findings.sum(it => it.outlets.size) - findings.sum(it => it.model.size)
+  spec extra_in_floor =
+    findings.sum(it => it.floor_outlets) - findings.sum(it => it.model_floor_outlets)
+  claim extra >= 0 and if extra == 0 { extra_in_floor >= 0 }
+  claim (extra == 0 and extra_in_floor == 0) == every it in findings {
+    it.outlets.size == it.model.size and it.floor_outlets == it.model_floor_outlets
+  }
+
+  if findings.size > 0 { no_surplus_is_offset(findings[1..]) }
 }
 
 // No outlet, the apprentice's or the model's, is behind a fridge, range, sink or fireplace, on its
@@ -219,6 +292,7 @@ fn inspect(sheet: Worksheet, strip: Strip, letter: Str, model: [Int]) -> Finding
   claim result.judges(sheet.exercise.rules, sheet.places())
   claim are_on_ruler(result.outlets, strip.stretch, sheet.outlets)
   claim are_offsets_of(result.model, strip.stretch, model)
+  claim result.counts_floor_outlets(sheet.places(), model)
 
   (room, rules, places) = (sheet.exercise.room, sheet.exercise.rules, sheet.places())
   stretch = strip.stretch

@@ -226,7 +226,10 @@ pub fn fewest_by_search(strip: Strip, rule: Rule) -> Int? {
 pub fn floor_outlets_by_search(strip: Strip, rule: Rule, count: Int, margin: Int = 0) -> Int? {
   (length, reach, is_loop) = (Int(strip.stretch.length), Int(rule.reach), strip.stretch.is_loop())
   if count == 0 { return 0 }
-  is_open = List.filled_by(length, at => margin <= at <= length - margin and strip.allows(strip.stretch.place_at(at)))
+  is_open = List.filled_by(
+    length,
+    at => margin <= at <= length - margin and strip.allows(strip.stretch.place_at(at)),
+  )
   in_floor =
     List.filled_by(length, at => if strip.takes_floor(strip.stretch.place_at(at)) { 1 } else { 0 })
   var totals = List<Int>()
