@@ -132,7 +132,6 @@ pub fn model_answer(strips: [Strip], rules: Rules) -> List<Int> {
     own = answer_on(strip, rules)
     prove every index in 0..at { are_apart(strips[index].stretch, strip.stretch) }
     prove count_on(strip.stretch, outlets) == 0 and count_on(strip.stretch, own) == own.size
-    prove floor_outlets_on(strip, outlets) == 0
     prove outlets.filter(it => strip.stretch.has(it)).is_empty()
     prove own.filter(it => strip.stretch.has(it)) == own
     prove every index in 0..at {

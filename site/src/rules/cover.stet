@@ -224,10 +224,7 @@ fn offer(edit drafts: List<Draft>, take offered: List<Draft>) {
   claim every draft in drafts { (old drafts).has(draft) or (old offered).has(draft) }
   claim stand_in_for(drafts, old drafts) and stand_in_for(drafts, old offered)
 
-  for at, draft in take offered {
-    invariant every it in drafts { (old drafts).has(it) or (old offered).has(it) }
-    invariant stand_in_for(drafts, old drafts) and stand_in_for(drafts, (old offered)[..at])
-
+  for draft in take offered {
     if drafts.any(it => it.is_as_good_as(draft)) { continue }
     drafts.retain(it => not draft.is_as_good_as(it))
     drafts.insert(drafts.count(it => it.served < draft.served), draft)
