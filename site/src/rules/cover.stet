@@ -56,7 +56,19 @@ pub fn cover(strip: Strip, reach: Reach) -> List<Int> {
 
   // The strip can be served, so this never gives up.
   prove best is not none
-  best?.outlets else panic("floor outlets put every inch in reach")
+  cheapest = best else panic("floor outlets put every inch in reach")
+
+  // Any other layout has one of the starts that were tried.
+  prove every other: List<Int> {
+    if reach_all(strip.stretch, reach, other) and keeps_to(strip, other) {
+      cheapest.cost <= cost_of(strip, other)
+    }
+  } by {
+    prove is_reached(strip.stretch, reach, other, 0)
+    prove any first in other { is_least_with(cheapest.cost, strip, reach, first) }
+  }
+
+  cheapest.outlets
 }
 
 // Its outlets can all be put in, and cost what it says.
