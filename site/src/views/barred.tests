@@ -87,5 +87,6 @@ test "on a countertop it's a pop-up outlet, and the model's is marked too" {
   expect tab.attribute(css(".outlet"), "aria-label") == "Pop-up outlet 1"
   tab.click("Compare with the fewest")
   expect tab.count(css(".model-outlet .in-floor")) == 1
-    and tab.count(css(".model-peg.in-floor")) == 1
+    and tab.count(css(".ruler .model-peg.in-floor")) == 1
+    and tab.count(css(".tally .model-peg.in-floor")) == 1
 }
