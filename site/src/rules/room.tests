@@ -1,7 +1,7 @@
 import ../drawing/trace { Spot, heading, inward, spot_at }
 import ../drawing/vector { Vector }
 import ./outline { Corner }
-import ./rooms { box_with, odd_room, room_with }
+import ./rooms { box_with, odd_room, pieced_fridge_room, room_with }
 import ./sample { sample_room }
 import ./stretch { Surface }
 
@@ -49,6 +49,28 @@ test "a fridge takes nothing past a blunt corner, an outside one, or the next wa
   expect spans(room_with(outside, [Fixture { ..fridge, wall: 2, offset: 36 }]))
     == [(:wall, 336, 53 * 12)]
   expect spans(room_with(alcove, [fridge])) == [(:wall, 212, 51 * 12 + 4)]
+}
+
+test "a corner fridge takes its whole depth of a wall that was drawn in pieces" {
+  points: List<Int> = each([], [12], [12, 24])
+  expect spans(pieced_fridge_room(points)) == [(:wall, 222, 10), (:wall, 264, 47 * 12)]
+}
+
+test "so does a countertop, on its left" {
+  room = room_with(
+    [(0, 0), (192, 0), (192, 144), (0, 144), (0, 12)],
+    [
+      Fixture { kind: :counter, wall: 0, offset: 0, width: 96 },
+      Fixture { kind: :door, wall: 2, offset: 80, width: 32 },
+    ],
+  )
+  expect spans(room) == [(:wall, 96, 320), (:wall, 448, 16 * 12 + 8), (:counter, 648, 10 * 12)]
+}
+
+test "a corner fridge takes nothing past an outside turn in the wall beside it" {
+  corners = [(0, 0), (192, 0), (192, 12), (240, 12), (240, 144), (0, 144)]
+  room = room_with(corners, [Fixture { kind: :fridge, wall: 0, offset: 156, width: 36 }])
+  expect spans(room) == [(:wall, 192 + 12, 768 - 36 - 12)]
 }
 
 test "beside a corner, a break wins over countertop, and a door keeps its own name" {

@@ -37,6 +37,16 @@ pub fn corner_fridge_room(gap: Size = 0) -> Room {
   ])
 }
 
+// The box with a fridge in its top right corner, and a door 40 inches down its right wall. That wall
+// has extra points, which are given in inches from the top.
+pub fn pieced_fridge_room(points: [Int]) -> Room {
+  right: List<(Int, Int)> = points.map(down => (288, 96 + down))
+  room_with([(96, 96), (288, 96)] + right + [(288, 240), (96, 240)], [
+    Fixture { kind: :fridge, wall: 0, offset: 156, width: 36 },
+    Fixture { kind: :door, wall: 1 + points.size, offset: 40 - (points.last() else 0), width: 32 },
+  ])
+}
+
 // The box with a door 10 inches from each end of its bottom wall. Between them are inches 378 to
 // 485, which run from the plan's right to its left.
 pub fn two_door_room() -> Room {

@@ -1,7 +1,8 @@
 import json
 import random
 import test_tabs { BrowserTab, css, open_blank_tab, open_tab, wait }
-import ../rules/rooms { box_with, corner_fridge_room, glass_room, sheet_with }
+import ../rules/review { Review }
+import ../rules/rooms { box_with, corner_fridge_room, glass_room, pieced_fridge_room, sheet_with }
 import ../rules/sample { sample_room }
 import ../rules/saved_work { SavedWork }
 import ../rules/spacing { starting_rules }
@@ -163,6 +164,20 @@ test "saved work with an outlet behind a corner fridge opens without it, and say
   expect tab.texts(css(".peg")) == ["2"] and tab.is_disabled("Undo")
   tab.reload()
   expect notices(tab) == [] and tab.texts(css(".peg")) == ["2"]
+}
+
+test "so does work with one behind a fridge whose side wall is in pieces, and its model can be copied" {
+  exercise = sheet_with(pieced_fridge_room([12]), [], rules: starting_rules).exercise
+  outlets: List<Outlet> = [Outlet { number: 1, place: 192 + 26 }]
+  tab = open_saved(json.fill(`{"exercise":?,"outlets":?}`, exercise, outlets))
+  expect notices(tab) == [
+    "Outlet 1 was removed from your saved work. A fixture in a corner now takes up the wall beside it.",
+  ]
+  expect saved_sheet(tab).exercise == exercise and saved_sheet(tab).places() == []
+
+  load(tab, sheet_with(exercise.room, Review(saved_sheet(tab)).model, rules: starting_rules))
+  tab.click("Compare with the fewest")
+  expect tab.count(css(".model-outlet")) == 4 and tab.has_text(css(".score h2"), "Perfect")
 }
 
 test "a save that can't be read says so, until that's dismissed" {
