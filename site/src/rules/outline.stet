@@ -98,6 +98,25 @@ pub spec fn Outline.has_turn(self, corner: Int) -> Bool {
   (at.x - from.x) * (to.y - at.y) != (at.y - from.y) * (to.x - at.x)
 }
 
+// How far it is clockwise from one mark on the edge to another.
+spec fn Outline.way(self, from: Int, to: Int) -> Int {
+  if from <= to { to - from } else { to + @lap() - from }
+}
+
+// The inch is among the last so many before a mark, and the wall doesn't turn between the two.
+pub spec fn Outline.goes_straight_to(self, mark: Int, inch: Int, inches: Int) -> Bool {
+  0 <= inch < @lap() and @way(inch + 1, mark) < inches and every corner in 0..@corners.size {
+    not (@has_turn(corner) and 0 < @way(@distance_to(corner), mark) <= @way(inch + 1, mark))
+  }
+}
+
+// The inch is among the first so many after a mark, and the wall doesn't turn between the two.
+pub spec fn Outline.goes_straight_from(self, mark: Int, inch: Int, inches: Int) -> Bool {
+  0 <= inch < @lap() and @way(mark, inch) < inches and every corner in 0..@corners.size {
+    not (@has_turn(corner) and 0 < @way(mark, @distance_to(corner)) <= @way(mark, inch))
+  }
+}
+
 // A wall runs from each corner to the next, and they lie end to end on the room's edge.
 pub spec fn Outline.has_walls(self, walls: [Wall]) -> Bool {
   walls.size == @corners.size and every index, wall in walls {

@@ -123,23 +123,22 @@ spec fn Room.is_at_back(self, fixture: Fixture, place: Int) -> Bool {
   fixture.offset <= place - @outline.distance_to(fixture.wall) < fixture.offset + fixture.width
 }
 
-// A fixture in a corner takes the gap to it, and the next wall for its depth or to the far end.
+// A fixture in a corner takes the gap to it, and the wall beside it for its depth or until it
+// turns.
 spec fn Room.is_at_left(self, fixture: Fixture, place: Int) -> Bool {
-  beside = @outline.index_before(fixture.wall)
-  (far_end, corner) = (@outline.distance_to(beside), @outline.distance_to(beside + 1))
+  corner = @outline.distance_to(fixture.wall)
   @is_in_corner(fixture.kind, fixture.wall, fixture.offset)
-    and (0 <= place - @outline.distance_to(fixture.wall) < fixture.offset
-      or (0 < corner - place <= depth_of(fixture.kind) and far_end <= place))
+    and (0 <= place - corner < fixture.offset
+      or @outline.goes_straight_to(corner, place, depth_of(fixture.kind)))
 }
 
 spec fn Room.is_at_right(self, fixture: Fixture, place: Int) -> Bool {
   beside = @outline.index_after(fixture.wall)
-  (corner, far_end) = (@outline.distance_to(beside), @outline.distance_to(beside + 1))
   wall_end = @outline.distance_to(fixture.wall + 1)
   gap = wall_end - @outline.distance_to(fixture.wall) - fixture.offset - fixture.width
   @is_in_corner(fixture.kind, beside, gap)
     and (0 < wall_end - place <= gap
-      or (0 <= place - corner < depth_of(fixture.kind) and place < far_end))
+      or @outline.goes_straight_from(@outline.distance_to(beside), place, depth_of(fixture.kind)))
 }
 
 spec fn Room.is_in_corner(self, kind: Kind, corner: Int, gap: Int) -> Bool {

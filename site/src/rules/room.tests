@@ -1,7 +1,10 @@
+import random
 import ../drawing/trace { Spot, heading, inward, spot_at }
 import ../drawing/vector { Vector }
+import ./invent { invent }
 import ./outline { Corner }
-import ./rooms { box_with, odd_room, pieced_fridge_room, room_with }
+import ./review { Review }
+import ./rooms { box_with, odd_room, odd_rules, pieced_fridge_room, room_with, sheet_with }
 import ./sample { sample_room }
 import ./stretch { Surface }
 
@@ -123,34 +126,51 @@ table stands_out(kind: Kind) -> Int {
   else              => 0
 }
 
-// Goes by compass bearings, where the code multiplies.
-fn turns_square_or_sharper(corners: [Corner], index: Int) -> Bool {
+// How far the way around turns right at a corner. It goes by compass bearings, where the code
+// multiplies.
+fn degrees_turned(corners: [Corner], index: Int) -> F64 {
   bearings = [index - 1, index].map(wall => {
     (from, to) = (corners[wall.floor_mod(corners.size)], corners[(wall + 1) % corners.size])
     F64(to.y - from.y).atan2(F64(to.x - from.x)).to_degrees()
   })
 
   turn = bearings[1] - bearings[0]
-  [turn, turn + 360.0].any(degrees => 89.99999 < degrees < 180.0)
+  turn - 360.0 * (turn / 360.0).round()
 }
 
 fn wall_lengths(corners: [Corner]) -> List<Int> {
   List.filled_by(corners.size, at => inches_between(corners[at], corners[(at + 1) % corners.size]))
 }
 
+// Steps out of a corner an inch at a time, clockwise if `way` is 1, and stops where the wall turns.
+fn inches_from(corners: [Corner], corner: Int, way: Int, depth: Int) -> List<(Int, Int)> {
+  lengths = wall_lengths(corners)
+  var inches = List<(Int, Int)>(), at = corner
+  loop {
+    next = (at + way).floor_mod(corners.size)
+    wall = if way == 1 { at } else { next }
+    for step in 0..min(lengths[wall], depth - inches.size) {
+      inches.push((wall, if way == 1 { step } else { lengths[wall] - 1 - step }))
+    }
+
+    if degrees_turned(corners, next).abs() > 0.00001 { return inches }
+    at = next
+  }
+}
+
 // Lists the inches that a fixture takes, each as a wall and an offset on it.
 fn taken_by(fixture: Fixture, corners: [Corner], lengths: [Int]) -> List<(Int, Int)> {
   (wall, depth): (Int, Int) = (fixture.wall, stands_out(fixture.kind))
-  (before, after) = ((wall - 1).floor_mod(corners.size), (wall + 1) % corners.size)
+  after = (wall + 1) % corners.size
   var taken = List<(Int, Int)>(), from: Int = fixture.offset, to = fixture.end()
-  if depth > 0 and from < 6 and turns_square_or_sharper(corners, wall) {
+  if depth > 0 and from < 6 and degrees_turned(corners, wall) > 89.99999 {
     from = 0
-    for inch in 1..=depth { taken.push((before, lengths[before] - inch)) }
+    taken.extend(inches_from(corners, wall, -1, depth))
   }
 
-  if depth > 0 and lengths[wall] - to < 6 and turns_square_or_sharper(corners, after) {
+  if depth > 0 and lengths[wall] - to < 6 and degrees_turned(corners, after) > 89.99999 {
     to = lengths[wall]
-    for inch in 0..depth { taken.push((after, inch)) }
+    taken.extend(inches_from(corners, after, 1, depth))
   }
 
   for inch in from..to { taken.push((wall, inch)) }
@@ -207,6 +227,61 @@ test "any room unrolls as a walk around its walls does" (seed: Int) {
   seen = walk(room)
   expect room.outline.perimeter() == seen.size
   expect spans(room) == runs_in(seen)
+}
+
+// Adds a point to a wall, unless it would be inside a fixture or rounding would change a length.
+fn with_point(room: Room, index: Int, offset: Int) -> Room? {
+  wall = room.outline.walls()[index]
+  (across, down) = (wall.to.x - wall.from.x, wall.to.y - wall.from.y)
+  if (across * offset) % wall.length != 0 or (down * offset) % wall.length != 0 { return none }
+  if room.fixtures.any(it => it.wall == index and it.offset < offset < it.end()) { return none }
+  var corners = copy room.outline.corners, fixtures = copy room.fixtures
+  corners.insert(index + 1, Corner {
+    x: wall.from.x + across * offset / wall.length,
+    y: wall.from.y + down * offset / wall.length,
+  })
+
+  for edit it in fixtures {
+    if it.wall == index and it.offset >= offset {
+      (it.wall, it.offset) = (index + 1, it.offset - offset)
+    } else if it.wall > index {
+      it.wall += 1
+    }
+  }
+
+  Room(Outline(corners), fixtures) catch _ { return none }
+}
+
+fn drawn_from(room: Room, first: Size) -> Room {
+  corners = room.outline.corners
+  fixtures =
+    room.fixtures.map(it => Fixture { ..it, wall: (it.wall - first).floor_mod(corners.size) })
+  Room(Outline(corners[first..] + corners[..first]), fixtures)
+}
+
+test "extra points along a straight wall change neither the stretches nor the fewest" (seed: Int) {
+  var rng = random.new(seed)
+  room = if rng.chance(0.5) { odd_room(seed) } else { invent(:kitchen, seed) }
+  var pieced = copy room
+  for _ in 0..20 {
+    index = rng.below(pieced.outline.corners.size)
+    length = pieced.outline.walls()[index].length
+    near = min(6 + rng.below(26), length)
+    pieced =
+      with_point(pieced, index, if rng.chance(0.5) { near } else { length - near }) else continue
+  }
+
+  expect spans(pieced) == spans(room)
+
+  // Any of the points may have been the first that was drawn.
+  redrawn = drawn_from(pieced, rng.below(pieced.outline.corners.size))
+  expect spans(redrawn) == runs_in(walk(redrawn))
+  rules = odd_rules(seed)
+  [before, after] = [room, redrawn].map(
+    it => Review(sheet_with(it, [], rules: rules)).findings
+      .map(on => (on.stretch.length, on.model.size))
+  ) else panic("there are two")
+  expect after.sorted() == before.sorted()
 }
 
 // This asks where the appliance stands on the floor, and knows nothing of corners.
