@@ -99,7 +99,7 @@ pub spec fn Outline.has_turn(self, corner: Int) -> Bool {
 }
 
 // How far it is clockwise from one mark on the edge to another.
-spec fn Outline.way(self, from: Int, to: Int) -> Int {
+pub spec fn Outline.way(self, from: Int, to: Int) -> Int {
   if from <= to { to - from } else { to + @lap() - from }
 }
 
@@ -165,6 +165,50 @@ pub fn Outline.turns(self) -> List<Int> {
   }
 
   places
+}
+
+// How far the wall runs straight up to a mark, counting no more than `most` inches.
+pub fn Outline.straight_before(self, mark: Int, most: Int) -> Int {
+  proved require 0 <= mark <= @lap() and 0 <= most
+  claim 0 <= result <= @lap()
+  claim every inch in 0..@lap() {
+    @goes_straight_to(mark, inch, most) == (@way(inch + 1, mark) < result)
+  }
+
+  (turns, lap) = (@turns(), @perimeter())
+  var run = min(most, lap)
+  for at, turn in turns {
+    invariant 0 <= run <= min(most, lap)
+    invariant run == min(most, lap) or any it in turns { 0 < @way(it, mark) == run }
+    invariant every it in turns[..at] { not (0 < @way(it, mark) < run) }
+
+    way = if turn <= mark { mark - turn } else { mark + lap - turn }
+    if 0 < way < run { run = way }
+  }
+
+  run
+}
+
+// How far the wall goes straight on from a mark, counting no more than `most` inches.
+pub fn Outline.straight_after(self, mark: Int, most: Int) -> Int {
+  proved require 0 <= mark <= @lap() and 0 <= most
+  claim 0 <= result <= @lap()
+  claim every inch in 0..@lap() {
+    @goes_straight_from(mark, inch, most) == (@way(mark, inch) < result)
+  }
+
+  (turns, lap) = (@turns(), @perimeter())
+  var run = min(most, lap)
+  for at, turn in turns {
+    invariant 0 <= run <= min(most, lap)
+    invariant run == min(most, lap) or any it in turns { 0 < @way(mark, it) == run }
+    invariant every it in turns[..at] { not (0 < @way(mark, it) < run) }
+
+    way = if mark <= turn { turn - mark } else { turn + lap - mark }
+    if 0 < way < run { run = way }
+  }
+
+  run
 }
 
 // A slanted wall is measured to the nearest inch.

@@ -79,7 +79,7 @@ fn footprint_of(fixture: Fixture, walls: [Wall]) -> Footprint {
   Footprint { kind: fixture.kind, start, end: start + fixture.width }
 }
 
-// What a fixture in a corner takes besides: the gap to that corner, and some of the next wall.
+// What a fixture in a corner takes besides: the gap to that corner, and some of the wall beside it.
 fn Room.corner_footprints(self, fixture: Fixture, walls: [Wall]) -> List<Footprint> {
   proved require @outline.has_walls(walls)
   claim every it in result { it.kind == fixture.kind }
@@ -95,23 +95,33 @@ fn Room.corner_footprints(self, fixture: Fixture, walls: [Wall]) -> List<Footpri
   var found = List<Footprint>()
   if fixture.offset < clear_of_corner and before.makes_nook_with(wall) {
     found.push(Footprint { kind, start: wall.start, end: wall.start + fixture.offset })
-    found.push(Footprint {
-      kind,
-      start: before.end() - min(kind.depth, before.length),
-      end: before.end(),
-    })
+    start = wall.start - @outline.straight_before(wall.start, kind.depth)
+    found.extend(wrapped(kind, start, wall.start, @outline.perimeter()))
   }
 
   if wall.length - fixture.end() < clear_of_corner and wall.makes_nook_with(after) {
     found.push(Footprint { kind, start: wall.start + fixture.end(), end: wall.end() })
-    found.push(Footprint {
-      kind,
-      start: after.start,
-      end: after.start + min(kind.depth, after.length),
-    })
+    end = after.start + @outline.straight_after(after.start, kind.depth)
+    found.extend(wrapped(kind, after.start, end, @outline.perimeter()))
   }
 
   found
+}
+
+// A run may pass the first corner, where the edge's inches start again from 0.
+fn wrapped(kind: Kind, start: Int, end: Int, lap: Int) -> List<Footprint> {
+  claim every it in result { it.kind == kind }
+  claim every place: Int {
+    (any it in result { it.has(place) })
+      == (0 <= place < lap
+        and (start <= place < end or start <= place - lap < end or start <= place + lap < end))
+  }
+
+  [-lap, 0, lap].map(shift => Footprint {
+    kind,
+    start: max(start + shift, 0),
+    end: min(end + shift, lap),
+  })
 }
 
 // The claims start from the corners and fixtures, so that they don't share a slip in `footprints`.

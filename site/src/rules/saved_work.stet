@@ -23,7 +23,7 @@ pub fn SavedWork.new(sheet: Worksheet) -> SavedWork {
   SavedWork { exercise: sheet.exercise, outlets: sheet.outlets }
 }
 
-// Leaves out any outlet that's behind a corner fixture, or that a hand has put in a barred run.
+// Leaves out any outlet that's behind a corner fixture, or in a barred run.
 pub fn SavedWork.opened(self) -> Worksheet {
   claim result.exercise == @exercise
   claim result.outlets == @outlets.filter(outlet => result.allows(outlet.place))

@@ -37,7 +37,7 @@ task tell_of_removals {
   forget_removals()
 }
 
-// Only a save that's been changed by hand can have an outlet in a barred run.
+// An outlet that's left out for being in a barred run gets no reason.
 pub fn note_left_out(numbers: [Int], is_in_corner: Bool) {
   why = if is_in_corner { " A fixture in a corner now takes up the wall beside it." } else { "" }
   toasts.show("{were_removed(numbers)} from your saved work.{why}", kind: :warning, duration: 0s)
