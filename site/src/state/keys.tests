@@ -147,3 +147,19 @@ test "either arrow takes a fixture to every spot where it fits, and then back to
 
   expect visited.sorted() == fits and saved_sheet(tab).exercise.room == room
 }
+
+test "keys in the link's field leave a chosen door alone, and slide it once it has the focus again" {
+  tab = open_tab("/")
+  tab.click("Set up")
+  tab.click("Add door")
+  (sheet, address) = (saved_sheet(tab), tab.value("Link to this exercise"))
+  tab.click("Link to this exercise")
+  for key in ["shift+left", "right", "backspace", "delete"] {
+    tab.press(key)
+    expect saved_sheet(tab) == sheet and tab.value("Link to this exercise") == address
+  }
+
+  tab.press_in(css(".handle.chosen"), "right")
+  offsets = [sheet, saved_sheet(tab)].filter_map(it => it.exercise.room.fixtures.last()?.offset)
+  expect offsets[1] == offsets[0] + 1
+}
