@@ -163,3 +163,32 @@ test "keys in the link's field leave a chosen door alone, and slide it once it h
   offsets = [sheet, saved_sheet(tab)].filter_map(it => it.exercise.room.fixtures.last()?.offset)
   expect offsets[1] == offsets[0] + 1
 }
+
+// An entry is only sent when its field is left, so nothing may be saved before then.
+test "in any field, the arrows, Backspace and Delete change nothing else" {
+  set_time_limit(120s)
+  tab = open_tab("/")
+  tab.click("Set up")
+  tab.click("Add door")
+  fields = [
+    "Wall reach",
+    "Wall minimum",
+    "Countertop reach",
+    "Countertop minimum",
+    "Clearance",
+    "Width",
+    "From the corner",
+    "Link to this exercise",
+  ]
+  expect tab.count(css("input, textarea, select")) == fields.size
+  for field in fields {
+    tab.focus(field)
+    saved = tab.stored(:local, "worksheet")
+    for key in ["left", "right", "up", "down", "shift+left", "shift+right", "backspace", "delete"] {
+      tab.press(key)
+      expect tab.stored(:local, "worksheet") == saved
+    }
+
+    expect tab.count(css(".handle.chosen")) == 1
+  }
+}
