@@ -1,4 +1,5 @@
 // The keyboard's shortcuts.
+import browser
 import widgets/shortcuts { Command }
 import ./desk
 import ./practice
@@ -34,7 +35,7 @@ live commands = if practice.chosen is none and setup.chosen is none {
 }
 
 pub fn press(event: KeyEvent) {
-  asked = @listener.press(event, @commands) else return
+  asked = @listener.press(event, if is_in_field() { for_any_time } else { @commands }) else return
   match asked {
     :slide(inches) if setup.chosen is not none => setup.slide_chosen(inches, event.repeat)
     :slide(inches) => practice.slide_chosen(inches, is_repeat: event.repeat)
@@ -44,6 +45,11 @@ pub fn press(event: KeyEvent) {
     :undo => desk.step_back()
     :redo => desk.step_forward()
   }
+}
+
+// Neither the listener nor `event.in_text_field` counts a field that's read-only.
+fn is_in_field() -> Bool {
+  document.active_element?.closest("input, textarea, select") is not none
 }
 
 fn cancel() {
