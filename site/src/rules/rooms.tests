@@ -6,7 +6,7 @@ import ./outline { Corner, Outline, corner_at }
 import ./room { Room }
 import ./spacing { Rule, Rules, stretch_passes }
 import ./stretch { Stretch }
-import ./worksheet { Exercise, Worksheet }
+import ./worksheet { Exercise, Outlet, Worksheet }
 
 // A generated layout is kept to a size that's quick to review.
 pub type Scatter = List<u16> where it.size <= 40
@@ -108,21 +108,18 @@ pub fn short_counter_room() -> Room {
   ])
 }
 
-// Unless rules are given, there's no clearance.
+// Unless rules are given, there's no clearance. Outlets may share a place, as dragged ones can.
 pub fn sheet_with(room: Room, places: [Int], rules: Rules = Rules {}) -> Worksheet {
-  var sheet = Worksheet(Exercise { room, rules })
-  for place in places { _ = sheet.add_outlet(place) }
+  outlets = List.filled_by(places.size, at => Outlet { number: at + 1, place: places[at] })
+  sheet = Worksheet.keeping(Exercise { room, rules }, outlets)
+  if sheet.outlets != outlets { panic("one of the places isn't allowed") }
   sheet
 }
 
 // Leaves out the places that aren't allowed.
 pub fn sheet_trying(room: Room, places: [Int], rules: Rules = Rules {}) -> Worksheet {
-  var sheet = sheet_with(room, [], rules: rules)
-  for place in places {
-    if sheet.allows(place) { _ = sheet.add_outlet(place) }
-  }
-
-  sheet
+  empty = sheet_with(room, [], rules: rules)
+  sheet_with(room, places.filter(place => empty.allows(place)), rules: rules)
 }
 
 // Makes a room that's odder than an invented one. It may be tiny or fill the sheet, have 3 to 32

@@ -72,9 +72,11 @@ pub fn Worksheet.lacks(self, outlets: [Outlet]) -> List<Int> {
   outlets.map(outlet => outlet.number).filter(number => @outlet(number) is none).sorted()
 }
 
-// Returns the new outlet's number, which is the lowest that's free.
+// Returns the new outlet's number, which is the lowest that's free. It never hides another, though
+// one may be moved onto another later.
 pub fn Worksheet.add_outlet(edit self, place: Int) -> Int {
   require @allows(place)
+  proved require every outlet in @outlets { outlet.place != place }
   claim @outlets == old @outlets + [Outlet { number: result, place }]
   claim @exercise == old @exercise
 

@@ -33,6 +33,22 @@ test "a double click adds one outlet, and a later click there chooses it" {
   expect tab.count(css(".outlet")) == 1 and tab.count(css(".outlet.chosen")) == 1
 }
 
+// The second half lands a few inches along the wall, and clear of the first one's outlet.
+test "a double click whose pointer slips adds one outlet too, but two slow clicks add two" {
+  tab = open_page()
+  (pause, outlets) = each((200ms, 1), (2s, 2))
+  click_plan(tab, 394, 100)
+  wait(pause)
+  click_plan(tab, 394, 102)
+  expect tab.count(css(".outlet")) == outlets
+}
+
+test "a double click on + adds one outlet" {
+  tab = open_page()
+  tab.double_click("Add an outlet to Wall C")
+  expect saved_sheet(tab).places() == [510]
+}
+
 // Wall A starts at 32. Its allowed places are 3 to 10 and 118 to 125 inches along it.
 test "beside a long heater, + fills each allowed place once, and then says that there's none" {
   set_time_limit(120s)
