@@ -1,6 +1,6 @@
 // Where an outlet comes to rest as it's slid along the room's edge.
 import ./barring { Strip, is_allowed }
-import ./stretch { are_separate }
+import ./stretch { Stretch, are_separate }
 
 // Even with no clearance, an outlet in the wall stays an inch clear of each end of its stretch, if
 // there's space to.
@@ -58,6 +58,32 @@ pub fn nearest_mount_along(strip: Strip, offset: Int) -> Int? {
   }
 
   none
+}
+
+// Returns the free place on a stretch that's farthest from the outlets there, if any is free.
+pub fn loneliest_mount(strip: Strip, outlets: [Int]) -> Int? {
+  claim if result is some(mount) { can_mount(strip, mount) and not outlets.has(mount) }
+  claim every place in 0..strip.stretch.perimeter {
+    if can_mount(strip, place) and not outlets.has(place) {
+      result is some(mount)
+        and way_to_nearest(strip.stretch, place, outlets)
+          <= way_to_nearest(strip.stretch, mount, outlets)
+    }
+  }
+
+  List
+    .filled_by(strip.stretch.perimeter, place => Int(place))
+    .filter(place => can_mount(strip, place) and not outlets.has(place))
+    .max_by(place => way_to_nearest(strip.stretch, place, outlets))
+}
+
+fn way_to_nearest(stretch: Stretch, place: Int, outlets: [Int]) -> Int {
+  ways = outlets.filter(outlet => stretch.has(outlet)).map(outlet => {
+    direct = (stretch.offset_of(outlet) - stretch.offset_of(place)).abs()
+    if stretch.is_loop() { min(direct, stretch.length - direct) } else { direct }
+  })
+
+  ways.min() else stretch.length
 }
 
 // Moves clockwise, or the other way if `inches` is negative, and carries on past any break or

@@ -41,6 +41,18 @@ test "a floor outlet goes right to its run's end, and so does one that has no ot
   expect nearest_mount(strips_of(room, Rules {}), 60) == 60
 }
 
+test "the loneliest place is measured along its own stretch, and around a loop" {
+  expect loneliest_mount(walls[0], [44, 52, 91]) == 59
+  expect loneliest_mount(walls[1], [92, 8, 50]) == 0
+  ring = Strip {
+    stretch: Stretch { surface: :wall, start: 0, length: 100, perimeter: 100 },
+    runs: [],
+  }
+
+  expect loneliest_mount(ring, [10, 40]) == 75
+  expect loneliest_mount(walls[0], List.filled_by(19, at => 41 + at)) is none
+}
+
 test "an outlet that's slid an inch at a time stops at each of the model's" (
   seed: Int,
   any_rules: Rules,

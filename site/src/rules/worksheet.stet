@@ -67,6 +67,11 @@ pub fn Worksheet.outlet(self, number: Int) -> Outlet? {
   @outlets.first_where(outlet => outlet.number == number)
 }
 
+// Of several outlets on one place, this is the one that's drawn on top.
+pub fn Worksheet.outlet_at(self, place: Int) -> Outlet? {
+  @outlets.last_where(outlet => outlet.place == place)
+}
+
 // Returns the numbers, in order, of whichever of some outlets aren't on this worksheet.
 pub fn Worksheet.lacks(self, outlets: [Outlet]) -> List<Int> {
   outlets.map(outlet => outlet.number).filter(number => @outlet(number) is none).sorted()

@@ -2,10 +2,11 @@
 import widgets/toasts
 import ../rules/fixture { Kind }
 import ../rules/measure { measures }
-import ../rules/mounting { nearest_mount, nearest_mount_along, slide }
+import ../rules/mounting { loneliest_mount, nearest_mount, nearest_mount_along, slide }
 import ../rules/review { Finding }
 import ../rules/worksheet { Exercise, Outlet, Worksheet }
 import ./desk
+import ./double_click
 
 var chosen_number: Int? = none
 
@@ -27,12 +28,16 @@ pub fn toggle_comparing() {
 }
 
 // Adds an outlet halfway along the longest part of a stretch that has none, or as near as is
-// allowed.
+// allowed. If that's another's place, it goes as far from them all as it can.
 pub fn add_to(finding: Finding) {
   longest = measures(finding).max_by(measure => measure.length) else return
   halfway = (longest.offset + longest.length / 2) % finding.stretch.length
-  mount = nearest_mount_along(finding.strip(), halfway) else return say_all_barred(finding.name())
+  var mount = nearest_mount_along(finding.strip(), halfway) else return say_all_barred(finding.name())
   var next = copy desk.sheet
+  if next.outlet_at(mount) is not none {
+    mount = loneliest_mount(finding.strip(), next.places()) else return say_all_taken(finding.name())
+  }
+
   choose(next.add_outlet(mount))
   desk.commit(next)
 }
@@ -63,10 +68,15 @@ fn refuse(kind: Kind) {
 
 fn say_all_barred(name: Str) { toasts.show("Outlets are barred all along {name}.") }
 
-// Adds an outlet, and keeps hold of it until the pointer is let go.
+fn say_all_taken(name: Str) { toasts.show("Every allowed place on {name} already has an outlet.") }
+
+// Adds an outlet, unless there's one there already, and keeps hold of it until the pointer is let go.
 fn place_and_grab(event: PointerEvent, mount: Int) {
   var next = copy desk.sheet
+  if next.outlet_at(mount) is some(other) { return grab(event, other.number) }
+  if @chosen is not none and double_click.follows_addition(event) { return }
   number = next.add_outlet(mount)
+  double_click.note_addition()
   choose(number)
   desk.begin_drag(event, :outlet(number), next)
 }

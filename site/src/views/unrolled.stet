@@ -60,11 +60,12 @@ view StretchRow(finding: Finding) {
       <h3>{finding.name()}</h3>
       <p class="extent">{extent(finding)}</p>
       <Verdict finding={finding}/>
+      // A double click adds one outlet, but each tap counts.
       <button
         class="ghost icon small"
         aria-label="Add an outlet to {finding.name()}"
         data-tip="Add an outlet"
-        on.click={practice.add_to(finding)}
+        on.click={if event.click_count != 2 or event.touch { practice.add_to(finding) }}
       >
         <Icon name={icons.plus}/>
       </button>
