@@ -1,6 +1,7 @@
 // Steps that the page tests share. Points are in inches on the drawing sheet.
 import json
-import test_tabs { BrowserTab, css, open_blank_tab, open_tab }
+import test_tabs { BoundingBox, BrowserTab, css, open_blank_tab, open_tab }
+import ./drawing/vector { Vector }
 import ./rules/saved_work { SavedWork, read_saved_work }
 import ./rules/worksheet { Worksheet }
 
@@ -72,4 +73,23 @@ pub fn swipe(tab: BrowserTab, from: (Int, Int), to: (Int, Int)) {
 // What each toast says, without its buttons.
 pub fn notices(tab: BrowserTab) -> List<Text> {
   tab.texts(css(".toast")).map(text => Text(text.cut_last('.').0) + ".")
+}
+
+// Where each match is drawn, in inches on the sheet.
+pub fn boxes_on_plan(tab: BrowserTab, target: Str) -> List<BoundingBox> {
+  if tab.count(css(".blueprint {target}")) == 0 { return [] }
+  plan = tab.bounding_box(css(".blueprint"))
+  view_box = tab.attribute(css(".blueprint"), "viewBox") else ""
+  frame = view_box.split(' ').list().filter_map(it => it.to_float())
+  inches = frame[2] / plan.width
+  tab.bounding_boxes(css(".blueprint {target}")).map(box => BoundingBox {
+    x: frame[0] + (box.x - plan.x) * inches,
+    y: frame[1] + (box.y - plan.y) * inches,
+    width: box.width * inches,
+    height: box.height * inches,
+  })
+}
+
+pub fn middle(box: BoundingBox) -> Vector {
+  Vector { x: box.x + box.width / 2.0, y: box.y + box.height / 2.0 }
 }

@@ -108,6 +108,13 @@ pub fn short_counter_room() -> Room {
   ])
 }
 
+// A hallway of 36 ft by 3 ft, with a door at 200 on its top wall. Its bottom wall starts at 468.
+pub fn hallway() -> Room {
+  room_with([(0, 0), (432, 0), (432, 36), (0, 36)], [
+    Fixture { kind: :door, wall: 0, offset: 200, width: 32 },
+  ])
+}
+
 // Unless rules are given, there's no clearance. Outlets may share a place, as dragged ones can.
 pub fn sheet_with(room: Room, places: [Int], rules: Rules = Rules {}) -> Worksheet {
   outlets = List.filled_by(places.size, at => Outlet { number: at + 1, place: places[at] })
