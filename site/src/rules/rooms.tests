@@ -177,6 +177,39 @@ fn odd_fixture(edit rng: Rng, room: Room) -> Fixture {
   Fixture { kind, wall, offset, width }
 }
 
+// A room that dividers and notches cut into passages, none less than 3 ft wide. It faces any way,
+// may fill the sheet, and has some doors and appliances.
+pub fn narrow_room(seed: Int) -> Room {
+  var rng = random.new(seed)
+  is_turned = rng.chance(0.5)
+  (long, short) = if is_turned { (360, 480) } else { (480, 360) }
+  (width, height) = ([192, 300, long][rng.below(3)], [36, 144, 240, short][rng.below(4)])
+  var points: List<(Int, Int)> = [(0, 0)], x = 0
+  while height > 36 and points.size < 20 {
+    left = x + [36, 36, 48, 72, 150][rng.below(5)]
+    x = left + [6, 12, 12, 24, 36, 60][rng.below(6)]
+    if x > width - 36 { break }
+    depth = height - [36, 72, 96][rng.below(3)]
+    points.extend([(left, 0), (left, depth), (x, depth), (x, 0)])
+  }
+
+  points.extend([(width, 0), (width, height), (0, height)])
+  if is_turned { points = points.map(((across, down)) => (height - down, across)) }
+  if rng.chance(0.5) {
+    (right, bottom) = if is_turned { (height, width) } else { (width, height) }
+    points = points.map(((across, down)) => (right - across, bottom - down))
+  }
+
+  var room = room_with(points, [])
+  for _ in 0..rng.below(8) {
+    kind = [Kind.door, Kind.door, Kind.door, Kind.archway, Kind.range, Kind.counter][rng.below(6)]
+    fixture = Fixture { ..odd_fixture(edit rng, room), kind, width: kind.usual_width }
+    room = Room(room.outline, room.fixtures + [fixture]) catch _ { continue }
+  }
+
+  room
+}
+
 // An odd room that an earlier release could have made.
 pub fn earlier_room(seed: Int) -> Room {
   room = odd_room(seed)

@@ -1,9 +1,14 @@
 // In a narrow place, each outlet and diamond is still by its own wall.
 import test_tabs { BrowserTab, css }
-import ../drawing/vector { whole }
-import ../rules/rooms { hallway, sheet_with }
+import ../drawing/trace { Spot, heading, nearest_on, spot_at }
+import ../drawing/vector { Vector, whole }
+import ../rules/outline { Wall }
+import ../rules/review { Review }
+import ../rules/rooms { hallway, narrow_room, sheet_with }
 import ../rules/spacing { starting_rules }
-import ../steps { boxes_on_plan, click_plan, hold, load, middle, open_page, release, saved_sheet }
+import ../steps {
+  boxes_on_plan, click_plan, hold, load, middle, open_page, point, release, saved_sheet,
+}
 
 with test_tabs
 
@@ -56,4 +61,51 @@ test "outlets that face each other in a hallway are both seen, and each is dragg
   hold(tab, 60, 28)
   release(tab, 60, 2)
   expect saved_sheet(tab).places() == [140, 60]
+}
+
+fn is_nearer_than_across(point: Vector, own: Spot, walls: [Wall]) -> Bool {
+  away = nearest_on(own.wall, point).point().distance_to(point)
+  across = walls.filter(wall => heading(wall).dot(heading(own.wall)) < -0.5)
+  across.all(wall => nearest_on(wall, point).point().distance_to(point) > away + 1.0)
+}
+
+test "from 3 ft wide, each diamond and outlet shows, and is nearer its wall than any across" {
+  set_time_limit(240s)
+  tab = open_page()
+  tab.resize(each(1440, 390), 1000)
+  for seed in 0..12 {
+    room = narrow_room(seed)
+    (walls, model) =
+      (room.outline.walls(), Review(sheet_with(room, [], rules: starting_rules)).model)
+    load(tab, sheet_with(room, model, rules: starting_rules))
+    tab.click("Compare with the fewest")
+    spots = model.map(place => spot_at(walls, place))
+    faces = boxes_on_plan(tab, ".outlet .face")
+    for boxes in [faces, boxes_on_plan(tab, ".model-outlet path")] {
+      expect boxes.size == spots.size
+      for at, box in boxes { expect is_nearer_than_across(middle(box), spots[at], walls) }
+    }
+
+    expect_diamonds_to_show(tab)
+    for later, face in faces {
+      for earlier, other in faces[..later] {
+        if heading(spots[later].wall).dot(heading(spots[earlier].wall)) > -0.5 { continue }
+        expect middle(face).distance_to(middle(other)) > (face.width + other.width) / 2.0 - 0.2
+      }
+    }
+  }
+}
+
+test "the tape's reading is nearer the wall that it's about than the one across" {
+  set_time_limit(120s)
+  tab = open_page()
+  room = narrow_room(each(1, 2))
+  load(tab, sheet_with(room, []))
+  walls = room.outline.walls()
+  for wall in walls.filter(it => it.length >= 36) {
+    spot = Spot { wall, offset: F64(wall.length / 2) }
+    if not room.can_hold(spot.place()) { continue }
+    point(tab, whole(spot.point().x), whole(spot.point().y))
+    expect is_nearer_than_across(middle(boxes_on_plan(tab, ".tape rect")[0]), spot, walls)
+  }
 }
