@@ -82,6 +82,10 @@
 .outlet .stem { stroke: white; stroke-width: 3; vector-effect: non-scaling-stroke; }
 .outlet .face { fill: white; stroke: var(--sheet); stroke-width: 1.5; }
 .outlet .halo { fill: white; opacity: 0; transition: opacity 0.12s; }
+
+/* In a narrow place, a halo would take the presses that are meant for the outlet across. */
+.outlet .halo.narrow { pointer-events: none; }
+
 .outlet:is(:hover, :focus-visible) .halo { opacity: 0.2; }
 .outlet.chosen .halo { opacity: 0.4; }
 .outlet text { fill: var(--sheet); font-weight: 700; }
@@ -103,6 +107,7 @@
 .outline-handle :is(rect, circle) { fill: var(--floor); stroke: var(--faint-ink); stroke-width: 1.5; }
 .outline-handle:is(:hover, :focus) :is(rect, circle) { stroke: var(--gold); stroke-width: 2.5; }
 
+/* state/screen.stet has the same numbers. */
 @media (max-width: 600px) {
   .marker { scale: 1.6; }
   .dimension .raised { scale: 0.85; }

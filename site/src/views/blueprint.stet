@@ -1,14 +1,12 @@
 // Draws the room itself: the sheet, the walls and the fixtures.
 import ../drawing/frame { Frame }
+import ../drawing/scale { label_inset, wall_thickness }
 import ../drawing/trace { Spot, degrees, text_degrees }
 import ../drawing/vector { Vector, svg_points }
 import ../rules/fixture { Fixture }
 import ../rules/outline { Wall }
 import ../rules/room { Room }
-import ./symbols { Symbol, wall_thickness }
-
-// Labels and dimensions run in a lane just outside the walls.
-pub fn label_inset(unit: F64) -> F64 { -wall_thickness - 16.0 * unit }
+import ./symbols { Symbol }
 
 pub view Blueprint(frame: Frame, children: view(), ...svg) {
   <svg

@@ -1,4 +1,6 @@
 // The measurements that are drawn on the plan.
+import ../drawing/scale { Scale, label_inset, wall_thickness }
+import ../drawing/seats { narrow_reading_inset }
 import ../drawing/trace {
   Spot, degrees, end_spots, inward, label_spot, path_along, spot_at, text_degrees,
 }
@@ -7,11 +9,8 @@ import ../rules/length { in_marks }
 import ../rules/measure { Measure, measures, way_to_outlet }
 import ../rules/outline { Wall }
 import ../rules/review { Finding }
-import ./blueprint { Marker, WallLabel, label_inset }
-import ./symbols { wall_thickness }
-
-// The style sheet enlarges a marker by this much on a small screen.
-const largest_scale = 1.6
+import ../state/screen { largest_enlargement }
+import ./blueprint { Marker, WallLabel }
 
 // A stretch's letter, and the dimension lines that run around the outside of its corners.
 pub view Dimensions(finding: Finding, walls: [Wall], unit: F64) {
@@ -74,7 +73,7 @@ view Dimension(finding: Finding, measure: Measure, walls: [Wall], unit: F64) {
   live spot = label_spot(walls, @start, measure.length)
   live is_between_dots = @dots.all(
     dot => dot.distance_to(@spot.point(inset: label_inset(unit))) / unit
-      > largest_scale * @width / 2.0 + 4.0
+      > largest_enlargement * @width / 2.0 + 4.0
   )
 
   <g class="dimension" class.too-long={measure.is_too_long(finding)}>
@@ -101,11 +100,13 @@ view RaisedFigure(label: Str, spot: Spot, unit: F64) {
 }
 
 // A tape measure from a place on the wall to its nearest outlet.
-pub view Tape(finding: Finding, place: Int, walls: [Wall], unit: F64) {
+pub view Tape(finding: Finding, place: Int, walls: [Wall], scale: Scale) {
   live way = way_to_outlet(finding, finding.stretch.offset_of(place))
   live reading = tape_reading(finding, @way)
   live width = 7.0 * F64(@reading.size) + 12.0
-  live inset = max(84.0, @width / 2.0 + 15.0) * unit
+  live spot = spot_at(walls, place)
+  live usual_inset = max(84.0, @width / 2.0 + 15.0) * scale.unit
+  live narrow_inset = narrow_reading_inset(@spot, @usual_inset, walls, scale)
 
   <g class="tape">
     if @way is some(way) {
@@ -118,8 +119,12 @@ pub view Tape(finding: Finding, place: Int, walls: [Wall], unit: F64) {
       <polyline class="blade" points={svg_points(points)} stroke-width={wall_thickness}/>
       <polyline class="graduations" points={svg_points(points)}/>
     }
-    <Marker point={spot_at(walls, place).point()} unit={unit}><circle r="5"/></Marker>
-    <Marker point={spot_at(walls, place).point(inset: @inset)} unit={unit}>
+    <Marker point={@spot.point()} unit={scale.unit}><circle r="5"/></Marker>
+    <Marker
+      point={@spot.point(inset: @narrow_inset else @usual_inset)}
+      unit={scale.unit}
+      turn={if @narrow_inset is none { 0.0 } else { text_degrees(@spot.wall) }}
+    >
       <rect x={-@width / 2.0} y="-12" width={@width} height="24" rx="12"/>
       <text>{@reading}</text>
     </Marker>

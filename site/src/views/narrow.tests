@@ -28,7 +28,7 @@ test "a layout that's copied from a hallway's diamonds is perfect, on a phone to
   tab.click("Compare with the fewest")
   diamonds = boxes_on_plan(tab, ".model-outlet path").map(middle)
   expect diamonds.map(it => it.y < 18.0) == [true, true, false, false, false, true, true]
-  expect not diamonds.any(it => 200.0 <= it.x <= 232.0)
+  expect not diamonds.any(it => 200.0 <= it.x <= 232.0 and it.y < 18.0)
   for it in diamonds {
     click_plan(tab, whole(it.x), if it.y < 18.0 { 0 } else { 36 })
   }

@@ -1,6 +1,10 @@
 // The plan on which an apprentice places outlets.
 import ../drawing/frame { Frame }
-import ../drawing/hold { Hold }
+import ../drawing/hold { Hold, near_wall }
+import ../drawing/scale { Scale, wall_thickness }
+import ../drawing/seats {
+  Seat, diamond_seat, face_radius, face_seat, halo_radius, has_space_for_halo,
+}
 import ../drawing/shading { shades }
 import ../drawing/trace { Spot, nearest_spot, path_along, path_between, spot_at }
 import ../drawing/vector { svg_points }
@@ -10,15 +14,30 @@ import ../rules/stretch { Stretch }
 import ../rules/worksheet { Outlet }
 import ../state/desk
 import ../state/practice
+import ../state/screen
 import ./blueprint { Blueprint, Marker, OutletFace, RoomDrawing, RunLine }
 import ./dimensions { Dimensions, Tape }
-import ./symbols { wall_thickness }
 
 var hovered: Int? = none
 var last_hold: Hold? = none
 
 pub live frame = Frame.around(desk.room.outline, margin: 74.0)
 live unit = @frame.unit()
+live scale = Scale { unit: @unit, enlargement: screen.enlargement }
+
+live faces =
+  desk.sheet.places().map(place => face_seat(spot_at(desk.walls, place), desk.walls, @scale))
+
+// Each of the model's places, with where its diamond stands.
+live diamonds: List<(Int, Seat)> = if practice.is_comparing {
+  desk.review.model.map(place => {
+    stretch = desk.review.stretches.first_where(it => it.has(place))
+      else panic("the model is on the stretches")
+    (place, diamond_seat(place, stretch, @faces, desk.walls, @scale))
+  })
+} else {
+  []
+}
 
 pub view PracticePlan() {
   <Blueprint
@@ -38,21 +57,18 @@ pub view PracticePlan() {
       <BarredRuns finding={finding}/>
       <Dimensions finding={finding} walls={desk.walls} unit={@unit}/>
     }
-    if practice.is_comparing {
-      for place in desk.review.model { <ModelOutlet place={place}/> }
-    }
+    for (place, seat) in @diamonds key place { <ModelOutlet place={place} seat={seat}/> }
     for outlet in desk.sheet.outlets { <OutletOnPlan outlet={outlet}/> }
     if @hovered is some(place) and desk.review.finding_at(place) is some(finding) {
-      <Tape finding={finding} place={place} walls={desk.walls} unit={@unit}/>
+      <Tape finding={finding} place={place} walls={desk.walls} scale={@scale}/>
     }
   </Blueprint>
 }
 
-// Anywhere on a countertop is close enough to mean the wall behind it.
 fn wall_under(event: PointerEvent) -> Spot? {
   point = @frame.point_under(event)
   spot = nearest_spot(desk.walls, point)
-  if spot.point().distance_to(point) <= 26.0 { spot } else { none }
+  if spot.point().distance_to(point) <= near_wall { spot } else { none }
 }
 
 fn press(event: PointerEvent) {
@@ -73,8 +89,7 @@ fn press(event: PointerEvent) {
 
 fn move(event: PointerEvent) {
   @hovered = if desk.is_dragging { none } else { wall_under(event)?.place() }
-  aim = @last_hold?.aim(@frame.point_under(event)) else return
-  spot = nearest_spot(desk.walls, aim)
+  spot = @last_hold?.spot_under(@frame.point_under(event), desk.walls) else return
   practice.drag_to(event, nearest_mount(desk.sheet.strips, spot.place()))
 }
 
@@ -108,14 +123,10 @@ view BarredRuns(finding: Finding) {
   }
 }
 
-// The model's outlets stand farther out, so that the apprentice's can't hide them.
-view ModelOutlet(place: Int) {
-  live spot = spot_at(desk.walls, place)
-  live center = @spot.point(inset: 52.0 * @unit)
-
+view ModelOutlet(place: Int, seat: Seat) {
   <g class="model-outlet">
-    <polyline class="stem" points={svg_points([@spot.point(), @center])}/>
-    <Marker point={@center} unit={@unit}>
+    <polyline class="stem" points={svg_points([spot_at(desk.walls, place).point(), seat.point()])}/>
+    <Marker point={seat.point()} unit={@unit * seat.share}>
       <path d="M0 -10L10 0L0 10L-10 0z"/>
       if desk.review.is_in_floor(place) {
         <rect class="in-floor" x="-4" y="-4" width="8" height="8"/>
@@ -126,7 +137,8 @@ view ModelOutlet(place: Int) {
 
 view OutletOnPlan(outlet: Outlet) {
   live spot = spot_at(desk.walls, outlet.place)
-  live center = @spot.point(inset: 26.0 * @unit)
+  live seat = face_seat(@spot, desk.walls, @scale)
+  live center = @seat.point()
 
   <g
     class="outlet"
@@ -148,9 +160,13 @@ view OutletOnPlan(outlet: Outlet) {
       stroke-width={14.0 * @unit}
     />
     <polyline class="stem" points={svg_points([@spot.point(), @center])}/>
-    <Marker point={@center} unit={@unit}>
-      <circle class="halo" r="18"/>
-      <OutletFace radius={12.0} is_in_floor={desk.review.is_in_floor(outlet.place)}/>
+    <Marker point={@center} unit={@unit * @seat.share}>
+      <circle
+        class="halo"
+        class.narrow={not has_space_for_halo(@seat, desk.walls, @scale)}
+        r={halo_radius}
+      />
+      <OutletFace radius={face_radius} is_in_floor={desk.review.is_in_floor(outlet.place)}/>
       <text>"{outlet.number}"</text>
     </Marker>
   </g>

@@ -1,6 +1,7 @@
 // The plan on which an instructor changes the room.
 import ../drawing/dragging { Handle, grid }
 import ../drawing/frame { Frame }
+import ../drawing/scale { label_inset, wall_thickness }
 import ../drawing/trace { Spot, text_degrees }
 import ../drawing/vector { Vector, arrow_direction, svg_points }
 import ../rules/fixture { Fixture }
@@ -8,9 +9,9 @@ import ../rules/length { in_marks }
 import ../rules/outline { Wall }
 import ../state/desk
 import ../state/setup
-import ./blueprint { Blueprint, Marker, OnWall, RoomDrawing, label_inset }
+import ./blueprint { Blueprint, Marker, OnWall, RoomDrawing }
 import ./fixtures_form { width_field }
-import ./symbols { heater_pixels, wall_thickness }
+import ./symbols { heater_pixels }
 
 // The view is fitted again after a drag and not during it, or the wall would run from the pointer.
 live frame = Frame.around(desk.before_drag.exercise.room.outline, margin: 112.0)

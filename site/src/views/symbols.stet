@@ -1,8 +1,7 @@
 // The drafting symbols for fixtures. Sizes are in inches, with x along the wall and y into the
 // room.
+import ../drawing/scale { wall_thickness }
 import ../rules/fixture { Kind }
-
-pub const wall_thickness = 5.0
 
 // A heater has no depth, but is drawn this many pixels deep so that it shows beyond the red.
 pub const heater_pixels = 19.0

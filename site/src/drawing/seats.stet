@@ -1,0 +1,80 @@
+// Where outlets, the model's diamonds and the tape's reading stand, so that each is by its own wall.
+import ../rules/outline { Wall }
+import ../rules/stretch { Stretch }
+import ./scale { Scale, label_inset }
+import ./space { across_from, space_before, space_behind, stands_by }
+import ./trace { Spot, nearest_spot, spot_at }
+import ./vector { Vector }
+
+// These are in a marker's pixels.
+pub const face_radius = 12.0
+pub const halo_radius = 18.0
+pub const diamond_radius = 10.0
+
+// Where there's little space, a marker is drawn at a `share` of its size, but no less than this.
+pub const least_share = 0.6
+
+pub data Seat { spot: Spot, inset: F64, share: F64 = 1.0 }
+
+pub fn Seat.point(self) -> Vector { @spot.point(inset: @inset) }
+
+// Converts a length in the marker's pixels to inches.
+pub fn Seat.inches(self, pixels: F64, scale: Scale) -> F64 { pixels * @share * scale.marker() }
+
+// A pixel is left between what stands on the two sides of a passage.
+fn own_half(spot: Spot, walls: [Wall], scale: Scale) -> F64 {
+  space_before(spot, across_from(spot.wall, walls)) - scale.unit
+}
+
+// In a narrow place an outlet backs onto its wall, and shrinks if there's another behind that.
+pub fn face_seat(spot: Spot, walls: [Wall], scale: Scale) -> Seat {
+  (ahead, radius) = (own_half(spot, walls, scale), face_radius * scale.marker())
+  share = ((ahead + space_behind(spot, walls)) / (2.0 * radius)).clamp(least_share, 1.0)
+  Seat { spot, inset: min(26.0 * scale.unit, ahead - share * radius), share }
+}
+
+pub fn has_space_for_halo(face: Seat, walls: [Wall], scale: Scale) -> Bool {
+  face.inset + face.inches(halo_radius, scale) <= own_half(face.spot, walls, scale)
+}
+
+// A diamond stands farther out than an outlet, so that one can't hide it, or else behind the wall.
+// With space for neither, it stands where an outlet would, and steps aside for one that's there.
+pub fn diamond_seat(place: Int, stretch: Stretch, faces: [Seat], walls: [Wall], scale: Scale) -> Seat {
+  spot = spot_at(walls, place)
+  (ahead, radius) = (own_half(spot, walls, scale), diamond_radius * scale.marker())
+  usual = Seat { spot, inset: 52.0 * scale.unit }
+  if usual.inset + radius <= ahead and is_in_the_clear(usual, faces, walls, scale) { return usual }
+
+  face = face_seat(spot, walls, scale)
+  face_back = face.inset - face.inches(face_radius, scale)
+  behind = Seat { spot, inset: min(label_inset(scale.unit), face_back - 0.8 * radius) }
+  if stands_by(spot, behind.inset, radius, walls) and is_in_the_clear(behind, faces, walls, scale) {
+    return behind
+  }
+
+  near = Seat { ..face, inset: min(usual.inset, ahead - face.share * radius) }
+  for pixels in [0.0, 10.0, -10.0, 22.0, -22.0, 44.0, -44.0] {
+    aside = Spot { ..spot, offset: spot.offset + near.inches(pixels, scale) }
+    if not (0.0 <= aside.offset <= F64(spot.wall.length) and stretch.has(aside.place())) { continue }
+    seat = Seat { ..near, spot: aside }
+    if is_in_the_clear(seat, faces, walls, scale) { return seat }
+  }
+
+  near
+}
+
+// The diamond is on no other wall, and no outlet is over much of it.
+fn is_in_the_clear(diamond: Seat, faces: [Seat], walls: [Wall], scale: Scale) -> Bool {
+  (point, radius) = (diamond.point(), diamond.inches(diamond_radius, scale))
+  nearest_spot(walls, point).point().distance_to(point) > min(radius, diamond.inset.abs() - 0.01)
+    and faces.all(it => it.point().distance_to(point) > it.inches(face_radius, scale) + 0.4 * radius)
+}
+
+// Returns none if the tape's reading can stand at its usual inset. Otherwise it has to lie along its
+// wall, behind that if it can.
+pub fn narrow_reading_inset(spot: Spot, usual: F64, walls: [Wall], scale: Scale) -> F64? {
+  ahead = own_half(spot, walls, scale)
+  if usual <= ahead { return none }
+  behind = label_inset(scale.unit) - 26.0 * scale.marker()
+  if stands_by(spot, behind, 0.0, walls) { behind } else { min(0.75 * ahead, 52.0 * scale.unit) }
+}
