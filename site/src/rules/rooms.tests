@@ -115,6 +115,13 @@ pub fn hallway() -> Room {
   ])
 }
 
+// A room of 30 ft by 20 ft, with a divider that comes 12 ft down from its top wall. The divider's left
+// face is the second wall, at x = 180, and has inches 180 to 323.
+pub fn divided_room(fixtures: [Fixture], thickness: Int = 12) -> Room {
+  right = 180 + thickness
+  room_with([(0, 0), (180, 0), (180, 144), (right, 144), (right, 0), (360, 0), (360, 240), (0, 240)], fixtures)
+}
+
 // Unless rules are given, there's no clearance. Outlets may share a place, as dragged ones can.
 pub fn sheet_with(room: Room, places: [Int], rules: Rules = Rules {}) -> Worksheet {
   outlets = List.filled_by(places.size, at => Outlet { number: at + 1, place: places[at] })
