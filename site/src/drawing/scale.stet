@@ -2,6 +2,9 @@
 
 pub const wall_thickness = 5.0
 
+// What's out of reach is colored this many pixels deep.
+pub const red_depth = 11.0
+
 // `unit` is the inches in one pixel of a symbol. On a small screen, markers are enlarged as well.
 pub data Scale { unit: F64, enlargement: F64 }
 

@@ -1,7 +1,7 @@
 // The plan on which an apprentice places outlets.
 import ../drawing/frame { Frame }
 import ../drawing/hold { Hold, near_wall }
-import ../drawing/scale { Scale, wall_thickness }
+import ../drawing/scale { Scale, red_depth, wall_thickness }
 import ../drawing/seats {
   Seat, diamond_seat, face_radius, face_seat, halo_radius, has_space_for_halo,
 }
@@ -100,14 +100,18 @@ view Coverage(finding: Finding) {
     depth={6.0}
     class={if finding.is_exempt { "band exempt" } else { "band served" }}
   />
-  for gap in finding.gaps key gap.start { <Band run={gap} depth={11.0} class="band too-far"/> }
+  for gap in finding.gaps key gap.start { <Band run={gap} depth={red_depth} class="band too-far"/> }
 }
 
-// The half of the line that's outside the room is clipped off.
+// The part of the line that's outside the room is clipped off. It stays within the wall, or it would
+// come out on a divider's other face.
 view Band(run: Stretch, depth: F64, ...polyline) {
+  live inside = depth * @unit
+  live outside = min(@inside, wall_thickness)
+
   <polyline
-    points={svg_points(path_along(desk.walls, run.start, run.length))}
-    stroke-width={2.0 * depth * @unit}
+    points={svg_points(path_along(desk.walls, run.start, run.length, inset: (@inside - @outside) / 2.0))}
+    stroke-width={@inside + @outside}
     ...
   />
 }
