@@ -18,6 +18,14 @@
 .blueprint polyline { fill: none; }
 .blueprint .fixture-name { fill: var(--faint-ink); font-size: 12px; font-style: italic; }
 
+/* In the room, an outline in the floor's color clears whatever is behind a label. */
+.blueprint text.indoors {
+  stroke: var(--floor);
+  stroke-width: 5;
+  stroke-linejoin: round;
+  paint-order: stroke;
+}
+
 .grid-line { fill: none; stroke: var(--ink); opacity: 0.07; }
 .walls { fill: none; stroke: var(--ink); }
 .floor { fill: var(--floor); }

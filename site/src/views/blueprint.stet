@@ -1,10 +1,9 @@
 // Draws the room itself: the sheet, the walls and the fixtures.
+import ../drawing/arranging { Label }
 import ../drawing/frame { Frame }
 import ../drawing/scale { label_inset, wall_thickness }
 import ../drawing/trace { Spot, degrees, text_degrees }
 import ../drawing/vector { Vector, svg_points }
-import ../rules/fixture { Fixture }
-import ../rules/outline { Wall }
 import ../rules/room { Room }
 import ./symbols { Symbol }
 
@@ -29,7 +28,7 @@ pub view Blueprint(frame: Frame, children: view(), ...svg) {
   </svg>
 }
 
-pub view RoomDrawing(room: Room, unit: F64) {
+pub view RoomDrawing(room: Room, labels: [Label], unit: F64) {
   live walls = room.outline.walls()
   live corners = svg_points(room.outline.corners.map(corner => Vector.to(corner)))
 
@@ -43,16 +42,12 @@ pub view RoomDrawing(room: Room, unit: F64) {
     <OnWall spot={Spot { wall: @walls[fixture.wall], offset: F64(fixture.offset) }}>
       <Symbol kind={fixture.kind} width={F64(fixture.width)} unit={unit}/>
     </OnWall>
-    if fixture.kind.is_break {
-      <WallLabel class="fixture-name" spot={middle_of(fixture, @walls)} unit={unit}>
-        {fixture.kind.label}
-      </WallLabel>
-    }
   }
-}
-
-pub fn middle_of(fixture: Fixture, walls: [Wall]) -> Spot {
-  Spot { wall: walls[fixture.wall], offset: F64(fixture.offset) + F64(fixture.width) / 2.0 }
+  for index, label in labels.filter(it => it.style == :name) key index {
+    <AtLabel label={label} unit={unit}>
+      <text class="fixture-name" class.indoors={label.seat.inset > 0.0}>{label.text}</text>
+    </AtLabel>
+  }
 }
 
 // Inside this, x runs along the wall from the spot, and y runs into the room.
@@ -67,6 +62,12 @@ pub view Marker(point: Vector, unit: F64, turn: F64 = 0.0, children: view()) {
   <g transform="translate({point.x.to_fixed(1)} {point.y.to_fixed(1)}) rotate({turn}) scale({unit})">
     <g class="marker">children()</g>
   </g>
+}
+
+pub view AtLabel(label: Label, unit: F64, children: view()) {
+  live turn = if label.style.is_turned { text_degrees(label.seat.spot.wall) } else { 0.0 }
+
+  <Marker point={label.seat.point()} unit={unit * label.seat.share} turn={@turn}>children()</Marker>
 }
 
 pub view WallLabel(spot: Spot, unit: F64, children: view(), ...text) {

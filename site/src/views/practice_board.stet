@@ -34,7 +34,7 @@ pub view PracticeBoard() {
   if @progress == 0.0 {
     <PracticePlan/>
   } else {
-    <UnrollingPlan frame={practice_plan.frame} progress={@progress}/>
+    <UnrollingPlan frame={practice_plan.frame} labels={practice_plan.labels} progress={@progress}/>
   }
   <div class="board-bar">
     if @is_unrolled {

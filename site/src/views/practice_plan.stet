@@ -1,6 +1,7 @@
 // The plan on which an apprentice places outlets.
 import ../drawing/frame { Frame }
 import ../drawing/hold { Hold, near_wall }
+import ../drawing/labels { practice_labels }
 import ../drawing/scale { Scale, red_depth, wall_thickness }
 import ../drawing/seats {
   Seat, diamond_seat, face_radius, face_seat, halo_radius, has_space_for_halo,
@@ -39,6 +40,8 @@ live diamonds: List<(Int, Seat)> = if practice.is_comparing {
   []
 }
 
+pub live labels = practice_labels(desk.room, @scale)
+
 pub view PracticePlan() {
   <Blueprint
     frame={@frame}
@@ -49,7 +52,7 @@ pub view PracticePlan() {
     on.pointerleave={@hovered = none}
     on.pointercancel={desk.cancel_drag()}
   >
-    <RoomDrawing room={desk.room} unit={@unit}/>
+    <RoomDrawing room={desk.room} labels={@labels} unit={@unit}/>
     <g clip-path="url(#indoors)">
       for finding in desk.review.findings { <Coverage finding={finding}/> }
     </g>

@@ -1,21 +1,24 @@
 // The plan on which an instructor changes the room.
+import ../drawing/arranging { Label }
 import ../drawing/dragging { Handle, grid }
 import ../drawing/frame { Frame }
-import ../drawing/scale { label_inset, wall_thickness }
-import ../drawing/trace { Spot, text_degrees }
+import ../drawing/labels { setup_labels }
+import ../drawing/scale { Scale, wall_thickness }
+import ../drawing/trace { Spot }
 import ../drawing/vector { Vector, arrow_direction, svg_points }
 import ../rules/fixture { Fixture }
-import ../rules/length { in_marks }
 import ../rules/outline { Wall }
 import ../state/desk
+import ../state/screen
 import ../state/setup
-import ./blueprint { Blueprint, Marker, OnWall, RoomDrawing }
+import ./blueprint { AtLabel, Blueprint, Marker, OnWall, RoomDrawing }
 import ./fixtures_form { width_field }
 import ./symbols { heater_pixels }
 
 // The view is fitted again after a drag and not during it, or the wall would run from the pointer.
 live frame = Frame.around(desk.before_drag.exercise.room.outline, margin: 112.0)
 live unit = @frame.unit()
+live labels = setup_labels(desk.room, Scale { unit: @unit, enlargement: screen.enlargement })
 
 // A handle hears a press first, but only the plan can tell where on the sheet it was.
 var pressed: Handle? = none
@@ -29,8 +32,10 @@ pub view SetupPlan() {
     on.pointerup={desk.end_drag(event)}
     on.pointercancel={desk.cancel_drag()}
   >
-    <RoomDrawing room={desk.room} unit={@unit}/>
-    for index, wall in desk.walls key index { <WallHandle index={index} wall={wall}/> }
+    <RoomDrawing room={desk.room} labels={@labels} unit={@unit}/>
+    for index, label in @labels.filter(it => it.style == :wall_length) key index {
+      <WallHandle index={index} label={label}/>
+    }
     // Countertops go first, so that what's set in them can be picked up.
     for is_counter in [true, false] {
       for index, fixture in desk.room.fixtures key index {
@@ -89,23 +94,19 @@ view OutlineHandle(handle: Handle, label: Str, children: view()) {
   </g>
 }
 
-view WallHandle(index: Int, wall: Wall) {
-  live middle = Spot { wall, offset: F64(wall.length) / 2.0 }
+view WallHandle(index: Int, label: Label) {
+  live wall = label.seat.spot.wall
 
   <OutlineHandle handle={:wall(index)} label="Wall {index + 1}">
     <polyline
       class="grip"
-      points={svg_points([Vector.to(wall.from), Vector.to(wall.to)])}
+      points={svg_points([Vector.to(@wall.from), Vector.to(@wall.to)])}
       stroke-width={2.0 * wall_thickness + 2.0}
     />
-    <Marker
-      point={@middle.point(inset: label_inset(@unit) - 24.0 * @unit)}
-      unit={@unit}
-      turn={text_degrees(wall)}
-    >
+    <AtLabel label={label} unit={@unit}>
       <rect x="-26" y="-10" width="52" height="20" rx="10"/>
-      <text class="wall-length">{in_marks(wall.length)}</text>
-    </Marker>
+      <text class="wall-length">{label.text}</text>
+    </AtLabel>
   </OutlineHandle>
 }
 

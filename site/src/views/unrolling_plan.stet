@@ -1,4 +1,5 @@
 // Shows the stretches coming off the walls and straightening into rows, all at one scale.
+import ../drawing/arranging { Label }
 import ../drawing/frame { Frame }
 import ../drawing/ribbon { Ribbon }
 import ../drawing/shading { shades }
@@ -9,13 +10,13 @@ import ../rules/review { Finding }
 import ../state/desk
 import ./blueprint { Blueprint, Marker, OutletFace, RoomDrawing, RunLine }
 
-pub view UnrollingPlan(frame: Frame, progress: F64) {
+pub view UnrollingPlan(frame: Frame, labels: [Label], progress: F64) {
   live eased = progress * progress * (3.0 - 2.0 * progress)
   live longest = desk.review.stretches.map(stretch => stretch.length).max() else 1
   live scale = 0.86 * frame.width / F64(@longest)
 
   <Blueprint frame={frame} aria-label="The stretches, laid out in rows">
-    <g opacity={1.0 - @eased}><RoomDrawing room={desk.room} unit={frame.unit()}/></g>
+    <g opacity={1.0 - @eased}><RoomDrawing room={desk.room} labels={labels} unit={frame.unit()}/></g>
     for index, finding in desk.review.findings {
       row = row_start(frame, index, desk.review.findings.size)
       ribbon = Ribbon(desk.walls, finding.stretch, row, @scale, @eased)
