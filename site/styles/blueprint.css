@@ -19,7 +19,7 @@
 .blueprint .fixture-name { fill: var(--faint-ink); font-size: 12px; font-style: italic; }
 
 /* In the room, an outline in the floor's color clears whatever is behind a label. */
-.blueprint text.indoors {
+.blueprint text.indoors:not(.raised) {
   stroke: var(--floor);
   stroke-width: 5;
   stroke-linejoin: round;
@@ -115,8 +115,7 @@
 .outline-handle :is(rect, circle) { fill: var(--floor); stroke: var(--faint-ink); stroke-width: 1.5; }
 .outline-handle:is(:hover, :focus) :is(rect, circle) { stroke: var(--gold); stroke-width: 2.5; }
 
-/* state/screen.stet has the same numbers. */
+/* The plan is laid out for these numbers, in drawing/scale.stet and state/screen.stet. */
 @media (max-width: 600px) {
   .marker { scale: 1.6; }
-  .dimension .raised { scale: 0.85; }
 }

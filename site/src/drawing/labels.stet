@@ -1,13 +1,20 @@
 // What's written on the plan, and what it has to keep clear of.
-import ../rules/length { in_marks }
 import ../rules/fixture { Fixture }
+import ../rules/length { in_marks }
+import ../rules/measure { Measure, measures }
 import ../rules/outline { Wall }
+import ../rules/review { Finding }
 import ../rules/room { Room }
-import ./arranging { Label, Style, Track, Wish, arrange }
+import ./arranging { Label, Style, Wish, arrange }
+import ./lanes { Lanes, Track }
 import ./plate { Plate }
-import ./scale { Scale, label_inset, wall_thickness }
+import ./scale { Scale, label_inset, largest_enlargement, red_depth, wall_thickness }
 import ./seats { Seat }
-import ./trace { Leg, Spot }
+import ./trace { Leg, Spot, end_spots, label_spot, legs }
+
+// A mark may slide this many inches in from its stretch's end, or out past it.
+const mark_slides_in = 14.0
+const mark_slides_out = 8.0
 
 // The fixtures' names, and then each wall's length.
 pub fn setup_labels(room: Room, scale: Scale) -> List<Label> {
@@ -17,9 +24,85 @@ pub fn setup_labels(room: Room, scale: Scale) -> List<Label> {
   arrange(names(room, walls, scale) + lengths, solids(room, walls), walls, scale)
 }
 
-pub fn practice_labels(room: Room, scale: Scale) -> List<Label> {
+// `markers` are the outlets and the diamonds. The labels keep clear of wherever red could be, so
+// that they don't move as it comes and goes.
+pub fn practice_labels(
+  room: Room,
+  findings: [Finding],
+  lanes: Lanes,
+  markers: [Plate],
+  scale: Scale,
+) -> List<Label> {
   walls = room.outline.walls()
-  arrange(names(room, walls, scale), solids(room, walls), walls, scale)
+  var wishes = names(room, walls, scale), obstacles = solids(room, walls) + markers
+  for finding in findings {
+    wishes.extend(measures(finding).filter_map(measure => figure(finding, measure, lanes, scale)))
+    wishes.extend(letters(finding, walls, scale))
+    for leg in legs(walls, finding.stretch.start, finding.stretch.length) {
+      obstacles.push(Plate.beside(leg, 0.0, red_depth * scale.unit))
+    }
+  }
+
+  arrange(wishes, obstacles, walls, scale)
+}
+
+// A figure goes halfway along its longest leg. If it wouldn't fit between its dots, it's raised.
+fn figure(finding: Finding, measure: Measure, lanes: Lanes, scale: Scale) -> Wish? {
+  start = finding.stretch.place_at(measure.offset)
+  tracks = lanes.tracks(start, measure.length)
+  longest = try tracks.max_by(track => track.leg.to - track.leg.from)
+  label = Label {
+    ..centered(:figure, in_marks(measure.length), longest.leg, longest.inset).label,
+    is_too_long: measure.is_too_long(finding),
+  }
+
+  width = 7.0 * F64(label.text.size) * scale.unit
+  is_between_dots = lanes.dots(start, measure.length).all(
+    dot => dot.distance_to(label.seat.point())
+      > largest_enlargement * width / 2.0 + 4.0 * scale.unit
+  )
+  if not is_between_dots and F64(measure.length) <= width { return none }
+  Wish {
+    label: if is_between_dots { label } else { label.raised(scale) },
+    tracks: tracks.filter(
+      it => it == longest or it.leg.to - it.leg.from > width * scale.enlargement
+    ),
+  }
+}
+
+// A stretch's marks, if it has any, and its letter. An enlarged one stands farther out, to leave
+// space for a raised figure.
+fn letters(finding: Finding, walls: [Wall], scale: Scale) -> List<Wish> {
+  (start, length, unit) = (finding.stretch.start, finding.stretch.length, scale.unit)
+  inset = label_inset(unit) - 17.0 * unit - 9.0 * scale.marker()
+  parts = legs(walls, start, length)
+  middle = Seat { spot: label_spot(walls, start, length), inset }
+  letter = Wish {
+    label: Label { style: :letter, text: finding.letter, seat: middle },
+    tracks: parts.map(leg => Track { leg, inset }),
+  }
+
+  (first_mark, last_mark) = finding.marks else return [letter]
+  (first, last) = end_spots(walls, start, length, 12.0 * unit, 38.0 * unit)
+  (from, to) = (parts[0].from, parts[parts.size - 1].to)
+  slide = min(mark_slides_in, F64(length) / 2.0 - 0.5)
+  var wishes: List<Wish> = [
+    mark(first_mark, Seat { spot: first, inset }, from - mark_slides_out, from + slide),
+    mark(last_mark, Seat { spot: last, inset }, to - slide, to + mark_slides_out),
+  ]
+
+  // The marks have the letter in them, so it gives way where they'd touch.
+  if wishes.all(it => it.label.seat.point().distance_to(middle.point()) > 34.0 * unit) {
+    wishes.push(letter)
+  }
+
+  wishes
+}
+
+fn mark(text: Str, seat: Seat, from: F64, to: F64) -> Wish {
+  wall = seat.spot.wall
+  leg = Leg { wall, from: max(from, 0.0), to: min(to, F64(wall.length)) }
+  Wish { label: Label { style: :mark, text, seat }, tracks: [Track { leg, inset: seat.inset }] }
 }
 
 fn names(room: Room, walls: [Wall], scale: Scale) -> List<Wish> {

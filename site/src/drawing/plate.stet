@@ -15,10 +15,6 @@ pub fn Plate.beside(leg: Leg, near: F64, far: F64) -> Plate {
   }
 }
 
-pub fn Plate.square(center: Vector, side: F64) -> Plate {
-  Plate { center, along: Vector { x: 1.0, y: 0.0 }, length: side, depth: side }
-}
-
 fn Plate.crosswise(self) -> Vector { Vector { x: -@along.y, y: @along.x } }
 
 // How far it reaches from its center in a direction.

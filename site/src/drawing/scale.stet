@@ -5,6 +5,9 @@ pub const wall_thickness = 5.0
 // What's out of reach is colored this many pixels deep.
 pub const red_depth = 11.0
 
+// blueprint.css enlarges a marker by this much on a small screen.
+pub const largest_enlargement = 1.6
+
 // `unit` is the inches in one pixel of a symbol. On a small screen, markers are enlarged as well.
 pub data Scale { unit: F64, enlargement: F64 }
 

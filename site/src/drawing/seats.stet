@@ -1,9 +1,11 @@
-// Where outlets, the model's diamonds and the tape's reading stand, so that each is by its own wall.
+// Where outlets, the model's diamonds and the tape's reading stand, so that each is by its own
+// wall.
 import ../rules/outline { Wall }
 import ../rules/stretch { Stretch }
+import ./plate { Plate }
 import ./scale { Scale, label_inset }
-import ./space { across_from, space_before, space_behind, stands_by }
-import ./trace { Spot, nearest_spot, spot_at }
+import ./space { across_from, distance_to, is_indoors, space_before, space_behind, stands_by }
+import ./trace { Leg, Spot, spot_at }
 import ./vector { Vector }
 
 // These are in a marker's pixels.
@@ -20,6 +22,13 @@ pub fn Seat.point(self) -> Vector { @spot.point(inset: @inset) }
 
 // Converts a length in the marker's pixels to inches.
 pub fn Seat.inches(self, pixels: F64, scale: Scale) -> F64 { pixels * @share * scale.marker() }
+
+// What a marker of this radius covers, with its stem.
+pub fn Seat.plate(self, radius: F64, scale: Scale) -> Plate {
+  half = @inches(radius, scale)
+  leg = Leg { wall: @spot.wall, from: @spot.offset - half, to: @spot.offset + half }
+  Plate.beside(leg, min(@inset - half, 0.0), max(@inset + half, 0.0))
+}
 
 // A pixel is left between what stands on the two sides of a passage.
 fn own_half(spot: Spot, walls: [Wall], scale: Scale) -> F64 {
@@ -38,8 +47,14 @@ pub fn has_space_for_halo(face: Seat, walls: [Wall], scale: Scale) -> Bool {
 }
 
 // A diamond stands farther out than an outlet, so that one can't hide it, or else behind the wall.
-// With space for neither, it stands where an outlet would, and steps aside for one that's there.
-pub fn diamond_seat(place: Int, stretch: Stretch, faces: [Seat], walls: [Wall], scale: Scale) -> Seat {
+// With space for neither, it stands closer in, and may have to step aside for an outlet.
+pub fn diamond_seat(
+  place: Int,
+  stretch: Stretch,
+  faces: [Seat],
+  walls: [Wall],
+  scale: Scale,
+) -> Seat {
   spot = spot_at(walls, place)
   (ahead, radius) = (own_half(spot, walls, scale), diamond_radius * scale.marker())
   usual = Seat { spot, inset: 52.0 * scale.unit }
@@ -53,11 +68,13 @@ pub fn diamond_seat(place: Int, stretch: Stretch, faces: [Seat], walls: [Wall], 
   }
 
   near = Seat { ..face, inset: min(usual.inset, ahead - face.share * radius) }
-  for pixels in [0.0, 10.0, -10.0, 22.0, -22.0, 44.0, -44.0] {
+  on_wall = Seat { ..face, inset: face.share * radius / 2.0 }
+  for pixels in [0.0, 22.0, -22.0, 17.0, -17.0, 11.0, -11.0, 33.0, -33.0, 44.0, -44.0] {
     aside = Spot { ..spot, offset: spot.offset + near.inches(pixels, scale) }
-    if not (0.0 <= aside.offset <= F64(spot.wall.length) and stretch.has(aside.place())) { continue }
-    seat = Seat { ..near, spot: aside }
-    if is_in_the_clear(seat, faces, walls, scale) { return seat }
+    for seat in [Seat { ..near, spot: aside }, Seat { ..on_wall, spot: aside }] {
+      is_by_stretch = stretch.has(aside.place()) and is_indoors(seat.point(), walls)
+      if is_by_stretch and is_in_the_clear(seat, faces, walls, scale) { return seat }
+    }
   }
 
   near
@@ -66,12 +83,14 @@ pub fn diamond_seat(place: Int, stretch: Stretch, faces: [Seat], walls: [Wall], 
 // The diamond is on no other wall, and no outlet is over much of it.
 fn is_in_the_clear(diamond: Seat, faces: [Seat], walls: [Wall], scale: Scale) -> Bool {
   (point, radius) = (diamond.point(), diamond.inches(diamond_radius, scale))
-  nearest_spot(walls, point).point().distance_to(point) > min(radius, diamond.inset.abs() - 0.01)
-    and faces.all(it => it.point().distance_to(point) > it.inches(face_radius, scale) + 0.4 * radius)
+  distance_to(walls, point) > min(radius, diamond.inset.abs() - 0.01)
+    and faces.all(
+      it => it.point().distance_to(point) > it.inches(face_radius, scale) + 0.4 * radius
+    )
 }
 
-// Returns none if the tape's reading can stand at its usual inset. Otherwise it has to lie along its
-// wall, behind that if it can.
+// Returns none if the tape's reading can stand at its usual inset. Otherwise it has to lie along
+// its wall, behind that if it can.
 pub fn narrow_reading_inset(spot: Spot, usual: F64, walls: [Wall], scale: Scale) -> F64? {
   ahead = own_half(spot, walls, scale)
   if usual <= ahead { return none }

@@ -1,6 +1,6 @@
 // How much of the sheet belongs to a spot on a wall, and not to some other wall.
 import ../rules/outline { Wall }
-import ./trace { Spot, heading, inward }
+import ./trace { Spot, heading, inward, nearest_on, nearest_spot }
 import ./vector { Vector }
 
 // Two walls that face each other, or stand back to back. Those of a square corner do neither.
@@ -20,12 +20,28 @@ pub fn space_behind(spot: Spot, walls: [Wall]) -> F64 {
   space_toward(spot.point(), inward(spot.wall).times(-1.0), walls)
 }
 
-// Something at this inset, and this deep on each side of its middle, is plainly the spot's. No other
-// wall is nearer to its middle, and none that's across is nearer to any of it.
+// Something at this inset, and this deep on each side of its middle, is plainly the spot's. No
+// other wall is nearer to its middle, and none that's across is nearer to any of it.
 pub fn stands_by(spot: Spot, inset: F64, half_depth: F64, walls: [Wall]) -> Bool {
-  way = inward(spot.wall).times(if inset < 0.0 { -1.0 } else { 1.0 })
-  inset.abs() <= space_toward(spot.point(), way, walls)
-    and inset.abs() + half_depth <= space_toward(spot.point(), way, across_from(spot.wall, walls))
+  (point, across) = (spot.point(inset: inset), across_from(spot.wall, walls))
+  space = if inset < 0.0 { space_behind(spot, across) } else { space_before(spot, across) }
+  inset.abs() + half_depth <= space
+    and nearest_on(spot.wall, point).point().distance_to(point) < distance_to(walls, point) + 0.01
+}
+
+pub fn distance_to(walls: [Wall], point: Vector) -> F64 {
+  nearest_spot(walls, point).point().distance_to(point)
+}
+
+// A line from the point to the right crosses the walls an odd number of times.
+pub fn is_indoors(point: Vector, walls: [Wall]) -> Bool {
+  crossings = walls.count(wall => {
+    (from, to) = (Vector.to(wall.from), Vector.to(wall.to))
+    (from.y > point.y) != (to.y > point.y)
+      and point.x < from.x + (to.x - from.x) * (point.y - from.y) / (to.y - from.y)
+  })
+
+  crossings % 2 == 1
 }
 
 // A circle grows from the point in one direction. This is its radius when it first touches a wall,

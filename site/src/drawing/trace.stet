@@ -72,7 +72,11 @@ pub fn path_along(walls: [Wall], start: Int, length: Int, inset: F64 = 0.0) -> L
 }
 
 pub fn path_between(walls: [Wall], start: F64, end: F64, inset: F64) -> List<Vector> {
-  parts = legs_between(walls, start, end)
+  path_through(legs_between(walls, start, end), inset)
+}
+
+// Each leg has to start where the one before it ends.
+pub fn path_through(parts: [Leg], inset: F64) -> List<Vector> {
   first = parts.first() else return []
   var points: List<Vector> = [Spot { wall: first.wall, offset: first.from }.point(inset: inset)]
   for index, leg in parts {

@@ -37,8 +37,8 @@ pub fn corner_fridge_room(gap: Size = 0) -> Room {
   ])
 }
 
-// The box with a fridge in its top right corner, and a door 40 inches down its right wall. That wall
-// has extra points, which are given in inches from the top.
+// The box with a fridge in its top right corner, and a door 40 inches down its right wall. That
+// wall has extra points, which are given in inches from the top.
 pub fn pieced_fridge_room(points: [Int]) -> Room {
   right: List<(Int, Int)> = points.map(down => (288, 96 + down))
   room_with([(96, 96), (288, 96)] + right + [(288, 240), (96, 240)], [
@@ -110,16 +110,20 @@ pub fn short_counter_room() -> Room {
 
 // A hallway of 36 ft by 3 ft, with a door at 200 on its top wall. Its bottom wall starts at 468.
 pub fn hallway() -> Room {
-  room_with([(0, 0), (432, 0), (432, 36), (0, 36)], [
-    Fixture { kind: :door, wall: 0, offset: 200, width: 32 },
-  ])
+  room_with(
+    [(0, 0), (432, 0), (432, 36), (0, 36)],
+    [Fixture { kind: :door, wall: 0, offset: 200, width: 32 }],
+  )
 }
 
-// A room of 30 ft by 20 ft, with a divider that comes 12 ft down from its top wall. The divider's left
-// face is the second wall, at x = 180, and has inches 180 to 323.
+// A room of 30 ft by 20 ft, with a divider that comes 12 ft down from its top wall. The divider's
+// left face is the second wall, at x = 180, and has inches 180 to 323.
 pub fn divided_room(fixtures: [Fixture], thickness: Int = 12) -> Room {
   right = 180 + thickness
-  room_with([(0, 0), (180, 0), (180, 144), (right, 144), (right, 0), (360, 0), (360, 240), (0, 240)], fixtures)
+  room_with(
+    [(0, 0), (180, 0), (180, 144), (right, 144), (right, 0), (360, 0), (360, 240), (0, 240)],
+    fixtures,
+  )
 }
 
 // Unless rules are given, there's no clearance. Outlets may share a place, as dragged ones can.
@@ -201,7 +205,10 @@ pub fn narrow_room(seed: Int) -> Room {
   }
 
   points.extend([(width, 0), (width, height), (0, height)])
-  if is_turned { points = points.map(((across, down)) => (height - down, across)) }
+  if is_turned {
+    points = points.map(((across, down)) => (height - down, across))
+  }
+
   if rng.chance(0.5) {
     (right, bottom) = if is_turned { (height, width) } else { (width, height) }
     points = points.map(((across, down)) => (right - across, bottom - down))

@@ -20,7 +20,13 @@ var is_adding = false
 pub fn note_addition() { @is_adding = true }
 
 pub fn note_release(event: PointerEvent) {
-  @last = Release { x: event.client_x, y: event.client_y, time: Clock.monotonic(), has_added: @is_adding }
+  @last = Release {
+    x: event.client_x,
+    y: event.client_y,
+    time: Clock.monotonic(),
+    has_added: @is_adding,
+  }
+
   @is_adding = false
 }
 
@@ -42,5 +48,6 @@ pub fn follows_addition(event: PointerEvent) -> Bool {
 }
 
 fn Release.is_doubled_by(self, event: PointerEvent, pixels: F64) -> Bool {
-  Clock.monotonic() - @time < longest_wait and (event.client_x - @x).hypot(event.client_y - @y) < pixels
+  Clock.monotonic() - @time < longest_wait
+    and (event.client_x - @x).hypot(event.client_y - @y) < pixels
 }

@@ -32,10 +32,12 @@ pub fn toggle_comparing() {
 pub fn add_to(finding: Finding) {
   longest = measures(finding).max_by(measure => measure.length) else return
   halfway = (longest.offset + longest.length / 2) % finding.stretch.length
-  var mount = nearest_mount_along(finding.strip(), halfway) else return say_all_barred(finding.name())
+  var mount =
+    nearest_mount_along(finding.strip(), halfway) else return say_all_barred(finding.name())
   var next = copy desk.sheet
   if next.outlet_at(mount) is not none {
-    mount = loneliest_mount(finding.strip(), next.places()) else return say_all_taken(finding.name())
+    mount =
+      loneliest_mount(finding.strip(), next.places()) else return say_all_taken(finding.name())
   }
 
   choose(next.add_outlet(mount))
@@ -68,9 +70,12 @@ fn refuse(kind: Kind) {
 
 fn say_all_barred(name: Str) { toasts.show("Outlets are barred all along {name}.") }
 
-fn say_all_taken(name: Str) { toasts.show("Every allowed place on {name} already has an outlet.") }
+fn say_all_taken(name: Str) {
+  toasts.show("Every allowed place on {name} already has an outlet.")
+}
 
-// Adds an outlet, unless there's one there already, and keeps hold of it until the pointer is let go.
+// Adds an outlet, unless there's one there already, and keeps hold of it until the pointer is let
+// go.
 fn place_and_grab(event: PointerEvent, mount: Int) {
   var next = copy desk.sheet
   if next.outlet_at(mount) is some(other) { return grab(event, other.number) }

@@ -1,5 +1,5 @@
-// blueprint.css enlarges the plan's markers by this much on a small screen.
-pub const largest_enlargement = 1.6
+// How much the style sheet is enlarging the plan's markers.
+import ../drawing/scale { largest_enlargement }
 
 pub var enlargement = current_enlargement()
 

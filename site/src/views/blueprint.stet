@@ -1,7 +1,7 @@
 // Draws the room itself: the sheet, the walls and the fixtures.
 import ../drawing/arranging { Label }
 import ../drawing/frame { Frame }
-import ../drawing/scale { label_inset, wall_thickness }
+import ../drawing/scale { wall_thickness }
 import ../drawing/trace { Spot, degrees, text_degrees }
 import ../drawing/vector { Vector, svg_points }
 import ../rules/room { Room }
@@ -68,12 +68,6 @@ pub view AtLabel(label: Label, unit: F64, children: view()) {
   live turn = if label.style.is_turned { text_degrees(label.seat.spot.wall) } else { 0.0 }
 
   <Marker point={label.seat.point()} unit={unit * label.seat.share} turn={@turn}>children()</Marker>
-}
-
-pub view WallLabel(spot: Spot, unit: F64, children: view(), ...text) {
-  <Marker point={spot.point(inset: label_inset(unit))} unit={unit} turn={text_degrees(spot.wall)}>
-    <text ...>children()</text>
-  </Marker>
 }
 
 // A run that takes floor outlets is striped as well as purple, for a printer with no color.

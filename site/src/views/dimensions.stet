@@ -1,102 +1,69 @@
 // The measurements that are drawn on the plan.
-import ../drawing/scale { Scale, label_inset, wall_thickness }
+import ../drawing/arranging { Label }
+import ../drawing/lanes { Lanes }
+import ../drawing/scale { Scale, wall_thickness }
 import ../drawing/seats { narrow_reading_inset }
-import ../drawing/trace {
-  Spot, degrees, end_spots, inward, label_spot, path_along, spot_at, text_degrees,
-}
-import ../drawing/vector { Vector, svg_points }
+import ../drawing/trace { path_along, spot_at, text_degrees }
+import ../drawing/vector { svg_points }
 import ../rules/length { in_marks }
 import ../rules/measure { Measure, measures, way_to_outlet }
 import ../rules/outline { Wall }
 import ../rules/review { Finding }
-import ../state/screen { largest_enlargement }
-import ./blueprint { Marker, WallLabel }
+import ./blueprint { AtLabel, Marker }
 
-// A stretch's letter, and the dimension lines that run around the outside of its corners.
-pub view Dimensions(finding: Finding, walls: [Wall], unit: F64) {
+// The lines that follow a stretch around its corners, from one outlet to the next.
+pub view DimensionLines(finding: Finding, lanes: Lanes, unit: F64) {
   for index, measure in measures(finding) key index {
-    <Dimension finding={finding} measure={measure} walls={walls} unit={unit}/>
-  }
-  <Letters finding={finding} walls={walls} unit={unit}/>
-}
-
-view Letters(finding: Finding, walls: [Wall], unit: F64) {
-  live stretch = finding.stretch
-  live inset = label_inset(unit) - 26.0 * unit
-  live middle = label_spot(walls, @stretch.start, @stretch.length)
-  live spots = end_spots(walls, @stretch.start, @stretch.length, 12.0 * unit, 38.0 * unit)
-  live ends = [@spots.0, @spots.1].map(spot => spot.point(inset: @inset))
-
-  if finding.marks is some((first, last)) {
-    <EndMark mark={first} spot={@spots.0} unit={unit}/>
-    <EndMark mark={last} spot={@spots.1} unit={unit}/>
-  }
-
-  // The marks have the letter in them, so it gives way where they'd touch.
-  if finding.marks is none
-      or @ends.all(end => end.distance_to(@middle.point(inset: @inset)) > 34.0 * unit) {
-    <InLetterLane spot={@middle} unit={unit}>
-      <g class="stretch-letter">
-        <rect x="-9" y="-9" width="18" height="18" rx="4"/>
-        <text>{finding.letter}</text>
-      </g>
-    </InLetterLane>
+    start = finding.stretch.place_at(measure.offset)
+    <g class="dimension" class.too-long={measure.is_too_long(finding)}>
+      for at, line in lanes.lines(start, measure.length) key at {
+        <polyline points={svg_points(line)}/>
+      }
+      for at, dot in lanes.dots(start, measure.length) key at {
+        <circle cx={dot.x} cy={dot.y} r={2.5 * unit}/>
+      }
+    </g>
   }
 }
 
-// Part of the way out is inside the marker, so an enlarged letter leaves space for a raised figure.
-view InLetterLane(spot: Spot, unit: F64, children: view()) {
-  live shift = inward(spot.wall).times(-9.0)
-
-  <Marker point={spot.point(inset: label_inset(unit) - 17.0 * unit)} unit={unit}>
-    <g transform="translate({@shift.x} {@shift.y})">children()</g>
-  </Marker>
-}
-
-view EndMark(mark: Str, spot: Spot, unit: F64) {
-  live width = 8.0 * F64(mark.size) + 6.0
-
-  <g class="end-mark" data-mark={mark}>
-    <InLetterLane spot={spot} unit={unit}>
-      <rect x={-@width / 2.0} y="-8" width={@width} height="16" rx="4"/>
-      <text>{mark}</text>
-    </InLetterLane>
-  </g>
-}
-
-view Dimension(finding: Finding, measure: Measure, walls: [Wall], unit: F64) {
-  live start = finding.stretch.place_at(measure.offset)
-  live points = path_along(walls, @start, measure.length, inset: label_inset(unit))
-  live dots = [@points[0], @points[@points.size - 1]]
-  live label = in_marks(measure.length)
-  live width = 7.0 * F64(@label.size)
-  live spot = label_spot(walls, @start, measure.length)
-  live is_between_dots = @dots.all(
-    dot => dot.distance_to(@spot.point(inset: label_inset(unit))) / unit
-      > largest_enlargement * @width / 2.0 + 4.0
-  )
-
-  <g class="dimension" class.too-long={measure.is_too_long(finding)}>
-    <polyline points={svg_points(@points)}/>
-    if @is_between_dots {
-      <WallLabel spot={@spot} unit={unit}>{@label}</WallLabel>
-    } else if F64(measure.length) / unit > @width {
-      <RaisedFigure label={@label} spot={@spot} unit={unit}/>
+// The dimensions' figures, and the stretches' letters and marks.
+pub view StretchLabels(labels: [Label], unit: F64) {
+  for index, label in labels key index {
+    match label.style {
+      :figure | :raised => <Figure label={label} unit={unit}/>
+      :letter => <Letter label={label} unit={unit}/>
+      :mark => <EndMark label={label} unit={unit}/>
+      :name | :wall_length => {}
     }
-    for index, dot in @dots key index { <circle cx={dot.x} cy={dot.y} r={2.5 * unit}/> }
+  }
+}
+
+view Figure(label: Label, unit: F64) {
+  <g class="dimension" class.too-long={label.is_too_long}>
+    <AtLabel label={label} unit={unit}>
+      <text class.raised={label.style == :raised} class.indoors={label.seat.inset > 0.0}>
+        {label.text}
+      </text>
+    </AtLabel>
   </g>
 }
 
-// A figure that wouldn't fit between its dots stands just outside them.
-view RaisedFigure(label: Str, spot: Spot, unit: F64) {
-  live turn = text_degrees(spot.wall)
-  live is_turned_over = (@turn - degrees(spot.wall)).abs() > 90.0
+view Letter(label: Label, unit: F64) {
+  <g class="stretch-letter">
+    <AtLabel label={label} unit={unit}>
+      <rect x="-9" y="-9" width="18" height="18" rx="4"/>
+      <text>{label.text}</text>
+    </AtLabel>
+  </g>
+}
 
-  <Marker point={spot.point(inset: label_inset(unit) - 3.0 * unit)} unit={unit} turn={@turn}>
-    <text class="raised" y={if @is_turned_over { 5.0 } else { -5.0 }}>
-      {label}
-    </text>
-  </Marker>
+view EndMark(label: Label, unit: F64) {
+  <g class="end-mark" data-mark={label.text}>
+    <AtLabel label={label} unit={unit}>
+      <rect x={-label.width() / 2.0} y="-8" width={label.width()} height="16" rx="4"/>
+      <text>{label.text}</text>
+    </AtLabel>
+  </g>
 }
 
 // A tape measure from a place on the wall to its nearest outlet.

@@ -2,9 +2,10 @@
 import ../drawing/frame { Frame }
 import ../drawing/hold { Hold, near_wall }
 import ../drawing/labels { practice_labels }
+import ../drawing/lanes { Lanes }
 import ../drawing/scale { Scale, red_depth, wall_thickness }
 import ../drawing/seats {
-  Seat, diamond_seat, face_radius, face_seat, halo_radius, has_space_for_halo,
+  Seat, diamond_radius, diamond_seat, face_radius, face_seat, halo_radius, has_space_for_halo,
 }
 import ../drawing/shading { shades }
 import ../drawing/trace { Spot, nearest_spot, path_along, path_between, spot_at }
@@ -17,7 +18,7 @@ import ../state/desk
 import ../state/practice
 import ../state/screen
 import ./blueprint { Blueprint, Marker, OutletFace, RoomDrawing, RunLine }
-import ./dimensions { Dimensions, Tape }
+import ./dimensions { DimensionLines, StretchLabels, Tape }
 
 var hovered: Int? = none
 var last_hold: Hold? = none
@@ -40,7 +41,12 @@ live diamonds: List<(Int, Seat)> = if practice.is_comparing {
   []
 }
 
-pub live labels = practice_labels(desk.room, @scale)
+live lanes = Lanes(desk.walls, @scale)
+
+live markers = @faces.map(seat => seat.plate(face_radius, @scale))
+  + @diamonds.map(((_, seat)) => seat.plate(diamond_radius, @scale))
+
+pub live labels = practice_labels(desk.room, desk.review.findings, @lanes, @markers, @scale)
 
 pub view PracticePlan() {
   <Blueprint
@@ -53,12 +59,16 @@ pub view PracticePlan() {
     on.pointercancel={desk.cancel_drag()}
   >
     <RoomDrawing room={desk.room} labels={@labels} unit={@unit}/>
+    for finding in desk.review.findings {
+      <DimensionLines finding={finding} lanes={@lanes} unit={@unit}/>
+    }
+    <StretchLabels labels={@labels} unit={@unit}/>
+    // The red comes after the dimensions, so that not even a line is drawn over it.
     <g clip-path="url(#indoors)">
       for finding in desk.review.findings { <Coverage finding={finding}/> }
     </g>
     for finding in desk.review.findings {
       <BarredRuns finding={finding}/>
-      <Dimensions finding={finding} walls={desk.walls} unit={@unit}/>
     }
     for (place, seat) in @diamonds key place { <ModelOutlet place={place} seat={seat}/> }
     for outlet in desk.sheet.outlets { <OutletOnPlan outlet={outlet}/> }
@@ -106,14 +116,16 @@ view Coverage(finding: Finding) {
   for gap in finding.gaps key gap.start { <Band run={gap} depth={red_depth} class="band too-far"/> }
 }
 
-// The part of the line that's outside the room is clipped off. It stays within the wall, or it would
-// come out on a divider's other face.
+// The part of the line that's outside the room is clipped off. It stays within the wall, or it
+// would come out on a divider's other face.
 view Band(run: Stretch, depth: F64, ...polyline) {
   live inside = depth * @unit
   live outside = min(@inside, wall_thickness)
 
   <polyline
-    points={svg_points(path_along(desk.walls, run.start, run.length, inset: (@inside - @outside) / 2.0))}
+    points={svg_points(
+      path_along(desk.walls, run.start, run.length, inset: (@inside - @outside) / 2.0)
+    )}
     stroke-width={@inside + @outside}
     ...
   />

@@ -16,7 +16,9 @@ pub view UnrollingPlan(frame: Frame, labels: [Label], progress: F64) {
   live scale = 0.86 * frame.width / F64(@longest)
 
   <Blueprint frame={frame} aria-label="The stretches, laid out in rows">
-    <g opacity={1.0 - @eased}><RoomDrawing room={desk.room} labels={labels} unit={frame.unit()}/></g>
+    <g opacity={1.0 - @eased}>
+      <RoomDrawing room={desk.room} labels={labels} unit={frame.unit()}/>
+    </g>
     for index, finding in desk.review.findings {
       row = row_start(frame, index, desk.review.findings.size)
       ribbon = Ribbon(desk.walls, finding.stretch, row, @scale, @eased)
