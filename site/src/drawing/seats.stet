@@ -77,16 +77,20 @@ pub fn diamond_seat(
     }
   }
 
-  near
+  // This one has to be drawn over the outlets, so it's small and keeps to the back.
+  Seat { spot, inset: max(face_back, scale.unit - space_behind(spot, walls)), share: least_share }
 }
 
-// The diamond is on no other wall, and no outlet is over much of it.
+// The diamond is on no other wall, and needn't be drawn over any outlet.
 fn is_in_the_clear(diamond: Seat, faces: [Seat], walls: [Wall], scale: Scale) -> Bool {
-  (point, radius) = (diamond.point(), diamond.inches(diamond_radius, scale))
-  distance_to(walls, point) > min(radius, diamond.inset.abs() - 0.01)
-    and faces.all(
-      it => it.point().distance_to(point) > it.inches(face_radius, scale) + 0.4 * radius
-    )
+  least = min(diamond.inches(diamond_radius, scale), diamond.inset.abs() - 0.01)
+  distance_to(walls, diamond.point()) > least and not is_crowded(diamond, faces, scale)
+}
+
+// An outlet would hide much of the diamond.
+pub fn is_crowded(diamond: Seat, faces: [Seat], scale: Scale) -> Bool {
+  (point, middle) = (diamond.point(), diamond.inches(0.4 * diamond_radius, scale))
+  faces.any(face => face.point().distance_to(point) <= face.inches(face_radius, scale) + middle)
 }
 
 // Returns none if the tape's reading can stand at its usual inset. Otherwise it has to lie along

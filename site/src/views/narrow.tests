@@ -63,6 +63,22 @@ test "outlets that face each other in a hallway are both seen, and each is dragg
   expect saved_sheet(tab).places() == [140, 60]
 }
 
+// The last outlet is in a narrow passage, on the little wall between a range and a corner.
+test "a diamond that has no free place is drawn over the outlets" {
+  tab = open_page()
+  room = narrow_room(280)
+  load(
+    tab,
+    sheet_with(
+      room,
+      Review(sheet_with(room, [], rules: starting_rules)).model,
+      rules: starting_rules,
+    ),
+  )
+  tab.click("Compare with the fewest")
+  expect tab.count(css(".outlet ~ .model-outlet")) == 1
+}
+
 fn is_nearer_than_across(point: Vector, own: Spot, walls: [Wall]) -> Bool {
   away = nearest_on(own.wall, point).point().distance_to(point)
   across = walls.filter(wall => heading(wall).dot(heading(own.wall)) < -0.5)

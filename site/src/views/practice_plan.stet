@@ -5,7 +5,7 @@ import ../drawing/labels { practice_labels }
 import ../drawing/lanes { Lanes }
 import ../drawing/scale { Scale, red_depth, wall_thickness }
 import ../drawing/seats {
-  Seat, diamond_radius, diamond_seat, face_radius, face_seat, halo_radius, has_space_for_halo,
+  Seat, diamond_radius, diamond_seat, face_radius, face_seat, halo_radius, has_space_for_halo, is_crowded,
 }
 import ../drawing/shading { shades }
 import ../drawing/trace { Spot, nearest_spot, path_along, path_between, spot_at }
@@ -70,8 +70,9 @@ pub view PracticePlan() {
     for finding in desk.review.findings {
       <BarredRuns finding={finding}/>
     }
-    for (place, seat) in @diamonds key place { <ModelOutlet place={place} seat={seat}/> }
+    <Diamonds are_crowded={false}/>
     for outlet in desk.sheet.outlets { <OutletOnPlan outlet={outlet}/> }
+    <Diamonds are_crowded={true}/>
     if @hovered is some(place) and desk.review.finding_at(place) is some(finding) {
       <Tape finding={finding} place={place} walls={desk.walls} scale={@scale}/>
     }
@@ -139,6 +140,12 @@ view BarredRuns(finding: Finding) {
   for index, shade in shades(finding) key index {
     points = svg_points(path_between(desk.walls, @start + shade.from, @start + shade.to, -1.4))
     <RunLine points={points} takes_floor={shade.takes_floor} width={2.8}/>
+  }
+}
+
+view Diamonds(are_crowded: Bool) {
+  for (place, seat) in @diamonds key place {
+    if is_crowded(seat, @faces, @scale) == are_crowded { <ModelOutlet place={place} seat={seat}/> }
   }
 }
 
