@@ -16,12 +16,21 @@ import ./trace { Leg, Spot, end_spots, label_spot, legs }
 const mark_slides_in = 14.0
 const mark_slides_out = 8.0
 
+// In Set up, each corner has a handle of this many pixels.
+pub const handle_radius = 7.0
+
 // The fixtures' names, and then each wall's length.
 pub fn setup_labels(room: Room, scale: Scale) -> List<Label> {
   walls = room.outline.walls()
   inset = label_inset(scale.unit) - 24.0 * scale.unit
   lengths = walls.map(wall => centered(:wall_length, in_marks(wall.length), all_of(wall), inset))
-  arrange(names(room, walls, scale) + lengths, solids(room, walls), walls, scale)
+  radius = handle_radius * scale.marker()
+  handles = walls.flat_map(
+    wall => [0.0, F64(wall.length)].map(
+      end => Plate.beside(Leg { wall, from: end - radius, to: end + radius }, 0.0, radius)
+    )
+  )
+  arrange(names(room, walls, scale) + lengths, solids(room, walls) + handles, walls, scale)
 }
 
 // `markers` are the outlets and the diamonds. The labels keep clear of wherever red could be, so
@@ -61,7 +70,10 @@ fn figure(finding: Finding, measure: Measure, lanes: Lanes, scale: Scale) -> Wis
     dot => dot.distance_to(label.seat.point())
       > largest_enlargement * width / 2.0 + 4.0 * scale.unit
   )
-  if not is_between_dots and F64(measure.length) <= width { return none }
+
+  // It's left off if its line is too short, as when most of the line has no lane.
+  drawn = tracks.sum(track => track.leg.to - track.leg.from)
+  if drawn <= width and (not is_between_dots or drawn < F64(measure.length)) { return none }
   Wish {
     label: if is_between_dots { label } else { label.raised(scale) },
     tracks: tracks.filter(

@@ -7,7 +7,7 @@ import ../rules/length { in_marks }
 import ../rules/measure { measures }
 import ../rules/outline { Wall }
 import ../rules/review { Review }
-import ../rules/rooms { divided_room, narrow_room, sheet_with }
+import ../rules/rooms { divided_room, narrow_room, room_with, sheet_with }
 import ../rules/spacing { starting_rules }
 import ../steps { boxes_on_plan, load, middle, open_page }
 
@@ -147,6 +147,27 @@ test "in Set up too, each name and each wall's length is by its own face" {
       expect is_by(lengths[at].1, legs(walls, wall.start, wall.length), walls)
     }
   }
+}
+
+test "the length of a divider's tip is clear of its corners' handles" {
+  tab = open_page()
+  load(tab, sheet_with(divided_room([]), []))
+  tab.click("Set up")
+  length = box_of(tab, ".wall-length", "1'")
+  expect not boxes_on_plan(tab, ".outline-handle circle").any(handle => handle.overlaps(length))
+}
+
+// The passage is 3 ft wide, beside a divider, so in so large a room its face has no lane. Outlets 1
+// and 2 are on that face, and 3 is just around the corner from it.
+test "a dimension that has no room is left off the plan, and is still on the ruler" {
+  tab = open_page()
+  corners = [(0, 0), (36, 0), (36, 300), (48, 300), (48, 0), (480, 0), (480, 360), (0, 360)]
+  door = Fixture { kind: :door, wall: 3, offset: 6, width: 32 }
+  room = room_with(corners, [door, Fixture { ..door, wall: 7, offset: 200 }])
+  load(tab, sheet_with(room, [36 + 110, 36 + 230, 32]))
+  (on_plan, on_ruler) = (tab.texts(css(".dimension text")), tab.texts(css(".ruler .figure")))
+  for text in [`9'6"`, "10'"] { expect on_ruler.has(text) and not on_plan.has(text) }
+  expect on_ruler.has(`13'4"`) and on_plan.has(`13'4"`)
 }
 
 // The room's first gap is on the divider's right face, at x = 186.

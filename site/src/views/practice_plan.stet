@@ -5,7 +5,8 @@ import ../drawing/labels { practice_labels }
 import ../drawing/lanes { Lanes }
 import ../drawing/scale { Scale, red_depth, wall_thickness }
 import ../drawing/seats {
-  Seat, diamond_radius, diamond_seat, face_radius, face_seat, halo_radius, has_space_for_halo, is_crowded,
+  Seat, diamond_radius, diamond_seat, face_radius, face_seat, halo_radius, has_space_for_halo,
+  is_crowded,
 }
 import ../drawing/shading { shades }
 import ../drawing/trace { Spot, nearest_spot, path_along, path_between, spot_at }

@@ -2,7 +2,7 @@
 import ../drawing/arranging { Label }
 import ../drawing/dragging { Handle, grid }
 import ../drawing/frame { Frame }
-import ../drawing/labels { setup_labels }
+import ../drawing/labels { handle_radius, setup_labels }
 import ../drawing/scale { Scale, wall_thickness }
 import ../drawing/trace { Spot }
 import ../drawing/vector { Vector, arrow_direction, svg_points }
@@ -112,7 +112,7 @@ view WallHandle(index: Int, label: Label) {
 
 view CornerHandle(index: Int, wall: Wall) {
   <OutlineHandle handle={:corner(index)} label="Corner {index + 1}">
-    <Marker point={Vector.to(wall.from)} unit={@unit}><circle r="7"/></Marker>
+    <Marker point={Vector.to(wall.from)} unit={@unit}><circle r={handle_radius}/></Marker>
   </OutlineHandle>
 }
 
