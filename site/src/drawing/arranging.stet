@@ -58,11 +58,11 @@ pub fn arrange(wishes: [Wish], obstacles: [Plate], walls: [Wall], scale: Scale) 
   for style in Style.all {
     for index, wish in wishes {
       if wish.label.style != style or labels[index] is not none { continue }
-      stops = stops_for(wish, taken, walls, scale)
+      seats = seats_for(wish, scale)
       label = if style is :figure | :raised {
-        moved_figure(wish.label, stops, scale) else continue
+        moved_figure(wish.label, seats, taken, walls, scale) else continue
       } else {
-        moved(wish.label, stops, scale)
+        moved(wish.label, seats, taken, walls, scale)
       }
 
       taken.push(label.plate(scale))
@@ -80,47 +80,48 @@ fn can_stay(label: Label, obstacles: [Plate], walls: [Wall], scale: Scale) -> Bo
     and not obstacles.any(other => other.overlaps(plate))
 }
 
-// A seat on a track, with the space that's its own on each side, and what's taken in line with it.
-data Stop { seat: Seat, before: F64, behind: F64, taken: List<Plate> }
-
 // A figure keeps to its line, or stands just beyond it.
-fn moved_figure(usual: Label, stops: [Stop], scale: Scale) -> Label? {
-  for is_raised in [usual.style == :raised, true] {
-    for stop in stops {
-      on_line = Label { ..usual, seat: stop.seat }
-      label = if is_raised { on_line.raised(scale) } else { on_line }
-      if faults(label, stop, scale) == 0 { return label }
-    }
+fn moved_figure(
+  usual: Label,
+  seats: [Seat],
+  taken: [Plate],
+  walls: [Wall],
+  scale: Scale,
+) -> Label? {
+  var choices = seats.map(seat => Label { ..usual, seat }.raised(scale))
+  if usual.style == :figure {
+    choices = seats.map(seat => Label { ..usual, seat }) + choices
   }
 
-  none
+  choices.first_where(label => is_free(label, taken, walls, scale))
 }
 
-// It tries the label's tracks, then other insets, and then smaller sizes. If no place is free, it
-// takes the one with the fewest faults, at its smallest.
-fn moved(usual: Label, stops: [Stop], scale: Scale) -> Label {
-  var best = usual, fewest = Int.max_value()
-  for share in [1.0, 0.8, least_share] {
-    for is_on_track in [true, false] {
-      for stop in stops {
-        on_track = Label { ..usual, seat: Seat { ..stop.seat, share } }
-        insets: List<F64> = if is_on_track {
-          [stop.seat.inset]
-        } else {
-          other_insets(on_track, scale)
-        }
+// No part of a label is more than this many of its pixels from its spot on the wall.
+const farthest = 100.0
 
-        for inset in insets {
-          label = Label { ..on_track, seat: Seat { ..on_track.seat, inset } }
-          count = faults(label, stop, scale)
-          if count == 0 { return label }
-          if (count, share) < (fewest, best.seat.share) { (best, fewest) = (label, count) }
-        }
+// It tries the label's tracks, then other insets, and then smaller sizes. If no place is free, it
+// takes the one by its own wall that overlaps the least.
+fn moved(usual: Label, seats: [Seat], taken: [Plate], walls: [Wall], scale: Scale) -> Label {
+  var choices = List<Label>()
+  points = seats.map(seat => seat.spot.point())
+  nearby =
+    taken.filter(other => points.any(point => other.is_near(point, farthest * scale.marker())))
+  for share in [1.0, 0.8, least_share] {
+    choices = seats.map(seat => Label { ..usual, seat: Seat { ..seat, share } })
+    if choices.first_where(it => is_free(it, nearby, walls, scale)) is some(label) { return label }
+    for on_track in copy choices {
+      for inset in other_insets(on_track, scale) {
+        label = Label { ..on_track, seat: Seat { ..on_track.seat, inset } }
+        if is_free(label, nearby, walls, scale) { return label }
+        choices.push(label)
       }
     }
   }
 
-  best
+  choices.filter(it => it.is_by_own_wall(walls, scale)).min_by(it => {
+    plate = it.plate(scale)
+    nearby.count(other => other.overlaps(plate))
+  }) else usual
 }
 
 // These are against the wall on either side, then in rows beyond the red, and last on the wall
@@ -131,40 +132,29 @@ fn other_insets(label: Label, scale: Scale) -> List<F64> {
   [-wall_thickness - clear, clear] + rows + [0.0]
 }
 
-// To be by another wall is worse than to overlap a few things.
-fn faults(label: Label, stop: Stop, scale: Scale) -> Int {
+fn is_free(label: Label, taken: [Plate], walls: [Wall], scale: Scale) -> Bool {
   plate = label.plate(scale)
-  is_by_own = -stop.behind <= label.seat.inset <= stop.before
-  stop.taken.count(other => other.overlaps(plate)) + if is_by_own { 0 } else { 10 }
+  not taken.any(other => other.overlaps(plate)) and label.is_by_own_wall(walls, scale)
 }
 
-const most_stops = 24
+// Its middle is on its wall, or is at least a pixel short of where another wall is nearer.
+fn Label.is_by_own_wall(self, walls: [Wall], scale: Scale) -> Bool {
+  (spot, inset) = (@seat.spot, @seat.inset)
+  space = if inset < 0.0 { space_behind(spot, walls) } else { space_before(spot, walls) }
+  inset == 0.0 or inset.abs() + scale.unit <= space
+}
+
+const most_seats = 24
 
 // The nearest to the usual seat come first.
-fn stops_for(wish: Wish, taken: [Plate], walls: [Wall], scale: Scale) -> List<Stop> {
-  width = wish.label.width() * scale.marker()
-  usual = wish.label.seat
-
+fn seats_for(wish: Wish, scale: Scale) -> List<Seat> {
   // A mark's middle may go all along its track, but other labels stay wholly on theirs.
-  margin = if wish.label.style == :mark { 0.0 } else { width / 2.0 }
+  margin = if wish.label.style == :mark { 0.0 } else { wish.label.width() * scale.marker() / 2.0 }
+  usual = wish.label.seat.point()
   var seats = wish.tracks.flat_map(track => seats_on(track, margin, scale))
-  seats.sort_by(seat => seat.point().distance_to(usual.point()))
-  seats.truncate(most_stops)
-  seats.map(seat => {
-    line = Leg {
-      wall: seat.spot.wall,
-      from: seat.spot.offset - width,
-      to: seat.spot.offset + width,
-    }
-
-    nearby = Plate.beside(line, -150.0 * scale.unit, 150.0 * scale.unit)
-    Stop {
-      seat,
-      before: space_before(seat.spot, walls) - scale.unit,
-      behind: space_behind(seat.spot, walls) - scale.unit,
-      taken: taken.filter(other => nearby.overlaps(other)),
-    }
-  })
+  seats.sort_by(seat => seat.point().distance_to(usual))
+  seats.truncate(most_seats)
+  seats
 }
 
 // These run from end to end, and include the middle, which is all that a short track has.

@@ -15,21 +15,25 @@ pub fn Plate.beside(leg: Leg, near: F64, far: F64) -> Plate {
   }
 }
 
-fn Plate.crosswise(self) -> Vector { Vector { x: -@along.y, y: @along.x } }
-
 // How far it reaches from its center in a direction.
 pub fn Plate.reach(self, way: Vector) -> F64 {
-  (@along.dot(way).abs() * @length + @crosswise().dot(way).abs() * @depth) / 2.0
+  (@along.dot(way).abs() * @length + (@along.x * way.y - @along.y * way.x).abs() * @depth) / 2.0
+}
+
+// This is quick, and is false only if none of the plate is within the distance.
+pub fn Plate.is_near(self, point: Vector, distance: F64) -> Bool {
+  (x, y) = (point.x - @center.x, point.y - @center.y)
+  (x * @along.x + y * @along.y).abs() < @length / 2.0 + distance
+    and (x * @along.y - y * @along.x).abs() < @depth / 2.0 + distance
 }
 
 // Two rectangles are apart just if one of their sides' directions shows a gap.
 pub fn Plate.overlaps(self, other: Plate) -> Bool {
-  not (@is_apart(other, @along)
-    or @is_apart(other, @crosswise())
-    or @is_apart(other, other.along)
-    or @is_apart(other, other.crosswise()))
+  @is_near(other.center, (other.length + other.depth) / 2.0) and @meets(other) and other.meets(self)
 }
 
-fn Plate.is_apart(self, other: Plate, way: Vector) -> Bool {
-  other.center.minus(@center).dot(way).abs() >= @reach(way) + other.reach(way)
+fn Plate.meets(self, other: Plate) -> Bool {
+  (apart, crosswise) = (other.center.minus(@center), Vector { x: -@along.y, y: @along.x })
+  apart.dot(@along).abs() < @length / 2.0 + other.reach(@along)
+    and apart.dot(crosswise).abs() < @depth / 2.0 + other.reach(crosswise)
 }
