@@ -1,8 +1,8 @@
 // Adding an outlet never puts it on another's place.
 import test_tabs { BrowserTab, css, open_tab, wait }
-import ../rules/rooms { heater_room, sheet_with }
+import ../rules/rooms { hallway, heater_room, sheet_with }
 import ../rules/spacing { starting_rules }
-import ../steps { click_plan, load, notices, open_page, point, saved_sheet }
+import ../steps { click_plan, load, notices, open_page, open_touch_page, point, saved_sheet, swipe }
 
 with test_tabs
 
@@ -41,6 +41,17 @@ test "a double click whose pointer slips adds one outlet too, but two slow click
   wait(pause)
   click_plan(tab, 394, 102)
   expect tab.count(css(".outlet")) == outlets
+}
+
+test "on a phone, a double tap adds one outlet, but quick taps across a hallway add two" {
+  tab = open_touch_page()
+  tab.resize(390, 800)
+  load(tab, sheet_with(hallway(), []))
+  (first, second, places): ((Int, Int), (Int, Int), List<Int>) =
+    each(((100, -20), (118, -20), [100]), ((100, 0), (100, 36), [100, 800]))
+  swipe(tab, first, first)
+  swipe(tab, second, second)
+  expect saved_sheet(tab).places() == places
 }
 
 test "a double click on + adds one outlet" {
