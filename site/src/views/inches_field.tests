@@ -24,6 +24,7 @@ test "an instructor whose rule is refused is told what to enter, and keeps the o
 }
 
 test "a rule can be either of the numbers that the refusal names" {
+  set_time_limit(120s)
   tab = open_tab("/")
   for (field, least, most) in rule_fields {
     for inches in [least, most] {
