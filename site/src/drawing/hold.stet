@@ -12,7 +12,11 @@ pub data Hold { wall: Wall, from: Vector }
 // on, doesn't take the outlet across.
 pub fn Hold.spot_under(self, pointer: Vector, walls: [Wall]) -> Spot {
   nearest = nearest_spot(walls, @aim(pointer))
-  own = nearest_spot(walls.filter(wall => @is_in_line(wall)), pointer)
+
+  // The room may have changed since the hold was taken.
+  pieces = walls.filter(wall => @is_in_line(wall))
+  if pieces.is_empty() { return nearest }
+  own = nearest_spot(pieces, pointer)
   is_near = @depth_of(pointer) >= 0.0 and own.point().distance_to(pointer) <= near_wall
   if is_near and heading(nearest.wall).dot(heading(@wall)) < -0.9 { own } else { nearest }
 }

@@ -89,3 +89,11 @@ test "beside any corner, an outlet that's held by its face slides as far as the 
     }
   }
 }
+
+test "the tape still runs in a new room, where the wall that an outlet was last held on has gone" {
+  tab = open_page()
+  click_plan(tab, 300, 72)
+  load(tab, sheet_with(box_with([]), []))
+  point(tab, 200, 96)
+  expect tab.texts(css(".tape text")) == ["No outlet on A yet"]
+}
