@@ -1,7 +1,7 @@
 // The page's tests read a few narrow rooms back from Chromium. These try many more, without it.
 import ../rules/invent
 import ../rules/review { Review }
-import ../rules/rooms { Scatter, narrow_room, sheet_trying, sheet_with }
+import ../rules/rooms { Scatter, narrow_room, odd_room, sheet_trying, sheet_with }
 import ../rules/spacing { starting_rules }
 import ./frame { Frame }
 import ./seats { diamond_radius, diamond_seat, face_radius, face_seat }
@@ -130,4 +130,18 @@ test "an invented room's dimensions all run outside it, and its outlets keep the
   tracks = Lanes(walls, plan.scale).tracks(0, room.outline.perimeter())
   expect tracks.map(it => it.inset) == walls.map(_ => -5.0 - 16.0 * plan.scale.unit)
   expect plan.faces.all(it => it.inset == 26.0 * plan.scale.unit and it.share == 1.0)
+}
+
+test "a room that's past the limit is still laid out, and nothing strays far from the sheet" (
+  seed: Int,
+  strays: Scatter,
+  is_phone: Bool,
+) {
+  room = odd_room(seed)
+  plan = plan_of(room, strays, is_phone)
+  labels = plan.labels + setup_labels(room, plan.scale)
+  expect labels.count(it => it.style == :wall_length) == room.outline.corners.size
+  for seat in plan.faces + plan.diamonds + labels.map(it => it.seat) {
+    expect -100.0 < seat.point().x < 580.0 and -100.0 < seat.point().y < 460.0
+  }
 }
