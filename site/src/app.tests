@@ -47,3 +47,18 @@ test "nothing that's clicked or typed at random breaks the page" {
   tab.click(each("Practice", "Set up"))
   tab.run_random_steps(120)
 }
+
+test "a printed answer key has the plan, the totals and the advice, and no controls" {
+  tab = open_tab("/")
+  tab.click("Add an outlet to Wall C")
+  tab.click("Compare with the fewest")
+  is_printing = each(false, true)
+  tab.set_printing(is_printing)
+  for part in [".blueprint", ".tally", "[data-letter=C] .advice"] {
+    expect tab.is_visible(css(part))
+  }
+
+  for control in ["Set up", "Unroll", "Hide the model answer"] {
+    expect tab.is_visible(control) == not is_printing
+  }
+}

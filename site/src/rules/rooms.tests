@@ -108,6 +108,12 @@ pub fn short_counter_room() -> Room {
   ])
 }
 
+// A room that's 4 ft square, with an opening at the start of each wall.
+pub fn closet_with_openings(kind: Kind, width: Size) -> Room {
+  openings = List.filled_by(4, wall => Fixture { kind, wall, offset: 0, width })
+  room_with([(0, 0), (48, 0), (48, 48), (0, 48)], openings)
+}
+
 // A hallway of 36 ft by 3 ft, with a door at 200 on its top wall. Its bottom wall starts at 468.
 pub fn hallway() -> Room {
   room_with(

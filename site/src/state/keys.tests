@@ -192,3 +192,18 @@ test "in any field, the arrows, Backspace and Delete change nothing else" {
     expect tab.count(css(".handle.chosen")) == 1
   }
 }
+
+test "Backspace removes an outlet, whose number is used again, and after Escape the keys do nothing" {
+  tab = open_tab("/")
+  for letter in ["B", "C", "D"] { tab.click("Add an outlet to Wall {letter}") }
+  tab.focus(css(".outlet[aria-label='Outlet 2']"))
+  tab.press("backspace")
+  expect tab.texts(css(".peg")) == ["1", "3"]
+  tab.click("Add an outlet to Wall E")
+  expect tab.texts(css(".whereabouts")) == ["Outlet 2 on Wall E, 2 ft 9 in from the archway"]
+  sheet = saved_sheet(tab)
+  for key in ["escape", "delete", "right"] {
+    tab.press(key)
+    expect saved_sheet(tab) == sheet and tab.count(css(".whereabouts")) == 0
+  }
+}

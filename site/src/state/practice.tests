@@ -1,7 +1,9 @@
 // The box's top wall is at y = 96, and a place on it is 96 less than its x.
 import test_tabs { BrowserTab, css, open_tab }
 import ../rules/room { Room }
-import ../rules/rooms { glass_room, heater_room, sheet_with, short_counter_room, sidelight_room }
+import ../rules/rooms {
+  closet_with_openings, glass_room, heater_room, sheet_with, short_counter_room, sidelight_room,
+}
 import ../rules/spacing { Rule, Rules, starting_rules }
 import ../steps { click_plan, hold, load, notices, open_page, point, release, saved_sheet }
 
@@ -78,4 +80,13 @@ test "the + button uses the nearest allowed place, and adds nothing where there'
   tab.click("Add an outlet to Countertop A")
   expect saved_sheet(tab).places() == [] and tab.is_disabled("Undo")
   expect notices(tab) == ["Outlets are barred all along Countertop A."]
+}
+
+test "a click adds nothing in a room that has no allowed place, and says why" {
+  tab = open_room(closet_with_openings(:door, 44))
+  expect tab.texts(css(".extent")).map(text => text.starts_with("4 in from the door"))
+    == [true, true, true, true]
+  click_plan(tab, 46, 0)
+  expect notices(tab) == ["Outlets are barred all along these walls."]
+  expect tab.count(css(".outlet")) == 0 and saved_sheet(tab).places() == []
 }

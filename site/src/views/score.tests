@@ -1,10 +1,11 @@
 import test_tabs { BrowserTab, css, open_tab }
+import ../rules/fixture { Fixture }
 import ../rules/room { Room }
 import ../rules/rooms {
-  glass_and_doors_room, glass_room, heater_room, sheet_with, short_counter_room,
+  glass_and_doors_room, glass_room, heater_room, room_with, sheet_with, short_counter_room,
 }
-import ../rules/spacing { Rules, starting_rules }
-import ../steps { click_plan, load, open_page }
+import ../rules/spacing { Rule, Rules, starting_rules }
+import ../steps { click_plan, enter, load, open_page, whereabouts }
 
 with test_tabs
 
@@ -129,4 +130,39 @@ test "a pop-up outlet counts as a floor outlet" {
 test "floor outlets aren't counted in a room where no run takes them" {
   tab = compare(each(heater_room(), heater_room(offset: 45, width: 102), glass_room(138)), [])
   expect tab.texts(css(".tally dt")) == ["Your outlets", "Fewest needed", "Stretches served"]
+}
+
+test "an outlet is an extra in a room that needs none" {
+  room = room_with(
+    [(0, 0), (120, 0), (120, 120), (0, 120)],
+    [Fixture { kind: :door, wall: 2, offset: 80, width: 32 }],
+  )
+  rules = Rules { ..starting_rules, wall: Rule { reach: 72, minimum: 600 } }
+  tab = open_tab("/")
+  load(tab, sheet_with(room, [], rules: rules))
+  expect tab.texts(css(".extent")) == ["37 ft 4 in from the door at A1 to the door at A2"]
+  expect tab.texts(css(".stretch .badge")) == ["Needs none"]
+  expect tab.texts(css(".score h2")) == ["Under these rules, this room needs no outlets."]
+  tab.click("Add an outlet to Wall A")
+  tab.click("Compare with the fewest")
+  expect tab.texts(css(".score h2")) == ["Your layout passes, with 1 more outlet than it needs."]
+  expect tab.texts(css(".stretch .badge")) == ["1 extra"]
+  expect tab.texts(css(".advice p")).last() == "To match the model, remove outlet 1."
+}
+
+test "the model stays through a visit to Set up, and new rules hide it until they're undone" {
+  tab = open_tab("/")
+  for step in ["Add an outlet to Wall C", "Compare with the fewest", "Set up", "Practice"] {
+    tab.click(step)
+  }
+
+  expect tab.count(css(".model-outlet")) == 11
+  tab.click("Set up")
+  enter(tab, "Wall minimum", "0")
+  tab.click("Practice")
+  expect tab.count(css(".model-outlet, .model-peg, .advice, .tally")) == 0
+  expect whereabouts(tab, 1) == "on Wall C, 8 ft from the fireplace"
+  expect tab.texts(css(".rules dd"))[0] == "Every point within 6 ft of an outlet"
+  tab.click("Undo")
+  expect tab.count(css(".model-outlet")) == 11
 }

@@ -1,6 +1,9 @@
 import test_tabs { BrowserTab, css, open_tab }
 import ../rules/fixture { Fixture }
-import ../rules/rooms { box_with, corner_fridge_room, sheet_with, two_door_room }
+import ../rules/rooms {
+  box_with, closet_with_openings, corner_fridge_room, sheet_with, two_door_room,
+}
+import ../rules/spacing { starting_rules }
 import ../steps { load, open_page, whereabouts }
 
 with test_tabs
@@ -104,4 +107,13 @@ test "no line of the advice or the score breaks inside a length" {
   expect tab.has_text(css(".advice"), "at 4_ft_7_in and 13_ft_10_in from".replace("_", "\u{a0}"))
   tab.click("Add an outlet to Wall C")
   expect tab.has_text(css(".score h2"), "49_ft_9_in".replace("_", "\u{a0}"))
+}
+
+test "a room that's all archway has nothing to measure" {
+  tab = open_tab("/")
+  load(tab, sheet_with(closet_with_openings(:archway, 48), [], rules: starting_rules))
+  expect tab.count(css(".ruler")) == 0
+  expect tab.texts(css(".unrolled .empty"))
+    == ["Openings and appliances fill every wall, so there's nothing to measure."]
+  expect tab.texts(css(".score h2")) == ["Under these rules, this room needs no outlets."]
 }
