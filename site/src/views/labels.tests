@@ -1,6 +1,6 @@
 // Each dimension, letter, name and mark stands by the face that it's about, and hides no red.
 import test_tabs { BoundingBox, BrowserTab, css }
-import ../drawing/frame { Frame }
+import ../drawing/plan { Backdrop }
 import ../drawing/trace { Leg, Spot, legs, nearest_on, nearest_spot }
 import ../rules/fixture { Fixture }
 import ../rules/length { in_marks }
@@ -123,7 +123,7 @@ test "in any narrow room, each label is by the face that it's about, and hides n
       }
     }
 
-    unit = Frame.around(room.outline, margin: 74.0).unit()
+    unit = Backdrop(room.outline, enlargement: 1.0).scale.unit
     gaps = findings.flat_map(finding => finding.gaps)
     reds = gaps.flat_map(gap => legs(walls, gap.start, gap.length)).map(leg => red_box(leg, unit))
     labels = ":is(.dimension text, .fixture-name, .stretch-letter rect, .end-mark rect)"

@@ -1,6 +1,7 @@
 // The apprentice's plan, and the bar of controls under it.
 import icons { Icon }
 import ../rules/worksheet { Outlet }
+import ../state/board
 import ../state/desk
 import ../state/practice
 import ./icon_button { IconButton }
@@ -34,7 +35,11 @@ pub view PracticeBoard() {
   if @progress == 0.0 {
     <PracticePlan/>
   } else {
-    <UnrollingPlan frame={practice_plan.frame} labels={practice_plan.labels} progress={@progress}/>
+    <UnrollingPlan
+      frame={board.backdrop.frame}
+      labels={board.current_plan.labels}
+      progress={@progress}
+    />
   }
   <div class="board-bar">
     if @is_unrolled {

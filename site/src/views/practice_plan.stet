@@ -1,13 +1,7 @@
 // The plan on which an apprentice places outlets.
-import ../drawing/frame { Frame }
 import ../drawing/hold { Hold, near_wall }
-import ../drawing/labels { practice_labels }
-import ../drawing/lanes { Lanes }
-import ../drawing/scale { Scale, red_depth, wall_thickness }
-import ../drawing/seats {
-  Seat, diamond_radius, diamond_seat, face_radius, face_seat, halo_radius, has_space_for_halo,
-  is_crowded,
-}
+import ../drawing/scale { red_depth, wall_thickness }
+import ../drawing/seats { Seat, face_radius, halo_radius, has_space_for_halo }
 import ../drawing/shading { shades }
 import ../drawing/trace { Spot, nearest_spot, path_along, path_between, spot_at }
 import ../drawing/vector { svg_points }
@@ -15,43 +9,21 @@ import ../rules/mounting { nearest_mount }
 import ../rules/review { Finding }
 import ../rules/stretch { Stretch }
 import ../rules/worksheet { Outlet }
+import ../state/board
 import ../state/desk
 import ../state/practice
-import ../state/screen
 import ./blueprint { Blueprint, Marker, OutletFace, RoomDrawing, RunLine }
 import ./dimensions { DimensionLines, StretchLabels, Tape }
 
 var hovered: Int? = none
 var last_hold: Hold? = none
 
-pub live frame = Frame.around(desk.room.outline, margin: 74.0)
-live unit = @frame.unit()
-live scale = Scale { unit: @unit, enlargement: screen.enlargement }
-
-live faces =
-  desk.sheet.places().map(place => face_seat(spot_at(desk.walls, place), desk.walls, @scale))
-
-// Each of the model's places, with where its diamond stands.
-live diamonds: List<(Int, Seat)> = if practice.is_comparing {
-  desk.review.model.map(place => {
-    stretch = desk.review.stretches.first_where(it => it.has(place))
-      else panic("the model is on the stretches")
-    (place, diamond_seat(place, stretch, @faces, desk.walls, @scale))
-  })
-} else {
-  []
-}
-
-live lanes = Lanes(desk.walls, @scale)
-
-live markers = @faces.map(seat => seat.plate(face_radius, @scale))
-  + @diamonds.map(((_, seat)) => seat.plate(diamond_radius, @scale))
-
-pub live labels = practice_labels(desk.room, desk.review.findings, @lanes, @markers, @scale)
+live scale = board.backdrop.scale
+live unit = @scale.unit
 
 pub view PracticePlan() {
   <Blueprint
-    frame={@frame}
+    frame={board.backdrop.frame}
     aria-label="Floor plan"
     on.pointerdown={press(event)}
     on.pointermove={move(event)}
@@ -59,11 +31,11 @@ pub view PracticePlan() {
     on.pointerleave={@hovered = none}
     on.pointercancel={desk.cancel_drag()}
   >
-    <RoomDrawing room={desk.room} labels={@labels} unit={@unit}/>
+    <RoomDrawing room={desk.room} labels={board.current_plan.labels} unit={@unit}/>
     for finding in desk.review.findings {
-      <DimensionLines finding={finding} lanes={@lanes} unit={@unit}/>
+      <DimensionLines finding={finding} lanes={board.backdrop.lanes} unit={@unit}/>
     }
-    <StretchLabels labels={@labels} unit={@unit}/>
+    <StretchLabels labels={board.current_plan.labels} unit={@unit}/>
     // The red comes after the dimensions, so that not even a line is drawn over it.
     <g clip-path="url(#indoors)">
       for finding in desk.review.findings { <Coverage finding={finding}/> }
@@ -72,7 +44,9 @@ pub view PracticePlan() {
       <BarredRuns finding={finding}/>
     }
     <Diamonds are_crowded={false}/>
-    for outlet in desk.sheet.outlets { <OutletOnPlan outlet={outlet}/> }
+    for face in board.current_plan.faces key face.outlet.number {
+      <OutletOnPlan outlet={face.outlet} seat={face.seat}/>
+    }
     <Diamonds are_crowded={true}/>
     if @hovered is some(place) and desk.review.finding_at(place) is some(finding) {
       <Tape finding={finding} place={place} walls={desk.walls} scale={@scale}/>
@@ -81,7 +55,7 @@ pub view PracticePlan() {
 }
 
 fn wall_under(event: PointerEvent) -> Spot? {
-  point = @frame.point_under(event)
+  point = board.backdrop.frame.point_under(event)
   spot = nearest_spot(desk.walls, point)
   if spot.point().distance_to(point) <= near_wall { spot } else { none }
 }
@@ -98,13 +72,13 @@ fn press(event: PointerEvent) {
   // An outlet hears a press first, but only the plan can tell where on the sheet it was.
   if desk.is_dragged_by(event) and practice.chosen is some(outlet) {
     wall = spot_at(desk.walls, outlet.place).wall
-    @last_hold = Hold { wall, from: @frame.point_under(event) }
+    @last_hold = Hold { wall, from: board.backdrop.frame.point_under(event) }
   }
 }
 
 fn move(event: PointerEvent) {
   @hovered = if desk.is_dragging { none } else { wall_under(event)?.place() }
-  spot = @last_hold?.spot_under(@frame.point_under(event), desk.walls) else return
+  spot = @last_hold?.spot_under(board.backdrop.frame.point_under(event), desk.walls) else return
   practice.drag_to(event, nearest_mount(desk.sheet.strips, spot.place()))
 }
 
@@ -145,8 +119,10 @@ view BarredRuns(finding: Finding) {
 }
 
 view Diamonds(are_crowded: Bool) {
-  for (place, seat) in @diamonds key place {
-    if is_crowded(seat, @faces, @scale) == are_crowded { <ModelOutlet place={place} seat={seat}/> }
+  for diamond in board.current_plan.diamonds {
+    if diamond.is_crowded == are_crowded {
+      <ModelOutlet place={diamond.place} seat={diamond.seat}/>
+    }
   }
 }
 
@@ -162,10 +138,8 @@ view ModelOutlet(place: Int, seat: Seat) {
   </g>
 }
 
-view OutletOnPlan(outlet: Outlet) {
-  live spot = spot_at(desk.walls, outlet.place)
-  live seat = face_seat(@spot, desk.walls, @scale)
-  live center = @seat.point()
+view OutletOnPlan(outlet: Outlet, seat: Seat) {
+  live center = seat.point()
 
   <g
     class="outlet"
@@ -183,14 +157,14 @@ view OutletOnPlan(outlet: Outlet) {
     // A press on the wall right behind an outlet takes hold of it, and doesn't add another.
     <polyline
       class="grip"
-      points={svg_points([@spot.point(inset: -wall_thickness), @center])}
+      points={svg_points([seat.spot.point(inset: -wall_thickness), @center])}
       stroke-width={14.0 * @unit}
     />
-    <polyline class="stem" points={svg_points([@spot.point(), @center])}/>
-    <Marker point={@center} unit={@unit * @seat.share}>
+    <polyline class="stem" points={svg_points([seat.spot.point(), @center])}/>
+    <Marker point={@center} unit={@unit * seat.share}>
       <circle
         class="halo"
-        class.narrow={not has_space_for_halo(@seat, desk.walls, @scale)}
+        class.narrow={not has_space_for_halo(seat, desk.walls, @scale)}
         r={halo_radius}
       />
       <OutletFace radius={face_radius} is_in_floor={desk.review.is_in_floor(outlet.place)}/>

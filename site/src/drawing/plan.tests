@@ -1,41 +1,31 @@
 // The page's tests read a few narrow rooms back from Chromium. These try many more, without it.
 import ../rules/invent
-import ../rules/review { Review }
+import ../rules/room { Room }
 import ../rules/rooms { Scatter, narrow_room, odd_room, sheet_trying, sheet_with }
 import ../rules/spacing { starting_rules }
-import ./frame { Frame }
-import ./seats { diamond_radius, diamond_seat, face_radius, face_seat }
+import ./labels { setup_labels }
+import ./plate { Plate }
+import ./scale { largest_enlargement }
 import ./space { distance_to }
-import ./trace { heading, nearest_on, spot_at }
+import ./trace { Spot, heading, legs, nearest_on }
 import ./vector { Vector }
 
-data Plan {
-  scale: Scale,
-  findings: List<Finding>,
-  faces: List<Seat>,
-  diamonds: List<Seat>,
-  markers: List<Plate>,
-  labels: List<Label>,
+fn backdrop_of(room: Room, is_phone: Bool) -> Backdrop {
+  Backdrop(room.outline, if is_phone { largest_enlargement } else { 1.0 })
 }
 
-// The apprentice has copied most of the model, and has some strays.
-fn plan_of(room: Room, strays: [u16], is_phone: Bool) -> Plan {
-  walls = room.outline.walls()
+// The apprentice has copied most of the model, has some strays, and is comparing.
+fn attempt(room: Room, strays: [u16], backdrop: Backdrop) -> (Plan, Review) {
   model = Review(sheet_with(room, [], rules: starting_rules)).model
   places =
     model.filter(place => place % 3 != 0) + strays.map(it => Int(it) % room.outline.perimeter())
   sheet = sheet_trying(room, places, rules: starting_rules)
   review = Review(sheet)
-  unit = Frame.around(room.outline, margin: 74.0).unit()
-  scale = Scale { unit, enlargement: if is_phone { 1.6 } else { 1.0 } }
-  faces = sheet.places().map(place => face_seat(spot_at(walls, place), walls, scale))
-  diamonds = model.filter_map(
-    place => diamond_seat(place, try review.finding_at(place)?.stretch, faces, walls, scale)
-  )
-  markers = faces.map(it => it.plate(face_radius, scale))
-    + diamonds.map(it => it.plate(diamond_radius, scale))
-  labels = practice_labels(room, review.findings, Lanes(walls, scale), markers, scale)
-  Plan { scale, findings: review.findings, faces, diamonds, markers, labels }
+  (Plan(backdrop, sheet, review, is_comparing: true), review)
+}
+
+fn Plan.marker_seats(self) -> List<Seat> {
+  @faces.map(it => it.seat) + @diamonds.map(it => it.seat)
 }
 
 fn away_from(wall: Wall, point: Vector) -> F64 {
@@ -48,18 +38,18 @@ test "each outlet and diamond is nearer its wall than any across, and facing out
   is_phone: Bool,
 ) {
   room = narrow_room(seed)
-  plan = plan_of(room, strays, is_phone)
-  for seat in plan.faces + plan.diamonds {
+  backdrop = backdrop_of(room, is_phone)
+  (plan, _) = attempt(room, strays, backdrop)
+  for seat in plan.marker_seats() {
     across = room.outline.walls().filter(wall => heading(wall).dot(heading(seat.spot.wall)) < -0.5)
     expect away_from(seat.spot.wall, seat.point()) < distance_to(across, seat.point())
   }
 
-  for face in plan.faces {
-    for other in plan.faces.filter(
-      it => heading(it.spot.wall).dot(heading(face.spot.wall)) < -0.5
-    ) {
+  faces = plan.faces.map(it => it.seat)
+  for face in faces {
+    for other in faces.filter(it => heading(it.spot.wall).dot(heading(face.spot.wall)) < -0.5) {
       expect face.point().distance_to(other.point())
-        > face.inches(12.0, plan.scale) + other.inches(12.0, plan.scale) - 0.01
+        > face.inches(12.0, backdrop.scale) + other.inches(12.0, backdrop.scale) - 0.01
     }
   }
 }
@@ -70,14 +60,14 @@ test "no label is nearer another wall, and only a figure is ever left off" (
   is_phone: Bool,
 ) {
   room = narrow_room(seed)
-  plan = plan_of(room, strays, is_phone)
+  (plan, review) = attempt(room, strays, backdrop_of(room, is_phone))
   for label in plan.labels {
     point = label.seat.point()
     expect away_from(label.seat.spot.wall, point) < distance_to(room.outline.walls(), point) + 0.1
   }
 
   expect plan.labels.count(it => it.style == :name) == room.fixtures.count(it => it.kind.is_break)
-  for finding in plan.findings {
+  for finding in review.findings {
     texts: List<Text> = if finding.marks is some((first, last)) {
       [first, last]
     } else {
@@ -94,13 +84,16 @@ test "a figure that's shown is clear of the red, the outlets and the diamonds" (
   is_phone: Bool,
 ) {
   room = narrow_room(seed)
-  plan = plan_of(room, strays, is_phone)
-  reds = plan.findings
+  backdrop = backdrop_of(room, is_phone)
+  (plan, review) = attempt(room, strays, backdrop)
+  markers = plan.faces.map(it => it.seat.plate(face_radius, backdrop.scale))
+    + plan.diamonds.map(it => it.seat.plate(diamond_radius, backdrop.scale))
+  reds = review.findings
     .flat_map(finding => finding.gaps)
     .flat_map(gap => legs(room.outline.walls(), gap.start, gap.length))
-    .map(leg => Plate.beside(leg, 0.0, 11.0 * plan.scale.unit))
+    .map(leg => Plate.beside(leg, 0.0, 11.0 * backdrop.scale.unit))
   for label in plan.labels.filter(it => it.style is :figure | :raised) {
-    expect not (reds + plan.markers).any(it => it.overlaps(label.plate(plan.scale)))
+    expect not (reds + markers).any(it => it.overlaps(label.plate(backdrop.scale)))
   }
 }
 
@@ -110,8 +103,7 @@ test "each wall's dimension line is nearer that wall than any parallel one" (
 ) {
   room = narrow_room(seed)
   walls = room.outline.walls()
-  lanes = Lanes(walls, plan_of(room, [], is_phone).scale)
-  for track in lanes.tracks(0, room.outline.perimeter()) {
+  for track in backdrop_of(room, is_phone).lanes.tracks(0, room.outline.perimeter()) {
     wall = track.leg.wall
     parallel = walls.filter(it => it != wall and heading(it).dot(heading(wall)).abs() > 0.5)
     for offset in 0..=wall.length by 3 {
@@ -126,10 +118,12 @@ test "an invented room's dimensions all run outside it, and its outlets keep the
   is_phone: Bool,
 ) {
   room = invent.invent(invent.Style.all[seed.floor_mod(3)], seed)
-  (plan, walls) = (plan_of(room, [], is_phone), room.outline.walls())
-  tracks = Lanes(walls, plan.scale).tracks(0, room.outline.perimeter())
-  expect tracks.map(it => it.inset) == walls.map(_ => -5.0 - 16.0 * plan.scale.unit)
-  expect plan.faces.all(it => it.inset == 26.0 * plan.scale.unit and it.share == 1.0)
+  backdrop = backdrop_of(room, is_phone)
+  (plan, _) = attempt(room, [], backdrop)
+  tracks = backdrop.lanes.tracks(0, room.outline.perimeter())
+  expect tracks.map(it => it.inset)
+    == room.outline.walls().map(_ => -5.0 - 16.0 * backdrop.scale.unit)
+  expect plan.faces.all(it => it.seat.inset == 26.0 * backdrop.scale.unit and it.seat.share == 1.0)
 }
 
 test "a room that's past the limit is still laid out, and nothing strays far from the sheet" (
@@ -138,10 +132,11 @@ test "a room that's past the limit is still laid out, and nothing strays far fro
   is_phone: Bool,
 ) {
   room = odd_room(seed)
-  plan = plan_of(room, strays, is_phone)
-  labels = plan.labels + setup_labels(room, plan.scale)
+  backdrop = backdrop_of(room, is_phone)
+  (plan, _) = attempt(room, strays, backdrop)
+  labels = plan.labels + setup_labels(room, backdrop.scale)
   expect labels.count(it => it.style == :wall_length) == room.outline.corners.size
-  for seat in plan.faces + plan.diamonds + labels.map(it => it.seat) {
+  for seat in plan.marker_seats() + labels.map(it => it.seat) {
     expect -100.0 < seat.point().x < 580.0 and -100.0 < seat.point().y < 460.0
   }
 }
