@@ -16,13 +16,27 @@ import ./trace { Leg, Spot, end_spots, label_spot, legs }
 const mark_slides_in = 14.0
 const mark_slides_out = 8.0
 
+// These are in pixels. A mark usually stands this far in from its end, but on a short stretch the two
+// are kept apart.
+const mark_margin = 12.0
+const marks_apart = 38.0
+
+// A letter would touch a mark whose middle is this near to its own.
+const letter_to_mark = 34.0
+
+// How far beyond the dimensions' lane a letter's edge is, which leaves space for a raised figure.
+const letter_gap = 17.0
+
+// How far beyond the lane of the fixtures' names a wall's length is, in Set up.
+const wall_length_gap = 24.0
+
 // In Set up, each corner has a handle of this many pixels.
 pub const handle_radius = 7.0
 
-// The fixtures' names, and then each wall's length.
+// The fixtures' names, and each wall's length.
 pub fn setup_labels(room: Room, scale: Scale) -> List<Label> {
   walls = room.outline.walls()
-  inset = label_inset(scale.unit) - 24.0 * scale.unit
+  inset = label_inset(scale.unit) - wall_length_gap * scale.unit
   lengths = walls.map(wall => centered(:wall_length, in_marks(wall.length), all_of(wall), inset))
   radius = handle_radius * scale.marker()
   handles = walls.flat_map(
@@ -31,6 +45,12 @@ pub fn setup_labels(room: Room, scale: Scale) -> List<Label> {
     )
   )
   arrange(names(room, walls, scale) + lengths, solids(room, walls) + handles, walls, scale)
+}
+
+// Finds a wall's length among the labels for Set up.
+pub fn length_label(wall: Wall, labels: [Label]) -> Label {
+  labels.first_where(it => it.style == :wall_length and it.seat.spot.wall == wall)
+    else panic("a wall's length is never left off")
 }
 
 // `markers` are the outlets and the diamonds. The labels keep clear of wherever red could be, so
@@ -65,7 +85,7 @@ fn figure(finding: Finding, measure: Measure, lanes: Lanes, scale: Scale) -> Wis
     is_too_long: measure.is_too_long(finding),
   }
 
-  width = 7.0 * F64(label.text.size) * scale.unit
+  width = label.style.text_width(label.text) * scale.unit
   is_between_dots = lanes.dots(start, measure.length).all(
     dot => dot.distance_to(label.seat.point())
       > largest_enlargement * width / 2.0 + 4.0 * scale.unit
@@ -82,11 +102,10 @@ fn figure(finding: Finding, measure: Measure, lanes: Lanes, scale: Scale) -> Wis
   }
 }
 
-// A stretch's marks, if it has any, and its letter. An enlarged one stands farther out, to leave
-// space for a raised figure.
+// A stretch's marks, if it has any, and its letter. An enlarged one stands farther out.
 fn letters(finding: Finding, walls: [Wall], scale: Scale) -> List<Wish> {
   (start, length, unit) = (finding.stretch.start, finding.stretch.length, scale.unit)
-  inset = label_inset(unit) - 17.0 * unit - 9.0 * scale.marker()
+  inset = label_inset(unit) - letter_gap * unit - Style.letter.height / 2.0 * scale.marker()
   parts = legs(walls, start, length)
   middle = Seat { spot: label_spot(walls, start, length), inset }
   letter = Wish {
@@ -95,7 +114,7 @@ fn letters(finding: Finding, walls: [Wall], scale: Scale) -> List<Wish> {
   }
 
   (first_mark, last_mark) = finding.marks else return [letter]
-  (first, last) = end_spots(walls, start, length, 12.0 * unit, 38.0 * unit)
+  (first, last) = end_spots(walls, start, length, mark_margin * unit, marks_apart * unit)
   (from, to) = (parts[0].from, parts[parts.size - 1].to)
   slide = min(mark_slides_in, F64(length) / 2.0 - 0.5)
   var wishes: List<Wish> = [
@@ -104,7 +123,7 @@ fn letters(finding: Finding, walls: [Wall], scale: Scale) -> List<Wish> {
   ]
 
   // The marks have the letter in them, so it gives way where they'd touch.
-  if wishes.all(it => it.label.seat.point().distance_to(middle.point()) > 34.0 * unit) {
+  if wishes.all(it => it.label.seat.point().distance_to(middle.point()) > letter_to_mark * unit) {
     wishes.push(letter)
   }
 

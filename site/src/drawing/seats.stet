@@ -13,6 +13,9 @@ pub const face_radius = 12.0
 pub const halo_radius = 18.0
 pub const diamond_radius = 10.0
 
+// The middle of a diamond has to show, since that's where a floor outlet's is marked.
+pub const core_radius = 4.0
+
 // Where there's little space, a marker is drawn at a `share` of its size, but no less than this.
 pub const least_share = 0.6
 
@@ -89,7 +92,7 @@ fn is_in_the_clear(diamond: Seat, faces: [Seat], walls: [Wall], scale: Scale) ->
 
 // An outlet would hide much of the diamond.
 pub fn is_crowded(diamond: Seat, faces: [Seat], scale: Scale) -> Bool {
-  (point, middle) = (diamond.point(), diamond.inches(0.4 * diamond_radius, scale))
+  (point, middle) = (diamond.point(), diamond.inches(core_radius, scale))
   faces.any(face => face.point().distance_to(point) <= face.inches(face_radius, scale) + middle)
 }
 

@@ -70,6 +70,12 @@ pub view AtLabel(label: Label, unit: F64, children: view()) {
   <Marker point={label.seat.point()} unit={unit * label.seat.share} turn={@turn}>children()</Marker>
 }
 
+// The box behind a label's text, at just the size that was kept clear for it.
+pub view LabelBox(label: Label, rounding: F64 = 4.0) {
+  (width, height) = (label.width(), label.style.height)
+  <rect x={-width / 2.0} y={-height / 2.0} width={width} height={height} rx={rounding}/>
+}
+
 // A run that takes floor outlets is striped as well as purple, for a printer with no color.
 pub view RunLine(points: Str, takes_floor: Bool, width: F64) {
   <g class={if takes_floor { "run floor-run" } else { "run barred-run" }} stroke-width={width}>

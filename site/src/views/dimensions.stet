@@ -1,5 +1,5 @@
 // The measurements that are drawn on the plan.
-import ../drawing/arranging { Label }
+import ../drawing/arranging { Label, Style }
 import ../drawing/lanes { Lanes }
 import ../drawing/scale { Scale, wall_thickness }
 import ../drawing/seats { narrow_reading_inset }
@@ -9,7 +9,7 @@ import ../rules/length { in_marks }
 import ../rules/measure { Measure, measures, way_to_outlet }
 import ../rules/outline { Wall }
 import ../rules/review { Finding }
-import ./blueprint { AtLabel, Marker }
+import ./blueprint { AtLabel, LabelBox, Marker }
 
 // The lines that follow a stretch around its corners, from one outlet to the next.
 pub view DimensionLines(finding: Finding, lanes: Lanes, unit: F64) {
@@ -51,7 +51,7 @@ view Figure(label: Label, unit: F64) {
 view Letter(label: Label, unit: F64) {
   <g class="stretch-letter">
     <AtLabel label={label} unit={unit}>
-      <rect x="-9" y="-9" width="18" height="18" rx="4"/>
+      <LabelBox label={label}/>
       <text>{label.text}</text>
     </AtLabel>
   </g>
@@ -60,7 +60,7 @@ view Letter(label: Label, unit: F64) {
 view EndMark(label: Label, unit: F64) {
   <g class="end-mark" data-mark={label.text}>
     <AtLabel label={label} unit={unit}>
-      <rect x={-label.width() / 2.0} y="-8" width={label.width()} height="16" rx="4"/>
+      <LabelBox label={label}/>
       <text>{label.text}</text>
     </AtLabel>
   </g>
@@ -70,7 +70,7 @@ view EndMark(label: Label, unit: F64) {
 pub view Tape(finding: Finding, place: Int, walls: [Wall], scale: Scale) {
   live way = way_to_outlet(finding, finding.stretch.offset_of(place))
   live reading = tape_reading(finding, @way)
-  live width = 7.0 * F64(@reading.size) + 12.0
+  live width = Style.figure.text_width(@reading) + 12.0
   live spot = spot_at(walls, place)
   live usual_inset = max(84.0, @width / 2.0 + 15.0) * scale.unit
   live narrow_inset = narrow_reading_inset(@spot, @usual_inset, walls, scale)

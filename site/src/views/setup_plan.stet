@@ -2,7 +2,7 @@
 import ../drawing/arranging { Label }
 import ../drawing/dragging { Handle, grid }
 import ../drawing/frame { Frame }
-import ../drawing/labels { handle_radius, setup_labels }
+import ../drawing/labels { handle_radius, length_label, setup_labels }
 import ../drawing/scale { Scale, wall_thickness }
 import ../drawing/trace { Spot }
 import ../drawing/vector { Vector, arrow_direction, svg_points }
@@ -11,12 +11,15 @@ import ../rules/outline { Wall }
 import ../state/desk
 import ../state/screen
 import ../state/setup
-import ./blueprint { AtLabel, Blueprint, Marker, OnWall, RoomDrawing }
+import ./blueprint { AtLabel, Blueprint, LabelBox, Marker, OnWall, RoomDrawing }
 import ./fixtures_form { width_field }
 import ./symbols { heater_pixels }
 
+// This many pixels around the room leave space to drag a wall outward.
+const margin = 112.0
+
 // The view is fitted again after a drag and not during it, or the wall would run from the pointer.
-live frame = Frame.around(desk.before_drag.exercise.room.outline, margin: 112.0)
+live frame = Frame.around(desk.before_drag.exercise.room.outline, margin: margin)
 live unit = @frame.unit()
 live labels = setup_labels(desk.room, Scale { unit: @unit, enlargement: screen.enlargement })
 
@@ -33,8 +36,8 @@ pub view SetupPlan() {
     on.pointercancel={desk.cancel_drag()}
   >
     <RoomDrawing room={desk.room} labels={@labels} unit={@unit}/>
-    for index, label in @labels.filter(it => it.style == :wall_length) key index {
-      <WallHandle index={index} label={label}/>
+    for index, wall in desk.walls key index {
+      <WallHandle index={index} wall={wall} label={length_label(wall, @labels)}/>
     }
     // Countertops go first, so that what's set in them can be picked up.
     for is_counter in [true, false] {
@@ -94,17 +97,15 @@ view OutlineHandle(handle: Handle, label: Str, children: view()) {
   </g>
 }
 
-view WallHandle(index: Int, label: Label) {
-  live wall = label.seat.spot.wall
-
+view WallHandle(index: Int, wall: Wall, label: Label) {
   <OutlineHandle handle={:wall(index)} label="Wall {index + 1}">
     <polyline
       class="grip"
-      points={svg_points([Vector.to(@wall.from), Vector.to(@wall.to)])}
+      points={svg_points([Vector.to(wall.from), Vector.to(wall.to)])}
       stroke-width={2.0 * wall_thickness + 2.0}
     />
     <AtLabel label={label} unit={@unit}>
-      <rect x="-26" y="-10" width="52" height="20" rx="10"/>
+      <LabelBox label={label} rounding={label.style.height / 2.0}/>
       <text class="wall-length">{label.text}</text>
     </AtLabel>
   </OutlineHandle>

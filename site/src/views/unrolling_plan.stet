@@ -2,6 +2,7 @@
 import ../drawing/arranging { Label }
 import ../drawing/frame { Frame }
 import ../drawing/ribbon { Ribbon }
+import ../drawing/scale { red_depth }
 import ../drawing/shading { shades }
 import ../drawing/vector { Vector, svg_points }
 import ../rules/length { in_words }
@@ -46,7 +47,7 @@ view PeeledStretch(finding: Finding, ribbon: Ribbon, unit: F64, progress: F64) {
         <polyline
           class="band too-far"
           points={svg_points(ribbon.path(piece.offset, piece.length))}
-          stroke-width={11.0 * unit}
+          stroke-width={red_depth * unit}
         />
       }
     }
