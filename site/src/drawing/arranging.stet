@@ -8,8 +8,8 @@ import ./space { space_before, space_behind, stands_by }
 import ./trace { Leg, Spot, heading, inward }
 import ./vector { Vector }
 
-// The sizes are in a marker's pixels, and serve both to place a label and to draw its box. Those with
-// the least choice of places come first.
+// The sizes are in a marker's pixels, and serve both to place a label and to draw its box. Those
+// with the least choice of places come first.
 pub table Style | letter_width: F64 | padding: F64 | height: F64   | is_turned: Bool {
   name          | 6.0               | 4.0          | 15.0          | true
   mark          | 8.0               | 6.0          | 16.0          | false

@@ -16,8 +16,8 @@ import ./trace { Leg, Spot, end_spots, label_spot, legs }
 const mark_slides_in = 14.0
 const mark_slides_out = 8.0
 
-// These are in pixels. A mark usually stands this far in from its end, but on a short stretch the two
-// are kept apart.
+// These are in pixels. A mark usually stands this far in from its end, but on a short stretch the
+// two are kept apart.
 const mark_margin = 12.0
 const marks_apart = 38.0
 

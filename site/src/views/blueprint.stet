@@ -73,6 +73,7 @@ pub view AtLabel(label: Label, unit: F64, children: view()) {
 // The box behind a label's text, at just the size that was kept clear for it.
 pub view LabelBox(label: Label, rounding: F64 = 4.0) {
   (width, height) = (label.width(), label.style.height)
+
   <rect x={-width / 2.0} y={-height / 2.0} width={width} height={height} rx={rounding}/>
 }
 

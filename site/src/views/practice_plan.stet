@@ -1,7 +1,9 @@
 // The plan on which an apprentice places outlets.
 import ../drawing/hold { Hold, near_wall }
 import ../drawing/scale { red_depth, wall_thickness }
-import ../drawing/seats { Seat, core_radius, diamond_radius, face_radius, halo_radius, has_space_for_halo }
+import ../drawing/seats {
+  Seat, core_radius, diamond_radius, face_radius, halo_radius, has_space_for_halo,
+}
 import ../drawing/shading { shades }
 import ../drawing/trace { Spot, nearest_spot, path_along, path_between, spot_at }
 import ../drawing/vector { svg_points }
@@ -132,7 +134,13 @@ view ModelOutlet(place: Int, seat: Seat) {
     <Marker point={seat.point()} unit={@unit * seat.share}>
       <path d="M0 {-diamond_radius}L{diamond_radius} 0L0 {diamond_radius}L{-diamond_radius} 0z"/>
       if desk.review.is_in_floor(place) {
-        <rect class="in-floor" x={-core_radius} y={-core_radius} width={2.0 * core_radius} height={2.0 * core_radius}/>
+        <rect
+          class="in-floor"
+          x={-core_radius}
+          y={-core_radius}
+          width={2.0 * core_radius}
+          height={2.0 * core_radius}
+        />
       }
     </Marker>
   </g>
