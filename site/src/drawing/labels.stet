@@ -1,9 +1,9 @@
 // What's written on the plan, and what it has to keep clear of.
+import ../rules/finding { Finding }
 import ../rules/fixture { Fixture }
 import ../rules/length { in_marks }
 import ../rules/measure { Measure, measures }
 import ../rules/outline { Wall }
-import ../rules/review { Finding }
 import ../rules/room { Room }
 import ./arranging { Label, Style, Wish, arrange }
 import ./lanes { Lanes, Track }

@@ -1,6 +1,6 @@
 // How a stretch's barred runs are drawn.
+import ../rules/finding { Finding }
 import ../rules/measure { pieces }
-import ../rules/review { Finding }
 
 // `from` and `to` are offsets on the stretch.
 pub data Shade { from: F64, to: F64, takes_floor: Bool }

@@ -1,9 +1,10 @@
 // Explains how the apprentice's outlets on a stretch differ from the model answer's.
 import ./answer { fewest_by_length }
 import ./barring { floor_outlet_on }
+import ./finding { Finding, Mounted }
 import ./length { in_words }
 import ./measure { Measure, measures }
-import ./review { Finding, Mounted }
+import ./naming { noun_at, outlet_name }
 import ./spacing { Rules, stretch_passes }
 import ./wording { capitalized, listed }
 
@@ -73,20 +74,20 @@ fn fault(finding: Finding, measure: Measure) -> Text {
     "{around_corners(finding, measure)}, and the limit is {in_words(measure.allowed(finding))}."
   match (measure.from, measure.to) {
     (some(from), some(to)) if from == to =>
-      "It's {length} from {finding.outlet_name(from)} back to itself{ending}"
+      "It's {length} from {outlet_name(finding, from)} back to itself{ending}"
     (some(from), some(to)) =>
       "{capitalized(pair_name(finding, from, to))} are {length} apart{ending}"
     (none, some(to)) =>
-      "{capitalized(finding.outlet_name(to))} is {length} from {finding.starts_at}{ending}"
+      "{capitalized(outlet_name(finding, to))} is {length} from {finding.starts_at}{ending}"
     (some(from), none) =>
-      "{capitalized(finding.outlet_name(from))} is {length} from {finding.ends_at}{ending}"
+      "{capitalized(outlet_name(finding, from))} is {length} from {finding.ends_at}{ending}"
     (none, none) if finding.stretch.is_loop() => "You have none on it."
     (none, none) => "You have none on it, and outlets on other stretches don't count here."
   }
 }
 
 fn pair_name(finding: Finding, first: Int, second: Int) -> Text {
-  names = [first, second].map(number => finding.outlet_name(number))
+  names = [first, second].map(number => outlet_name(finding, number))
   if names.all(name => name.starts_with("outlet")) {
     "outlets {first} and {second}"
   } else {
@@ -107,7 +108,7 @@ fn around_corners(finding: Finding, measure: Measure) -> Text {
 
 fn surplus(finding: Finding, rules: Rules) -> Text {
   match finding.outlets.last_where(outlet => is_spare(finding, rules, outlet)) {
-    some(outlet) => "It would still pass without {finding.outlet_name(outlet.number)}."
+    some(outlet) => "It would still pass without {outlet_name(finding, outlet.number)}."
     none => "None of yours can simply come out, but fewer will do if they're spaced better."
   }
 }
@@ -178,10 +179,10 @@ fn directions(finding: Finding) -> Text {
   for change in changes(finding) {
     match change {
       :slide(number, inches) => steps.push(
-        "slide {finding.outlet_name(number)} {bearing(finding, inches)} by {in_words(inches.abs())}"
+        "slide {outlet_name(finding, number)} {bearing(finding, inches)} by {in_words(inches.abs())}"
       )
-      :remove(number) => steps.push("remove {finding.outlet_name(number)}")
-      :add(offset) => additions.get_or_insert(finding.noun_at(offset), []).push(in_words(offset))
+      :remove(number) => steps.push("remove {outlet_name(finding, number)}")
+      :add(offset) => additions.get_or_insert(noun_at(finding, offset), []).push(in_words(offset))
     }
   }
 

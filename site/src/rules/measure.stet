@@ -1,5 +1,5 @@
 // The distances that an inspector would take with a tape.
-import ./review { Finding, Mounted }
+import ./finding { Finding, Mounted }
 import ./stretch { Stretch }
 
 // A clockwise run along a stretch. Each end has an outlet's number, or none if no outlet is there.

@@ -1,21 +1,9 @@
 import ./fixture { Fixture }
+import ./length { in_words }
+import ./naming { name_of }
+import ./room { Room }
 import ./rooms { box_with, corner_fridge_room, sheet_with }
 import ./sample { sample_room }
-
-test "each stretch is named for what it lies between" {
-  findings = Review(sheet_with(sample_room(), [])).findings
-  expect findings.map(it => "{it.name()}: {it.starts_at} to {it.ends_at}") == [
-    "Countertop A: the sink to the open end",
-    "Wall B: the countertop to the fireplace",
-    "Wall C: the fireplace to the door",
-    "Wall D: the door to the archway",
-    "Wall E: the archway to the fridge",
-    "Countertop F: the fridge to the range",
-    "Countertop G: the range to the sink",
-  ]
-  expect findings.map(it => it.corners.size) == [0, 1, 1, 2, 1, 0, 1]
-  expect findings.map(it => it.model.size) == [2, 2, 2, 1, 1, 0, 3]
-}
 
 test "stretches are graded one by one" {
   review = Review(sheet_with(sample_room(), [131, 690, 800, 820]))
@@ -31,15 +19,9 @@ test "a stretch that only starts at a corner doesn't go around it" {
   expect Review(sheet_with(room, [])).findings[0].corners == [144, 336, 480]
 }
 
-test "two ends that are alike are told apart" {
-  room = box_with([Fixture { kind: :door, wall: 0, offset: 60, width: 36 }])
-  finding = Review(sheet_with(room, [])).findings[0]
-  expect (finding.starts_at, finding.ends_at) == ("the door at A1", "the door at A2")
-}
-
 fn marking(room: Room) -> List<Text> {
   Review(sheet_with(room, [])).findings.map(
-    it => "{it.name()}, {in_words(it.stretch.length)} from {it.starts_at}, takes {it.model.size}"
+    it => "{name_of(it)}, {in_words(it.stretch.length)} from {it.starts_at}, takes {it.model.size}"
   )
 }
 
@@ -74,8 +56,6 @@ test "a corner countertop joins one that starts at its front, and stops at a doo
     "Wall B, 44 ft 6 in from the door, takes 4",
   ]
 }
-
-expect letter_for(25) == "Z" and letter_for(26) == "AA"
 
 test "a layout passes only if every stretch does" {
   expect Review(sheet_with(corner_fridge_room(), [235, 348, 485, 622, 87])).is_passing

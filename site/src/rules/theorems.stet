@@ -1,8 +1,9 @@
 // What's proved of the page as a whole, for any worksheet. None of this runs.
 import ./answer { fewest_by_length }
 import ./barring { is_barred, nothing_to_bar }
+import ./finding { Finding }
 import ./mounting { nearest_mount, nearest_mount_along }
-import ./review { Finding, Review }
+import ./review { Review }
 import ./worksheet { Worksheet }
 
 // An apprentice who puts an outlet where the model has one isn't refused, and it stays just there,

@@ -1,9 +1,10 @@
 // What an apprentice does: placing, sliding and removing outlets.
 import widgets/toasts
+import ../rules/finding { Finding }
 import ../rules/fixture { Kind }
 import ../rules/measure { measures }
 import ../rules/mounting { loneliest_mount, nearest_mount, nearest_mount_along, slide }
-import ../rules/review { Finding }
+import ../rules/naming { name_of }
 import ../rules/worksheet { Exercise, Outlet, Worksheet }
 import ./desk
 import ./double_click
@@ -33,11 +34,11 @@ pub fn add_to(finding: Finding) {
   longest = measures(finding).max_by(measure => measure.length) else return
   halfway = (longest.offset + longest.length / 2) % finding.stretch.length
   var mount =
-    nearest_mount_along(finding.strip(), halfway) else return say_all_barred(finding.name())
+    nearest_mount_along(finding.strip(), halfway) else return say_all_barred(name_of(finding))
   var next = copy desk.sheet
   if next.outlet_at(mount) is not none {
     mount =
-      loneliest_mount(finding.strip(), next.places()) else return say_all_taken(finding.name())
+      loneliest_mount(finding.strip(), next.places()) else return say_all_taken(name_of(finding))
   }
 
   choose(next.add_outlet(mount))
@@ -54,7 +55,7 @@ pub fn press_wall(event: PointerEvent, pressed: Int) {
 
 pub fn press_ruler(event: PointerEvent, finding: Finding, offset: Int) {
   if in_the_way(finding.stretch.place_at(offset)) is some(kind) { return refuse(kind) }
-  mount = nearest_mount_along(finding.strip(), offset) else return say_all_barred(finding.name())
+  mount = nearest_mount_along(finding.strip(), offset) else return say_all_barred(name_of(finding))
   place_and_grab(event, mount)
 }
 

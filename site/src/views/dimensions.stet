@@ -5,10 +5,11 @@ import ../drawing/scale { Scale, wall_thickness }
 import ../drawing/seats { narrow_reading_inset }
 import ../drawing/trace { path_along, spot_at, text_degrees }
 import ../drawing/vector { svg_points }
+import ../rules/finding { Finding }
 import ../rules/length { in_marks }
 import ../rules/measure { Measure, measures, way_to_outlet }
+import ../rules/naming { outlet_name }
 import ../rules/outline { Wall }
-import ../rules/review { Finding }
 import ./blueprint { AtLabel, LabelBox, Marker }
 
 // The lines that follow a stretch around its corners, from one outlet to the next.
@@ -101,7 +102,7 @@ pub view Tape(finding: Finding, place: Int, walls: [Wall], scale: Scale) {
 fn tape_reading(finding: Finding, way: Measure?) -> Text {
   if way is some(found) and (found.from else found.to) is some(number) {
     verdict = if found.is_too_long(finding) { ", too far" } else { "" }
-    return "{in_marks(found.length)} to {finding.outlet_name(number)}{verdict}"
+    return "{in_marks(found.length)} to {outlet_name(finding, number)}{verdict}"
   }
 
   if finding.is_exempt { "No outlet needed" } else { "No outlet on {finding.letter} yet" }

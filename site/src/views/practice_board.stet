@@ -1,5 +1,6 @@
 // The apprentice's plan, and the bar of controls under it.
 import icons { Icon }
+import ../rules/naming
 import ../rules/worksheet { Outlet }
 import ../state/board
 import ../state/desk
@@ -63,7 +64,8 @@ pub view PracticeBoard() {
 
 view OutletControls(outlet: Outlet) {
   <p class="whereabouts">
-    <strong>{desk.review.title_of(outlet)}</strong>" {desk.review.whereabouts(outlet.place)}"
+    <strong>{naming.title_of(desk.review, outlet)}</strong>
+    " {naming.whereabouts(desk.review, outlet.place)}"
   </p>
   <IconButton label="An inch counterclockwise" on.click={practice.slide_chosen(-1)}>
     <Icon name={icons.rotate_ccw}/>

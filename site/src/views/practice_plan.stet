@@ -7,8 +7,9 @@ import ../drawing/seats {
 import ../drawing/shading { shades }
 import ../drawing/trace { Spot, nearest_spot, path_along, path_between, spot_at }
 import ../drawing/vector { svg_points }
+import ../rules/finding { Finding }
 import ../rules/mounting { nearest_mount }
-import ../rules/review { Finding }
+import ../rules/naming
 import ../rules/stretch { Stretch }
 import ../rules/worksheet { Outlet }
 import ../state/board
@@ -154,10 +155,10 @@ view OutletOnPlan(outlet: Outlet, seat: Seat) {
     class.chosen={practice.chosen == outlet}
     role="slider"
     tabindex="0"
-    aria-label={desk.review.title_of(outlet)}
+    aria-label={naming.title_of(desk.review, outlet)}
     aria-valuemax={desk.room.outline.perimeter()}
     aria-valuenow={outlet.place}
-    aria-valuetext={desk.review.whereabouts(outlet.place)}
+    aria-valuetext={naming.whereabouts(desk.review, outlet.place)}
     on.keydown={practice.choose(outlet.number)}
     on.focus={practice.choose(outlet.number)}
     on.pointerdown={practice.grab(event, outlet.number)}

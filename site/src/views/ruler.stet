@@ -1,10 +1,10 @@
 // One stretch, unrolled into a straight line along which outlets can be slid.
 import ../drawing/shading { shades }
 import ../drawing/vector { whole }
+import ../rules/finding { Finding }
 import ../rules/length { in_marks }
 import ../rules/measure { measures, pieces }
 import ../rules/mounting { nearest_mount_along }
-import ../rules/review { Finding }
 import ../rules/stretch { Stretch }
 import ../state/desk
 import ../state/practice

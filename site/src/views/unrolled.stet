@@ -2,9 +2,10 @@
 import icons { Icon }
 import ../rules/advice { explain }
 import ../rules/barring { floor_outlet_on }
+import ../rules/finding { Finding }
 import ../rules/fixture { Kind }
 import ../rules/length { in_words, with_lengths_unbroken }
-import ../rules/review { Finding }
+import ../rules/naming { name_of }
 import ../rules/stretch { Stretch, Surface }
 import ../state/desk
 import ../state/practice
@@ -57,13 +58,13 @@ view Legend() {
 view StretchRow(finding: Finding) {
   <li class="stretch" data-letter={finding.letter}>
     <header>
-      <h3>{finding.name()}</h3>
+      <h3>{name_of(finding)}</h3>
       <p class="extent">{extent(finding)}</p>
       <Verdict finding={finding}/>
       // A double click adds one outlet, but each tap counts.
       <button
         class="ghost icon small"
-        aria-label="Add an outlet to {finding.name()}"
+        aria-label="Add an outlet to {name_of(finding)}"
         data-tip="Add an outlet"
         on.click={if event.click_count != 2 or event.touch { practice.add_to(finding) }}
       >

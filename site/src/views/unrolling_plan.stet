@@ -5,9 +5,10 @@ import ../drawing/ribbon { Ribbon }
 import ../drawing/scale { red_depth }
 import ../drawing/shading { shades }
 import ../drawing/vector { Vector, svg_points }
+import ../rules/finding { Finding }
 import ../rules/length { in_words }
 import ../rules/measure { pieces }
-import ../rules/review { Finding }
+import ../rules/naming { name_of }
 import ../state/desk
 import ./blueprint { Blueprint, Marker, OutletFace, RoomDrawing, RunLine }
 
@@ -85,7 +86,7 @@ view PeeledStretch(finding: Finding, ribbon: Ribbon, unit: F64, progress: F64) {
     }
     <Marker point={ribbon.point_at(0.0)} unit={unit}>
       <text class="caption" y="-20" opacity={progress * progress}>
-        "{finding.name()}, {in_words(@stretch.length)}"
+        "{name_of(finding)}, {in_words(@stretch.length)}"
       </text>
     </Marker>
   </g>
