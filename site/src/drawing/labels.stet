@@ -67,7 +67,7 @@ pub fn practice_labels(
   for finding in findings {
     wishes.extend(measures(finding).filter_map(measure => figure(finding, measure, lanes, scale)))
     wishes.extend(letters(finding, walls, scale))
-    for leg in legs(walls, finding.stretch.start, finding.stretch.length) {
+    for leg in legs(walls, finding.stretch().start, finding.stretch().length) {
       obstacles.push(Plate.beside(leg, 0.0, red_depth * scale.unit))
     }
   }
@@ -77,7 +77,7 @@ pub fn practice_labels(
 
 // A figure goes halfway along its longest leg. If it wouldn't fit between its dots, it's raised.
 fn figure(finding: Finding, measure: Measure, lanes: Lanes, scale: Scale) -> Wish? {
-  start = finding.stretch.place_at(measure.offset)
+  start = finding.stretch().place_at(measure.offset)
   tracks = lanes.tracks(start, measure.length)
   longest = try tracks.max_by(track => track.leg.to - track.leg.from)
   label = Label {
@@ -104,7 +104,7 @@ fn figure(finding: Finding, measure: Measure, lanes: Lanes, scale: Scale) -> Wis
 
 // A stretch's marks, if it has any, and its letter. An enlarged one stands farther out.
 fn letters(finding: Finding, walls: [Wall], scale: Scale) -> List<Wish> {
-  (start, length, unit) = (finding.stretch.start, finding.stretch.length, scale.unit)
+  (start, length, unit) = (finding.stretch().start, finding.stretch().length, scale.unit)
   inset = label_inset(unit) - letter_gap * unit - Style.letter.height / 2.0 * scale.marker()
   parts = legs(walls, start, length)
   middle = Seat { spot: label_spot(walls, start, length), inset }

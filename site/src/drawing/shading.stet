@@ -7,9 +7,9 @@ pub data Shade { from: F64, to: F64, takes_floor: Bool }
 
 // A run is shaded to half an inch from the allowed places beside it, so even a single one shows.
 pub fn shades(finding: Finding) -> List<Shade> {
-  stretch = finding.stretch
+  stretch = finding.stretch()
   var found = List<Shade>()
-  for run in finding.runs {
+  for run in finding.strip.runs {
     for piece in pieces(stretch, stretch.offset_of(run.extent.start), run.extent.length) {
       end = piece.offset + piece.length
       found.push(Shade {

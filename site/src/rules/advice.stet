@@ -21,13 +21,13 @@ pub fn explain(finding: Finding, rules: Rules) -> List<Text> {
 }
 
 fn why_fewest(finding: Finding, rules: Rules) -> Text {
-  length = in_words(finding.stretch.length)
+  length = in_words(finding.stretch().length)
   if finding.is_exempt {
     return "At {length}, it's under the {in_words(finding.rule.minimum)} minimum and needs no outlet."
   }
 
   serves = "One outlet serves at most {in_words(2 * finding.rule.reach)}"
-  (least, needed) = (fewest_by_length(finding.stretch, rules), finding.model.size)
+  (least, needed) = (fewest_by_length(finding.stretch(), rules), finding.model.size)
   if needed == least { return "{serves}, so {length} takes {needed}." }
   "{serves}, so its length alone would take {least}. It takes {needed}, since outlets are barred {listed(where_barred(finding, rules))}."
 }
@@ -38,8 +38,8 @@ fn where_barred(finding: Finding, rules: Rules) -> List<Text> {
   corners = finding.corners.filter(offset => rules.clearance > 0 and is_closed(finding, offset))
 
   // The last offset is an inch from the end, so a clearance of 1 doesn't bar it.
-  ends = [(0, 0), (finding.stretch.length - 1, 1)].count(
-    ((offset, away)) => not finding.stretch.is_loop()
+  ends = [(0, 0), (finding.stretch().length - 1, 1)].count(
+    ((offset, away)) => not finding.stretch().is_loop()
       and away < rules.clearance
       and is_closed(finding, offset)
   )
@@ -60,7 +60,7 @@ fn where_barred(finding: Finding, rules: Rules) -> List<Text> {
 }
 
 fn is_closed(finding: Finding, offset: Int) -> Bool {
-  not finding.strip().allows(finding.stretch.place_at(offset))
+  not finding.strip.allows(finding.stretch().place_at(offset))
 }
 
 fn faults(finding: Finding) -> Text {
@@ -81,7 +81,7 @@ fn fault(finding: Finding, measure: Measure) -> Text {
       "{capitalized(outlet_name(finding, to))} is {length} from {finding.starts_at}{ending}"
     (some(from), none) =>
       "{capitalized(outlet_name(finding, from))} is {length} from {finding.ends_at}{ending}"
-    (none, none) if finding.stretch.is_loop() => "You have none on it."
+    (none, none) if finding.stretch().is_loop() => "You have none on it."
     (none, none) => "You have none on it, and outlets on other stretches don't count here."
   }
 }
@@ -96,7 +96,7 @@ fn pair_name(finding: Finding, first: Int, second: Int) -> Text {
 }
 
 fn around_corners(finding: Finding, measure: Measure) -> Text {
-  lap = finding.stretch.length
+  lap = finding.stretch().length
   match finding.corners.count(
     corner => 0 < (corner - measure.offset).floor_mod(lap) < measure.length
   ) {
@@ -114,7 +114,7 @@ fn surplus(finding: Finding, rules: Rules) -> Text {
 }
 
 fn floor_surplus(finding: Finding) -> Text {
-  noun = floor_outlet_on(finding.stretch.surface)
+  noun = floor_outlet_on(finding.stretch().surface)
   yours = finding.floor_outlets.with_noun(noun, "{noun}s")
   "Yours passes with as few, but has {yours} where the model has {finding.model_floor_outlets}."
 }
@@ -122,9 +122,9 @@ fn floor_surplus(finding: Finding) -> Text {
 fn is_spare(finding: Finding, rules: Rules, outlet: Mounted) -> Bool {
   others = finding.outlets.filter(other => other != outlet)
   stretch_passes(
-    finding.stretch,
+    finding.stretch(),
     rules,
-    others.map(other => finding.stretch.place_at(other.offset)),
+    others.map(other => finding.stretch().place_at(other.offset)),
   )
 }
 
@@ -168,8 +168,8 @@ fn pair_with_model(finding: Finding) -> Map<Int, Int> {
 
 // The result is negative if the way is counterclockwise.
 fn shortest_slide(finding: Finding, from: Int, to: Int) -> Int {
-  if not finding.stretch.is_loop() { return to - from }
-  lap = finding.stretch.length
+  if not finding.stretch().is_loop() { return to - from }
+  lap = finding.stretch().length
   ahead = (to - from).floor_mod(lap)
   if 2 * ahead <= lap { ahead } else { ahead - lap }
 }
@@ -197,7 +197,7 @@ fn directions(finding: Finding) -> Text {
 }
 
 fn bearing(finding: Finding, inches: Int) -> Text {
-  if finding.stretch.is_loop() {
+  if finding.stretch().is_loop() {
     return if inches > 0 { "clockwise" } else { "counterclockwise" }
   }
 

@@ -85,7 +85,7 @@ test "an outlet that's just where the model has one isn't told to move" {
 
 fn tape_between(finding: Finding, from: Int, to: Int) -> Int {
   direct = (to - from).abs()
-  if finding.stretch.is_loop() { min(direct, finding.stretch.length - direct) } else { direct }
+  if finding.stretch().is_loop() { min(direct, finding.stretch().length - direct) } else { direct }
 }
 
 test "in any room, the directions change only what differs from the model" (seed: Int) {
@@ -108,8 +108,8 @@ test "in any room, the directions change only what differs from the model" (seed
       match change {
         :slide(number, inches) => {
           from = offsets.get(number) else panic("outlet {number} isn't on this stretch")
-          to = if finding.stretch.is_loop() {
-            (from + inches).floor_mod(finding.stretch.length)
+          to = if finding.stretch().is_loop() {
+            (from + inches).floor_mod(finding.stretch().length)
           } else {
             from + inches
           }
@@ -192,7 +192,7 @@ test "an extra pop-up outlet is corrected too" {
 test "in any room, a stretch that takes extra outlets is given a reason" (seed: Int) {
   rules = odd_rules(seed)
   for finding in Review(sheet_with(barred_room(seed), [], rules: rules)).findings {
-    is_extra = finding.model.size > finding.stretch.length.ceil_div(2 * finding.rule.reach)
+    is_extra = finding.model.size > finding.stretch().length.ceil_div(2 * finding.rule.reach)
     expect explain(finding, rules)[0].contains("its length alone") == is_extra
     if is_extra { expect not where_barred(finding, rules).is_empty() }
   }

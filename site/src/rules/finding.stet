@@ -1,5 +1,5 @@
 // Marks one stretch of a worksheet, and grades it.
-import ./barring { Run, Strip }
+import ./barring { Strip }
 import ./cost { floor_outlets_on }
 import ./fixture { Kind }
 import ./naming { landmarks }
@@ -8,12 +8,10 @@ import ./spacing { Rule, Rules, are_the_gaps, gaps, is_served, rule_for }
 import ./stretch { Stretch }
 import ./worksheet { Outlet, Worksheet }
 
-// What was found on one stretch. Its lists but `runs` are in order, and their offsets are from its
-// start.
+// What was found on one stretch. Its lists are in order, and their offsets are from its start.
 pub data Finding {
   key letter: Text,
-  stretch: Stretch,
-  runs: List<Run>,
+  strip: Strip,
   barriers: List<Barrier>,
   rule: Rule,
   is_exempt: Bool,
@@ -50,17 +48,17 @@ pub fn Finding.grade(self) -> Grade {
   if @is_exempt { :exempt } else { :best }
 }
 
-pub fn Finding.strip(self) -> Strip { Strip { stretch: @stretch, runs: @runs } }
+pub fn Finding.stretch(self) -> Stretch { @strip.stretch }
 
 // Whether an outlet at this offset is a floor outlet.
 pub fn Finding.is_in_floor(self, offset: Int) -> Bool {
-  @strip().takes_floor(@stretch.place_at(offset))
+  @strip.takes_floor(@strip.stretch.place_at(offset))
 }
 
 pub fn Finding.inches_too_far(self) -> Int { @gaps.sum(gap => Int(gap.length)) }
 
 pub fn inspect(sheet: Worksheet, strip: Strip, letter: Str, model: [Int]) -> Finding {
-  claim result.strip() == strip
+  claim result.strip == strip
   claim result.judges(sheet.exercise.rules, sheet.places())
   claim are_on_ruler(result.outlets, strip.stretch, sheet.outlets)
   claim are_offsets_of(result.model, strip.stretch, model)
@@ -73,8 +71,7 @@ pub fn inspect(sheet: Worksheet, strip: Strip, letter: Str, model: [Int]) -> Fin
   marks = if first == last { some(("{letter}1", "{letter}2")) } else { none }
   Finding {
     letter,
-    stretch,
-    runs: strip.runs,
+    strip,
     barriers: barriers_on(stretch, room),
     rule: rules.on(stretch.surface),
     is_exempt: rules.exempts(stretch),
@@ -123,16 +120,16 @@ fn barriers_on(stretch: Stretch, room: Room) -> List<Barrier> {
 
 // The red is just what's out of reach, by the rule for this surface.
 pub spec fn Finding.judges(self, rules: Rules, places: [Int]) -> Bool {
-  @rule == rule_for(@stretch, rules)
-    and @is_exempt == (@stretch.length < @rule.minimum)
-    and are_the_gaps(@gaps, @stretch, rules, places)
-    and @gaps.is_empty() == is_served(@stretch, rules, places)
+  @rule == rule_for(@strip.stretch, rules)
+    and @is_exempt == (@strip.stretch.length < @rule.minimum)
+    and are_the_gaps(@gaps, @strip.stretch, rules, places)
+    and @gaps.is_empty() == is_served(@strip.stretch, rules, places)
 }
 
 // This counts for itself, so that it doesn't share a slip in `floor_outlets_on`.
 pub spec fn Finding.counts_floor_outlets(self, places: [Int], model: [Int]) -> Bool {
-  @floor_outlets == places.count(it => @stretch.has(it) and @strip().takes_floor(it))
-    and @model_floor_outlets == model.count(it => @stretch.has(it) and @strip().takes_floor(it))
+  @floor_outlets == places.count(it => @strip.stretch.has(it) and @strip.takes_floor(it))
+    and @model_floor_outlets == model.count(it => @strip.stretch.has(it) and @strip.takes_floor(it))
 }
 
 // The ruler has each outlet that's on the stretch, where it is, and no others. They're in order,

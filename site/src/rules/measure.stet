@@ -7,10 +7,10 @@ pub data Measure { key offset: Int, length: Int, from: Int?, to: Int? }
 
 // Cuts a stretch at each of its outlets. On a loop, the last measure runs on to the first outlet.
 pub fn measures(finding: Finding) -> List<Measure> {
-  length = finding.stretch.length
+  length = finding.stretch().length
   first = finding.outlets.first() else return [Measure { offset: 0, length, from: none, to: none }]
   var stops = finding.outlets.map(outlet => (outlet.offset, some(outlet.number)))
-  if finding.stretch.is_loop() {
+  if finding.stretch().is_loop() {
     stops.push((first.offset + length, first.number))
   } else {
     stops.insert(0, (0, none))
@@ -43,7 +43,7 @@ pub fn way_to_outlet(finding: Finding, offset: Int) -> Measure? {
 }
 
 fn ways(finding: Finding, offset: Int, outlet: Mounted) -> List<Measure> {
-  lap = finding.stretch.length
+  lap = finding.stretch().length
   ahead = Measure {
     offset,
     length: (outlet.offset - offset).floor_mod(lap),
@@ -58,7 +58,7 @@ fn ways(finding: Finding, offset: Int, outlet: Mounted) -> List<Measure> {
     to: none,
   }
 
-  if finding.stretch.is_loop() { return [ahead, behind] }
+  if finding.stretch().is_loop() { return [ahead, behind] }
   if outlet.offset >= offset { [ahead] } else { [behind] }
 }
 

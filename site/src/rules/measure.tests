@@ -24,7 +24,7 @@ test "the tape agrees with the proved check, inch for inch" (places: Scatter, is
   mounted = places.map(place => Int(place) % perimeter).filter(place => room.can_hold(place))
   for finding in Review(sheet_with(room, mounted)).findings {
     too_long = measures(finding).filter(it => it.is_too_long(finding))
-    expect measures(finding).sum(it => it.length) == finding.stretch.length
+    expect measures(finding).sum(it => it.length) == finding.stretch().length
     expect too_long.map(it => it.length - it.allowed(finding)).sorted()
       == finding.gaps.map(gap => Int(gap.length)).sorted()
   }

@@ -27,7 +27,7 @@ pub fn letter_for(index: Size) -> Text {
 }
 
 pub fn name_of(finding: Finding) -> Text {
-  match finding.stretch.surface {
+  match finding.stretch().surface {
     :wall => "Wall {finding.letter}"
     :counter => "Countertop {finding.letter}"
   }
@@ -35,7 +35,7 @@ pub fn name_of(finding: Finding) -> Text {
 
 // What kind of outlet goes at this offset.
 pub fn noun_at(finding: Finding, offset: Int) -> Text {
-  if finding.is_in_floor(offset) { floor_outlet_on(finding.stretch.surface) } else { "outlet" }
+  if finding.is_in_floor(offset) { floor_outlet_on(finding.stretch().surface) } else { "outlet" }
 }
 
 // Names one of the stretch's outlets, as in "floor outlet 2".
@@ -47,10 +47,10 @@ pub fn outlet_name(finding: Finding, number: Int) -> Text {
 
 pub fn title_of(review: Review, outlet: Outlet) -> Text {
   finding = review.finding_at(outlet.place) else return "Outlet {outlet.number}"
-  capitalized("{noun_at(finding, finding.stretch.offset_of(outlet.place))} {outlet.number}")
+  capitalized("{noun_at(finding, finding.stretch().offset_of(outlet.place))} {outlet.number}")
 }
 
 pub fn whereabouts(review: Review, place: Int) -> Text {
   finding = review.finding_at(place) else return "on no stretch"
-  "on {name_of(finding)}, {in_words(finding.stretch.offset_of(place))} from {finding.starts_at}"
+  "on {name_of(finding)}, {in_words(finding.stretch().offset_of(place))} from {finding.starts_at}"
 }

@@ -7,11 +7,12 @@ import ./barring { every_strip_is_solvable }
 import ./cost { floor_outlets_on }
 import ./cover { keeps_to }
 import ./finding { Finding, are_offsets_of, are_on_ruler, inspect }
-import ./mounting { is_mount }
 import ./naming { letter_for }
 import ./spacing { is_served }
 import ./stretch { Stretch }
 import ./worksheet { Worksheet }
+
+part theorems
 
 pub data Review {
   stretches: List<Stretch>,
@@ -27,9 +28,8 @@ pub fn Review.new(sheet: Worksheet) -> Review {
     is_served(stretch, sheet.exercise.rules, sheet.places())
   }
 
+  // The model passes the same check, can be copied, and can't be bettered on any stretch.
   claim is_model(result.model, sheet.strips, sheet.exercise.rules)
-  claim every stretch in result.stretches { is_served(stretch, sheet.exercise.rules, result.model) }
-  claim every place in result.model { is_mount(sheet.strips, place) }
   claim every strip in sheet.strips { is_well_placed_on(strip, sheet.exercise.rules, result.model) }
 
   // An apprentice is never told that they've passed with fewer outlets than the model answer has.
@@ -39,11 +39,11 @@ pub fn Review.new(sheet: Worksheet) -> Review {
   // Each stretch has a finding, which shows the apprentice's outlets and the proved model's.
   claim result.findings.size == result.stretches.size
   claim every index, finding in result.findings {
-    finding.stretch == result.stretches[index]
-      and finding.strip() == sheet.strips[index]
+    finding.stretch() == result.stretches[index]
+      and finding.strip == sheet.strips[index]
       and finding.judges(sheet.exercise.rules, sheet.places())
-      and are_on_ruler(finding.outlets, finding.stretch, sheet.outlets)
-      and are_offsets_of(finding.model, finding.stretch, result.model)
+      and are_on_ruler(finding.outlets, finding.stretch(), sheet.outlets)
+      and are_offsets_of(finding.model, finding.stretch(), result.model)
       and finding.counts_floor_outlets(sheet.places(), result.model)
   }
 
@@ -104,7 +104,7 @@ pub fn Review.new(sheet: Worksheet) -> Review {
 pub fn Review.inches_too_far(self) -> Int { @findings.sum(finding => finding.inches_too_far()) }
 
 pub fn Review.takes_floor_outlets(self) -> Bool {
-  @findings.any(finding => finding.runs.any(run => run.takes_floor))
+  @findings.any(finding => finding.strip.runs.any(run => run.takes_floor))
 }
 
 pub fn Review.floor_outlets(self) -> Int { @findings.sum(finding => finding.floor_outlets) }
@@ -118,9 +118,9 @@ pub fn Review.is_perfect(self) -> Bool {
 }
 
 pub fn Review.finding_at(self, place: Int) -> Finding? {
-  @findings.first_where(finding => finding.stretch.has(place))
+  @findings.first_where(finding => finding.stretch().has(place))
 }
 
 pub fn Review.is_in_floor(self, place: Int) -> Bool {
-  @findings.any(it => it.stretch.has(place) and it.is_in_floor(it.stretch.offset_of(place)))
+  @findings.any(it => it.stretch().has(place) and it.is_in_floor(it.stretch().offset_of(place)))
 }

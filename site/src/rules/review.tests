@@ -21,7 +21,7 @@ test "a stretch that only starts at a corner doesn't go around it" {
 
 fn marking(room: Room) -> List<Text> {
   Review(sheet_with(room, [])).findings.map(
-    it => "{name_of(it)}, {in_words(it.stretch.length)} from {it.starts_at}, takes {it.model.size}"
+    it => "{name_of(it)}, {in_words(it.stretch().length)} from {it.starts_at}, takes {it.model.size}"
   )
 }
 

@@ -279,7 +279,7 @@ test "extra points along a straight wall change neither the stretches nor the fe
   rules = odd_rules(seed)
   [before, after] = [room, redrawn].map(
     it => Review(sheet_with(it, [], rules: rules)).findings
-      .map(on => (on.stretch.length, on.model.size))
+      .map(on => (on.stretch().length, on.model.size))
   ) else panic("there are two")
   expect after.sorted() == before.sorted()
 }

@@ -1,10 +1,9 @@
 // What's proved of the page as a whole, for any worksheet. None of this runs.
+part of review
+
 import ./answer { fewest_by_length }
 import ./barring { is_barred, nothing_to_bar }
-import ./finding { Finding }
 import ./mounting { nearest_mount, nearest_mount_along }
-import ./review { Review }
-import ./worksheet { Worksheet }
 
 // An apprentice who puts an outlet where the model has one isn't refused, and it stays just there,
 // whether it's put on the plan or on a ruler.
@@ -90,7 +89,8 @@ pub proof fn only_floor_outlets_are_at_glass_or_a_heater(sheet: Worksheet, place
     }
   }
 
-  no_outlet_is_barred(sheet, place)
+  // No outlet is off the room's edge, and leaving those places out saves the prover a long search.
+  if 0 <= place < room.outline.lap() { no_outlet_is_barred(sheet, place) }
 }
 
 // An earlier release had no clearance, glass or heaters. Its exercises allow an outlet on any wall
@@ -107,7 +107,7 @@ pub proof fn earlier_exercises_are_as_they_were(sheet: Worksheet) {
 
   claim if Review(sheet) returns review {
     every finding in review.findings {
-      finding.model.size == fewest_by_length(finding.stretch, rules)
+      finding.model.size == fewest_by_length(finding.stretch(), rules)
     }
   }
 

@@ -32,13 +32,13 @@ pub fn toggle_comparing() {
 // allowed. If that's another's place, it goes as far from them all as it can.
 pub fn add_to(finding: Finding) {
   longest = measures(finding).max_by(measure => measure.length) else return
-  halfway = (longest.offset + longest.length / 2) % finding.stretch.length
+  halfway = (longest.offset + longest.length / 2) % finding.stretch().length
   var mount =
-    nearest_mount_along(finding.strip(), halfway) else return say_all_barred(name_of(finding))
+    nearest_mount_along(finding.strip, halfway) else return say_all_barred(name_of(finding))
   var next = copy desk.sheet
   if next.outlet_at(mount) is not none {
     mount =
-      loneliest_mount(finding.strip(), next.places()) else return say_all_taken(name_of(finding))
+      loneliest_mount(finding.strip, next.places()) else return say_all_taken(name_of(finding))
   }
 
   choose(next.add_outlet(mount))
@@ -54,8 +54,8 @@ pub fn press_wall(event: PointerEvent, pressed: Int) {
 }
 
 pub fn press_ruler(event: PointerEvent, finding: Finding, offset: Int) {
-  if in_the_way(finding.stretch.place_at(offset)) is some(kind) { return refuse(kind) }
-  mount = nearest_mount_along(finding.strip(), offset) else return say_all_barred(name_of(finding))
+  if in_the_way(finding.stretch().place_at(offset)) is some(kind) { return refuse(kind) }
+  mount = nearest_mount_along(finding.strip, offset) else return say_all_barred(name_of(finding))
   place_and_grab(event, mount)
 }
 

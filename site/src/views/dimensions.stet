@@ -15,7 +15,7 @@ import ./blueprint { AtLabel, LabelBox, Marker }
 // The lines that follow a stretch around its corners, from one outlet to the next.
 pub view DimensionLines(finding: Finding, lanes: Lanes, unit: F64) {
   for index, measure in measures(finding) key index {
-    start = finding.stretch.place_at(measure.offset)
+    start = finding.stretch().place_at(measure.offset)
     <g class="dimension" class.too-long={measure.is_too_long(finding)}>
       for at, line in lanes.lines(start, measure.length) key at {
         <polyline points={svg_points(line)}/>
@@ -69,7 +69,7 @@ view EndMark(label: Label, unit: F64) {
 
 // A tape measure from a place on the wall to its nearest outlet.
 pub view Tape(finding: Finding, place: Int, walls: [Wall], scale: Scale) {
-  live way = way_to_outlet(finding, finding.stretch.offset_of(place))
+  live way = way_to_outlet(finding, finding.stretch().offset_of(place))
   live reading = tape_reading(finding, @way)
   live width = Style.figure.text_width(@reading) + 12.0
   live spot = spot_at(walls, place)
@@ -80,7 +80,7 @@ pub view Tape(finding: Finding, place: Int, walls: [Wall], scale: Scale) {
     if @way is some(way) {
       points = path_along(
         walls,
-        finding.stretch.place_at(way.offset),
+        finding.stretch().place_at(way.offset),
         way.length,
         inset: -wall_thickness / 2.0,
       )

@@ -36,13 +36,14 @@ test "in any room, what tells two ends apart is drawn by that end, on the plan a
   for finding in Review(sheet).findings {
     expect finding.starts_at != finding.ends_at
     names = [finding.starts_at, finding.ends_at].map(name => name.split(' ').list())
-    if finding.stretch.is_loop() or names[0][1] != names[1][1] { continue }
+    if finding.stretch().is_loop() or names[0][1] != names[1][1] { continue }
     marks = names.map(words => Text(words[words.size - 1]))
     expect tab.texts(css("[data-letter={finding.letter}] .ruler .end-mark")) == marks
     all_marks.extend(marks)
 
     // Going along its wall, each mark is within 15 inches of its end, and the two aren't swapped.
-    parts = legs(sheet.exercise.room.outline.walls(), finding.stretch.start, finding.stretch.length)
+    parts =
+      legs(sheet.exercise.room.outline.walls(), finding.stretch().start, finding.stretch().length)
     (first, last) = (parts[0], parts[parts.size - 1])
     along = [(marks[0], first.wall), (marks[1], last.wall)].map(
       ((mark, wall)) => mark_on_plan(tab, mark).minus(Vector.to(wall.from)).dot(heading(wall))

@@ -103,14 +103,14 @@ test "in any narrow room, each label is by the face that it's about, and hides n
         expect findings.any(on => measures(on).any(it => {
           in_marks(it.length) == text
             and it.is_too_long(on) == is_red
-            and is_by(box, legs(walls, on.stretch.place_at(it.offset), it.length), walls)
+            and is_by(box, legs(walls, on.stretch().place_at(it.offset), it.length), walls)
         }))
       }
     }
 
     letters = labeled_boxes(tab, ":is(.stretch-letter, .end-mark) text")
     for finding in findings {
-      parts = legs(walls, finding.stretch.start, finding.stretch.length)
+      parts = legs(walls, finding.stretch().start, finding.stretch().length)
       own = letters.filter(((text, _)) => text.starts_with(finding.letter))
       expect own.size >= if finding.marks is none { 1 } else { 2 }
       for (text, box) in own {

@@ -88,7 +88,7 @@ fn move(event: PointerEvent) {
 // Gaps are wider as well as red, for someone who can't tell red from green.
 view Coverage(finding: Finding) {
   <Band
-    run={finding.stretch}
+    run={finding.stretch()}
     depth={6.0}
     class={if finding.is_exempt { "band exempt" } else { "band served" }}
   />
@@ -113,7 +113,7 @@ view Band(run: Stretch, depth: F64, ...polyline) {
 // These are drawn in the wall, where they hide none of the red, and leave some of any glass
 // showing.
 view BarredRuns(finding: Finding) {
-  live start = F64(finding.stretch.start)
+  live start = F64(finding.stretch().start)
 
   for index, shade in shades(finding) key index {
     points = svg_points(path_between(desk.walls, @start + shade.from, @start + shade.to, -1.4))

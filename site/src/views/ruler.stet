@@ -11,7 +11,7 @@ import ../state/practice
 
 // `share` is how much of the available width the ruler takes, from 0 to 1.
 pub view Ruler(finding: Finding, share: F64) {
-  live stretch = finding.stretch
+  live stretch = finding.stretch()
 
   <div
     class="ruler"
@@ -49,7 +49,7 @@ pub view Ruler(finding: Finding, share: F64) {
 }
 
 view Bar(finding: Finding) {
-  live stretch = finding.stretch
+  live stretch = finding.stretch()
 
   <div class="bar" class.exempt={finding.is_exempt}>
     for gap in finding.gaps key gap.start {
@@ -67,13 +67,13 @@ view Bar(finding: Finding) {
 
 // Glass and heaters go over the bar and the runs go under it, so they hide none of the red.
 view Obstacles(finding: Finding) {
-  live inch = percent(1, finding.stretch)
+  live inch = percent(1, finding.stretch())
 
   for barrier in finding.barriers {
     <div
       class="barrier barrier-{barrier.kind.name}"
-      style.left="{percent(barrier.offset, finding.stretch)}%"
-      style.width="{percent(barrier.length, finding.stretch)}%"
+      style.left="{percent(barrier.offset, finding.stretch())}%"
+      style.width="{percent(barrier.length, finding.stretch())}%"
     ></div>
   }
   for index, shade in shades(finding) key index {
@@ -86,7 +86,7 @@ view Obstacles(finding: Finding) {
 }
 
 view Figures(finding: Finding) {
-  live stretch = finding.stretch
+  live stretch = finding.stretch()
 
   for index, measure in measures(finding) key index {
     for piece in pieces(@stretch, measure.offset, measure.length) {
@@ -108,7 +108,7 @@ view ModelLane(finding: Finding) {
       <div
         class="model-peg"
         class.in-floor={finding.is_in_floor(offset)}
-        style.left="{percent(offset, finding.stretch)}%"
+        style.left="{percent(offset, finding.stretch())}%"
       ></div>
     }
   </div>
@@ -121,11 +121,11 @@ fn offset_under(event: PointerEvent, stretch: Stretch) -> Int {
 }
 
 fn mount_under(event: PointerEvent, finding: Finding) -> Int? {
-  nearest_mount_along(finding.strip(), offset_under(event, finding.stretch))
+  nearest_mount_along(finding.strip, offset_under(event, finding.stretch()))
 }
 
 fn press(event: PointerEvent, finding: Finding) {
   if desk.can_begin_drag(event) {
-    practice.press_ruler(event, finding, offset_under(event, finding.stretch))
+    practice.press_ruler(event, finding, offset_under(event, finding.stretch()))
   }
 }

@@ -33,7 +33,7 @@ pub view Unrolled() {
 
 // The plan uses the same colors.
 view Legend() {
-  live runs = desk.review.findings.flat_map(finding => finding.runs)
+  live runs = desk.review.findings.flat_map(finding => finding.strip.runs)
   live barriers = desk.review.findings.flat_map(finding => finding.barriers)
 
   <ul class="legend">
@@ -103,13 +103,13 @@ view Verdict(finding: Finding) {
 }
 
 fn extent(finding: Finding) -> Text {
-  length = in_words(finding.stretch.length)
-  if finding.stretch.is_loop() { return "{length} around the whole room, so its ends join" }
+  length = in_words(finding.stretch().length)
+  if finding.stretch().is_loop() { return "{length} around the whole room, so its ends join" }
   "{length} from {finding.starts_at} to {finding.ends_at}"
 }
 
 // Rulers of one surface share a scale, except that a very short one is enlarged to be usable.
-fn share_of_width(finding: Finding) -> F64 { max(true_share(finding.stretch), least_share) }
+fn share_of_width(finding: Finding) -> F64 { max(true_share(finding.stretch()), least_share) }
 
 fn true_share(stretch: Stretch) -> F64 {
   F64(stretch.length) / F64(longest_of(stretch.surface) else stretch.length)

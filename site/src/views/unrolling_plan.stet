@@ -23,7 +23,7 @@ pub view UnrollingPlan(frame: Frame, labels: [Label], progress: F64) {
     </g>
     for index, finding in desk.review.findings {
       row = row_start(frame, index, desk.review.findings.size)
-      ribbon = Ribbon(desk.walls, finding.stretch, row, @scale, @eased)
+      ribbon = Ribbon(desk.walls, finding.stretch(), row, @scale, @eased)
       <PeeledStretch finding={finding} ribbon={ribbon} unit={frame.unit()} progress={@eased}/>
     }
   </Blueprint>
@@ -35,7 +35,7 @@ fn row_start(frame: Frame, index: Int, count: Int) -> Vector {
 }
 
 view PeeledStretch(finding: Finding, ribbon: Ribbon, unit: F64, progress: F64) {
-  live stretch = finding.stretch
+  live stretch = finding.stretch()
 
   <g class="ribbon">
     <polyline
