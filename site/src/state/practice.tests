@@ -90,3 +90,27 @@ test "a click adds nothing in a room that has no allowed place, and says why" {
   expect notices(tab) == ["Outlets are barred all along these walls."]
   expect tab.count(css(".outlet")) == 0 and saved_sheet(tab).places() == []
 }
+
+// Wall A starts at 32. Its allowed places are 3 to 10 and 118 to 125 inches along it.
+test "beside a long heater, + fills each allowed place once, and then says that there's none" {
+  set_time_limit(120s)
+  tab = open_tab("/")
+  load(tab, sheet_with(heater_room(offset: 45, width: 102), [], rules: starting_rules))
+  for _ in 0..16 { tab.click("Add an outlet to Wall A") }
+  offsets = saved_sheet(tab).places().map(place => place - 32)
+  expect offsets[..2] == [118, 10] and offsets[2] is 3 | 125
+  expect offsets.sorted() == List.filled_by(8, at => 3 + at) + List.filled_by(8, at => 118 + at)
+  expect notices(tab) == []
+  tab.click("Add an outlet to Wall A")
+  expect notices(tab) == ["Every allowed place on Wall A already has an outlet."]
+  expect saved_sheet(tab).outlets.size == 16
+}
+
+test "an outlet may still be slid onto another, and the pair is there after a reload" {
+  tab = open_page()
+  click_plan(tab, 300, 72)
+  click_plan(tab, 312, 72)
+  tab.press("shift+left")
+  tab.reload()
+  expect saved_sheet(tab).places() == [204, 204] and tab.texts(css(".peg")) == ["1", "2"]
+}

@@ -86,20 +86,6 @@ test "a drawing lasts until it's finished or canceled, however else it's left" {
     == if way_out is "Cancel" | "Close the room" { some("") } else { drawn }
 }
 
-test "a double click on Draw a room only opens the sheet" {
-  tab = open_page()
-  tab.click("Set up")
-  tab.double_click("Draw a room")
-  expect tab.is_visible("Click where the first corner goes. Each square is a foot.")
-  expect tab.count(css(".first-corner")) == 0
-
-  // A later click in the very same place is meant.
-  wait(1s)
-  tab.pointer_down()
-  tab.pointer_up()
-  expect tab.count(css(".first-corner")) == 1
-}
-
 test "whatever opens the sheet draws nothing on it, and the next press does" {
   set_time_limit(120s)
   tab = open_touch_page()
