@@ -12,7 +12,7 @@ import ../rules/sample { sample_room }
 import ../rules/saved_work { SavedWork, read_saved_work }
 import ../rules/spacing { starting_rules }
 import ../rules/worksheet { Exercise, Worksheet }
-import ./double_click { is_second_half }
+import ./double_click
 import ./notices
 
 pub type Grip = outlet(number: Int) | room(handle: Handle, from: Vector)
@@ -145,7 +145,7 @@ fn forget_history() {
 
 // Only the main button starts a drag, and a second finger doesn't take over from the first.
 pub fn can_begin_drag(event: PointerEvent) -> Bool {
-  event.button == 0 and not @is_dragging and not is_second_half(event)
+  event.button == 0 and not @is_dragging and not double_click.began_on_button(event)
 }
 
 pub fn begin_drag(event: PointerEvent, grip: Grip, draft: Worksheet) {

@@ -30,7 +30,8 @@ pub fn toggle_comparing() {
 
 // Adds an outlet halfway along the longest part of a stretch that has none, or as near as is
 // allowed. If that's another's place, it goes as far from them all as it can.
-pub fn add_to(finding: Finding) {
+pub fn press_plus(event: PointerEvent, finding: Finding) {
+  if double_click.began_on_plus(event) { return }
   longest = measures(finding).max_by(measure => measure.length) else return
   halfway = (longest.offset + longest.length / 2) % finding.stretch().length
   var mount =
@@ -80,9 +81,8 @@ fn say_all_taken(name: Str) {
 fn place_and_grab(event: PointerEvent, mount: Int) {
   var next = copy desk.sheet
   if next.outlet_at(mount) is some(other) { return grab(event, other.number) }
-  if @chosen is not none and double_click.follows_addition(event) { return }
+  if not double_click.use_up_addition(event) { return }
   number = next.add_outlet(mount)
-  double_click.note_addition()
   choose(number)
   desk.begin_drag(event, :outlet(number), next)
 }

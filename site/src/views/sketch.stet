@@ -5,7 +5,7 @@ import ../drawing/frame { whole_sheet }
 import ../drawing/vector { Vector, arrow_direction, svg_points, whole }
 import ../rules/length { in_marks }
 import ../rules/outline { Corner, Outline, flaw_in_path, length_between, sheet_height, sheet_width }
-import ../state/double_click { is_second_half }
+import ../state/double_click
 import ./blueprint { Blueprint, Marker }
 
 const unit = whole_sheet.unit()
@@ -66,7 +66,7 @@ pub view Sketch(on.finish: Outline, on.close) {
       on.pointermove={@pen = snapped(whole_sheet.point_under(event))}
       on.pointerup={
         @pen = snapped(whole_sheet.point_under(event))
-        if event.button == 0 and not is_second_half(event) { place_corner() }
+        if event.button == 0 and not double_click.began_on_button(event) { place_corner() }
       }
       on.keydown={press(event)}
     >

@@ -61,12 +61,11 @@ view StretchRow(finding: Finding) {
       <h3>{name_of(finding)}</h3>
       <p class="extent">{extent(finding)}</p>
       <Verdict finding={finding}/>
-      // A double click adds one outlet, but each tap counts.
       <button
         class="ghost icon small"
         aria-label="Add an outlet to {name_of(finding)}"
         data-tip="Add an outlet"
-        on.click={if event.click_count != 2 or event.touch { practice.add_to(finding) }}
+        on.click={practice.press_plus(event, finding)}
       >
         <Icon name={icons.plus}/>
       </button>
