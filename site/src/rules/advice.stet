@@ -136,7 +136,7 @@ fn changes(finding: Finding) -> List<Change> {
   var found = List<Change>()
   for outlet in finding.outlets {
     if goals.get(outlet.number) is some(goal) {
-      inches = shortest_slide(finding, outlet.offset, goal)
+      inches = finding.stretch().shortest_way(outlet.offset, goal)
       if inches != 0 { found.push(:slide(outlet.number, inches)) }
     } else {
       found.push(:remove(outlet.number))
@@ -155,7 +155,7 @@ fn changes(finding: Finding) -> List<Change> {
 // are made first, so an outlet that's right, or nearly so, keeps its place.
 fn pair_with_model(finding: Finding) -> Map<Int, Int> {
   var pairs = finding.outlets.flat_map(outlet => finding.model.map(goal => (outlet, goal)))
-  pairs.sort_by(((outlet, goal)) => shortest_slide(finding, outlet.offset, goal).abs())
+  pairs.sort_by(((outlet, goal)) => finding.stretch().shortest_way(outlet.offset, goal).abs())
   var goals = Map<Int, Int>(), filled = Set<Int>()
   for (outlet, goal) in pairs {
     if goals.has(outlet.number) or filled.has(goal) { continue }
@@ -164,14 +164,6 @@ fn pair_with_model(finding: Finding) -> Map<Int, Int> {
   }
 
   goals
-}
-
-// The result is negative if the way is counterclockwise.
-fn shortest_slide(finding: Finding, from: Int, to: Int) -> Int {
-  if not finding.stretch().is_loop() { return to - from }
-  lap = finding.stretch().length
-  ahead = (to - from).floor_mod(lap)
-  if 2 * ahead <= lap { ahead } else { ahead - lap }
 }
 
 fn directions(finding: Finding) -> Text {

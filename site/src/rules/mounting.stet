@@ -78,11 +78,9 @@ pub fn loneliest_mount(strip: Strip, outlets: [Int]) -> Int? {
 }
 
 fn way_to_nearest(stretch: Stretch, place: Int, outlets: [Int]) -> Int {
-  ways = outlets.filter(outlet => stretch.has(outlet)).map(outlet => {
-    direct = (stretch.offset_of(outlet) - stretch.offset_of(place)).abs()
-    if stretch.is_loop() { min(direct, stretch.length - direct) } else { direct }
-  })
-
+  ways = outlets
+    .filter(outlet => stretch.has(outlet))
+    .map(outlet => stretch.shortest_way(stretch.offset_of(place), stretch.offset_of(outlet)).abs())
   ways.min() else stretch.length
 }
 

@@ -49,6 +49,8 @@ pub fn Wall.makes_nook_with(self, next: Wall) -> Bool {
   cross(@from, @to, next.to) > 0 and dot(@to, @from, next.to) >= 0
 }
 
+pub type Direction = clockwise | counterclockwise
+
 pub type Outline { pub readonly corners: List<Corner> } where flaw_in(corners) is none
 pub Outline is Json
 
@@ -167,48 +169,40 @@ pub fn Outline.turns(self) -> List<Int> {
   places
 }
 
-// How far the wall runs straight up to a mark, counting no more than `most` inches.
-pub fn Outline.straight_before(self, mark: Int, most: Int) -> Int {
+// How far the wall goes straight from a mark, counting no more than `most` inches.
+pub fn Outline.straight_from(self, mark: Int, direction: Direction, most: Int) -> Int {
   proved require 0 <= mark <= @lap() and 0 <= most
   claim 0 <= result <= @lap()
-  claim every inch in 0..@lap() {
-    @goes_straight_to(mark, inch, most) == (@way(inch + 1, mark) < result)
+  claim if direction == :clockwise {
+    every inch in 0..@lap() {
+      @goes_straight_from(mark, inch, most) == (@way(mark, inch) < result)
+    }
+  }
+
+  claim if direction == :counterclockwise {
+    every inch in 0..@lap() {
+      @goes_straight_to(mark, inch, most) == (@way(inch + 1, mark) < result)
+    }
   }
 
   (turns, lap) = (@turns(), @perimeter())
   var run = min(most, lap)
   for at, turn in turns {
     invariant 0 <= run <= min(most, lap)
-    invariant run == min(most, lap) or any it in turns { 0 < @way(it, mark) == run }
-    invariant every it in turns[..at] { not (0 < @way(it, mark) < run) }
+    invariant run == min(most, lap)
+      or any it in turns { 0 < @way_going(direction, mark, it) == run }
+    invariant every it in turns[..at] { not (0 < @way_going(direction, mark, it) < run) }
 
-    way = if turn <= mark { mark - turn } else { mark + lap - turn }
+    ahead = if direction == :clockwise { turn - mark } else { mark - turn }
+    way = if ahead < 0 { ahead + lap } else { ahead }
     if 0 < way < run { run = way }
   }
 
   run
 }
 
-// How far the wall goes straight on from a mark, counting no more than `most` inches.
-pub fn Outline.straight_after(self, mark: Int, most: Int) -> Int {
-  proved require 0 <= mark <= @lap() and 0 <= most
-  claim 0 <= result <= @lap()
-  claim every inch in 0..@lap() {
-    @goes_straight_from(mark, inch, most) == (@way(mark, inch) < result)
-  }
-
-  (turns, lap) = (@turns(), @perimeter())
-  var run = min(most, lap)
-  for at, turn in turns {
-    invariant 0 <= run <= min(most, lap)
-    invariant run == min(most, lap) or any it in turns { 0 < @way(mark, it) == run }
-    invariant every it in turns[..at] { not (0 < @way(mark, it) < run) }
-
-    way = if mark <= turn { turn - mark } else { turn + lap - mark }
-    if 0 < way < run { run = way }
-  }
-
-  run
+spec fn Outline.way_going(self, direction: Direction, from: Int, to: Int) -> Int {
+  if direction == :clockwise { @way(from, to) } else { @way(to, from) }
 }
 
 // A slanted wall is measured to the nearest inch.

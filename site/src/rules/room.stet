@@ -95,13 +95,13 @@ fn Room.corner_footprints(self, fixture: Fixture, walls: [Wall]) -> List<Footpri
   var found = List<Footprint>()
   if fixture.offset < clear_of_corner and before.makes_nook_with(wall) {
     found.push(Footprint { kind, start: wall.start, end: wall.start + fixture.offset })
-    start = wall.start - @outline.straight_before(wall.start, kind.depth)
+    start = wall.start - @outline.straight_from(wall.start, :counterclockwise, kind.depth)
     found.extend(wrapped(kind, start, wall.start, @outline.perimeter()))
   }
 
   if wall.length - fixture.end() < clear_of_corner and wall.makes_nook_with(after) {
     found.push(Footprint { kind, start: wall.start + fixture.end(), end: wall.end() })
-    end = after.start + @outline.straight_after(after.start, kind.depth)
+    end = after.start + @outline.straight_from(after.start, :clockwise, kind.depth)
     found.extend(wrapped(kind, after.start, end, @outline.perimeter()))
   }
 
@@ -192,7 +192,9 @@ pub fn Room.can_hold(self, place: Int) -> Bool {
   @is_unoccupied(place) and @break_at(place) is none
 }
 
-// No break stands here, though one in a corner may still take this place from the side.
+// No break stands here, though one in a corner may still take this place from the side. This is for
+// reading old saves, which may have an outlet there. `can_hold` would refuse the whole save, where
+// this lets it open without that outlet.
 pub fn Room.is_unoccupied(self, place: Int) -> Bool {
   claim result
     == (0 <= place < @outline.lap() and every it in @fixtures {

@@ -23,6 +23,14 @@ pub fn Stretch.has(self, place: Int) -> Bool {
   0 <= place < @perimeter and @offset_of(place) < @length
 }
 
+// How far it is clockwise from one offset to another, or a negative number if the way is
+// counterclockwise. On a loop it takes the shorter way, and goes clockwise at a tie.
+pub fn Stretch.shortest_way(self, from: Int, to: Int) -> Int {
+  if not @is_loop() { return to - from }
+  ahead = (to - from).floor_mod(@length)
+  if 2 * ahead <= @length { ahead } else { ahead - @length }
+}
+
 pub fn inch_before(place: Int, perimeter: Int) -> Int {
   if place == 0 { perimeter - 1 } else { place - 1 }
 }

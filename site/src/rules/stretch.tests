@@ -27,3 +27,11 @@ test "an unbroken edge is one loop, and one that's all breaks has no stretches" 
   expect unrolled("...").is_empty()
   expect unrolled("").is_empty()
 }
+
+test "only a loop has a shorter way around, and at a tie that's clockwise" {
+  ring = Stretch { surface: :wall, start: 0, length: 100, perimeter: 100 }
+  trips = [(10, 30), (10, 90), (90, 10), (60, 10)]
+  expect trips.map(((from, to)) => ring.shortest_way(from, to)) == [20, -20, 20, 50]
+  wall = Stretch { ..ring, perimeter: 132 }
+  expect trips.map(((from, to)) => wall.shortest_way(from, to)) == [20, 80, -80, -50]
+}
