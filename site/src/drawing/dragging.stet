@@ -37,7 +37,7 @@ fn slide_fixture(room: Room, index: Int, from: Vector, to: Vector) -> Room {
   nearest = nearest_spot(walls.filter(wall => wall.length >= fixture.width), to)
 
   // Near a corner, another wall may be closer from the start. So it has to be pulled off its own.
-  is_pulled_off = own.point().distance_to(to) > held.point().distance_to(from) + 12.0
+  is_pulled_off = own.distance_to(to) > held.distance_to(from) + 12.0
   spot = if is_pulled_off { nearest } else { own }
   offset =
     (fixture.offset + whole(spot.offset - held.offset)).clamp(0, spot.wall.length - fixture.width)

@@ -3,7 +3,14 @@ import ./trace { Spot, heading, inward, nearest_spot }
 import ./vector { Vector }
 
 // Anywhere on a countertop is close enough to mean the wall behind it.
-pub const near_wall = 26.0
+const near_wall = 26.0
+
+// The spot that a pointer means, if it's near enough to any of these walls.
+pub fn spot_near(walls: [Wall], pointer: Vector) -> Spot? {
+  if walls.is_empty() { return none }
+  spot = nearest_spot(walls, pointer)
+  if spot.distance_to(pointer) <= near_wall { spot } else { none }
+}
 
 // The wall that an outlet was picked up from, and where the pointer was.
 pub data Hold { wall: Wall, from: Vector }
@@ -13,12 +20,10 @@ pub data Hold { wall: Wall, from: Vector }
 pub fn Hold.spot_under(self, pointer: Vector, walls: [Wall]) -> Spot {
   nearest = nearest_spot(walls, @aim(pointer))
 
-  // The room may have changed since the hold was taken.
-  pieces = walls.filter(wall => @is_in_line(wall))
-  if pieces.is_empty() { return nearest }
-  own = nearest_spot(pieces, pointer)
-  is_near = @depth_of(pointer) >= 0.0 and own.point().distance_to(pointer) <= near_wall
-  if is_near and heading(nearest.wall).dot(heading(@wall)) < -0.9 { own } else { nearest }
+  // There may be no wall in line, if the room has changed since the hold was taken.
+  own = spot_near(walls.filter(wall => @is_in_line(wall)), pointer) else return nearest
+  is_in_front = @depth_of(pointer) >= 0.0
+  if is_in_front and heading(nearest.wall).dot(heading(@wall)) < -0.9 { own } else { nearest }
 }
 
 // An outlet's face stands out in the room, where another wall may be nearer than its own. So the

@@ -26,11 +26,11 @@ pub fn stands_by(spot: Spot, inset: F64, half_depth: F64, walls: [Wall]) -> Bool
   (point, across) = (spot.point(inset: inset), across_from(spot.wall, walls))
   space = if inset < 0.0 { space_behind(spot, across) } else { space_before(spot, across) }
   inset.abs() + half_depth <= space
-    and nearest_on(spot.wall, point).point().distance_to(point) < distance_to(walls, point) + 0.01
+    and nearest_on(spot.wall, point).distance_to(point) < distance_to(walls, point) + 0.01
 }
 
 pub fn distance_to(walls: [Wall], point: Vector) -> F64 {
-  nearest_spot(walls, point).point().distance_to(point)
+  nearest_spot(walls, point).distance_to(point)
 }
 
 // A line from the point to the right crosses the walls an odd number of times.

@@ -28,6 +28,10 @@ pub fn Spot.point(self, inset: F64 = 0.0) -> Vector {
   from.plus(along).plus(inward(@wall).times(inset))
 }
 
+// How far a point on the sheet is from the spot. For a wall's nearest spot, that's how far it is
+// from the wall.
+pub fn Spot.distance_to(self, point: Vector) -> F64 { @point().distance_to(point) }
+
 pub fn Spot.place(self) -> Int { @wall.start + whole(@offset) }
 
 pub fn spot_at(walls: [Wall], place: Int) -> Spot {
@@ -42,7 +46,7 @@ pub fn nearest_on(wall: Wall, point: Vector) -> Spot {
 
 pub fn nearest_spot(walls: [Wall], point: Vector) -> Spot {
   spots = walls.map(wall => nearest_on(wall, point))
-  spots.min_by(spot => spot.point().distance_to(point)) else panic("a room has walls")
+  spots.min_by(spot => spot.distance_to(point)) else panic("a room has walls")
 }
 
 // The straight part of a run that lies along one wall.

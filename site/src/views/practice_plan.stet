@@ -1,11 +1,11 @@
 // The plan on which an apprentice places outlets.
-import ../drawing/hold { Hold, near_wall }
+import ../drawing/hold { Hold, spot_near }
 import ../drawing/scale { red_depth, wall_thickness }
 import ../drawing/seats {
   Seat, core_radius, diamond_radius, face_radius, halo_radius, has_space_for_halo,
 }
 import ../drawing/shading { shades }
-import ../drawing/trace { Spot, nearest_spot, path_along, path_between, spot_at }
+import ../drawing/trace { Spot, path_along, path_between, spot_at }
 import ../drawing/vector { svg_points }
 import ../rules/finding { Finding }
 import ../rules/mounting { nearest_mount }
@@ -58,9 +58,7 @@ pub view PracticePlan() {
 }
 
 fn wall_under(event: PointerEvent) -> Spot? {
-  point = board.backdrop.frame.point_under(event)
-  spot = nearest_spot(desk.walls, point)
-  if spot.point().distance_to(point) <= near_wall { spot } else { none }
+  spot_near(desk.walls, board.backdrop.frame.point_under(event))
 }
 
 fn press(event: PointerEvent) {
