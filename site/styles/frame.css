@@ -78,7 +78,7 @@
 .board-bar p { flex: 1 1 10rem; margin: 0; color: var(--faint-ink); }
 .board-bar button { border-color: #3a6397; background: var(--floor); color: var(--ink); }
 .board-bar button:hover { border-color: var(--faint-ink); }
-.board-bar .obstacle { color: var(--gold); font-weight: 600; }
+.board-bar .refusal { color: var(--gold); font-weight: 600; }
 .board-bar strong { color: var(--ink); }
 
 .help { width: 36rem; }

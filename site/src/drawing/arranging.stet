@@ -10,16 +10,16 @@ import ./vector { Vector }
 
 // The sizes are in a marker's pixels, and serve both to place a label and to draw its box. Those
 // with the least choice of places come first.
-pub table Style | letter_width: F64 | padding: F64 | height: F64   | is_turned: Bool {
-  name          | 6.0               | 4.0          | 15.0          | true
-  mark          | 8.0               | 6.0          | 16.0          | false
-  wall_length   | 0.0               | 52.0         | 20.0          | true
-  figure        | 7.0               | 4.0          | figure_height | true
-  raised        | 6.0               | 2.0          | 11.0          | true
-  letter        | 0.0               | 18.0         | 18.0          | false
+pub table LabelKind | letter_width: F64 | padding: F64 | height: F64   | is_turned: Bool {
+  name              | 6.0               | 4.0          | 15.0          | true
+  mark              | 8.0               | 6.0          | 16.0          | false
+  wall_length       | 0.0               | 52.0         | 20.0          | true
+  figure            | 7.0               | 4.0          | figure_height | true
+  raised            | 6.0               | 2.0          | 11.0          | true
+  letter            | 0.0               | 18.0         | 18.0          | false
 }
 
-pub data Label { style: Style, text: Text, seat: Seat, is_too_long: Bool = false }
+pub data Label { kind: LabelKind, text: Text, seat: Seat, is_too_long: Bool = false }
 
 // A label in its usual seat, and where it may slide.
 pub data Wish { label: Label, tracks: List<Track> }
@@ -29,40 +29,37 @@ pub fn Label.raised(self, scale: Scale) -> Label {
   seat = Seat { ..@seat, share: if scale.enlargement > 1.0 { 0.85 } else { 1.0 } }
   rise = 3.0 * scale.unit + seat.inches(5.0, scale)
   inset = seat.inset + if seat.inset < 0.0 { -rise } else { rise }
-  Label { ..self, style: :raised, seat: Seat { ..seat, inset } }
+  Label { ..self, kind: :raised, seat: Seat { ..seat, inset } }
 }
 
-pub fn Style.text_width(self, text: Str) -> F64 { @letter_width * F64(text.size) }
+pub fn LabelKind.text_width(self, text: Str) -> F64 { @letter_width * F64(text.size) }
 
-pub fn Label.width(self) -> F64 { @style.text_width(@text) + @style.padding }
+pub fn Label.width(self) -> F64 { @kind.text_width(@text) + @kind.padding }
 
 pub fn Label.plate(self, scale: Scale) -> Plate {
   Plate {
     center: @seat.point(),
-    along: if @style.is_turned { heading(@seat.spot.wall) } else { Vector { x: 1.0, y: 0.0 } },
+    along: if @kind.is_turned { heading(@seat.spot.wall) } else { Vector { x: 1.0, y: 0.0 } },
     length: @seat.inches(@width(), scale),
-    depth: @seat.inches(@style.height, scale),
+    depth: @seat.inches(@kind.height, scale),
   }
 }
 
 fn Label.half_depth(self, scale: Scale) -> F64 { @plate(scale).reach(inward(@seat.spot.wall)) }
 
-// A label keeps its usual seat outside the wall, if that's its own and is clear of the obstacles.
+// A label keeps its usual seat outside the wall, if that's its own and is clear of what's `drawn`.
 // The rest then find places that are clear of those labels too. A figure that finds none is left
 // out.
-pub fn arrange(wishes: [Wish], obstacles: [Plate], walls: [Wall], scale: Scale) -> List<Label> {
-  var labels: List<Label?> = wishes.map(wish => if can_stay(wish.label, obstacles, walls, scale) {
-    wish.label
-  } else {
-    none
-  })
+pub fn arrange(wishes: [Wish], drawn: [Plate], walls: [Wall], scale: Scale) -> List<Label> {
+  var labels: List<Label?> =
+    wishes.map(wish => if can_stay(wish.label, drawn, walls, scale) { wish.label } else { none })
 
-  var taken = obstacles + labels.filter_map(it => it?.plate(scale))
-  for style in Style.all {
+  var taken = drawn + labels.filter_map(it => it?.plate(scale))
+  for kind in LabelKind.all {
     for index, wish in wishes {
-      if wish.label.style != style or labels[index] is not none { continue }
+      if wish.label.kind != kind or labels[index] is not none { continue }
       seats = seats_for(wish, scale)
-      label = if style is :figure | :raised {
+      label = if kind is :figure | :raised {
         moved_figure(wish.label, seats, taken, walls, scale) else continue
       } else {
         moved(wish.label, seats, taken, walls, scale)
@@ -76,11 +73,11 @@ pub fn arrange(wishes: [Wish], obstacles: [Plate], walls: [Wall], scale: Scale) 
   labels.filter_map(it => it)
 }
 
-fn can_stay(label: Label, obstacles: [Plate], walls: [Wall], scale: Scale) -> Bool {
+fn can_stay(label: Label, drawn: [Plate], walls: [Wall], scale: Scale) -> Bool {
   plate = label.plate(scale)
   label.seat.inset < 0.0
     and stands_by(label.seat.spot, label.seat.inset, label.half_depth(scale), walls)
-    and not obstacles.any(other => other.overlaps(plate))
+    and not drawn.any(other => other.overlaps(plate))
 }
 
 // A figure keeps to its line, or stands just beyond it.
@@ -92,7 +89,7 @@ fn moved_figure(
   scale: Scale,
 ) -> Label? {
   var choices = seats.map(seat => Label { ..usual, seat }.raised(scale))
-  if usual.style == :figure {
+  if usual.kind == :figure {
     choices = seats.map(seat => Label { ..usual, seat }) + choices
   }
 
@@ -152,7 +149,7 @@ const most_seats = 24
 // The nearest to the usual seat come first.
 fn seats_for(wish: Wish, scale: Scale) -> List<Seat> {
   // A mark's middle may go all along its track, but other labels stay wholly on theirs.
-  margin = if wish.label.style == :mark { 0.0 } else { wish.label.width() * scale.marker() / 2.0 }
+  margin = if wish.label.kind == :mark { 0.0 } else { wish.label.width() * scale.marker() / 2.0 }
   usual = wish.label.seat.point()
   var seats = wish.tracks.flat_map(track => seats_on(track, margin, scale))
   seats.sort_by(seat => seat.point().distance_to(usual))

@@ -5,7 +5,7 @@ import ../rules/length { in_marks }
 import ../rules/measure { Measure, measures }
 import ../rules/outline { Wall }
 import ../rules/room { Room }
-import ./arranging { Label, Style, Wish, arrange }
+import ./arranging { Label, LabelKind, Wish, arrange }
 import ./lanes { Lanes, Track }
 import ./plate { Plate }
 import ./scale { Scale, label_inset, largest_enlargement, red_depth, wall_thickness }
@@ -49,7 +49,7 @@ pub fn setup_labels(room: Room, scale: Scale) -> List<Label> {
 
 // Finds a wall's length among the labels for Set up.
 pub fn length_label(wall: Wall, labels: [Label]) -> Label {
-  labels.first_where(it => it.style == :wall_length and it.seat.spot.wall == wall)
+  labels.first_where(it => it.kind == :wall_length and it.seat.spot.wall == wall)
     else panic("a wall's length is never left off")
 }
 
@@ -63,16 +63,16 @@ pub fn practice_labels(
   scale: Scale,
 ) -> List<Label> {
   walls = room.outline.walls()
-  var wishes = names(room, walls, scale), obstacles = solids(room, walls) + markers
+  var wishes = names(room, walls, scale), plates = solids(room, walls) + markers
   for finding in findings {
     wishes.extend(measures(finding).filter_map(measure => figure(finding, measure, lanes, scale)))
     wishes.extend(letters(finding, walls, scale))
     for leg in legs(walls, finding.stretch().start, finding.stretch().length) {
-      obstacles.push(Plate.beside(leg, 0.0, red_depth * scale.unit))
+      plates.push(Plate.beside(leg, 0.0, red_depth * scale.unit))
     }
   }
 
-  arrange(wishes, obstacles, walls, scale)
+  arrange(wishes, plates, walls, scale)
 }
 
 // A figure goes halfway along its longest leg. If it wouldn't fit between its dots, it's raised.
@@ -85,7 +85,7 @@ fn figure(finding: Finding, measure: Measure, lanes: Lanes, scale: Scale) -> Wis
     is_too_long: measure.is_too_long(finding),
   }
 
-  width = label.style.text_width(label.text) * scale.unit
+  width = label.kind.text_width(label.text) * scale.unit
   is_between_dots = lanes.dots(start, measure.length).all(
     dot => dot.distance_to(label.seat.point())
       > largest_enlargement * width / 2.0 + 4.0 * scale.unit
@@ -105,11 +105,11 @@ fn figure(finding: Finding, measure: Measure, lanes: Lanes, scale: Scale) -> Wis
 // A stretch's marks, if it has any, and its letter. An enlarged one stands farther out.
 fn letters(finding: Finding, walls: [Wall], scale: Scale) -> List<Wish> {
   (start, length, unit) = (finding.stretch().start, finding.stretch().length, scale.unit)
-  inset = label_inset(unit) - letter_gap * unit - Style.letter.height / 2.0 * scale.marker()
+  inset = label_inset(unit) - letter_gap * unit - LabelKind.letter.height / 2.0 * scale.marker()
   parts = legs(walls, start, length)
   middle = Seat { spot: label_spot(walls, start, length), inset }
   letter = Wish {
-    label: Label { style: :letter, text: finding.letter, seat: middle },
+    label: Label { kind: :letter, text: finding.letter, seat: middle },
     tracks: parts.map(leg => Track { leg, inset }),
   }
 
@@ -133,7 +133,7 @@ fn letters(finding: Finding, walls: [Wall], scale: Scale) -> List<Wish> {
 fn mark(text: Str, seat: Seat, from: F64, to: F64) -> Wish {
   wall = seat.spot.wall
   leg = Leg { wall, from: max(from, 0.0), to: min(to, F64(wall.length)) }
-  Wish { label: Label { style: :mark, text, seat }, tracks: [Track { leg, inset: seat.inset }] }
+  Wish { label: Label { kind: :mark, text, seat }, tracks: [Track { leg, inset: seat.inset }] }
 }
 
 fn names(room: Room, walls: [Wall], scale: Scale) -> List<Wish> {
@@ -141,9 +141,9 @@ fn names(room: Room, walls: [Wall], scale: Scale) -> List<Wish> {
   breaks.map(it => centered(:name, it.kind.label, back_of(it, walls), label_inset(scale.unit)))
 }
 
-fn centered(style: Style, text: Str, leg: Leg, inset: F64) -> Wish {
+fn centered(kind: LabelKind, text: Str, leg: Leg, inset: F64) -> Wish {
   spot = Spot { wall: leg.wall, offset: (leg.from + leg.to) / 2.0 }
-  Wish { label: Label { style, text, seat: Seat { spot, inset } }, tracks: [Track { leg, inset }] }
+  Wish { label: Label { kind, text, seat: Seat { spot, inset } }, tracks: [Track { leg, inset }] }
 }
 
 // The walls, and the breaks that stand out from them.

@@ -66,7 +66,7 @@ test "no label is nearer another wall, and only a figure is ever left off" (
     expect away_from(label.seat.spot.wall, point) < distance_to(room.outline.walls(), point) + 0.1
   }
 
-  expect plan.labels.count(it => it.style == :name) == room.fixtures.count(it => it.kind.is_break)
+  expect plan.labels.count(it => it.kind == :name) == room.fixtures.count(it => it.kind.is_break)
   for finding in review.findings {
     texts: List<Text> = if finding.marks is some((first, last)) {
       [first, last]
@@ -92,7 +92,7 @@ test "a figure that's shown is clear of the red, the outlets and the diamonds" (
     .flat_map(finding => finding.gaps)
     .flat_map(gap => legs(room.outline.walls(), gap.start, gap.length))
     .map(leg => Plate.beside(leg, 0.0, 11.0 * backdrop.scale.unit))
-  for label in plan.labels.filter(it => it.style is :figure | :raised) {
+  for label in plan.labels.filter(it => it.kind is :figure | :raised) {
     expect not (reds + markers).any(it => it.overlaps(label.plate(backdrop.scale)))
   }
 }
@@ -135,7 +135,7 @@ test "a room that's past the limit is still laid out, and nothing strays far fro
   backdrop = backdrop_of(room, is_phone)
   (plan, _) = attempt(room, strays, backdrop)
   labels = plan.labels + setup_labels(room, backdrop.scale)
-  expect labels.count(it => it.style == :wall_length) == room.outline.corners.size
+  expect labels.count(it => it.kind == :wall_length) == room.outline.corners.size
   for seat in plan.marker_seats() + labels.map(it => it.seat) {
     expect -100.0 < seat.point().x < 580.0 and -100.0 < seat.point().y < 460.0
   }

@@ -22,7 +22,7 @@ data Drag { grip: Grip, draft: Worksheet, pointer: Int, x: F64, y: F64, has_move
 pub type Part = outlet(number: Int) | room(Handle)
 
 // Presses of the arrow keys that have moved one thing, with no other change between them.
-data Run { part: Part, start: Worksheet }
+data Streak { part: Part, start: Worksheet }
 
 // A pointer may wobble by this many pixels during a click without moving anything.
 const wobble = 3.0
@@ -41,7 +41,7 @@ live settled = @saved.value.opened()
 
 var history = undo.History<Worksheet>.new()
 var drag: Drag? = none
-var run: Run? = none
+var streak: Streak? = none
 
 pub live sheet: Worksheet = @drag?.draft else @settled
 pub live before_drag = @settled
@@ -80,18 +80,18 @@ pub fn start_over(next: Worksheet) -> ignorable Bool {
   was_current
 }
 
-// Commits one press of an arrow key. One Undo takes back all that a held key has done in a run, or
-// all the presses for which an outlet has been gone.
+// Commits one press of an arrow key. One Undo takes back all that a held key has done in a streak,
+// or all the presses for which an outlet has been gone.
 pub fn nudge(part: Part, next: Worksheet, is_repeat: Bool) {
   if next == @settled { return cancel_drag() }
   start = before_nudges(part)
   is_still_short = start.outlets.size > max(@settled.outlets.size, next.outlets.size)
-  joins_last_step = (is_repeat or is_still_short) and @run?.part == part
-  if apply(next, joins_last_step) { @run = Run { part, start } }
+  joins_last_step = (is_repeat or is_still_short) and @streak?.part == part
+  if apply(next, joins_last_step) { @streak = Streak { part, start } }
 }
 
 pub fn before_nudges(part: Part) -> Worksheet {
-  if @run is some(run) and run.part == part { run.start } else { @settled }
+  if @streak is some(streak) and streak.part == part { streak.start } else { @settled }
 }
 
 fn apply(next: Worksheet, joins_last_step: Bool) -> Bool {
@@ -115,7 +115,7 @@ pub fn step_forward() {
 
 // A tab that was frozen may have missed another's save, and mustn't put older work in its place.
 fn save(next: Worksheet, steps: Int) -> ignorable Bool {
-  @run = none
+  @streak = none
   notices.note_change(@settled, next, steps)
   shown = copy @saved.value
   was_current = @saved.change(newest => {
@@ -138,7 +138,7 @@ fn save(next: Worksheet, steps: Int) -> ignorable Bool {
 // Undo would otherwise erase what another tab has done.
 fn forget_history() {
   cancel_drag()
-  @run = none
+  @streak = none
   @history.clear()
   notices.forget_removals()
 }

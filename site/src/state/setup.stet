@@ -16,7 +16,7 @@ data Choice { index: Int, kinds: List<Kind> }
 var choice: Choice? = none
 
 // Why the room isn't following the pointer, during a drag that's gone too far.
-pub var obstacle: Text? = none
+pub var drag_refusal: Text? = none
 
 live kinds = desk.room.fixtures.map(fixture => fixture.kind)
 pub live chosen_index: Int? = if @choice?.kinds == @kinds { @choice?.index } else { none }
@@ -90,7 +90,7 @@ fn move_by_key(handle: Handle, is_repeat: Bool, remodel: fn(Room) -> Room fails 
 }
 
 pub fn grab(event: PointerEvent, handle: Handle, from: Vector) {
-  @obstacle = none
+  @drag_refusal = none
   choose(handle.fixture_index())
   desk.begin_drag(event, :room(handle, from), desk.sheet)
 }
@@ -100,10 +100,10 @@ pub fn grab(event: PointerEvent, handle: Handle, from: Vector) {
 pub fn drag_to(event: PointerEvent, to: Vector) {
   some(:room(handle, from)) = desk.follow(event) else return
   room = dragged(desk.before_drag.exercise.room, handle, from, to) catch refusal {
-    @obstacle = "{refusal}"
+    @drag_refusal = "{refusal}"
     return
   }
 
-  @obstacle = none
+  @drag_refusal = none
   desk.preview(remodeled(desk.before_drag, room))
 }

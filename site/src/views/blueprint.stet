@@ -43,7 +43,7 @@ pub view RoomDrawing(room: Room, labels: [Label], unit: F64) {
       <Symbol kind={fixture.kind} width={F64(fixture.width)} unit={unit}/>
     </OnWall>
   }
-  for index, label in labels.filter(it => it.style == :name) key index {
+  for index, label in labels.filter(it => it.kind == :name) key index {
     <AtLabel label={label} unit={unit}>
       <text class="fixture-name" class.indoors={label.seat.inset > 0.0}>{label.text}</text>
     </AtLabel>
@@ -65,14 +65,14 @@ pub view Marker(point: Vector, unit: F64, turn: F64 = 0.0, children: view()) {
 }
 
 pub view AtLabel(label: Label, unit: F64, children: view()) {
-  live turn = if label.style.is_turned { text_degrees(label.seat.spot.wall) } else { 0.0 }
+  live turn = if label.kind.is_turned { text_degrees(label.seat.spot.wall) } else { 0.0 }
 
   <Marker point={label.seat.point()} unit={unit * label.seat.share} turn={@turn}>children()</Marker>
 }
 
 // The box behind a label's text, at just the size that was kept clear for it.
 pub view LabelBox(label: Label, rounding: F64 = 4.0) {
-  (width, height) = (label.width(), label.style.height)
+  (width, height) = (label.width(), label.kind.height)
 
   <rect x={-width / 2.0} y={-height / 2.0} width={width} height={height} rx={rounding}/>
 }

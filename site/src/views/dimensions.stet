@@ -1,5 +1,5 @@
 // The measurements that are drawn on the plan.
-import ../drawing/arranging { Label, Style }
+import ../drawing/arranging { Label, LabelKind }
 import ../drawing/lanes { Lanes }
 import ../drawing/scale { Scale, wall_thickness }
 import ../drawing/seats { narrow_reading_inset }
@@ -30,7 +30,7 @@ pub view DimensionLines(finding: Finding, lanes: Lanes, unit: F64) {
 // The dimensions' figures, and the stretches' letters and marks.
 pub view StretchLabels(labels: [Label], unit: F64) {
   for index, label in labels key index {
-    match label.style {
+    match label.kind {
       :figure | :raised => <Figure label={label} unit={unit}/>
       :letter => <Letter label={label} unit={unit}/>
       :mark => <EndMark label={label} unit={unit}/>
@@ -42,7 +42,7 @@ pub view StretchLabels(labels: [Label], unit: F64) {
 view Figure(label: Label, unit: F64) {
   <g class="dimension" class.too-long={label.is_too_long}>
     <AtLabel label={label} unit={unit}>
-      <text class.raised={label.style == :raised} class.indoors={label.seat.inset > 0.0}>
+      <text class.raised={label.kind == :raised} class.indoors={label.seat.inset > 0.0}>
         {label.text}
       </text>
     </AtLabel>
@@ -71,7 +71,7 @@ view EndMark(label: Label, unit: F64) {
 pub view Tape(finding: Finding, place: Int, walls: [Wall], scale: Scale) {
   live way = way_to_outlet(finding, finding.stretch().offset_of(place))
   live reading = tape_reading(finding, @way)
-  live width = Style.figure.text_width(@reading) + 12.0
+  live width = LabelKind.figure.text_width(@reading) + 12.0
   live spot = spot_at(walls, place)
   live usual_inset = max(84.0, @width / 2.0 + 15.0) * scale.unit
   live narrow_inset = narrow_reading_inset(@spot, @usual_inset, walls, scale)

@@ -28,7 +28,8 @@ pub view Ruler(finding: Finding, share: F64) {
       </div>
     }
     <Bar finding={finding}/>
-    <Obstacles finding={finding}/>
+    <Barriers finding={finding}/>
+    <Runs finding={finding}/>
     <Figures finding={finding}/>
     if practice.is_comparing and not finding.is_exempt { <ModelLane finding={finding}/> }
     for offset in finding.corners {
@@ -66,9 +67,7 @@ view Bar(finding: Finding) {
 }
 
 // Glass and heaters go over the bar and the runs go under it, so they hide none of the red.
-view Obstacles(finding: Finding) {
-  live inch = percent(1, finding.stretch())
-
+view Barriers(finding: Finding) {
   for barrier in finding.barriers {
     <div
       class="barrier barrier-{barrier.kind.name}"
@@ -76,6 +75,11 @@ view Obstacles(finding: Finding) {
       style.width="{percent(barrier.length, finding.stretch())}%"
     ></div>
   }
+}
+
+view Runs(finding: Finding) {
+  live inch = percent(1, finding.stretch())
+
   for index, shade in shades(finding) key index {
     <div
       class={if shade.takes_floor { "run floor-run" } else { "run barred-run" }}

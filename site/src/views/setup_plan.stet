@@ -54,8 +54,8 @@ pub view SetupPlan() {
     }
   </Blueprint>
   <div class="board-bar">
-    if desk.is_dragging and setup.obstacle is some(message) {
-      <p class="obstacle" role="alert">{message}</p>
+    if desk.is_dragging and setup.drag_refusal is some(message) {
+      <p class="refusal" role="alert">{message}</p>
     } else {
       <p><strong>"Drag a wall, a corner or a fixture"</strong>" to change the room."</p>
     }
@@ -105,7 +105,7 @@ view WallHandle(index: Int, wall: Wall, label: Label) {
       stroke-width={2.0 * wall_thickness + 2.0}
     />
     <AtLabel label={label} unit={@unit}>
-      <LabelBox label={label} rounding={label.style.height / 2.0}/>
+      <LabelBox label={label} rounding={label.kind.height / 2.0}/>
       <text class="wall-length">{label.text}</text>
     </AtLabel>
   </OutlineHandle>

@@ -73,7 +73,7 @@ pub view Sketch(on.finish: Outline, on.close) {
       <Strokes corners={@corners} pen={@pen}/>
     </Blueprint>
     <div class="board-bar">
-      <p role="status" class.obstacle={@refusal is not none}>
+      <p role="status" class.refusal={@refusal is not none}>
         {@refusal else prompt(@corners.size)}
       </p>
       <button disabled={@corners.is_empty()} on.click={take_back()}>"Take back"</button>
