@@ -4,7 +4,8 @@ import ../rules/invent { Style, invent }
 import ../rules/outline { Outline }
 import ../rules/remodel { remodeled }
 import ../rules/review { Review }
-import ../rules/rooms { corner_fridge_room, cut_box_with, odd_room, sheet_trying, sheet_with }
+import ../rules/rooms { corner_fridge_room, cut_box_with, odd_room }
+import ../rules/sheets { sheet_trying, sheet_with }
 import ./trace { Spot, spot_at }
 
 test "any drag is refused, or leaves every outlet on a stretch" (

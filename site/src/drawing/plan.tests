@@ -1,7 +1,8 @@
 // The page's tests read a few narrow rooms back from Chromium. These try many more, without it.
 import ../rules/invent
 import ../rules/room { Room }
-import ../rules/rooms { Scatter, narrow_room, odd_room, sheet_trying, sheet_with }
+import ../rules/rooms { narrow_room, odd_room }
+import ../rules/sheets { Scatter, model_of, sheet_trying }
 import ../rules/spacing { starting_rules }
 import ./labels { setup_labels }
 import ./plate { Plate }
@@ -16,7 +17,7 @@ fn backdrop_of(room: Room, is_phone: Bool) -> Backdrop {
 
 // The apprentice has copied most of the model, has some strays, and is comparing.
 fn attempt(room: Room, strays: [u16], backdrop: Backdrop) -> (Plan, Review) {
-  model = Review(sheet_with(room, [], rules: starting_rules)).model
+  model = model_of(room, starting_rules)
   places =
     model.filter(place => place % 3 != 0) + strays.map(it => Int(it) % room.outline.perimeter())
   sheet = sheet_trying(room, places, rules: starting_rules)

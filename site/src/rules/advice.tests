@@ -2,12 +2,13 @@ import random
 import ./fixture { Fixture }
 import ./review { Review }
 import ./rooms {
-  Scatter, box_with, barred_room, corner_fridge_room, glass_and_doors_room, glass_room, heater_room,
-  long_counter_room, odd_room, odd_rules, short_counter_room, sheet_trying, sheet_with,
+  box_with, barred_room, corner_fridge_room, glass_and_doors_room, glass_room, heater_room,
+  long_counter_room, odd_room, short_counter_room,
 }
 import ./sample { sample_room }
 import ./spacing { Rule, starting_rules }
 import ./room { Room }
+import ./sheets { Scatter, model_of, odd_rules, sheet_trying, sheet_with }
 
 // Wall C starts at 414, turns its corner after 78 inches and is 192 long. The model has 48 and 144.
 fn wall_c(offsets: [Int]) -> Finding {
@@ -96,7 +97,7 @@ test "in any room, the directions change only what differs from the model" (seed
     (barred_room(seed), odd_rules(seed))
   }
 
-  copied = Review(sheet_with(room, [], rules: rules)).model.filter(_ => rng.chance(0.7))
+  copied = model_of(room, rules).filter(_ => rng.chance(0.7))
   strays = List.filled_by(rng.below(6), _ => Int(rng.below(room.outline.perimeter())))
   sheet = sheet_trying(room, copied + strays, rules: rules)
   for finding in Review(sheet).findings {

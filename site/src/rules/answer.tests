@@ -2,11 +2,12 @@ import ./barring { strips_of }
 import ./fixture { Fixture }
 import ./room { Room }
 import ./rooms {
-  barred_room, box_with, fewest_by_search, floor_outlets_by_search, glass_and_doors_room,
-  glass_room, heater_room, long_counter_room, odd_rules, passes, room_with, short_counter_room,
-  sidelight_room,
+  barred_room, box_with, glass_and_doors_room, glass_room, heater_room, long_counter_room,
+  room_with, short_counter_room, sidelight_room,
 }
 import ./sample { sample_room }
+import ./searches { fewest_by_search, floor_outlets_by_search }
+import ./sheets { model_of, odd_rules, passes }
 import ./spacing { Rule, starting_rules }
 
 fn wall(start: Size, length: Size) -> Stretch {
@@ -28,20 +29,18 @@ test "with no minimum, even one inch of wall gets an outlet" {
   expect spread(wall(7, 1), Rules { wall: Rule { reach: 72, minimum: 0 } }) == [7]
 }
 
-fn model_of(room: Room, rules: Rules = starting_rules) -> List<Int> {
-  model_answer(strips_of(room, rules), rules).sorted()
-}
-
 test "a heater in the middle of a stretch costs an outlet, until it leaves a place that serves it all" {
-  expect [72, 90, 91].map(offset => model_of(heater_room(offset: offset)).size) == [6, 6, 5]
-  expect model_of(heater_room(offset: 91)).filter(place => 32 <= place < 160) == [32 + 56]
+  expect [72, 90, 91].map(offset => model_of(heater_room(offset: offset), starting_rules).size)
+    == [6, 6, 5]
+  expect model_of(heater_room(offset: 91), starting_rules).filter(place => 32 <= place < 160)
+    == [32 + 56]
 }
 
 test "the clearance costs a countertop an outlet, if its only layout is in the corners" {
-  expect model_of(long_counter_room()).size == 9
-  expect model_of(long_counter_room())
+  expect model_of(long_counter_room(), starting_rules).size == 9
+  expect model_of(long_counter_room(), starting_rules)
     .all(place => [0, 192, 672].all(it => (place - it).abs() >= 3))
-  expect model_of(long_counter_room(), rules: Rules {}).size == 8
+  expect model_of(long_counter_room(), Rules {}).size == 8
 }
 
 fn square_room(second_from: Size) -> Room {
@@ -55,29 +54,31 @@ fn square_room(second_from: Size) -> Room {
 }
 
 test "a loop's one layout with the fewest is found" {
-  expect model_of(square_room(106)) == [103, 144 + 103, 288 + 103, 432 + 103]
-  expect model_of(square_room(105)).size == 5
+  expect model_of(square_room(106), starting_rules).sorted()
+    == [103, 144 + 103, 288 + 103, 432 + 103]
+  expect model_of(square_room(105), starting_rules).size == 5
 }
 
 test "the model uses floor outlets just where they're allowed" {
-  expect model_of(glass_room(138)).size == 6
-  expect [24, 168].all(place => model_of(glass_room(138)).has(place))
-  expect model_of(glass_room(139)).size == 5
-    and model_of(glass_room(139)).any(it => 25 <= it <= 168)
-  expect model_of(sidelight_room(69)).has(132)
+  expect model_of(glass_room(138), starting_rules).size == 6
+  expect [24, 168].all(place => model_of(glass_room(138), starting_rules).has(place))
+  expect model_of(glass_room(139), starting_rules).size == 5
+    and model_of(glass_room(139), starting_rules).any(it => 25 <= it <= 168)
+  expect model_of(sidelight_room(69), starting_rules).has(132)
   beside = strips_of(sidelight_room(69), starting_rules)[0]
   expect List
       .filled_by(672, at => Int(at))
       .filter(it => beside.allows(it) and reaches(beside.stretch, 72, it, 0))
     == [132]
-  expect model_of(sidelight_room(69)).size == 5 and model_of(sidelight_room(70)).size == 5
-  expect model_of(short_counter_room(), rules: Rules { clearance: each(6, 7) }).has(76)
+  expect model_of(sidelight_room(69), starting_rules).size == 5
+    and model_of(sidelight_room(70), starting_rules).size == 5
+  expect model_of(short_counter_room(), Rules { clearance: each(6, 7) }).has(76)
 }
 
 // The model's offsets on one stretch, and those of its floor outlets.
 fn model_on(room: Room, index: Int, rules: Rules = starting_rules) -> (List<Int>, List<Int>) {
   strip = strips_of(room, rules)[index]
-  offsets = model_of(room, rules: rules)
+  offsets = model_of(room, rules)
     .filter(it => strip.stretch.has(it))
     .map(it => strip.stretch.offset_of(it))
     .sorted()
@@ -152,7 +153,8 @@ test "a floor outlet isn't used just to keep away from an end" {
 }
 
 test "the sample room's model is evenly spaced" {
-  expect model_of(sample_room()) == [30, 91, 118, 187, 298, 462, 558, 693, 819, 944, 979]
+  expect model_of(sample_room(), starting_rules).sorted()
+    == [30, 91, 118, 187, 298, 462, 558, 693, 819, 944, 979]
 }
 
 test "in any room the model passes, can be copied, and has as few as a search finds" (seed: Int) {

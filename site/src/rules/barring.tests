@@ -1,8 +1,8 @@
 import ./fixture { Fixture }
 import ./rooms {
-  barred_room, box_with, glass_room, heater_room, odd_rules, room_with, short_counter_room,
-  sidelight_room,
+  barred_room, box_with, glass_room, heater_room, room_with, short_counter_room, sidelight_room,
 }
+import ./sheets { odd_rules }
 import ./spacing { Rule, starting_rules }
 
 // Gives the first and last place of each unbroken part of a room's top wall that passes a test.

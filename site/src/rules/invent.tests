@@ -1,6 +1,6 @@
 import ./answer { model_answer }
 import ./barring { strips_of }
-import ./rooms { passes }
+import ./sheets { passes }
 import ./spacing { Rules }
 
 test "an invented room is valid, and has a way in and what its name promises" (

@@ -1,6 +1,7 @@
 import ./review { Review }
-import ./rooms { Scatter, box_with, sheet_with }
+import ./rooms { box_with }
 import ./sample { sample_room }
+import ./sheets { Scatter, sheet_with }
 
 test "a stretch is measured from its ends and between its outlets" {
   wall = Review(sheet_with(sample_room(), [300, 150])).findings[1]

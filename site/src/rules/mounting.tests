@@ -1,7 +1,8 @@
 import ./answer { model_answer }
 import ./barring { strips_of }
 import ./fixture { Fixture }
-import ./rooms { barred_room, box_with, heater_room, odd_room, odd_rules, sidelight_room }
+import ./rooms { barred_room, box_with, heater_room, odd_room, sidelight_room }
+import ./sheets { odd_rules }
 import ./spacing { Rules, starting_rules }
 import ./stretch { Stretch }
 

@@ -1,6 +1,7 @@
 import ./fixture { Fixture }
-import ./rooms { box_with, sheet_with }
+import ./rooms { box_with }
 import ./sample { sample_room }
+import ./sheets { sheet_with }
 
 test "each stretch is named for what it lies between" {
   findings = Review(sheet_with(sample_room(), [])).findings

@@ -1,5 +1,6 @@
 import ./outline { Flaw, corner_at }
-import ./rooms { box_with, glass_room, sheet_with }
+import ./rooms { box_with, glass_room }
+import ./sheets { sheet_with }
 import ./spacing { starting_rules }
 
 const door = Fixture { kind: :door, wall: 0, offset: 60, width: 36 }

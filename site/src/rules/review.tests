@@ -2,8 +2,10 @@ import ./fixture { Fixture }
 import ./length { in_words }
 import ./naming { name_of }
 import ./room { Room }
-import ./rooms { box_with, corner_fridge_room, sheet_with }
+import ./rooms { box_with, corner_fridge_room }
 import ./sample { sample_room }
+import ./sheets { model_of, sheet_with }
+import ./spacing { Rules }
 
 test "stretches are graded one by one" {
   review = Review(sheet_with(sample_room(), [131, 690, 800, 820]))
@@ -26,7 +28,7 @@ fn marking(room: Room) -> List<Text> {
 }
 
 test "the model answer puts no outlet behind a corner fridge" {
-  expect Review(sheet_with(corner_fridge_room(), [])).model[0] == 192 + 30 + 13
+  expect model_of(corner_fridge_room(), Rules {})[0] == 192 + 30 + 13
   expect marking(corner_fridge_room())
     == ["Wall A, 2 ft 2 in from the fridge, takes 1", "Wall B, 45 ft 8 in from the door, takes 4"]
   expect marking(corner_fridge_room(gap: 5))[0] == "Wall A, 2 ft 2 in from the fridge, takes 1"

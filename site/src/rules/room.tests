@@ -4,8 +4,9 @@ import ../drawing/vector { Vector }
 import ./invent { invent }
 import ./outline { Corner }
 import ./review { Review }
-import ./rooms { box_with, odd_room, odd_rules, pieced_fridge_room, room_with, sheet_with }
+import ./rooms { box_with, odd_room, pieced_fridge_room, room_with }
 import ./sample { sample_room }
+import ./sheets { odd_rules, sheet_with }
 import ./stretch { Surface }
 
 fn spans(room: Room) -> List<(Surface, Int, Int)> {
@@ -59,7 +60,7 @@ test "a corner fridge takes its whole depth of a wall that was drawn in pieces" 
   expect spans(pieced_fridge_room(points)) == [(:wall, 222, 10), (:wall, 264, 47 * 12)]
 }
 
-test "so does a countertop, on its left" {
+test "a corner countertop takes its whole depth of a wall on its left that was drawn in pieces" {
   room = room_with(
     [(0, 0), (192, 0), (192, 144), (0, 144), (0, 12)],
     [

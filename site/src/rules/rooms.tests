@@ -1,15 +1,8 @@
 // Rooms that several files' tests share.
 import random { Rng }
-import ./barring { Strip }
 import ./fixture { Fixture, Kind }
 import ./outline { Corner, Outline, corner_at }
 import ./room { Room }
-import ./spacing { Rule, Rules, stretch_passes }
-import ./stretch { Stretch }
-import ./worksheet { Exercise, Outlet, Worksheet }
-
-// A generated layout is kept to a size that's quick to review.
-pub type Scatter = List<u16> where it.size <= 40
 
 // The walls are 16 ft by 12 ft, so the corners are at 0, 192, 336 and 528 of 672 inches.
 pub fn box_with(fixtures: [Fixture]) -> Room {
@@ -132,20 +125,6 @@ pub fn divided_room(fixtures: [Fixture], thickness: Int = 12) -> Room {
   )
 }
 
-// Unless rules are given, there's no clearance. Outlets may share a place, as dragged ones can.
-pub fn sheet_with(room: Room, places: [Int], rules: Rules = Rules {}) -> Worksheet {
-  outlets = List.filled_by(places.size, at => Outlet { number: at + 1, place: places[at] })
-  sheet = Worksheet.keeping(Exercise { room, rules }, outlets)
-  if sheet.outlets != outlets { panic("one of the places isn't allowed") }
-  sheet
-}
-
-// Leaves out the places that aren't allowed.
-pub fn sheet_trying(room: Room, places: [Int], rules: Rules = Rules {}) -> Worksheet {
-  empty = sheet_with(room, [], rules: rules)
-  sheet_with(room, places.filter(place => empty.allows(place)), rules: rules)
-}
-
 // Makes a room that's odder than an invented one. It may be tiny or fill the sheet, have 3 to 32
 // corners, and have fixtures that fill a wall, meet in a corner or leave a sliver.
 pub fn odd_room(seed: Int) -> Room {
@@ -251,79 +230,4 @@ pub fn barred_room(seed: Int) -> Room {
   }
 
   room
-}
-
-// Rules whose reaches are short enough for the runs to matter.
-pub fn odd_rules(seed: Int) -> Rules {
-  var rng = random.new(seed)
-  Rules {
-    wall: Rule { reach: 6 + rng.below([8, 40, 90][rng.below(3)]), minimum: rng.below(40) },
-    counter: Rule { reach: 6 + rng.below(30), minimum: rng.below(20) },
-    clearance: [0, 1, 3, rng.below(13)][rng.below(4)],
-  }
-}
-
-// A plain model. For each place of the first outlet, it finds the fewest that get to each later
-// one.
-pub fn fewest_by_search(strip: Strip, rule: Rule) -> Int? {
-  (length, reach, is_loop) = (Int(strip.stretch.length), Int(rule.reach), strip.stretch.is_loop())
-  if length < rule.minimum { return 0 }
-  offsets =
-    List.filled_by(length, at => Int(at)).filter(at => strip.allows(strip.stretch.place_at(at)))
-  var counts = List<Int>()
-  for first in offsets.filter(at => at <= if is_loop { 2 * reach } else { reach }) {
-    var level: List<Int> = [first], count = 1
-    while level.last() is some(last) {
-      if last + reach >= if is_loop { first + length - reach } else { length } {
-        counts.push(count)
-        break
-      }
-
-      level = offsets.filter(at => last < at <= last + 2 * reach)
-      count += 1
-    }
-  }
-
-  counts.min()
-}
-
-// A plain model. For each place of the first outlet, it finds the fewest floor outlets with which
-// each later one can be at each place. The result is the least for a passing layout of this many,
-// with none less than `margin` from an end.
-pub fn floor_outlets_by_search(strip: Strip, rule: Rule, count: Int, margin: Int = 0) -> Int? {
-  (length, reach, is_loop) = (Int(strip.stretch.length), Int(rule.reach), strip.stretch.is_loop())
-  if count == 0 { return 0 }
-  is_open = List.filled_by(
-    length,
-    at => margin <= at <= length - margin and strip.allows(strip.stretch.place_at(at)),
-  )
-  in_floor =
-    List.filled_by(length, at => if strip.takes_floor(strip.stretch.place_at(at)) { 1 } else { 0 })
-  var totals = List<Int>()
-  for first in 0..min(length, if is_loop { 2 * reach } else { reach + 1 }) {
-    if not is_open[first] { continue }
-    end = if is_loop { first + length - reach } else { length }
-    var level: List<(Int, Int)> = [(Int(first), in_floor[first])]
-    for placed in 2..=count {
-      var next = List<(Int, Int)>()
-
-      // From any nearer the start, the outlets that are left couldn't get to the end.
-      nearest = max(end - reach - (count - placed) * 2 * reach, 0)
-      for at in nearest..min(first + (placed - 1) * 2 * reach + 1, length) {
-        if not is_open[at] { continue }
-        before = level.filter(it => it.0 < at <= it.0 + 2 * reach).map(it => it.1)
-        next.push((Int(at), (before.min() else continue) + in_floor[at]))
-      }
-
-      level = next
-    }
-
-    totals.extend(level.filter(it => it.0 + reach >= end).map(it => it.1))
-  }
-
-  totals.min()
-}
-
-pub fn passes(stretches: [Stretch], rules: Rules, outlets: [Int]) -> Bool {
-  stretches.all(stretch => stretch_passes(stretch, rules, outlets))
 }

@@ -1,5 +1,6 @@
-import ./rooms { corner_fridge_room, earlier_room, sheet_with }
+import ./rooms { corner_fridge_room, earlier_room }
 import ./sample { sample_room }
+import ./sheets { sheet_with }
 
 const first_release: [u8] = embed "first_release.json"
 

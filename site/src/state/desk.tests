@@ -1,6 +1,6 @@
 import test_tabs { css, open_blank_tab, open_tab }
-import ../rules/rooms { sheet_with }
 import ../rules/sample { sample_room }
+import ../rules/sheets { sheet_with }
 import ../steps { click_plan, hold, load, open_page, point, release, saved_sheet, whereabouts }
 
 with test_tabs

@@ -1,5 +1,6 @@
 import test_tabs { BrowserTab, css, wait }
-import ../rules/rooms { hallway, sheet_with }
+import ../rules/rooms { hallway }
+import ../rules/sheets { sheet_with }
 import ../steps {
   click_plan, load, open_page, open_touch_page, point, saved_sheet, swipe, whereabouts,
 }

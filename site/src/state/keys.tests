@@ -1,7 +1,8 @@
 import test_tabs { css, open_tab }
 import ../rules/remodel { place_fixture }
-import ../rules/rooms { odd_room, sheet_with }
+import ../rules/rooms { odd_room }
 import ../rules/sample { sample_room }
+import ../rules/sheets { sheet_with }
 import ../steps { load, saved_sheet, whereabouts }
 
 with test_tabs

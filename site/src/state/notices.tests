@@ -1,10 +1,10 @@
 import json
 import random
 import test_tabs { BrowserTab, css, open_blank_tab, open_tab, wait }
-import ../rules/review { Review }
-import ../rules/rooms { box_with, corner_fridge_room, glass_room, pieced_fridge_room, sheet_with }
+import ../rules/rooms { box_with, corner_fridge_room, glass_room, pieced_fridge_room }
 import ../rules/sample { sample_room }
 import ../rules/saved_work { SavedWork }
+import ../rules/sheets { model_of, sheet_with }
 import ../rules/spacing { starting_rules }
 import ../rules/worksheet { Outlet }
 import ../steps { enter, hold, load, notices, open_page, point, release, saved_sheet }
@@ -166,7 +166,7 @@ test "saved work with an outlet behind a corner fridge opens without it, and say
   expect notices(tab) == [] and tab.texts(css(".peg")) == ["2"]
 }
 
-test "so does work with one behind a fridge whose side wall is in pieces, and its model can be copied" {
+test "saved work opens without an outlet behind a fridge whose side wall is in pieces, and its model can be copied" {
   exercise = sheet_with(pieced_fridge_room([12]), [], rules: starting_rules).exercise
   outlets: List<Outlet> = [Outlet { number: 1, place: 192 + 26 }]
   tab = open_saved(json.fill(`{"exercise":?,"outlets":?}`, exercise, outlets))
@@ -175,7 +175,10 @@ test "so does work with one behind a fridge whose side wall is in pieces, and it
   ]
   expect saved_sheet(tab).exercise == exercise and saved_sheet(tab).places() == []
 
-  load(tab, sheet_with(exercise.room, Review(saved_sheet(tab)).model, rules: starting_rules))
+  load(
+    tab,
+    sheet_with(exercise.room, model_of(exercise.room, starting_rules), rules: starting_rules),
+  )
   tab.click("Compare with the fewest")
   expect tab.count(css(".model-outlet")) == 4 and tab.has_text(css(".score h2"), "Perfect")
 }

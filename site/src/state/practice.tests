@@ -2,8 +2,9 @@
 import test_tabs { BrowserTab, css, open_tab }
 import ../rules/room { Room }
 import ../rules/rooms {
-  closet_with_openings, glass_room, heater_room, sheet_with, short_counter_room, sidelight_room,
+  closet_with_openings, glass_room, heater_room, short_counter_room, sidelight_room,
 }
+import ../rules/sheets { sheet_with }
 import ../rules/spacing { Rule, Rules, starting_rules }
 import ../steps { click_plan, hold, load, notices, open_page, point, release, saved_sheet }
 

@@ -1,7 +1,8 @@
 // Reads back how the plan, the rulers and the key show where outlets are barred.
 import test_tabs { BrowserTab, css, open_tab, wait }
 import ../rules/fixture { Fixture }
-import ../rules/rooms { box_with, glass_room, heater_room, sheet_with, short_counter_room }
+import ../rules/rooms { box_with, glass_room, heater_room, short_counter_room }
+import ../rules/sheets { sheet_with }
 import ../rules/spacing { Rules, starting_rules }
 import ../steps { click_plan, load, open_page, point }
 

@@ -1,6 +1,7 @@
 import test_tabs { BoundingBox, css }
-import ../rules/rooms { sheet_with, two_door_room }
+import ../rules/rooms { two_door_room }
 import ../rules/sample { sample_room }
+import ../rules/sheets { sheet_with }
 import ../rules/spacing { Rule, Rules }
 import ../steps { click_plan, load, open_page, point }
 

@@ -3,7 +3,8 @@ import test_tabs { BrowserTab, css, open_tab }
 import ../drawing/trace { heading, legs }
 import ../drawing/vector { Vector }
 import ../rules/review { Review }
-import ../rules/rooms { odd_room, sheet_with, two_door_room }
+import ../rules/rooms { odd_room, two_door_room }
+import ../rules/sheets { sheet_with }
 import ../steps { load, open_page, whereabouts }
 
 with test_tabs

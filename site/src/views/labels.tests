@@ -7,7 +7,8 @@ import ../rules/length { in_marks }
 import ../rules/measure { measures }
 import ../rules/outline { Wall }
 import ../rules/review { Review }
-import ../rules/rooms { divided_room, narrow_room, room_with, sheet_with }
+import ../rules/rooms { divided_room, narrow_room, room_with }
+import ../rules/sheets { model_of, sheet_with }
 import ../rules/spacing { starting_rules }
 import ../steps { boxes_on_plan, load, middle, open_page }
 
@@ -88,7 +89,7 @@ test "in any narrow room, each label is by the face that it's about, and hides n
   tab.resize(each(1440, 390), 1000)
   for seed in 0..12 {
     room = narrow_room(seed)
-    model = Review(sheet_with(room, [], rules: starting_rules)).model
+    model = model_of(room, starting_rules)
     sheet = sheet_with(room, model.filter(place => place % 3 != 0), rules: starting_rules)
     (walls, findings) = (room.outline.walls(), Review(sheet).findings)
     load(tab, sheet)

@@ -1,12 +1,10 @@
 // Reads back how the whole page marks generated rooms, rules and layouts.
 import random
 import test_tabs { css, open_tab }
-import ../rules/answer { model_answer }
-import ../rules/barring { strips_of }
 import ../rules/length { in_words }
-import ../rules/rooms {
-  barred_room, fewest_by_search, floor_outlets_by_search, odd_room, sheet_trying,
-}
+import ../rules/rooms { barred_room, odd_room }
+import ../rules/searches { fewest_by_search, floor_outlets_by_search }
+import ../rules/sheets { model_of, sheet_trying }
 import ../rules/spacing { Rule, Rules }
 import ../rules/stretch { Stretch }
 import ../rules/worksheet { Worksheet }
@@ -24,7 +22,7 @@ fn attempt(seed: Int) -> Worksheet {
     clearance: [0, 3, 12][seed % 3],
   }
 
-  var places = model_answer(strips_of(room, rules), rules)
+  var places = model_of(room, rules)
   for _ in 0..rng.below(3) { _ = places.pop() }
   for _ in 0..rng.below(3) { places.push(rng.below(room.outline.perimeter())) }
   sheet_trying(room, places, rules: rules)

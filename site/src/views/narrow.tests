@@ -3,8 +3,8 @@ import test_tabs { BrowserTab, css }
 import ../drawing/trace { Spot, heading, nearest_on, spot_at }
 import ../drawing/vector { Vector, whole }
 import ../rules/outline { Wall }
-import ../rules/review { Review }
-import ../rules/rooms { hallway, narrow_room, sheet_with }
+import ../rules/rooms { hallway, narrow_room }
+import ../rules/sheets { model_of, sheet_with }
 import ../rules/spacing { starting_rules }
 import ../steps {
   boxes_on_plan, click_plan, hold, load, middle, open_page, point, release, saved_sheet,
@@ -67,14 +67,7 @@ test "outlets that face each other in a hallway are both seen, and each is dragg
 test "a diamond that has no free place is drawn over the outlets" {
   tab = open_page()
   room = narrow_room(280)
-  load(
-    tab,
-    sheet_with(
-      room,
-      Review(sheet_with(room, [], rules: starting_rules)).model,
-      rules: starting_rules,
-    ),
-  )
+  load(tab, sheet_with(room, model_of(room, starting_rules), rules: starting_rules))
   tab.click("Compare with the fewest")
   expect tab.count(css(".outlet ~ .model-outlet")) == 1
 }
@@ -91,8 +84,7 @@ test "from 3 ft wide, each diamond and outlet shows, and is nearer its wall than
   tab.resize(each(1440, 390), 1000)
   for seed in 0..12 {
     room = narrow_room(seed)
-    (walls, model) =
-      (room.outline.walls(), Review(sheet_with(room, [], rules: starting_rules)).model)
+    (walls, model) = (room.outline.walls(), model_of(room, starting_rules))
     load(tab, sheet_with(room, model, rules: starting_rules))
     tab.click("Compare with the fewest")
     spots = model.map(place => spot_at(walls, place))

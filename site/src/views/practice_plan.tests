@@ -3,8 +3,9 @@ import ../drawing/trace { Spot }
 import ../drawing/vector { whole }
 import ../rules/fixture { Fixture }
 import ../rules/room { Room }
-import ../rules/rooms { box_with, corner_fridge_room, sheet_with }
+import ../rules/rooms { box_with, corner_fridge_room }
 import ../rules/sample { sample_room }
+import ../rules/sheets { sheet_with }
 import ../steps { click_plan, hold, load, open_page, point, release, saved_sheet, whereabouts }
 
 with test_tabs

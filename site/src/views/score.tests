@@ -2,8 +2,9 @@ import test_tabs { BrowserTab, css, open_tab }
 import ../rules/fixture { Fixture }
 import ../rules/room { Room }
 import ../rules/rooms {
-  glass_and_doors_room, glass_room, heater_room, room_with, sheet_with, short_counter_room,
+  glass_and_doors_room, glass_room, heater_room, room_with, short_counter_room,
 }
+import ../rules/sheets { sheet_with }
 import ../rules/spacing { Rule, Rules, starting_rules }
 import ../steps { click_plan, enter, load, open_page, whereabouts }
 

@@ -1,7 +1,8 @@
 import test_tabs { css, open_tab }
 import ../rules/fixture { Fixture }
-import ../rules/rooms { box_with, sheet_with }
+import ../rules/rooms { box_with }
 import ../rules/sample { sample_room }
+import ../rules/sheets { sheet_with }
 import ../steps {
   click_plan, enter, hold, load, open_page, point, release, saved_sheet, tab_to, whereabouts,
 }

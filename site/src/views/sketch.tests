@@ -1,5 +1,6 @@
 import test_tabs { BrowserTab, css, open_tab, wait }
-import ../rules/rooms { box_with, sheet_with }
+import ../rules/rooms { box_with }
+import ../rules/sheets { sheet_with }
 import ../state/link
 import ../steps { click_plan, open_page, open_touch_page }
 

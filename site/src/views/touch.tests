@@ -1,6 +1,6 @@
 import test_tabs { css }
-import ../rules/rooms { sheet_with }
 import ../rules/sample { sample_room }
+import ../rules/sheets { sheet_with }
 import ../rules/worksheet { Worksheet }
 import ../steps { click_plan, hold, load, open_touch_page, release, saved_sheet, swipe }
 

@@ -1,8 +1,7 @@
 import test_tabs { BrowserTab, css, open_tab }
 import ../rules/fixture { Fixture }
-import ../rules/rooms {
-  box_with, closet_with_openings, corner_fridge_room, sheet_with, two_door_room,
-}
+import ../rules/rooms { box_with, closet_with_openings, corner_fridge_room, two_door_room }
+import ../rules/sheets { sheet_with }
 import ../rules/spacing { starting_rules }
 import ../steps { load, open_page, whereabouts }
 
