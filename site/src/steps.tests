@@ -5,9 +5,18 @@ import ./drawing/vector { Vector }
 import ./rules/saved_work { SavedWork, read_saved_work }
 import ./rules/worksheet { Worksheet }
 
-pub fn open_page() -> BrowserTab {
+const desk_width = 1440
+
+pub fn open_page(width: Int = desk_width) -> BrowserTab {
   tab = open_tab("/")
-  tab.resize(1440, 1000)
+  tab.resize(width, 1000)
+  tab
+}
+
+// Opens the page with this worksheet in place of the sample.
+pub fn open_sheet(sheet: Worksheet, width: Int = desk_width) -> BrowserTab {
+  tab = open_page(width: width)
+  load(tab, sheet)
   tab
 }
 
@@ -25,6 +34,18 @@ pub fn release(tab: BrowserTab, x: Int, y: Int) {
 
 pub fn click_plan(tab: BrowserTab, x: Int, y: Int) {
   hold(tab, x, y)
+  tab.pointer_up()
+}
+
+// Points so many inches along the ruler of a stretch that has this length.
+pub fn point_along_ruler(tab: BrowserTab, letter: Str, inches: Int, length: Int) {
+  ruler = css("[data-letter={letter}] .ruler")
+  tab.point_at(ruler, tab.bounding_box(ruler).width * F64(inches) / F64(length), 14.0)
+}
+
+pub fn click_ruler(tab: BrowserTab, letter: Str, inches: Int, length: Int) {
+  point_along_ruler(tab, letter, inches, length)
+  tab.pointer_down()
   tab.pointer_up()
 }
 
@@ -60,7 +81,7 @@ pub fn open_touch_page() -> BrowserTab {
   tab = open_blank_tab()
   tab.add_touch_screen()
   tab.visit("/")
-  tab.resize(1440, 1000)
+  tab.resize(desk_width, 1000)
   tab
 }
 
@@ -88,6 +109,18 @@ pub fn boxes_on_plan(tab: BrowserTab, target: Str) -> List<BoundingBox> {
     width: box.width * inches,
     height: box.height * inches,
   })
+}
+
+// What each match says, and where it's drawn.
+pub fn labels_on_plan(tab: BrowserTab, target: Str) -> List<(Text, BoundingBox)> {
+  (texts, boxes) = (tab.texts(css(".blueprint {target}")), boxes_on_plan(tab, target))
+  List.filled_by(texts.size, at => (texts[at], boxes[at]))
+}
+
+// Where the first of those that says this is drawn.
+pub fn label_on_plan(tab: BrowserTab, target: Str, text: Str) -> BoundingBox {
+  labels_on_plan(tab, target).first_where(it => it.0 == text)?.1
+    else panic("{text} isn't on the plan")
 }
 
 pub fn middle(box: BoundingBox) -> Vector {

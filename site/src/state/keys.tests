@@ -3,7 +3,7 @@ import ../rules/remodel { place_fixture }
 import ../rules/rooms { odd_room }
 import ../rules/sample { sample_room }
 import ../rules/sheets { sheet_with }
-import ../steps { load, saved_sheet, whereabouts }
+import ../steps { load, open_sheet, saved_sheet, whereabouts }
 
 with test_tabs
 
@@ -41,8 +41,7 @@ test "Delete removes only the outlet that has the focus, and nothing while the h
 }
 
 test "a fireplace that the arrows slide past an outlet spares it, as a dragged one does" {
-  tab = open_tab("/")
-  load(tab, sheet_with(sample_room(), [420]))
+  tab = open_sheet(sheet_with(sample_room(), [420]))
   tab.click("Set up")
   for _ in 0..6 {
     tab.press_in(css("[aria-label='Fireplace on wall 2']"), "shift+right")
@@ -54,13 +53,12 @@ test "a fireplace that the arrows slide past an outlet spares it, as a dragged o
 
 test "whatever the arrows move away and back, no outlet is lost or moved" {
   set_time_limit(120s)
-  tab = open_tab("/")
   sheet = sheet_with(
     sample_room(),
     sample_room().stretches().flat_map(it => [it.place_at(0), it.place_at(it.length - 1)])
       + sample_room().outline.turns(),
   )
-  load(tab, sheet)
+  tab = open_sheet(sheet)
   tab.click("Set up")
   part =
     each("Door on wall 3", "Sink on wall 1", "Wall 1", "Wall 2", "Wall 3", "Corner 3", "Corner 5")
@@ -132,8 +130,7 @@ test "either arrow takes a fixture to every spot where it fits, and then back to
     }
   }
 
-  tab = open_tab("/")
-  load(tab, sheet_with(room, []))
+  tab = open_sheet(sheet_with(room, []))
   tab.click("Set up")
 
   // The countertops' handles are drawn first.

@@ -1,13 +1,13 @@
 import json
 import random
-import test_tabs { BrowserTab, css, open_blank_tab, open_tab, wait }
+import test_tabs { BrowserTab, css, open_blank_tab, wait }
 import ../rules/rooms { box_with, corner_fridge_room, glass_room, pieced_fridge_room }
 import ../rules/sample { sample_room }
 import ../rules/saved_work { SavedWork }
 import ../rules/sheets { model_of, sheet_with }
 import ../rules/spacing { starting_rules }
 import ../rules/worksheet { Outlet }
-import ../steps { enter, hold, load, notices, open_page, point, release, saved_sheet }
+import ../steps { enter, hold, load, notices, open_sheet, point, release, saved_sheet }
 import ./link
 
 with test_tabs
@@ -17,10 +17,11 @@ const first_release: [u8] = embed "../rules/first_release.json"
 const lost_one = "Outlet 1 was removed. Undo brings it back."
 
 // The sample's right wall starts at 288, and its fireplace takes inches 66 to 125 of that.
-fn choose_fireplace(tab: BrowserTab, outlets: [Int]) {
-  load(tab, sheet_with(sample_room(), outlets.map(offset => 288 + offset)))
+fn open_at_fireplace(outlets: [Int]) -> BrowserTab {
+  tab = open_sheet(sheet_with(sample_room(), outlets.map(offset => 288 + offset)))
   tab.click("Set up")
   tab.focus(css("[aria-label='Fireplace on wall 2']"))
+  tab
 }
 
 fn open_saved(text: Str, address: Str = "/") -> BrowserTab {
@@ -31,8 +32,7 @@ fn open_saved(text: Str, address: Str = "/") -> BrowserTab {
 }
 
 test "a change that removes an outlet says so, and Undo brings it back" {
-  tab = open_tab("/")
-  choose_fireplace(tab, [58])
+  tab = open_at_fireplace([58])
   enter(tab, "From the corner", "40")
   expect notices(tab) == [lost_one] and saved_sheet(tab).places() == []
   tab.click("Undo")
@@ -40,8 +40,7 @@ test "a change that removes an outlet says so, and Undo brings it back" {
 }
 
 test "the message outlasts a click that ends the typing, and then goes by itself" {
-  tab = open_tab("/")
-  choose_fireplace(tab, [58, 10, 45, 50])
+  tab = open_at_fireplace([58, 10, 45, 50])
   tab.type("From the corner", "40")
   tab.click("Add window")
   expect notices(tab)
@@ -52,8 +51,7 @@ test "the message outlasts a click that ends the typing, and then goes by itself
 }
 
 test "a drag says nothing until it ends, and then only of an outlet that's gone" {
-  tab = open_page()
-  choose_fireplace(tab, [58])
+  tab = open_at_fireplace([58])
   hold(tab, 375, 170)
   point(tab, 375, 144)
   expect tab.value("From the corner") == "40" and notices(tab) == []
@@ -65,8 +63,7 @@ test "a drag says nothing until it ends, and then only of an outlet that's gone"
 }
 
 test "the arrows leave no message for an outlet that they pass, and one Undo is enough if they stop" {
-  tab = open_tab("/")
-  choose_fireplace(tab, [132])
+  tab = open_at_fireplace([132])
   for _ in 0..5 {
     tab.press("shift+right")
     expect notices(tab) == [lost_one]
@@ -77,9 +74,8 @@ test "the arrows leave no message for an outlet that they pass, and one Undo is 
 }
 
 test "a longer reach removes a floor outlet that's no longer needed, and one Undo brings both back" {
-  tab = open_tab("/")
   sheet = sheet_with(glass_room(139), [96, 300], rules: starting_rules)
-  load(tab, sheet)
+  tab = open_sheet(sheet)
   tab.click("Set up")
   expect tab.has_text(css(".summary"), "needs 5 outlets")
   enter(tab, "Wall reach", "73")
@@ -116,8 +112,7 @@ test "whatever is done in Set up, the page names just the outlets that are gone,
   var rng = random.new(each(0..30))
   room = sample_room()
   sheet = sheet_with(room, List.filled_by(41, at => 24 * at).filter(place => room.can_hold(place)))
-  tab = open_tab("/")
-  load(tab, sheet)
+  tab = open_sheet(sheet)
   tab.click("Set up")
   parts = ["Fireplace on wall 2", "Door on wall 3", "Fridge on wall 6", "Wall 2", "Corner 3"]
   keys = ["shift+left", "shift+right", "left", "up", "ctrl+z", "ctrl+shift+z"]
@@ -138,8 +133,7 @@ test "whatever is done in Set up, the page names just the outlets that are gone,
 }
 
 test "a new room needs no message, and nor does another tab's change" {
-  tab = open_tab("/")
-  choose_fireplace(tab, [58, 10])
+  tab = open_at_fireplace([58, 10])
   enter(tab, "From the corner", "40")
   match each(0..3) {
     0 => tab.click("Invent a bedroom")

@@ -4,7 +4,7 @@ import ../rules/fixture { Fixture }
 import ../rules/rooms { box_with, glass_room, heater_room, short_counter_room }
 import ../rules/sheets { sheet_with }
 import ../rules/spacing { Rules, starting_rules }
-import ../steps { click_plan, load, open_page, point }
+import ../steps { click_plan, load, open_sheet, point }
 
 with test_tabs
 
@@ -20,8 +20,7 @@ fn along_ruler(tab: BrowserTab, length: F64, target: Str) -> List<(F64, F64)> {
 }
 
 test "a heater and the barred runs are drawn to scale, beside the red, on paper too" {
-  tab = open_page()
-  load(tab, sheet_with(heater_room(), [32 + 37], rules: starting_rules))
+  tab = open_sheet(sheet_with(heater_room(), [32 + 37], rules: starting_rules))
   tab.set_printing(each(false, true))
   expect along_ruler(tab, 128.0, ".barrier-heater") == [(40.0, 88.0)]
   expect along_ruler(tab, 128.0, ".barred-run") == [(0.0, 2.5), (37.5, 90.5), (125.5, 128.0)]
@@ -51,17 +50,15 @@ test "a run that takes floor outlets is drawn apart from one that doesn't, and n
 }
 
 test "a run that passes a loop's start shows at both ends of its ruler" {
-  tab = open_page()
   heater = Fixture { kind: :heater, wall: 3, offset: 100, width: 44 }
-  load(tab, sheet_with(box_with([heater]), [], rules: starting_rules))
+  tab = open_sheet(sheet_with(box_with([heater]), [], rules: starting_rules))
   runs = along_ruler(tab, 672.0, ".barred-run")
   expect runs.size == 5 and runs.has((625.5, 672.0)) and runs.has((0.0, 2.5))
 }
 
 test "the unrolled plan keeps the glass and the runs" {
-  tab = open_tab("/")
+  tab = open_sheet(sheet_with(glass_room(139), [], rules: starting_rules))
   tab.set_frame_rate(5)
-  load(tab, sheet_with(glass_room(139), [], rules: starting_rules))
   tab.click("Unroll")
   wait(3s)
   expect [".barrier-glass", ".floor-run", ".barred-run"].map(it => tab.count(css(".ribbon {it}")))
@@ -69,8 +66,7 @@ test "the unrolled plan keeps the glass and the runs" {
 }
 
 test "a floor outlet is drawn and named as one, until it's slid off its run" {
-  tab = open_page()
-  load(tab, sheet_with(glass_room(139), [], rules: starting_rules))
+  tab = open_sheet(sheet_with(glass_room(139), [], rules: starting_rules))
   click_plan(tab, 96 + 25, 96)
   point(tab, 96 + 49, 96)
   expect tab.texts(css(".whereabouts strong")) == ["Floor outlet 1"]
@@ -82,8 +78,7 @@ test "a floor outlet is drawn and named as one, until it's slid off its run" {
 }
 
 test "on a countertop it's a pop-up outlet, and the model's is marked too" {
-  tab = open_tab("/")
-  load(tab, sheet_with(short_counter_room(), [], rules: Rules { clearance: 7 }))
+  tab = open_sheet(sheet_with(short_counter_room(), [], rules: Rules { clearance: 7 }))
   tab.click("Add an outlet to Countertop A")
   expect tab.attribute(css(".outlet"), "aria-label") == "Pop-up outlet 1"
   tab.click("Compare with the fewest")

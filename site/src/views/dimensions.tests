@@ -3,7 +3,7 @@ import ../rules/rooms { two_door_room }
 import ../rules/sample { sample_room }
 import ../rules/sheets { sheet_with }
 import ../rules/spacing { Rule, Rules }
-import ../steps { click_plan, load, open_page, point }
+import ../steps { click_plan, load, open_page, open_sheet, point }
 
 with test_tabs
 
@@ -30,10 +30,9 @@ test "the tape goes around a corner, but never across the doorway" {
 
 // Each outlet is 4 inches from one of the doors, whose edges are at x = 246 and 138.
 test "the tape says when a point is too far, in either direction, unless its stretch needs none" {
-  tab = open_page()
   (place, x, way) = each((378 + 4, 242, -1), (486 - 4, 142, 1))
   var sheet = sheet_with(two_door_room(), [place])
-  load(tab, sheet)
+  tab = open_sheet(sheet)
   for (inches, reading) in [
     (72, "6' to outlet 1"),
     (73, `6'1" to outlet 1, too far`),
@@ -55,9 +54,7 @@ fn inked(box: BoundingBox) -> BoundingBox {
 
 // The sample has a 9-inch countertop, and these outlets leave short measures on its other sides.
 test "a short dimension's figure is clear of the dots and the letters, on a phone too" {
-  tab = open_page()
-  tab.resize(each(1440, 600), 1000)
-  load(tab, sheet_with(sample_room(), [141, 155, 425, 445, 595]))
+  tab = open_sheet(sheet_with(sample_room(), [141, 155, 425, 445, 595]), width: each(1440, 600))
   expect tab.texts(css(".dimension .raised")) == [`9"`, `1'2"`, `11"`, `1'8"`, `11"`, `9"`]
   others = tab.bounding_boxes(css(".dimension circle, .stretch-letter rect"))
   for figure in tab.bounding_boxes(css(".dimension text")) {

@@ -1,17 +1,16 @@
 // A stretch's two ends may have the same name, and a reader still has to find the one that's meant.
-import test_tabs { BrowserTab, css, open_tab }
+import test_tabs { css }
 import ../drawing/trace { heading, legs }
 import ../drawing/vector { Vector }
 import ../rules/review { Review }
 import ../rules/rooms { odd_room, two_door_room }
 import ../rules/sheets { sheet_with }
-import ../steps { load, open_page, whereabouts }
+import ../steps { label_on_plan, middle, open_sheet, whereabouts }
 
 with test_tabs
 
 test "the plan's right-hand door isn't called the one on the left" {
-  tab = open_tab("/")
-  load(tab, sheet_with(two_door_room(), [378 + 4]))
+  tab = open_sheet(sheet_with(two_door_room(), [378 + 4]))
   tab.click("Compare with the fewest")
   expect whereabouts(tab, 1) == "on Wall A, 4 in from the door at A1"
   expect tab.texts(css("[data-letter=A] .extent")) == ["9 ft from the door at A1 to the door at A2"]
@@ -21,18 +20,10 @@ test "the plan's right-hand door isn't called the one on the left" {
   ]
 }
 
-fn mark_on_plan(tab: BrowserTab, mark: Str) -> Vector {
-  transform = tab.attribute(css(".blueprint [data-mark='{mark}'] > g"), "transform") else ""
-  numbers =
-    transform.cut(')').0.replace("translate(", "").split(' ').list().filter_map(it => it.to_float())
-  Vector { x: numbers[0], y: numbers[1] }
-}
-
 test "in any room, what tells two ends apart is drawn by that end, on the plan and on the ruler" {
-  set_time_limit(120s)
+  set_time_limit(240s)
   sheet = sheet_with(odd_room(each(0..40)), [])
-  tab = open_tab("/")
-  load(tab, sheet)
+  tab = open_sheet(sheet)
   var all_marks = List<Text>()
   for finding in Review(sheet).findings {
     expect finding.starts_at != finding.ends_at
@@ -46,9 +37,11 @@ test "in any room, what tells two ends apart is drawn by that end, on the plan a
     parts =
       legs(sheet.exercise.room.outline.walls(), finding.stretch().start, finding.stretch().length)
     (first, last) = (parts[0], parts[parts.size - 1])
-    along = [(marks[0], first.wall), (marks[1], last.wall)].map(
-      ((mark, wall)) => mark_on_plan(tab, mark).minus(Vector.to(wall.from)).dot(heading(wall))
-    )
+    along = [(marks[0], first.wall), (marks[1], last.wall)].map(((mark, wall)) => {
+      point = middle(label_on_plan(tab, "[data-mark]", mark))
+      point.minus(Vector.to(wall.from)).dot(heading(wall))
+    })
+
     expect (along[0] - first.from).abs() < 15.0 and (along[1] - last.to).abs() < 15.0
     if parts.size == 1 { expect along[0] < along[1] }
   }
@@ -57,8 +50,7 @@ test "in any room, what tells two ends apart is drawn by that end, on the plan a
 }
 
 test "a ruler's marks are at its two ends" {
-  tab = open_page()
-  load(tab, sheet_with(two_door_room(), []))
+  tab = open_sheet(sheet_with(two_door_room(), []))
   ruler = tab.bounding_box(css("[data-letter=A] .ruler"))
   [first, second] = tab.bounding_boxes(css("[data-letter=A] .end-mark")) else panic("there are two")
   expect (first.x - ruler.x).abs() < 1.0

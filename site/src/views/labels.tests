@@ -10,37 +10,33 @@ import ../rules/review { Review }
 import ../rules/rooms { divided_room, narrow_room, room_with }
 import ../rules/sheets { model_of, sheet_with }
 import ../rules/spacing { starting_rules }
-import ../steps { boxes_on_plan, load, middle, open_page }
+import ../steps {
+  boxes_on_plan, label_on_plan, labels_on_plan, load, middle, open_page, open_sheet,
+}
 
 with test_tabs
 
 const divider_outlets: List<Int> = [192, 312, 330, 492]
 
-fn box_of(tab: BrowserTab, target: Str, text: Str) -> BoundingBox {
-  index = tab.texts(css(".blueprint {target}")).find(text) else panic("{text} isn't on the plan")
-  boxes_on_plan(tab, target)[index]
-}
-
 test "each face of a divider has its own dimension, and all of its red shows" {
-  tab = open_page()
-  tab.resize(each(1440, 390), 1000)
-  load(tab, sheet_with(divided_room([]), divider_outlets, rules: starting_rules))
-  passing = box_of(tab, ".dimension:not(.too-long) text", "10'")
+  tab = open_sheet(
+    sheet_with(divided_room([]), divider_outlets, rules: starting_rules),
+    width: each(1440, 390),
+  )
+  passing = label_on_plan(tab, ".dimension:not(.too-long) text", "10'")
   expect 150.0 < passing.x and passing.x + passing.width < 180.0
-  failing = box_of(tab, ".dimension.too-long text", `13'6"`)
+  failing = label_on_plan(tab, ".dimension.too-long text", `13'6"`)
   expect 192.0 < failing.x and failing.x + failing.width < 222.0
   red = BoundingBox { x: 192.0, y: 60.0, width: 6.1, height: 18.0 }
   expect not boxes_on_plan(tab, "text").any(box => box.overlaps(red))
 }
 
 test "a door in a divider has its name and its marks on its own side, clear of all else" {
-  tab = open_page()
-  tab.resize(each(1440, 390), 1000)
   room = divided_room([Fixture { kind: :door, wall: 1, offset: 48, width: 32 }])
-  load(tab, sheet_with(room, divider_outlets, rules: starting_rules))
+  tab = open_sheet(sheet_with(room, divider_outlets, rules: starting_rules), width: each(1440, 390))
   others = boxes_on_plan(tab, ":is(text, .face)")
   for text in ["Door", "A1", "A2"] {
-    box = box_of(tab, ":is(.fixture-name, .end-mark text)", text)
+    box = label_on_plan(tab, ":is(.fixture-name, .end-mark text)", text)
     expect 120.0 < box.x and box.x + box.width < 180.0
     expect others.filter(other => other.overlaps(box)) == [box]
   }
@@ -69,13 +65,8 @@ fn red_box(leg: Leg, unit: F64) -> BoundingBox {
   }
 }
 
-fn labeled_boxes(tab: BrowserTab, target: Str) -> List<(Text, BoundingBox)> {
-  (texts, boxes) = (tab.texts(css(".blueprint {target}")), boxes_on_plan(tab, target))
-  List.filled_by(texts.size, at => (texts[at], boxes[at]))
-}
-
 fn expect_names_by_their_fixtures(tab: BrowserTab, fixtures: [Fixture], walls: [Wall]) {
-  names = labeled_boxes(tab, ".fixture-name")
+  names = labels_on_plan(tab, ".fixture-name")
   expect names.size == fixtures.count(it => it.kind.is_break)
   for at, it in fixtures.filter(it => it.kind.is_break) {
     expect names[at].0 == it.kind.label
@@ -85,8 +76,7 @@ fn expect_names_by_their_fixtures(tab: BrowserTab, fixtures: [Fixture], walls: [
 
 test "in any narrow room, each label is by the face that it's about, and hides no red" {
   set_time_limit(240s)
-  tab = open_page()
-  tab.resize(each(1440, 390), 1000)
+  tab = open_page(width: each(1440, 390))
   for seed in 0..12 {
     room = narrow_room(seed)
     model = model_of(room, starting_rules)
@@ -97,7 +87,7 @@ test "in any narrow room, each label is by the face that it's about, and hides n
     expect_names_by_their_fixtures(tab, room.fixtures, walls)
 
     for is_red in [false, true] {
-      for (text, box) in labeled_boxes(
+      for (text, box) in labels_on_plan(
         tab,
         if is_red { ".too-long text" } else { ".dimension:not(.too-long) text" },
       ) {
@@ -109,7 +99,7 @@ test "in any narrow room, each label is by the face that it's about, and hides n
       }
     }
 
-    letters = labeled_boxes(tab, ":is(.stretch-letter, .end-mark) text")
+    letters = labels_on_plan(tab, ":is(.stretch-letter, .end-mark) text")
     for finding in findings {
       parts = legs(walls, finding.stretch().start, finding.stretch().length)
       own = letters.filter(((text, _)) => text.starts_with(finding.letter))
@@ -134,15 +124,14 @@ test "in any narrow room, each label is by the face that it's about, and hides n
 
 test "in Set up too, each name and each wall's length is by its own face" {
   set_time_limit(240s)
-  tab = open_page()
-  tab.resize(each(1440, 390), 1000)
+  tab = open_page(width: each(1440, 390))
   tab.click("Set up")
   for seed in 0..12 {
     room = narrow_room(seed)
     walls = room.outline.walls()
     load(tab, sheet_with(room, []))
     expect_names_by_their_fixtures(tab, room.fixtures, walls)
-    lengths = labeled_boxes(tab, ".wall-length")
+    lengths = labels_on_plan(tab, ".wall-length")
     expect lengths.map(it => it.0) == walls.map(wall => in_marks(wall.length))
     for at, wall in walls {
       expect is_by(lengths[at].1, legs(walls, wall.start, wall.length), walls)
@@ -151,21 +140,19 @@ test "in Set up too, each name and each wall's length is by its own face" {
 }
 
 test "the length of a divider's tip is clear of its corners' handles" {
-  tab = open_page()
-  load(tab, sheet_with(divided_room([]), []))
+  tab = open_sheet(sheet_with(divided_room([]), []))
   tab.click("Set up")
-  length = box_of(tab, ".wall-length", "1'")
+  length = label_on_plan(tab, ".wall-length", "1'")
   expect not boxes_on_plan(tab, ".outline-handle circle").any(handle => handle.overlaps(length))
 }
 
 // The passage is 3 ft wide, beside a divider, so in so large a room its face has no lane. Outlets 1
 // and 2 are on that face, and 3 is just around the corner from it.
 test "a dimension that has no room is left off the plan, and is still on the ruler" {
-  tab = open_page()
   corners = [(0, 0), (36, 0), (36, 300), (48, 300), (48, 0), (480, 0), (480, 360), (0, 360)]
   door = Fixture { kind: :door, wall: 3, offset: 6, width: 32 }
   room = room_with(corners, [door, Fixture { ..door, wall: 7, offset: 200 }])
-  load(tab, sheet_with(room, [36 + 110, 36 + 230, 32]))
+  tab = open_sheet(sheet_with(room, [36 + 110, 36 + 230, 32]))
   (on_plan, on_ruler) = (tab.texts(css(".dimension text")), tab.texts(css(".ruler .figure")))
   for text in [`9'6"`, "10'"] { expect on_ruler.has(text) and not on_plan.has(text) }
   expect on_ruler.has(`13'4"`) and on_plan.has(`13'4"`)
@@ -173,8 +160,9 @@ test "a dimension that has no room is left off the plan, and is still on the rul
 
 // The room's first gap is on the divider's right face, at x = 186.
 test "a thin divider's red doesn't show through on its other face" {
-  tab = open_page()
-  load(tab, sheet_with(divided_room([], thickness: 6), [192, 312, 327, 483], rules: starting_rules))
+  tab = open_sheet(
+    sheet_with(divided_room([], thickness: 6), [192, 312, 327, 483], rules: starting_rules)
+  )
   target = ".band.too-far:nth-of-type(2)"
   width = tab.attribute(css(target), "stroke-width")?.to_float() else panic("a band has a width")
   expect 180.0 < middle(boxes_on_plan(tab, target)[0]).x - width / 2.0 < 186.0

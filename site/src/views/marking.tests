@@ -1,6 +1,6 @@
 // Reads back how the whole page marks generated rooms, rules and layouts.
 import random
-import test_tabs { css, open_tab }
+import test_tabs { css }
 import ../rules/length { in_words }
 import ../rules/rooms { barred_room, odd_room }
 import ../rules/searches { fewest_by_search, floor_outlets_by_search }
@@ -8,7 +8,7 @@ import ../rules/sheets { model_of, sheet_trying }
 import ../rules/spacing { Rule, Rules }
 import ../rules/stretch { Stretch }
 import ../rules/worksheet { Worksheet }
-import ../steps { load }
+import ../steps { open_sheet }
 
 with test_tabs
 
@@ -51,8 +51,7 @@ fn badge_for(bare: Int, placed: Int, needed: Int) -> Text {
 test "the colors, badges, model outlets and score agree with a plain model" {
   set_time_limit(120s)
   sheet = attempt(each(0..50))
-  tab = open_tab("/")
-  load(tab, sheet)
+  tab = open_sheet(sheet)
   tab.click("Compare with the fewest")
 
   (stretches, rules) = (sheet.exercise.room.stretches(), sheet.exercise.rules)

@@ -7,7 +7,7 @@ import ../rules/rooms { hallway, narrow_room }
 import ../rules/sheets { model_of, sheet_with }
 import ../rules/spacing { starting_rules }
 import ../steps {
-  boxes_on_plan, click_plan, hold, load, middle, open_page, point, release, saved_sheet,
+  boxes_on_plan, click_plan, hold, load, middle, open_page, open_sheet, point, release, saved_sheet,
 }
 
 with test_tabs
@@ -22,9 +22,7 @@ fn expect_diamonds_to_show(tab: BrowserTab) {
 
 test "a layout that's copied from a hallway's diamonds is perfect, on a phone too" {
   set_time_limit(120s)
-  tab = open_page()
-  tab.resize(each(1440, 390), 1000)
-  load(tab, sheet_with(hallway(), [], rules: starting_rules))
+  tab = open_sheet(sheet_with(hallway(), [], rules: starting_rules), width: each(1440, 390))
   tab.click("Compare with the fewest")
   diamonds = boxes_on_plan(tab, ".model-outlet path").map(middle)
   expect diamonds.map(it => it.y < 18.0) == [true, true, false, false, false, true, true]
@@ -40,9 +38,7 @@ test "a layout that's copied from a hallway's diamonds is perfect, on a phone to
 
 test "outlets that face each other in a hallway are both seen, and each is dragged by itself" {
   set_time_limit(120s)
-  tab = open_page()
-  tab.resize(each(1440, 390), 1000)
-  load(tab, sheet_with(hallway(), [], rules: starting_rules))
+  tab = open_sheet(sheet_with(hallway(), [], rules: starting_rules), width: each(1440, 390))
   click_plan(tab, 100, 0)
   click_plan(tab, 100, 36)
   expect saved_sheet(tab).places() == [100, 800]
@@ -65,9 +61,8 @@ test "outlets that face each other in a hallway are both seen, and each is dragg
 
 // The last outlet is in a narrow passage, on the little wall between a range and a corner.
 test "a diamond that has no free place is drawn over the outlets" {
-  tab = open_page()
   room = narrow_room(280)
-  load(tab, sheet_with(room, model_of(room, starting_rules), rules: starting_rules))
+  tab = open_sheet(sheet_with(room, model_of(room, starting_rules), rules: starting_rules))
   tab.click("Compare with the fewest")
   expect tab.count(css(".outlet ~ .model-outlet")) == 1
 }
@@ -80,8 +75,7 @@ fn is_nearer_than_across(point: Vector, own: Spot, walls: [Wall]) -> Bool {
 
 test "from 3 ft wide, each diamond and outlet shows, and is nearer its wall than any across" {
   set_time_limit(240s)
-  tab = open_page()
-  tab.resize(each(1440, 390), 1000)
+  tab = open_page(width: each(1440, 390))
   for seed in 0..12 {
     room = narrow_room(seed)
     (walls, model) = (room.outline.walls(), model_of(room, starting_rules))
@@ -106,9 +100,8 @@ test "from 3 ft wide, each diamond and outlet shows, and is nearer its wall than
 
 test "the tape's reading is nearer the wall that it's about than the one across" {
   set_time_limit(120s)
-  tab = open_page()
   room = narrow_room(each(1, 2))
-  load(tab, sheet_with(room, []))
+  tab = open_sheet(sheet_with(room, []))
   walls = room.outline.walls()
   for wall in walls.filter(it => it.length >= 36) {
     spot = Spot { wall, offset: F64(wall.length / 2) }

@@ -6,7 +6,9 @@ import ../rules/room { Room }
 import ../rules/rooms { box_with, corner_fridge_room }
 import ../rules/sample { sample_room }
 import ../rules/sheets { sheet_with }
-import ../steps { click_plan, hold, load, open_page, point, release, saved_sheet, whereabouts }
+import ../steps {
+  click_plan, hold, load, open_page, open_sheet, point, release, saved_sheet, whereabouts,
+}
 
 with test_tabs
 
@@ -28,8 +30,7 @@ test "an outlet can't be put in a doorway or in the middle of the floor" {
 }
 
 test "a click on a corner fixture's end goes to that fixture, and not to the wall beside it" {
-  tab = open_page()
-  load(tab, sheet_with(corner_fridge_room(), []))
+  tab = open_sheet(sheet_with(corner_fridge_room(), []))
   click_plan(tab, 286, 120)
   expect tab.is_visible("An outlet can't go where the fridge is.")
   load(tab, sheet_with(box_with([Fixture { kind: :counter, wall: 0, offset: 0, width: 192 }]), []))

@@ -1,12 +1,11 @@
 import test_tabs { BrowserTab, css, open_tab }
 import ../rules/fixture { Fixture }
-import ../rules/room { Room }
 import ../rules/rooms {
   glass_and_doors_room, glass_room, heater_room, room_with, short_counter_room,
 }
 import ../rules/sheets { sheet_with }
 import ../rules/spacing { Rule, Rules, starting_rules }
-import ../steps { click_plan, enter, load, open_page, whereabouts }
+import ../steps { click_plan, enter, open_page, open_sheet, whereabouts }
 
 with test_tabs
 
@@ -66,16 +65,12 @@ test "an apprentice can copy the model answer on the plan, inch for inch" {
   expect tab.texts(css(".score h2")) == ["Perfect. No passing layout has fewer outlets."]
 }
 
-fn compare(room: Room, places: [Int], rules: Rules = starting_rules) -> BrowserTab {
-  tab = open_tab("/")
-  load(tab, sheet_with(room, places, rules: rules))
-  tab.click("Compare with the fewest")
-  tab
-}
-
 // The long stretch has outlets at these feet, and the short one has the last outlet in its middle.
 fn compare_by_glass(feet: [Int]) -> BrowserTab {
-  compare(glass_and_doors_room(), feet.map(it => 192 + 12 * it) + [96])
+  places = feet.map(it => 192 + 12 * it) + [96]
+  tab = open_sheet(sheet_with(glass_and_doors_room(), places, rules: starting_rules))
+  tab.click("Compare with the fewest")
+  tab
 }
 
 test "a layout with a floor outlet too many passes, and its directions lead to a perfect one" {
@@ -122,14 +117,17 @@ test "the headline speaks of extra outlets before floor outlets, and of neither 
 }
 
 test "a pop-up outlet counts as a floor outlet" {
-  tab = compare(short_counter_room(), [], rules: Rules { clearance: 7 })
+  tab = open_sheet(sheet_with(short_counter_room(), [], rules: Rules { clearance: 7 }))
+  tab.click("Compare with the fewest")
   expect tab.texts(css(".tally dd"))[3..] == ["0", "1"]
   tab.click("Add an outlet to Countertop A")
   expect tab.texts(css(".tally dd"))[3..] == ["1", "1"]
 }
 
 test "floor outlets aren't counted in a room where no run takes them" {
-  tab = compare(each(heater_room(), heater_room(offset: 45, width: 102), glass_room(138)), [])
+  room = each(heater_room(), heater_room(offset: 45, width: 102), glass_room(138))
+  tab = open_sheet(sheet_with(room, [], rules: starting_rules))
+  tab.click("Compare with the fewest")
   expect tab.texts(css(".tally dt")) == ["Your outlets", "Fewest needed", "Stretches served"]
 }
 
@@ -139,8 +137,7 @@ test "an outlet is an extra in a room that needs none" {
     [Fixture { kind: :door, wall: 2, offset: 80, width: 32 }],
   )
   rules = Rules { ..starting_rules, wall: Rule { reach: 72, minimum: 600 } }
-  tab = open_tab("/")
-  load(tab, sheet_with(room, [], rules: rules))
+  tab = open_sheet(sheet_with(room, [], rules: rules))
   expect tab.texts(css(".extent")) == ["37 ft 4 in from the door at A1 to the door at A2"]
   expect tab.texts(css(".stretch .badge")) == ["Needs none"]
   expect tab.texts(css(".score h2")) == ["Under these rules, this room needs no outlets."]

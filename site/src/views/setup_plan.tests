@@ -4,7 +4,8 @@ import ../rules/rooms { box_with }
 import ../rules/sample { sample_room }
 import ../rules/sheets { sheet_with }
 import ../steps {
-  click_plan, enter, hold, load, open_page, point, release, saved_sheet, tab_to, whereabouts,
+  click_plan, enter, hold, load, open_page, open_sheet, point, release, saved_sheet, tab_to,
+  whereabouts,
 }
 
 with test_tabs
@@ -140,10 +141,9 @@ test "fixed glass and a baseboard heater are offered, at their usual widths" {
 }
 
 test "a window and the heater under it can each be picked up" {
-  tab = open_page()
   window = Fixture { kind: :window, wall: 0, offset: 72, width: 48 }
   both: List<Fixture> = [window, Fixture { ..window, kind: :heater }]
-  load(tab, sheet_with(box_with(if each(true, false) { both } else { both.reversed() }), []))
+  tab = open_sheet(sheet_with(box_with(if each(true, false) { both } else { both.reversed() }), []))
   tab.click("Set up")
   for (y, label) in [(93, "Window."), (102, "Baseboard heater.")] {
     click_plan(tab, 180, y)

@@ -1,17 +1,11 @@
-import test_tabs { BrowserTab, css, open_tab }
+import test_tabs { css, open_tab }
 import ../rules/fixture { Fixture }
 import ../rules/rooms { box_with, closet_with_openings, corner_fridge_room, two_door_room }
 import ../rules/sheets { sheet_with }
 import ../rules/spacing { starting_rules }
-import ../steps { load, open_page, whereabouts }
+import ../steps { click_ruler, load, open_page, open_sheet, point_along_ruler, whereabouts }
 
 with test_tabs
-
-// Wall C is 192 inches long.
-fn point_along_wall_c(tab: BrowserTab, inches: F64) {
-  ruler = css("[data-letter=C] .ruler")
-  tab.point_at(ruler, tab.bounding_box(ruler).width * inches / 192.0, 14.0)
-}
 
 test "every stretch is listed with its length, its ends and how much is out of reach" {
   tab = open_tab("/")
@@ -71,16 +65,15 @@ test "the page says that the rulers' scales differ, just where they do" {
   }
 }
 
+// Wall C is 192 inches long.
 test "an outlet that's dragged along a ruler can pass another, and stays on its stretch" {
   tab = open_page()
   tab.click("Add an outlet to Wall C")
-  point_along_wall_c(tab, 24.0)
-  tab.pointer_down()
-  tab.pointer_up()
+  click_ruler(tab, "C", 24, 192)
   expect whereabouts(tab, 2) == "on Wall C, 2 ft from the fireplace"
   tab.pointer_down()
-  point_along_wall_c(tab, 120.0)
-  point_along_wall_c(tab, 215.0)
+  point_along_ruler(tab, "C", 120, 192)
+  point_along_ruler(tab, "C", 215, 192)
   tab.pointer_up()
   expect whereabouts(tab, 2) == "on Wall C, 15 ft 9 in from the fireplace"
   expect tab.texts(css(".peg")) == ["1", "2"]
@@ -90,13 +83,7 @@ test "an outlet that's dragged along a ruler can pass another, and stays on its 
 test "an apprentice can copy the model answer on a ruler" {
   tab = open_page()
   tab.click("Compare with the fewest")
-  ruler = css("[data-letter=B] .ruler")
-  for inches in [55.0, 166.0] {
-    tab.point_at(ruler, tab.bounding_box(ruler).width * inches / 222.0, 14.0)
-    tab.pointer_down()
-    tab.pointer_up()
-  }
-
+  for inches in [55, 166] { click_ruler(tab, "B", inches, 222) }
   expect tab.has_text(css("[data-letter=B] .advice"), "Yours is the same as the model's.")
 }
 
@@ -109,8 +96,7 @@ test "no line of the advice or the score breaks inside a length" {
 }
 
 test "a room that's all archway has nothing to measure" {
-  tab = open_tab("/")
-  load(tab, sheet_with(closet_with_openings(:archway, 48), [], rules: starting_rules))
+  tab = open_sheet(sheet_with(closet_with_openings(:archway, 48), [], rules: starting_rules))
   expect tab.count(css(".ruler")) == 0
   expect tab.texts(css(".unrolled .empty"))
     == ["Openings and appliances fill every wall, so there's nothing to measure."]
