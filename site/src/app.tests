@@ -10,6 +10,24 @@ test "the page opens with the sample room" {
     == ["Sink", "Fireplace", "Door", "Archway", "Fridge", "Range"]
 }
 
+test "the README's example runs as shown" {
+  tab = open_tab("/")
+  (bar, badge) = (css(".whereabouts"), css("[data-letter=C] .badge"))
+  tab.click("Add an outlet to Wall C")
+  expect tab.texts(bar) == ["Outlet 1 on Wall C, 8 ft from the fireplace"]
+  expect tab.count(css("[data-letter=C] .too-far")) == 2
+  expect tab.texts(badge) == ["4 ft out of reach"]
+  for _ in 0..4 { tab.press("shift+left") }
+  expect tab.texts(bar) == ["Outlet 1 on Wall C, 4 ft from the fireplace"]
+  tab.click("Add an outlet to Wall C")
+  expect tab.texts(bar) == ["Outlet 2 on Wall C, 10 ft from the fireplace"]
+  expect tab.texts(badge) == ["Passes"]
+  tab.click("Compare with the fewest")
+  expect tab.count(css(".model-outlet")) == 11 and tab.count(css("[data-letter=C] .model-peg")) == 2
+  expect tab.texts(css("[data-letter=C] .advice p")).last()
+    == "Yours is placed differently, but passes with as few, so it's just as right."
+}
+
 test "a fixture is drawn where it breaks the wall" {
   tab = open_tab("/")
   expect tab.attribute(css("g:has(> .symbol-fireplace)"), "transform")
