@@ -65,6 +65,8 @@ pub fn cover(strip: Strip, reach: Reach) -> List<Int> {
     }
   } by {
     prove is_reached(strip.stretch, reach, other, 0)
+
+    // The outlet that reaches the first inch is one of those starts.
     prove any first in other { is_least_with(cheapest.cost, strip, reach, first) }
   }
 
